@@ -144,3 +144,56 @@ fn add_smaller(large: Wide, small: Wide) -> Wide {
 
   rounded(large.is_negative, exponent, total)
 }
+
+pub fn Wide.multiply(self, other: Wide) -> Wide {
+  is_negative = @is_negative != other.is_negative
+  match (@kind, other.kind) {
+    (:finite, :finite) => {}
+    (:nan, _) | (_, :nan) | (:zero, :infinite) | (:infinite, :zero) => return nan
+    (:infinite, _) | (_, :infinite) => return Wide { kind: :infinite, is_negative }
+    (:zero, _) | (_, :zero) => return Wide { kind: :zero, is_negative }
+  }
+
+  var product = [u64(0); 16], top = [u64(0); 9]
+  limbs.multiply(edit product, @significand, other.significand)
+  top.copy_from(product[7..])
+  top[0] |= u64(not limbs.is_zero(product[..7]))
+  rounded(is_negative, @exponent + other.exponent + precision, top)
+}
+
+pub fn Wide.divide(self, other: Wide) -> Wide {
+  is_negative = @is_negative != other.is_negative
+  match (@kind, other.kind) {
+    (:finite, :finite) => {}
+    (:nan, _) | (_, :nan) | (:zero, :zero) | (:infinite, :infinite) => return nan
+    (:infinite, _) | (_, :zero) => return Wide { kind: :infinite, is_negative }
+    (:zero, _) | (_, :infinite) => return Wide { kind: :zero, is_negative }
+  }
+
+  // The dividend is scaled by 2^575, so that the quotient has 575 or 576 bits.
+  var rest = [u64(0); 17], quotient = [u64(0); 9]
+  rest[9..].copy_from(@significand)
+  limbs.shift_right_sticky(edit rest[8..], 1)
+  limbs.divide(edit quotient, edit rest, other.significand)
+  quotient[0] |= u64(not limbs.is_zero(rest[..8]))
+  rounded(is_negative, @exponent - other.exponent - (precision - 1), quotient)
+}
+
+pub fn Wide.sqrt(self) -> Wide {
+  if @kind is :zero { return self }
+  if @is_negative { return nan }
+  if @kind is not :finite { return self }
+
+  // The significand is scaled by 2^512 or 2^511, whichever leaves an even exponent.
+  odd = @exponent & 1
+  var rest = [u64(0); 16], number = [u64(0); 9]
+  rest[8..].copy_from(@significand)
+  limbs.shift_right_sticky(edit rest[7..], odd)
+  root = limbs.square_root(edit rest)
+  number[1..].copy_from(root)
+
+  // (root + 1/2)² is root² + root + 1/4, so the remainder says which side of a half the true root
+  // is on. It's never exactly a half.
+  if rest[8] != 0 or limbs.compare(rest[..8], root) > 0 { number[0] = top_bit + 1 }
+  rounded(false, (@exponent + odd - precision) / 2, number)
+}

@@ -85,14 +85,56 @@ test "to_float gives the nearest double, at both ends of their range too" (seed:
   }
 }
 
-test "zeros, infinities and NaN add and compare as doubles do" {
+test "zeros, infinities and NaN behave as doubles do" {
   for x in special {
     for y in special {
       (a, b) = (from_float(x), from_float(y))
       expect is_same_double(a.add(b).to_float(), x + y)
       expect is_same_double(a.subtract(b).to_float(), x - y)
+      expect is_same_double(a.multiply(b).to_float(), x * y)
+      expect is_same_double(a.divide(b).to_float(), x / y)
+      expect is_same_double(a.sqrt().to_float(), x.sqrt())
       order = a.compare(b)
       expect (order == -1, order == 0, order == 1) == (x < y, x == y, x > y)
     }
   }
+}
+
+test "products, quotients and roots agree with exact working" (seed: u64) {
+  var rng = random.new(seed)
+  for _ in 0..200 {
+    (a, b) = awkward_pair(edit rng)
+    expect a.multiply(b) == exact.of(a).times(exact.of(b)).rounded()
+    expect a.divide(b) == exact.of(a).rounded_quotient(exact.of(b))
+    expect a.abs().sqrt() == exact.of(a).rounded_root()
+  }
+}
+
+// Undoing a product leaves a remainder near 0 or near the divisor, where a guessed limb is wrong
+// most often. The square of a number plus half a step has a root that's as near a tie as can be.
+test "quotients and roots that are nearly exact, or nearly ties" (seed: u64) {
+  var rng = random.new(seed)
+  for _ in 0..50 {
+    (a, b) = awkward_pair(edit rng)
+    halfway = exact.of(a).plus(exact.of(power_of_two(a.exponent - 1)))
+    for target in [exact.of(a), halfway] {
+      product = target.times(exact.of(b)).rounded()
+      expect product.divide(b) == exact.of(product).rounded_quotient(exact.of(b))
+      square = target.times(target).rounded()
+      step = power_of_two(square.exponent)
+      for near in [square, square.add(step), square.subtract(step)] {
+        expect near.sqrt() == exact.of(near).rounded_root()
+      }
+    }
+  }
+}
+
+test "results beyond the exponent's range become infinity or zero" {
+  huge = Wide { ..from_float(-1.0), exponent: max_exponent }
+  tiny = Wide { ..from_float(1.0), exponent: -max_exponent }
+  expect huge.add(huge) == from_float(-F64.infinity())
+  expect huge.multiply(huge) == from_float(F64.infinity())
+  expect tiny.divide(huge) == from_float(-0.0)
+  expect tiny.multiply(from_float(0.5)) == zero
+  expect huge.add(tiny) == huge
 }
