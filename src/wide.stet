@@ -22,7 +22,7 @@ pub const zero = Wide { kind: :zero }
 pub const nan = Wide { kind: :nan }
 
 // A significand with one more limb below it. The lowest bit is set if any bits were dropped.
-type Unrounded = [u64; 9]
+pub type Unrounded = [u64; 9]
 
 inline fn Wide.unrounded(self) -> Unrounded {
   var number = [u64(0); 9]
@@ -32,7 +32,7 @@ inline fn Wide.unrounded(self) -> Unrounded {
 
 // Rounds number × 2^(exponent - 64). If bits were dropped from the number, it must have at most a
 // few leading zeros, or normalizing would shift its sticky bit up to where it counts.
-inline fn rounded(is_negative: Bool, exponent: Int, take number: Unrounded) -> Wide {
+pub inline fn rounded(is_negative: Bool, exponent: Int, take number: Unrounded) -> Wide {
   shift = limbs.normalize(edit number) else return zero
   var significand = [u64(0); 8], scale = exponent - shift
   significand.copy_from(number[1..])

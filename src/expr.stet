@@ -1,0 +1,90 @@
+// Expressions as trees. They hold no positions, so two that read the same are equal.
+import ./numeral { Numeral }
+
+// How tightly an expression holds together, from loosest to tightest.
+pub type Grip = sum | product | sign | power | atom
+
+pub table Operator | symbol: Str | arity: Int | grip: Grip {
+  add              | "+"         | 2          | :sum
+  subtract         | "-"         | 2          | :sum
+  multiply         | "*"         | 2          | :product
+  divide           | "/"         | 2          | :product
+  negate           | "-"         | 1          | :sign
+  sqrt             | "sqrt"      | 1          | :atom
+  abs              | "abs"       | 1          | :atom
+  min              | "min"       | 2          | :atom
+  max              | "max"       | 2          | :atom
+}
+
+// A careful series also adds up what each of its additions rounded away.
+pub data Series { counter: Text, is_reversed: Bool = false, is_careful: Bool = false }
+
+pub type Head =
+  | number(Numeral)
+  | name(Text)
+  | cell(Text)  // The parts are the indexes.
+  | apply(Operator)
+  | power(Size)
+  | series(Series)  // The parts are the first count, the last count and the term.
+
+pub data Expr { head: Head, parts: List<Frozen<Expr>> = [] } where has_room(head, parts.size)
+
+fn has_room(head: Head, count: Int) -> Bool {
+  match head {
+    :number(_) | :name(_) => count == 0
+    :cell(_) => count >= 1
+    :apply(operator) => count == operator.arity
+    :power(_) => count == 1
+    :series(_) => count == 3
+  }
+}
+
+pub fn of(take head: Head, parts: [Expr]) -> Expr {
+  Expr { head, parts: parts.map(part => Frozen.of(part)) }
+}
+
+pub fn unary(operator: Operator, take operand: Expr) -> Expr {
+  Expr { head: :apply(operator), parts: [Frozen.of(operand)] }
+}
+
+pub fn binary(operator: Operator, take left: Expr, take right: Expr) -> Expr {
+  Expr { head: :apply(operator), parts: [Frozen.of(left), Frozen.of(right)] }
+}
+
+fn Expr.grip(self) -> Grip {
+  match @head {
+    :apply(operator) => operator.grip
+    :power(_) => :power
+    :number(_) | :name(_) | :cell(_) | :series(_) => :atom
+  }
+}
+
+fn Expr.operand_text(self, least_grip: Int) -> Text {
+  if Int(@grip()) >= least_grip { @source() } else { "({@source()})" }
+}
+
+// Writes the expression so that it reads back as the same tree, and so rounds in the same order.
+pub fn Expr.source(self) -> Text {
+  grip = Int(@grip())
+  match @head {
+    :number(number) => number.text
+    :name(name) => name
+    :cell(table_name) => "{table_name}[{@listed_parts()}]"
+    :power(exponent) => "{@parts[0].operand_text(grip + 1)}^{exponent}"
+    :apply(operator) => match operator.grip {
+      :sum | :product => {
+        "{@parts[0].operand_text(grip)} {operator.symbol} {@parts[1].operand_text(grip + 1)}"
+      }
+      :sign => "-{@parts[0].operand_text(grip)}"
+      :power | :atom => "{operator.symbol}({@listed_parts()})"
+    }
+    :series(series) => {
+      word = if series.is_careful { "careful_sum" } else { "sum" }
+      order = if series.is_reversed { "reverse " } else { "" }
+      range = "{order}{@parts[0].source()}..{@parts[1].source()}"
+      "{word}({series.counter} in {range}: {@parts[2].source()})"
+    }
+  }
+}
+
+fn Expr.listed_parts(self) -> Text { @parts.map(part => part.source()).join(", ") }

@@ -1,0 +1,221 @@
+// Reads the formula language. Line breaks mean no more than spaces, and # starts a comment.
+import scan
+import ./expr { Expr, Operator, Series }
+import ./mistake { Mistake }
+import ./numeral { Numeral }
+
+// Everything that walks a tree is recursive, so a tree mustn't be deeper than the stack.
+const max_expression_size = 2000
+
+const digits = ascii_set("0123456789")
+const name_bytes = ascii_set_where(c => c is 'a'..='z' | 'A'..='Z' | '0'..='9' | '_')
+
+const reserved: List<Text> = [
+  "abs", "and", "careful_sum", "else", "for", "if", "in", "input", "max", "min", "or", "reverse",
+  "show", "sqrt", "sum", "table", "while",
+]
+
+type Parser {
+  text: Str,
+  input: scan.Scanner,
+  lines: scan.LineIndex,
+  operands: Int = 0,  // in the expression that's being read
+  operand_end: Size = 0,
+}
+
+fn Parser.new(text: Str) -> Parser {
+  Parser {
+    text,
+    input: scan.new(text, scan.Comments { line: "#" }),
+    lines: scan.LineIndex.new(text),
+  }
+}
+
+// Returns where the next token starts.
+fn Parser.offset(edit self) -> Size {
+  _ = @input.skip_to_token()
+  @input.offset()
+}
+
+fn Parser.line(edit self) -> Int {
+  at = @offset()
+  @lines.line_at(min(at, @text.trim_end().size))
+}
+
+fn Parser.mistake(edit self, message: Str) -> Mistake { Mistake { line: @line(), message } }
+
+fn Parser.expected(edit self, what: Str) -> Mistake {
+  at = @offset()
+  found = if @text[at..].words().first() is some(word) {
+    "`{word.first_bytes(20)}`"
+  } else {
+    "the end"
+  }
+
+  @mistake("expected {what}, but found {found}")
+}
+
+fn Parser.eat(edit self, token: Str) -> Bool { @input.eat_token(token) }
+fn Parser.eat_keyword(edit self, word: Str) -> Bool { @input.eat_keyword(word, name_bytes) }
+
+fn Parser.require_token(edit self, token: Str) {
+  if not @eat(token) { fail @expected("`{token}`") }
+}
+
+fn Parser.name(edit self, what: Str = "a name") -> Text {
+  if @input.skip_to_token() is not some('a'..='z' | 'A'..='Z' | '_') { fail @expected(what) }
+  line = @line()
+  name: Text = @input.eat_while(name_bytes)
+  if reserved.has(name) {
+    fail Mistake { line, message: "expected {what}, but found `{name}`" }
+  }
+
+  name
+}
+
+// Reads a number, which may have a minus sign. The dots of `1..n` aren't part of one.
+fn Parser.numeral(edit self) -> Numeral {
+  start = @offset()
+  _ = @input.eat("-")
+  if @input.eat_while(digits).is_empty() { fail @expected("a number") }
+  if not @text[@input.offset()..].starts_with("..") and @input.eat(".") {
+    @input.skip_while(digits)
+  }
+
+  if @input.eat("e") or @input.eat("E") {
+    _ = @input.eat("-") or @input.eat("+")
+    @input.skip_while(digits)
+  }
+
+  text = @input.text_since(start)
+  numeral.parse(text) else fail Mistake {
+    line: @lines.line_at(start),
+    message: "`{text}` isn't a number that ordinary precision can hold",
+  }
+}
+
+fn Parser.whole_expression(edit self) -> Expr {
+  @operands = 0
+  @expression()
+}
+
+fn Parser.expression(edit self) -> Expr {
+  var left = @product()
+  while @operator([:add, :subtract]) is some(operator) {
+    left = expr.binary(operator, left, @product())
+  }
+
+  left
+}
+
+fn Parser.product(edit self) -> Expr {
+  var left = @operand()
+  while @operator([:multiply, :divide]) is some(operator) {
+    left = expr.binary(operator, left, @operand())
+  }
+
+  left
+}
+
+fn Parser.operator(edit self, choices: [Operator]) -> Operator? {
+  for operator in choices {
+    if @eat(operator.symbol) { return operator }
+  }
+
+  none
+}
+
+fn Parser.operand(edit self) -> Expr {
+  @operands += 1
+  if @operands > max_expression_size {
+    fail @mistake("this expression has over {max_expression_size} parts, so split it up")
+  }
+
+  if @eat("-") { return expr.unary(:negate, @operand()) }
+  base = @atom()
+  if not @eat("^") { return base }
+
+  line = @line()
+  written = @numeral()
+  exponent = Size.of(written.text.to_int() else -1)
+    else fail Mistake { line, message: "a power has to be a plain whole number, as in x^2" }
+
+  @operand_end = @input.offset()
+  expr.of(:power(exponent), [base])
+}
+
+fn Parser.atom(edit self) -> Expr {
+  if @input.skip_to_token() is some('0'..='9') {
+    number = @numeral()
+    @operand_end = @input.offset()
+    return Expr { head: :number(number) }
+  }
+
+  if @eat("(") {
+    inner = @expression()
+    @close(")")
+    return inner
+  }
+
+  if @eat_keyword("sum") { return @series(is_careful: false) }
+  if @eat_keyword("careful_sum") { return @series(is_careful: true) }
+  for operator in Operator.all {
+    if operator.grip is :atom and @eat_keyword(operator.symbol) { return @call(operator) }
+  }
+
+  name = @name("a value")
+  @operand_end = @input.offset()
+  if @eat("[") { expr.of(:cell(name), @list("]")) } else { Expr { head: :name(name) } }
+}
+
+fn Parser.close(edit self, bracket: Str) {
+  @require_token(bracket)
+  @operand_end = @input.offset()
+}
+
+fn Parser.list(edit self, bracket: Str) -> List<Expr> {
+  var items: List<Expr> = [@expression()]
+  while @eat(",") { items.push(@expression()) }
+  @close(bracket)
+  items
+}
+
+fn Parser.call(edit self, operator: Operator) -> Expr {
+  line = @line()
+  @require_token("(")
+  arguments = @list(")")
+  if arguments.size != operator.arity {
+    wanted = operator.arity.with_noun("value", "values")
+    fail Mistake { line, message: "`{operator.symbol}` takes {wanted}" }
+  }
+
+  expr.of(:apply(operator), arguments)
+}
+
+// The counts of a loop or a sum. They include both ends.
+pub data Range { counter: Text, is_reversed: Bool, first: Expr, last: Expr }
+
+fn Parser.range(edit self) -> Range {
+  counter = @name()
+  if not @eat_keyword("in") { fail @expected("`in`") }
+  is_reversed = @eat_keyword("reverse")
+  first = @expression()
+  @require_token("..")
+  Range { counter, is_reversed, first, last: @expression() }
+}
+
+fn Parser.series(edit self, is_careful: Bool) -> Expr {
+  @require_token("(")
+  Range { counter, is_reversed, first, last } = @range()
+  @require_token(":")
+  term = @expression()
+  @close(")")
+  expr.of(:series(Series { counter, is_reversed, is_careful }), [first, last, term])
+}
+
+pub fn parse_expression(text: Str) -> Expr {
+  var parser = Parser.new(text)
+  expression = parser.whole_expression()
+  if parser.input.skip_to_token() is not none { fail parser.expected("the end") }
+  expression
+}
