@@ -3,9 +3,13 @@ import scan
 import ./expr { Expr, Operator, Series }
 import ./mistake { Mistake }
 import ./numeral { Numeral }
+import ./syntax {
+  Action, Assignment, Comparison, Condition, Input, Quantity, Range, Relation, Span, Statement,
+}
 
 // Everything that walks a tree is recursive, so a tree mustn't be deeper than the stack.
 const max_expression_size = 2000
+const max_block_depth = 500
 
 const digits = ascii_set("0123456789")
 const name_bytes = ascii_set_where(c => c is 'a'..='z' | 'A'..='Z' | '0'..='9' | '_')
@@ -19,8 +23,9 @@ type Parser {
   text: Str,
   input: scan.Scanner,
   lines: scan.LineIndex,
-  operands: Int = 0,  // in the expression that's being read
-  operand_end: Size = 0,
+  operands: Int = 0,      // in the expression that's being read
+  operand_end: Size = 0,  // before any space or comment that follows it
+  blocks: Int = 0,        // that are open
 }
 
 fn Parser.new(text: Str) -> Parser {
@@ -192,9 +197,6 @@ fn Parser.call(edit self, operator: Operator) -> Expr {
   expr.of(:apply(operator), arguments)
 }
 
-// The counts of a loop or a sum. They include both ends.
-pub data Range { counter: Text, is_reversed: Bool, first: Expr, last: Expr }
-
 fn Parser.range(edit self) -> Range {
   counter = @name()
   if not @eat_keyword("in") { fail @expected("`in`") }
@@ -218,4 +220,147 @@ pub fn parse_expression(text: Str) -> Expr {
   expression = parser.whole_expression()
   if parser.input.skip_to_token() is not none { fail parser.expected("the end") }
   expression
+}
+
+fn Parser.comparison(edit self) -> Comparison {
+  left = @whole_expression()
+  for relation in Relation.all {
+    if @eat(relation.symbol) {
+      return Comparison { relation, left, right: @whole_expression() }
+    }
+  }
+
+  fail @expected("a comparison such as `<`")
+}
+
+fn Parser.condition(edit self) -> Condition {
+  var alternatives = List<List<Comparison>>()
+  loop {
+    var all: List<Comparison> = [@comparison()]
+    while @eat_keyword("and") { all.push(@comparison()) }
+    alternatives.push(all)
+    if not @eat_keyword("or") { return Condition { alternatives } }
+  }
+}
+
+fn Parser.names(edit self) -> List<Text> {
+  var names: List<Text> = [@name()]
+  while @eat(",") { names.push(@name()) }
+  names
+}
+
+fn Parser.inputs(edit self) -> List<Input> {
+  var inputs = List<Input>()
+  loop {
+    var input = Input { name: @name(), sizes: [] }
+    if @eat("[") {
+      input.sizes = @names()
+      @close("]")
+    }
+
+    inputs.push(input)
+    if not @eat(",") { return inputs }
+  }
+}
+
+// Reads the rest of a list whose `[` has been read, and returns how many items it had. It may end
+// with a comma.
+fn Parser.items(edit self, read_item: fn(edit Parser) fails Mistake) -> Int {
+  var count = 0
+  loop {
+    read_item(edit self)
+    count += 1
+    has_comma = @eat(",")
+    if @eat("]") { return count }
+    if not has_comma { fail @expected("`,` or `]`") }
+  }
+}
+
+// Reads a list of numbers, or a list of rows that are all as long as each other.
+fn Parser.written_table(edit self) -> Quantity {
+  var numbers = List<Numeral>(), width: Int? = none
+  @require_token("[")
+  is_grid = @input.skip_to_token() == '['
+  count = @items(parser => {
+    if not is_grid { return numbers.push(parser.numeral()) }
+    line = parser.line()
+    parser.require_token("[")
+    size = parser.items(row => numbers.push(row.numeral()))
+    if width is some(first) and size != first {
+      fail Mistake { line, message: "this row's length is {size}, but the first row's is {first}" }
+    }
+
+    width = size
+  })
+
+  shape: List<Int> = if width is some(columns) { [count, columns] } else { [count] }
+  Quantity { shape, numbers: Frozen.of(numbers) }
+}
+
+fn Parser.table_declaration(edit self) -> Action {
+  name = @name()
+  if @eat("[") { return :blank_table(name, @list("]")) }
+  @require_token("=")
+  :written_table(name, @written_table())
+}
+
+fn Parser.assignment(edit self) -> Assignment {
+  name = @name("a statement")
+  target = if @eat("[") { expr.of(:cell(name), @list("]")) } else { Expr { head: :name(name) } }
+  @require_token("=")
+  start = @offset()
+  value = @whole_expression()
+  Assignment { target, value, value_span: Span { start, end: @operand_end } }
+}
+
+fn Parser.block(edit self) -> List<Statement> {
+  @require_token("\{")
+  var statements = List<Statement>()
+  while not @eat("}") {
+    if @input.is_at_end() { fail @expected("`}`") }
+    statements.push(@inner_statement())
+  }
+
+  statements
+}
+
+fn Parser.inner_statement(edit self) -> Statement {
+  if @blocks == max_block_depth {
+    fail @mistake("blocks are nested over {max_block_depth} deep")
+  }
+
+  @blocks += 1
+  statement = @statement()
+  @blocks -= 1
+  statement
+}
+
+fn Parser.choice(edit self) -> Action {
+  condition = @condition()
+  body = @block()
+  if not @eat_keyword("else") { return :choose(condition, body, []) }
+  var ahead = copy @input
+  if ahead.eat_keyword("if", name_bytes) { return :choose(condition, body, [@inner_statement()]) }
+  :choose(condition, body, @block())
+}
+
+fn Parser.action(edit self) -> Action {
+  if @eat_keyword("input") { return :input(@inputs()) }
+  if @eat_keyword("table") { return @table_declaration() }
+  if @eat_keyword("for") { return :count(@range(), @block()) }
+  if @eat_keyword("while") { return :repeat(@condition(), @block()) }
+  if @eat_keyword("if") { return @choice() }
+  if @eat_keyword("show") { return :show(@names()) }
+  :assign(@assignment())
+}
+
+fn Parser.statement(edit self) -> Statement {
+  @operands = 0
+  Statement { line: @line(), start: @offset(), action: @action() }
+}
+
+pub fn parse(text: Str) -> List<Statement> {
+  var parser = Parser.new(text), statements = List<Statement>()
+  while parser.input.skip_to_token() is not none { statements.push(parser.statement()) }
+  statements
 }

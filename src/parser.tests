@@ -28,3 +28,40 @@ test "an expression reads back as the same tree" (seed: u64) {
 test "an expression that would overflow the stack is refused" {
   expect reprinted(each("(", "-", "a+").repeat(100_000)).contains("split it up")
 }
+
+fn complaint(text: Str) -> Text {
+  _ = parse(text) catch e { return "line {e.line}: {e.message}" }
+  "none"
+}
+
+test complaint {
+  `input a, y[n, m] table t[n] t[1] = a show a`       => "none"
+  `if a < b and b <= c or a != c {} else if a > c {}` => "none"
+  "table t = [[1, 2],\n[3]]"                          => "line 2: this row's length is 1, but the first row's is 2"
+  `table t = [1 2]`                                   => "line 1: expected `,` or `]`, but found `2]`"
+  `table t = []`                                      => "line 1: expected a number, but found `]`"
+  `while a { }`                                       => "line 1: expected a comparison such as `<`, but found `\{`"
+  `for i in 1..2 { a = 1`                             => "line 1: expected `}`, but found the end"
+  `if a < b {} else iffy = 1`                         => "line 1: expected `\{`, but found `iffy`"
+  "a = 1\n2 = a"                                      => "line 2: expected a statement, but found `2`"
+}
+
+test "a grid is read row by row" {
+  [statement] = parse("table t = [[1, -2.5, 3], [4, 5, 6e1],]") else panic("one statement")
+  :written_table("t", grid) = statement.action else panic("a table")
+  expect grid.shape == [2, 3]
+  expect grid.numbers.map(number => number.ordinary) == [1.0, -2.5, 3.0, 4.0, 5.0, 60.0]
+}
+
+test "an assignment knows just where its value is written" {
+  value = each("a", "2", "(a + 1)", "t[1]", "a -\n b^2", "sqrt(a)", "sum(i in 1..2: i)")
+  text = "\n x =  {value}  # why\n y = 1"
+  first = parse(text)[0]
+  :assign(assignment) = first.action else panic("an assignment")
+  expect text[assignment.value_span.start..assignment.value_span.end] == value
+  expect first.line == 2 and first.start == 2
+}
+
+test "blocks that would overflow the stack are refused" {
+  expect complaint(each(`if a < b {`, `if a < b {} else `).repeat(10_000)).contains("nested over")
+}

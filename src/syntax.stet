@@ -1,0 +1,52 @@
+// The statements of the formula language.
+import ./expr { Expr }
+import ./numeral { Numeral }
+
+// One number has the shape [], a list has [count], and a grid has [rows, columns].
+pub data Quantity { shape: List<Int>, numbers: Frozen<List<Numeral>> }
+
+pub fn single(take number: Numeral) -> Quantity {
+  numbers: List<Numeral> = [number]
+  Quantity { shape: [], numbers: Frozen.of(numbers) }
+}
+
+// A symbol comes before any that it starts with, since they're tried in this order.
+pub table Relation | symbol: Str {
+  at_most          | "<="
+  at_least         | ">="
+  less             | "<"
+  greater          | ">"
+  equal            | "=="
+  unequal          | "!="
+}
+
+pub data Comparison { relation: Relation, left: Expr, right: Expr }
+
+pub fn Comparison.source(self) -> Text { "{@left.source()} {@relation.symbol} {@right.source()}" }
+
+// It holds if all the comparisons of any one alternative do.
+pub data Condition { alternatives: List<List<Comparison>> }
+
+// The counts of a loop or a sum. They include both ends.
+pub data Range { counter: Text, is_reversed: Bool, first: Expr, last: Expr }
+
+// `input y[n, m]` takes y from the hull, and gives its sizes the names n and m.
+pub data Input { name: Text, sizes: List<Text> }
+
+// A run of bytes in the formula's text.
+pub data Span { start: Size, end: Size }
+
+// The target is a name or a table's cell.
+pub data Assignment { target: Expr, value: Expr, value_span: Span }
+
+pub type Action =
+  | input(List<Input>)
+  | written_table(Text, Quantity)
+  | blank_table(Text, List<Expr>)
+  | assign(Assignment)
+  | count(Range, List<Statement>)
+  | repeat(Condition, List<Statement>)
+  | choose(Condition, List<Statement>, List<Statement>)
+  | show(List<Text>)
+
+pub data Statement { line: Int, start: Size, action: Action }
