@@ -1,0 +1,65 @@
+// A compiled formula. Each variable, number and intermediate result has a slot of its own in
+// memory, and the tables follow the slots.
+import ./expr { Expr }
+import ./syntax { Comparison, Quantity, Relation }
+
+pub type Address = u32
+
+// A place in the formula that can be named in a report.
+pub type SiteId = u32
+pub data Site { line: Int, subject: Subject }
+pub type Subject = value(Expr) | given(Text) | comparison(Comparison)
+
+pub fn Site.source(self) -> Text {
+  match @subject {
+    :value(expression) => expression.source()
+    :given(name) => name
+    :comparison(comparison) => comparison.source()
+  }
+}
+
+pub type Arithmetic = add | subtract | multiply | divide | negate | sqrt | abs
+
+// An operation that has one operand has it as both `left` and `right`.
+pub data Operation { kind: Arithmetic, to: Address, left: Address, right: Address, site: SiteId }
+
+pub data Test { relation: Relation, left: Address, right: Address, site: SiteId }
+
+// Copies a value that's used as a count or an index, and so has to be whole.
+pub data Count { to: Address, from: Address, site: SiteId }
+
+// A list is a grid with one column.
+pub data Place { table_id: u32, row: Address, column: Address, site: SiteId }
+
+pub type Instruction =
+  | compute(Operation)
+  | move(to: Address, from: Address)
+  | count(Count)
+  | load(to: Address, Place)
+  | store(Place, from: Address)
+  | allocate(Place)  // The place is the new table's last cell.
+  | branch(Test, if_true: Size, if_false: Size)
+  | jump(target: Size)
+  | start_loop(counter: Address, last: Address, step: i8, exit: Size)
+  | next_pass(counter: Address, last: Address, step: i8, body: Size)
+
+pub type Destination = slot(Address) | table_id(u32)
+
+// The hull has to supply an input, with a size for each of these names.
+pub data NamedSize { name: Text, slot: Address }
+pub type Supply = written(Quantity) | input(Text, List<NamedSize>)
+
+// Numbers that are in memory before the program starts.
+pub data Given { destination: Destination, supply: Supply, site: SiteId }
+
+// A result that the formula shows.
+pub data Figure { name: Text, slot: Address }
+
+pub data Program {
+  code: List<Instruction> = [],
+  sites: List<Site> = [],
+  givens: List<Given> = [],
+  figures: List<Figure> = [],
+  slot_count: Address = 0,
+  table_count: u32 = 0,
+}
