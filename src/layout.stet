@@ -1,0 +1,71 @@
+// Where a program's numbers and a hull's go in memory, before the program starts.
+import ./hull { Hull }
+import ./mistake { Mistake }
+import ./numeral { Numeral }
+import ./program { NamedSize, Program, SiteId }
+import ./syntax { Quantity }
+
+pub data Extent { start: Size = 0, rows: Size = 0, columns: Size = 0 }
+pub data Block { start: Size, numbers: Frozen<List<Numeral>>, site: SiteId }
+pub data Layout { size: Size, tables: List<Extent>, blocks: List<Block> = [] }
+
+pub fn of(program: Program, hull: Hull) -> Layout {
+  var layout = Layout {
+    size: program.slot_count,
+    tables: List.filled(program.table_count, Extent {}),
+  }
+
+  var known_sizes = Map<Text, Int>()
+  for given in program.givens {
+    line = program.sites[given.site].line
+    quantity = match given.supply {
+      :written(written) => written
+      :input(name, sizes) => {
+        found = hull.quantities.get(name)
+          else fail Mistake { line, message: "the hull has no `{name}`" }
+        if misfit(found.shape, sizes, edit known_sizes) is some(problem) {
+          fail Mistake { line, message: "the hull's `{name}` {problem}" }
+        }
+
+        for at, size in sizes {
+          numbers = syntax.single(numeral.whole(found.shape[at])).numbers
+          layout.blocks.push(Block { start: size.slot, numbers, site: given.site })
+        }
+
+        found
+      }
+    }
+
+    start = match given.destination {
+      :slot(slot) => Size(slot)
+      :table_id(id) => layout.add_table(id, quantity)
+    }
+
+    layout.blocks.push(Block { start, numbers: quantity.numbers, site: given.site })
+  }
+
+  layout
+}
+
+// Two tables that use the same name for a size have to agree on it.
+fn misfit(shape: [Int], sizes: [NamedSize], edit known: Map<Text, Int>) -> Text? {
+  if shape.size != sizes.size {
+    return "takes {shape.size.with_noun("index", "indexes")}, not {sizes.size}"
+  }
+
+  for at, size in sizes {
+    earlier = known.get_or_insert(size.name, shape[at])
+    if earlier != shape[at] {
+      return "has {shape[at]} for `{size.name}`, which is already {earlier}"
+    }
+  }
+
+  none
+}
+
+fn Layout.add_table(edit self, id: u32, quantity: Quantity) -> Size {
+  start = @size
+  @tables[id] = Extent { start, rows: quantity.shape[0], columns: quantity.shape.get(1) else 1 }
+  @size += quantity.numbers.size
+  start
+}

@@ -1,0 +1,202 @@
+// Runs a program, in doubles or in wide floats.
+import ./layout { Extent, Layout }
+import ./mistake { Mistake }
+import ./numeral { Numeral }
+import ./program { Arithmetic, Count, Operation, Place, Program, SiteId, Test }
+import ./syntax { Relation }
+import ./wide { Wide }
+
+pub trait Precision {
+  read(number: Numeral) -> Self
+  exactly(x: F64) -> Self
+  nearest(self) -> F64
+  apply(self, kind: Arithmetic, right: Self) -> Self
+  order(self, right: Self) -> Int?
+}
+
+pub F64 is Precision {
+  fn read(number: Numeral) -> F64 { number.ordinary }
+  fn exactly(x: F64) -> F64 { x }
+  fn nearest(self) -> F64 { self }
+
+  fn apply(self, kind: Arithmetic, right: F64) -> F64 {
+    match kind {
+      :add => self + right
+      :subtract => self - right
+      :multiply => self * right
+      :divide => self / right
+      :negate => -self
+      :sqrt => @sqrt()
+      :abs => @abs()
+    }
+  }
+
+  fn order(self, right: F64) -> Int? {
+    if self < right { -1 } else if self > right { 1 } else if self == right { 0 } else { none }
+  }
+}
+
+pub Wide is Precision {
+  fn read(number: Numeral) -> Wide { number.wide() }
+  fn exactly(x: F64) -> Wide { wide.from_float(x) }
+  fn nearest(self) -> F64 { @to_float() }
+  fn order(self, right: Wide) -> Int? { @compare(right) }
+
+  fn apply(self, kind: Arithmetic, right: Wide) -> Wide {
+    match kind {
+      :add => @add(right)
+      :subtract => @subtract(right)
+      :multiply => @multiply(right)
+      :divide => @divide(right)
+      :negate => @negated()
+      :sqrt => @sqrt()
+      :abs => @abs()
+    }
+  }
+}
+
+// Only `!=` holds of a NaN, which has no order.
+pub inline fn holds(relation: Relation, order: Int?) -> Bool {
+  sign = order else return relation is :unequal
+  match relation {
+    :less => sign < 0
+    :at_most => sign <= 0
+    :greater => sign > 0
+    :at_least => sign >= 0
+    :equal => sign == 0
+    :unequal => sign != 0
+  }
+}
+
+// What one step did, which is all that an onlooker needs in order to keep up.
+pub type Event =
+  | computed(Operation)
+  | moved(to: Size, from: Size)
+  | counted(Count)
+  | advanced(counter: Size)
+  | tested(Test, outcome: Bool)
+  | grew
+  | jumped
+
+// Adding 1 to a double is exact up to here.
+const max_count = 9007199254740991.0
+
+pub type Machine<N: Precision + Plain> {
+  pub readonly cells: List<N>,
+  pub readonly steps: Int = 0,
+  tables: List<Extent>,
+  next: Size = 0,
+}
+
+pub fn start<N: Precision + Plain>(layout: Layout) -> Machine<N> {
+  var cells = List.filled(layout.size, N.exactly(0.0))
+  for block in layout.blocks {
+    for at, number in block.numbers { cells[block.start + at] = N.read(number) }
+  }
+
+  Machine { cells, tables: layout.tables }
+}
+
+pub fn Machine.is_finished(self, program: Program) -> Bool { @next >= program.code.size }
+
+pub fn Machine.figures(self, program: Program) -> List<N> {
+  program.figures.map(figure => @cells[figure.slot])
+}
+
+pub inline fn Machine.step(edit self, program: Program) -> Event {
+  instruction = program.code[@next]
+  @next += 1
+  @steps += 1
+  match instruction {
+    :compute(operation) => {
+      @cells[operation.to] = @cells[operation.left].apply(operation.kind, @cells[operation.right])
+      :computed(operation)
+    }
+    :move(to, from) => @move(to, from)
+    :load(to, place) => @move(to, @address(place, program))
+    :store(place, from) => @move(@address(place, program), from)
+    :count(count) => {
+      value = @cells[count.from].nearest()
+      if value != value.trunc() or value.abs() > max_count {
+        fail mistake(program, count.site, "is {value}, which can't be used as a count or an index")
+      }
+
+      @cells[count.to] = N.exactly(value)
+      :counted(count)
+    }
+    :allocate(place) => @allocate(place, program)
+    :branch(choice, if_true, if_false) => {
+      outcome = holds(choice.relation, @cells[choice.left].order(@cells[choice.right]))
+      @next = if outcome { if_true } else { if_false }
+      :tested(choice, outcome)
+    }
+    :jump(target) => {
+      @next = target
+      :jumped
+    }
+    :start_loop(counter, last, step, exit) => {
+      if (@cells[last].nearest() - @cells[counter].nearest()) * F64(step) < 0.0 { @next = exit }
+      :jumped
+    }
+    :next_pass(counter, last, step, body) => {
+      count = @cells[counter].nearest()
+      if count != @cells[last].nearest() { @next = body }
+      @cells[counter] = N.exactly(count + F64(step))
+      :advanced(counter)
+    }
+  }
+}
+
+inline fn Machine.move(edit self, to: Size, from: Size) -> Event {
+  @cells[to] = @cells[from]
+  :moved(to, from)
+}
+
+inline fn Machine.indexes(self, place: Place) -> (Int, Int) {
+  (whole(@cells[place.row].nearest()), whole(@cells[place.column].nearest()))
+}
+
+inline fn whole(count: F64) -> Int { count.to_int() else panic("an index has been counted") }
+
+inline fn Machine.address(self, place: Place, program: Program) -> Size {
+  extent = @tables[place.table_id]
+  (row, column) = @indexes(place)
+  if not 1 <= row <= extent.rows { fail out_of_range(program, place, row, extent.rows) }
+  if not 1 <= column <= extent.columns { fail out_of_range(program, place, column, extent.columns) }
+  extent.start + (row - 1) * extent.columns + (column - 1)
+}
+
+fn Machine.allocate(edit self, place: Place, program: Program) -> Event {
+  (rows, columns) = @indexes(place)
+  if rows < 0 or columns < 0 {
+    fail mistake(program, place.site, "can't have a negative size")
+  }
+
+  if i128(rows) * columns > u32.max_value() {
+    fail mistake(program, place.site, "has more cells than can be held in memory")
+  }
+
+  @tables[place.table_id] = Extent { start: @cells.size, rows, columns }
+  @cells.grow_by(rows * columns, N.exactly(0.0))
+  :grew
+}
+
+fn mistake(program: Program, id: SiteId, problem: Str) -> Mistake {
+  site = program.sites[id]
+  Mistake { line: site.line, message: "`{site.source()}` {problem}" }
+}
+
+fn out_of_range(program: Program, place: Place, index: Int, size: Size) -> Mistake {
+  mistake(program, place.site, "has the index {index}, which is outside 1..{size}")
+}
+
+// Runs the program to its end, or until it has taken `max_steps`.
+pub fn run<N: Precision + Plain>(
+  program: Program,
+  layout: Layout,
+  max_steps: Int = Int.max_value(),
+) -> Machine<N> {
+  var machine = start<N>(layout)
+  while not machine.is_finished(program) and machine.steps < max_steps { _ = machine.step(program) }
+  machine
+}
