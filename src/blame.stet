@@ -1,0 +1,105 @@
+// Splits a value's error among the roundings that caused it.
+//
+// An operation's error is its own rounding plus a multiple of each operand's error. So each value
+// carries a list of signed shares, one for each place in the formula whose rounding has reached it,
+// and the shares add up to its error. All passes of a loop add to the same share.
+import ./program { SiteId }
+
+// When a value has more shares than this, the smallest are dropped, and show up as untraced.
+pub const max_shares = 32
+
+// The most that one rounding to a double can change a number by, relative to its size.
+pub const unit_roundoff = F64.epsilon() / 2.0
+
+// A sum, left + right, that was `gain` times smaller than its operands, and so made their relative
+// errors that much larger. A gain of 1 stands for no cancellation.
+pub data Cancellation { site: SiteId = 0, gain: F64 = 1.0, left: F64 = 0.0, right: F64 = 0.0 }
+
+// `culprit` is the cancellation that did the most to magnify the share.
+pub data Share { origin: SiteId, amount: F64, culprit: Cancellation = Cancellation {} }
+
+// The shares are in order of their origins, so that two lists can be merged in one pass.
+pub type Blame { pub readonly shares: List<Share> = [] }
+  // However long a loop runs, what's kept about a value has a fixed limit.
+  claim @shares.size <= max_shares
+
+pub fn Blame.clear(edit self) { @shares.clear() }
+
+// Like an assignment, but it reuses the list's memory.
+pub fn Blame.copy_from(edit self, other: Blame) {
+  @shares.clear()
+  @shares.extend(other.shares)
+}
+
+// Sets this to left × left_weight + right × right_weight.
+pub fn Blame.combine(edit self, left: Blame, left_weight: F64, right: Blame, right_weight: F64) {
+  @shares.clear()
+  var at = 0
+  for share in left.shares {
+    while at < right.shares.size and right.shares[at].origin < share.origin {
+      push_scaled(edit @shares, right.shares[at], right_weight)
+      at += 1
+    }
+
+    if at < right.shares.size and right.shares[at].origin == share.origin {
+      other = right.shares[at]
+      (first, second) = (share.amount * left_weight, other.amount * right_weight)
+      larger = if first.abs() >= second.abs() { share } else { other }
+      push_scaled(edit @shares, Share { ..larger, amount: first + second }, 1.0)
+      at += 1
+    } else {
+      push_scaled(edit @shares, share, left_weight)
+    }
+  }
+
+  for share in right.shares[at..] { push_scaled(edit @shares, share, right_weight) }
+  drop_smallest(edit @shares)
+}
+
+// A share that's too large for a double can't be followed any further, and becomes untraced.
+inline fn push_scaled(edit shares: List<Share>, share: Share, weight: F64) {
+  amount = share.amount * weight
+  if amount != 0.0 and amount.is_finite() { shares.push(Share { ..share, amount }) }
+}
+
+inline fn drop_smallest(edit shares: List<Share>) {
+  while shares.size > max_shares {
+    var smallest = 0, least = F64.infinity()
+    for at, share in shares {
+      if share.amount.abs() < least { (smallest, least) = (at, share.amount.abs()) }
+    }
+
+    _ = shares.remove(smallest)
+  }
+}
+
+pub fn Blame.add_rounding(edit self, origin: SiteId, amount: F64) {
+  if amount == 0.0 or not amount.is_finite() { return }
+  at = @shares.partition_point(share => share.origin < origin)
+  if at < @shares.size and @shares[at].origin == origin {
+    @shares[at].amount += amount
+  } else {
+    @shares.insert(at, Share { origin, amount })
+    drop_smallest(edit @shares)
+  }
+}
+
+// Records that these shares have just been through a sum, whose true value is `total`.
+pub fn Blame.pass_through(edit self, step: Cancellation, total: F64) {
+  per_rounding = 1.0 / (total.abs() * unit_roundoff)
+  for edit share in @shares {
+    // A running total may cancel a little in each pass, so one site's gains are multiplied.
+    if share.culprit.site == step.site {
+      gain = share.culprit.gain * step.gain
+      if step.gain > 1.0 { share.culprit = step }
+      share.culprit.gain = gain
+    } else if step.gain > share.culprit.gain {
+      share.culprit = step
+    }
+
+    // A cancellation is forgiven once the value has grown enough to make the share small again.
+    magnified = share.amount.abs() * per_rounding
+    if magnified < share.culprit.gain { share.culprit.gain = magnified }
+    if not share.culprit.gain > 1.0 { share.culprit.gain = 1.0 }
+  }
+}
