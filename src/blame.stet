@@ -23,6 +23,8 @@ pub type Blame { pub readonly shares: List<Share> = [] }
   // However long a loop runs, what's kept about a value has a fixed limit.
   claim @shares.size <= max_shares
 
+pub fn empty() -> Blame { Blame {} }
+
 pub fn Blame.clear(edit self) { @shares.clear() }
 
 // Like an assignment, but it reuses the list's memory.

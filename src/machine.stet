@@ -88,7 +88,7 @@ pub type Machine<N: Precision + Plain> {
   next: Size = 0,
 }
 
-pub fn start<N: Precision + Plain>(layout: Layout) -> Machine<N> {
+fn start<N: Precision + Plain>(layout: Layout) -> Machine<N> {
   var cells = List.filled(layout.size, N.exactly(0.0))
   for block in layout.blocks {
     for at, number in block.numbers { cells[block.start + at] = N.read(number) }
@@ -103,7 +103,7 @@ pub fn Machine.figures(self, program: Program) -> List<N> {
   program.figures.map(figure => @cells[figure.slot])
 }
 
-pub inline fn Machine.step(edit self, program: Program) -> Event {
+inline fn Machine.step(edit self, program: Program) -> Event {
   instruction = program.code[@next]
   @next += 1
   @steps += 1
@@ -190,13 +190,27 @@ fn out_of_range(program: Program, place: Place, index: Int, size: Size) -> Mista
   mistake(program, place.site, "has the index {index}, which is outside 1..{size}")
 }
 
-// Runs the program to its end, or until it has taken `max_steps`.
+// Runs the program to its end, or until it has taken `max_steps`. After each step, `watch` is told
+// what happened and may read the memory, but has no way to change it.
+pub inline fn run_watched<N: Precision + Plain>(
+  program: Program,
+  layout: Layout,
+  max_steps: Int,
+  watch: fn(Event, [N]),
+) -> Machine<N> {
+  var machine = start<N>(layout)
+  while not machine.is_finished(program) and machine.steps < max_steps {
+    event = machine.step(program)
+    watch(event, machine.cells)
+  }
+
+  machine
+}
+
 pub fn run<N: Precision + Plain>(
   program: Program,
   layout: Layout,
   max_steps: Int = Int.max_value(),
 ) -> Machine<N> {
-  var machine = start<N>(layout)
-  while not machine.is_finished(program) and machine.steps < max_steps { _ = machine.step(program) }
-  machine
+  run_watched<N>(program, layout, max_steps, (_, _) => {})
 }

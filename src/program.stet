@@ -20,8 +20,10 @@ pub fn Site.source(self) -> Text {
 
 pub type Arithmetic = add | subtract | multiply | divide | negate | sqrt | abs
 
-// An operation that has one operand has it as both `left` and `right`.
+// An operation that has one operand has it as both `left` and `right`. It never overwrites an
+// operand, so the shadow can still read those afterward.
 pub data Operation { kind: Arithmetic, to: Address, left: Address, right: Address, site: SiteId }
+  where to != left, to != right
 
 pub data Test { relation: Relation, left: Address, right: Address, site: SiteId }
 

@@ -38,3 +38,20 @@ pub fn expression(edit rng: Rng, depth: Int, counters: Int = 0) -> Expr {
   if operator.arity == 1 { return expr.unary(operator, first) }
   expr.binary(operator, first, expression(edit rng, depth - 1, counters))
 }
+
+// Gives values to the names that `expression` uses. Two of them are nearly equal.
+pub const values = "a = 1.7  b = 1.700001  c = -3e7  table t = [0.3, 7.1, 0.30001]\n"
+
+// Returns a formula with a loop, a branch and a table that's written to.
+pub fn formula(edit rng: Rng) -> Text {
+  parts = List.filled_by(5, _ => expression(edit rng, 3).source())
+  """
+    {values}
+    for k in 1..3 \{
+      a = {parts[0]}
+      if {parts[1]} < {parts[2]} \{ t[k] = {parts[3]} } else \{ b = a }
+    }
+    r = {parts[4]}
+    show a, b, r
+    """
+}

@@ -1,0 +1,80 @@
+import random
+import ./compiler
+import ./hull { Hull }
+import ./samples
+
+fn traced(text: Str) -> (Program, Trace) {
+  program = compiler.compile(text)
+  (program, follow(program, layout.of(program, Hull {})))
+}
+
+// Returns the rounding with the largest share of the first figure's error, and what magnified it.
+fn verdict(text: Str) -> Text {
+  (program, found) = traced(text)
+  share = found.figures[0].blame.shares.max_by(share => share.amount.abs()) else return "exact"
+  origin = program.sites[share.origin].source()
+  if share.culprit.gain < 4.0 {
+    origin
+  } else {
+    "{origin}, by {program.sites[share.culprit.site].source()}"
+  }
+}
+
+test verdict {
+  `r = 1024 * 0.25 - 255 show r`                        => "exact"
+  `r = 2 * 0.1 show r`                                  => "0.1"
+  `a = 1e9 + 1 / 3  r = 5 * (a - 1e9) + 1 - 0.5 show r` => "1e9 + 1 / 3, by a - 1e9"
+  `a = 100000001 table t[2] t[2] = a * a  r = sqrt(t[2] + -1e16) show r` => "a * a, by t[2] + -1e16"
+  `r = 1000.1 - 1000 show r`                            => "1000.1, by 1000.1 - 1000"
+  // The cancellation does no harm, since its result is then added to something much larger.
+  `r = (1000.1 - 1000) + 1048576 / 3 show r`            => "1000.1 - 1000 + 1048576 / 3"
+  // No one pass cancels much.
+  `r = 1024.1 d = 512 for i in 1..10 { r = r - d  d = d / 2 } show r` => "1024.1, by r - d"
+  // The error in `a` cancels itself.
+  `a = 1000.1 r = (a - a) + 1 / 3 show r`               => "1 / 3"
+}
+
+test "shadowing never changes the ordinary result" (seed: u64) {
+  var rng = random.new(seed)
+  (program, found) = traced(samples.formula(edit rng))
+  plain = machine.run<F64>(program, layout.of(program, Hull {})).figures(program)
+  expect found.figures.map(figure => figure.ordinary.bits()) == plain.map(x => x.bits())
+}
+
+// Each operation is tried on operands whose errors are small, large or larger than themselves.
+test "the shares add up to the error" {
+  operands = [
+    "0.7",
+    "1e6 + 0.1 - 1e6",
+    "1e16 + 2.9 - 1e16",
+    "1e16 + 2.9 - 1e16 - 2.5",
+    "2.5 - (1e16 + 2.9 - 1e16)",
+  ]
+  result = each(
+    "a + b",
+    "a - b",
+    "a * b",
+    "a / b",
+    "a * a",
+    "-a",
+    "abs(a)",
+    "sqrt(abs(a))",
+    "a^5",
+    "careful_sum(i in 1..9: a / i + b)",
+  )
+  for a in operands {
+    for b in operands {
+      figure = traced("a = {a}  b = {b}  r = {result}  show r").1.figures[0]
+      gross = figure.blame.shares.sum(share => share.amount.abs())
+      expect figure.untraced().abs() <= 1e-13 * gross + 1e-150
+    }
+  }
+}
+
+test "a long loop's roundings are all in one share" {
+  (_, found) = traced(`r = 0 for i in 1..5000 { r = r + 0.1 } show r`)
+  figure = found.figures[0]
+  expect found.operations == 5000 and figure.blame.shares.size == 2
+  expect figure.shadow.to_float() == 500.0
+    and figure.untraced().abs() < 1e-12 * figure.error().abs()
+}
