@@ -1,9 +1,11 @@
 // Repeats each step of an ordinary run in wide floats, and keeps the blame for their difference.
 // The shadow stays on the ordinary run's path, and only ever reads that run's memory.
+import hint
+import ./accuracy
 import ./blame { Blame, Cancellation }
 import ./layout { Layout }
 import ./machine { Event, Precision }
-import ./program { Arithmetic, Operation, Program }
+import ./program { Arithmetic, Count, Operation, Program, SiteId, Test }
 import ./wide { Wide }
 
 // One value, as each precision has it.
@@ -11,13 +13,28 @@ pub data Evidence { ordinary: F64, shadow: Wide, blame: Blame }
 
 pub fn Evidence.error(self) -> F64 { wide.from_float(@ordinary).subtract(@shadow).to_float() }
 
+pub fn Evidence.digits(self) -> F64 { accuracy.digits(@ordinary, @shadow) }
+
 // The part of the error that no share accounts for.
 pub fn Evidence.untraced(self) -> F64 { @error() - @blame.shares.sum(share => share.amount) }
+
+pub type Parting =
+  | branch(outcome: Bool)  // The evidence is the comparison's left side minus its right.
+  | count  // The evidence is the count or the index.
+  | range(ordinary: F64, shadow: Wide)  // The evidence is the operand with the larger error.
+
+// A site where the two runs disagreed about more than digits. Only the first time is described.
+pub data Incident { parting: Parting, evidence: Evidence, times: Int = 1 }
 
 // `near` is the double nearest to `value`.
 type Cell { value: Wide = wide.zero, near: F64 = 0.0, blame: Blame = blame.empty() }
 
-type Shadow { cells: List<Cell>, scratch: Blame = blame.empty(), operations: Int = 0 }
+type Shadow {
+  cells: List<Cell>,
+  scratch: Blame = blame.empty(),
+  operations: Int = 0,
+  incidents: Map<SiteId, Incident> = Map(),
+}
 
 fn Shadow.new(layout: Layout) -> Shadow {
   var cells = List.filled(layout.size, Cell {})
@@ -43,10 +60,11 @@ inline fn Shadow.follow(edit self, event: Event, ordinary: [F64]) {
         target.blame.copy_from(source.blame)
       })
     }
-    :counted(count) => @set_exactly(count.to, ordinary[count.to])
+    :counted(count) => @count(count, ordinary)
+    :tested(choice, outcome) => @retest(choice, outcome, ordinary)
     :advanced(counter) => @set_exactly(counter, ordinary[counter])
     :grew => @cells.grow_to(ordinary.size, Cell {})
-    :tested(_, _) | :jumped => {}
+    :jumped => {}
   }
 }
 
@@ -54,6 +72,55 @@ fn Shadow.set_exactly(edit self, at: Size, count: F64) {
   edit cell = @cells[at]
   (cell.value, cell.near) = (wide.from_float(count), count)
   cell.blame.clear()
+}
+
+// Counts the incident, and returns true if it's the site's first, which the caller then describes.
+fn Shadow.is_first_at(edit self, site: SiteId) -> Bool {
+  edit incident = @incidents.get(site) else return true
+  incident.times += 1
+  false
+}
+
+fn Shadow.count(edit self, count: Count, ordinary: [F64]) {
+  if @cells[count.from].near != ordinary[count.from] and @is_first_at(count.site) {
+    @incidents[count.site] = Incident { parting: :count, evidence: @evidence(count.from, ordinary) }
+  }
+
+  @set_exactly(count.to, ordinary[count.to])
+}
+
+fn Shadow.retest(edit self, choice: Test, outcome: Bool, ordinary: [F64]) {
+  order = @cells[choice.left].value.compare(@cells[choice.right].value)
+  if machine.holds(choice.relation, order) == outcome or not @is_first_at(choice.site) { return }
+
+  (left, right) = (@evidence(choice.left, ordinary), @evidence(choice.right, ordinary))
+  var gap = Evidence {
+    ordinary: left.ordinary - right.ordinary,
+    shadow: left.shadow.subtract(right.shadow),
+    blame: blame.empty(),
+  }
+
+  gap.blame.combine(left.blame, 1.0, right.blame, -1.0)
+  @incidents[choice.site] = Incident { parting: :branch(outcome), evidence: gap }
+}
+
+// Shares are doubles, so they can only follow a value that's within a double's normal range.
+inline fn Cell.is_in_range(self, ordinary: F64) -> Bool {
+  ordinary.is_finite()
+    and (@value.kind is :zero or F64.smallest_normal() <= @near.abs() <= F64.max_value())
+}
+
+// Notes a result that's out of range, unless an operand already was.
+fn Shadow.leave_range(edit self, operation: Operation, ordinary: [F64]) {
+  hint.cold_path()
+  operands = [operation.left, operation.right]
+  if not operands.all(at => @cells[at].is_in_range(ordinary[at])) { return }
+  if not @is_first_at(operation.site) { return }
+
+  (left, right) = (@evidence(operation.left, ordinary), @evidence(operation.right, ordinary))
+  evidence = if right.digits() < left.digits() { right } else { left }
+  parting = Parting.range(ordinary[operation.to], @cells[operation.to].value)
+  @incidents[operation.site] = Incident { parting, evidence }
 }
 
 fn Shadow.compute(edit self, operation: Operation, ordinary: [F64]) {
@@ -85,6 +152,7 @@ fn Shadow.compute(edit self, operation: Operation, ordinary: [F64]) {
   edit cell = @cells[operation.to]
   (cell.value, cell.near) = (value, c.shadow)
   swap(edit cell.blame, edit @scratch)
+  if not cell.is_in_range(c.ordinary) { @leave_range(operation, ordinary) }
 }
 
 data Pair { ordinary: F64, shadow: F64 }
@@ -123,7 +191,12 @@ fn Shadow.evidence(self, at: Size, ordinary: [F64]) -> Evidence {
   Evidence { ordinary: ordinary[at], shadow: @cells[at].value, blame: @cells[at].blame }
 }
 
-pub data Trace { figures: List<Evidence>, operations: Int, steps: Int }
+pub data Trace {
+  figures: List<Evidence>,
+  incidents: Map<SiteId, Incident>,
+  operations: Int,
+  steps: Int,
+}
 
 pub fn follow(program: Program, layout: Layout) -> Trace {
   var shadow = Shadow.new(layout)
@@ -134,5 +207,10 @@ pub fn follow(program: Program, layout: Layout) -> Trace {
     (event, ordinary) => shadow.follow(event, ordinary),
   )
   figures = program.figures.map(figure => shadow.evidence(figure.slot, finished.cells))
-  Trace { figures, operations: shadow.operations, steps: finished.steps }
+  Trace {
+    figures,
+    incidents: shadow.incidents,
+    operations: shadow.operations,
+    steps: finished.steps,
+  }
 }

@@ -78,3 +78,39 @@ test "a long loop's roundings are all in one share" {
   expect figure.shadow.to_float() == 500.0
     and figure.untraced().abs() < 1e-12 * figure.error().abs()
 }
+
+fn incidents(text: Str) -> Text {
+  (program, found) = traced(text + " r = 0 show r")
+  found.incidents
+    .map((site, incident) => {
+      kind = match incident.parting {
+        :branch(outcome) => "was {outcome}"
+        :count => "counted"
+        :range(ordinary, _) => "gave {ordinary}"
+      }
+
+      "{program.sites[site].source()} {kind} x{incident.times}"
+    })
+    .join("; ")
+}
+
+test incidents {
+  `if 1e16 + 1 > 1e16 {}`                              => "1e16 + 1 > 1e16 was false x1"
+  `if 1e15 + 1 > 1e15 {}`                              => ""
+  `for i in 1..9 { if i > 2 and 1e17 + i == 1e17 {} }` => "1e17 + i == 1e17 was true x6"
+  `e = 1 while 1 + e > 1 { e = e / 2 }`                => "1 + e > 1 was false x1"
+  `a = max(1e16, 1e16 + 1)`                            => "max(1e16, 1e16 + 1) was true x1"
+  `table t[2] a = t[1e16 + 1 - 1e16 + 1]`              => "1e16 + 1 - 1e16 + 1 counted x1"
+  `table t[2] a = t[0.1 * 10]`                         => ""
+  `a = 2 * (1 / (1e16 + 1 - 1e16))`                    => "1 / (1e16 + 1 - 1e16) gave Infinity x1"
+  `a = 1e-200 * 1e-200 * 2`                            => "1e-200 * 1e-200 gave 0 x1"
+}
+
+// A run in wide floats alone picks its own branches. Unless it was told of, there's no difference.
+test "with no incident, the shadow is what wide floats give on their own" (seed: u64) {
+  var rng = random.new(seed)
+  (program, found) = traced(samples.formula(edit rng))
+  alone = machine.run<Wide>(program, layout.of(program, Hull {})).figures(program)
+  has_parted = found.incidents.any((_, incident) => incident.parting is :branch(_) | :count)
+  expect has_parted or found.figures.map(figure => figure.shadow) == alone
+}
