@@ -43,6 +43,8 @@ pub fn of(take head: Head, parts: [Expr]) -> Expr {
   Expr { head, parts: parts.map(part => Frozen.of(part)) }
 }
 
+pub fn zero() -> Expr { Expr { head: :number(numeral.whole(0)) } }
+
 pub fn unary(operator: Operator, take operand: Expr) -> Expr {
   Expr { head: :apply(operator), parts: [Frozen.of(operand)] }
 }
@@ -88,3 +90,29 @@ pub fn Expr.source(self) -> Text {
 }
 
 fn Expr.listed_parts(self) -> Text { @parts.map(part => part.source()).join(", ") }
+
+pub fn named(name: Str) -> Expr { Expr { head: :name(name) } }
+
+pub fn Expr.size(self) -> Int { 1 + @parts.sum(part => part.size()) }
+
+// Returns true if the name appears anywhere, as a value, a table or a counter.
+pub fn Expr.mentions(self, name: Str) -> Bool {
+  is_here = match @head {
+    :name(own) | :cell(own) => own == name
+    :series(series) => series.counter == name
+    :number(_) | :apply(_) | :power(_) => false
+  }
+
+  is_here or @parts.any(part => part.mentions(name))
+}
+
+pub inline fn Expr.with_parts(self, change: fn(Expr) -> Expr) -> Expr {
+  Expr { head: @head, parts: @parts.map(part => Frozen.of(change(part))) }
+}
+
+// Puts `value` wherever the name is used, except in a sum that has it as its own counter.
+pub fn Expr.substituted(self, name: Str, value: Expr) -> Expr {
+  if @head is :name(own) and own == name { return copy value }
+  if @head is :series(series) and series.counter == name { return self }
+  @with_parts(part => part.substituted(name, value))
+}

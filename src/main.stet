@@ -8,11 +8,13 @@ import ./layout
 import ./machine
 import ./mistake { Mistake }
 import ./shipyard
+import ./trace_report
 
 // Finds where a formula loses its digits, by running it beside a 512-bit float.
 type Command =
-  | run(formula: cli.File, HullChoice)  // print the figures at ordinary precision
-  | hull(number: Int)                   // print a made-up hull, as a hull file
+  | run(formula: cli.File, HullChoice)    // print the figures at ordinary precision
+  | trace(formula: cli.File, HullChoice)  // show which operations lost the figures' digits
+  | hull(number: Int)                     // print a made-up hull, as a hull file
 
 data HullChoice {
   hull: cli.File?,  // take the inputs from this file, instead of from made-up hull 1
@@ -49,11 +51,21 @@ fn run(text: Str, inputs: Hull) -> Text {
   lines
 }
 
+fn traced(text: Str, inputs: Hull) -> Text {
+  program = compiler.compile(text)
+  trace_report.write(program, layout.of(program, inputs))
+}
+
+// Reads a formula for `work`, and names its file in any mistake that's found.
+fn with_formula(file: cli.File, work: fn(Str) -> Text fails Mistake | Failure) -> Text {
+  text = read(file)
+  work(text) catch Mistake(e) { fail mistake_in(file, e) }
+}
+
 fn answer(command: Command) -> Text {
   match command {
-    :run(formula, choice) => run(read(formula), choice.read()) catch Mistake(e) {
-      fail mistake_in(formula, e)
-    }
+    :run(formula, choice) => with_formula(formula, text => run(text, choice.read()))
+    :trace(formula, choice) => with_formula(formula, text => traced(text, choice.read()))
     :hull(number) => shipyard.drawing(number)
   }
 }

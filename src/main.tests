@@ -59,3 +59,13 @@ test "a reader that goes away ends the tool with 141" with scenarios {
     expect process.wait_for_exit(1m) == 141
   })
 }
+
+test "trace finds the subtraction that spoils the longitudinal height" with scenarios {
+  with_tool(() => {
+    report = run_command("trace stability.calc").stdout
+    plain = run_command("run stability.calc").stdout
+    expect plain.lines().all(line => report.lines().has(line))
+    expect report.contains("Line 37: `inertia - moment^2 / area` cancels about 7.9 digits")
+    expect report.contains("line 34, rounding `inertia + strip * east^2`")
+  })
+}

@@ -5,6 +5,7 @@ import ./accuracy
 import ./blame { Blame, Cancellation }
 import ./layout { Layout }
 import ./machine { Event, Precision }
+import ./mistake { Mistake }
 import ./program { Arithmetic, Count, Operation, Program, SiteId, Test }
 import ./wide { Wide }
 
@@ -213,4 +214,18 @@ pub fn follow(program: Program, layout: Layout) -> Trace {
     operations: shadow.operations,
     steps: finished.steps,
   }
+}
+
+// The figures that wide floats reach when they choose their own branches.
+pub type OwnPath = finished(List<Wide>) | failed(Mistake) | too_long
+
+// Another precision or another form of a formula may need more passes of a `while`, or never stop.
+pub fn step_allowance(ordinary_steps: Int) -> Int { 50 * ordinary_steps + 100_000 }
+
+pub fn own_path(program: Program, layout: Layout, ordinary_steps: Int) -> OwnPath {
+  alone = machine.run<Wide>(program, layout, step_allowance(ordinary_steps)) catch e {
+    return :failed(e)
+  }
+
+  if alone.is_finished(program) { :finished(alone.figures(program)) } else { :too_long }
 }

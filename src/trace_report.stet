@@ -1,0 +1,154 @@
+// The report that `trace` prints.
+import ./accuracy
+import ./blame { Cancellation, Share }
+import ./layout { Layout }
+import ./program { Program, Site, SiteId }
+import ./shadow { Evidence, Incident, OwnPath }
+import ./wide { Wide }
+import ./wording { percent, quoted, rough, wide_number }
+
+// A figure with this many digits has only been rounded a few times, and isn't explained.
+const sound_digits = 15.0
+
+// A share of the error that's less than this isn't listed by itself.
+const least_share = 0.01
+
+// A cancellation isn't named unless it magnified a share by this much.
+const least_gain = 4.0
+
+pub fn write(program: Program, layout: Layout) -> Text {
+  found = shadow.follow(program, layout)
+  has_parted = found.incidents.any((_, incident) => incident.parting is :branch(_) | :count)
+  own_path: OwnPath? = if has_parted { shadow.own_path(program, layout, found.steps) } else { none }
+
+  var out = ""
+  for at, figure in program.figures {
+    evidence = found.figures[at]
+    out.add("{figure.name} = {evidence.ordinary}\n")
+    if own_path is some(path) { out.add("  {own_path_line(path, at, evidence.ordinary)}\n") }
+    speaker = if has_parted { "Kept to the ordinary branches, the shadow" } else { "The shadow" }
+    out.add("  {speaker} gives {agreement(evidence.ordinary, evidence.shadow)}.\n")
+    if evidence.digits() < sound_digits { explain(edit out, program, evidence) }
+    out.add("\n")
+  }
+
+  for site, incident in found.incidents {
+    describe(edit out, program, program.sites[site], incident)
+  }
+
+  if not has_parted {
+    out.add("The shadow would have taken every branch the same way.\n")
+  }
+
+  out.add("{found.operations.with_noun("operation was", "operations were")} shadowed. ")
+  out.add("The shadow rounds too, so this is evidence about these inputs only.\n")
+  out
+}
+
+fn agreement(ordinary: F64, truth: Wide) -> Text {
+  digits = accuracy.digits(ordinary, truth).to_fixed(1)
+  error = rough(accuracy.relative_error(ordinary, truth))
+  "{wide_number(truth)}: {digits} of 16 digits agree (relative error {error})"
+}
+
+fn own_path_line(path: OwnPath, figure: Size, ordinary: F64) -> Text {
+  outcome = match path {
+    :finished(figures) => "gives {agreement(ordinary, figures[figure])}"
+    :failed(mistake) => "stops at line {mistake.line}: {mistake.message}"
+    :too_long => "runs far longer than the ordinary run did, and was stopped"
+  }
+
+  "Taking its own branches, the shadow {outcome}."
+}
+
+// Lists the shares of an error, under the cancellations that magnified them.
+fn explain(edit out: Text, program: Program, evidence: Evidence) {
+  error = evidence.error()
+  if error == 0.0 or not error.is_finite() { return }
+  if is_shadow_noise(evidence) {
+    out.add("  That's within the shadow's own rounding of zero, so the true value may be 0.\n")
+    if evidence.ordinary == 0.0 { return }
+  }
+
+  var groups = Map<SiteId?, List<Share>>(), unlisted = 0.0
+  for share in evidence.blame.shares.sorted_by(share => -share.amount.abs()) {
+    if (share.amount / error).abs() < least_share {
+      unlisted += share.amount / error
+    } else {
+      culprit: SiteId? = if share.culprit.gain >= least_gain { share.culprit.site } else { none }
+      groups.get_or_insert(culprit, []).push(share)
+    }
+  }
+
+  for culprit, shares in groups {
+    if culprit is none {
+      out.add("  No cancellation magnified these shares of the error:\n")
+    } else {
+      name_cancellation(edit out, program, shares[0].culprit)
+    }
+
+    for share in shares {
+      list_share(edit out, share.amount / error, rounding_at(program.sites[share.origin]))
+    }
+  }
+
+  untraced = evidence.untraced() / error
+  if max(unlisted.abs(), untraced.abs()) >= least_share { out.add("  The rest of the error:\n") }
+  if unlisted.abs() >= least_share { list_share(edit out, unlisted, "smaller roundings") }
+  if untraced.abs() >= least_share { list_share(edit out, untraced, "untraced") }
+}
+
+// The shadow's roundings are about 2^459 times smaller than the ordinary ones that it has tracked.
+fn is_shadow_noise(evidence: Evidence) -> Bool {
+  gross = evidence.blame.shares.sum(share => share.amount.abs())
+  evidence.shadow.kind is :finite and evidence.shadow.to_float().abs() < gross.ldexp(-440)
+}
+
+fn name_cancellation(edit out: Text, program: Program, culprit: Cancellation) {
+  site = program.sites[culprit.site]
+  at_once = max(culprit.left.abs(), culprit.right.abs()) / (culprit.left + culprit.right).abs()
+  gain = culprit.gain.max_ignoring_nan(at_once)
+  lost = if gain < 1e16 { "about {gain.log10().to_fixed(1)} digits" } else { "every digit" }
+  sign = if culprit.right < 0.0 { "-" } else { "+" }
+  out.add("  Line {site.line}: {quoted(site.source())} cancels {lost}, in\n")
+  out.add("      {culprit.left} {sign} {culprit.right.abs()}\n")
+  out.add("    It magnified these shares of the error:\n")
+}
+
+fn list_share(edit out: Text, fraction: F64, cause: Str) {
+  out.add("    {percent(fraction).pad_start(7)}  {cause}\n")
+}
+
+fn rounding_at(site: Site) -> Text {
+  verb = if site.subject is :given(_) { "reading" } else { "rounding" }
+  "line {site.line}, {verb} {quoted(site.source())}"
+}
+
+fn describe(edit out: Text, program: Program, site: Site, incident: Incident) {
+  evidence = incident.evidence
+  (headline, subject) = match incident.parting {
+    :branch(outcome) => (branch_headline(site, outcome), "left minus right")
+    :count => ("is another count or index in the shadow", "it")
+    :range(ordinary, value) => (
+      "leaves the range of ordinary numbers, giving {ordinary} where the shadow has {wide_number(value)}",
+      "its less accurate operand",
+    )
+  }
+
+  out.add("Line {site.line}: {quoted(site.source())} {headline}.\n")
+  times = if incident.times == 1 {
+    "once, when"
+  } else {
+    "{incident.times.with_commas()} times. The first time,"
+  }
+
+  out.add("  That happened {times} {subject} was {evidence.ordinary}, ")
+  out.add("and the shadow's was {wide_number(evidence.shadow)}.\n")
+  if evidence.digits() < sound_digits { explain(edit out, program, evidence) }
+  out.add("\n")
+}
+
+fn branch_headline(site: Site, outcome: Bool) -> Text {
+  if site.subject is not :comparison(_) { return "picks the other value in the shadow" }
+  "is {outcome}, but the shadow finds it {not outcome}"
+}

@@ -1,0 +1,56 @@
+import ./compiler
+import ./hull { Hull }
+
+fn report(text: Str) -> Text {
+  program = compiler.compile(text)
+  write(program, layout.of(program, Hull {}))
+}
+
+test "it points to the subtraction, and to the rounding that it magnified" {
+  expect report("big = 100000001\nsquare = big * big\nr = square - 1e16\nshow big, r") == """
+    big = 100000001
+      The shadow gives 100000001: 16.0 of 16 digits agree (relative error 0).
+
+    r = 200000000
+      The shadow gives 200000001: 8.3 of 16 digits agree (relative error 5.0e-9).
+      Line 3: `square - 1e16` cancels about 7.7 digits, in
+          10000000200000000 - 10000000000000000
+        It magnified these shares of the error:
+          +100%  line 2, rounding `big * big`
+
+    The shadow would have taken every branch the same way.
+    2 operations were shadowed. The shadow rounds too, so this is evidence about these inputs only.
+
+    """
+}
+
+test "a branch that parts is explained, and the figure is judged on both paths" {
+  text = report("margin = 1e16 + 1 - 1e16\nif margin > 0.5 \{ r = 1 } else \{ r = 2 }\nshow r")
+  expect text.contains("Taking its own branches, the shadow gives 1: 0.0 of 16 digits agree")
+  expect text.contains("Kept to the ordinary branches, the shadow gives 2: 16.0 of 16")
+  expect text.contains("Line 2: `margin > 0.5` is false, but the shadow finds it true.")
+  expect text.contains("once, when left minus right was -0.5, and the shadow's was 0.5.")
+  expect text.contains("+100%  line 1, rounding `1e16 + 1`")
+  expect not text.contains("every branch the same way")
+}
+
+test "the shadow's own path may fail, or never end" {
+  expect report(`table t[1] r = t[1e16 + 1 - 1e16 + 1] show r`)
+    .contains("the shadow stops at line 1: `t[1e16 + 1 - 1e16 + 1]` has the index 2")
+  expect report(`r = 1 while 1e16 + r > 1e16 {} show r`).contains("and was stopped")
+}
+
+test "a division by a difference that vanished blames that difference" {
+  text = report("d = 1e16 + 1 - 1e16\nr = 1 / d\nshow r")
+  expect text.contains("Line 2: `1 / d` leaves the range of ordinary numbers, giving Infinity")
+  expect text.contains("Line 1: `1e16 + 1 - 1e16` cancels every digit")
+}
+
+test "the shadow owns up to its own rounding" {
+  expect report("r = sum(i in 1..10: 0.1) - 1 show r").contains("the true value may be 0")
+}
+
+test "shares that were dropped are shown as untraced" {
+  text = report("r = {List.filled(100, "(1000.1 - 1000)").join(" + ")} show r")
+  expect text.contains("+68%  untraced")
+}
