@@ -1,0 +1,179 @@
+// Applies the rules to expressions. Everything that's returned is algebraically equal to what was
+// given, wherever both are defined.
+import ./expr { Expr, Series }
+import ./rules { Rule, Rulebook }
+import ./terms
+
+type Bindings = Map<Text, Expr>
+
+// Returns each way that the pattern fits. Sums and products are matched in both orders.
+fn fits(pattern: Expr, subject: Expr, known: Bindings) -> List<Bindings> {
+  if pattern.head is :name(name) { return bind(name, subject, known) }
+  if pattern.head is :series(series) { return series_fits(series.counter, pattern, subject, known) }
+  if pattern.head != subject.head { return [] }
+
+  var found = parts_fit(pattern.parts, subject.parts, known)
+  if pattern.head is :apply(:add | :multiply) {
+    found.append(parts_fit(pattern.parts, subject.parts.reversed(), known))
+  }
+
+  found
+}
+
+fn bind(name: Str, subject: Expr, known: Bindings) -> List<Bindings> {
+  if known.get(name) is some(earlier) and earlier != subject { return [] }
+  var extended = copy known
+  extended[name] = copy subject
+  [extended]
+}
+
+fn parts_fit(
+  patterns: [Frozen<Expr>],
+  subjects: [Frozen<Expr>],
+  known: Bindings,
+) -> List<Bindings> {
+  var found: List<Bindings> = [copy known]
+  for at, pattern in patterns {
+    found = found.flat_map(so_far => fits(pattern, subjects[at], so_far))
+  }
+
+  found
+}
+
+// All the sums that a rule matches are given the counter of the first.
+fn series_fits(counter: Str, pattern: Expr, subject: Expr, known: Bindings) -> List<Bindings> {
+  :series(series) = subject.head else return []
+  own = expr.named(series.counter)
+  shared = known.get(counter) else own
+  if shared != own and subject.parts[2].mentions(shared.source()) { return [] }
+
+  var parts = copy subject.parts
+  parts[2] = Frozen.of(parts[2].substituted(series.counter, shared))
+  bind(counter, shared, known).flat_map(so_far => parts_fit(pattern.parts, parts, so_far))
+}
+
+fn filled(template: Expr, known: Bindings) -> Expr {
+  if template.head is :name("x_first") {
+    return known["x"].substituted(known["i"].source(), known["p"])
+  }
+
+  if template.head is :name(name) { return copy known[name] }
+  with_counter(template.with_parts(part => filled(part, known)), known)
+}
+
+fn with_counter(take expression: Expr, known: Bindings) -> Expr {
+  :series(series) = expression.head else return expression
+  Expr {
+    head: :series(Series { counter: known[series.counter].source() }),
+    parts: expression.parts,
+  }
+}
+
+fn first_fit(choices: [Rule], subject: Expr) -> (Rule, Bindings)? {
+  for rule in choices {
+    if fits(rule.before, subject, Bindings()).first() is some(known) { return (rule, known) }
+  }
+
+  none
+}
+
+// Removes what cancels or does nothing. A sum in which nothing cancels keeps its order.
+pub fn tidied(expression: Expr, book: Rulebook) -> Expr {
+  if terms.is_sum(expression) {
+    inner = with_terms_tidied(expression, book)
+    kept = terms.canceled(terms.split(inner))
+    return if kept.size < written_terms(inner) { terms.join(kept) } else { inner }
+  }
+
+  inner = expression.with_parts(part => tidied(part, book))
+  (rule, known) = first_fit(book.tidying, inner) else return inner
+  tidied(filled(rule.after, known), book)
+}
+
+fn with_terms_tidied(sum: Expr, book: Rulebook) -> Expr {
+  if terms.is_sum(sum) {
+    sum.with_parts(part => with_terms_tidied(part, book))
+  } else {
+    tidied(sum, book)
+  }
+}
+
+fn written_terms(sum: Expr) -> Int {
+  if terms.is_sum(sum) { sum.parts.sum(part => written_terms(part)) } else { 1 }
+}
+
+// Follows a difference down through what its two sides share, until only what differs is
+// subtracted. In f(x + h) - f(x) that leaves x + h - x, which tidying turns into h.
+fn narrowed(left: Expr, right: Expr, book: Rulebook) -> Expr {
+  if left == right { return expr.zero() }
+  difference = expr.binary(:subtract, copy left, copy right)
+  if terms.canceled(terms.split(difference)).size < written_terms(difference) { return difference }
+  (rule, known) = first_fit(book.differences, difference) else return difference
+  filled_and_narrowed(rule.after, known, book)
+}
+
+fn filled_and_narrowed(template: Expr, known: Bindings, book: Rulebook) -> Expr {
+  if template.head is :name(name) { return copy known[name] }
+  if template.head is :apply(:subtract)
+      and template.parts[0].head is :name(a)
+      and template.parts[1].head is :name(b) {
+    return narrowed(known[a], known[b], book)
+  }
+
+  with_counter(template.with_parts(part => filled_and_narrowed(part, known, book)), known)
+}
+
+pub data Step { result: Expr, purpose: Text }
+
+fn steps_at_top(expression: Expr, book: Rulebook) -> List<Step> {
+  var steps = List<Step>()
+  if expression.head is :apply(:subtract) {
+    result = narrowed(expression.parts[0], expression.parts[1], book)
+    steps.push(Step { result, purpose: "subtract only what differs" })
+  }
+
+  for rule in book.moves {
+    for known in fits(rule.before, expression, Bindings()) {
+      steps.push(Step { result: filled(rule.after, known), purpose: copy rule.purpose })
+    }
+  }
+
+  if expression.head is :series(series) and not series.is_careful {
+    careful = Series { ..series, is_careful: true }
+    turned = Series { ..series, is_reversed: not series.is_reversed }
+    steps.push(Step {
+      result: Expr { ..expression, head: :series(careful) },
+      purpose: "carry a sum's roundings along",
+    })
+
+    steps.push(Step {
+      result: Expr { ..expression, head: :series(turned) },
+      purpose: "reverse a sum",
+    })
+  }
+
+  steps
+}
+
+// Returns the expressions that are one change away, not yet tidied. Changes near the top are first.
+pub fn steps_from(expression: Expr, book: Rulebook, is_in_sum: Bool = false) -> List<Step> {
+  var steps = steps_at_top(expression, book)
+  is_sum = terms.is_sum(expression)
+  if is_sum and not is_in_sum {
+    for result in terms.reorderings(expression) {
+      steps.push(Step { result, purpose: "reorder a sum" })
+    }
+  }
+
+  // Counts and indexes are left alone, since they have to stay whole.
+  for at, part in expression.parts {
+    if expression.head is :cell(_) or (expression.head is :series(_) and at < 2) { continue }
+    for step in steps_from(part, book, is_sum) {
+      var parts = copy expression.parts
+      parts[at] = Frozen.of(step.result)
+      steps.push(Step { result: Expr { head: expression.head, parts }, purpose: step.purpose })
+    }
+  }
+
+  steps
+}

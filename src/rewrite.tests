@@ -1,0 +1,63 @@
+import random { Rng }
+import ./compiler
+import ./hull { Hull }
+import ./layout
+import ./machine
+import ./parser
+import ./samples
+import ./wide { Wide }
+
+fn results(text: Str, purpose: Str) -> Text {
+  book = rules.book()
+  steps =
+    steps_from(parser.parse_expression(text), book).filter(step => step.purpose.contains(purpose))
+  steps.map(step => tidied(step.result, book).source()).join("; ")
+}
+
+test results {
+  "1 + (b * a - a * c)", "common factor"                 => "1 + a * (b - c)"
+  "(x + h)^2 - x^2", "differs"                           => "h * (x + h + x)"
+  "3 * sqrt(x + h) - 3 * sqrt(x)", "differs"             => "3 * (h / (sqrt(x + h) + sqrt(x)))"
+  "1 / (x + h) - 1 / x", "differs"                       => "-h / ((x + h) * x)"
+  "-b + sqrt(b * b - c)", "conjugate"                    => "-c / (sqrt(b^2 - c) + b); -c / (sqrt(b^2 - c) - -b)"
+  "sum(i in 1..n: t[i] * (x + h)) - sum(j in 1..n: t[j] * x)", "differs" => "sum(i in 1..n: t[i] * h)"
+  "sum(i in 1..n: t[i]) - sum(i in 2..n: t[i])", "merge" => ""
+  "sum(i in 1..n: i) - sum(j in 1..n: sum(i in 1..j: j))", "merge" => ""
+  "t[a * b - a * c]", ""                                 => ""
+}
+
+test "moments are moved to the first point, and the distant origin drops out" {
+  about = "sum(i in 1..n: w[i] * X^2) - sum(i in 1..n: w[i] * X)^2 / sum(i in 1..n: w[i])"
+  expect results(about.replace("X", "(far + x[i])"), "moments")
+    == about.replace("X", "(x[i] - x[1])")
+}
+
+// Returns none if the value isn't defined. The numbers are unrelated, so little cancels by chance.
+fn worth(expression: Expr) -> Wide? {
+  text = "a = 1.37  b = 0.591  c = 2.83  table t = [0.713, 1.19, 3.07]  r = {expression.source()}  show r"
+  program = compiler.compile(text) catch _ { return none }
+  value = machine.run<Wide>(program, layout.of(program, Hull {})).figures(program)[0]
+  if value.kind is :zero | :finite { value } else { none }
+}
+
+// Changes one name, so that the difference of the two has much in common.
+fn nudged_difference(edit rng: Rng) -> Expr {
+  tree = samples.expression(edit rng, 3)
+  nudged = tree.substituted("a", parser.parse_expression("a + c"))
+  expr.binary(:subtract, nudged, tree)
+}
+
+test "every step, and its tidied form, has the same value in wide floats" (seed: u64) {
+  set_time_limit(120s)
+  var rng = random.new(seed)
+  book = rules.book()
+  tree = if rng.chance(0.5) { samples.expression(edit rng, 4) } else { nudged_difference(edit rng) }
+  before = worth(tree) else return
+  for step in steps_from(tree, book) {
+    for result in [step.result, tidied(step.result, book)] {
+      after = worth(result) else continue
+      gap = after.subtract(before).to_float().abs()
+      expect gap <= 1e-40 * max(before.to_float().abs(), 1.0)
+    }
+  }
+}
