@@ -23,9 +23,9 @@ type Parser {
   text: Str,
   input: scan.Scanner,
   lines: scan.LineIndex,
-  operands: Int = 0,      // in the expression that's being read
-  operand_end: Size = 0,  // before any space or comment that follows it
-  blocks: Int = 0,        // that are open
+  operands: Int = 0,    // in the expression that's being read
+  value_end: Size = 0,  // before any space or comment that follows it
+  blocks: Int = 0,      // that are open
 }
 
 fn Parser.new(text: Str) -> Parser {
@@ -145,14 +145,14 @@ fn Parser.operand(edit self) -> Expr {
   exponent = Size.of(written.text.to_int() else -1)
     else fail Mistake { line, message: "a power has to be a plain whole number, as in x^2" }
 
-  @operand_end = @input.offset()
+  @value_end = @input.offset()
   expr.of(:power(exponent), [base])
 }
 
 fn Parser.atom(edit self) -> Expr {
   if @input.skip_to_token() is some('0'..='9') {
     number = @numeral()
-    @operand_end = @input.offset()
+    @value_end = @input.offset()
     return Expr { head: :number(number) }
   }
 
@@ -169,13 +169,13 @@ fn Parser.atom(edit self) -> Expr {
   }
 
   name = @name("a value")
-  @operand_end = @input.offset()
+  @value_end = @input.offset()
   if @eat("[") { expr.of(:cell(name), @list("]")) } else { Expr { head: :name(name) } }
 }
 
 fn Parser.close(edit self, bracket: Str) {
   @require_token(bracket)
-  @operand_end = @input.offset()
+  @value_end = @input.offset()
 }
 
 fn Parser.list(edit self, bracket: Str) -> List<Expr> {
@@ -310,7 +310,7 @@ fn Parser.assignment(edit self) -> Assignment {
   @require_token("=")
   start = @offset()
   value = @whole_expression()
-  Assignment { target, value, value_span: Span { start, end: @operand_end } }
+  Assignment { target, value, value_span: Span { start, end: @value_end } }
 }
 
 fn Parser.block(edit self) -> List<Statement> {
@@ -321,6 +321,7 @@ fn Parser.block(edit self) -> List<Statement> {
     statements.push(@inner_statement())
   }
 
+  @value_end = @input.offset()
   statements
 }
 
@@ -356,7 +357,7 @@ fn Parser.action(edit self) -> Action {
 
 fn Parser.statement(edit self) -> Statement {
   @operands = 0
-  Statement { line: @line(), start: @offset(), action: @action() }
+  Statement { line: @line(), action: @action(), end: @value_end }
 }
 
 pub fn parse(text: Str) -> List<Statement> {

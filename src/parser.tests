@@ -59,7 +59,7 @@ test "an assignment knows just where its value is written" {
   first = parse(text)[0]
   :assign(assignment) = first.action else panic("an assignment")
   expect text[assignment.value_span.start..assignment.value_span.end] == value
-  expect first.line == 2 and first.start == 2
+  expect first.line == 2 and first.end == assignment.value_span.end
 }
 
 test "blocks that would overflow the stack are refused" {

@@ -44,13 +44,15 @@ pub const values = "a = 1.7  b = 1.700001  c = -3e7  table t = [0.3, 7.1, 0.3000
 
 // Returns a formula with a loop, a branch and a table that's written to.
 pub fn formula(edit rng: Rng) -> Text {
-  parts = List.filled_by(5, _ => expression(edit rng, 3).source())
+  parts = List.filled_by(7, _ => expression(edit rng, 3).source())
   """
     {values}
+    c = {parts[5]}
     for k in 1..3 \{
       a = {parts[0]}
       if {parts[1]} < {parts[2]} \{ t[k] = {parts[3]} } else \{ b = a }
     }
+    b = {parts[6]}
     r = {parts[4]}
     show a, b, r
     """

@@ -49,4 +49,5 @@ pub type Action =
   | choose(Condition, List<Statement>, List<Statement>)
   | show(List<Text>)
 
-pub data Statement { line: Int, start: Size, action: Action }
+// `end` is where the latest value or block ended, and so where a loop does.
+pub data Statement { line: Int, action: Action, end: Size }
