@@ -199,6 +199,11 @@ pub data Trace {
   steps: Int,
 }
 
+// Returns true if the shadow would have left the ordinary run's path.
+pub fn Trace.has_parted(self) -> Bool {
+  @incidents.any((_, incident) => incident.parting is :branch(_) | :count)
+}
+
 pub fn follow(program: Program, layout: Layout) -> Trace {
   var shadow = Shadow.new(layout)
   finished = machine.run_watched<F64>(

@@ -111,6 +111,6 @@ test "with no incident, the shadow is what wide floats give on their own" (seed:
   var rng = random.new(seed)
   (program, found) = traced(samples.formula(edit rng))
   alone = machine.run<Wide>(program, layout.of(program, Hull {})).figures(program)
-  has_parted = found.incidents.any((_, incident) => incident.parting is :branch(_) | :count)
+  has_parted = found.has_parted()
   expect has_parted or found.figures.map(figure => figure.shadow) == alone
 }

@@ -1,6 +1,8 @@
 // Makes up hulls. The same number always gives the same hull.
 import random { Rng }
 import ./hull { Hull }
+import ./numeral { Numeral }
+import ./syntax { Quantity }
 
 const stations = 21
 const waterlines = 11
@@ -64,6 +66,33 @@ pub fn drawing(number: Int) -> Text {
 
 pub fn made_up(number: Int) -> Hull {
   hull.parse(drawing(number)) catch e { panic("a made-up hull can't be read: {e.message}") }
+}
+
+// Returns the same shape at a slightly different scale. Numbers that were nearly equal stay so, but
+// every rounding falls differently. A number or a table that's written in whole numbers may be a
+// count or a multiplier, and is left as it is.
+pub fn sister(model: Hull, number: Int) -> Hull {
+  var rng = random.new(number), scaled = copy model
+  scale = between(edit rng, 0.95, 1.05)
+  for name, quantity in model.quantities {
+    if quantity.numbers.all(each_number => each_number.text.to_int() is not none) { continue }
+    numbers = quantity.numbers.map(each_number => rescaled(each_number, scale))
+    scaled.quantities[name] = Quantity { shape: quantity.shape, numbers: Frozen.of(numbers) }
+  }
+
+  scaled
+}
+
+// A number at the very top of a double's range can't grow, and stays as it is.
+fn rescaled(number: Numeral, scale: F64) -> Numeral {
+  numeral.parse("{number.ordinary * scale}") else number
+}
+
+test "a sister ship keeps her proportions and her counts" (number: Int) {
+  quantities = sister(hull.parse("decks = 3  beam = 8.0  table y = [4, 2.0]"), number).quantities
+  beam = quantities["beam"].numbers[0].ordinary
+  expect quantities["decks"].numbers[0].text == "3" and 7.6 <= beam <= 8.4 and beam != 8.0
+  expect quantities["y"].numbers.map(y => y.ordinary) == [beam / 2.0, beam / 4.0]
 }
 
 test "a made-up hull widens from its keel, and is as broad as its beam" (number: Int) {

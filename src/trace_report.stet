@@ -18,7 +18,7 @@ const least_gain = 4.0
 
 pub fn write(program: Program, layout: Layout) -> Text {
   found = shadow.follow(program, layout)
-  has_parted = found.incidents.any((_, incident) => incident.parting is :branch(_) | :count)
+  has_parted = found.has_parted()
   own_path: OwnPath? = if has_parted { shadow.own_path(program, layout, found.steps) } else { none }
 
   var out = ""

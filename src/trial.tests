@@ -1,0 +1,31 @@
+import ./compiler
+
+fn trial_of(text: Str) -> Trial {
+  prepare(compiler.compile(text), hull.parse("a = 1e8  h = 0.001")) else panic("it finishes")
+}
+
+fn form(value: Str) -> Program { compiler.compile("input a, h\nr = {value}\nshow r") }
+
+const original = "input a, h\nunused = a / 3\nsum_ = a + h\nr = sum_^2 - a^2\nshow r"
+
+test "forms are measured against the original in wide floats" {
+  found = trial_of(original)
+  expect found.figures[0].truth.to_float() == 200000.000001
+  expect found.digits(form("(a + h)^2 - a^2")) is some([digits]) and digits.is_near(11.3, 0.01)
+  expect found.digits(form("h * (2 * a + h)")) is some([better]) and better > 15.5
+  expect found.digits(form("sum(i in 1..a: h)")) is none
+  expect found.figures[0].suspect_lines == Set.of([1, 3, 4])
+}
+
+test "a form that isn't equal is caught, however slight the difference" {
+  found = trial_of(original)
+  expect found.confirms(form("h * (2 * a + h)"))
+  expect not found.confirms(
+    form(each("h * 2 * a", "h * (2 * a + h) + 1e-50", "0 / 0", "sum(i in 1..h: a)"))
+  )
+}
+
+test "the truth follows the shadow's own branches" {
+  expect trial_of(`r = 1 if 1e16 + 1 > 1e16 { r = 2 } show r`).figures[0].truth.to_float() == 2.0
+  expect prepare(compiler.compile(`r = 1 while 1e16 + r > 1e16 {} show r`), Hull {}) is none
+}
