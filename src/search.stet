@@ -1,0 +1,141 @@
+// Searches for rearrangements that keep more digits of one figure. It's a beam search: each round
+// takes one more step from the most accurate forms of the round before.
+import parallel
+import ./compiler
+import ./expr { Expr }
+import ./parser
+import ./rewrite
+import ./rules { Rulebook }
+import ./targets { Target }
+import ./trial { Trial }
+
+const rounds = 4
+const beam_width = 8
+
+// In choosing which forms to go on from, each part of an expression costs this many digits.
+const digits_per_part = 0.005
+
+// One target in another form. `start` is the target with its names spelled out, before any step.
+pub data Form { target: Frozen<Target>, start: Expr, current: Expr, purposes: List<Text> = [] }
+
+// The expression that goes in the formula.
+pub fn Form.written(self) -> Expr { @target.folded(@current) }
+
+pub fn Form.formula(self, original: Str) -> Text { @target.edited(original, @written()) }
+
+// `digits` has a row for each trial, and in that, a number for each figure.
+pub data Measured { form: Form, size: Int, digits: List<List<F64>> }
+
+pub fn average(digits: [List<F64>], figure: Size) -> F64 {
+  digits.sum(row => row[figure]) / F64(digits.size)
+}
+
+// Compiles and runs the very text that the user would be shown. Returns none if a step has made
+// something that the language refuses, such as a sum inside one with the same counter, or if the
+// form doesn't finish on every hull.
+pub fn measure(form: Form, original: Str, trials: [Trial]) -> Measured? {
+  program = compiler.compile(form.formula(original)) catch _ { return none }
+  var digits = List<List<F64>>()
+  for each_trial in trials { digits.push(try each_trial.digits(program)) }
+  Measured { form, size: form.written().size(), digits }
+}
+
+// Returns the forms that were measured, of which there are at most `tries`.
+pub fn explore(original: Str, trials: [Trial], figure: Size, tries: Size) -> List<Measured> {
+  book = rules.book()
+  var frontier = starting_forms(original, trials, figure)
+  var seen = Set.of(frontier.map(form => key(form))), found = List<Measured>(), tries_left = tries
+  for round in 1..=rounds {
+    quota = if round == rounds { tries_left } else { tries_left.ceil_div(2) }
+    forms = next_forms(frontier, book, quota, edit seen)
+    tries_left -= forms.size
+    measured =
+      parallel.map(forms, form => measure(form, original, trials)).filter_map(result => result)
+    best =
+      measured.sorted_by(each => digits_per_part * F64(each.size) - average(each.digits, figure))
+    frontier = best.first_items(beam_width).map(each => each.form)
+    found.append(measured)
+  }
+
+  found
+}
+
+// Only the lines that the shadow blames are worth changing.
+fn starting_forms(original: Str, trials: [Trial], figure: Size) -> List<Form> {
+  var lines = Set<Int>(), forms = List<Form>()
+  for each_trial in trials { lines.add_all(each_trial.figures[figure].suspect_lines) }
+  for found in targets.find(parser.parse(original), lines) {
+    target = Frozen.of(found)
+    for start in target.expansions() { forms.push(Form { target, start, current: start }) }
+  }
+
+  forms
+}
+
+fn key(form: Form) -> (Size, Text, Text) {
+  (form.target.span.start, form.target.name, form.current.source())
+}
+
+// Takes steps from each form in turn, so that a form with many doesn't use up the whole quota.
+fn next_forms(
+  frontier: [Form],
+  book: Rulebook,
+  quota: Int,
+  edit seen: Set<(Size, Text, Text)>,
+) -> List<Form> {
+  choices = frontier.map(
+    form => [rewrite.Step { result: form.current, purpose: "cancel terms" }]
+      + rewrite.steps_from(form.current, book)
+  )
+  var forms = List<Form>()
+  for turn in 0..(choices.map(steps => steps.size).max() else 0) {
+    for at, from in frontier {
+      if forms.size == quota { return forms }
+      step = choices[at].get(turn) else continue
+      form = Form {
+        ..from,
+        current: rewrite.tidied(step.result, book),
+        purposes: from.purposes + [step.purpose],
+      }
+
+      if seen.add(key(form)) { forms.push(form) }
+    }
+  }
+
+  forms
+}
+
+// Keeps the forms that are more accurate, by `margin` digits, than the original and than every
+// simpler form of the same target. Returns them with the most accurate first.
+pub fn shortlist(found: [Measured], figure: Size, baseline: F64, margin: F64) -> List<Measured> {
+  var best_so_far = Map<(Size, Text), F64>(), kept = List<Measured>()
+  for each in found.sorted_by(
+    each => (each.size, each.form.purposes.size, -average(each.digits, figure))
+  ) {
+    edit best =
+      best_so_far.get_or_insert((each.form.target.span.start, each.form.target.name), baseline)
+    digits = average(each.digits, figure)
+    if digits >= best + margin {
+      best = digits
+      kept.push(each)
+    }
+  }
+
+  kept.sorted_by(each => -average(each.digits, figure))
+}
+
+// Returns what the form divides by that the original didn't. It's undefined if one of them is 0.
+pub fn Form.new_divisors(self) -> List<Expr> {
+  var earlier = List<Expr>(), found = List<Expr>()
+  list_divisors(@start, edit earlier)
+  list_divisors(@current, edit found)
+  found.filter(divisor => not earlier.has(divisor)).map(divisor => @target.folded(divisor))
+}
+
+fn list_divisors(expression: Expr, edit divisors: List<Expr>) {
+  if expression.head is :apply(:divide) and expression.parts[1].head is not :number(_) {
+    _ = divisors.push_unique(expression.parts[1])
+  }
+
+  for part in expression.parts { list_divisors(part, edit divisors) }
+}

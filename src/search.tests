@@ -1,0 +1,34 @@
+import ./shipyard
+
+// Returns the best form that's found for the first figure, on two hulls.
+fn best_form(formula: Str, tries: Size = 150) -> Form? {
+  text = "input length, beam, draught, x[n], y[n, m]\n{formula}\nshow r"
+  program = compiler.compile(text)
+  trials = [1, 2].filter_map(number => trial.prepare(program, shipyard.made_up(number)))
+  baseline = average(trials.filter_map(each => each.digits(program)), 0)
+  found = explore(text, trials, 0, tries)
+  expect found.size <= tries
+  shortlist(found, 0, baseline, 1.0).first()?.form
+}
+
+fn best(formula: Str) -> Text { best_form(formula)?.written().source() else "nothing" }
+
+test best {
+  `h = 1e-9  r = (beam + h)^2 - beam^2`                     => "h * (beam + h + beam)"
+  `big = 1e12 * length  r = big + beam - big`               => "beam"
+  `b = 1e6 * length  r = (-b + sqrt(b * b - 4 * beam)) / 2` => "-(4 * beam) / (sqrt(b^2 - 4 * beam) + b) / 2"
+  `r = 0  for i in 1..400 { r = r + 0.1 }`                  => "careful_sum(i in 1..400: 0.1)"
+  `r = length * beam`                                       => "nothing"
+  // The digits were lost in reading the numbers, which no rearrangement can undo.
+  `r = 1000000.2 - 1000000.1`                               => "nothing"
+}
+
+test "a form says what it newly divides by" {
+  form =
+    best_form(`r = (sqrt(beam + 1e-9) - sqrt(beam)) / length`) else panic("there's a better form")
+  expect form.new_divisors().map(divisor => divisor.source()) == ["sqrt(beam + 1e-9) + sqrt(beam)"]
+}
+
+test "the search keeps to its number of tries" {
+  _ = best_form(`r = (length + beam + draught)^2 - length^2 - beam^2`, each(0, 1, 7))
+}
