@@ -4,6 +4,8 @@ import io
 import system
 import ./compiler
 import ./hull { Hull }
+import ./improve { Refusal, Request }
+import ./improve_report
 import ./layout
 import ./machine
 import ./mistake { Mistake }
@@ -14,13 +16,25 @@ import ./trace_report
 type Command =
   | run(formula: cli.File, HullChoice)    // print the figures at ordinary precision
   | trace(formula: cli.File, HullChoice)  // show which operations lost the figures' digits
+  | improve(formula: cli.File, Search)    // rank rearrangements by their error on made-up hulls
   | hull(number: Int)                     // print a made-up hull, as a hull file
 
 data HullChoice {
   hull: cli.File?,  // take the inputs from this file, instead of from made-up hull 1
 }
 
+type Positive = Int where it >= 1
+
+data Search {
+  hull: cli.File?,       // make up hulls by rescaling this one
+  figure: Text?,         // improve this figure, instead of the least accurate
+  hulls: Positive = 32,  // rank on N hulls
+  tries: Size = 2000,    // try at most N rearrangements
+  apply: Positive?,      // print the whole formula, with suggestion N applied
+}
+
 Command is cli.Cli
+Search is cli.Cli { hull as "--hull FILE", figure as "--figure NAME" }
 HullChoice is cli.Cli { hull as "--hull FILE" }
 
 data Failure { exit_code: u8, message: Text }
@@ -56,6 +70,27 @@ fn traced(text: Str, inputs: Hull) -> Text {
   trace_report.write(program, layout.of(program, inputs))
 }
 
+fn improved(text: Str, options: Search) -> Text {
+  model: Hull? = if options.hull is some(file) { read_hull(file) } else { none }
+  request = Request { model, hulls: options.hulls, tries: options.tries, figure: options.figure }
+  ranking = improve.rank(text, request) catch Refusal(refusal) { fail refused(refusal) }
+  rank = options.apply else return improve_report.write(ranking)
+  chosen = ranking.suggestions.get(rank - 1)
+    else fail Failure { exit_code: 1, message: "there's no suggestion {rank}" }
+
+  chosen.form.formula(text)
+}
+
+fn refused(refusal: Refusal) -> Failure {
+  match refusal {
+    :no_such_figure(name) => Failure { exit_code: 2, message: "the formula doesn't show `{name}`" }
+    :no_truth => Failure {
+      exit_code: 1,
+      message: "the shadow doesn't finish when it takes its own branches, so errors can't be measured",
+    }
+  }
+}
+
 // Reads a formula for `work`, and names its file in any mistake that's found.
 fn with_formula(file: cli.File, work: fn(Str) -> Text fails Mistake | Failure) -> Text {
   text = read(file)
@@ -66,6 +101,7 @@ fn answer(command: Command) -> Text {
   match command {
     :run(formula, choice) => with_formula(formula, text => run(text, choice.read()))
     :trace(formula, choice) => with_formula(formula, text => traced(text, choice.read()))
+    :improve(formula, options) => with_formula(formula, text => improved(text, options))
     :hull(number) => shipyard.drawing(number)
   }
 }

@@ -2,10 +2,12 @@
 import server/scenarios { CommandResult, run_command, start_command, write_file }
 
 const stability: [u8] = embed "../examples/stability.calc"
+const layer: [u8] = embed "../examples/layer.calc"
 
 fn with_tool(scene: fn()) {
   scenarios.run(main, autostart: false, () => {
     write_file("stability.calc", stability)
+    write_file("layer.calc", layer)
     scene()
   })
 }
@@ -67,5 +69,42 @@ test "trace finds the subtraction that spoils the longitudinal height" with scen
     expect plain.lines().all(line => report.lines().has(line))
     expect report.contains("Line 37: `inertia - moment^2 / area` cancels about 7.9 digits")
     expect report.contains("line 34, rounding `inertia + strip * east^2`")
+  })
+}
+
+test "improve ranks a rearrangement, and its digits are those of the formula it prints"
+    with scenarios {
+  with_tool(() => {
+    report = run_command("improve layer.calc --hulls 1 --tries 60").stdout
+    expect report.starts_with("weight, over 1 hull: as written, 8.8 of 16 digits are right")
+    expect report.contains(
+      "1. Change line 10 to\n     weight = density * (dx * sum(i in 1..n: 2 * y[i, m] * sinkage))\n"
+    )
+
+    write_file("better", run_command("improve layer.calc --hulls 1 --tries 60 --apply 1").stdout)
+    agreement = run_command("trace better").stdout.cut_text(": ").1 else panic("it has digits")
+    expect report.contains("   {agreement.first_bytes(4)} of 16 digits are right on average")
+  })
+}
+
+test "improve works on sisters of a given hull, and on the figure that's asked for" with scenarios {
+  with_tool(() => {
+    write_file("hull", "outer = 5.0  plate = 1e-9")
+    write_file(
+      "f",
+      "input outer, plate\na = 1 / outer - 1 / (outer + plate)\nb = outer / 4\nshow b, a",
+    )
+    report = run_command("improve f --hull hull --hulls 4 --tries 20").stdout
+    expect report.starts_with("a, over 4 hulls")
+      and report.contains("Better on 4 hulls, worse on 0")
+    expect report.contains("It needs `outer * (outer + plate)` not to be 0.")
+    expect run_command("improve f --hull hull --hulls 4 --figure b").stdout
+      .contains("none was shown to halve")
+    expect run_command("improve f --hull hull --figure c")
+      == CommandResult { exit_code: 2, stderr: "detective: the formula doesn't show `c`\n" }
+    expect run_command("improve f --hull hull --hulls 1 --tries 0 --apply 1")
+      == CommandResult { exit_code: 1, stderr: "detective: there's no suggestion 1\n" }
+    expect run_command("improve f --hulls 1").stderr
+      == "detective: f, line 1: the hull has no `outer`, on made-up hull 1\n"
   })
 }

@@ -105,29 +105,33 @@ fn next_forms(
   forms
 }
 
-// Keeps the forms that are more accurate, by `margin` digits, than the original and than every
-// simpler form of the same target. Returns them with the most accurate first.
+// Keeps the forms that are more accurate, by `margin` digits, than the original and than each
+// simpler form of the same idea. Returns them with the most accurate first.
 pub fn shortlist(found: [Measured], figure: Size, baseline: F64, margin: F64) -> List<Measured> {
-  var best_so_far = Map<(Size, Text), F64>(), kept = List<Measured>()
+  var kept = List<Measured>()
   for each in found.sorted_by(
     each => (each.size, each.form.purposes.size, -average(each.digits, figure))
   ) {
-    edit best =
-      best_so_far.get_or_insert((each.form.target.span.start, each.form.target.name), baseline)
-    digits = average(each.digits, figure)
-    if digits >= best + margin {
-      best = digits
-      kept.push(each)
-    }
+    bar = average(each.digits, figure) - margin
+    is_outdone =
+      kept.any(simpler => simpler.form.is_like(each.form) and average(simpler.digits, figure) > bar)
+    if baseline <= bar and not is_outdone { kept.push(each) }
   }
 
   kept.sorted_by(each => -average(each.digits, figure))
+}
+
+// The same steps can often be taken again on a later line, once its names are spelled out.
+fn Form.is_like(self, other: Form) -> Bool {
+  (@target.span, @target.name) == (other.target.span, other.target.name)
+    or @purposes == other.purposes
 }
 
 // Returns what the form divides by that the original didn't. It's undefined if one of them is 0.
 pub fn Form.new_divisors(self) -> List<Expr> {
   var earlier = List<Expr>(), found = List<Expr>()
   list_divisors(@start, edit earlier)
+  list_divisors(rewrite.tidied(@start, rules.book()), edit earlier)
   list_divisors(@current, edit found)
   found.filter(divisor => not earlier.has(divisor)).map(divisor => @target.folded(divisor))
 }

@@ -87,7 +87,7 @@ fn walk(
         if target.head is :name(name) { define(edit known, name, value, before, changed) }
       }
       :count(range, body) => {
-        walk(body, known, lines, edit found)
+        walk(body, copy known, lines, edit found)
         is_suspect = body.any(inner => lines.has(inner.line))
         span = Span { start: statement.end, end: statement.end }
         for total in totals(range, body, changed) {
@@ -99,12 +99,12 @@ fn walk(
               name: total.name,
               span,
               value: last.value,
-              known: others,
+              known: copy others,
             })
           }
         }
       }
-      :repeat(_, body) => walk(body, known, lines, edit found)
+      :repeat(_, body) => walk(body, copy known, lines, edit found)
       :choose(_, body, otherwise) => {
         walk(body, before, lines, edit found)
         walk(otherwise, before, lines, edit found)
@@ -129,7 +129,7 @@ fn define(
   }
 
   if whole.head is :apply(:add) and whole.parts[0].head == expr.zero().head {
-    whole = whole.parts[1]
+    whole = copy whole.parts[1]
   }
 
   if whole.size() > max_expanded_size or mentions_any(whole, changed) { return }
@@ -175,7 +175,7 @@ fn totals(range: Range, body: [Statement], changed: [Text]) -> List<Definition> 
       in_this_pass.push(definition)
     } else if added_term(definition, changed) is some(term) {
       series = Series { counter: range.counter, is_reversed: range.is_reversed }
-      sum = expr.of(:series(series), [range.first, range.last, term])
+      sum = expr.of(:series(series), [copy range.first, copy range.last, term])
       found.push(Definition {
         ..definition,
         value: expr.binary(:add, expr.named(definition.name), sum),

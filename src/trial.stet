@@ -64,6 +64,10 @@ fn Trial.run<N: machine.Precision + Plain>(self, program: Program) -> List<N>? {
   if finished.is_finished(program) { finished.figures(program) } else { none }
 }
 
+pub fn Trial.original_digits(self) -> List<F64> {
+  @figures.map(figure => accuracy.digits(figure.ordinary, figure.truth))
+}
+
 // Returns how many digits of each figure are right at ordinary precision.
 pub fn Trial.digits(self, program: Program) -> List<F64>? {
   values = try @run<F64>(program)

@@ -1,0 +1,121 @@
+// Finds rearrangements on one set of made-up hulls, and ranks them on another, so that a form which
+// was only lucky in the search isn't suggested.
+import parallel
+import ./compiler
+import ./hull { Hull }
+import ./mistake { Mistake }
+import ./program { Program }
+import ./search { Measured, average }
+import ./shipyard
+import ./trial { Trial }
+
+const search_hulls = 8
+const max_finalists = 24
+const max_suggestions = 5
+
+// A suggestion has to halve the error, which is this many digits.
+const least_gain = 0.3
+
+// With a `model`, the hulls are that one and its sisters, instead of the shipyard's own.
+pub data Request { model: Hull?, hulls: Int, tries: Size, figure: Text? }
+
+pub type Refusal = no_such_figure(Text) | no_truth
+
+pub data Ranking {
+  figure_names: List<Text>,
+  figure: Size,
+  has_inputs: Bool,
+  original: List<List<F64>>,  // its digits, on each hull and for each figure
+  hulls_left_out: Int,
+  tried: Int,
+  unconfirmed: Int = 0,
+  suggestions: List<Measured> = [],
+}
+
+pub fn rank(text: Str, request: Request) -> Ranking {
+  program = compiler.compile(text)
+  figure_names = program.figures.map(figure => figure.name)
+  if request.figure is some(name) and not figure_names.has(name) {
+    fail Refusal.no_such_figure(name)
+  }
+
+  // A formula with no inputs is the same on every hull.
+  has_inputs = program.givens.any(given => given.supply is :input(_, _))
+  hulls = if has_inputs { request.hulls } else { 1 }
+  fleet = trials(program, request.model, List.filled_by(hulls, at => at + 1))
+  training = if has_inputs {
+    trials(program, request.model, List.filled_by(search_hulls, at => -at))
+  } else {
+    copy fleet
+  }
+
+  original = fleet.map(each => each.original_digits())
+  figure = figure_names.find_where(name => request.figure == name) else least_accurate(original)
+  found = search.explore(text, training, figure, request.tries)
+  baseline = average(training.map(each => each.original_digits()), figure)
+  finalists = search.shortlist(found, figure, baseline, least_gain / 2.0)
+  remeasured = parallel.map(
+    finalists.first_items(max_finalists),
+    each => search.measure(each.form, text, fleet),
+  )
+
+  var ranking = Ranking {
+    figure_names,
+    figure,
+    has_inputs,
+    original,
+    hulls_left_out: hulls - fleet.size,
+    tried: found.size,
+  }
+
+  for each in search.shortlist(
+    remeasured.filter_map(result => result),
+    figure,
+    average(original, figure),
+    least_gain,
+  ) {
+    if ranking.suggestions.size == max_suggestions { break }
+    if is_confirmed(each.form.formula(text), fleet) {
+      ranking.suggestions.push(each)
+    } else {
+      ranking.unconfirmed += 1
+    }
+  }
+
+  ranking
+}
+
+fn trials(program: Program, model: Hull?, numbers: [Int]) -> List<Trial> {
+  prepared = parallel.map(numbers, number => {
+    trial.prepare(program, numbered_hull(model, number)) catch e {
+      origin = if model is none {
+        "made-up hull {number}"
+      } else if number == 1 {
+        "the given hull"
+      } else {
+        "a rescaled copy of the given hull"
+      }
+
+      fail Mistake { ..e, message: "{e.message}, on {origin}" }
+    }
+  })
+
+  finished = prepared.filter_map(result => result)
+  if finished.is_empty() { fail Refusal.no_truth }
+  finished
+}
+
+fn numbered_hull(model: Hull?, number: Int) -> Hull {
+  given = model else return shipyard.made_up(number)
+  if number == 1 { given } else { shipyard.sister(given, number) }
+}
+
+fn least_accurate(digits: [List<F64>]) -> Size {
+  List.filled_by(digits[0].size, figure => average(digits, figure)).find_min_by(mean => mean)
+    else panic("a formula shows a figure")
+}
+
+fn is_confirmed(formula: Str, fleet: [Trial]) -> Bool {
+  program = compiler.compile(formula)
+  parallel.map(fleet, each => each.confirms(program)).all(is_equal => is_equal)
+}

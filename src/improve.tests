@@ -1,0 +1,57 @@
+import random
+import ./layout
+import ./machine
+import ./parser
+import ./samples
+import ./wide { Wide }
+
+fn ranked(text: Str, tries: Size = 40) -> Ranking {
+  rank(text, Request { model: none, hulls: 3, tries, figure: none })
+}
+
+test "suggestions on different lines are in order of their measured error" {
+  ranking = ranked("""
+    input beam, length
+    small = (beam + 1e-5)^2 - beam^2
+    large = length * 1e8 + 1e-5 - length * 1e8
+    r = 1e-3 * large + small
+    show r
+    """)
+  means = ranking.suggestions.map(each => average(each.digits, 0))
+  expect means.size >= 2 and means == means.sorted_by(mean => -mean)
+  expect means.all(mean => mean >= average(ranking.original, 0) + least_gain)
+}
+
+test "a formula whose true figures can't be found is refused" {
+  expect ranked(`r = 1 while 1e16 + r > 1e16 {} show r`) fails Refusal.no_truth
+}
+
+fn wide_figures(text: Str) -> List<Wide> {
+  program = compiler.compile(text)
+  machine.run<Wide>(program, layout.of(program, Hull {})).figures(program)
+}
+
+// The inputs here aren't the ones that the suggestion was confirmed on.
+test "a suggestion is still equal to the original when the inputs change" (seed: u64) {
+  set_time_limit(120s)
+  var rng = random.new(seed)
+  tree = samples.expression(edit rng, 3)
+  nudged = tree.substituted("a", parser.parse_expression("a + h"))
+  text = "input a, b, c, h, t[n]\nfirst = {tree.source()}\nr = {nudged.source()} - first\nshow r"
+  request = Request {
+    model: hull.parse("{samples.values} h = 1e-9"),
+    hulls: 2,
+    tries: 20,
+    figure: none,
+  }
+
+  others = "a = 0.83  b = 2.19  c = 1.41  h = 0.57  table t = [1.7, 0.61, 2.3]"
+  before = wide_figures(text.replace("input a, b, c, h, t[n]", others))[0].to_float()
+  for each in rank(text, request).suggestions {
+    after =
+      wide_figures(each.form.formula(text).replace("input a, b, c, h, t[n]", others))[0].to_float()
+    if before.is_finite() and after.is_finite() {
+      expect after.is_near(before, 1e-15 * max(before.abs(), 1.0))
+    }
+  }
+}

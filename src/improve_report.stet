@@ -1,0 +1,77 @@
+// The report that `improve` prints.
+import ./improve { Ranking }
+import ./search { Measured, average }
+import ./wording
+
+// A smaller change in digits than this, on one hull or in another figure, isn't worth a mention.
+const noticeable = 0.3
+
+pub fn write(ranking: Ranking) -> Text {
+  name = ranking.figure_names[ranking.figure]
+  hulls = ranking.original.size.with_noun("hull", "hulls")
+  setting = if ranking.has_inputs { "over {hulls}" } else { "with no inputs to vary" }
+  var out = "{name}, {setting}: as written, {digits_text(ranking.original, ranking.figure)}.\n\n"
+  for at, suggestion in ranking.suggestions { describe(edit out, ranking, at + 1, suggestion) }
+
+  out.add("{ranking.tried.with_noun("rearrangement was", "rearrangements were")} tried")
+  out.add(
+    if ranking.suggestions.is_empty() {
+      ", and none was shown to halve the error.\n"
+    } else {
+      ".\n"
+    }
+  )
+  if ranking.unconfirmed > 0 {
+    out.add(
+      "{ranking.unconfirmed} that looked better gave other figures in wide floats, and had to be left out.\n"
+    )
+  }
+
+  if ranking.hulls_left_out > 0 {
+    out.add(
+      "On {ranking.hulls_left_out.with_noun("other hull", "other hulls")}, the shadow's own path didn't finish.\n"
+    )
+  }
+
+  out.add("The shadow rounds too, so this is evidence about the inputs tried.\n")
+  out
+}
+
+fn digits_text(digits: [List<F64>], figure: Size) -> Text {
+  worst = digits.min_by(row => row[figure]) else panic("there's a hull")
+  "{average(digits, figure).to_fixed(1)} of 16 digits are right on average, and {worst[figure].to_fixed(1)} at worst"
+}
+
+fn describe(edit out: Text, ranking: Ranking, rank: Int, suggestion: Measured) {
+  form = suggestion.form
+  target = form.target
+  place = if target.is_after_loop() {
+    "After the loop at line {target.line}, add"
+  } else {
+    "Change line {target.line} to"
+  }
+
+  out.add("{rank}. {place}\n     {target.name} = {form.written().source()}\n")
+  out.add("   Steps: {form.purposes.join(", then ")}.\n")
+  out.add("   {digits_text(suggestion.digits, ranking.figure)}.")
+  if ranking.has_inputs {
+    gains = List.filled_by(
+      ranking.original.size,
+      at => suggestion.digits[at][ranking.figure] - ranking.original[at][ranking.figure],
+    )
+    better = gains.count(gain => gain >= noticeable).with_noun("hull", "hulls")
+    out.add(" Better on {better}, worse on {gains.count(gain => gain <= -noticeable)}.")
+  }
+
+  out.add("\n")
+  for divisor in form.new_divisors() {
+    out.add("   It needs {wording.quoted(divisor.source())} not to be 0.\n")
+  }
+
+  for figure, name in ranking.figure_names {
+    loss = average(ranking.original, figure) - average(suggestion.digits, figure)
+    if loss >= noticeable { out.add("   It costs {name} {loss.to_fixed(1)} digits.\n") }
+  }
+
+  out.add("\n")
+}
