@@ -5,8 +5,14 @@
 // and the shares add up to its error. All passes of a loop add to the same share.
 import ./program { SiteId }
 
-// When a value has more shares than this, the smallest are dropped, and show up as untraced.
+// When a value has more shares than this, the smallest are pooled into one that has no single
+// origin.
 pub const max_shares = 32
+pub const pooled: SiteId = u32.max_value()
+
+// The latest places in the formula are never pooled, however small their shares. The older shares
+// are often common to both sides of a coming subtraction, which leaves only these.
+const spared_shares = 8
 
 // The most that one rounding to a double can change a number by, relative to its size.
 pub const unit_roundoff = F64.epsilon() / 2.0
@@ -55,7 +61,7 @@ pub fn Blame.combine(edit self, left: Blame, left_weight: F64, right: Blame, rig
   }
 
   for share in right.shares[at..] { push_scaled(edit @shares, share, right_weight) }
-  drop_smallest(edit @shares)
+  pool_smallest(edit @shares)
 }
 
 // A share that's too large for a double can't be followed any further, and becomes untraced.
@@ -64,14 +70,19 @@ inline fn push_scaled(edit shares: List<Share>, share: Share, weight: F64) {
   if amount != 0.0 and amount.is_finite() { shares.push(Share { ..share, amount }) }
 }
 
-inline fn drop_smallest(edit shares: List<Share>) {
+inline fn pool_smallest(edit shares: List<Share>) {
+  if shares.size <= max_shares { return }
+  if shares[shares.size - 1].origin != pooled { shares.push(Share { origin: pooled, amount: 0.0 }) }
   while shares.size > max_shares {
     var smallest = 0, least = F64.infinity()
-    for at, share in shares {
-      if share.amount.abs() < least { (smallest, least) = (at, share.amount.abs()) }
+    for at in 0..shares.size - 1 - spared_shares {
+      if shares[at].amount.abs() < least { (smallest, least) = (at, shares[at].amount.abs()) }
     }
 
-    _ = shares.remove(smallest)
+    share = shares.remove(smallest)
+    edit pool = shares[shares.size - 1]
+    if share.amount.abs() > pool.amount.abs() { pool.culprit = share.culprit }
+    pool.amount += share.amount
   }
 }
 
@@ -82,7 +93,7 @@ pub fn Blame.add_rounding(edit self, origin: SiteId, amount: F64) {
     @shares[at].amount += amount
   } else {
     @shares.insert(at, Share { origin, amount })
-    drop_smallest(edit @shares)
+    pool_smallest(edit @shares)
   }
 }
 

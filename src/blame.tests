@@ -21,7 +21,7 @@ test "each origin's share is the weighted total of its roundings" (left: Amounts
     == expected.filter(pair => pair.1 != 0.0)
 }
 
-test "when there are too many shares, the largest are kept" {
+test "when there are too many shares, the smallest are pooled and none is lost" {
   var even = Blame {}, odd = Blame {}, both = Blame {}
   for origin in 0..100 {
     if origin % 2 == 0 {
@@ -32,7 +32,9 @@ test "when there are too many shares, the largest are kept" {
   }
 
   both.combine(even, 1.0, odd, -1.0)
-  expect both.shares.map(share => Int(share.origin)) == List.filled_by(32, i => 68 + i)
+  expect both.shares.map(share => Int(share.origin))
+    == List.filled_by(31, i => 69 + i) + [Int(pooled)]
+  expect both.shares.sum(share => share.amount) == -50.0
 }
 
 test "the strongest cancellation is the culprit, until the value grows again" {

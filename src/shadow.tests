@@ -114,3 +114,22 @@ test "with no incident, the shadow is what wide floats give on their own" (seed:
   has_parted = found.has_parted()
   expect has_parted or found.figures.map(figure => figure.shadow) == alone
 }
+
+// In a whole formula, shares that are far larger than the error may have canceled along the way,
+// and left their own rounding behind. These numbers are kept near 1, so that this stays small.
+test "the shares add up to the error when many are pooled" (seed: u64) {
+  var rng = random.new(seed), text = "v0 = 0.7  v1 = 1.3"
+  for at in 2..80 {
+    (a, b) = ("v{rng.below(at)}", "v{at - 1}")
+    value = [
+      "({a} + {b}) / 2.1",
+      "sqrt({a} * {b})",
+      "abs({a} - {b}) + 0.9",
+      "{a} / ({b} + 0.3) + 0.1",
+    ][rng.below(4)]
+    text.add(" v{at} = {value}")
+  }
+
+  figure = traced("{text} show v79").1.figures[0]
+  expect figure.untraced().abs() < 1e-26
+}

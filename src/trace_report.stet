@@ -88,7 +88,7 @@ fn explain(edit out: Text, program: Program, evidence: Evidence) {
     }
 
     for share in shares {
-      list_share(edit out, share.amount / error, rounding_at(program.sites[share.origin]))
+      list_share(edit out, share.amount / error, rounding_at(program, share.origin))
     }
   }
 
@@ -119,7 +119,9 @@ fn list_share(edit out: Text, fraction: F64, cause: Str) {
   out.add("    {percent(fraction).pad_start(7)}  {cause}\n")
 }
 
-fn rounding_at(site: Site) -> Text {
+fn rounding_at(program: Program, origin: SiteId) -> Text {
+  if origin == blame.pooled { return "many small roundings, too many to follow one by one" }
+  site = program.sites[origin]
   verb = if site.subject is :given(_) { "reading" } else { "rounding" }
   "line {site.line}, {verb} {quoted(site.source())}"
 }

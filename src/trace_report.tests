@@ -50,7 +50,18 @@ test "the shadow owns up to its own rounding" {
   expect report("r = sum(i in 1..10: 0.1) - 1 show r").contains("the true value may be 0")
 }
 
-test "shares that were dropped are shown as untraced" {
-  text = report("r = {List.filled(100, "(1000.1 - 1000)").join(" + ")} show r")
-  expect text.contains("+68%  untraced")
+test "pooled shares still point to the cancellation" {
+  text = report("r = {List.filled(100, "1000.1").join(" + ")} - 100000 show r")
+  expect text.contains("cancels about 4.0 digits") and text.contains("many small roundings")
+  expect not text.contains("untraced")
+}
+
+test "errors that both sides share don't crowd out the roundings that are left" {
+  steps = List.filled_by(100, i => "v{i + 1} = v{i} * 1.0001").join("\n")
+  text = report("v0 = 0.7\n{steps}\nlast = v100 + 1e-9\nr = last - v100\nshow r")
+  expect text.contains("+100%  line 102, rounding `v100 + 1e-9`")
+}
+
+test "an error that has been out of a double's range is shown as untraced" {
+  expect report("r = 1e-200 * 1e-200 * 1e300 + 1e-100 show r").contains("+100%  untraced")
 }

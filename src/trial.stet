@@ -1,6 +1,7 @@
 // Measures a form of a formula on one hull, against the figures that wide floats give for the
 // original.
 import ./accuracy
+import ./blame
 import ./hull { Hull }
 import ./layout
 import ./machine
@@ -44,7 +45,7 @@ pub fn prepare(original: Program, hull: Hull) -> Trial? {
 fn blamed_lines(program: Program, evidence: Evidence) -> Set<Int> {
   var lines = Set<Int>()
   for share in evidence.blame.shares {
-    lines.add(program.sites[share.origin].line)
+    if share.origin != blame.pooled { lines.add(program.sites[share.origin].line) }
     if share.culprit.gain > 1.0 { lines.add(program.sites[share.culprit.site].line) }
   }
 
