@@ -123,11 +123,14 @@ fn filled_and_narrowed(template: Expr, known: Bindings, book: Rulebook) -> Expr 
   with_counter(template.with_parts(part => filled_and_narrowed(part, known, book)), known)
 }
 
+// Narrowing at every link of a long sum would take time in proportion to the cube of its length.
+const max_narrowed_terms = 32
+
 pub data Step { result: Expr, purpose: Text }
 
 fn steps_at_top(expression: Expr, book: Rulebook) -> List<Step> {
   var steps = List<Step>()
-  if expression.head is :apply(:subtract) {
+  if expression.head is :apply(:subtract) and written_terms(expression) <= max_narrowed_terms {
     result = narrowed(expression.parts[0], expression.parts[1], book)
     steps.push(Step { result, purpose: "subtract only what differs" })
   }
