@@ -12,6 +12,7 @@ const sound_digits = 15.0
 
 // A share of the error that's less than this isn't listed by itself.
 const least_share = 0.01
+const max_listed_shares = 10
 
 // A cancellation isn't named unless it magnified a share by this much.
 const least_gain = 4.0
@@ -71,8 +72,8 @@ fn explain(edit out: Text, program: Program, evidence: Evidence) {
   }
 
   var groups = Map<SiteId?, List<Share>>(), unlisted = 0.0
-  for share in evidence.blame.shares.sorted_by(share => -share.amount.abs()) {
-    if (share.amount / error).abs() < least_share {
+  for rank, share in evidence.blame.shares.sorted_by(share => -share.amount.abs()) {
+    if rank >= max_listed_shares or (share.amount / error).abs() < least_share {
       unlisted += share.amount / error
     } else {
       culprit: SiteId? = if share.culprit.gain >= least_gain { share.culprit.site } else { none }
@@ -120,7 +121,10 @@ fn list_share(edit out: Text, fraction: F64, cause: Str) {
 }
 
 fn rounding_at(program: Program, origin: SiteId) -> Text {
-  if origin == blame.pooled { return "many small roundings, too many to follow one by one" }
+  if origin == blame.pooled {
+    return "many small roundings, pooled, which may include parts of the others"
+  }
+
   site = program.sites[origin]
   verb = if site.subject is :given(_) { "reading" } else { "rounding" }
   "line {site.line}, {verb} {quoted(site.source())}"
