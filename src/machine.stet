@@ -198,8 +198,19 @@ pub inline fn run_watched<N: Precision + Plain>(
   max_steps: Int,
   watch: fn(Event, [N]),
 ) -> Machine<N> {
+  // Whatever is watching, the run takes the same steps and stops at the same one.
+  claim if succeeds {
+    identical(state_after<N>(program, layout, result.steps), result)
+  }
+
+  claim if succeeds { stops_after<N>(program, layout, max_steps, result.steps) }
+
   var machine = start<N>(layout)
   while not machine.is_finished(program) and machine.steps < max_steps {
+    invariant machine.steps >= 0
+      and identical(state_after<N>(program, layout, machine.steps), machine)
+    invariant every earlier in 0..machine.steps { goes_on<N>(program, layout, max_steps, earlier) }
+
     event = machine.step(program)
     watch(event, machine.cells)
   }
@@ -212,5 +223,53 @@ pub fn run<N: Precision + Plain>(
   layout: Layout,
   max_steps: Int = Int.max_value(),
 ) -> Machine<N> {
+  claim if succeeds {
+    identical(state_after<N>(program, layout, result.steps), result)
+  }
+
+  claim if succeeds { stops_after<N>(program, layout, max_steps, result.steps) }
+
   run_watched<N>(program, layout, max_steps, (_, _) => {})
+}
+
+// The rest is for proofs, and describes a run with nothing watching it.
+
+// The machine after this many steps, or none if one of them fails.
+pub spec fn state_after<N: Precision + Plain>(
+  program: Program,
+  layout: Layout,
+  steps: Int,
+) -> Machine<N>? {
+  if steps <= 0 { return started<N>(layout) }
+  stepped(try state_after<N>(program, layout, steps - 1), program)
+}
+
+fn started<N: Precision + Plain>(layout: Layout) -> Machine<N>? { start<N>(layout) }
+
+fn stepped<N: Precision + Plain>(before: Machine<N>, program: Program) -> Machine<N>? {
+  var machine = copy before
+  _ = machine.step(program) catch _ { return none }
+  machine
+}
+
+pub spec fn goes_on<N: Precision + Plain>(
+  program: Program,
+  layout: Layout,
+  max_steps: Int,
+  steps: Int,
+) -> Bool {
+  steps < max_steps
+    and state_after<N>(program, layout, steps) is some(machine)
+    and not machine.is_finished(program)
+}
+
+pub spec fn stops_after<N: Precision + Plain>(
+  program: Program,
+  layout: Layout,
+  max_steps: Int,
+  steps: Int,
+) -> Bool {
+  steps >= 0
+    and not goes_on<N>(program, layout, max_steps, steps)
+    and every earlier in 0..steps { goes_on<N>(program, layout, max_steps, earlier) }
 }

@@ -205,6 +205,15 @@ pub fn Trace.has_parted(self) -> Bool {
 }
 
 pub fn follow(program: Program, layout: Layout) -> Trace {
+  claim if succeeds {
+    machine.stops_after<F64>(program, layout, Int.max_value(), result.steps)
+  }
+
+  claim if succeeds {
+    machine.state_after<F64>(program, layout, result.steps) is some(last)
+      and has_figures(result, program, last.cells)
+  }
+
   var shadow = Shadow.new(layout)
   finished = machine.run_watched<F64>(
     program,
@@ -218,6 +227,20 @@ pub fn follow(program: Program, layout: Layout) -> Trace {
     incidents: shadow.incidents,
     operations: shadow.operations,
     steps: finished.steps,
+  }
+}
+
+spec fn has_figures(found: Trace, program: Program, cells: [F64]) -> Bool {
+  found.figures.size == program.figures.size and every at, figure in program.figures {
+    figure.slot < cells.size and identical(found.figures[at].ordinary, cells[figure.slot])
+  }
+}
+
+// Shadowing never changes an ordinary result: a trace's figures are those of a plain run.
+pub proof fn figures_are_unchanged(program: Program, layout: Layout) {
+  claim if follow(program, layout) returns found
+      and machine.run<F64>(program, layout) returns plain {
+    has_figures(found, program, plain.cells)
   }
 }
 
