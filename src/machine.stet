@@ -15,7 +15,7 @@ pub trait Precision {
 }
 
 pub F64 is Precision {
-  fn read(number: Numeral) -> F64 { number.ordinary }
+  fn read(number: Numeral) -> F64 { number.ordinary() }
   fn exactly(x: F64) -> F64 { x }
   fn nearest(self) -> F64 { self }
 

@@ -49,7 +49,7 @@ fn walked(expression: Expr, names: Map<Text, F64>) -> F64 {
   if expression.head is :series(series) { return walked_series(series, expression, names) }
   values = expression.parts.map(part => walked(part, names))
   match expression.head {
-    :number(number) => number.ordinary
+    :number(number) => number.ordinary()
     :name(name) => names[name]
     :cell(_) => [0.3, -7.1, 1e9][whole(values[0]) - 1]
     :power(exponent) => {

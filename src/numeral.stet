@@ -3,7 +3,10 @@
 import big { Nat }
 import ./wide { Wide }
 
-pub type Numeral { pub readonly text: Text, pub readonly ordinary: F64 }
+// The double is kept as its bits, so that numerals are only equal if they're the same in every way.
+pub type Numeral { pub readonly text: Text, bits: u64 }
+
+pub fn Numeral.ordinary(self) -> F64 { F64.from_bits(@bits) }
 
 // Returns none unless the text is a decimal number within the range of a double.
 pub fn parse(text: Str) -> Numeral? {
@@ -12,14 +15,14 @@ pub fn parse(text: Str) -> Numeral? {
     return none
   }
 
-  Numeral { text, ordinary }
+  Numeral { text, bits: ordinary.bits() }
 }
 
-pub fn whole(n: Int) -> Numeral { Numeral { text: "{n}", ordinary: F64(n) } }
+pub fn whole(n: Int) -> Numeral { Numeral { text: "{n}", bits: F64(n).bits() } }
 
 // Returns the nearest wide float.
 pub fn Numeral.wide(self) -> Wide {
-  if @ordinary == 0.0 { return wide.from_float(@ordinary) }
+  if @ordinary() == 0.0 { return wide.from_float(@ordinary()) }
 
   lower = @text.lower_ascii()
   (mantissa, exponent_text) = lower.cut('e')
@@ -36,7 +39,7 @@ pub fn Numeral.wide(self) -> Wide {
     ratio(digits, scale)
   }
 
-  if @ordinary < 0.0 { size.negated() } else { size }
+  if @ordinary() < 0.0 { size.negated() } else { size }
 }
 
 const signs = ascii_set("+-")

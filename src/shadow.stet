@@ -43,7 +43,10 @@ fn Shadow.new(layout: Layout) -> Shadow {
     for at, number in block.numbers {
       value = number.wide()
       var reading = blame.empty()
-      reading.add_rounding(block.site, wide.from_float(number.ordinary).subtract(value).to_float())
+      reading.add_rounding(
+        block.site,
+        wide.from_float(number.ordinary()).subtract(value).to_float(),
+      )
       cells[block.start + at] = Cell { value, near: value.to_float(), blame: reading }
     }
   }

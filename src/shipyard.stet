@@ -85,24 +85,25 @@ pub fn sister(model: Hull, number: Int) -> Hull {
 
 // A number at the very top of a double's range can't grow, and stays as it is.
 fn rescaled(number: Numeral, scale: F64) -> Numeral {
-  numeral.parse("{number.ordinary * scale}") else number
+  numeral.parse("{number.ordinary() * scale}") else number
 }
 
 test "a sister ship keeps her proportions and her counts" (number: Int) {
   quantities = sister(hull.parse("decks = 3  beam = 8.0  table y = [4, 2.0]"), number).quantities
-  beam = quantities["beam"].numbers[0].ordinary
+  beam = quantities["beam"].numbers[0].ordinary()
   expect quantities["decks"].numbers[0].text == "3" and 7.6 <= beam <= 8.4 and beam != 8.0
-  expect quantities["y"].numbers.map(y => y.ordinary) == [beam / 2.0, beam / 4.0]
+  expect quantities["y"].numbers.map(y => y.ordinary()) == [beam / 2.0, beam / 4.0]
 }
 
 test "a made-up hull widens from its keel, and is as broad as its beam" (number: Int) {
   quantities = made_up(number).quantities
   expect quantities["y"].shape == [stations, waterlines]
-  breadths = quantities["y"].numbers.map(y => y.ordinary)
+  breadths = quantities["y"].numbers.map(y => y.ordinary())
   for section in breadths.chunks(waterlines) {
     expect section[0] == 0.0 and (every j in 1..waterlines { section[j - 1] <= section[j] })
   }
 
-  expect breadths.max_by(y => y) == quantities["beam"].numbers[0].ordinary / 2.0
-  expect quantities["x"].numbers[stations - 1].ordinary == quantities["length"].numbers[0].ordinary
+  expect breadths.max_by(y => y) == quantities["beam"].numbers[0].ordinary() / 2.0
+  expect quantities["x"].numbers[stations - 1].ordinary()
+    == quantities["length"].numbers[0].ordinary()
 }
