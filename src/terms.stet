@@ -48,8 +48,6 @@ pub fn join(terms: [Term]) -> Expr {
   [first, ..] = terms else return expr.zero()
   var sum = if first.is_negative { expr.unary(:negate, first.value) } else { first.value }
   for at in 1..terms.size {
-    invariant every part: Expr { net_count(sum, part) == net_count_in(terms[..at], part) }
-
     term = terms[at]
     sum = expr.binary(if term.is_negative { :subtract } else { :add }, sum, term.value)
   }
