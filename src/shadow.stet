@@ -1,6 +1,5 @@
 // Repeats each step of an ordinary run in wide floats, and keeps the blame for their difference.
 // The shadow stays on the ordinary run's path, and only ever reads that run's memory.
-import hint
 import ./accuracy
 import ./blame { Blame, Cancellation }
 import ./layout { Layout }
@@ -116,7 +115,6 @@ inline fn Cell.is_in_range(self, ordinary: F64) -> Bool {
 
 // Notes a result that's out of range, unless an operand already was.
 fn Shadow.leave_range(edit self, operation: Operation, ordinary: [F64]) {
-  hint.cold_path()
   operands = [operation.left, operation.right]
   if not operands.all(at => @cells[at].is_in_range(ordinary[at])) { return }
   if not @is_first_at(operation.site) { return }

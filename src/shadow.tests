@@ -1,4 +1,5 @@
 import random
+import tasks
 import ./compiler
 import ./hull { Hull }
 import ./samples
@@ -132,4 +133,13 @@ test "the shares add up to the error when many are pooled" (seed: u64) {
 
   figure = traced("{text} show v79").1.figures[0]
   expect figure.untraced().abs() < 1e-26
+}
+
+// Keeping even 8 bytes for each operation would pass this limit.
+test "a long loop is traced in little memory" {
+  set_time_limit(120s)
+  text = `r = 0 for i in 1..30000 { d = (i + 0.1) - i  if d != 0.1 { r = r + d * d } } show r`
+  operations =
+    tasks.isolated(limits: tasks.Limits { memory: 1 << 19 }, () => traced(text).1.operations)
+  expect operations == 120_000
 }
