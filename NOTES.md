@@ -7,6 +7,8 @@
   digits as they were written, so reading a number is a rounding that can be blamed.
 - **Is a rearrangement "algebraically equal" if it divides by something that may be zero?** Here it
   is, wherever both forms are defined, and the report names each new divisor.
+- **Do her formulas need sines and cosines,** for large angles of heel? The spec names only basic
+  arithmetic and square roots, so the language has no others. A series can be written as a loop.
 
 ## Rules that must always hold
 1. The shadow's sum, difference, product, quotient and square root are the exact answer, rounded
@@ -17,3 +19,43 @@
 5. I'm told of every branch that the shadow would have taken differently.
 6. Tracing a long loop takes no more memory than tracing a short one.
 7. The error that a suggestion is ranked by was measured, by running the very text that I'm shown.
+
+## Other rules
+**Numbers**
+- A wide float's binary exponent runs to about ±2^40. Past that it becomes infinity or zero.
+- A written number that's too large or too small for a double is refused.
+- Dividing by zero, or the root of a negative number, gives an infinity or a NaN, and the run goes on.
+- `min(a, b)` is `a` if `a <= b`, and otherwise `b`. `max` is alike, and both count as branches.
+
+**Formulas**
+- A name that's first set in a loop, or in only one arm of an `if`, can't be used after it.
+- A loop's ends are worked out once. A counter can't reuse a name that's in use.
+- One expression may have 2,000 operands, and blocks may nest 500 deep, so that neither can overflow
+  the stack. A table may have up to 2^32 - 1 cells, if memory allows.
+- A `while` that never ends at ordinary precision runs until it's interrupted.
+
+**Tracing**
+- The shadow follows the ordinary run's branches, so that each operation has a partner. If they'd
+  have parted, the formula is also run in wide floats alone, and both answers are shown.
+- That run, and any run of a rearrangement, is stopped after 50 times the original's steps plus
+  100,000.
+- A comparison whose sides are truly equal may be decided by the shadow's own rounding. The report
+  says so when the gap is small enough for that.
+- Each place where the runs part, or where a value leaves a double's range, is described the first
+  time and counted after that.
+- A figure with 15 or more right digits isn't explained. Otherwise up to ten shares are listed, each
+  of at least 1%, and a cancellation is named if it magnified one at least fourfold.
+- When more than 32 places have rounded a value, the smallest shares are pooled. The pool may then
+  hold part of a share that's also listed by itself.
+
+**Improving**
+- It works on the figure with the fewest right digits, unless `--figure` names another.
+- A suggestion changes one assignment, or adds one after a loop. To combine several, apply one and
+  run `improve` again. Conditions aren't rearranged.
+- A loop's total is treated as a `sum` only if the loop adds to it once in each pass, outside any
+  `if`, and the term doesn't depend on earlier passes.
+- The search uses eight hulls of its own, and the ranking uses others. The rank is by the mean number
+  of right digits, where the truth is the original formula in wide floats on its own path.
+- At most five are shown. Each halves the error, and halves that of any simpler form of the same idea.
+- In rescaling a given hull, a number or a table that's written wholly in whole numbers is left alone,
+  since it may be a count.
