@@ -79,9 +79,9 @@ hull file may use any names, on lines such as `kg = 7.25` and `table x = [0.0, 2
 
 **Checked on every run**
 - Before a rearrangement is shown, its text is compiled and run in 512-bit floats on every hull that
-  it was ranked on. It's left out unless all of its figures match the original's to 200 bits. A
-  figure whose true value is near 0 is judged by the size of its ordinary value, and one that the
-  original leaves infinite or undefined is skipped.
+  it was ranked on. It's left out unless each figure matches the original's to 200 bits, counted
+  from the larger of its wide and ordinary values. A figure that the original leaves infinite or
+  undefined is skipped.
 
 **Only tested**
 - The wide float's sum, difference, product, quotient, square root and conversions are compared with

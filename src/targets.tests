@@ -52,8 +52,19 @@ fn wide_figures(text: Str) -> List<Wide> {
   machine.run<Wide>(program, layout.of(program, Hull {})).figures(program)
 }
 
-// Spelling out and folding reorder nothing, so even the roundings are the same.
+fn is_equal_but_for_rounding(a: Wide, b: Wide) -> Bool {
+  a == b or a.subtract(b).to_float().abs() <= 1e-60 * max(a.to_float(), 1.0)
+}
+
 test "spelling names out, and folding them back, changes no figure" (seed: u64) {
+  check_spelling(seed)
+}
+
+test "a loop's total is spelled out in another order" { check_spelling(16368575113363322481) }
+
+// Even the roundings are the same, unless the loop over k has become a sum, which regroups its
+// terms.
+fn check_spelling(seed: u64) {
   var rng = random.new(seed)
   text = samples.formula(edit rng)
   expected = wide_figures(text).map(figure => figure.abs())
@@ -65,7 +76,11 @@ test "spelling names out, and folding them back, changes no figure" (seed: u64) 
         continue
       }
 
-      expect found.map(figure => figure.abs()) == expected
+      if form.mentions("k") {
+        expect every at, figure in found { is_equal_but_for_rounding(figure.abs(), expected[at]) }
+      } else {
+        expect found.map(figure => figure.abs()) == expected
+      }
     }
   }
 }
