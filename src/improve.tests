@@ -55,3 +55,9 @@ test "a suggestion is still equal to the original when the inputs change" (seed:
     }
   }
 }
+
+test "a formula with no inputs is measured once, even if its ordinary result is infinite" {
+  ranking = ranked("gap = 1e16 + 1 - 1e16\nr = 1 / gap\nshow r")
+  expect ranking.original == [[0.0]]
+  expect ranking.suggestions[0].form.written().source() == "1"
+}
