@@ -1,18 +1,22 @@
 // Whole numbers as fixed runs of 64-bit limbs, with the lowest limb first.
 
+import u128 { U128 }
+
 pub const top_bit: u64 = 1 << 63
+
+// Returns a + b + carry, and the carry out. The compiler turns a run of these into add-with-carry.
+inline fn add_carrying(a: u64, b: u64, carry: u64) -> (u64, u64) {
+  partial = a +% b
+  total = partial +% carry
+  (total, u64(partial < a) | u64(total < partial))
+}
 
 // Adds `other` to `total`, and returns true if that carries out of the top.
 pub inline fn add(edit total: [u64], other: [u64]) -> Bool {
   require total.size == other.size
 
   var carry: u64 = 0
-  for i in 0..total.size {
-    partial = total[i] +% other[i]
-    total[i] = partial +% carry
-    carry = u64(partial < other[i]) | u64(total[i] < partial)
-  }
-
+  for i in 0..total.size { (total[i], carry) = add_carrying(total[i], other[i], carry) }
   carry != 0
 }
 
@@ -81,6 +85,94 @@ pub inline fn shift_right_sticky(edit number: [u64], distance: Int) {
   number[0] |= u64(lost != 0)
 }
 
+// Returns the lower limb of a pair that's shifted right.
+pub inline fn shifted_down(high: u64, low: u64, bits: Int) -> u64 {
+  require 0 <= bits < 64
+
+  (low >> bits) | ((high <<% 1) <<% (63 - bits))
+}
+
+// Returns the upper limb of a pair that's shifted left.
+pub inline fn shifted_up(high: u64, low: u64, bits: Int) -> u64 {
+  require 0 <= bits < 64
+
+  (high <<% bits) | ((low >> 1) >> (63 - bits))
+}
+
+// A row of eight limbs fits in vector registers, so these work on all of its limbs at once.
+pub type Row = [u64; 8]
+
+// Shifts right, bringing in bits from the limb `above`.
+pub inline fn row_shifted_down(row: Row, above: u64, bits: Int) -> Row {
+  require 0 <= bits < 64
+
+  var next = [u64(0); 8], shifted = [u64(0); 8]
+  for k in 0..8 { next[k] = row[(k + 1) & 7] }
+  for k in 0..8 {
+    next[k] = if k == 7 { above } else { next[k] }
+  }
+
+  for k in 0..8 { shifted[k] = shifted_down(next[k], row[k], bits) }
+  shifted
+}
+
+// Shifts left, bringing in bits from the limb `below`.
+pub inline fn row_shifted_up(row: Row, below: u64, bits: Int) -> Row {
+  require 0 <= bits < 64
+
+  var previous = [u64(0); 8], shifted = [u64(0); 8]
+  for k in 0..8 { previous[k] = row[(k + 7) & 7] }
+  for k in 0..8 {
+    previous[k] = if k == 0 { below } else { previous[k] }
+  }
+
+  for k in 0..8 { shifted[k] = shifted_up(row[k], previous[k], bits) }
+  shifted
+}
+
+const limb_bits: Row = [1, 2, 4, 8, 16, 32, 64, 128]
+
+// Returns a + b, and true if that carries out of the top. There's a bit for each limb that starts a
+// carry and for each that would pass one on, so one small addition finds every limb that gets one.
+pub inline fn row_sum(a: Row, b: Row) -> (Row, Bool) {
+  var total = [u64(0); 8], starts: u32 = 0, passes: u32 = 0
+  for k in 0..8 { total[k] = a[k] +% b[k] }
+  for k in 0..8 {
+    starts |= if total[k] < a[k] { u32(1) << k } else { 0 }
+  }
+
+  for k in 0..8 {
+    passes |= if total[k] == u64.max_value() { u32(1) << k } else { 0 }
+  }
+
+  carries = u64(((starts <<% 1) +% passes) ^ passes)
+  for k in 0..8 {
+    total[k] = if (carries & limb_bits[k]) != 0 { total[k] +% 1 } else { total[k] }
+  }
+
+  (total, carries >= 256)
+}
+
+// Returns a - b, less 1 more if `has_borrowed`. The result mustn't be negative.
+pub inline fn row_difference(a: Row, b: Row, has_borrowed: Bool) -> Row {
+  var rest = [u64(0); 8], starts: u32 = 0, passes: u32 = 0
+  for k in 0..8 { rest[k] = a[k] -% b[k] }
+  for k in 0..8 {
+    starts |= if a[k] < b[k] { u32(1) << k } else { 0 }
+  }
+
+  for k in 0..8 {
+    passes |= if a[k] == b[k] { u32(1) << k } else { 0 }
+  }
+
+  borrows = u64(((starts <<% 1) +% u32(has_borrowed) +% passes) ^ passes)
+  for k in 0..8 {
+    rest[k] = if (borrows & limb_bits[k]) != 0 { rest[k] -% 1 } else { rest[k] }
+  }
+
+  rest
+}
+
 // Shifts left until the top bit is set, and returns the distance. Returns none for zero.
 pub inline fn normalize(edit number: [u64]) -> Int? {
   highest = try number.find_last_where(limb => limb != 0)
@@ -119,6 +211,122 @@ pub inline fn multiply(edit product: [u64], a: [u64], b: [u64]) {
 
     product[i + a.size] = carry
   }
+}
+
+// Sets `product`, which has one limb more than `number`, to number × factor.
+pub inline fn multiply_by_limb(edit product: [u64], number: [u64], factor: u64) {
+  require product.size == number.size + 1
+
+  var carry: u64 = 0, high: u64 = 0
+  for i in 0..number.size {
+    both = u128.mul_wide(number[i], factor)
+    (product[i], carry) = add_carrying(both.low, high, carry)
+    high = both.high
+  }
+
+  product[number.size] = high +% carry
+}
+
+// Returns the top nine limbs of a × b, less at most 8, by leaving out the products of low limbs.
+pub inline fn multiply_roughly(a: [u64; 8], b: [u64; 8]) -> [u64; 9] {
+  var sum = [u64(0); 10]  // limbs 6 to 15
+  add_row<2>(edit sum, a, b[0], 0)
+  add_row<3>(edit sum, a, b[1], 0)
+  add_row<4>(edit sum, a, b[2], 0)
+  add_row<5>(edit sum, a, b[3], 0)
+  add_row<6>(edit sum, a, b[4], 0)
+  add_row<7>(edit sum, a, b[5], 0)
+  add_row<8>(edit sum, a, b[6], 0)
+  add_row<8>(edit sum, a, b[7], 1)
+  [sum[1], sum[2], sum[3], sum[4], sum[5], sum[6], sum[7], sum[8], sum[9]]
+}
+
+// Adds factor × the top n limbs of `number` to a sum that has only n limbs from `at` on.
+inline fn add_row<n>(edit sum: [u64; 10], number: [u64; 8], factor: u64, at: Size) {
+  sum[at + n] = add_multiple<n>(edit sum, at, number, factor)
+}
+
+// Adds factor × the top n limbs of `number` to n limbs of the sum, and returns the limb above them.
+inline fn add_multiple<n>(edit sum: [u64; 10], at: Size, number: [u64; 8], factor: u64) -> u64 {
+  var row = [u64(0); n], carry: u64 = 0, high: u64 = 0
+  for i in 0..n {
+    both = u128.mul_wide(number[8 - n + i], factor)
+    (row[i], carry) = add_carrying(both.low, high, carry)
+    high = both.high
+  }
+
+  (high, carry) = (high +% carry, 0)
+  for i in 0..n {
+    (sum[at + i], carry) = add_carrying(sum[at + i], row[i], carry)
+  }
+
+  high +% carry
+}
+
+inline fn multiply_by_pair(number: [u64; 8], factor: U128) -> [u64; 10] {
+  var product = [u64(0); 10]
+  add_row<8>(edit product, number, factor.low, 0)
+  add_row<8>(edit product, number, factor.high, 1)
+  product
+}
+
+// Returns a little less than 2^639 / number, right to 120 bits, by one step of Newton's method.
+inline fn reciprocal(number: [u64; 8]) -> U128 {
+  require number[7] >= top_bit
+
+  guess = (top_bit - 1).div_wide(u64.max_value(), number[7]).0 - 2
+  reached = u128.mul_wide(number[7], guess).wrapping_add(U128 { low: number[6].mul_high(guess) })
+  shortfall = U128 { high: top_bit - 1, low: u64.max_value() }.wrapping_sub(reached).shr(2).low
+  step = u128.mul_wide(guess, shortfall).shr(61)
+  U128 { high: guess }.wrapping_add(step).wrapping_sub(U128 { low: 3 })
+}
+
+// Returns 2^575 × a / b, less at most 16. Both have their top bits set.
+//
+// Multiplying both by b's reciprocal leaves a divisor of 1 - e, where e is under 2^-120. So the
+// quotient q is the dividend plus q × e, and each of its limbs, from the top, adds to those below.
+pub inline fn divide_roughly(a: [u64; 8], b: [u64; 8]) -> [u64; 9] {
+  scale = reciprocal(b)
+  var divisor = multiply_by_pair(b, scale), carry: u64 = 0
+  for i in 0..9 {
+    (divisor[i], carry) = add_carrying(divisor[i], divisor[i], carry)
+  }
+
+  e = [
+    ~divisor[1],
+    ~divisor[2],
+    ~divisor[3],
+    ~divisor[4],
+    ~divisor[5],
+    ~divisor[6],
+    ~divisor[7],
+    ~divisor[8],
+  ]
+
+  var q = multiply_by_pair(a, scale)
+  spread_limb<8>(edit q, e)
+  spread_limb<7>(edit q, e)
+  spread_limb<6>(edit q, e)
+  spread_limb<5>(edit q, e)
+  spread_limb<4>(edit q, e)
+  spread_limb<3>(edit q, e)
+  spread_limb<2>(edit q, e)
+  spread_limb<1>(edit q, e)
+  [q[1], q[2], q[3], q[4], q[5], q[6], q[7], q[8], q[9]]
+}
+
+// Adds e × limb n + 1 to the limbs below that one.
+inline fn spread_limb<n>(edit q: [u64; 10], e: [u64; 8]) {
+  above = add_multiple<n>(edit q, 0, e, q[n + 1])
+  q[n] +%= above
+  if q[n] >= above { return }
+
+  // The carry adds 1 to a limb that has been spread already, so that 1 is spread too.
+  var carry: u64 = 1
+  for i in n + 1..10 { (q[i], carry) = add_carrying(q[i], 0, carry) }
+  carry = 0
+  for i in 0..n { (q[i], carry) = add_carrying(q[i], e[8 - n + i], carry) }
+  q[n] +%= carry
 }
 
 // Returns the high and low limbs of a × b + extra.
@@ -174,45 +382,65 @@ pub inline fn divide(edit quotient: [u64], edit rest: [u64], divisor: [u64]) {
   }
 }
 
-// Returns the whole square root of a two-limb number, by Newton's method from above.
-fn root_of_two_limbs(high: u64, low: u64) -> u64 {
-  var root = (high.isqrt() << 32) | 0xffff_ffff
-  while high < root {
-    quotient = high.div_wide(low, root).0
-    if quotient >= root { break }
-    root = quotient + (root - quotient) / 2
-  }
+// Returns the whole square root of a two-limb number, by Newton's method from above. A double's
+// root is right to 50 bits, so one step from there leaves it at most 1 too large.
+inline fn root_of_two_limbs(high: u64, low: u64) -> u64 {
+  require high >= 1 << 62
 
-  root
+  if high == u64.max_value() { return u64.max_value() }
+  estimate = (F64(Int(high >> 2)).sqrt() * 2147483648.0).to_int() else panic("it's about 2^62")
+  above = u64(estimate + 4096).saturating_mul(4)
+  quotient = high.div_wide(low, above).0
+  root = if quotient >= above { above } else { quotient + (above - quotient) / 2 }
+  root - u64(U128 { high, low }.less(u128.mul_wide(root, root)))
 }
 
 // Returns the whole square root of `rest`, and leaves the remainder there. This is the longhand
 // method, with a limb for each digit: to add a limb to the root, take away (2 root + limb) × limb.
-pub fn square_root(edit rest: [u64; 16]) -> [u64; 8] {
+pub inline fn square_root(edit rest: [u64; 16]) -> [u64; 8] {
   require rest[15] >= 1 << 62
 
-  var root = [u64(0); 8], twice = [u64(0); 9]
-  root[7] = root_of_two_limbs(rest[15], rest[14])
-  _ = subtract_multiple(edit rest[14..], root[7..], root[7])
-  (twice[7], twice[8]) = (root[7] <<% 1, 1)
-  for at in reverse 0..7 {
-    half_high = (rest[at + 9] << 63) | (rest[at + 8] >> 1)
-    half_low = (rest[at + 8] <<% 63) | (rest[at + 7] >> 1)
-    var limb = guess_limb(half_high, half_low, root[7])
-    edit window = rest[2 * at..at + 10]
-    twice[at] = limb
-    var is_too_large = subtract_multiple(edit window, twice[at..], limb)
-    above = twice[at + 1]
-    while is_too_large {
-      // (root + 1)² is root² + (2 root + 1).
-      limb -= 1
-      (twice[at], twice[at + 1]) = ((limb <<% 1) | 1, above | (limb >> 63))
-      is_too_large = not add_back(edit window, twice[at..])
-    }
+  var twice = [u64(0); 9]
+  top = root_of_two_limbs(rest[15], rest[14])
+  left = U128 { high: rest[15], low: rest[14] }.wrapping_sub(u128.mul_wide(top, top))
+  (rest[14], rest[15]) = (left.low, left.high)
+  (twice[7], twice[8]) = (top <<% 1, 1)
+  l6 = root_limb<6>(edit rest, edit twice, top)
+  l5 = root_limb<5>(edit rest, edit twice, top)
+  l4 = root_limb<4>(edit rest, edit twice, top)
+  l3 = root_limb<3>(edit rest, edit twice, top)
+  l2 = root_limb<2>(edit rest, edit twice, top)
+  l1 = root_limb<1>(edit rest, edit twice, top)
+  [root_limb<0>(edit rest, edit twice, top), l1, l2, l3, l4, l5, l6, top]
+}
 
-    root[at] = limb
-    (twice[at], twice[at + 1]) = (limb <<% 1, above | (limb >> 63))
+inline fn root_limb<at>(edit rest: [u64; 16], edit twice: [u64; 9], top: u64) -> u64 {
+  half_high = (rest[at + 9] << 63) | (rest[at + 8] >> 1)
+  half_low = (rest[at + 8] <<% 63) | (rest[at + 7] >> 1)
+  var limb = guess_limb(half_high, half_low, top), borrow: u64 = 0
+  twice[at] = limb
+  for i in at..9 {
+    (high, low) = multiply_add(twice[i], limb, borrow)
+    borrow = high +% u64(rest[at + i] < low)
+    rest[at + i] -%= low
   }
 
-  root
+  var is_too_large = rest[at + 9] < borrow
+  rest[at + 9] -%= borrow
+  above = twice[at + 1]
+  while is_too_large {
+    // (root + 1)² is root² + (2 root + 1).
+    limb -= 1
+    (twice[at], twice[at + 1]) = ((limb <<% 1) | 1, above | (limb >> 63))
+    var carry: u64 = 0
+    for i in at..9 {
+      (rest[at + i], carry) = add_carrying(rest[at + i], twice[i], carry)
+    }
+
+    rest[at + 9] +%= carry
+    is_too_large = rest[at + 9] != 0
+  }
+
+  (twice[at], twice[at + 1]) = (limb <<% 1, above | (limb >> 63))
+  limb
 }

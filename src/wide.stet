@@ -1,5 +1,6 @@
 // A software float with a 512-bit significand. Each operation rounds once, to nearest with ties to
 // even. Zeros, infinities and NaN behave as in IEEE 754, but there are no subnormal numbers.
+import hint
 import ./limbs { top_bit }
 
 pub const precision = 512
@@ -32,7 +33,8 @@ inline fn Wide.unrounded(self) -> Unrounded {
 
 // Rounds number × 2^(exponent - 64). If bits were dropped from the number, it must have at most a
 // few leading zeros, or normalizing would shift its sticky bit up to where it counts.
-pub inline fn rounded(is_negative: Bool, exponent: Int, take number: Unrounded) -> Wide {
+pub fn rounded(is_negative: Bool, exponent: Int, take number: Unrounded) -> Wide {
+  hint.no_inline()
   shift = limbs.normalize(edit number) else return zero
   var significand = [u64(0); 8], scale = exponent - shift
   significand.copy_from(number[1..])
@@ -45,6 +47,51 @@ pub inline fn rounded(is_negative: Bool, exponent: Int, take number: Unrounded) 
   if scale > max_exponent { return Wide { kind: :infinite, is_negative } }
   if scale < -max_exponent { return Wide { kind: :zero, is_negative } }
   Wide { kind: :finite, is_negative, exponent: scale, significand }
+}
+
+// Does the same for a number whose top bit is set. It's quick if rounding only changes one limb.
+inline fn rounded_at_top(is_negative: Bool, exponent: Int, number: Unrounded) -> Wide {
+  lowest = number[1] +% u64((number[0] | (number[1] & 1)) > top_bit)
+  if lowest < number[1] or not -max_exponent <= exponent <= max_exponent {
+    hint.cold_path()
+    return rounded(is_negative, exponent, [
+      number[0],
+      number[1],
+      number[2],
+      number[3],
+      number[4],
+      number[5],
+      number[6],
+      number[7],
+      number[8],
+    ])
+  }
+
+  significand = [
+    lowest,
+    number[2],
+    number[3],
+    number[4],
+    number[5],
+    number[6],
+    number[7],
+    number[8],
+  ]
+  Wide { kind: :finite, is_negative, exponent, significand }
+}
+
+// Rounds a number that has one of its top two bits set, as a product of significands has.
+pub inline fn rounded_product(is_negative: Bool, exponent: Int, number: Unrounded) -> Wide {
+  if number[8] >= top_bit { return rounded_at_top(is_negative, exponent, number) }
+  var doubled = number
+  _ = limbs.add(edit doubled, number)
+  rounded_at_top(is_negative, exponent - 1, doubled)
+}
+
+// Returns true if such a number, which may be off by up to 16, could be on the wrong side of a tie.
+pub inline fn is_near_tie(number: Unrounded) -> Bool {
+  guard = number[0] <<% Int(1 - (number[8] >> 63))
+  guard -% (top_bit - 32) <= 64
 }
 
 // Every double is converted exactly.
@@ -64,7 +111,20 @@ pub fn from_float(x: F64) -> Wide {
 }
 
 // Returns the nearest double.
-pub fn Wide.to_float(self) -> F64 {
+pub inline fn Wide.to_float(self) -> F64 {
+  power = @exponent + precision - 1
+  top = @significand[7]
+  if top < top_bit or not -1022 <= power <= 1023 or (top & 0x7ff) == 0x400 {
+    return @to_any_float()
+  }
+
+  // The double is normal, and the top limb alone says which way to round.
+  size = (u64(power + 1022) << 52) + (top >> 11) + ((top >> 10) & 1)
+  F64.from_bits(size | (u64(@is_negative) << 63))
+}
+
+fn Wide.to_any_float(self) -> F64 {
+  hint.no_inline()
   size = match @kind {
     :nan => return F64.nan()
     :zero => 0.0
@@ -104,31 +164,107 @@ inline fn compare_sizes(a: Wide, b: Wide) -> Int {
 
 // Returns -1, 0 or 1 as this number is less than, equal to or greater than `other`, or none if
 // either is NaN.
-pub fn Wide.compare(self, other: Wide) -> Int? {
+pub inline fn Wide.compare(self, other: Wide) -> Int? {
   if @kind is :nan or other.kind is :nan { return none }
   if @kind is :zero and other.kind is :zero { return 0 }
   order = if @is_negative == other.is_negative { compare_sizes(self, other) } else { 1 }
   if @is_negative { -order } else { order }
 }
 
-pub fn Wide.add(self, other: Wide) -> Wide {
-  match (@kind, other.kind) {
-    (:finite, :finite) => {
-      if compare_sizes(self, other) >= 0 {
-        add_smaller(self, other)
-      } else {
-        add_smaller(other, self)
-      }
+pub inline fn Wide.add(self, other: Wide) -> Wide { sum(self, other, other.is_negative) }
+pub inline fn Wide.subtract(self, other: Wide) -> Wide { sum(self, other, not other.is_negative) }
+
+// Adds b to a, taking b to have the given sign.
+simd fn sum(a: Wide, b: Wide, is_b_negative: Bool) -> Wide {
+  gap = a.exponent - b.exponent
+  if a.kind is :finite and b.kind is :finite and -64 < gap < 64 {
+    (a_top, b_top) = (a.significand[7], b.significand[7])
+    is_difference = a.is_negative != is_b_negative
+    if gap > 0 or (gap == 0 and (a_top > b_top or not is_difference)) {
+      return close_sum(a, b, gap, a.is_negative, is_difference)
     }
-    (:nan, _) | (_, :nan) => nan
-    (:infinite, :infinite) => if @is_negative == other.is_negative { self } else { nan }
-    (:zero, :zero) => Wide { kind: :zero, is_negative: @is_negative and other.is_negative }
-    (:infinite, _) | (_, :zero) => self
-    (_, :infinite) | (:zero, _) => other
+
+    if gap < 0 or a_top < b_top { return close_sum(b, a, -gap, is_b_negative, is_difference) }
   }
+
+  any_sum(a, if is_b_negative == b.is_negative { b } else { b.negated() })
 }
 
-pub fn Wide.subtract(self, other: Wide) -> Wide { @add(other.negated()) }
+// The exponents are less than a limb apart, so no bit of the smaller number is dropped.
+inline fn close_sum(
+  large: Wide,
+  small: Wide,
+  gap: Int,
+  is_negative: Bool,
+  is_difference: Bool,
+) -> Wide {
+  require 0 <= gap < 64
+
+  aligned = limbs.row_shifted_down(small.significand, 0, gap)
+  dropped = limbs.shifted_down(small.significand[0], 0, gap)
+  if is_difference {
+    rest = limbs.row_difference(large.significand, aligned, dropped != 0)
+    guard = 0 -% dropped
+    if rest[7] == 0 { return rounded_row(is_negative, large.exponent, rest, guard) }
+    shift = rest[7].leading_zeros()
+    return rounded_normal_row(
+      is_negative,
+      large.exponent - shift,
+      limbs.row_shifted_up(rest, guard, shift),
+      guard <<% shift,
+    )
+  }
+
+  (total, has_carried) = limbs.row_sum(large.significand, aligned)
+  if not has_carried {
+    return rounded_normal_row(is_negative, large.exponent, total, dropped)
+  }
+
+  rounded_normal_row(
+    is_negative,
+    large.exponent + 1,
+    limbs.row_shifted_down(total, 1, 1),
+    (total[0] <<% 63) | (dropped >> 1),
+  )
+}
+
+inline fn rounded_normal_row(is_negative: Bool, exponent: Int, row: [u64; 8], guard: u64) -> Wide {
+  if row[0] == u64.max_value() or not -max_exponent <= exponent <= max_exponent {
+    hint.cold_path()
+    return rounded_row(is_negative, exponent, row, guard)
+  }
+
+  step = u64((guard | (row[0] & 1)) > top_bit)
+  var significand = [u64(0); 8]
+  for k in 0..8 {
+    significand[k] = row[k] +% if k == 0 { step } else { 0 }
+  }
+
+  Wide { kind: :finite, is_negative, exponent, significand }
+}
+
+fn rounded_row(is_negative: Bool, exponent: Int, take row: [u64; 8], guard: u64) -> Wide {
+  hint.no_inline()
+  var number = [guard; 9]
+  number[1..].copy_from(row)
+  rounded(is_negative, exponent, number)
+}
+
+fn any_sum(a: Wide, b: Wide) -> Wide {
+  hint.no_inline()
+  match (a.kind, b.kind) {
+    (:finite, :finite) => if compare_sizes(a, b) >= 0 {
+      add_smaller(a, b)
+    } else {
+      add_smaller(b, a)
+    }
+    (:nan, _) | (_, :nan) => nan
+    (:infinite, :infinite) => if a.is_negative == b.is_negative { a } else { nan }
+    (:zero, :zero) => Wide { kind: :zero, is_negative: a.is_negative and b.is_negative }
+    (:infinite, _) | (_, :zero) => a
+    (_, :infinite) | (:zero, _) => b
+  }
+}
 
 // Bits are only dropped when the exponents are over 64 apart, and then at most one bit can cancel.
 fn add_smaller(large: Wide, small: Wide) -> Wide {
@@ -145,7 +281,55 @@ fn add_smaller(large: Wide, small: Wide) -> Wide {
   rounded(large.is_negative, exponent, total)
 }
 
-pub fn Wide.multiply(self, other: Wide) -> Wide {
+// Returns true if only the top limb is in use, as in a whole number or one from a double.
+inline fn Wide.is_short(self) -> Bool {
+  @significand[6] == 0
+    and (@significand[0]
+        | @significand[1]
+        | @significand[2]
+        | @significand[3]
+        | @significand[4]
+        | @significand[5])
+      == 0
+}
+
+pub simd fn Wide.multiply(self, other: Wide) -> Wide {
+  if @kind is not :finite or other.kind is not :finite { return @any_product(other) }
+  is_negative = @is_negative != other.is_negative
+  exponent = @exponent + other.exponent + precision
+  if other.is_short() {
+    return short_product(is_negative, exponent, @significand, other.significand[7])
+  }
+
+  if @is_short() {
+    return short_product(is_negative, exponent, other.significand, @significand[7])
+  }
+
+  product = limbs.multiply_roughly(@significand, other.significand)
+  if is_near_tie(product) {
+    @any_product(other)
+  } else {
+    rounded_product(is_negative, exponent, product)
+  }
+}
+
+inline fn short_product(
+  is_negative: Bool,
+  exponent: Int,
+  significand: [u64; 8],
+  limb: u64,
+) -> Wide {
+  if limb == top_bit {
+    return rounded_normal_row(is_negative, exponent - 1, significand, 0)
+  }
+
+  var product = [u64(0); 9]
+  limbs.multiply_by_limb(edit product, significand, limb)
+  rounded_product(is_negative, exponent, product)
+}
+
+fn Wide.any_product(self, other: Wide) -> Wide {
+  hint.no_inline()
   is_negative = @is_negative != other.is_negative
   match (@kind, other.kind) {
     (:finite, :finite) => {}
@@ -161,7 +345,24 @@ pub fn Wide.multiply(self, other: Wide) -> Wide {
   rounded(is_negative, @exponent + other.exponent + precision, top)
 }
 
-pub fn Wide.divide(self, other: Wide) -> Wide {
+pub simd fn Wide.divide(self, other: Wide) -> Wide {
+  if @kind is not :finite or other.kind is not :finite { return @any_quotient(other) }
+  is_negative = @is_negative != other.is_negative
+  exponent = @exponent - other.exponent - (precision - 1)
+  if other.is_short() and other.significand[7] == top_bit {
+    return rounded_normal_row(is_negative, exponent, @significand, 0)
+  }
+
+  quotient = limbs.divide_roughly(@significand, other.significand)
+  if is_near_tie(quotient) {
+    @any_quotient(other)
+  } else {
+    rounded_product(is_negative, exponent, quotient)
+  }
+}
+
+fn Wide.any_quotient(self, other: Wide) -> Wide {
+  hint.no_inline()
   is_negative = @is_negative != other.is_negative
   match (@kind, other.kind) {
     (:finite, :finite) => {}
@@ -179,21 +380,37 @@ pub fn Wide.divide(self, other: Wide) -> Wide {
   rounded(is_negative, @exponent - other.exponent - (precision - 1), quotient)
 }
 
-pub fn Wide.sqrt(self) -> Wide {
+pub simd fn Wide.sqrt(self) -> Wide {
   if @kind is :zero { return self }
   if @is_negative { return nan }
   if @kind is not :finite { return self }
 
   // The significand is scaled by 2^512 or 2^511, whichever leaves an even exponent.
   odd = @exponent & 1
-  var rest = [u64(0); 16], number = [u64(0); 9]
-  rest[8..].copy_from(@significand)
-  limbs.shift_right_sticky(edit rest[7..], odd)
+  var rest = [u64(0); 16]
+  rest[7] = limbs.shifted_down(@significand[0], 0, odd)
+  for i in 0..7 {
+    rest[8 + i] = limbs.shifted_down(@significand[i + 1], @significand[i], odd)
+  }
+
+  rest[15] = @significand[7] >> odd
   root = limbs.square_root(edit rest)
-  number[1..].copy_from(root)
 
   // (root + 1/2)² is root² + root + 1/4, so the remainder says which side of a half the true root
   // is on. It's never exactly a half.
-  if rest[8] != 0 or limbs.compare(rest[..8], root) > 0 { number[0] = top_bit + 1 }
-  rounded(false, (@exponent + odd - precision) / 2, number)
+  remainder = [rest[0], rest[1], rest[2], rest[3], rest[4], rest[5], rest[6], rest[7]]
+  is_over_half =
+    rest[8] != 0 or rest[7] > root[7] or (rest[7] == root[7] and limbs.compare(remainder, root) > 0)
+  guard = if is_over_half { top_bit + 1 } else { 0 }
+  rounded_at_top(false, (@exponent + odd - precision) / 2, [
+    guard,
+    root[0],
+    root[1],
+    root[2],
+    root[3],
+    root[4],
+    root[5],
+    root[6],
+    root[7],
+  ])
 }

@@ -138,3 +138,21 @@ test "results beyond the exponent's range become infinity or zero" {
   expect tiny.multiply(from_float(0.5)) == zero
   expect huge.add(tiny) == huge
 }
+
+// The quick product leaves out low limbs, which only matter when the rest lands beside a tie.
+test "products that are nearly ties" (seed: u64) {
+  var rng = random.new(seed)
+  for _ in 0..100 {
+    a = awkward(edit rng)
+    for bits in [510, 511, 512] {
+      step = power_of_two(-bits)
+      for b in [
+        from_float(1.0).add(step),
+        from_float(1.0).subtract(step),
+        from_float(1.5).add(step),
+      ] {
+        expect a.multiply(b) == exact.of(a).times(exact.of(b)).rounded()
+      }
+    }
+  }
+}
