@@ -1,12 +1,13 @@
 // Where a program's numbers and a hull's go in memory, before the program starts.
 import ./hull { Hull }
 import ./mistake { Mistake }
-import ./numeral { Numeral }
+import ./numbers { Numbers }
+import ./numeral
 import ./program { NamedSize, Program, SiteId }
 import ./syntax { Quantity }
 
 pub data Extent { start: Size = 0, rows: Size = 0, columns: Size = 0 }
-pub data Block { start: Size, numbers: Frozen<List<Numeral>>, site: SiteId }
+pub data Block { start: Size, numbers: Numbers, site: SiteId }
 pub data Layout { size: Size, tables: List<Extent>, blocks: List<Block> = [] }
 
 pub fn of(program: Program, hull: Hull) -> Layout {
@@ -28,8 +29,8 @@ pub fn of(program: Program, hull: Hull) -> Layout {
         }
 
         for at, size in sizes {
-          numbers = syntax.single(numeral.whole(found.shape[at])).numbers
-          layout.blocks.push(Block { start: size.slot, numbers, site: given.site })
+          count = numbers.single(numeral.whole(found.shape[at]))
+          layout.blocks.push(Block { start: size.slot, numbers: count, site: given.site })
         }
 
         found
@@ -66,6 +67,6 @@ fn misfit(shape: [Int], sizes: [NamedSize], edit known: Map<Text, Int>) -> Text?
 fn Layout.add_table(edit self, id: u32, quantity: Quantity) -> Size {
   start = @size
   @tables[id] = Extent { start, rows: quantity.shape[0], columns: quantity.shape.get(1) else 1 }
-  @size += quantity.numbers.size
+  @size += quantity.numbers.size()
   start
 }

@@ -1,13 +1,13 @@
 // Runs a program, in doubles or in wide floats.
 import ./layout { Extent, Layout }
 import ./mistake { Mistake }
-import ./numeral { Numeral }
+import ./numbers { Numbers }
 import ./program { Arithmetic, Count, Operation, Place, Program, SiteId, Test }
 import ./syntax { Relation }
 import ./wide { Wide }
 
 pub trait Precision {
-  read(number: Numeral) -> Self
+  read(numbers: Numbers, at: Size) -> Self
   exactly(x: F64) -> Self
   nearest(self) -> F64
   apply(self, kind: Arithmetic, right: Self) -> Self
@@ -15,7 +15,7 @@ pub trait Precision {
 }
 
 pub F64 is Precision {
-  fn read(number: Numeral) -> F64 { number.ordinary() }
+  fn read(numbers: Numbers, at: Size) -> F64 { numbers.ordinary(at) }
   fn exactly(x: F64) -> F64 { x }
   fn nearest(self) -> F64 { self }
 
@@ -37,7 +37,7 @@ pub F64 is Precision {
 }
 
 pub Wide is Precision {
-  fn read(number: Numeral) -> Wide { number.wide() }
+  fn read(numbers: Numbers, at: Size) -> Wide { numbers.wide(at) }
   fn exactly(x: F64) -> Wide { wide.from_float(x) }
   fn nearest(self) -> F64 { @to_float() }
   fn order(self, right: Wide) -> Int? { @compare(right) }
@@ -91,7 +91,7 @@ pub type Machine<N: Precision + Plain> {
 fn start<N: Precision + Plain>(layout: Layout) -> Machine<N> {
   var cells = List.filled(layout.size, N.exactly(0.0))
   for block in layout.blocks {
-    for at, number in block.numbers { cells[block.start + at] = N.read(number) }
+    for at in 0..block.numbers.size() { cells[block.start + at] = N.read(block.numbers, at) }
   }
 
   Machine { cells, tables: layout.tables }

@@ -1,6 +1,8 @@
 // Numbers as they're written in a formula or a hull file. The digits are kept, so that the shadow
 // can read 0.1 as a tenth, and not as the double that's nearest to a tenth.
 import big { Nat }
+import hint
+import ./limbs
 import ./wide { Wide }
 
 // The double is kept as its bits, so that numerals are only equal if they're the same in every way.
@@ -9,14 +11,17 @@ pub type Numeral { pub readonly text: Text, bits: u64 }
 pub fn Numeral.ordinary(self) -> F64 { F64.from_bits(@bits) }
 
 // Returns none unless the text is a decimal number within the range of a double.
-pub fn parse(text: Str) -> Numeral? {
+pub fn nearest_double(text: Str) -> F64? {
   ordinary = try text.to_float()
-  if ordinary == 0.0 and text.lower_ascii().cut('e').0.bytes.any(c => c is '1'..='9') {
+  if ordinary == 0.0
+      and text[..text.find_in(exponent_marks) else text.size].bytes.any(c => c is '1'..='9') {
     return none
   }
 
-  Numeral { text, bits: ordinary.bits() }
+  ordinary
 }
+
+pub fn parse(text: Str) -> Numeral? { Numeral { text, bits: (try nearest_double(text)).bits() } }
 
 pub fn whole(n: Int) -> Numeral { Numeral { text: "{n}", bits: F64(n).bits() } }
 
@@ -29,27 +34,65 @@ pub fn Numeral.wide(self) -> Wide {
   (before, after) = mantissa.trim_chars(signs).cut('.')
   fraction = after else ""
   joined = "{before}{fraction}"
-  digits = Nat.parse_decimal(joined, joined.size) else panic("a numeral has digits")
   written = (exponent_text else "0").to_int() else panic("a double's exponent is small")
-  exponent = written - fraction.size
-  scale = Nat.from_u64(10).pow(exponent.abs())
-  size = if exponent >= 0 {
-    ratio(digits.mul(scale), Nat.from_u64(1))
-  } else {
-    ratio(digits, scale)
-  }
+  (is_negative, exponent) = (@ordinary() < 0.0, written - fraction.size)
+  if joined.to_u64() is some(few) { return decimal(is_negative, few, exponent) }
+  digits = Nat.parse_decimal(joined, joined.size) else panic("a numeral has digits")
+  long_decimal(is_negative, digits, exponent)
+}
 
-  if @ordinary() < 0.0 { size.negated() } else { size }
+// Returns the wide float that's nearest to the digits that a double prints as.
+pub inline fn as_printed(x: F64) -> Wide {
+  (digits, exponent) = x.decimal_digits() else panic("a written number is finite")
+  if digits == 0 { wide.from_float(x) } else { decimal(digits < 0, u64(digits.abs()), exponent) }
 }
 
 const signs = ascii_set("+-")
+const exponent_marks = ascii_set("eE")
 
-// Rounds a positive fraction, from the first 575 or 576 bits of its quotient.
-fn ratio(top: Nat, bottom: Nat) -> Wide {
+// The first 576 bits of a power of ten, which is about bits × 2^exponent.
+data Power { bits: wide.Unrounded, exponent: Int }
+
+// These cover every number of up to 20 digits that's within a double's range.
+const least_power = -344
+const powers: List<Power> = List.filled_by(309 - least_power, at => power_of_ten(least_power + at))
+
+fn power_of_ten(power: Int) -> Power {
+  (top, bottom) = (ten_to(max(power, 0)), ten_to(max(-power, 0)))
+  shift = 640 + bottom.bit_length()
+  whole_part = (top.shl(shift).div_rem(bottom) else panic("10^n isn't 0")).quotient
+  extra = whole_part.bit_length() - 576
+  var bits = [u64(0); 9]
+  bits.copy_from(whole_part.shr(extra).limbs)
+  Power { bits, exponent: extra - shift }
+}
+
+fn ten_to(power: Size) -> Nat { Nat.from_u64(10).pow(power) }
+
+// Rounds digits × 10^exponent, which is within a double's range and isn't 0.
+simd fn decimal(is_negative: Bool, digits: u64, exponent: Int) -> Wide {
+  require digits > 0
+
+  power = powers[exponent - least_power]
+  shift = digits.leading_zeros()
+  var all = [u64(0); 10]
+  limbs.multiply_by_limb(edit all, power.bits, digits << shift)
+  product = [all[1], all[2], all[3], all[4], all[5], all[6], all[7], all[8], all[9]]
+  if wide.is_near_tie(product) {
+    return long_decimal(is_negative, Nat.from_u64(digits), exponent)
+  }
+
+  wide.rounded_product(is_negative, power.exponent - shift + 128, product)
+}
+
+// Rounds digits × 10^exponent, from the first 575 or 576 bits of a quotient.
+fn long_decimal(is_negative: Bool, digits: Nat, exponent: Int) -> Wide {
+  hint.no_inline()
+  (top, bottom) = (digits.mul(ten_to(max(exponent, 0))), ten_to(max(-exponent, 0)))
   shift = 575 + bottom.bit_length() - top.bit_length()
   division = top.shl(max(shift, 0)).div_rem(bottom.shl(max(-shift, 0))) else panic("10^n isn't 0")
   var number = [u64(0); 9]
   number.copy_from(division.quotient.limbs)
   number[0] |= u64(not division.remainder.is_zero())
-  wide.rounded(false, 64 - shift, number)
+  wide.rounded(is_negative, 64 - shift, number)
 }

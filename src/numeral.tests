@@ -25,3 +25,15 @@ test "a tenth isn't the double 0.1, but a half is 0.5" {
 test "a number that a double can't hold is refused" {
   expect parse(each("1e309", "1e-400", "1e-99999999999999999999", "", "nan")) is none
 }
+
+test "a short decimal is rounded as a long one is" (digits: u64, power: u16) {
+  exponent = Int(power) % (309 - least_power) + least_power
+  if digits == 0 { return }
+  expect decimal(true, digits, exponent) == long_decimal(true, Nat.from_u64(digits), exponent)
+}
+
+test "the table of powers reaches both ends of a double's range" {
+  for text in ["18446744073709551615e-342", "5e-324", "1e308", "0.00000000000000000000000001e334"] {
+    expect read(text).to_float() == text.to_float()
+  }
+}

@@ -2,6 +2,7 @@
 import scan
 import ./expr { Expr, Operator, Series }
 import ./mistake { Mistake }
+import ./numbers { Builder }
 import ./numeral { Numeral }
 import ./syntax {
   Action, Assignment, Comparison, Condition, Input, Quantity, Range, Relation, Span, Statement,
@@ -79,7 +80,7 @@ fn Parser.name(edit self, what: Str = "a name") -> Text {
 }
 
 // Reads a number, which may have a minus sign. The dots of `1..n` aren't part of one.
-fn Parser.numeral(edit self) -> Numeral {
+fn Parser.number_span(edit self) -> Span {
   start = @offset()
   _ = @input.eat("-")
   if @input.eat_while(digits).is_empty() { fail @expected("a number") }
@@ -92,11 +93,25 @@ fn Parser.numeral(edit self) -> Numeral {
     @input.skip_while(digits)
   }
 
-  text = @input.text_since(start)
-  numeral.parse(text) else fail Mistake {
-    line: @lines.line_at(start),
-    message: "`{text}` isn't a number that ordinary precision can hold",
+  Span { start, end: @input.offset() }
+}
+
+fn Parser.out_of_range(self, span: Span) -> Mistake {
+  Mistake {
+    line: @lines.line_at(span.start),
+    message: "`{@text[span.start..span.end]}` isn't a number that ordinary precision can hold",
   }
+}
+
+fn Parser.numeral(edit self) -> Numeral {
+  span = @number_span()
+  numeral.parse(@text[span.start..span.end]) else fail @out_of_range(span)
+}
+
+fn Parser.table_number(edit self, edit builder: Builder) {
+  span = @number_span()
+  text = @text[span.start..span.end]
+  builder.add(text, numeral.nearest_double(text) else fail @out_of_range(span))
 }
 
 fn Parser.whole_expression(edit self) -> Expr {
@@ -278,14 +293,14 @@ fn Parser.items(edit self, read_item: fn(edit Parser) fails Mistake) -> Int {
 
 // Reads a list of numbers, or a list of rows that are all as long as each other.
 fn Parser.written_table(edit self) -> Quantity {
-  var numbers = List<Numeral>(), width: Int? = none
+  var builder = Builder.new(), width: Int? = none
   @require_token("[")
   is_grid = @input.skip_to_token() == '['
   count = @items(parser => {
-    if not is_grid { return numbers.push(parser.numeral()) }
+    if not is_grid { return parser.table_number(edit builder) }
     line = parser.line()
     parser.require_token("[")
-    size = parser.items(row => numbers.push(row.numeral()))
+    size = parser.items(row => row.table_number(edit builder))
     if width is some(first) and size != first {
       fail Mistake { line, message: "this row's length is {size}, but the first row's is {first}" }
     }
@@ -294,7 +309,7 @@ fn Parser.written_table(edit self) -> Quantity {
   })
 
   shape: List<Int> = if width is some(columns) { [count, columns] } else { [count] }
-  Quantity { shape, numbers: Frozen.of(numbers) }
+  Quantity { shape, numbers: builder.finished() }
 }
 
 fn Parser.table_declaration(edit self) -> Action {

@@ -50,7 +50,7 @@ test "a grid is read row by row" {
   [statement] = parse("table t = [[1, -2.5, 3], [4, 5, 6e1],]") else panic("one statement")
   :written_table("t", grid) = statement.action else panic("a table")
   expect grid.shape == [2, 3]
-  expect grid.numbers.map(number => number.ordinary()) == [1.0, -2.5, 3.0, 4.0, 5.0, 60.0]
+  expect grid.numbers.list() == [1.0, -2.5, 3.0, 4.0, 5.0, 60.0]
 }
 
 test "an assignment knows just where its value is written" {

@@ -39,12 +39,12 @@ type Shadow {
 fn Shadow.new(layout: Layout) -> Shadow {
   var cells = List.filled(layout.size, Cell {})
   for block in layout.blocks {
-    for at, number in block.numbers {
-      value = number.wide()
+    for at in 0..block.numbers.size() {
+      value = block.numbers.wide(at)
       var reading = blame.empty()
       reading.add_rounding(
         block.site,
-        wide.from_float(number.ordinary()).subtract(value).to_float(),
+        wide.from_float(block.numbers.ordinary(at)).subtract(value).to_float(),
       )
       cells[block.start + at] = Cell { value, near: value.to_float(), blame: reading }
     }

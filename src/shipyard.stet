@@ -1,7 +1,6 @@
 // Makes up hulls. The same number always gives the same hull.
 import random { Rng }
 import ./hull { Hull }
-import ./numeral { Numeral }
 import ./syntax { Quantity }
 
 const stations = 21
@@ -75,35 +74,28 @@ pub fn sister(model: Hull, number: Int) -> Hull {
   var rng = random.new(number), scaled = copy model
   scale = between(edit rng, 0.95, 1.05)
   for name, quantity in model.quantities {
-    if quantity.numbers.all(each_number => each_number.text.to_int() is not none) { continue }
-    numbers = quantity.numbers.map(each_number => rescaled(each_number, scale))
-    scaled.quantities[name] = Quantity { shape: quantity.shape, numbers: Frozen.of(numbers) }
+    if quantity.numbers.is_whole { continue }
+    scaled.quantities[name] = Quantity { ..quantity, numbers: quantity.numbers.scaled(scale) }
   }
 
   scaled
 }
 
-// A number at the very top of a double's range can't grow, and stays as it is.
-fn rescaled(number: Numeral, scale: F64) -> Numeral {
-  numeral.parse("{number.ordinary() * scale}") else number
-}
-
 test "a sister ship keeps her proportions and her counts" (number: Int) {
   quantities = sister(hull.parse("decks = 3  beam = 8.0  table y = [4, 2.0]"), number).quantities
-  beam = quantities["beam"].numbers[0].ordinary()
-  expect quantities["decks"].numbers[0].text == "3" and 7.6 <= beam <= 8.4 and beam != 8.0
-  expect quantities["y"].numbers.map(y => y.ordinary()) == [beam / 2.0, beam / 4.0]
+  beam = quantities["beam"].numbers.ordinary(0)
+  expect quantities["decks"].numbers.list() == [3.0] and 7.6 <= beam <= 8.4 and beam != 8.0
+  expect quantities["y"].numbers.list() == [beam / 2.0, beam / 4.0]
 }
 
 test "a made-up hull widens from its keel, and is as broad as its beam" (number: Int) {
   quantities = made_up(number).quantities
   expect quantities["y"].shape == [stations, waterlines]
-  breadths = quantities["y"].numbers.map(y => y.ordinary())
+  breadths = quantities["y"].numbers.list()
   for section in breadths.chunks(waterlines) {
     expect section[0] == 0.0 and (every j in 1..waterlines { section[j - 1] <= section[j] })
   }
 
-  expect breadths.max_by(y => y) == quantities["beam"].numbers[0].ordinary() / 2.0
-  expect quantities["x"].numbers[stations - 1].ordinary()
-    == quantities["length"].numbers[0].ordinary()
+  expect breadths.max_by(y => y) == quantities["beam"].numbers.ordinary(0) / 2.0
+  expect quantities["x"].numbers.ordinary(stations - 1) == quantities["length"].numbers.ordinary(0)
 }

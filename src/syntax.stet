@@ -1,13 +1,13 @@
 // The statements of the formula language.
 import ./expr { Expr }
+import ./numbers { Numbers }
 import ./numeral { Numeral }
 
 // One number has the shape [], a list has [count], and a grid has [rows, columns].
-pub data Quantity { shape: List<Int>, numbers: Frozen<List<Numeral>> }
+pub data Quantity { shape: List<Int>, numbers: Numbers }
 
-pub fn single(take number: Numeral) -> Quantity {
-  numbers: List<Numeral> = [number]
-  Quantity { shape: [], numbers: Frozen.of(numbers) }
+pub fn single(number: Numeral) -> Quantity {
+  Quantity { shape: [], numbers: numbers.single(number) }
 }
 
 // A symbol comes before any that it starts with, since they're tried in this order.
