@@ -23,6 +23,16 @@ pub inline fn Numbers.wide(self, at: Size) -> Wide {
   numeral.as_printed(@ordinary(at))
 }
 
+// Returns the number if it's exactly a whole one, other than -0, and less than 2^29 in size.
+pub inline fn Numbers.small_whole(self, at: Size) -> Int? {
+  value = @ordinary(at)
+  whole = try value.to_int(-max_small_whole, max_small_whole)
+  is_long = @long is some(long) and long.has(at)
+  if F64(whole).bits() == value.bits() and not is_long { whole } else { none }
+}
+
+pub const max_small_whole = (1 << 29) - 1
+
 pub fn Numbers.list(self) -> List<F64> { List.filled_by(@size(), at => @ordinary(at)) }
 
 // Returns the numbers that the products print as. One at the very top of a double's range can't

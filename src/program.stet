@@ -45,6 +45,26 @@ pub type Instruction =
   | start_loop(counter: Address, last: Address, step: i8, exit: Size)
   | next_pass(counter: Address, last: Address, step: i8, body: Size)
 
+// Passes each slot that the instruction reads to `visit`.
+pub inline fn Instruction.each_read(self, visit: fn(Address)) {
+  (first, second): (Address, Address) = match self {
+    :compute(operation) => (operation.left, operation.right)
+    :branch(choice, _, _) => (choice.left, choice.right)
+    :load(_, place) | :allocate(place) => (place.row, place.column)
+    :start_loop(counter, last, _, _) | :next_pass(counter, last, _, _) => (counter, last)
+    :store(place, from) => {
+      visit(from)
+      (place.row, place.column)
+    }
+    :move(_, from) => return visit(from)
+    :count(count) => return visit(count.from)
+    :jump(_) => return
+  }
+
+  visit(first)
+  visit(second)
+}
+
 pub type Destination = slot(Address) | table_id(u32)
 
 // The hull has to supply an input, with a size for each of these names.

@@ -1,0 +1,365 @@
+// A program in the form that the fast runners take. It does what the program does in fewer steps:
+// loop counters are integers, simple indexes are part of their loads, and a result goes straight to
+// its variable. It still counts the program's own steps and operations, since reports depend on
+// them.
+import ./program { Address, Arithmetic, Count, Instruction, Place, Program, SiteId, Test }
+
+// Each size and counter has a register, with the same number as its slot.
+pub type Register = Int where -(1 << 53) <= it <= 1 << 53
+
+// The whole number register × scale + offset.
+pub data Index { register: Address = 0, scale: u8 = 0, offset: i32 = 0 }
+
+pub inline fn Index.value(self, registers: [Register]) -> Int {
+  registers[@register] * Int(@scale) + Int(@offset)
+}
+
+pub data Access { table_id: u32, row: Index, column: Index }
+
+// Unlike an Operation, it may overwrite an operand.
+pub data Work { kind: Arithmetic, to: Address, left: Address, right: Address, site: SiteId }
+
+// A run has taken one step for each of the program's instructions before the place that it has
+// reached, plus `steps` for each edge that it took. Operations are counted in the same way.
+pub data Edge { target: u32, steps: i32, operations: i32 }
+
+// The counter's slot is only kept up to date if something reads it.
+pub data Loop { counter: Address, last: Address, step: i8, is_read: Bool }
+
+pub type Step =
+  | add(Work)
+  | subtract(Work)
+  | multiply(Work)
+  | divide(Work)
+  | unary(Work)
+  | move(to: Address, from: Address)
+  | pick(to: Address, Test)  // takes the left side if the test holds, and otherwise the right
+  | count(Count)
+  | load(to: Address, Access)
+  | store(Access, from: Address)
+  | gather(to: Address, Place)  // These three find their indexes in slots.
+  | scatter(Place, from: Address)
+  | allocate(Place)
+  | branch(Test, if_true: Edge, if_false: Edge)
+  | jump(Edge)
+  | repeat(Edge)  // the jump back to a `while`
+  | enter(Loop, first: Index, last: Index, exit: Edge)
+  | next(Loop, body: Edge)
+  | enter_counted(Loop, exit: Edge)  // These two find the loop's ends in slots.
+  | next_counted(Loop, body: Edge)
+  | finish
+
+// `steps` and `operations` are the counts for a run that takes no edge. A pick that takes its left
+// side is one step shorter.
+pub data Plan { code: List<Step>, steps: Int, operations: Int, is_stored: List<Bool> }
+
+// What a slot is known to hold.
+type Content = unknown | whole(Int) | size | counter | made_at(Size)
+
+type Planner {
+  code: [Instruction],
+  contents: List<Content>,
+  is_stored: List<Bool>,
+  is_dropped: List<Bool>,
+  operations_before: List<Int>,
+  readers: List<Int>,                          // for each slot
+  indexes: Map<Size, (Index, Index)> = Map(),  // of a load or a store, or the ends of a loop
+  plain_counters: Set<Address> = Set(),
+  sources: List<Address>,  // where each slot's value is to be read from
+}
+
+pub fn of(program: Program) -> Plan {
+  var planner = Planner.new(program)
+  planner.fold_indexes()
+  planner.share_loads()
+  planner.count_readers()
+  Plan {
+    code: planner.steps(),
+    steps: program.code.size,
+    operations: planner.operations_before[program.code.size],
+    is_stored: planner.is_stored,
+  }
+}
+
+// No sum of such offsets and scales can bring an inexact double back within a table's size.
+const max_offset = 1 << 30
+
+// A power reads each of its products twice, so following one could take exponential time.
+const max_index_length = 12
+
+fn Planner.new(program: Program) -> Planner {
+  var contents = List.filled(program.slot_count, Content.unknown)
+  for given in program.givens {
+    match given.supply {
+      :input(_, sizes) => for size in sizes { contents[size.slot] = :size }
+      :written(quantity) => if given.destination is :slot(slot)
+          and quantity.numbers.small_whole(0) is some(n) {
+        contents[slot] = :whole(n)
+      }
+    }
+  }
+
+  var is_stored = List.filled(program.table_count, false), operations_before: List<Int> = [0]
+  for at, instruction in program.code {
+    match instruction {
+      :compute(operation) => contents[operation.to] = :made_at(at)
+      :count(count) => contents[count.to] = :made_at(at)
+      :store(place, _) => is_stored[place.table_id] = true
+      else => {}
+    }
+
+    operations_before.push(operations_before[at] + Int(instruction is :compute(_)))
+  }
+
+  Planner {
+    code: program.code,
+    contents,
+    is_stored,
+    is_dropped: List.filled(program.code.size, false),
+    operations_before,
+    readers: List.filled(program.slot_count, 0),
+    sources: List.filled_by(program.slot_count, slot => u32(slot)),
+  }
+}
+
+// Returns the slot's value as an index if it's one, and lists the instructions that work it out.
+fn Planner.index(self, slot: Address, edit working: List<Size>) -> Index? {
+  match @contents[slot] {
+    :unknown => none
+    :whole(n) => Index { offset: i32(n) }
+    :size | :counter => Index { register: slot, scale: 1 }
+    :made_at(at) => {
+      if working.size == max_index_length { return none }
+      working.push(at)
+      match @code[at] {
+        :count(count) => @index(count.from, edit working)
+        :compute(operation) if operation.kind is :add | :subtract | :multiply => {
+          left = try @index(operation.left, edit working)
+          combined(operation.kind, left, try @index(operation.right, edit working))
+        }
+        else => none
+      }
+    }
+  }
+}
+
+fn combined(kind: Arithmetic, left: Index, right: Index) -> Index? {
+  if right.scale != 0 {
+    return if left.scale != 0 or kind is :subtract { none } else { combined(kind, right, left) }
+  }
+
+  (scale, offset, n) = (Int(left.scale), Int(left.offset), Int(right.offset))
+  (new_scale, new_offset) = match kind {
+    :add => (scale, offset + n)
+    :subtract => (scale, offset - n)
+    else => (scale * n, offset * n)
+  }
+
+  if new_offset.abs() > max_offset or (kind is :multiply and n <= 0) { return none }
+  Index { register: left.register, scale: try u8.of(new_scale), offset: i32(new_offset) }
+}
+
+// Drops the instructions that work out a pair of indexes, if both are simple enough.
+fn Planner.fold_indexes(edit self) {
+  for at, instruction in @code {
+    var working = List<Size>()
+    match instruction {
+      :load(_, place) | :store(place, _) => {
+        row = @index(place.row, edit working) else continue
+        @indexes[at] = (row, @index(place.column, edit working) else continue)
+      }
+      :start_loop(counter, last, _, _) => {
+        ends = (@loop_end(counter, edit working), @loop_end(last, edit working))
+        @contents[counter] = :counter
+        (some(first), some(final)) = ends else continue
+
+        // Another loop's counter may be -0, which this one's would then have to start at.
+        if first.scale != 0 and first.offset == 0 and @contents[first.register] is :counter {
+          continue
+        }
+
+        @indexes[at] = (first, final)
+        _ = @plain_counters.add(counter)
+      }
+      else => continue
+    }
+
+    for made_at in working { @is_dropped[made_at] = true }
+  }
+}
+
+// An end may be far larger than any table, so it's only sure to be exact after one operation.
+fn Planner.loop_end(self, slot: Address, edit working: List<Size>) -> Index? {
+  before = working.size
+  found = try @index(slot, edit working)
+  if working.size - before <= 2 { found } else { none }
+}
+
+// Only this many earlier loads are looked through, so that planning takes linear time.
+const max_shared_loads = 32
+
+// Drops a load of a cell that never changes, if every way to it passes a load of the same cell.
+fn Planner.share_loads(edit self) {
+  var earlier = List<(Size, Access, Address)>()
+  var first_way_in = List.filled_by(@code.size + 1, at => at)
+  for at, instruction in @code {
+    while earlier.last() is some(last) and last.0 > first_way_in[at] { _ = earlier.pop() }
+    match instruction {
+      :load(to, place) if not @is_stored[place.table_id] => {
+        access = @access(at, place) else continue
+        if earlier.last_items(max_shared_loads).last_where(load => load.1 == access) is some(load) {
+          (@sources[to], @is_dropped[at]) = (load.2, true)
+        } else {
+          earlier.push((at, access, to))
+        }
+      }
+      :branch(_, first, second) => for target in [first, second] {
+        first_way_in[target] = min(first_way_in[target], at)
+      }
+      :jump(target) if target <= at => earlier.retain(load => load.0 < target)
+      :jump(target) | :start_loop(_, _, _, target) =>
+        first_way_in[target] = min(first_way_in[target], at)
+      else => {}
+    }
+  }
+}
+
+fn Planner.access(self, at: Size, place: Place) -> Access? {
+  (row, column) = try @indexes.get(at)
+  Access { table_id: place.table_id, row, column }
+}
+
+fn Planner.count_readers(edit self) {
+  for at, instruction in @code {
+    if @is_dropped[at] or instruction is :next_pass(_, _, _, _) { continue }
+    if not @indexes.has(at) {
+      instruction.each_read(slot => { @readers[@sources[slot]] += 1 })
+    } else if instruction is :store(_, from) {
+      @readers[@sources[from]] += 1
+    }
+  }
+}
+
+fn Planner.steps(self) -> List<Step> {
+  var steps = List<Step>(), places = List<u32>()
+  while places.size < @code.size {
+    at = places.size
+    place = u32(steps.size)
+    (step, length) = @step(at)
+    if step is some(needed) { steps.push(needed) }
+    places.grow_by(length, place)
+  }
+
+  places.push(u32(steps.size))
+  steps.push(:finish)
+  for edit step in steps {
+    match edit step {
+      :branch(_, first, second) =>
+        (first.target, second.target) = (places[first.target], places[second.target])
+      :jump(edge)
+        | :repeat(edge)
+        | :enter(_, _, _, edge)
+        | :next(_, edge)
+        | :enter_counted(_, edge)
+        | :next_counted(_, edge) => edge.target = places[edge.target]
+      else => {}
+    }
+  }
+
+  steps
+}
+
+// Returns the step for an instruction, if it needs one, and how many instructions that stands for.
+fn Planner.step(self, at: Size) -> (Step?, Size) {
+  if @is_dropped[at] { return (none, 1) }
+  step: Step = match @code[at] {
+    :compute(operation) => {
+      variable = @sole_reader(operation.to, at + 1)
+      work = Work {
+        kind: operation.kind,
+        to: variable else operation.to,
+        left: @sources[operation.left],
+        right: @sources[operation.right],
+        site: operation.site,
+      }
+
+      return (step_for(work), if variable is none { 1 } else { 2 })
+    }
+    :move(to, from) => {
+      if @code.get(at + 1) is some(:branch(choice, if_true, _)) and if_true == at + 3 {
+        return (:pick(to, @sourced(choice)), 3)
+      }
+
+      :move(to, @sources[from])
+    }
+    :count(count) => :count(Count { ..count, from: @sources[count.from] })
+    :load(to, place) => if @access(at, place) is some(access) {
+      :load(to, access)
+    } else {
+      :gather(to, place)
+    }
+    :store(place, from) => if @access(at, place) is some(access) {
+      :store(access, @sources[from])
+    } else {
+      :scatter(place, @sources[from])
+    }
+    :allocate(place) => :allocate(place)
+    :branch(choice, if_true, if_false) =>
+      :branch(@sourced(choice), @edge(at, if_true), @edge(at, if_false))
+    :jump(target) => {
+      if target == at + 1 { return (none, 1) }
+      if target > at { :jump(@edge(at, target)) } else { :repeat(@edge(at, target)) }
+    }
+    :start_loop(counter, last, direction, exit) => {
+      counting = Loop { counter, last, step: direction, is_read: @readers[counter] > 0 }
+      if @indexes.get(at) is some((first, final)) {
+        :enter(counting, first, final, @edge(at, exit))
+      } else {
+        :enter_counted(counting, @edge(at, exit))
+      }
+    }
+    :next_pass(counter, last, direction, body) => {
+      counting = Loop { counter, last, step: direction, is_read: @readers[counter] > 0 }
+      if @plain_counters.has(counter) {
+        :next(counting, @edge(at, body))
+      } else {
+        :next_counted(counting, @edge(at, body))
+      }
+    }
+  }
+
+  (step, 1)
+}
+
+fn step_for(work: Work) -> Step {
+  match work.kind {
+    :add => :add(work)
+    :subtract => :subtract(work)
+    :multiply => :multiply(work)
+    :divide => :divide(work)
+    :negate | :sqrt | :abs => :unary(work)
+  }
+}
+
+// If all that reads the slot is a move at this place, returns where that puts it.
+fn Planner.sole_reader(self, slot: Address, at: Size) -> Address? {
+  :move(to, from) = try @code.get(at) else return none
+  if from == slot and @readers[slot] == 1 { to } else { none }
+}
+
+fn Planner.sourced(self, choice: Test) -> Test {
+  Test { ..choice, left: @sources[choice.left], right: @sources[choice.right] }
+}
+
+// The edge goes on through any forward jumps. Its target is still a place in the program.
+fn Planner.edge(self, from: Size, to: Size) -> Edge {
+  var target = to, steps = from + 1 - to
+  var operations = @operations_before[from] - @operations_before[to]
+  while @code.get(target) is some(:jump(further)) and further > target {
+    steps += target + 1 - further
+    operations += @operations_before[target] - @operations_before[further]
+    target = further
+  }
+
+  Edge { target: u32(target), steps: i32(steps), operations: i32(operations) }
+}
