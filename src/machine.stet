@@ -79,7 +79,7 @@ pub type Event =
   | jumped
 
 // Adding 1 to a double is exact up to here.
-const max_count = 9007199254740991.0
+pub const max_count = 9007199254740991.0
 
 pub type Machine<N: Precision + Plain> {
   pub readonly cells: List<N>,

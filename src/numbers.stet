@@ -33,6 +33,15 @@ pub inline fn Numbers.small_whole(self, at: Size) -> Int? {
 
 pub const max_small_whole = (1 << 29) - 1
 
+// Returns true if the two only differ in scale.
+pub simd fn Numbers.has_model_of(self, other: Numbers) -> Bool {
+  (own, others) = (@unscaled.value, other.unscaled.value)
+  if own.size != others.size { return false }
+  var differences: u64 = 0
+  for at in 0..own.size { differences |= own[at].bits() ^ others[at].bits() }
+  differences == 0
+}
+
 pub fn Numbers.list(self) -> List<F64> { List.filled_by(@size(), at => @ordinary(at)) }
 
 // Returns the numbers that the products print as. One at the very top of a double's range can't

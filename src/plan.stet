@@ -7,6 +7,9 @@ import ./program { Address, Arithmetic, Count, Instruction, Place, Program, Site
 // Each size and counter has a register, with the same number as its slot.
 pub type Register = Int where -(1 << 53) <= it <= 1 << 53
 
+// Returns true if the number may be the end of a loop.
+pub inline fn is_count(n: Int) -> Bool { -(1 << 53) < n < 1 << 53 }
+
 // The whole number register × scale + offset.
 pub data Index { register: Address = 0, scale: u8 = 0, offset: i32 = 0 }
 

@@ -57,3 +57,133 @@ pub fn formula(edit rng: Rng) -> Text {
     show a, b, r
     """
 }
+
+// The inputs of a `tangle`. Its counts differ from one hull to the next, and so do its branches.
+pub fn tangle_hull(edit rng: Rng) -> Text {
+  numbers = List.filled_by(
+    14,
+    _ => [
+      "0.1",
+      "0.3",
+      "1",
+      "-2",
+      "-0.0",
+      "1e16",
+      "{rng.float()}",
+      "{rng.below(900)}.07",
+    ][rng.below(8)],
+  )
+  rows = numbers[2..].chunks(3).map(row => "[{row.join(", ")}]")
+  "a0 = {numbers[0]}  b0 = {numbers[1]}  p = {rng.between(1, 3)}  q = {rng.between(1, 3)}  table y = [{rows.join(", ")}]"
+}
+
+fn one_of(edit rng: Rng, choices: [Text]) -> Text { choices[rng.below(choices.size)] }
+
+// A count that's nearly always from 1 to 3, written in any of the ways that a plan tells apart.
+fn small_count(edit rng: Rng, counters: Int) -> Text {
+  if rng.chance(0.004) {
+    return one_of(edit rng, ["0", "n + 1", "1.5", "-0", "a", "1e16 + 1 - 1e16 + 1"])
+  }
+
+  if counters == 0 or rng.chance(0.4) {
+    return one_of(edit rng, [
+      "1", "2", "3", "m", "n - 2", "2 * m - 5", "p", "q", "4 - p", "0.1 * 10",
+    ])
+  }
+
+  counter = "i{rng.below(counters)}"
+  one_of(edit rng, [counter, counter, "{counter} + 1 - 1", "4 - {counter}", "max({counter}, p)"])
+}
+
+fn tangled_cell(edit rng: Rng, counters: Int) -> Text {
+  (row, column) = (small_count(edit rng, counters), small_count(edit rng, counters))
+  one_of(edit rng, [
+    "y[{row}, {column}]",
+    "y[{row} + 1, {column}]",
+    "t[{row}]",
+    "w[2 * ({row}) - 1]",
+  ])
+}
+
+fn tangled_range(edit rng: Rng, counters: Int) -> Text {
+  first = if rng.chance(0.6) { "1" } else { small_count(edit rng, counters) }
+  "i{counters} in {if rng.chance(0.3) { "reverse " } else { "" }}{first}..{small_count(edit rng, counters)}"
+}
+
+fn tangled_value(edit rng: Rng, depth: Int, counters: Int) -> Text {
+  if depth == 0 or rng.chance(0.15) {
+    if rng.chance(0.4) { return tangled_cell(edit rng, counters) }
+    if counters > 0 and rng.chance(0.2) { return "i{rng.below(counters)}" }
+    return one_of(edit rng, [
+      "a", "b", "c", "a0", "b0", "n", "0", "1", "3", "0.1", "40000", "1e16", "1e-200",
+    ])
+  }
+
+  if rng.chance(0.1) {
+    word = one_of(edit rng, ["sum", "sum", "careful_sum"])
+    return "{word}({tangled_range(edit rng, counters)}: {tangled_value(edit rng, depth - 1, counters + 1)})"
+  }
+
+  (x, y) =
+    (tangled_value(edit rng, depth - 1, counters), tangled_value(edit rng, depth - 1, counters))
+  one_of(edit rng, [
+    "({x} + {y})",
+    "({x} + {y})",
+    "({x} - {y})",
+    "({x} - {y})",
+    "({x} * {y})",
+    "({x} * {y})",
+    "({x} / ({y} + 0.7))",
+    "min({x}, {y})",
+    "max({x}, {y})",
+    "sqrt(abs({x}))",
+    "(-{x})",
+    "({x}^{rng.below(4)})",
+  ])
+}
+
+fn tangled_condition(edit rng: Rng, counters: Int) -> Text {
+  relation = one_of(edit rng, ["<", "<=", ">", ">=", "==", "!="])
+  first = "{tangled_value(edit rng, 1, counters)} {relation} {tangled_value(edit rng, 2, counters)}"
+  if rng.chance(0.7) { return first }
+  "{first} {one_of(edit rng, ["and", "or"])} {tangled_condition(edit rng, counters)}"
+}
+
+fn tangled_block(edit rng: Rng, depth: Int, counters: Int) -> Text {
+  List.filled_by(rng.between(1, 3), _ => tangled_statement(edit rng, depth, counters)).join("\n")
+}
+
+pub fn tangled_statement(edit rng: Rng, depth: Int, counters: Int = 0) -> Text {
+  match rng.below(if depth == 0 { 3 } else { 8 }) {
+    0 | 1 => "{one_of(edit rng, ["a", "b", "c"])} = {tangled_value(edit rng, 2, counters)}"
+    2 => {
+      target = if rng.chance(0.1) {
+        tangled_cell(edit rng, counters)
+      } else {
+        "t[{small_count(edit rng, counters)}]"
+      }
+
+      "{target} = {tangled_value(edit rng, 2, counters)}"
+    }
+    3 | 4 => "for {tangled_range(edit rng, counters)} \{\n{tangled_block(edit rng, depth - 1, counters + 1)}\n}"
+    5 => "if {tangled_condition(edit rng, counters)} \{\n{tangled_block(edit rng, depth - 1, counters)}\n}"
+    6 => {
+      (first, second) =
+        (tangled_block(edit rng, depth - 1, counters), tangled_block(edit rng, depth - 1, counters))
+      "if {tangled_condition(edit rng, counters)} \{\n{first}\n} else \{\n{second}\n}"
+    }
+    else => {
+      extra = if rng.chance(0.5) { " and {tangled_condition(edit rng, counters)}" } else { "" }
+      body = tangled_block(edit rng, depth - 1, counters)
+      "k{depth} = 0 while k{depth} < 0.1 * p{extra} \{\nk{depth} = k{depth} + 0.1\n{body}\n}"
+    }
+  }
+}
+
+// Returns the parts of a formula that has every kind of statement, nested in every way. A few fail.
+pub fn tangle(edit rng: Rng) -> List<Text> {
+  size = one_of(edit rng, ["3", "m", "m", "p + 2"])
+  start = "input a0, b0, p, q, y[n, m]  table t[{size}]  table w = [0.5, 1, -3, 0.7, 1e9]  a = a0  b = b0  c = 1.1"
+  middle = List.filled_by(rng.between(1, 4), _ => tangled_statement(edit rng, 3))
+  [start] + middle + ["last = t[1] + t[2] + t[3]  show a, b, c, last"]
+}

@@ -1,0 +1,75 @@
+import random
+import ./compiler
+import ./hull { Hull }
+import ./samples
+import ./shipyard
+
+fn plain(program: Program, hulls: [Hull], max_steps: [Int]) -> List<Outcome>? {
+  var outcomes = List<Outcome>()
+  for at, each_hull in hulls {
+    last = machine.run<F64>(program, layout.of(program, each_hull), max_steps[at]) catch _ {
+      return none
+    }
+
+    if not last.is_finished(program) { return none }
+    outcomes.push(Outcome { figures: last.figures(program), steps: last.steps })
+  }
+
+  outcomes
+}
+
+fn exactly(outcomes: List<Outcome>?) -> List<(List<u64>, Int)>? {
+  (try outcomes).map(outcome => (outcome.figures.map(x => x.bits()), outcome.steps))
+}
+
+// Also tries a limit of just the steps that are needed, and one fewer on the last hull.
+fn expect_same(text: Str, hulls: [Hull]) {
+  program = compiler.compile(text)
+  (planned, crew) = (plan.of(program), squad.of(hulls))
+  var limits = List.filled(hulls.size, 200_000)
+  expected = plain(program, hulls, limits)
+  expect exactly(run(program, planned, crew, limits)) == exactly(expected)
+
+  limits = (expected else return).map(outcome => outcome.steps)
+  expect run(program, planned, crew, limits) is not none
+  limits[hulls.size - 1] -= 1
+  expect run(program, planned, crew, limits) is none
+}
+
+test "each lane gets the figures and the steps of a plain run" (seed: u64) {
+  var rng = random.new(seed)
+  text = samples.tangle(edit rng).join("\n")
+  expect_same(
+    text,
+    List.filled_by(rng.between(1, width), _ => hull.parse(samples.tangle_hull(edit rng))),
+  )
+}
+
+test "lanes agree with plain runs at the edges of the language" {
+  text = each(
+    `for i in -0..0 { for j in i..1 { r = min(r, 1 / j) } }`,
+    `for i in 9007199254740990..9007199254740991 { for j in i - 1..i + p - 2 { r = r + 1 } }`,
+    `for i in 9007199254740991..9007199254740991 { for j in 1..i + 1 { r = 1 } }`,
+    `for i in 1e15 * p..1e15 * p + 2 { r = r + i }`,
+    `for i in 1..9000 * p { r = r + i } for i in reverse 1..9000 { r = r / 2 + i }`,
+    `while r < 9000 * p { r = r + 1 }`,
+    `while p == 2 {}`,
+    `table t[1e15, 0]`,
+    `table t[1e15, 0] r = t[1, 1]`,
+    `table t[65536, 65536]`,
+    `table t[p - 2]`,
+    `input keel`,
+  )
+  expect_same("input p  r = 0  {text}  show r", [hull.parse("p = 1"), hull.parse("p = 2")])
+}
+
+test "sisters read a large table from their model's" {
+  rows = List.filled_by(least_shared, at => "{at}.3").join(", ")
+  model = hull.parse("p = 3  table x = [-0.0, {rows}, {each("1", "1.79e308")}]")
+  hulls = [model] + List.filled_by(6, at => shipyard.sister(model, at))
+  change = each("", "x[2] = 5")
+  expect_same(
+    "input p, x[n] {change} r = sum(i in 1..n - 1: x[i] * x[p])  s = x[1]  u = x[n]  show r, s, u",
+    hulls,
+  )
+}
