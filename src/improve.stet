@@ -7,7 +7,7 @@ import ./mistake { Mistake }
 import ./program { Program }
 import ./search { Measured, average }
 import ./shipyard
-import ./trial { Trial }
+import ./trial { Fleet }
 
 const search_hulls = 8
 const max_finalists = 24
@@ -49,14 +49,17 @@ pub fn rank(text: Str, request: Request) -> Ranking {
     copy fleet
   }
 
-  original = fleet.map(each => each.original_digits())
+  original = fleet.original_digits()
   figure = figure_names.find_where(name => request.figure == name) else least_accurate(original)
   found = search.explore(text, training, figure, request.tries)
-  baseline = average(training.map(each => each.original_digits()), figure)
+  baseline = average(training.original_digits(), figure)
   finalists = search.shortlist(found, figure, baseline, least_gain / 2.0)
-  remeasured = parallel.map(
-    finalists.first_items(max_finalists),
-    each => search.measure(each.form, text, fleet),
+  var results = search.Results()
+  remeasured = search.measure(
+    finalists.first_items(max_finalists).map(each => each.form),
+    text,
+    fleet,
+    edit results,
   )
 
   var ranking = Ranking {
@@ -64,16 +67,11 @@ pub fn rank(text: Str, request: Request) -> Ranking {
     figure,
     has_inputs,
     original,
-    hulls_left_out: hulls - fleet.size,
+    hulls_left_out: hulls - fleet.trials.size,
     tried: found.size,
   }
 
-  for each in search.shortlist(
-    remeasured.filter_map(result => result),
-    figure,
-    average(original, figure),
-    least_gain,
-  ) {
+  for each in search.shortlist(remeasured, figure, average(original, figure), least_gain) {
     if ranking.suggestions.size == max_suggestions { break }
     if is_confirmed(each.form.formula(text), fleet) {
       ranking.suggestions.push(each)
@@ -85,7 +83,7 @@ pub fn rank(text: Str, request: Request) -> Ranking {
   ranking
 }
 
-fn trials(program: Program, model: Hull?, numbers: [Int]) -> List<Trial> {
+fn trials(program: Program, model: Hull?, numbers: [Int]) -> Fleet {
   prepared = parallel.map(numbers, number => {
     trial.prepare(program, numbered_hull(model, number)) catch e {
       origin = if model is none {
@@ -102,7 +100,7 @@ fn trials(program: Program, model: Hull?, numbers: [Int]) -> List<Trial> {
 
   finished = prepared.filter_map(result => result)
   if finished.is_empty() { fail Refusal.no_truth }
-  finished
+  Fleet.new(finished)
 }
 
 fn numbered_hull(model: Hull?, number: Int) -> Hull {
@@ -115,7 +113,7 @@ fn least_accurate(digits: [List<F64>]) -> Size {
     else panic("a formula shows a figure")
 }
 
-fn is_confirmed(formula: Str, fleet: [Trial]) -> Bool {
+fn is_confirmed(formula: Str, fleet: Fleet) -> Bool {
   program = compiler.compile(formula)
-  parallel.map(fleet, each => each.confirms(program)).all(is_equal => is_equal)
+  parallel.map(fleet.trials, each => each.confirms(program)).all(is_equal => is_equal)
 }

@@ -6,8 +6,9 @@ import ./expr { Expr }
 import ./parser
 import ./rewrite
 import ./rules { Rulebook }
+import ./syntax { Span }
 import ./targets { Target }
-import ./trial { Trial }
+import ./trial { Fleet, Trial }
 
 const rounds = 4
 const beam_width = 8
@@ -30,27 +31,54 @@ pub fn average(digits: [List<F64>], figure: Size) -> F64 {
   digits.sum(row => row[figure]) / F64(digits.size)
 }
 
-// Compiles and runs the very text that the user would be shown. Returns none if a step has made
-// something that the language refuses, such as a sum inside one with the same counter, or if the
-// form doesn't finish on every hull.
-pub fn measure(form: Form, original: Str, trials: [Trial]) -> Measured? {
-  program = compiler.compile(form.formula(original)) catch _ { return none }
-  var digits = List<List<F64>>()
-  for each_trial in trials { digits.push(try each_trial.digits(program)) }
-  Measured { form, size: form.written().size(), digits }
+// What each text that has been tried gave. Many forms fold back into the same text.
+pub type Results = Map<(Span, Text, Text), List<List<F64>>?>
+
+// Compiles and runs the very text that the user would be shown. A form is left out if a step has
+// made something that the language refuses, such as a sum inside one with the same counter, or if
+// it doesn't finish on every hull.
+pub fn measure(
+  forms: [Form],
+  original: Str,
+  fleet: Fleet,
+  edit results: Results,
+) -> List<Measured> {
+  written = parallel.map(forms, form => {
+    value = form.written()
+    (value.size(), (form.target.span, form.target.name, value.source()))
+  })
+
+  var untried = List<Size>()
+  for at, (_, text) in written {
+    if results.has(text) { continue }
+    results[text] = none
+    untried.push(at)
+  }
+
+  outcomes = parallel.map(untried, at => {
+    program = compiler.compile(forms[at].formula(original)) catch _ { return none }
+    fleet.digits(program)
+  })
+
+  for done, at in untried { results[written[at].1] = outcomes[done] }
+  var measured = List<Measured>()
+  for at, (size, text) in written {
+    if results[text] is some(digits) { measured.push(Measured { form: forms[at], size, digits }) }
+  }
+
+  measured
 }
 
 // Returns the forms that were measured, of which there are at most `tries`.
-pub fn explore(original: Str, trials: [Trial], figure: Size, tries: Size) -> List<Measured> {
+pub fn explore(original: Str, fleet: Fleet, figure: Size, tries: Size) -> List<Measured> {
   book = rules.book()
-  var frontier = starting_forms(original, trials, figure)
+  var frontier = starting_forms(original, fleet.trials, figure), results = Results()
   var seen = Set.of(frontier.map(form => key(form))), found = List<Measured>(), tries_left = tries
   for round in 1..=rounds {
     quota = if round == rounds { tries_left } else { tries_left.ceil_div(2) }
     forms = next_forms(frontier, book, quota, edit seen)
     tries_left -= forms.size
-    measured =
-      parallel.map(forms, form => measure(form, original, trials)).filter_map(result => result)
+    measured = measure(forms, original, fleet, edit results)
     best =
       measured.sorted_by(each => digits_per_part * F64(each.size) - average(each.digits, figure))
     frontier = best.first_items(beam_width).map(each => each.form)

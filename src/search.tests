@@ -4,9 +4,9 @@ import ./shipyard
 fn best_form(formula: Str, tries: Size = 150) -> Form? {
   text = "input length, beam, draught, x[n], y[n, m]\n{formula}\nshow r"
   program = compiler.compile(text)
-  trials = [1, 2].filter_map(number => trial.prepare(program, shipyard.made_up(number)))
-  baseline = average(trials.filter_map(each => each.digits(program)), 0)
-  found = explore(text, trials, 0, tries)
+  fleet = Fleet.new([1, 2].filter_map(number => trial.prepare(program, shipyard.made_up(number))))
+  baseline = average(fleet.original_digits(), 0)
+  found = explore(text, fleet, 0, tries)
   expect found.size <= tries
   shortlist(found, 0, baseline, 1.0).first()?.form
 }

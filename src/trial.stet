@@ -3,10 +3,12 @@
 import ./accuracy
 import ./blame
 import ./hull { Hull }
+import ./lanes
 import ./layout
-import ./machine
+import ./plan
 import ./program { Program }
 import ./shadow { Evidence }
+import ./squad { Squad }
 import ./wide { Wide }
 
 pub data Figure {
@@ -52,33 +54,50 @@ fn blamed_lines(program: Program, evidence: Evidence) -> Set<Int> {
   lines
 }
 
-// Returns none if the program fails on this hull, or runs far longer than the original.
-fn Trial.run<N: machine.Precision + Plain>(self, program: Program) -> List<N>? {
-  finished = machine.run<N>(
-    program,
-    layout.of(program, @hull),
-    shadow.step_allowance(@steps),
-  ) catch _ {
-    return none
-  }
-
-  if finished.is_finished(program) { finished.figures(program) } else { none }
-}
-
 pub fn Trial.original_digits(self) -> List<F64> {
   @figures.map(figure => accuracy.digits(figure.ordinary, figure.truth))
 }
 
-// Returns how many digits of each figure are right at ordinary precision.
-pub fn Trial.digits(self, program: Program) -> List<F64>? {
-  values = try @run<F64>(program)
-  List.filled_by(values.size, at => accuracy.digits(values[at], @figures[at].truth))
+// Trials, with their hulls set side by side so that a form runs on several at once.
+pub type Fleet { pub readonly trials: List<Trial>, squads: List<Squad> }
+
+pub fn Fleet.new(take trials: List<Trial>) -> Fleet {
+  squads =
+    trials.chunks(squad.width).map(some_trials => squad.of(some_trials.map(each => each.hull)))
+  Fleet { trials, squads }
+}
+
+pub fn Fleet.original_digits(self) -> List<List<F64>> {
+  @trials.map(each => each.original_digits())
+}
+
+// Returns how many digits of each figure are right at ordinary precision, on each hull. Returns
+// none if the program fails on any, or runs far longer than the original.
+pub fn Fleet.digits(self, program: Program) -> List<List<F64>>? {
+  planned = plan.of(program)
+  var digits = List<List<F64>>()
+  for crew in @squads {
+    trials = @trials[digits.size..digits.size + crew.hulls.size]
+    limits = trials.map(each => shadow.step_allowance(each.steps))
+    for lane, outcome in try lanes.run(program, planned, crew, limits) {
+      truths = trials[lane].figures
+      digits.push(
+        List.filled_by(
+          outcome.figures.size,
+          at => accuracy.digits(outcome.figures[at], truths[at].truth),
+        )
+      )
+    }
+  }
+
+  digits
 }
 
 // A last check on the algebra, and on the text that was written for it. In wide floats, an equal
 // formula differs from the original by far less than anything that a double can show.
 pub fn Trial.confirms(self, program: Program) -> Bool {
-  values = @run<Wide>(program) else return false
+  memory = layout.of(program, @hull) catch _ { return false }
+  :finished(values) = shadow.own_path(program, memory, @steps) else return false
   every at, figure in @figures { figure.is_matched_by(values[at]) }
 }
 
