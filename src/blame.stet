@@ -3,7 +3,7 @@
 // An operation's error is its own rounding plus a multiple of each operand's error. So each value
 // carries a list of signed shares, one for each place in the formula whose rounding has reached it,
 // and the shares add up to its error. All passes of a loop add to the same share.
-import ./program { SiteId }
+import ./program { Arithmetic, SiteId }
 
 // When a value has more shares than this, the smallest are pooled into one that has no single
 // origin.
@@ -115,4 +115,60 @@ pub fn Blame.pass_through(edit self, step: Cancellation, total: F64) {
     if magnified < share.culprit.gain { share.culprit.gain = magnified }
     if not share.culprit.gain > 1.0 { share.culprit.gain = 1.0 }
   }
+}
+
+// One value, and the double that's nearest to its shadow.
+pub data Pair { ordinary: F64, shadow: F64 }
+
+// Returns how much of each operand's error reaches the result c. These are slopes between the two
+// values, and not derivatives at one of them, so they hold even when an operand has no digits left.
+inline fn weights(kind: Arithmetic, a: Pair, b: Pair, c: Pair) -> (F64, F64) {
+  match kind {
+    :add => (1.0, 1.0)
+    :subtract => (1.0, -1.0)
+    :multiply => (b.ordinary / 2.0 + b.shadow / 2.0, a.ordinary / 2.0 + a.shadow / 2.0)
+    :divide => (1.0 / b.ordinary, -c.shadow / b.ordinary)
+    :negate => (-1.0, 0.0)
+    :sqrt => (1.0 / (c.ordinary + c.shadow), 0.0)
+    :abs => ((a.ordinary + a.shadow) / (c.ordinary + c.shadow), 0.0)
+  }
+}
+
+// Returns how far the ordinary result c is from the exact result for its own operands.
+inline fn rounding(kind: Arithmetic, a: F64, b: F64, c: F64) -> F64 {
+  match kind {
+    :add => rounding_of_sum(a, b, c)
+    :subtract => rounding_of_sum(a, -b, c)
+    :multiply => (-a).mul_add(b, c)
+    :divide => c.mul_add(b, -a) / b
+    :sqrt => if c == 0.0 { 0.0 } else { c.mul_add(c, -a) / (2.0 * c) }
+    :negate | :abs => 0.0
+  }
+}
+
+inline fn rounding_of_sum(a: F64, b: F64, c: F64) -> F64 {
+  if a.abs() >= b.abs() { (c - a) - b } else { (c - b) - a }
+}
+
+// Sets this to the blame for an operation's result. The pairs are its two operands and its result.
+pub inline fn Blame.set_to_result(
+  edit self,
+  kind: Arithmetic,
+  site: SiteId,
+  pairs: [Pair; 3],
+  left: Blame,
+  right: Blame,
+) {
+  (a, b, c) = (pairs[0], pairs[1], pairs[2])
+  (left_weight, right_weight) = weights(kind, a, b, c)
+  @combine(left, left_weight, right, right_weight)
+  if kind is :add | :subtract {
+    gain = max(a.shadow.abs(), b.shadow.abs()) / c.shadow.abs()
+    @pass_through(
+      Cancellation { site, gain, left: a.ordinary, right: b.ordinary * right_weight },
+      c.shadow,
+    )
+  }
+
+  @add_rounding(site, rounding(kind, a.ordinary, b.ordinary, c.ordinary))
 }

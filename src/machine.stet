@@ -19,7 +19,7 @@ pub F64 is Precision {
   fn exactly(x: F64) -> F64 { x }
   fn nearest(self) -> F64 { self }
 
-  fn apply(self, kind: Arithmetic, right: F64) -> F64 {
+  inline fn apply(self, kind: Arithmetic, right: F64) -> F64 {
     match kind {
       :add => self + right
       :subtract => self - right
@@ -42,7 +42,7 @@ pub Wide is Precision {
   fn nearest(self) -> F64 { @to_float() }
   fn order(self, right: Wide) -> Int? { @compare(right) }
 
-  fn apply(self, kind: Arithmetic, right: Wide) -> Wide {
+  inline fn apply(self, kind: Arithmetic, right: Wide) -> Wide {
     match kind {
       :add => @add(right)
       :subtract => @subtract(right)

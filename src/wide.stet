@@ -110,6 +110,21 @@ pub fn from_float(x: F64) -> Wide {
   Wide { kind: :finite, is_negative, exponent: max(biased, 1) - 1075 - shift - 448, significand }
 }
 
+pub inline fn from_small(n: Int) -> Wide {
+  if n == 0 { return zero }
+  size = u64(n.abs())
+  shift = size.leading_zeros()
+  var significand = [u64(0); 8]
+  for k in 0..8 {
+    significand[k] = if k == 7 { size << shift } else { 0 }
+  }
+
+  Wide { kind: :finite, is_negative: n < 0, exponent: -448 - shift, significand }
+}
+
+// Returns how far the double is above this number.
+pub fn Wide.shortfall(self, x: F64) -> F64 { from_float(x).subtract(self).to_float() }
+
 // Returns the nearest double.
 pub inline fn Wide.to_float(self) -> F64 {
   power = @exponent + precision - 1
