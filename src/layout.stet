@@ -7,7 +7,7 @@ import ./program { NamedSize, Program, SiteId }
 import ./syntax { Quantity }
 
 pub data Extent { start: Size = 0, rows: Size = 0, columns: Size = 0 }
-pub data Block { start: Size, numbers: Numbers, site: SiteId }
+pub data Block { start: Size, numbers: Numbers, site: SiteId, table_id: u32? = none }
 pub data Layout { size: Size, tables: List<Extent>, blocks: List<Block> = [] }
 
 pub fn of(program: Program, hull: Hull) -> Layout {
@@ -37,12 +37,12 @@ pub fn of(program: Program, hull: Hull) -> Layout {
       }
     }
 
-    start = match given.destination {
-      :slot(slot) => Size(slot)
-      :table_id(id) => layout.add_table(id, quantity)
+    (start, table_id): (Size, u32?) = match given.destination {
+      :slot(slot) => (slot, none)
+      :table_id(id) => (layout.add_table(id, quantity), id)
     }
 
-    layout.blocks.push(Block { start, numbers: quantity.numbers, site: given.site })
+    layout.blocks.push(Block { start, numbers: quantity.numbers, site: given.site, table_id })
   }
 
   layout

@@ -52,12 +52,14 @@ pub type Ledger {
   values: List<Wide> = List.filled(spare_entries, wide.zero),
   overflow: List<[u32; 2]> = [[0, 0]],  // by hash, the entries that their operands had no room for
   settled: List<Blame> = List.filled(spare_entries, blame.empty()),  // for the oldest entries
-  pub readonly capacity: Size = 0,
+  capacity: Size = 0,
 }
 
 pub fn Ledger.new() -> Ledger { Ledger {} }
 
 pub inline fn Ledger.size(self) -> Size { @entries.size }
+
+pub inline fn Ledger.is_full(self) -> Bool { @size() >= @capacity }
 
 // Makes room for `more` entries before it's next settled, and for `margin` beyond those.
 pub fn Ledger.make_room(edit self, more: Size, margin: Size) {

@@ -54,7 +54,18 @@ pub type Step =
 
 // `steps` and `operations` are the counts for a run that takes no edge. A pick that takes its left
 // side is one step shorter.
-pub data Plan { code: List<Step>, steps: Int, operations: Int, is_stored: List<Bool> }
+pub data Plan {
+  code: List<Step>,
+  steps: Int,
+  operations: Int,
+  is_stored: List<Bool>,
+  sweeps: List<[Int; 2]>,
+}
+
+// If a loop that reads this table is inside more loops than the table has indexes, it probably
+// reads the same cells again and again. Returns the most values that a pass of such a loop makes,
+// or 0.
+pub fn Plan.sweep_length(self, table_id: Size, rank: Int) -> Int { @sweeps[table_id][rank - 1] }
 
 // What a slot is known to hold.
 type Content = unknown | whole(Int) | size | counter | made_at(Size)
@@ -80,6 +91,7 @@ pub fn of(program: Program) -> Plan {
     code: planner.steps(),
     steps: program.code.size,
     operations: planner.operations_before[program.code.size],
+    sweeps: planner.sweeps(),
     is_stored: planner.is_stored,
   }
 }
@@ -241,6 +253,32 @@ fn Planner.count_readers(edit self) {
       @readers[@sources[from]] += 1
     }
   }
+}
+
+fn Planner.sweeps(self) -> List<[Int; 2]> {
+  var lengths = List.filled(@is_stored.size, [0, 0]), open = List<(Size, Int)>()
+  for at, instruction in reverse @code {
+    while open.last() is some((start, _)) and start > at { _ = open.pop() }
+    match instruction {
+      :next_pass(_, _, _, start) | :jump(start) if start <= at => {
+        open.push(
+          (
+            start,
+            1 + List
+              .filled_by(at - start, k => start + k)
+              .count(k => @code[k] is :compute(_) and not @is_dropped[k]),
+          )
+        )
+      }
+      :load(_, place) => for rank in 1..=2 {
+        edit length = lengths[place.table_id][rank - 1]
+        if open.size > rank { length = max(length, open[open.size - 1].1) }
+      }
+      else => {}
+    }
+  }
+
+  lengths
 }
 
 fn Planner.steps(self) -> List<Step> {

@@ -82,7 +82,7 @@ fn one_of(edit rng: Rng, choices: [Text]) -> Text { choices[rng.below(choices.si
 // A count that's nearly always from 1 to 3, written in any of the ways that a plan tells apart.
 fn small_count(edit rng: Rng, counters: Int) -> Text {
   if rng.chance(0.004) {
-    return one_of(edit rng, ["0", "n + 1", "1.5", "-0", "a", "1e16 + 1 - 1e16 + 1"])
+    return one_of(edit rng, ["0", "n + 1", "1.5", "-0", "min(abs(a), 5)", "1e16 + 1 - 1e16 + 1"])
   }
 
   if counters == 0 or rng.chance(0.4) {
@@ -173,9 +173,12 @@ pub fn tangled_statement(edit rng: Rng, depth: Int, counters: Int = 0) -> Text {
       "if {tangled_condition(edit rng, counters)} \{\n{first}\n} else \{\n{second}\n}"
     }
     else => {
-      extra = if rng.chance(0.5) { " and {tangled_condition(edit rng, counters)}" } else { "" }
+      // Every alternative has the limit, or the loop might never end.
+      limit = "k{depth} < 0.1 * p"
+      rest = tangled_condition(edit rng, counters).replace(" or ", " or {limit} and ")
+      extra = if rng.chance(0.5) { " and {rest}" } else { "" }
       body = tangled_block(edit rng, depth - 1, counters)
-      "k{depth} = 0 while k{depth} < 0.1 * p{extra} \{\nk{depth} = k{depth} + 0.1\n{body}\n}"
+      "k{depth} = 0 while {limit}{extra} \{\nk{depth} = k{depth} + 0.1\n{body}\n}"
     }
   }
 }

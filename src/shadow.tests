@@ -2,11 +2,13 @@ import random
 import tasks
 import ./compiler
 import ./hull { Hull }
+import ./plain_shadow
 import ./samples
+import ./shipyard
 
 fn traced(text: Str) -> (Program, Trace) {
   program = compiler.compile(text)
-  (program, follow(program, layout.of(program, Hull {})))
+  (program, follow(program, layout.of(program, Hull {})).0)
 }
 
 // Returns the rounding with the largest share of the first figure's error, and what magnified it.
@@ -142,4 +144,92 @@ test "a long loop is traced in little memory" {
   operations =
     tasks.isolated(limits: tasks.Limits { memory: 1 << 19 }, () => traced(text).1.operations)
   expect operations == 120_000
+}
+
+// Every double is compared by its bits.
+fn spelled_out(found: Trace) -> List<Text> {
+  incidents = found.incidents.map((site, incident) => {
+    parting = match incident.parting {
+      :branch(outcome) => "{outcome}"
+      :count => "count"
+      :range(ordinary, value) => "{ordinary.bits()} {value}"
+    }
+
+    "{site} {incident.times} {parting} {evidence_text(incident.evidence)}"
+  })
+
+  found.figures.map(figure => evidence_text(figure))
+    + incidents
+    + ["{found.operations} {found.steps}"]
+}
+
+fn evidence_text(found: evidence.Evidence) -> Text {
+  "{found.ordinary.bits()} {found.shadow} {found.blame.shares}"
+}
+
+fn plain_own_path(program: Program, memory: Layout, ordinary_steps: Int) -> OwnPath {
+  alone = machine.run<Wide>(program, memory, step_allowance(ordinary_steps)) catch e {
+    return :failed(e)
+  }
+
+  if alone.is_finished(program) { :finished(alone.figures(program)) } else { :too_long }
+}
+
+fn expect_same_as_plain(text: Str, inputs: Hull, room: Size = tracer.usual_room) {
+  program = compiler.compile(text)
+  memory = layout.of(program, inputs)
+  expected = plain_shadow.follow(program, memory) catch mistake {
+    _ = follow(program, memory, room) catch e {
+      expect e == mistake
+      return
+    }
+
+    panic("only the plain shadow failed")
+  }
+
+  (found, path) = follow(program, memory, room)
+  expect spelled_out(found) == spelled_out(expected)
+  expected_path = plain_own_path(program, memory, expected.steps)
+  expect own_path(program, memory, expected.steps) == expected_path
+  if expected.has_parted() { expect path == expected_path } else { expect path is none }
+}
+
+// With no room to spare, the ledger is settled on most passes of a loop.
+test "the tracer finds just what the plain shadow does" (seed: u64, is_cramped: Bool) {
+  var rng = random.new(seed)
+  text = samples.tangle(edit rng).join("\n")
+  expect_same_as_plain(
+    text,
+    hull.parse(samples.tangle_hull(edit rng)),
+    if is_cramped { 0 } else { tracer.usual_room },
+  )
+}
+
+test "the tracer agrees with the plain shadow at the edges of the language" {
+  text = each(
+    `for i in -0..0 { for j in i..1 { r = min(r, 1 / j) } }`,
+    `for i in 9007199254740990..9007199254740991 { for j in i - 1..i { r = r + j * 3 } }`,
+    `for i in 9007199254740991..9007199254740991 { for j in 1..i + 1 { r = 1 } }`,
+    `for i in 536870909..536870913 { r = r + (i + 1) * i }`,
+    `r = 1 / (0 * (0 - 3))`,
+    `for i in 1..5 { r = 1e200 * 1e200 }`,
+    `r = 0 / 0 if r == r { r = 1 } r = max(r, r)`,
+    `table t[1e15, 0] r = t[1, 1]`,
+    `table t[65536, 65536]`,
+    `table t[1e16 + 1 - 1e16 + 1] t[1] = 0.1 r = t[1]`,
+    // The runs part early, and then the shadow's own path is longer, endless or a mistake.
+    `k = 1e16 + 1 - 1e16  for i in 1..15000 * (1 + k) { r = r + 0.1 }`,
+    `k = 1e16 + 1 - 1e16  table t[1]  r = t[1 + k]  for i in 1..15000 { r = r + 0.1 }`,
+    `while 1e16 + 1 > 1e16 { r = r + 0.1 }`,
+  )
+  expect_same_as_plain("r = 0  {text}  show r", Hull {})
+}
+
+const hydrostatics: [u8] = embed "../bench/hydrostatics.calc"
+
+test "the tracer agrees with the plain shadow on a bisection" {
+  set_time_limit(120s)
+  text =
+    (hydrostatics.utf8() else panic("it's text")).replace("1..12", "2..4").replace("1..26", "1..5")
+  expect_same_as_plain(text, shipyard.made_up(1))
 }

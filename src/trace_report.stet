@@ -1,9 +1,10 @@
 // The report that `trace` prints.
 import ./accuracy
 import ./blame { Cancellation, Share }
+import ./evidence { Evidence, Incident }
 import ./layout { Layout }
 import ./program { Program, Site, SiteId }
-import ./shadow { Evidence, Incident, OwnPath }
+import ./shadow { OwnPath }
 import ./wide { Wide }
 import ./wording { percent, quoted, rough, wide_number }
 
@@ -18,9 +19,8 @@ const max_listed_shares = 10
 const least_gain = 4.0
 
 pub fn write(program: Program, layout: Layout) -> Text {
-  found = shadow.follow(program, layout)
+  (found, own_path) = shadow.follow(program, layout)
   has_parted = found.has_parted()
-  own_path: OwnPath? = if has_parted { shadow.own_path(program, layout, found.steps) } else { none }
 
   var out = ""
   for at, figure in program.figures {

@@ -2,12 +2,13 @@
 // original.
 import ./accuracy
 import ./blame
+import ./evidence { Evidence }
 import ./hull { Hull }
 import ./lanes
 import ./layout
 import ./plan
 import ./program { Program }
-import ./shadow { Evidence }
+import ./shadow
 import ./squad { Squad }
 import ./wide { Wide }
 
@@ -22,10 +23,10 @@ pub data Trial { hull: Hull, figures: List<Figure>, steps: Int }
 // Returns none if wide floats, taking their own branches, don't reach the end of the formula.
 pub fn prepare(original: Program, hull: Hull) -> Trial? {
   memory = layout.of(original, hull)
-  found = shadow.follow(original, memory)
+  (found, own_path) = shadow.follow(original, memory)
   var truths = found.figures.map(figure => figure.shadow)
-  if found.has_parted() {
-    :finished(figures) = shadow.own_path(original, memory, found.steps) else return none
+  if own_path is some(path) {
+    :finished(figures) = path else return none
     truths = figures
   }
 

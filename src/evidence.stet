@@ -1,0 +1,35 @@
+// What a trace finds.
+import ./accuracy
+import ./blame { Blame }
+import ./program { SiteId }
+import ./wide { Wide }
+
+// One value, as each precision has it.
+pub data Evidence { ordinary: F64, shadow: Wide, blame: Blame }
+
+pub fn Evidence.error(self) -> F64 { wide.from_float(@ordinary).subtract(@shadow).to_float() }
+
+pub fn Evidence.digits(self) -> F64 { accuracy.digits(@ordinary, @shadow) }
+
+// The part of the error that no share accounts for.
+pub fn Evidence.untraced(self) -> F64 { @error() - @blame.shares.sum(share => share.amount) }
+
+pub type Parting =
+  | branch(outcome: Bool)  // The evidence is the comparison's left side minus its right.
+  | count  // The evidence is the count or the index.
+  | range(ordinary: F64, shadow: Wide)  // The evidence is the operand with the larger error.
+
+// A site where the two runs disagreed about more than digits. Only the first time is described.
+pub data Incident { parting: Parting, evidence: Evidence, times: Int = 1 }
+
+pub data Trace {
+  figures: List<Evidence>,
+  incidents: Map<SiteId, Incident>,
+  operations: Int,
+  steps: Int,
+}
+
+// Returns true if the shadow would have left the ordinary run's path.
+pub fn Trace.has_parted(self) -> Bool {
+  @incidents.any((_, incident) => incident.parting is :branch(_) | :count)
+}

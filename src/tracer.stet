@@ -1,0 +1,394 @@
+// Runs a plan in wide floats, on a ledger. A shadow follows the doubles' branches and notes where
+// it would have left them. A run that's alone takes its own.
+import hint
+import ./blame
+import ./evidence { Evidence, Incident, Parting }
+import ./layout { Layout }
+import ./ledger { Id, Ledger }
+import ./machine { Precision, max_count }
+import ./numbers { Numbers }
+import ./plan { Access, Edge, Loop, Plan, Register, Work }
+import ./program { Address, Arithmetic, Count, Place, Program, SiteId, Test }
+import ./wide { Wide }
+
+// The plain machine can say what the mistake was.
+pub type Failed {}
+
+// A given table's cell is only entered in the ledger when it's first read.
+const unread: Id = i32.min_value()
+
+data Grid { start: Size = 0, rows: u32 = 0, columns: u32 = 0 }
+data Source { numbers: Numbers, site: SiteId }
+
+// Where a run has got to. The counts are from edges and picks, as in plan.Edge.
+data Position { next: Size = 0, steps: Int = 0, operations: Int = 0 }
+
+pub type Tracer {
+  is_shadow: Bool,
+  ledger: Ledger = Ledger.new(),
+  cells: List<Id>,
+  registers: List<Register>,
+  grids: List<Grid>,
+  sources: List<Source?>,
+  lent: List<Size> = [],  // the cells of unchanging tables that are now in the ledger
+  position: Position = Position {},
+  pub readonly incidents: Map<SiteId, Incident> = Map(),
+  parting: Box<Tracer>? = none,  // a run that goes on alone from where the shadow first differed
+  has_parted: Bool = false,
+  least_room: Size,
+}
+
+// A ledger this small stays in the processor's nearest caches.
+pub const usual_room = 1024
+
+pub fn start(
+  planned: Plan,
+  memory: Layout,
+  is_shadow: Bool,
+  least_room: Size = usual_room,
+) -> Tracer {
+  slot_count = memory.tables.filter(extent => extent.rows > 0).first()?.start else memory.size
+  var tracer = Tracer {
+    is_shadow,
+    cells: List.filled(slot_count, ledger.zero),
+    registers: List.filled(slot_count, 0),
+    grids: memory.tables.map(extent => Grid {
+      start: extent.start,
+      rows: u32(extent.rows),
+      columns: u32(extent.columns),
+    }),
+    sources: List.filled(memory.tables.size, none),
+    least_room,
+  }
+
+  tracer.cells.grow_to(memory.size, unread)
+  for block in memory.blocks {
+    if block.table_id is some(id) {
+      tracer.sources[id] = Source { numbers: block.numbers, site: block.site }
+    } else {
+      id = tracer.ledger.read(block.numbers, 0, block.site)
+      tracer.cells[block.start] = id
+      tracer.registers[block.start] = block.numbers.ordinary(0).to_int(0, 1 << 53) else 0
+    }
+  }
+
+  tracer.settle(planned)
+  tracer
+}
+
+// A ledger of this many entries takes 60 MB.
+const max_room = 1 << 19
+
+// Settles the ledger, and sizes it. That depends on the formula and its tables, and never on how
+// many passes a loop makes. If a table is swept again and again, there's room for all that a sweep
+// makes, so that the next can reuse it.
+fn Tracer.settle(edit self, planned: Plan) {
+  var ranges: List<(Size, Size)> = [(0, @registers.size)], sweep = 0
+  for id, grid in @grids {
+    size = Int(grid.rows) * grid.columns
+    if planned.is_stored[id] { ranges.push((grid.start, grid.start + size)) }
+    wanted = size * planned.sweep_length(id, if grid.columns > 1 { 2 } else { 1 })
+    if wanted <= max_room { sweep = max(sweep, wanted) }
+  }
+
+  for at in @lent { @cells[at] = unread }
+  @lent.clear()
+  @ledger.settle(edit @cells, ranges, @is_shadow)
+
+  // Settling takes time for each cell and each value that's kept, which the room has to pay for.
+  upkeep = ranges.sum(((start, end)) => end - start) / 8 + @ledger.size() / 2
+  @ledger.make_room(@least_room + upkeep + min(2 * sweep, max_room), 2 * planned.code.size)
+}
+
+fn Tracer.read(edit self, table_id: u32, offset: Size, planned: Plan) -> Id {
+  hint.no_inline()
+  at = @grids[table_id].start + offset
+  some(source) = @sources[table_id] else panic("only a given table has unread cells")
+  id = @ledger.read(source.numbers, offset, source.site)
+  @cells[at] = id
+  if id >= 0 and not planned.is_stored[table_id] { @lent.push(at) }
+  id
+}
+
+inline fn Grid.offset(self, row: Int, column: Int) -> Size {
+  if not (1 <= row <= @rows and 1 <= column <= @columns) { fail Failed {} }
+  (row - 1) * @columns + (column - 1)
+}
+
+inline fn Tracer.load(edit self, to: Address, table_id: u32, row: Int, column: Int, planned: Plan) {
+  grid = @grids[table_id]
+  offset = grid.offset(row, column)
+  id = @cells[grid.start + offset]
+  @cells[to] = if id == unread { @read(table_id, offset, planned) } else { id }
+}
+
+inline fn Tracer.store(edit self, table_id: u32, row: Int, column: Int, from: Address) {
+  grid = @grids[table_id]
+  @cells[grid.start + grid.offset(row, column)] = @cells[from]
+}
+
+inline fn Tracer.whole(self, slot: Address) -> Int {
+  id = @cells[slot]
+  if id < 0 { return ledger.small_value(id) }
+  @ledger.pair(id).shadow.to_int() else panic("it has been counted")
+}
+
+fn Tracer.allocate(edit self, place: Place) {
+  (rows, columns) = (@whole(place.row), @whole(place.column))
+  if rows < 0 or columns < 0 or i128(rows) * columns > u32.max_value() { fail Failed {} }
+
+  // One side may be enormous if the other is 0, and then no index is in range.
+  if rows * columns == 0 { return }
+  @grids[place.table_id] = Grid { start: @cells.size, rows: u32(rows), columns: u32(columns) }
+  @cells.grow_by(rows * columns, ledger.zero)
+}
+
+inline fn Tracer.compute(edit self, kind: Arithmetic, work: Work) {
+  (left, right) = (@cells[work.left], @cells[work.right])
+  @cells[work.to] =
+    @ledger.find(kind, work.site, left, right) else @work_out(kind, work.site, left, right)
+}
+
+// A result that's out of range isn't linked, so that each time is counted.
+simd fn Tracer.work_out(edit self, kind: Arithmetic, site: SiteId, left: Id, right: Id) -> Id {
+  hint.no_inline()
+  id = @ledger.compute(kind, site, left, right)
+  if @is_shadow and not @ledger.is_in_range(id) {
+    @leave_range(site, [left, right], id)
+  } else {
+    @ledger.link(id)
+  }
+
+  id
+}
+
+// Counts the incident, and returns true if it's the site's first, which the caller then describes.
+fn Tracer.is_first_at(edit self, site: SiteId) -> Bool {
+  edit incident = @incidents.get(site) else return true
+  incident.times += 1
+  false
+}
+
+fn Tracer.evidence(self, ids: [Id]) -> List<Evidence> {
+  blames = @ledger.blames(ids)
+  List.filled_by(ids.size, at => Evidence {
+    ordinary: @ledger.pair(ids[at]).ordinary,
+    shadow: @ledger.value(ids[at]),
+    blame: blames[at],
+  })
+}
+
+// Notes a result that's out of range, unless an operand already was.
+fn Tracer.leave_range(edit self, site: SiteId, operands: [Id; 2], result: Id) {
+  hint.no_inline()
+  if not operands.all(id => @ledger.is_in_range(id)) or not @is_first_at(site) { return }
+  [left, right] = @evidence(operands) else panic("there are two operands")
+  @incidents[site] = Incident {
+    parting: :range(@ledger.pair(result).ordinary, @ledger.value(result)),
+    evidence: if right.digits() < left.digits() { right } else { left },
+  }
+}
+
+// Until now the shadow has done just what wide floats would alone, so a run that takes their own
+// branches can start from here.
+fn Tracer.part(edit self, at: Position, planned: Plan) {
+  if @has_parted { return }
+  @has_parted = true
+  var alone = Tracer { ..self, is_shadow: false, position: at, incidents: Map() }
+  alone.settle(planned)
+  @parting = Box.of(alone)
+}
+
+inline fn Tracer.holds(edit self, choice: Test, at: Position, planned: Plan) -> Bool {
+  (left, right) = (@cells[choice.left], @cells[choice.right])
+  (a, b) = (@ledger.pair(left), @ledger.pair(right))
+
+  // Rounding never reverses an order, so nearest doubles that differ settle it.
+  if a.shadow < b.shadow and (a.ordinary < b.ordinary or not @is_shadow) {
+    return choice.relation is :less | :at_most | :unequal
+  }
+
+  if a.shadow > b.shadow and (a.ordinary > b.ordinary or not @is_shadow) {
+    return choice.relation is :greater | :at_least | :unequal
+  }
+
+  @holds_closely(choice, at.next, at.steps, planned)
+}
+
+fn Tracer.holds_closely(edit self, choice: Test, next: Size, steps: Int, planned: Plan) -> Bool {
+  hint.no_inline()
+  (left_id, right_id) = (@cells[choice.left], @cells[choice.right])
+  own = machine.holds(choice.relation, @ledger.order(left_id, right_id))
+  if not @is_shadow { return own }
+  outcome = machine.holds(
+    choice.relation,
+    @ledger.pair(left_id).ordinary.order(@ledger.pair(right_id).ordinary),
+  )
+  if own == outcome or not @is_first_at(choice.site) { return outcome }
+
+  [left, right] = @evidence([left_id, right_id]) else panic("there are two sides")
+  var gap = Evidence {
+    ordinary: left.ordinary - right.ordinary,
+    shadow: left.shadow.subtract(right.shadow),
+    blame: blame.empty(),
+  }
+
+  gap.blame.combine(left.blame, 1.0, right.blame, -1.0)
+  @incidents[choice.site] = Incident { parting: :branch(outcome), evidence: gap }
+  @part(Position { next, steps }, planned)
+  outcome
+}
+
+// Counts a value that isn't a small whole number at both precisions.
+fn Tracer.count_closely(edit self, count: Count, next: Size, steps: Int, planned: Plan) -> Id {
+  hint.no_inline()
+  id = @cells[count.from]
+  pair = @ledger.pair(id)
+  value = if @is_shadow { pair.ordinary } else { pair.shadow }
+  if value != value.trunc() or value.abs() > max_count { fail Failed {} }
+  if pair.shadow != value and @is_first_at(count.site) {
+    @incidents[count.site] = Incident { parting: :count, evidence: @evidence([id])[0] }
+    @part(Position { next, steps }, planned)
+  }
+
+  whole = value.to_int() else panic("it's whole")
+  if F64(whole).bits() == value.bits() {
+    @ledger.count(whole)
+  } else {
+    @ledger.exact(wide.from_float(value))
+  }
+}
+
+inline fn Position.along(self, edge: Edge) -> Position {
+  Position {
+    next: edge.target,
+    steps: @steps + edge.steps,
+    operations: @operations + edge.operations,
+  }
+}
+
+// Takes steps until the end, or until a loop goes round with the ledger full or the steps used up.
+simd fn Tracer.advance(edit self, planned: Plan, max_steps: Int) {
+  code = planned.code[..]
+  var at = @position
+  loop {
+    match code[at.next] {
+      :add(work) => @compute(:add, work)
+      :subtract(work) => @compute(:subtract, work)
+      :multiply(work) => @compute(:multiply, work)
+      :divide(work) => @compute(:divide, work)
+      :unary(work) => @compute(work.kind, work)
+      :move(to, from) => @cells[to] = @cells[from]
+      :pick(to, choice) => if @holds(choice, at, planned) {
+        @cells[to] = @cells[choice.left]
+        at.steps -= 1
+      } else {
+        @cells[to] = @cells[choice.right]
+      }
+      :count(count) => {
+        id = @cells[count.from]
+        @cells[count.to] = if id < 0 {
+          id
+        } else {
+          @count_closely(count, at.next, at.steps, planned)
+        }
+      }
+      :load(to, access) => @load(
+        to,
+        access.table_id,
+        access.row.value(@registers),
+        access.column.value(@registers),
+        planned,
+      )
+      :store(access, from) =>
+        @store(access.table_id, access.row.value(@registers), access.column.value(@registers), from)
+      :gather(to, place) =>
+        @load(to, place.table_id, @whole(place.row), @whole(place.column), planned)
+      :scatter(place, from) => @store(place.table_id, @whole(place.row), @whole(place.column), from)
+      :allocate(place) => {
+        @allocate(place)
+        at.next += 1
+        break
+      }
+      :branch(choice, if_true, if_false) => {
+        if @holds(choice, at, planned) { at = at.along(if_true) } else { at = at.along(if_false) }
+        continue
+      }
+      :jump(edge) => {
+        at = at.along(edge)
+        continue
+      }
+      :repeat(edge) => {
+        at = at.along(edge)
+        if @ledger.is_full() or at.steps > max_steps { break }
+        continue
+      }
+      :enter(counting, first, last, exit) => {
+        (from, to) = (first.value(@registers), last.value(@registers))
+        if not (plan.is_count(from) and plan.is_count(to)) { fail Failed {} }
+        if counting.is_read { @cells[counting.counter] = @ledger.count(from) }
+        if not @enter(counting, from, to) {
+          at = at.along(exit)
+          continue
+        }
+      }
+      :enter_counted(counting, exit) => if not @enter(
+        counting,
+        @whole(counting.counter),
+        @whole(counting.last),
+      ) {
+        at = at.along(exit)
+        continue
+      }
+      :next(counting, body) | :next_counted(counting, body) => if @registers[counting.counter]
+          != @registers[counting.last] {
+        count = @registers[counting.counter] + counting.step
+        @registers[counting.counter] = count
+        if counting.is_read { @cells[counting.counter] = @ledger.count(count) }
+        at = at.along(body)
+        if @ledger.is_full() or at.steps > max_steps { break }
+        continue
+      }
+      :finish => break
+    }
+
+    at.next += 1
+  }
+
+  @position = at
+}
+
+// Returns false if the loop has no passes.
+inline fn Tracer.enter(edit self, counting: Loop, first: Int, last: Int) -> Bool {
+  (@registers[counting.counter], @registers[counting.last]) = (first, last)
+  (last - first) * counting.step >= 0
+}
+
+pub fn Tracer.is_finished(self, planned: Plan) -> Bool { planned.code[@position.next] is :finish }
+
+// Until the run has finished, this may be too few by up to the program's length.
+pub fn Tracer.steps(self, planned: Plan) -> Int {
+  @position.steps + if @is_finished(planned) { planned.steps } else { 0 }
+}
+
+pub fn Tracer.operations(self, planned: Plan) -> Int { @position.operations + planned.operations }
+
+// Goes on to the end, or until it's sure to have taken more than `max_steps`.
+pub fn Tracer.run(edit self, planned: Plan, max_steps: Int) {
+  while not @is_finished(planned) and @position.steps <= max_steps {
+    cell_count = @cells.size
+    @advance(planned, max_steps)
+    if @ledger.is_full() or @cells.size > cell_count { @settle(planned) }
+  }
+}
+
+// Returns the run that has split off from the shadow, if one has since this was last called.
+pub fn Tracer.take_parting(edit self) -> Tracer? { (try @parting.take()).value }
+
+pub fn Tracer.figures(self, program: Program) -> List<Evidence> {
+  @evidence(program.figures.map(figure => @cells[figure.slot]))
+}
+
+pub fn Tracer.wide_figures(self, program: Program) -> List<Wide> {
+  program.figures.map(figure => @ledger.value(@cells[figure.slot]))
+}
