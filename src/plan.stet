@@ -59,13 +59,20 @@ pub data Plan {
   steps: Int,
   operations: Int,
   is_stored: List<Bool>,
-  sweeps: List<[Int; 2]>,
+  sweeps: List<Sweep>,
 }
 
-// If a loop that reads this table is inside more loops than the table has indexes, it probably
-// reads the same cells again and again. Returns the most values that a pass of such a loop makes,
-// or 0.
-pub fn Plan.sweep_length(self, table_id: Size, rank: Int) -> Int { @sweeps[table_id][rank - 1] }
+// A nest of loops that reads through a table, inside another loop that makes it do so again and
+// again. `counter` is the nest's outermost, unless that's a `while`, and `start` is where its
+// body is in the program. A pass of its innermost loop makes up to `length` values.
+pub data Sweep {
+  counter: Address?,
+  start: Size,
+  table_id: u32,
+  by_row: Bool,
+  by_column: Bool,
+  length: Int,
+}
 
 // What a slot is known to hold.
 type Content = unknown | whole(Int) | size | counter | made_at(Size)
@@ -255,30 +262,42 @@ fn Planner.count_readers(edit self) {
   }
 }
 
-fn Planner.sweeps(self) -> List<[Int; 2]> {
-  var lengths = List.filled(@is_stored.size, [0, 0]), open = List<(Size, Int)>()
+fn Planner.sweeps(self) -> List<Sweep> {
+  var sweeps = List<Sweep>(), open = List<(Size, Address?, Int)>()
   for at, instruction in reverse @code {
-    while open.last() is some((start, _)) and start > at { _ = open.pop() }
+    while open.last() is some((start, _, _)) and start > at { _ = open.pop() }
     match instruction {
-      :next_pass(_, _, _, start) | :jump(start) if start <= at => {
-        open.push(
-          (
-            start,
-            1 + List
-              .filled_by(at - start, k => start + k)
-              .count(k => @code[k] is :compute(_) and not @is_dropped[k]),
-          )
-        )
-      }
-      :load(_, place) => for rank in 1..=2 {
-        edit length = lengths[place.table_id][rank - 1]
-        if open.size > rank { length = max(length, open[open.size - 1].1) }
+      :next_pass(counter, _, _, start) => open.push((start, counter, @values_made(start, at)))
+      :jump(start) if start <= at => open.push((start, none, @values_made(start, at)))
+      :load(_, place) if not @is_dropped[at] => {
+        (by_row, by_column) = (@varies(place.row), @varies(place.column))
+        rank = Int(by_row) + Int(by_column)
+        if rank == 0 or open.size <= rank { continue }
+        ((start, counter, _), length) = (open[open.size - rank], open[open.size - 1].2)
+        sweeps.push(Sweep { counter, start, table_id: place.table_id, by_row, by_column, length })
       }
       else => {}
     }
   }
 
-  lengths
+  sweeps
+}
+
+fn Planner.varies(self, index: Address) -> Bool {
+  match @contents[index] {
+    :whole(_) | :size => false
+    :made_at(at) => if @code[at] is :count(count) { @varies(count.from) } else { true }
+    :counter | :unknown => true
+  }
+}
+
+fn Planner.values_made(self, start: Size, end: Size) -> Int {
+  var count = 1
+  for at in start..end {
+    count += Int(@code[at] is :compute(_) and not @is_dropped[at])
+  }
+
+  count
 }
 
 fn Planner.steps(self) -> List<Step> {

@@ -85,3 +85,39 @@ pub data Program {
   slot_count: Address = 0,
   table_count: u32 = 0,
 }
+
+// Returns the slot that the instruction sets, if it sets one.
+pub fn Instruction.target(self) -> Address? {
+  match self {
+    :compute(operation) => operation.to
+    :count(count) => count.to
+    :move(to, _) | :load(to, _) | :next_pass(to, _, _, _) => to
+    :store(_, _) | :allocate(_) | :branch(_, _, _) | :jump(_) | :start_loop(_, _, _, _) => none
+  }
+}
+
+// Returns true if a run that's at `from` may read the slot's value before it sets it again.
+pub fn Program.needs(self, slot: Address, from: Size) -> Bool {
+  var starts: List<Size> = [from], seen = Set<Size>()
+  while starts.pop() is some(start) {
+    if not seen.add(start) { continue }
+    if start == @code.size and @figures.any(figure => figure.slot == slot) { return true }
+    for at in start..@code.size {
+      var is_read = false
+      @code[at].each_read(read => { is_read = is_read or read == slot })
+      if is_read { return true }
+      if @code[at].target() == slot { break }
+      match @code[at] {
+        :branch(_, first, second) => starts.extend([first, second])
+        :start_loop(_, _, _, target) | :next_pass(_, _, _, target) =>
+          starts.extend([target, at + 1])
+        :jump(target) => starts.push(target)
+        else => if at + 1 < @code.size { continue } else { starts.push(at + 1) }
+      }
+
+      break
+    }
+  }
+
+  false
+}

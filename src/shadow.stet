@@ -36,14 +36,14 @@ pub fn follow(
         // Neither waits long for the other, and the run that's alone stays within its allowance.
         limit = step_allowance(steps)
         (_, has_failed) = parallel.both_complete(
-          () => shadow.run(planned, limit),
+          () => shadow.run(program, planned, limit),
           () => {
-            other.run(planned, limit) catch _ { return true }
+            other.run(program, planned, limit) catch _ { return true }
             false
           },
         )
       } else {
-        shadow.run(planned, steps + steps_per_look)
+        shadow.run(program, planned, steps + steps_per_look)
         if shadow.take_parting() is some(other) { alone = other }
       }
     } catch _ {
@@ -77,7 +77,7 @@ fn finish_alone(
   ordinary_steps: Int,
 ) -> OwnPath {
   limit = step_allowance(ordinary_steps)
-  alone.run(planned, limit) catch _ { return failure(program, layout, ordinary_steps) }
+  alone.run(program, planned, limit) catch _ { return failure(program, layout, ordinary_steps) }
   if alone.steps(planned) > limit { :too_long } else { :finished(alone.wide_figures(program)) }
 }
 

@@ -233,3 +233,26 @@ test "the tracer agrees with the plain shadow on a bisection" {
     (hydrostatics.utf8() else panic("it's text")).replace("1..12", "2..4").replace("1..26", "1..5")
   expect_same_as_plain(text, shipyard.made_up(1))
 }
+
+// Each pass of the outer loop sweeps the table, and some of what it makes is used by the next.
+test "sweeps are traced as the plain shadow traces them" (seed: u64, is_cramped: Bool) {
+  var rng = random.new(seed)
+  parts = List.filled_by(3, _ => samples.tangled_statement(edit rng, 1, 1))
+  inner = samples.tangled_statement(edit rng, 1, 3)
+  text = """
+    {samples.tangle(edit rng)[0]}
+    for again in 1..3 \{ for i0 in 1..3 \{
+      {parts[0]}
+      total = 0
+      for i1 in 1..3 \{ for i2 in 1..m \{ total = total + y[i1, i2] * min(b, 0.3)  {inner} } }
+      {parts[1]}
+      if total > a \{ a = a + total / 7 } else \{ {parts[2]} }
+    } }
+    show a, b, c
+    """
+  expect_same_as_plain(
+    text,
+    hull.parse(samples.tangle_hull(edit rng)),
+    if is_cramped { 0 } else { 100 },
+  )
+}

@@ -18,7 +18,7 @@ pub type Failed {}
 const unread: Id = i32.min_value()
 
 data Grid { start: Size = 0, rows: u32 = 0, columns: u32 = 0 }
-data Source { numbers: Numbers, site: SiteId }
+data Source { numbers: Numbers, site: SiteId, is_swept: Bool = false }
 
 // Where a run has got to. The counts are from edges and picks, as in plan.Edge.
 data Position { next: Size = 0, steps: Int = 0, operations: Int = 0 }
@@ -30,7 +30,13 @@ pub type Tracer {
   registers: List<Register>,
   grids: List<Grid>,
   sources: List<Source?>,
-  lent: List<Size> = [],  // the cells of unchanging tables that are now in the ledger
+  lent: [List<Size>; 2] = [[], []],  // the cells of unchanging tables that each book has
+  is_sweep: List<Bool>,  // by its counter, for each loop
+  spent: Map<Address, List<Address>> = Map(),  // the slots that aren't needed as each sweep starts
+  sweep: Address? = none,  // the counter of the one that's under way
+  sweep_size: Size = 0,  // the most values that one may make
+  settling_size: Size = 0,  // if the passing book is this large as a sweep starts, it's settled
+  is_settling_due: Bool = false,
   position: Position = Position {},
   pub readonly incidents: Map<SiteId, Incident> = Map(),
   parting: Box<Tracer>? = none,  // a run that goes on alone from where the shadow first differed
@@ -58,6 +64,7 @@ pub fn start(
       columns: u32(extent.columns),
     }),
     sources: List.filled(memory.tables.size, none),
+    is_sweep: List.filled(slot_count, false),
     least_room,
   }
 
@@ -66,47 +73,98 @@ pub fn start(
     if block.table_id is some(id) {
       tracer.sources[id] = Source { numbers: block.numbers, site: block.site }
     } else {
-      id = tracer.ledger.read(block.numbers, 0, block.site)
+      id = tracer.ledger.read(block.numbers, 0, block.site, true)
       tracer.cells[block.start] = id
       tracer.registers[block.start] = block.numbers.ordinary(0).to_int(0, 1 << 53) else 0
     }
   }
 
-  tracer.settle(planned)
+  tracer.settle(planned, true)
   tracer
 }
 
-// A ledger of this many entries takes 60 MB.
-const max_room = 1 << 19
+// Larger sweeps aren't kept. This many entries take 60 MB.
+const max_sweep = 1 << 19
 
-// Settles the ledger, and sizes it. That depends on the formula and its tables, and never on how
-// many passes a loop makes. If a table is swept again and again, there's room for all that a sweep
-// makes, so that the next can reuse it.
-fn Tracer.settle(edit self, planned: Plan) {
-  var ranges: List<(Size, Size)> = [(0, @registers.size)], sweep = 0
-  for id, grid in @grids {
-    size = Int(grid.rows) * grid.columns
-    if planned.is_stored[id] { ranges.push((grid.start, grid.start + size)) }
-    wanted = size * planned.sweep_length(id, if grid.columns > 1 { 2 } else { 1 })
-    if wanted <= max_room { sweep = max(sweep, wanted) }
+// Picks the largest sweeps that the ledger can keep, so that each can reuse the work of the last.
+// Returns how many values they may make in all.
+fn Tracer.choose_sweeps(edit self, planned: Plan) -> Size {
+  var sizes = List.filled(@is_sweep.size, 0), largest = 0
+  for sweep in planned.sweeps {
+    grid = @grids[sweep.table_id]
+    cells = (if sweep.by_row { Int(grid.rows) } else { 1 })
+      * (if sweep.by_column { Int(grid.columns) } else { 1 })
+    size = cells * sweep.length
+    if size > max_sweep { continue }
+    if edit @sources[sweep.table_id] is some(source) and cells == Int(grid.rows) * grid.columns {
+      source.is_swept = true
+    }
+
+    if sweep.counter is some(counter) { sizes[counter] = max(sizes[counter], size) }
+    largest = max(largest, size)
   }
 
-  for at in @lent { @cells[at] = unread }
-  @lent.clear()
-  @ledger.settle(edit @cells, ranges, @is_shadow)
-
-  // Settling takes time for each cell and each value that's kept, which the room has to pay for.
-  upkeep = ranges.sum(((start, end)) => end - start) / 8 + @ledger.size() / 2
-  @ledger.make_room(@least_room + upkeep + min(2 * sweep, max_room), 2 * planned.code.size)
+  @sweep_size = largest
+  @is_sweep = sizes.map(size => 4 * size > largest)
+  min(sizes.sum(), max_sweep)
 }
 
-fn Tracer.read(edit self, table_id: u32, offset: Size, planned: Plan) -> Id {
+// A slot may still hold a result of the last sweep that nothing will read, and whose blame would
+// take as long to work out as that sweep took. A load is left, since the plan may share it.
+fn Tracer.clear_spent_slots(edit self, program: Program, planned: Plan) {
+  counter = @sweep else return
+  spent = @spent.get_or_insert_by(counter, () => {
+    sweep =
+      planned.sweeps.first_where(sweep => sweep.counter == counter) else panic("it was chosen")
+    slots = Set.of(program.code.filter_map(instruction => if instruction is :load(_, _) {
+      none
+    } else {
+      instruction.target()
+    }))
+
+    slots.keys().filter(slot => not program.needs(slot, sweep.start))
+  })
+
+  for slot in spent { @cells[slot] = ledger.zero }
+}
+
+// Settles the ledger, and sizes it. That depends on the formula and its tables, and never on how
+// many passes a loop makes.
+fn Tracer.settle(edit self, planned: Plan, is_thorough: Bool) {
+  var ranges: List<(Size, Size)> = [(0, @registers.size)]
+  for id, grid in @grids {
+    if planned.is_stored[id] {
+      ranges.push((grid.start, grid.start + Int(grid.rows) * grid.columns))
+    }
+  }
+
+  for book in Int(not is_thorough)..2 {
+    for at in @lent[book] { @cells[at] = unread }
+    @lent[book].clear()
+  }
+
+  @is_settling_due = false
+  @ledger.settle(edit @cells, ranges, is_thorough, @is_shadow)
+
+  // Settling takes time for each cell and each value that's kept, which the room has to pay for.
+  (cells, margin) = (ranges.sum(((start, end)) => end - start), planned.code.size)
+  if is_thorough {
+    room = @least_room / 4 + cells + 2 * @choose_sweeps(planned)
+    @ledger.make_lasting_room(room, margin)
+  }
+
+  least = @least_room + cells / 8 + @ledger.passing_size()
+  @ledger.make_passing_room(least + 2 * @sweep_size, margin)
+  @settling_size = @ledger.passing_size() + least / 2 + min(4 * @ledger.traced, @sweep_size)
+}
+
+simd fn Tracer.read(edit self, table_id: u32, offset: Size, planned: Plan) -> Id {
   hint.no_inline()
   at = @grids[table_id].start + offset
   some(source) = @sources[table_id] else panic("only a given table has unread cells")
-  id = @ledger.read(source.numbers, offset, source.site)
+  id = @ledger.read(source.numbers, offset, source.site, source.is_swept)
   @cells[at] = id
-  if id >= 0 and not planned.is_stored[table_id] { @lent.push(at) }
+  if id >= 0 and not planned.is_stored[table_id] { @lent[Int(ledger.is_passing(id))].push(at) }
   id
 }
 
@@ -149,16 +207,10 @@ inline fn Tracer.compute(edit self, kind: Arithmetic, work: Work) {
     @ledger.find(kind, work.site, left, right) else @work_out(kind, work.site, left, right)
 }
 
-// A result that's out of range isn't linked, so that each time is counted.
 simd fn Tracer.work_out(edit self, kind: Arithmetic, site: SiteId, left: Id, right: Id) -> Id {
   hint.no_inline()
-  id = @ledger.compute(kind, site, left, right)
-  if @is_shadow and not @ledger.is_in_range(id) {
-    @leave_range(site, [left, right], id)
-  } else {
-    @ledger.link(id)
-  }
-
+  (id, is_in_range) = @ledger.compute(kind, site, left, right)
+  if not is_in_range and @is_shadow { @leave_range(site, [left, right], id) }
   id
 }
 
@@ -169,7 +221,7 @@ fn Tracer.is_first_at(edit self, site: SiteId) -> Bool {
   false
 }
 
-fn Tracer.evidence(self, ids: [Id]) -> List<Evidence> {
+fn Tracer.evidence(edit self, ids: [Id]) -> List<Evidence> {
   blames = @ledger.blames(ids)
   List.filled_by(ids.size, at => Evidence {
     ordinary: @ledger.pair(ids[at]).ordinary,
@@ -195,7 +247,7 @@ fn Tracer.part(edit self, at: Position, planned: Plan) {
   if @has_parted { return }
   @has_parted = true
   var alone = Tracer { ..self, is_shadow: false, position: at, incidents: Map() }
-  alone.settle(planned)
+  alone.settle(planned, true)
   @parting = Box.of(alone)
 }
 
@@ -252,11 +304,7 @@ fn Tracer.count_closely(edit self, count: Count, next: Size, steps: Int, planned
   }
 
   whole = value.to_int() else panic("it's whole")
-  if F64(whole).bits() == value.bits() {
-    @ledger.count(whole)
-  } else {
-    @ledger.exact(wide.from_float(value))
-  }
+  if F64(whole).bits() == value.bits() { @ledger.count(whole) } else { @ledger.exact(value) }
 }
 
 inline fn Position.along(self, edge: Edge) -> Position {
@@ -267,7 +315,7 @@ inline fn Position.along(self, edge: Edge) -> Position {
   }
 }
 
-// Takes steps until the end, or until a loop goes round with the ledger full or the steps used up.
+// Takes steps until the end, or until the ledger needs settling or the steps are used up.
 simd fn Tracer.advance(edit self, planned: Plan, max_steps: Int) {
   code = planned.code[..]
   var at = @position
@@ -331,17 +379,25 @@ simd fn Tracer.advance(edit self, planned: Plan, max_steps: Int) {
           at = at.along(exit)
           continue
         }
+
+        at.next += 1
+        if @is_settling_due { break }
+        continue
       }
-      :enter_counted(counting, exit) => if not @enter(
-        counting,
-        @whole(counting.counter),
-        @whole(counting.last),
-      ) {
-        at = at.along(exit)
+      :enter_counted(counting, exit) => {
+        if not @enter(counting, @whole(counting.counter), @whole(counting.last)) {
+          at = at.along(exit)
+          continue
+        }
+
+        at.next += 1
+        if @is_settling_due { break }
         continue
       }
       :next(counting, body) | :next_counted(counting, body) => if @registers[counting.counter]
-          != @registers[counting.last] {
+          == @registers[counting.last] {
+        if @sweep == counting.counter { (@sweep, @ledger.is_sweeping) = (none, false) }
+      } else {
         count = @registers[counting.counter] + counting.step
         @registers[counting.counter] = count
         if counting.is_read { @cells[counting.counter] = @ledger.count(count) }
@@ -361,7 +417,16 @@ simd fn Tracer.advance(edit self, planned: Plan, max_steps: Int) {
 // Returns false if the loop has no passes.
 inline fn Tracer.enter(edit self, counting: Loop, first: Int, last: Int) -> Bool {
   (@registers[counting.counter], @registers[counting.last]) = (first, last)
-  (last - first) * counting.step >= 0
+  if (last - first) * counting.step < 0 { return false }
+
+  // Little is in use as a sweep starts, since its totals have just been cleared. So settling then
+  // leaves little blame to work out.
+  if @sweep is none and @is_sweep[counting.counter] {
+    (@sweep, @ledger.is_sweeping) = (counting.counter, true)
+    @is_settling_due = @ledger.passing_size() >= @settling_size
+  }
+
+  true
 }
 
 pub fn Tracer.is_finished(self, planned: Plan) -> Bool { planned.code[@position.next] is :finish }
@@ -374,18 +439,20 @@ pub fn Tracer.steps(self, planned: Plan) -> Int {
 pub fn Tracer.operations(self, planned: Plan) -> Int { @position.operations + planned.operations }
 
 // Goes on to the end, or until it's sure to have taken more than `max_steps`.
-pub fn Tracer.run(edit self, planned: Plan, max_steps: Int) {
+pub fn Tracer.run(edit self, program: Program, planned: Plan, max_steps: Int) {
   while not @is_finished(planned) and @position.steps <= max_steps {
     cell_count = @cells.size
     @advance(planned, max_steps)
-    if @ledger.is_full() or @cells.size > cell_count { @settle(planned) }
+    if @is_settling_due and @is_shadow { @clear_spent_slots(program, planned) }
+    is_thorough = @cells.size > cell_count or @ledger.is_lasting_full()
+    if is_thorough or @ledger.is_full() or @is_settling_due { @settle(planned, is_thorough) }
   }
 }
 
 // Returns the run that has split off from the shadow, if one has since this was last called.
 pub fn Tracer.take_parting(edit self) -> Tracer? { (try @parting.take()).value }
 
-pub fn Tracer.figures(self, program: Program) -> List<Evidence> {
+pub fn Tracer.figures(edit self, program: Program) -> List<Evidence> {
   @evidence(program.figures.map(figure => @cells[figure.slot]))
 }
 
