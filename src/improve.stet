@@ -100,7 +100,7 @@ fn trials(program: Program, model: Hull?, numbers: [Int]) -> Fleet {
 
   finished = prepared.filter_map(result => result)
   if finished.is_empty() { fail Refusal.no_truth }
-  Fleet.new(finished)
+  Fleet.new(program, finished)
 }
 
 fn numbered_hull(model: Hull?, number: Int) -> Hull {

@@ -2,8 +2,9 @@
 //
 // When lanes take different branches, those that are earliest in the code go on, and the others
 // wait to be caught up with. So the lanes in a loop are always on the same pass.
-import ./layout
+import ./layout { Grid }
 import ./machine { max_count }
+import ./notebook { Notebook }
 import ./plan { Access, Edge, Loop, Plan, Register, Work }
 import ./program { Address, Place, Program, Test }
 import ./squad { Row, Scaled, Squad, row_of, width }
@@ -23,9 +24,6 @@ inline fn lanes_where(is_in: fn(Size) -> Bool) -> Mask {
 
   mask
 }
-
-// A table that's only read may stay `shared` with the hulls, instead of being among the cells.
-data Grid { start: Size = 0, rows: u32 = 0, columns: u32 = 0, shared: Scaled? = none }
 
 // The place of a lane that isn't waiting for anything in the code.
 const nowhere = u32.max_value()
@@ -67,6 +65,8 @@ type Run {
   cells: List<Row>,
   registers: List<Register>,
   grids: List<Grid>,
+  // a table that's only read may stay with the hulls, and not be in the cells
+  shared: List<Scaled?>,
   members: List<Mask>,  // by its counter, the lanes that haven't finished a counted loop
   progress: Progress,
 }
@@ -74,12 +74,13 @@ type Run {
 // Lanes can share everything but a table whose size differs among them.
 type Stop = failed | uneven
 
-fn start(program: Program, plan: Plan, crew: Squad) -> Run {
+fn start(program: Program, planned: Plan, crew: Squad) -> Run {
   _ = layout.of(program, crew.hulls[0]) catch _ { fail Stop.failed }
   var run = Run {
     cells: List.filled(program.slot_count, [0.0; width]),
     registers: List.filled(program.slot_count, 0),
     grids: List.filled(program.table_count, Grid {}),
+    shared: List.filled(program.table_count, none),
     members: List.filled(program.slot_count, 0),
     progress: Progress { active: (u32(1) << crew.hulls.size) - 1 },
   }
@@ -88,8 +89,8 @@ fn start(program: Program, plan: Plan, crew: Squad) -> Run {
     match (given.supply, given.destination) {
       (:written(quantity), :slot(slot)) => run.cells[slot] = [quantity.numbers.ordinary(0); width]
       (:written(quantity), :table_id(id)) => {
-        cells = squad.side_by_side(List.filled(width, quantity.numbers))
-        run.add_table(id, quantity.shape, cells, plan)
+        cells = squad.Cells.rows(quantity.numbers.list().map(x => [x; width]))
+        run.add_table(id, quantity.shape, cells, planned)
       }
       (:input(name, _), :slot(slot)) => run.cells[slot] = match crew.inputs[name] {
         :rows(rows) => rows[0]
@@ -101,7 +102,7 @@ fn start(program: Program, plan: Plan, crew: Squad) -> Run {
           (run.registers[size.slot], run.cells[size.slot]) = (shape[at], [F64(shape[at]); width])
         }
 
-        run.add_table(id, shape, crew.inputs[name], plan)
+        run.add_table(id, shape, crew.inputs[name], planned)
       }
     }
   }
@@ -112,22 +113,19 @@ fn start(program: Program, plan: Plan, crew: Squad) -> Run {
 // A table of fewer cells than this is quicker to read from a copy, and costs little to copy.
 const least_shared = 512
 
-fn Run.add_table(edit self, id: u32, shape: [Int], cells: squad.Cells, plan: Plan) {
+fn Run.add_table(edit self, id: u32, shape: [Int], cells: squad.Cells, planned: Plan) {
   @grids[id] = Grid { start: @cells.size, rows: u32(shape[0]), columns: u32(shape.get(1) else 1) }
-  if cells is :scaled(scaled) and scaled.unscaled.size >= least_shared and not plan.is_stored[id] {
-    @grids[id].shared = scaled
+  if cells is :scaled(scaled)
+      and scaled.unscaled.size >= least_shared
+      and not planned.is_stored[id] {
+    @shared[id] = scaled
   } else {
     cells.add_rows_to(edit @cells)
   }
 }
 
-inline fn Grid.offset(self, row: Int, column: Int) -> Size {
-  if not (1 <= row <= @rows and 1 <= column <= @columns) { fail Stop.failed }
-  (row - 1) * @columns + (column - 1)
-}
-
-inline fn Grid.offset_of(self, access: Access, registers: [Register]) -> Size {
-  @offset(access.row.value(registers), access.column.value(registers))
+inline fn offset(grid: Grid, access: Access, registers: [Register]) -> Int {
+  grid.offset(access.row.value(registers), access.column.value(registers)) else fail Stop.failed
 }
 
 inline fn put(edit cells: [Row], to: Size, active: Mask, value: Row) {
@@ -160,6 +158,7 @@ const passes_per_check = 4096
 simd fn advance(
   code: [plan.Step],
   grids: [Grid],
+  shared: [Scaled?],
   edit cells: [Row],
   edit registers: [Register],
   edit progress: Progress,
@@ -202,8 +201,8 @@ simd fn advance(
       }
       :load(to, access) => {
         grid = grids[access.table_id]
-        at = grid.offset_of(access, registers)
-        if grid.shared is some(scaled) {
+        at = offset(grid, access, registers)
+        if shared[access.table_id] is some(scaled) {
           put(edit cells, to, active, scaled.row(at))
         } else {
           put(edit cells, to, active, cells[grid.start + at])
@@ -211,7 +210,7 @@ simd fn advance(
       }
       :store(access, from) => {
         grid = grids[access.table_id]
-        put(edit cells, grid.start + grid.offset_of(access, registers), active, cells[from])
+        put(edit cells, grid.start + offset(grid, access, registers), active, cells[from])
       }
       :branch(choice, if_true, if_false) => {
         held = holding(choice, cells) & active
@@ -264,7 +263,13 @@ simd fn advance(
         (next, steps, passes_left) = (body.target, steps + body.steps, passes_left - 1)
         continue
       }
-      :gather(_, _) | :scatter(_, _) | :allocate(_) | :enter_counted(_, _) | :finish => break
+      :gather(_, _)
+        | :scatter(_, _)
+        | :allocate(_)
+        | :enter_counted(_, _)
+        | :open(_, _)
+        | :close(_)
+        | :finish => break
     }
 
     next += 1
@@ -278,6 +283,7 @@ inline fn whole(count: F64) -> Int { count.to_int() else panic("it has been coun
 
 inline fn Run.offset(self, place: Place, lane: Size) -> Size {
   @grids[place.table_id].offset(whole(@cells[place.row][lane]), whole(@cells[place.column][lane]))
+    else fail Stop.failed
 }
 
 fn Run.gather(edit self, to: Address, place: Place) {
@@ -285,7 +291,7 @@ fn Run.gather(edit self, to: Address, place: Place) {
     if not has(@progress.active, lane) { continue }
     at = @offset(place, lane)
     grid = @grids[place.table_id]
-    @cells[to][lane] = if grid.shared is some(scaled) {
+    @cells[to][lane] = if @shared[place.table_id] is some(scaled) {
       scaled.row(at)[lane]
     } else {
       @cells[grid.start + at][lane]
@@ -391,39 +397,126 @@ fn Run.take_rare_step(edit self, step: plan.Step) -> Bool {
   true
 }
 
+// A note only serves the lanes that it was taken on.
+pub data Cost { active: Mask, steps: [Int; width] }
+pub type Notes = Notebook<Row, Cost>
+
+// Skips the marked loop that's next, if there's a note of it. Returns false if there isn't.
+fn Run.recall(edit self, program: Program, found: notebook.Footprint, notes: Notes) -> Bool {
+  active = @progress.active
+  note = notes.find(
+    program,
+    found,
+    @grids,
+    cost => cost.active == active,
+    (cell, row) => {
+      now = @cells[cell]
+      (active & lanes_where(lane => now[lane].bits() != row[lane].bits())) == 0
+    },
+  ) else return false
+
+  for at, cell in found.outputs(@grids) { put(edit @cells, cell, active, note.after[at]) }
+  for lane in 0..width { @progress.steps[lane] += note.cost.steps[lane] }
+  true
+}
+
 pub data Outcome { figures: List<F64>, steps: Int }
 
-fn run_together(program: Program, plan: Plan, crew: Squad, max_steps: [Int]) -> List<Outcome> {
-  var run = start(program, plan, crew)
+// `at_mark` is given each open and close, and returns the step to go on from.
+inline fn run_together(
+  program: Program,
+  planned: Plan,
+  crew: Squad,
+  max_steps: [Int],
+  at_mark: fn(edit Run, plan.Step) -> u32,
+) -> List<Outcome> {
+  var run = start(program, planned, crew)
   loop {
-    advance(plan.code, run.grids, edit run.cells, edit run.registers, edit run.progress)
+    advance(
+      planned.code,
+      run.grids,
+      run.shared,
+      edit run.cells,
+      edit run.registers,
+      edit run.progress,
+    )
     for lane, limit in max_steps {
       if run.progress.steps[lane] > limit { fail Stop.failed }
     }
 
-    if not run.take_rare_step(plan.code[run.progress.next]) { break }
+    step = planned.code[run.progress.next]
+    if step is :open(_, _) | :close(_) {
+      run.progress.next = at_mark(edit run, step)
+    } else if not run.take_rare_step(step) {
+      break
+    }
   }
 
   List.filled_by(crew.hulls.size, lane => {
-    steps = run.progress.steps[lane] + plan.steps
+    steps = run.progress.steps[lane] + planned.steps
     if steps > max_steps[lane] { fail Stop.failed }
     Outcome { figures: program.figures.map(figure => run.cells[figure.slot][lane]), steps }
   })
 }
 
-// Returns none if the program fails on any of the hulls, or takes more than that hull's steps.
-pub fn run(program: Program, plan: Plan, crew: Squad, max_steps: [Int]) -> List<Outcome>? {
+// Returns none if the program fails on any of the hulls, or takes more than that hull's steps. The
+// notes have to be from the same squad.
+pub fn run(program: Program, crew: Squad, max_steps: [Int], notes: Notes) -> List<Outcome>? {
   require max_steps.size == crew.hulls.size
 
-  run_together(program, plan, crew, max_steps) catch stop {
-    if stop is :failed { return none }
-    var outcomes = List<Outcome>()
-    for at in 0..crew.hulls.size {
-      outcomes.append(
-        try run(program, plan, squad.of(crew.hulls[at..at + 1]), max_steps[at..at + 1])
-      )
+  planned = plan.of(program, notes.known_loops(program))
+  run_together(program, planned, crew, max_steps, (edit run, step) => {
+    if step is :open(mark, past) and run.recall(program, planned.marked[mark], notes) {
+      past
+    } else {
+      run.progress.next + 1
+    }
+  }) catch stop {
+    if stop is :failed { none } else { run_apart(program, crew, max_steps) }
+  }
+}
+
+fn run_apart(program: Program, crew: Squad, max_steps: [Int]) -> List<Outcome>? {
+  var outcomes = List<Outcome>()
+  for at in 0..crew.hulls.size {
+    alone = squad.of(crew.hulls[at..at + 1])
+    outcomes.append(try run(program, alone, max_steps[at..at + 1], notebook.empty<Row, Cost>()))
+  }
+
+  outcomes
+}
+
+// Runs the program with no limit, and takes notes on its loops.
+pub fn run_noting(program: Program, crew: Squad) -> (List<Outcome>, Notes)? {
+  planned = plan.of(program, notebook.loops(program))
+  limits = List.filled(crew.hulls.size, Int.max_value())
+  var writer = notebook.writer<Row, Cost>(planned.marked.size), earlier = List<[Int; width]>()
+  outcomes = run_together(program, planned, crew, limits, (edit run, step) => {
+    :open(mark, _) | :close(mark) = step else panic("it's a mark")
+    found = planned.marked[mark]
+    if not writer.wants(mark, found, run.grids) { return run.progress.next + 1 }
+    if step is :open(_, _) {
+      writer.begin(found.inputs(run.grids).map(cell => run.cells[cell]))
+      earlier.push(run.progress.steps)
+    } else {
+      var cost = Cost {
+        active: run.progress.active,
+        steps: earlier.pop() else panic("it was opened"),
+      }
+
+      for lane in 0..width {
+        cost.steps[lane] = run.progress.steps[lane] - cost.steps[lane]
+      }
+
+      after = found.outputs(run.grids).map(cell => run.cells[cell])
+      writer.end(mark, found, run.grids, after, cost.steps.max() else 0, cost)
     }
 
-    outcomes
+    run.progress.next + 1
+  }) catch stop {
+    if stop is :failed { return none }
+    return (try run_apart(program, crew, limits), notebook.empty<Row, Cost>())
   }
+
+  (outcomes, writer.finished(planned.marked))
 }

@@ -23,17 +23,17 @@ fn exactly(outcomes: List<Outcome>?) -> List<(List<u64>, Int)>? {
 }
 
 // Also tries a limit of just the steps that are needed, and one fewer on the last hull.
-fn expect_same(text: Str, hulls: [Hull]) {
+fn expect_same(text: Str, hulls: [Hull], notes: Notes = notebook.empty<Row, Cost>()) {
   program = compiler.compile(text)
-  (planned, crew) = (plan.of(program), squad.of(hulls))
+  crew = squad.of(hulls)
   var limits = List.filled(hulls.size, 200_000)
   expected = plain(program, hulls, limits)
-  expect exactly(run(program, planned, crew, limits)) == exactly(expected)
+  expect exactly(run(program, crew, limits, notes)) == exactly(expected)
 
   limits = (expected else return).map(outcome => outcome.steps)
-  expect run(program, planned, crew, limits) is not none
+  expect run(program, crew, limits, notes) is not none
   limits[hulls.size - 1] -= 1
-  expect run(program, planned, crew, limits) is none
+  expect run(program, crew, limits, notes) is none
 }
 
 test "each lane gets the figures and the steps of a plain run" (seed: u64) {
@@ -72,4 +72,38 @@ test "sisters read a large table from their model's" {
     "input p, x[n] {change} r = sum(i in 1..n - 1: x[i] * x[p])  s = x[1]  u = x[n]  show r, s, u",
     hulls,
   )
+}
+
+test "a form that skips the original's loops gets what a plain run does" (seed: u64) {
+  var rng = random.new(seed)
+  (original, form) = samples.tangle_and_form(edit rng)
+  hulls = List.filled_by(rng.between(1, 3), _ => hull.parse(samples.tangle_hull(edit rng)))
+  program = compiler.compile(original)
+  noted = run_noting(program, squad.of(hulls))
+  expect exactly(noted?.0)
+    == exactly(plain(program, hulls, List.filled(hulls.size, Int.max_value())))
+  if noted is some((_, notes)) { expect_same(form, hulls, notes) }
+}
+
+test "a loop is skipped if it starts from the same values, whatever else has changed" {
+  body = "for i in 1..20000 \{ spare = i * p  r = r + spare }"
+  crew = squad.of([hull.parse("p = 0.1"), hull.parse("p = 0.3")])
+  (outcomes, notes) = run_noting(
+    compiler.compile("input p  spare = 1  r = 0  {body}  show r"),
+    crew,
+  ) else panic("it runs")
+  form = compiler.compile("input p  spare = 2 / p  r = 1 - 1  {body}  show r")
+  [found] = notes.known_loops(form) else panic("it has the loop")
+  var state = start(form, plan.of(form, [found]), crew)
+  advance(
+    plan.of(form, [found]).code,
+    state.grids,
+    state.shared,
+    edit state.cells,
+    edit state.registers,
+    edit state.progress,
+  )
+  expect state.recall(form, found, notes)
+  expect run(form, crew, [1 << 30, 1 << 30], notes)?.map(each => each.figures)
+    == outcomes.map(each => each.figures)
 }

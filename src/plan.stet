@@ -2,6 +2,7 @@
 // loop counters are integers, simple indexes are part of their loads, and a result goes straight to
 // its variable. It still counts the program's own steps and operations, since reports depend on
 // them.
+import ./notebook { Footprint }
 import ./program { Address, Arithmetic, Count, Instruction, Place, Program, SiteId, Test }
 
 // Each size and counter has a register, with the same number as its slot.
@@ -50,6 +51,8 @@ pub type Step =
   | next(Loop, body: Edge)
   | enter_counted(Loop, exit: Edge)  // These two find the loop's ends in slots.
   | next_counted(Loop, body: Edge)
+  | open(mark: u32, past: u32)  // These surround a marked loop. `past` is the step after its close.
+  | close(mark: u32)
   | finish
 
 // `steps` and `operations` are the counts for a run that takes no edge. A pick that takes its left
@@ -60,6 +63,7 @@ pub data Plan {
   operations: Int,
   is_stored: List<Bool>,
   sweeps: List<Sweep>,
+  marked: List<Footprint>,
 }
 
 // A nest of loops that reads through a table, inside another loop that makes it do so again and
@@ -85,12 +89,20 @@ type Planner {
   operations_before: List<Int>,
   readers: List<Int>,                          // for each slot
   indexes: Map<Size, (Index, Index)> = Map(),  // of a load or a store, or the ends of a loop
+  opens: Map<Size, u32> = Map(),               // the marks, by where their loops start and end
+  closes: Map<Size, (u32, Size)> = Map(),
   plain_counters: Set<Address> = Set(),
   sources: List<Address>,  // where each slot's value is to be read from
 }
 
-pub fn of(program: Program) -> Plan {
+// A runner stops at each end of a marked loop, and there the loop's slots are all up to date.
+pub fn of(program: Program, take marked: List<Footprint> = []) -> Plan {
   var planner = Planner.new(program)
+  for mark, found in marked {
+    (planner.opens[found.start], planner.closes[found.end]) = (u32(mark), (u32(mark), found.start))
+    for slot in found.slots { planner.readers[slot] += 1 }
+  }
+
   planner.fold_indexes()
   planner.share_loads()
   planner.count_readers()
@@ -100,6 +112,7 @@ pub fn of(program: Program) -> Plan {
     operations: planner.operations_before[program.code.size],
     sweeps: planner.sweeps(),
     is_stored: planner.is_stored,
+    marked,
   }
 }
 
@@ -194,6 +207,7 @@ fn Planner.fold_indexes(edit self) {
         ends = (@loop_end(counter, edit working), @loop_end(last, edit working))
         @contents[counter] = :counter
         (some(first), some(final)) = ends else continue
+        if @opens.has(at) { continue }
 
         // Another loop's counter may be -0, which this one's would then have to start at.
         if first.scale != 0 and first.offset == 0 and @contents[first.register] is :counter {
@@ -300,14 +314,28 @@ fn Planner.values_made(self, start: Size, end: Size) -> Int {
   count
 }
 
+// Each place in the program has three landings: before any close, before any open, and after both.
 fn Planner.steps(self) -> List<Step> {
-  var steps = List<Step>(), places = List<u32>()
-  while places.size < @code.size {
-    at = places.size
+  var steps = List<Step>(), places = List<u32>(), opened = List<Size>(), at = 0
+  loop {
+    places.push(u32(steps.size))
+    if @closes.get(at) is some((mark, _)) {
+      steps.push(:close(mark))
+      steps[opened.pop() else panic("it was opened")] = :open(mark, u32(steps.size))
+    }
+
+    places.push(u32(steps.size))
+    if @opens.get(at) is some(mark) {
+      opened.push(steps.size)
+      steps.push(:open(mark, 0))
+    }
+
     place = u32(steps.size)
+    if at == @code.size { break }
     (step, length) = @step(at)
     if step is some(needed) { steps.push(needed) }
-    places.grow_by(length, place)
+    places.grow_by(3 * length - 2, place)
+    at += length
   }
 
   places.push(u32(steps.size))
@@ -411,15 +439,20 @@ fn Planner.sourced(self, choice: Test) -> Test {
   Test { ..choice, left: @sources[choice.left], right: @sources[choice.right] }
 }
 
-// The edge goes on through any forward jumps. Its target is still a place in the program.
+// The edge goes on through any forward jumps. Its target is a landing, for now.
 fn Planner.edge(self, from: Size, to: Size) -> Edge {
-  var target = to, steps = from + 1 - to
+  var source = from, target = to, steps = from + 1 - to
   var operations = @operations_before[from] - @operations_before[to]
-  while @code.get(target) is some(:jump(further)) and further > target {
+  while @code.get(target) is some(:jump(further)) and further > target and not @closes.has(target) {
     steps += target + 1 - further
     operations += @operations_before[target] - @operations_before[further]
-    target = further
+    (source, target) = (target, further)
   }
 
-  Edge { target: u32(target), steps: i32(steps), operations: i32(operations) }
+  landing = if target <= from { 2 } else { Int(not @leaves_marked_loop(source, target)) }
+  Edge { target: u32(3 * target + landing), steps: i32(steps), operations: i32(operations) }
+}
+
+fn Planner.leaves_marked_loop(self, from: Size, to: Size) -> Bool {
+  @closes.get(to) is some((_, start)) and start <= from
 }

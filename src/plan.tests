@@ -15,6 +15,7 @@ fn outline(text: Str) -> Text {
       :enter(counting, _, _, _) => if counting.is_read { "for-read" } else { "for" }
       :enter_counted(_, _) => "counted-for"
       :next(_, _) | :next_counted(_, _) => "next"
+      :open(_, _) | :close(_) => "mark"
       :finish => "finish"
     })
     .join(" ")

@@ -190,3 +190,22 @@ pub fn tangle(edit rng: Rng) -> List<Text> {
   middle = List.filled_by(rng.between(1, 4), _ => tangled_statement(edit rng, 3))
   [start] + middle + ["last = t[1] + t[2] + t[3]  show a, b, c, last"]
 }
+
+// Returns a tangle with long loops, and the same with one part changed or added.
+pub fn tangle_and_form(edit rng: Rng) -> (Text, Text) {
+  var parts = tangle(edit rng)
+  for at in 1..parts.size - 1 {
+    long = "for long in 1..{one_of(edit rng, ["400", "300 * p"])} \{ a = a / 3 + b  {tangled_statement(edit rng, 0)} }"
+    parts[at] = one_of(edit rng, [
+      "{long}\n{parts[at]}",
+      "for again in 1..q \{ {parts[at]}\n{long} }",
+      "if p < 3 \{ {parts[at]}\n{long} }",
+      "z = 0 while z < 2 \{ z = z + 1  {long} } {long}\n{parts[at]}",
+    ])
+  }
+
+  original = parts.join("\n")
+  at = rng.between(1, parts.size - 1)
+  parts[at] = "{tangled_statement(edit rng, 0)}\n{parts[at]}"
+  (original, parts.join("\n"))
+}

@@ -4,7 +4,10 @@ import ./shipyard
 fn best_form(formula: Str, tries: Size = 150) -> Form? {
   text = "input length, beam, draught, x[n], y[n, m]\n{formula}\nshow r"
   program = compiler.compile(text)
-  fleet = Fleet.new([1, 2].filter_map(number => trial.prepare(program, shipyard.made_up(number))))
+  fleet = Fleet.new(
+    program,
+    [1, 2].filter_map(number => trial.prepare(program, shipyard.made_up(number))),
+  )
   baseline = average(fleet.original_digits(), 0)
   found = explore(text, fleet, 0, tries)
   expect found.size <= tries

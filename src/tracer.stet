@@ -3,7 +3,7 @@
 import hint
 import ./blame
 import ./evidence { Evidence, Incident, Parting }
-import ./layout { Layout }
+import ./layout { Grid, Layout }
 import ./ledger { Id, Ledger }
 import ./machine { Precision, max_count }
 import ./numbers { Numbers }
@@ -17,7 +17,6 @@ pub type Failed {}
 // A given table's cell is only entered in the ledger when it's first read.
 const unread: Id = i32.min_value()
 
-data Grid { start: Size = 0, rows: u32 = 0, columns: u32 = 0 }
 data Source { numbers: Numbers, site: SiteId, is_swept: Bool = false }
 
 // Where a run has got to. The counts are from edges and picks, as in plan.Edge.
@@ -96,7 +95,7 @@ fn Tracer.choose_sweeps(edit self, planned: Plan) -> Size {
       * (if sweep.by_column { Int(grid.columns) } else { 1 })
     size = cells * sweep.length
     if size > max_sweep { continue }
-    if edit @sources[sweep.table_id] is some(source) and cells == Int(grid.rows) * grid.columns {
+    if edit @sources[sweep.table_id] is some(source) and cells == grid.size() {
       source.is_swept = true
     }
 
@@ -133,9 +132,7 @@ fn Tracer.clear_spent_slots(edit self, program: Program, planned: Plan) {
 fn Tracer.settle(edit self, planned: Plan, is_thorough: Bool) {
   var ranges: List<(Size, Size)> = [(0, @registers.size)]
   for id, grid in @grids {
-    if planned.is_stored[id] {
-      ranges.push((grid.start, grid.start + Int(grid.rows) * grid.columns))
-    }
+    if planned.is_stored[id] { ranges.push((grid.start, grid.start + grid.size())) }
   }
 
   for book in Int(not is_thorough)..2 {
@@ -168,21 +165,16 @@ simd fn Tracer.read(edit self, table_id: u32, offset: Size, planned: Plan) -> Id
   id
 }
 
-inline fn Grid.offset(self, row: Int, column: Int) -> Size {
-  if not (1 <= row <= @rows and 1 <= column <= @columns) { fail Failed {} }
-  (row - 1) * @columns + (column - 1)
-}
-
 inline fn Tracer.load(edit self, to: Address, table_id: u32, row: Int, column: Int, planned: Plan) {
   grid = @grids[table_id]
-  offset = grid.offset(row, column)
+  offset = grid.offset(row, column) else fail Failed {}
   id = @cells[grid.start + offset]
   @cells[to] = if id == unread { @read(table_id, offset, planned) } else { id }
 }
 
 inline fn Tracer.store(edit self, table_id: u32, row: Int, column: Int, from: Address) {
   grid = @grids[table_id]
-  @cells[grid.start + grid.offset(row, column)] = @cells[from]
+  @cells[grid.start + (grid.offset(row, column) else fail Failed {})] = @cells[from]
 }
 
 inline fn Tracer.whole(self, slot: Address) -> Int {
@@ -405,7 +397,7 @@ simd fn Tracer.advance(edit self, planned: Plan, max_steps: Int) {
         if @ledger.is_full() or at.steps > max_steps { break }
         continue
       }
-      :finish => break
+      :open(_, _) | :close(_) | :finish => break
     }
 
     at.next += 1

@@ -1,12 +1,12 @@
 // Measures a form of a formula on one hull, against the figures that wide floats give for the
 // original.
+import parallel
 import ./accuracy
 import ./blame
 import ./evidence { Evidence }
 import ./hull { Hull }
 import ./lanes
 import ./layout
-import ./plan
 import ./program { Program }
 import ./shadow
 import ./squad { Squad }
@@ -60,11 +60,15 @@ pub fn Trial.original_digits(self) -> List<F64> {
 }
 
 // Trials, with their hulls set side by side so that a form runs on several at once.
-pub type Fleet { pub readonly trials: List<Trial>, squads: List<Squad> }
+pub type Fleet { pub readonly trials: List<Trial>, squads: List<(Squad, lanes.Notes)> }
 
-pub fn Fleet.new(take trials: List<Trial>) -> Fleet {
-  squads =
-    trials.chunks(squad.width).map(some_trials => squad.of(some_trials.map(each => each.hull)))
+pub fn Fleet.new(original: Program, take trials: List<Trial>) -> Fleet {
+  squads = parallel.map(trials.chunks(squad.width).list(), some_trials => {
+    crew = squad.of(some_trials.map(each => each.hull))
+    (_, notes) = lanes.run_noting(original, crew) else panic("the original has run on each hull")
+    (crew, notes)
+  })
+
   Fleet { trials, squads }
 }
 
@@ -75,12 +79,11 @@ pub fn Fleet.original_digits(self) -> List<List<F64>> {
 // Returns how many digits of each figure are right at ordinary precision, on each hull. Returns
 // none if the program fails on any, or runs far longer than the original.
 pub fn Fleet.digits(self, program: Program) -> List<List<F64>>? {
-  planned = plan.of(program)
   var digits = List<List<F64>>()
-  for crew in @squads {
+  for (crew, notes) in @squads {
     trials = @trials[digits.size..digits.size + crew.hulls.size]
     limits = trials.map(each => shadow.step_allowance(each.steps))
-    for lane, outcome in try lanes.run(program, planned, crew, limits) {
+    for lane, outcome in try lanes.run(program, crew, limits, notes) {
       truths = trials[lane].figures
       digits.push(
         List.filled_by(

@@ -10,7 +10,7 @@ const original = "input a, h\nunused = a / 3\nsum_ = a + h\nr = sum_^2 - a^2\nsh
 
 test "forms are measured against the original in wide floats" {
   found = trial_of(original)
-  fleet = Fleet.new([found])
+  fleet = Fleet.new(compiler.compile(original), [found])
   expect found.figures[0].truth.to_float() == 200000.000001
   expect fleet.digits(form("(a + h)^2 - a^2")) is some([[digits]]) and digits.is_near(11.3, 0.01)
   expect fleet.digits(form("h * (2 * a + h)")) is some([[better]]) and better > 15.5
