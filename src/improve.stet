@@ -42,7 +42,13 @@ pub fn rank(text: Str, request: Request) -> Ranking {
   // A formula with no inputs is the same on every hull.
   has_inputs = program.givens.any(given => given.supply is :input(_, _))
   hulls = if has_inputs { request.hulls } else { 1 }
-  fleet = trials(program, request.model, List.filled_by(hulls, at => at + 1))
+  numbers = List.filled_by(hulls, at => at + 1)
+  fleet = if has_inputs {
+    survey(program, request.model, numbers)
+  } else {
+    trials(program, request.model, numbers)
+  }
+
   training = if has_inputs {
     trials(program, request.model, List.filled_by(search_hulls, at => -at))
   } else {
@@ -81,6 +87,13 @@ pub fn rank(text: Str, request: Request) -> Ranking {
   }
 
   ranking
+}
+
+fn survey(program: Program, model: Hull?, numbers: [Int]) -> Fleet {
+  hulls = parallel.map(numbers, number => numbered_hull(model, number))
+  fleet = Fleet.surveyed(program, hulls) else return trials(program, model, numbers)
+  if fleet.trials.is_empty() { fail Refusal.no_truth }
+  fleet
 }
 
 fn trials(program: Program, model: Hull?, numbers: [Int]) -> Fleet {

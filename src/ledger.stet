@@ -164,13 +164,15 @@ inline fn Ledger.push(edit self, into: Size, entry: Entry, pair: Pair, value: Wi
   id
 }
 
-// Enters a double that has no error.
-pub fn Ledger.exact(edit self, x: F64) -> Id {
+// Enters a value that has no blame.
+pub fn Ledger.exact(edit self, value: Wide) -> Id {
   hint.no_inline()
-  @push(passing, Entry {}, Pair { ordinary: x, shadow: x }, wide.from_float(x))
+  @push(passing, Entry {}, Pair { ordinary: value.to_float(), shadow: value.to_float() }, value)
 }
 
-pub inline fn Ledger.count(edit self, n: Int) -> Id { small(n) else @exact(F64(n)) }
+pub inline fn Ledger.count(edit self, n: Int) -> Id {
+  small(n) else @exact(wide.from_float(F64(n)))
+}
 
 pub simd fn Ledger.read(edit self, given: Numbers, at: Size, site: SiteId, is_lasting: Bool) -> Id {
   if given.small_whole(at) is some(n) and small(n) is some(id) { return id }

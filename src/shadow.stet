@@ -6,9 +6,10 @@ import ./evidence { Trace }
 import ./layout { Layout }
 import ./machine
 import ./mistake { Mistake }
+import ./notebook
 import ./plan { Plan }
 import ./program { Program }
-import ./tracer { Tracer }
+import ./tracer { Notes, Tracer }
 import ./wide { Wide }
 
 // The figures that wide floats reach when they choose their own branches.
@@ -59,26 +60,45 @@ pub fn follow(
     steps: shadow.steps(planned),
   }
 
-  other = take alone else return (found, none)
+  edit other = alone else return (found, none)
   if has_failed { return (found, failure(program, layout, found.steps)) }
-  (found, finish_alone(other, program, planned, layout, found.steps))
+  other.run(program, planned, step_allowance(found.steps)) catch _ {
+    return (found, failure(program, layout, found.steps))
+  }
+
+  (found, outcome(other, program, planned, found.steps))
 }
 
-pub fn own_path(program: Program, layout: Layout, ordinary_steps: Int) -> OwnPath {
-  planned = plan.of(program)
-  finish_alone(tracer.start(planned, layout, false), program, planned, layout, ordinary_steps)
+// Runs wide floats alone from the start, and takes notes for `own_path`.
+pub fn own_path_noting(program: Program, layout: Layout, ordinary_steps: Int) -> (OwnPath, Notes) {
+  planned = plan.of(program, notebook.loops(program))
+  var alone = tracer.start(planned, layout, false)
+  notes = alone.run_noting(program, planned, step_allowance(ordinary_steps)) catch _ {
+    return (failure(program, layout, ordinary_steps), no_notes())
+  }
+
+  (outcome(alone, program, planned, ordinary_steps), notes)
 }
 
-fn finish_alone(
-  take alone: Tracer,
-  program: Program,
-  planned: Plan,
-  layout: Layout,
-  ordinary_steps: Int,
-) -> OwnPath {
-  limit = step_allowance(ordinary_steps)
-  alone.run(program, planned, limit) catch _ { return failure(program, layout, ordinary_steps) }
-  if alone.steps(planned) > limit { :too_long } else { :finished(alone.wide_figures(program)) }
+pub fn no_notes() -> Notes { notebook.empty<tracer.Noted, Int>() }
+
+// Runs wide floats alone from the start. The notes have to be from the same hull.
+pub fn own_path(program: Program, layout: Layout, ordinary_steps: Int, notes: Notes) -> OwnPath {
+  planned = plan.of(program, notes.known_loops(program))
+  var alone = tracer.start(planned, layout, false)
+  alone.run_recalling(program, planned, step_allowance(ordinary_steps), notes) catch _ {
+    return failure(program, layout, ordinary_steps)
+  }
+
+  outcome(alone, program, planned, ordinary_steps)
+}
+
+fn outcome(alone: Tracer, program: Program, planned: Plan, ordinary_steps: Int) -> OwnPath {
+  if not alone.is_finished(planned) or alone.steps(planned) > step_allowance(ordinary_steps) {
+    return :too_long
+  }
+
+  :finished(alone.wide_figures(program))
 }
 
 // Says how a run that's alone failed. It may have been just past its allowance by then.

@@ -190,7 +190,7 @@ fn expect_same_as_plain(text: Str, inputs: Hull, room: Size = tracer.usual_room)
   (found, path) = follow(program, memory, room)
   expect spelled_out(found) == spelled_out(expected)
   expected_path = plain_own_path(program, memory, expected.steps)
-  expect own_path(program, memory, expected.steps) == expected_path
+  expect own_path(program, memory, expected.steps, no_notes()) == expected_path
   if expected.has_parted() { expect path == expected_path } else { expect path is none }
 }
 
@@ -255,4 +255,26 @@ test "sweeps are traced as the plain shadow traces them" (seed: u64, is_cramped:
     hull.parse(samples.tangle_hull(edit rng)),
     if is_cramped { 0 } else { 100 },
   )
+}
+
+test "a form that skips the original's loops gets what plain wide floats do" (seed: u64) {
+  var rng = random.new(seed)
+  (original, form) = samples.tangle_and_form(edit rng)
+  inputs = hull.parse(samples.tangle_hull(edit rng))
+  (first, second) = (compiler.compile(original), compiler.compile(form))
+  (path, notes) = own_path_noting(first, layout.of(first, inputs), 0)
+  expect path == plain_own_path(first, layout.of(first, inputs), 0)
+  memory = layout.of(second, inputs)
+  expect own_path(second, memory, 0, notes) == plain_own_path(second, memory, 0)
+}
+
+// The loop takes three steps a pass, and the rest of the formula takes seven.
+test "a run that's alone is stopped at just the step that a plain one is" {
+  extra = each("", "s = s")
+  program =
+    compiler.compile("r = 0  for i in 1..33331 \{ r = r + 1 }  s = r  s = s  {extra}  show s")
+  memory = layout.of(program, Hull {})
+  (path, notes) = own_path_noting(program, memory, 0)
+  expect (path is :too_long) == (extra != "") and path == plain_own_path(program, memory, 0)
+  expect own_path(program, memory, 0, notes) == path
 }

@@ -6,6 +6,7 @@ import ./evidence { Evidence, Incident, Parting }
 import ./layout { Grid, Layout }
 import ./ledger { Id, Ledger }
 import ./machine { Precision, max_count }
+import ./notebook { Footprint, Notebook }
 import ./numbers { Numbers }
 import ./plan { Access, Edge, Loop, Plan, Register, Work }
 import ./program { Address, Arithmetic, Count, Place, Program, SiteId, Test }
@@ -296,7 +297,11 @@ fn Tracer.count_closely(edit self, count: Count, next: Size, steps: Int, planned
   }
 
   whole = value.to_int() else panic("it's whole")
-  if F64(whole).bits() == value.bits() { @ledger.count(whole) } else { @ledger.exact(value) }
+  if F64(whole).bits() == value.bits() {
+    @ledger.count(whole)
+  } else {
+    @ledger.exact(wide.from_float(value))
+  }
 }
 
 inline fn Position.along(self, edge: Edge) -> Position {
@@ -430,15 +435,101 @@ pub fn Tracer.steps(self, planned: Plan) -> Int {
 
 pub fn Tracer.operations(self, planned: Plan) -> Int { @position.operations + planned.operations }
 
-// Goes on to the end, or until it's sure to have taken more than `max_steps`.
+// Goes on to the end or to a mark, or until it's sure to have taken more than `max_steps`.
 pub fn Tracer.run(edit self, program: Program, planned: Plan, max_steps: Int) {
-  while not @is_finished(planned) and @position.steps <= max_steps {
+  while planned.code[@position.next] is not (:finish | :open(_, _) | :close(_))
+      and @position.steps <= max_steps {
     cell_count = @cells.size
     @advance(planned, max_steps)
     if @is_settling_due and @is_shadow { @clear_spent_slots(program, planned) }
     is_thorough = @cells.size > cell_count or @ledger.is_lasting_full()
     if is_thorough or @ledger.is_full() or @is_settling_due { @settle(planned, is_thorough) }
   }
+}
+
+// A cell's value in a note. It has no blame, so only a run that's alone can use notes.
+pub type Noted = small(Id) | other(Frozen<Wide>)
+pub type Notes = Notebook<Noted, Int>
+
+fn Tracer.noted(self, cells: [Size]) -> List<Noted> {
+  cells.map(cell => {
+    id = @cells[cell]
+    if id < 0 and id != unread { return Noted.small(id) }
+    Noted.other(Frozen.of(@value_in(cell)))
+  })
+}
+
+fn Tracer.value_in(self, cell: Size) -> Wide {
+  if @cells[cell] != unread { return @ledger.value(@cells[cell]) }
+  table_id = @grids.find_where(grid => grid.start <= cell < grid.start + grid.size())
+    else panic("it's in a table")
+  some(source) = @sources[table_id] else panic("only a given table has unread cells")
+  source.numbers.wide(cell - @grids[table_id].start)
+}
+
+// Like `run`, but it goes on past each mark, and takes notes there.
+pub fn Tracer.run_noting(edit self, program: Program, planned: Plan, max_steps: Int) -> Notes {
+  var writer = notebook.writer<Noted, Int>(planned.marked.size), earlier = List<Int>()
+  loop {
+    @run(program, planned, max_steps)
+    step = planned.code[@position.next]
+    :open(mark, _) | :close(mark) = step else return writer.finished(planned.marked)
+    @position.next += 1
+    found = planned.marked[mark]
+    if not writer.wants(mark, found, @grids) { continue }
+    if step is :open(_, _) {
+      writer.begin(@noted(found.inputs(@grids)))
+      earlier.push(@position.steps)
+    } else {
+      steps = @position.steps - (earlier.pop() else panic("it was opened"))
+      writer.end(mark, found, @grids, @noted(found.outputs(@grids)), steps, steps)
+    }
+  }
+}
+
+// Like `run`, but it skips each marked loop that there's a note of.
+pub fn Tracer.run_recalling(
+  edit self,
+  program: Program,
+  planned: Plan,
+  max_steps: Int,
+  notes: Notes,
+) {
+  loop {
+    @run(program, planned, max_steps)
+    match planned.code[@position.next] {
+      :open(mark, past) => if @recall(program, planned.marked[mark], notes) {
+        @position.next = past
+      } else {
+        @position.next += 1
+      }
+      :close(_) => @position.next += 1
+      else => return
+    }
+  }
+}
+
+fn Tracer.recall(edit self, program: Program, found: Footprint, notes: Notes) -> Bool {
+  note = notes.find(
+    program,
+    found,
+    @grids,
+    _ => true,
+    (cell, noted) => match noted {
+      :small(id) => @cells[cell] == id
+      :other(value) => @value_in(cell) == value.value
+    },
+  ) else return false
+
+  for at, cell in found.outputs(@grids) {
+    @cells[cell] = match note.after[at] {
+      :small(id) => id
+      :other(value) => @ledger.exact(value)
+    }
+  }
+
+  @position.steps += note.cost
+  true
 }
 
 // Returns the run that has split off from the shadow, if one has since this was last called.

@@ -10,6 +10,7 @@ import ./layout
 import ./program { Program }
 import ./shadow
 import ./squad { Squad }
+import ./tracer
 import ./wide { Wide }
 
 pub data Figure {
@@ -18,7 +19,7 @@ pub data Figure {
   suspect_lines: Set<Int>,  // where its error, or a branch's, was made or magnified
 }
 
-pub data Trial { hull: Hull, figures: List<Figure>, steps: Int }
+pub data Trial { hull: Hull, figures: List<Figure>, steps: Int, notes: tracer.Notes }
 
 // Returns none if wide floats, taking their own branches, don't reach the end of the formula.
 pub fn prepare(original: Program, hull: Hull) -> Trial? {
@@ -42,7 +43,7 @@ pub fn prepare(original: Program, hull: Hull) -> Trial? {
     suspect_lines: blamed_lines(original, found.figures[at]).union(shared),
   })
 
-  Trial { hull, figures, steps: found.steps }
+  Trial { hull, figures, steps: found.steps, notes: shadow.no_notes() }
 }
 
 fn blamed_lines(program: Program, evidence: Evidence) -> Set<Int> {
@@ -70,6 +71,49 @@ pub fn Fleet.new(original: Program, take trials: List<Trial>) -> Fleet {
   })
 
   Fleet { trials, squads }
+}
+
+// Makes a fleet that's only for ranking, and so has no suspect lines. That takes no shadow, but
+// only a run at each precision. Returns none if doubles fail on a hull, and `prepare` can then say
+// why.
+pub fn Fleet.surveyed(original: Program, hulls: [Hull]) -> Fleet? {
+  runs = parallel.map(hulls.chunks(squad.width).list(), some_hulls => {
+    crew = squad.of(some_hulls)
+    (outcomes, notes) = try lanes.run_noting(original, crew)
+    some((outcomes, (crew, notes)))
+  })
+
+  var outcomes = List<lanes.Outcome>(), squads = List<(Squad, lanes.Notes)>()
+  for each_run in take runs {
+    (more, crew) = try each_run
+    outcomes.append(more)
+    squads.push(crew)
+  }
+
+  trials = parallel.filled_by(hulls.size, at => survey(original, hulls[at], outcomes[at]))
+  var finished = List<Trial>()
+  for each in take trials {
+    if each is some(found) { finished.push(found) }
+  }
+
+  if finished.size == hulls.size {
+    Fleet { trials: finished, squads }
+  } else {
+    Fleet.new(original, finished)
+  }
+}
+
+fn survey(original: Program, hull: Hull, ordinary: lanes.Outcome) -> Trial? {
+  memory = layout.of(original, hull) catch _ { panic("the original has run on this hull") }
+  (:finished(truths), notes) =
+    shadow.own_path_noting(original, memory, ordinary.steps) else return none
+  figures = List.filled_by(truths.size, at => Figure {
+    truth: truths[at],
+    ordinary: ordinary.figures[at],
+    suspect_lines: Set(),
+  })
+
+  Trial { hull, figures, steps: ordinary.steps, notes }
 }
 
 pub fn Fleet.original_digits(self) -> List<List<F64>> {
@@ -101,7 +145,7 @@ pub fn Fleet.digits(self, program: Program) -> List<List<F64>>? {
 // formula differs from the original by far less than anything that a double can show.
 pub fn Trial.confirms(self, program: Program) -> Bool {
   memory = layout.of(program, @hull) catch _ { return false }
-  :finished(values) = shadow.own_path(program, memory, @steps) else return false
+  :finished(values) = shadow.own_path(program, memory, @steps, @notes) else return false
   every at, figure in @figures { figure.is_matched_by(values[at]) }
 }
 

@@ -30,3 +30,17 @@ test "the truth follows the shadow's own branches" {
   expect trial_of(`r = 1 if 1e16 + 1 > 1e16 { r = 2 } show r`).figures[0].truth.to_float() == 2.0
   expect prepare(compiler.compile(`r = 1 while 1e16 + r > 1e16 {} show r`), Hull {}) is none
 }
+
+test "a surveyed fleet has the truths of a traced one, and leaves out the same hulls" {
+  program = compiler.compile(
+    `input a  r = 1 / 3  while 1e16 + a > 1e16 {}  if 0.1 * 3 > 0.3 { r = a } show r`
+  )
+  endless = each(3, 11)
+  hulls = List.filled_by(11, at => hull.parse("a = {if at == endless { 0.5 } else { F64(-at) }}"))
+  surveyed = Fleet.surveyed(program, hulls) else panic("it runs")
+  traced = Fleet.new(program, hulls.filter_map(each => prepare(program, each)))
+  expect surveyed.original_digits() == traced.original_digits()
+  expect surveyed.digits(program) == traced.original_digits()
+  expect surveyed.trials.map(each => each.steps) == traced.trials.map(each => each.steps)
+  expect Fleet.surveyed(program, [hull.parse("b = 1")]) is none
+}
