@@ -12,17 +12,9 @@ import ./numbers { Numbers, max_small_whole }
 import ./program { Arithmetic, SiteId }
 import ./wide { Wide }
 
-// An entry's book and its place there, or if it's negative, a small whole number that both
-// precisions have exactly. An entry's id is greater than its operands'.
+// An entry's place, or if it's negative, a small whole number that both precisions have exactly.
+// An entry's id is greater than its operands'.
 pub type Id = i32
-
-const lasting = 0
-const passing = 1
-const book_size = 1 << 30
-
-inline fn book_of(id: Id) -> Size { Int(id >= book_size) }
-inline fn place_of(id: Id) -> Size { Int(id) & (book_size - 1) }
-pub inline fn is_passing(id: Id) -> Bool { id >= book_size }
 
 const small_zero = -(1 << 30)
 pub const zero: Id = small_zero
@@ -33,11 +25,16 @@ pub inline fn small(n: Int) -> Id? {
 
 pub inline fn small_value(id: Id) -> Int { Int(id) - small_zero }
 
-// A label is a site and what was done there, which is an Arithmetic or one of these.
-const reading = 7
-const settled = 8
+// A label is a site and what was done there, which is one of these or else an Arithmetic.
+const settled = 0
+const reading = 1
+const arithmetic = 2
 
-inline fn label(site: SiteId, action: Int) -> Int { Int(site) * 16 + action }
+inline fn label(site: SiteId, action: Int) -> u32 { u32(Int(site) * 16 + action) }
+
+pub inline fn label_of(kind: Arithmetic, site: SiteId) -> u32 {
+  label(site, arithmetic + Int(kind))
+}
 
 // `first` and `second` are entries that had this one as their newer operand, or else 0. Since
 // entries are in order of age, finding a repeated run of operations reads memory in order.
@@ -45,154 +42,152 @@ inline fn label(site: SiteId, action: Int) -> Int { Int(site) * 16 + action }
 // age.
 data Entry { label: u32 = settled, left: Id = 0, right: Id = 0, first: Id = 0, second: Id = 0 }
 
-inline fn Entry.is_for(self, wanted: Int, left: Id, right: Id) -> Bool {
+inline fn Entry.is_for(self, wanted: u32, left: Id, right: Id) -> Bool {
   @label == wanted and @left == left and @right == right
 }
 
 // Only the entries that are being traced back have uses. Each has a home for its blame till then.
 data Scratch { uses: u32 = 0, home: u32 = 0 }
 
-// The first entry stands for nothing, and its value is a spare for a small operand.
+// The entries from `start` to `end`. It's full at `limit`, though there's a margin beyond that.
 type Book {
-  entries: List<Entry> = [Entry {}],
-  pairs: List<Pair> = [Pair { ordinary: 0.0, shadow: 0.0 }],
-  values: List<Wide> = [wide.zero],
-  overflow: List<[Id; 2]> = [[0, 0]],  // by hash, the entries that their operands had no room for
+  start: Size,
+  end: Size,
+  limit: Size,
+  overflow: List<[Id; 2]>,  // by hash, the entries that their operands had no room for
   blames: List<Blame> = [blame.empty()],
-  scratch: List<Scratch> = [],
-  capacity: Size = 0,
 }
 
-inline fn Book.bucket(self, wanted: Int, left: Id, right: Id) -> Int {
+fn Book.new(start: Size, room: Size, buckets: Size) -> Book {
+  Book { start, end: start, limit: start + room, overflow: List.filled(buckets + 1, [i32(0); 2]) }
+}
+
+inline fn Book.bucket(self, wanted: u32, left: Id, right: Id) -> Int {
   key = (u64(u32.wrap(left)) << 32) | u64(u32.wrap(right))
-  hash = (key +% u64.wrap(wanted) *% 0x9e37_79b9_7f4a_7c15) *% 0xd6e8_feb8_6659_fd93
+  hash = (key +% u64(wanted) *% 0x9e37_79b9_7f4a_7c15) *% 0xd6e8_feb8_6659_fd93
   Int(hash.mul_high(u64(@overflow.size)))
 }
 
-inline fn Book.find(self, wanted: Int, left: Id, right: Id, newer: Id) -> Id? {
-  first = @entries[place_of(newer)].first
-  if @entries[place_of(first)].is_for(wanted, left, right) { return first }
-  second = @entries[place_of(newer)].second
-  if second == 0 { return none }
-  if @entries[place_of(second)].is_for(wanted, left, right) { return second }
-  @find_in_overflow(wanted, left, right)
-}
+// The first entries stand for nothing, but hold the wide values of small operands. The commonest
+// are always there, and there's a spare for any other on each side.
+const ready_wholes = 17
+const spare_entries = ready_wholes + 2
 
-inline fn Book.find_in_overflow(self, wanted: Int, left: Id, right: Id) -> Id? {
-  bucket = @overflow[@bucket(wanted, left, right)]
-  if @entries[place_of(bucket[0])].is_for(wanted, left, right) { return bucket[0] }
-  if @entries[place_of(bucket[1])].is_for(wanted, left, right) { bucket[1] } else { none }
-}
+// How many entries each book takes before it's full, and how many more it may be given after that.
+pub data Room { lasting: Size, passing: Size, margin: Size }
 
-inline fn Book.link(edit self, id: Id, wanted: Int, left: Id, right: Id) {
-  newer = max(left, right)
-  if newer >= 0 {
-    edit operand = @entries[place_of(newer)]
-    if operand.first == 0 {
-      operand.first = id
-      return
-    }
-
-    if operand.second == 0 {
-      operand.second = id
-      return
-    }
-  }
-
-  // A bucket's first entry stays, so that what's made just once can't push out what's repeated.
-  at = @bucket(wanted, left, right)
-  @overflow[at][Int(@overflow[at][0] != 0)] = id
-}
-
-fn Book.make_room(edit self, more: Size, margin: Size) {
-  @capacity = @entries.size + more
-  if @capacity + margin >= book_size { panic("memory runs out before a book does") }
-  @entries.reserve(more + margin)
-  @pairs.reserve(more + margin)
-  @values.reserve(more + margin)
-}
-
+// The lists start as zeros, which take no memory until they're used.
 pub type Ledger {
-  books: [Book; 2] = [Book {}, Book {}],
+  entries: List<Entry>,
+  pairs: List<Pair>,
+  values: List<Wide>,
+  scratch: List<Scratch> = [],
+  lasting: Book,
+  passing: Book,
+  margin: Size,
   pub is_sweeping: Bool = false,
   pub readonly traced: Size = 0,  // how many entries the last search for blame went through
 }
 
-pub fn Ledger.new() -> Ledger { Ledger {} }
-
-pub inline fn Ledger.passing_size(self) -> Size { @books[passing].entries.size }
-pub fn Ledger.lasting_size(self) -> Size { @books[lasting].entries.size }
-
-pub inline fn Ledger.is_lasting_full(self) -> Bool {
-  @books[lasting].entries.size > @books[lasting].capacity
-}
-
-pub inline fn Ledger.is_full(self) -> Bool {
-  @passing_size() > @books[passing].capacity or @is_lasting_full()
-}
-
-// These make room for `more` entries before the book is full, and for `margin` beyond those.
-pub fn Ledger.make_lasting_room(edit self, more: Size, margin: Size) {
-  edit book = @books[lasting]
-  book.make_room(more, margin)
-  if book.overflow.size == 1 { book.overflow = List.filled(more / 8 + 2, [i32(0); 2]) }
-}
-
-pub fn Ledger.make_passing_room(edit self, more: Size, margin: Size) {
-  edit book = @books[passing]
-  book.make_room(more, margin)
-  if book.overflow.size == 1 {
-    book.overflow = List.filled(min(more / 4, 1024) + 2, [i32(0); 2])
+pub fn Ledger.new(room: Room) -> Ledger {
+  start = spare_entries + room.lasting + room.margin
+  size = start + room.passing + room.margin
+  var ledger = Ledger {
+    entries: List.filled(size, Entry {}),
+    pairs: List.filled(size, Pair { ordinary: 0.0, shadow: 0.0 }),
+    values: List.filled(size, wide.zero),
+    lasting: Book.new(spare_entries, room.lasting, room.lasting / 8),
+    passing: Book.new(start, room.passing, min(room.passing / 4, 1024)),
+    margin: room.margin,
   }
+
+  for n in 0..ready_wholes { ledger.values[n].set_small(i32(n)) }
+  ledger
+}
+
+pub inline fn Ledger.is_passing(self, id: Id) -> Bool { id >= @passing.start }
+pub inline fn Ledger.passing_size(self) -> Size { @passing.end - @passing.start }
+pub inline fn Ledger.is_lasting_full(self) -> Bool { @lasting.end > @lasting.limit }
+pub inline fn Ledger.is_full(self) -> Bool { @passing.end > @passing.limit or @is_lasting_full() }
+
+// Sees that the passing book can take this many more entries before it's full.
+pub fn Ledger.make_room(edit self, more: Size) {
+  if @passing.end + more <= @passing.limit { return }
+  @passing.limit = @passing.end + more + more / 4
+  size = @passing.limit + @margin
+  @entries.grow_to(size, Entry {})
+  @pairs.grow_to(size, Pair { ordinary: 0.0, shadow: 0.0 })
+  @values.grow_to(size, wide.zero)
 }
 
 pub inline fn Ledger.pair(self, id: Id) -> Pair {
-  if id >= 0 { return @books[book_of(id)].pairs[place_of(id)] }
+  if id >= 0 { return @pairs[id] }
   Pair { ordinary: F64(small_value(id)), shadow: F64(small_value(id)) }
 }
 
 pub fn Ledger.value(self, id: Id) -> Wide {
-  if id >= 0 { @books[book_of(id)].values[place_of(id)] } else { wide.from_small(small_value(id)) }
+  if id >= 0 { @values[id] } else { wide.from_float(F64(small_value(id))) }
 }
 
-inline fn Ledger.push(edit self, into: Size, entry: Entry, pair: Pair, value: Wide) -> Id {
-  edit book = @books[into]
-  id = i32(into * book_size + book.entries.size)
-  book.entries.push(entry)
-  book.pairs.push(pair)
-  book.values.push(value)
-  id
+inline fn Ledger.new_place(edit self, is_lasting: Bool) -> Size {
+  if not is_lasting {
+    @passing.end += 1
+    return @passing.end - 1
+  }
+
+  if @lasting.end == @passing.start { panic("the margin is enough") }
+  @lasting.end += 1
+  @lasting.end - 1
 }
 
 // Enters a value that has no blame.
 pub fn Ledger.exact(edit self, value: Wide) -> Id {
   hint.no_inline()
-  @push(passing, Entry {}, Pair { ordinary: value.to_float(), shadow: value.to_float() }, value)
+  at = @new_place(false)
+  (@entries[at], @values[at]) = (Entry {}, value)
+  @pairs[at] = Pair { ordinary: value.to_float(), shadow: value.to_float() }
+  i32(at)
 }
 
 pub inline fn Ledger.count(edit self, n: Int) -> Id {
   small(n) else @exact(wide.from_float(F64(n)))
 }
 
-pub simd fn Ledger.read(edit self, given: Numbers, at: Size, site: SiteId, is_lasting: Bool) -> Id {
-  if given.small_whole(at) is some(n) and small(n) is some(id) { return id }
-  value = given.wide(at)
-  pair = Pair { ordinary: given.ordinary(at), shadow: value.to_float() }
-  @push(
-    if is_lasting { lasting } else { passing },
-    Entry { label: u32(label(site, reading)) },
-    pair,
-    value,
-  )
+pub inline fn Ledger.read(
+  edit self,
+  given: Numbers,
+  index: Size,
+  site: SiteId,
+  is_lasting: Bool,
+) -> Id {
+  if given.small_whole(index) is some(n) and small(n) is some(id) { return id }
+  at = @new_place(is_lasting)
+  @entries[at] = Entry { label: label(site, reading) }
+  @pairs[at] = Pair {
+    ordinary: given.ordinary(index),
+    shadow: given.read_into(edit @values[at], index),
+  }
+
+  i32(at)
 }
 
 // Returns the result of this operation, if it's known.
-pub inline fn Ledger.find(self, kind: Arithmetic, site: SiteId, left: Id, right: Id) -> Id? {
-  (wanted, newer) = (label(site, Int(kind)), max(left, right))
-  if 0 <= newer < book_size { return @books[lasting].find(wanted, left, right, newer) }
-  if newer >= 0 { return @books[passing].find(wanted, left, right, newer) }
-  small_result(kind, small_value(left), small_value(right))
-    else @books[lasting].find_in_overflow(wanted, left, right)
+pub inline fn Ledger.find(self, kind: Arithmetic, wanted: u32, left: Id, right: Id) -> Id? {
+  newer = max(left, right)
+  if newer >= 0 {
+    first = @entries[newer].first
+    if @entries[first].is_for(wanted, left, right) { return first }
+    second = @entries[newer].second
+    if second == 0 { return none }
+    if @entries[second].is_for(wanted, left, right) { return second }
+  } else if small_result(kind, small_value(left), small_value(right)) is some(id) {
+    return id
+  }
+
+  book = if @is_passing(newer) { @passing } else { @lasting }
+  bucket = book.overflow[book.bucket(wanted, left, right)]
+  if @entries[bucket[0]].is_for(wanted, left, right) { return bucket[0] }
+  if @entries[bucket[1]].is_for(wanted, left, right) { bucket[1] } else { none }
 }
 
 // A product of 0 and a negative number is -0, which isn't small.
@@ -205,11 +200,35 @@ inline fn small_result(kind: Arithmetic, a: Int, b: Int) -> Id? {
   }
 }
 
-// Returns an entry that has the value, after putting it in a book's spare if it's small.
-inline fn Ledger.entered(edit self, id: Id, spare: Size) -> Id {
-  if id >= 0 { return id }
-  @books[spare].values[0] = wide.from_small(small_value(id))
-  i32(spare * book_size)
+inline fn Ledger.link(edit self, id: Id, wanted: u32, left: Id, right: Id) {
+  newer = max(left, right)
+  if newer >= 0 {
+    edit operand = @entries[newer]
+    if operand.first == 0 {
+      operand.first = id
+      return
+    }
+
+    if operand.second == 0 {
+      operand.second = id
+      return
+    }
+  }
+
+  // A bucket's first entry stays, so that what's made just once can't push out what's repeated.
+  edit book = if @is_passing(newer) { @passing } else { @lasting }
+  at = book.bucket(wanted, left, right)
+  book.overflow[at][Int(book.overflow[at][0] != 0)] = id
+}
+
+// Returns where an operand's wide value is, after putting it in a spare if it's small, and returns
+// its ordinary value.
+inline fn Ledger.operand(edit self, id: Id, side: Size) -> (Size, F64) {
+  if id >= 0 { return (id, @pairs[id].ordinary) }
+  n = small_value(id)
+  if 0 <= n < ready_wholes { return (n, F64(n)) }
+  @values[ready_wholes + side].set_small(i32(n))
+  (ready_wholes + side, F64(n))
 }
 
 // Does the operation at both precisions, and says if the result is within range. `find` won't know
@@ -217,21 +236,37 @@ inline fn Ledger.entered(edit self, id: Id, spare: Size) -> Id {
 pub inline fn Ledger.compute(
   edit self,
   kind: Arithmetic,
-  site: SiteId,
+  wanted: u32,
   left: Id,
   right: Id,
 ) -> (Id, Bool) {
-  ordinary = @pair(left).ordinary.apply(kind, @pair(right).ordinary)
-  (a, b) = (@entered(left, 0), @entered(right, 1))
-  value = @books[book_of(a)].values[place_of(a)].apply(kind, @books[book_of(b)].values[place_of(b)])
-  pair = Pair { ordinary, shadow: value.to_float() }
-  is_usual = is_in_range(pair, value)
+  has_lasting_operands = not @is_passing(max(left, right))
+  at = @new_place(has_lasting_operands and @is_sweeping)
+  id = i32(at)
+  @entries[at] = Entry { label: wanted, left, right }
+  ((a, x), (b, y)) = (@operand(left, 0), @operand(right, 1))
+  pair = Pair {
+    ordinary: x.apply(kind, y),
+    shadow: work_out(kind, edit @values[at..], @values[..at], a, b),
+  }
 
-  (wanted, operands_book) = (label(site, Int(kind)), book_of(max(left, right)))
-  into = if @is_sweeping { operands_book } else { passing }
-  id = @push(into, Entry { label: u32(wanted), left, right }, pair, value)
-  if is_usual and into == operands_book { @books[into].link(id, wanted, left, right) }
+  @pairs[at] = pair
+  is_usual = is_in_range(pair, @values[at])
+  if is_usual and (@is_sweeping or not has_lasting_operands) { @link(id, wanted, left, right) }
   (id, is_usual)
+}
+
+// Sets the first of the later values, and returns the double that's nearest to it.
+inline fn work_out(kind: Arithmetic, edit later: [Wide], earlier: [Wide], a: Size, b: Size) -> F64 {
+  edit result = later[0]
+  (left, right) = (earlier[a], earlier[b])
+  match kind {
+    :add | :subtract => result.set_sum(left, right, right.is_negative != (kind is :subtract))
+    :multiply => result.set_product(left, right)
+    :divide => result.set_quotient(left, right)
+    :sqrt => result.set_root(left)
+    :negate | :abs => result.set(left.apply(kind, right))
+  }
 }
 
 // Shares are doubles, so they can only follow a value that's within a double's normal range.
@@ -245,13 +280,11 @@ pub fn Ledger.is_in_range(self, id: Id) -> Bool { is_in_range(@pair(id), @value(
 // Returns -1, 0 or 1 as the left's wide value is less, equal or greater, or none for a NaN.
 pub fn Ledger.order(self, left: Id, right: Id) -> Int? { @value(left).compare(@value(right)) }
 
-inline fn Ledger.entry(self, id: Id) -> read Entry { @books[book_of(id)].entries[place_of(id)] }
-inline fn Ledger.scratch(self, id: Id) -> edit Scratch { @books[book_of(id)].scratch[place_of(id)] }
-inline fn Ledger.lacks_blame(self, id: Id) -> Bool { id >= 0 and @entry(id).label != settled }
+inline fn Ledger.lacks_blame(self, id: Id) -> Bool { id >= 0 and @entries[id].label != settled }
 
 // Counts the uses of the entries that led to these, and lists them with each after its operands.
 fn Ledger.trace_back(edit self, wanted: [Id]) -> List<Id> {
-  for edit book in @books { book.scratch.grow_to(book.entries.size, Scratch {}) }
+  if @scratch.size < @entries.size { @scratch = List.filled(@entries.size, Scratch {}) }
   var order = List<Id>(), stack = wanted.filter(id => @lacks_blame(id))
   while stack.pop() is some(id) {
     // An entry goes back on the stack with its bits flipped, to be listed after its operands.
@@ -260,9 +293,9 @@ fn Ledger.trace_back(edit self, wanted: [Id]) -> List<Id> {
       continue
     }
 
-    @scratch(id).uses += 1
-    if @scratch(id).uses > 1 { continue }
-    Entry { label: done, left, right, .. } = @entry(id)
+    @scratch[id].uses += 1
+    if @scratch[id].uses > 1 { continue }
+    Entry { label: done, left, right, .. } = @entries[id]
     if done % 16 == reading {
       order.push(id)
       continue
@@ -282,23 +315,15 @@ pub simd fn Ledger.blames(edit self, wanted: [Id]) -> List<Blame> {
   @traced = order.size
   var held = List<Blame>(), vacant = List<u32>(), made = blame.empty()
   for id in order {
-    Entry { label: done, left, right, .. } = @entry(id)
+    Entry { label: done, left, right, .. } = @entries[id]
     (site, action) = (done / 16, done % 16)
     if action == reading {
       made.clear()
-      made.add_rounding(
-        site,
-        @books[book_of(id)].values[place_of(id)].shortfall(@pair(id).ordinary),
-      )
+      made.add_rounding(site, @values[id].shortfall(@pairs[id].ordinary))
     } else {
-      pairs = [@pair(left), @pair(right), @pair(id)]
-      made.set_to_result(
-        Arithmetic.all[action],
-        site,
-        pairs,
-        @blame_of(left, held),
-        @blame_of(right, held),
-      )
+      pairs = [@pair(left), @pair(right), @pairs[id]]
+      kind = Arithmetic.all[action - arithmetic]
+      made.set_to_result(kind, site, pairs, @blame_of(left, held), @blame_of(right, held))
       @release(left, edit vacant)
       @release(right, edit vacant)
     }
@@ -306,7 +331,7 @@ pub simd fn Ledger.blames(edit self, wanted: [Id]) -> List<Blame> {
     home = vacant.pop() else u32(held.size)
     if home == held.size { held.push(blame.empty()) }
     swap(edit held[home], edit made)
-    @scratch(id).home = home
+    @scratch[id].home = home
   }
 
   found = wanted.map(id => copy @blame_of(id, held))
@@ -316,96 +341,114 @@ pub simd fn Ledger.blames(edit self, wanted: [Id]) -> List<Blame> {
 
 inline fn Ledger.release(edit self, id: Id, edit vacant: List<u32>) {
   if not @lacks_blame(id) { return }
-  edit scratch = @scratch(id)
+  edit scratch = @scratch[id]
   scratch.uses -= 1
   if scratch.uses == 0 { vacant.push(scratch.home) }
 }
 
 inline fn Ledger.blame_of(self, id: Id, held: [Blame]) -> read Blame {
-  if id < 0 { return @books[lasting].blames[0] }
-  entry = @entry(id)
-  if entry.label == settled {
-    @books[book_of(id)].blames[entry.left]
+  if id < 0 { return @lasting.blames[0] }
+  if @entries[id].label != settled { return held[@scratch[id].home] }
+  if @is_passing(id) {
+    @passing.blames[@entries[id].left]
   } else {
-    held[@books[book_of(id)].scratch[place_of(id)].home]
+    @lasting.blames[@entries[id].left]
   }
 }
 
-// A value that's still in use at this many settlings is taken to be a lasting one.
-const lasting_age = 3
+// Where a runner keeps the ids that it may still use.
+pub type Ranges = [(Size, Size)]
 
-// Keeps only the values that are in these ranges of cells, and renumbers them there. The lasting
-// book is left as it is unless `is_thorough`.
-pub fn Ledger.settle(
-  edit self,
-  edit cells: [Id],
-  ranges: [(Size, Size)],
-  is_thorough: Bool,
-  keeps_blame: Bool,
-) {
-  least: Id = if is_thorough { 0 } else { book_size }
+// Lists the ids in use, from `least` up, in order and once each.
+pub simd fn in_use(cells: [Id], ranges: Ranges, least: Id) -> List<Id> {
   var kept = List<Id>()
   for (start, end) in ranges {
-    for id in cells[start..end] {
-      if id >= least { kept.push(id) }
+    for block in cells[start..end].chunks(64) {
+      if (block.max() else zero) >= least { kept.append(block.filter(id => id >= least)) }
     }
   }
 
   kept.sort_by_int(id => id)
   kept.dedup()
-  unblamed = kept.filter(id => keeps_blame and @lacks_blame(id))
-  var fresh = @blames(unblamed).reversed(), new_ids = List<Id>()
-  lasting_count = kept.partition_point(id => id < book_size)
-  if is_thorough {
-    @compact(lasting, kept[..lasting_count], edit fresh, edit new_ids)
-  }
+  kept
+}
 
-  @compact(passing, kept[lasting_count..], edit fresh, edit new_ids)
+simd fn renumber(edit cells: [Id], ranges: Ranges, kept: [Id], new_ids: [Id]) {
+  least = kept.first() else return
   for (start, end) in ranges {
-    for edit id in cells[start..end] {
-      if id >= least { id = new_ids[kept.partition_point(other => other < id)] }
+    for from in start..end by 64 {
+      edit block = cells[from..min(from + 64, end)]
+      if (block.max() else zero) < least { continue }
+      for edit id in block {
+        if id >= least { id = new_ids[kept.partition_point(other => other < id)] }
+      }
     }
   }
 }
 
-// Moves the entries that are kept to the start of their book, or if they're old enough, to the end
-// of the lasting one. `fresh` has the blame of those that lacked it, with the first at its end.
-fn Ledger.compact(
+inline fn Ledger.keep(
   edit self,
-  from: Size,
-  kept: [Id],
-  edit fresh: List<Blame>,
-  edit new_ids: List<Id>,
-) {
-  var old_blames = replace(edit @books[from].blames, [blame.empty()]), size = 1
+  is_lasting: Bool,
+  age: Id,
+  pair: Pair,
+  value: Wide,
+  take its_blame: Blame,
+) -> Id {
+  at = @new_place(is_lasting)
+  edit book = if is_lasting { @lasting } else { @passing }
+  place = i32(book.blames.size)
+  book.blames.push(its_blame)
+  (@entries[at], @pairs[at], @values[at]) = (Entry { left: place, right: age }, pair, value)
+  i32(at)
+}
+
+// A value that's still in use at this many settlings is taken to be a lasting one.
+const lasting_age = 3
+
+// Empties the passing book of all but the values that are in use, and renumbers those.
+pub fn Ledger.settle(edit self, edit cells: [Id], ranges: Ranges, keeps_blame: Bool) {
+  kept = in_use(cells, ranges, i32(@passing.start))
+  var fresh = if keeps_blame { @blames(kept.filter(id => @lacks_blame(id))).reversed() } else { [] }
+  var earlier = replace(edit @passing.blames, [blame.empty()]), new_ids = List<Id>()
+  @passing.end = @passing.start
+  @passing.overflow.fill([0, 0])
   for id in kept {
-    entry = @entry(id)
-    is_settled = entry.label == settled
-    age = if is_settled { min(entry.right + 1, lasting_age) } else { 1 }
-    to = if age == lasting_age { lasting } else { from }
-    place = i32(@books[to].blames.size)
-    @books[to].blames.push(
-      if is_settled {
-        replace(edit old_blames[entry.left], blame.empty())
-      } else {
-        fresh.pop() else blame.empty()
-      }
-    )
-    (moved, pair, value) = (Entry { left: place, right: age }, @pair(id), @value(id))
-    if to != from {
-      new_ids.push(@push(to, moved, pair, value))
-      continue
+    (entry, pair, value) = (@entries[id], @pairs[id], @values[id])
+    (age, its_blame) = if entry.label == settled {
+      (entry.right + 1, replace(edit earlier[entry.left], blame.empty()))
+    } else {
+      (1, fresh.pop() else blame.empty())
     }
 
-    edit book = @books[from]
-    (book.entries[size], book.pairs[size], book.values[size]) = (moved, pair, value)
-    new_ids.push(i32(from * book_size + size))
-    size += 1
+    new_ids.push(
+      @keep(
+        age >= lasting_age and not @is_lasting_full(),
+        i32(min(age, lasting_age)),
+        pair,
+        value,
+        its_blame,
+      )
+    )
   }
 
-  edit book = @books[from]
-  book.entries.truncate(size)
-  book.pairs.truncate(size)
-  book.values.truncate(size)
-  book.overflow.fill([0, 0])
+  renumber(edit cells, ranges, kept, new_ids)
+}
+
+// Returns a new ledger with just the values `kept`, as lasting ones, and renumbers the cells for
+// it. They have no blame if `blames` is empty.
+pub fn Ledger.renewed(
+  self,
+  edit cells: [Id],
+  ranges: Ranges,
+  kept: [Id],
+  take blames: List<Blame>,
+  room: Room,
+) -> Ledger {
+  var renewed = Ledger.new(Room { ..room, lasting: room.lasting + kept.size })
+  renewed.is_sweeping = @is_sweeping
+  blames.reverse()
+  new_ids =
+    kept.map(id => renewed.keep(true, 0, @pairs[id], @values[id], blames.pop() else blame.empty()))
+  renumber(edit cells, ranges, kept, new_ids)
+  renewed
 }

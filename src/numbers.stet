@@ -18,14 +18,22 @@ pub inline fn Numbers.size(self) -> Size { @unscaled.size }
 
 pub inline fn Numbers.ordinary(self, at: Size) -> F64 { @unscaled[at] * @scale + @zero }
 
-pub inline fn Numbers.wide(self, at: Size) -> Wide {
-  if @long is some(long) and long.get(at) is some(value) { return value }
-  numeral.as_printed(@ordinary(at))
+// Returns the nearest double to the value that it sets.
+pub inline fn Numbers.read_into(self, edit value: Wide, at: Size) -> F64 {
+  if @long is some(long) and long.get(at) is some(found) { return value.set(found) }
+  numeral.set_as_printed(edit value, @ordinary(at))
+}
+
+pub simd fn Numbers.wide(self, at: Size) -> Wide {
+  var value = wide.zero
+  _ = @read_into(edit value, at)
+  value
 }
 
 // Returns the number if it's exactly a whole one, other than -0, and less than 2^29 in size.
 pub inline fn Numbers.small_whole(self, at: Size) -> Int? {
   value = @ordinary(at)
+  if value != value.trunc() { return none }
   whole = try value.to_int(-max_small_whole, max_small_whole)
   is_long = @long is some(long) and long.has(at)
   if F64(whole).bits() == value.bits() and not is_long { whole } else { none }
@@ -88,7 +96,9 @@ inline fn Builder.push(edit self, ordinary: F64) {
 }
 
 fn Builder.push_long(edit self, ordinary: F64, value: Wide) {
-  if value != numeral.as_printed(ordinary) { @long[@values.size] = value }
+  var printed = wide.zero
+  _ = numeral.set_as_printed(edit printed, ordinary)
+  if value != printed { @long[@values.size] = value }
   @push(ordinary)
 }
 

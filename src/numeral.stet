@@ -41,10 +41,12 @@ pub fn Numeral.wide(self) -> Wide {
   long_decimal(is_negative, digits, exponent)
 }
 
-// Returns the wide float that's nearest to the digits that a double prints as.
-pub inline fn as_printed(x: F64) -> Wide {
+// Sets the wide float to the nearest to the digits that a double prints as.
+pub simd fn set_as_printed(edit value: Wide, x: F64) -> F64 {
+  hint.no_inline()
   (digits, exponent) = x.decimal_digits() else panic("a written number is finite")
-  if digits == 0 { wide.from_float(x) } else { decimal(digits < 0, u64(digits.abs()), exponent) }
+  if digits == 0 { return value.set(wide.from_float(x)) }
+  set_decimal(edit value, digits < 0, u64(digits.abs()), exponent)
 }
 
 const signs = ascii_set("+-")
@@ -69,20 +71,26 @@ fn power_of_ten(power: Int) -> Power {
 
 fn ten_to(power: Size) -> Nat { Nat.from_u64(10).pow(power) }
 
+fn decimal(is_negative: Bool, digits: u64, exponent: Int) -> Wide {
+  var value = wide.zero
+  _ = set_decimal(edit value, is_negative, digits, exponent)
+  value
+}
+
 // Rounds digits × 10^exponent, which is within a double's range and isn't 0.
-simd fn decimal(is_negative: Bool, digits: u64, exponent: Int) -> Wide {
+inline fn set_decimal(edit value: Wide, is_negative: Bool, digits: u64, exponent: Int) -> F64 {
   require digits > 0
 
   power = powers[exponent - least_power]
   shift = digits.leading_zeros()
   var all = [u64(0); 10]
-  limbs.multiply_by_limb(edit all, power.bits, digits << shift)
+  limbs.multiply_by_limb(edit all, power.bits, digits <<% shift)
   product = [all[1], all[2], all[3], all[4], all[5], all[6], all[7], all[8], all[9]]
   if wide.is_near_tie(product) {
-    return long_decimal(is_negative, Nat.from_u64(digits), exponent)
+    return value.set(long_decimal(is_negative, Nat.from_u64(digits), exponent))
   }
 
-  wide.rounded_product(is_negative, power.exponent - shift + 128, product)
+  value.set_rounded_product(is_negative, power.exponent - shift + 128, product)
 }
 
 // Rounds digits × 10^exponent, from the first 575 or 576 bits of a quotient.

@@ -4,7 +4,7 @@ import hint
 import ./blame
 import ./evidence { Evidence, Incident, Parting }
 import ./layout { Grid, Layout }
-import ./ledger { Id, Ledger }
+import ./ledger { Id, Ledger, Room }
 import ./machine { Precision, max_count }
 import ./notebook { Footprint, Notebook }
 import ./numbers { Numbers }
@@ -25,7 +25,7 @@ data Position { next: Size = 0, steps: Int = 0, operations: Int = 0 }
 
 pub type Tracer {
   is_shadow: Bool,
-  ledger: Ledger = Ledger.new(),
+  ledger: Ledger = no_ledger(),
   cells: List<Id>,
   registers: List<Register>,
   grids: List<Grid>,
@@ -43,6 +43,8 @@ pub type Tracer {
   has_parted: Bool = false,
   least_room: Size,
 }
+
+fn no_ledger() -> Ledger { Ledger.new(Room { lasting: 0, passing: 0, margin: 0 }) }
 
 // A ledger this small stays in the processor's nearest caches.
 pub const usual_room = 1024
@@ -72,14 +74,16 @@ pub fn start(
   for block in memory.blocks {
     if block.table_id is some(id) {
       tracer.sources[id] = Source { numbers: block.numbers, site: block.site }
-    } else {
-      id = tracer.ledger.read(block.numbers, 0, block.site, true)
-      tracer.cells[block.start] = id
-      tracer.registers[block.start] = block.numbers.ordinary(0).to_int(0, 1 << 53) else 0
     }
   }
 
-  tracer.settle(planned, true)
+  tracer.renew(planned)
+  for block in memory.blocks {
+    if block.table_id is not none { continue }
+    tracer.cells[block.start] = tracer.ledger.read(block.numbers, 0, block.site, true)
+    tracer.registers[block.start] = block.numbers.ordinary(0).to_int(0, 1 << 53) else 0
+  }
+
   tracer
 }
 
@@ -128,32 +132,56 @@ fn Tracer.clear_spent_slots(edit self, program: Program, planned: Plan) {
   for slot in spent { @cells[slot] = ledger.zero }
 }
 
-// Settles the ledger, and sizes it. That depends on the formula and its tables, and never on how
-// many passes a loop makes.
-fn Tracer.settle(edit self, planned: Plan, is_thorough: Bool) {
+// The slots, and the tables that may be changed.
+fn Tracer.ranges(self, planned: Plan) -> List<(Size, Size)> {
   var ranges: List<(Size, Size)> = [(0, @registers.size)]
   for id, grid in @grids {
     if planned.is_stored[id] { ranges.push((grid.start, grid.start + grid.size())) }
   }
 
-  for book in Int(not is_thorough)..2 {
-    for at in @lent[book] { @cells[at] = unread }
-    @lent[book].clear()
-  }
+  ranges
+}
 
-  @is_settling_due = false
-  @ledger.settle(edit @cells, ranges, is_thorough, @is_shadow)
+fn Tracer.take_back_loans(edit self, is_passing: Bool) {
+  for at in @lent[Int(is_passing)] { @cells[at] = unread }
+  @lent[Int(is_passing)].clear()
+}
 
-  // Settling takes time for each cell and each value that's kept, which the room has to pay for.
-  (cells, margin) = (ranges.sum(((start, end)) => end - start), planned.code.size)
-  if is_thorough {
-    room = @least_room / 4 + cells + 2 * @choose_sweeps(planned)
-    @ledger.make_lasting_room(room, margin)
-  }
+// Settling takes time for each cell and each value that's kept, which the room has to pay for.
+fn Tracer.least_passing_room(self, ranges: ledger.Ranges, kept: Size) -> Size {
+  @least_room + ranges.sum(((start, end)) => end - start) / 8 + kept
+}
 
-  least = @least_room + cells / 8 + @ledger.passing_size()
-  @ledger.make_passing_room(least + 2 * @sweep_size, margin)
+fn Tracer.settle(edit self, planned: Plan) {
+  ranges = @ranges(planned)
+  @take_back_loans(true)
+  @ledger.settle(edit @cells, ranges, @is_shadow)
+  least = @least_passing_room(ranges, @ledger.passing_size())
+  @ledger.make_room(least + @sweep_size)
   @settling_size = @ledger.passing_size() + least / 2 + min(4 * @ledger.traced, @sweep_size)
+  @is_settling_due = false
+}
+
+// A ledger's room depends on the formula and its tables, and never on how many passes a loop makes.
+fn Tracer.prepare_to_renew(edit self, planned: Plan) -> (List<(Size, Size)>, Room) {
+  ranges = @ranges(planned)
+  @take_back_loans(true)
+  @take_back_loans(false)
+  least = @least_passing_room(ranges, 0)
+  (@settling_size, @is_settling_due) = (least / 2, false)
+  lasting =
+    @least_room / 4 + ranges.sum(((start, end)) => end - start) + 2 * @choose_sweeps(planned)
+  (
+    ranges,
+    Room { lasting, passing: least + least / 4 + 2 * @sweep_size, margin: planned.code.size },
+  )
+}
+
+fn Tracer.renew(edit self, planned: Plan) {
+  (ranges, room) = @prepare_to_renew(planned)
+  kept = ledger.in_use(@cells, ranges, 0)
+  blames = if @is_shadow { @ledger.blames(kept) } else { [] }
+  @ledger = @ledger.renewed(edit @cells, ranges, kept, blames, room)
 }
 
 simd fn Tracer.read(edit self, table_id: u32, offset: Size, planned: Plan) -> Id {
@@ -162,7 +190,7 @@ simd fn Tracer.read(edit self, table_id: u32, offset: Size, planned: Plan) -> Id
   some(source) = @sources[table_id] else panic("only a given table has unread cells")
   id = @ledger.read(source.numbers, offset, source.site, source.is_swept)
   @cells[at] = id
-  if id >= 0 and not planned.is_stored[table_id] { @lent[Int(ledger.is_passing(id))].push(at) }
+  if id >= 0 and not planned.is_stored[table_id] { @lent[Int(@ledger.is_passing(id))].push(at) }
   id
 }
 
@@ -196,13 +224,39 @@ fn Tracer.allocate(edit self, place: Place) {
 
 inline fn Tracer.compute(edit self, kind: Arithmetic, work: Work) {
   (left, right) = (@cells[work.left], @cells[work.right])
-  @cells[work.to] =
-    @ledger.find(kind, work.site, left, right) else @work_out(kind, work.site, left, right)
+  @cells[work.to] = @ledger.find(kind, ledger.label_of(kind, work.site), left, right)
+    else match kind {
+      :add => @work_out<0>(work.site, left, right)
+      :subtract => @work_out<1>(work.site, left, right)
+      :multiply => @work_out<2>(work.site, left, right)
+      else => @work_out_any(kind, work.site, left, right)
+    }
 }
 
-simd fn Tracer.work_out(edit self, kind: Arithmetic, site: SiteId, left: Id, right: Id) -> Id {
+// The cheap operations each get their own copy of the code.
+simd fn Tracer.work_out<kind>(edit self, site: SiteId, left: Id, right: Id) -> Id {
   hint.no_inline()
-  (id, is_in_range) = @ledger.compute(kind, site, left, right)
+  @enter_result(
+    if kind == 0 { :add } else if kind == 1 { :subtract } else { :multiply },
+    site,
+    left,
+    right,
+  )
+}
+
+simd fn Tracer.work_out_any(edit self, kind: Arithmetic, site: SiteId, left: Id, right: Id) -> Id {
+  hint.no_inline()
+  @enter_result(kind, site, left, right)
+}
+
+inline fn Tracer.enter_result(
+  edit self,
+  kind: Arithmetic,
+  site: SiteId,
+  left: Id,
+  right: Id,
+) -> Id {
+  (id, is_in_range) = @ledger.compute(kind, ledger.label_of(kind, site), left, right)
   if not is_in_range and @is_shadow { @leave_range(site, [left, right], id) }
   id
 }
@@ -239,8 +293,17 @@ fn Tracer.leave_range(edit self, site: SiteId, operands: [Id; 2], result: Id) {
 fn Tracer.part(edit self, at: Position, planned: Plan) {
   if @has_parted { return }
   @has_parted = true
-  var alone = Tracer { ..self, is_shadow: false, position: at, incidents: Map() }
-  alone.settle(planned, true)
+  var alone = Tracer {
+    ..self,
+    is_shadow: false,
+    ledger: no_ledger(),
+    position: at,
+    incidents: Map(),
+  }
+
+  (ranges, room) = alone.prepare_to_renew(planned)
+  kept = ledger.in_use(alone.cells, ranges, 0)
+  alone.ledger = @ledger.renewed(edit alone.cells, ranges, kept, [], room)
   @parting = Box.of(alone)
 }
 
@@ -442,8 +505,11 @@ pub fn Tracer.run(edit self, program: Program, planned: Plan, max_steps: Int) {
     cell_count = @cells.size
     @advance(planned, max_steps)
     if @is_settling_due and @is_shadow { @clear_spent_slots(program, planned) }
-    is_thorough = @cells.size > cell_count or @ledger.is_lasting_full()
-    if is_thorough or @ledger.is_full() or @is_settling_due { @settle(planned, is_thorough) }
+    if @cells.size > cell_count or @ledger.is_lasting_full() {
+      @renew(planned)
+    } else if @ledger.is_full() or @is_settling_due {
+      @settle(planned)
+    }
   }
 }
 
@@ -521,6 +587,7 @@ fn Tracer.recall(edit self, program: Program, found: Footprint, notes: Notes) ->
     },
   ) else return false
 
+  @ledger.make_room(note.after.size)
   for at, cell in found.outputs(@grids) {
     @cells[cell] = match note.after[at] {
       :small(id) => id

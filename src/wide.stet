@@ -49,43 +49,80 @@ pub fn rounded(is_negative: Bool, exponent: Int, take number: Unrounded) -> Wide
   Wide { kind: :finite, is_negative, exponent: scale, significand }
 }
 
-// Does the same for a number whose top bit is set. It's quick if rounding only changes one limb.
-inline fn rounded_at_top(is_negative: Bool, exponent: Int, number: Unrounded) -> Wide {
-  lowest = number[1] +% u64((number[0] | (number[1] & 1)) > top_bit)
-  if lowest < number[1] or not -max_exponent <= exponent <= max_exponent {
+// Each `set_` method works in place, since a value that has just been written is slow to copy. It
+// returns the nearest double, while the top limb is at hand.
+pub fn Wide.set(edit self, value: Wide) -> F64 {
+  hint.no_inline()
+  self = value
+  value.to_float()
+}
+
+inline fn Wide.set_finite(
+  edit self,
+  is_negative: Bool,
+  exponent: Exponent,
+  significand: limbs.Row,
+) -> F64 {
+  self = Wide { kind: :finite, is_negative, exponent, significand }
+  quick_float(is_negative, exponent, significand[7]) else @to_any_float()
+}
+
+// These round as `rounded` does, but the top bit is set. They're quick if only one limb changes.
+inline fn Wide.set_rounded_limbs(
+  edit self,
+  is_negative: Bool,
+  exponent: Int,
+  number: Unrounded,
+) -> F64 {
+  [guard, l0, l1, l2, l3, l4, l5, l6, l7] = number
+  lowest = l0 +% u64((guard | (l0 & 1)) > top_bit)
+  if lowest < l0 or not -max_exponent <= exponent <= max_exponent {
     hint.cold_path()
-    return rounded(is_negative, exponent, [
-      number[0],
-      number[1],
-      number[2],
-      number[3],
-      number[4],
-      number[5],
-      number[6],
-      number[7],
-      number[8],
-    ])
+    return @set(rounded(is_negative, exponent, [guard, l0, l1, l2, l3, l4, l5, l6, l7]))
   }
 
-  significand = [
-    lowest,
-    number[2],
-    number[3],
-    number[4],
-    number[5],
-    number[6],
-    number[7],
-    number[8],
-  ]
-  Wide { kind: :finite, is_negative, exponent, significand }
+  @set_finite(is_negative, exponent, [lowest, l1, l2, l3, l4, l5, l6, l7])
+}
+
+inline fn Wide.set_rounded_row(
+  edit self,
+  is_negative: Bool,
+  exponent: Int,
+  row: limbs.Row,
+  guard: u64,
+) -> F64 {
+  if row[0] == u64.max_value() or not -max_exponent <= exponent <= max_exponent {
+    hint.cold_path()
+    return @set(rounded_row(is_negative, exponent, row, guard))
+  }
+
+  step = u64((guard | (row[0] & 1)) > top_bit)
+  var significand = [u64(0); 8]
+  for k in 0..8 {
+    significand[k] = row[k] +% if k == 0 { step } else { 0 }
+  }
+
+  @set_finite(is_negative, exponent, significand)
+}
+
+fn rounded_row(is_negative: Bool, exponent: Int, take row: limbs.Row, guard: u64) -> Wide {
+  hint.no_inline()
+  var number = [guard; 9]
+  number[1..].copy_from(row)
+  rounded(is_negative, exponent, number)
 }
 
 // Rounds a number that has one of its top two bits set, as a product of significands has.
-pub inline fn rounded_product(is_negative: Bool, exponent: Int, number: Unrounded) -> Wide {
-  if number[8] >= top_bit { return rounded_at_top(is_negative, exponent, number) }
+pub inline fn Wide.set_rounded_product(
+  edit self,
+  is_negative: Bool,
+  exponent: Int,
+  number: Unrounded,
+) -> F64 {
+  if number[8] >= top_bit { return @set_rounded_limbs(is_negative, exponent, number) }
   var doubled = number
   _ = limbs.add(edit doubled, number)
-  rounded_at_top(is_negative, exponent - 1, doubled)
+  @set_rounded_limbs(is_negative, exponent - 1, doubled)
 }
 
 // Returns true if such a number, which may be off by up to 16, could be on the wrong side of a tie.
@@ -110,32 +147,40 @@ pub fn from_float(x: F64) -> Wide {
   Wide { kind: :finite, is_negative, exponent: max(biased, 1) - 1075 - shift - 448, significand }
 }
 
-pub inline fn from_small(n: Int) -> Wide {
-  if n == 0 { return zero }
-  size = u64(n.abs())
-  shift = size.leading_zeros()
-  var significand = [u64(0); 8]
-  for k in 0..8 {
-    significand[k] = if k == 7 { size << shift } else { 0 }
+pub inline fn Wide.set_small(edit self, n: i32) {
+  if n == 0 {
+    self = zero
+    return
   }
 
-  Wide { kind: :finite, is_negative: n < 0, exponent: -448 - shift, significand }
+  size = u64(Int(n).abs())
+  shift = size.leading_zeros()
+  self = Wide {
+    kind: :finite,
+    is_negative: n < 0,
+    exponent: -448 - shift,
+    significand: [0, 0, 0, 0, 0, 0, 0, size << shift],
+  }
 }
 
 // Returns how far the double is above this number.
-pub fn Wide.shortfall(self, x: F64) -> F64 { from_float(x).subtract(self).to_float() }
+pub simd fn Wide.shortfall(self, x: F64) -> F64 {
+  var difference = zero
+  difference.set_sum(from_float(x), self, not @is_negative)
+}
 
 // Returns the nearest double.
 pub inline fn Wide.to_float(self) -> F64 {
-  power = @exponent + precision - 1
-  top = @significand[7]
-  if top < top_bit or not -1022 <= power <= 1023 or (top & 0x7ff) == 0x400 {
-    return @to_any_float()
-  }
+  if @kind is not :finite { return @to_any_float() }
+  quick_float(@is_negative, @exponent, @significand[7]) else @to_any_float()
+}
 
-  // The double is normal, and the top limb alone says which way to round.
+// Returns none unless the double is normal, and the top limb alone says which way to round.
+inline fn quick_float(is_negative: Bool, exponent: Exponent, top: u64) -> F64? {
+  power = exponent + precision - 1
+  if not -1022 <= power <= 1023 or (top & 0x7ff) == 0x400 { return none }
   size = (u64(power + 1022) << 52) + (top >> 11) + ((top >> 10) & 1)
-  F64.from_bits(size | (u64(@is_negative) << 63))
+  F64.from_bits(size | (u64(is_negative) << 63))
 }
 
 fn Wide.to_any_float(self) -> F64 {
@@ -186,33 +231,55 @@ pub inline fn Wide.compare(self, other: Wide) -> Int? {
   if @is_negative { -order } else { order }
 }
 
-pub inline fn Wide.add(self, other: Wide) -> Wide { sum(self, other, other.is_negative) }
-pub inline fn Wide.subtract(self, other: Wide) -> Wide { sum(self, other, not other.is_negative) }
+inline fn made_by(set: fn(edit Wide) -> F64) -> Wide {
+  var value = zero
+  _ = set(edit value)
+  value
+}
+
+pub simd fn Wide.add(self, other: Wide) -> Wide {
+  made_by((edit sum) => sum.set_sum(self, other, other.is_negative))
+}
+
+pub fn Wide.subtract(self, other: Wide) -> Wide { @add(other.negated()) }
+
+pub simd fn Wide.multiply(self, other: Wide) -> Wide {
+  made_by((edit product) => product.set_product(self, other))
+}
+
+pub fn Wide.divide(self, other: Wide) -> Wide {
+  made_by((edit quotient) => quotient.set_quotient(self, other))
+}
+
+pub fn Wide.sqrt(self) -> Wide { made_by((edit root) => root.set_root(self)) }
 
 // Adds b to a, taking b to have the given sign.
-simd fn sum(a: Wide, b: Wide, is_b_negative: Bool) -> Wide {
+pub simd fn Wide.set_sum(edit self, a: Wide, b: Wide, is_b_negative: Bool) -> F64 {
+  hint.no_inline()
   gap = a.exponent - b.exponent
   if a.kind is :finite and b.kind is :finite and -64 < gap < 64 {
-    (a_top, b_top) = (a.significand[7], b.significand[7])
     is_difference = a.is_negative != is_b_negative
-    if gap > 0 or (gap == 0 and (a_top > b_top or not is_difference)) {
-      return close_sum(a, b, gap, a.is_negative, is_difference)
+    if gap > 0 or (gap == 0 and (not is_difference or a.significand[7] > b.significand[7])) {
+      return @set_close_sum(a, b, gap, a.is_negative, is_difference)
     }
 
-    if gap < 0 or a_top < b_top { return close_sum(b, a, -gap, is_b_negative, is_difference) }
+    if gap < 0 or a.significand[7] < b.significand[7] {
+      return @set_close_sum(b, a, -gap, is_b_negative, is_difference)
+    }
   }
 
-  any_sum(a, if is_b_negative == b.is_negative { b } else { b.negated() })
+  @set(any_sum(a, if is_b_negative == b.is_negative { b } else { b.negated() }))
 }
 
 // The exponents are less than a limb apart, so no bit of the smaller number is dropped.
-inline fn close_sum(
+inline fn Wide.set_close_sum(
+  edit self,
   large: Wide,
   small: Wide,
   gap: Int,
   is_negative: Bool,
   is_difference: Bool,
-) -> Wide {
+) -> F64 {
   require 0 <= gap < 64
 
   aligned = limbs.row_shifted_down(small.significand, 0, gap)
@@ -220,49 +287,22 @@ inline fn close_sum(
   if is_difference {
     rest = limbs.row_difference(large.significand, aligned, dropped != 0)
     guard = 0 -% dropped
-    if rest[7] == 0 { return rounded_row(is_negative, large.exponent, rest, guard) }
+    if rest[7] == 0 {
+      return @set(rounded_row(is_negative, large.exponent, rest, guard))
+    }
+
     shift = rest[7].leading_zeros()
-    return rounded_normal_row(
-      is_negative,
-      large.exponent - shift,
-      limbs.row_shifted_up(rest, guard, shift),
-      guard <<% shift,
-    )
+    shifted = limbs.row_shifted_up(rest, guard, shift)
+    return @set_rounded_row(is_negative, large.exponent - shift, shifted, guard <<% shift)
   }
 
   (total, has_carried) = limbs.row_sum(large.significand, aligned)
   if not has_carried {
-    return rounded_normal_row(is_negative, large.exponent, total, dropped)
+    return @set_rounded_row(is_negative, large.exponent, total, dropped)
   }
 
-  rounded_normal_row(
-    is_negative,
-    large.exponent + 1,
-    limbs.row_shifted_down(total, 1, 1),
-    (total[0] <<% 63) | (dropped >> 1),
-  )
-}
-
-inline fn rounded_normal_row(is_negative: Bool, exponent: Int, row: [u64; 8], guard: u64) -> Wide {
-  if row[0] == u64.max_value() or not -max_exponent <= exponent <= max_exponent {
-    hint.cold_path()
-    return rounded_row(is_negative, exponent, row, guard)
-  }
-
-  step = u64((guard | (row[0] & 1)) > top_bit)
-  var significand = [u64(0); 8]
-  for k in 0..8 {
-    significand[k] = row[k] +% if k == 0 { step } else { 0 }
-  }
-
-  Wide { kind: :finite, is_negative, exponent, significand }
-}
-
-fn rounded_row(is_negative: Bool, exponent: Int, take row: [u64; 8], guard: u64) -> Wide {
-  hint.no_inline()
-  var number = [guard; 9]
-  number[1..].copy_from(row)
-  rounded(is_negative, exponent, number)
+  halved = limbs.row_shifted_down(total, 1, 1)
+  @set_rounded_row(is_negative, large.exponent + 1, halved, (total[0] <<% 63) | (dropped >> 1))
 }
 
 fn any_sum(a: Wide, b: Wide) -> Wide {
@@ -298,49 +338,64 @@ fn add_smaller(large: Wide, small: Wide) -> Wide {
 
 // Returns true if only the top limb is in use, as in a whole number or one from a double.
 inline fn Wide.is_short(self) -> Bool {
-  @significand[6] == 0
-    and (@significand[0]
-        | @significand[1]
-        | @significand[2]
-        | @significand[3]
-        | @significand[4]
-        | @significand[5])
-      == 0
+  low = @significand
+  low[6] == 0 and (low[0] | low[1] | low[2] | low[3] | low[4] | low[5]) == 0
 }
 
-pub simd fn Wide.multiply(self, other: Wide) -> Wide {
-  if @kind is not :finite or other.kind is not :finite { return @any_product(other) }
-  is_negative = @is_negative != other.is_negative
-  exponent = @exponent + other.exponent + precision
-  if other.is_short() {
-    return short_product(is_negative, exponent, @significand, other.significand[7])
+pub simd fn Wide.set_product(edit self, a: Wide, b: Wide) -> F64 {
+  hint.no_inline()
+  if a.kind is not :finite or b.kind is not :finite { return @set(a.any_product(b)) }
+  is_negative = a.is_negative != b.is_negative
+  exponent = a.exponent + b.exponent + precision
+  if b.is_short() {
+    return @set_short_product(is_negative, exponent, a, b.significand[7])
   }
 
-  if @is_short() {
-    return short_product(is_negative, exponent, other.significand, @significand[7])
+  if a.is_short() {
+    return @set_short_product(is_negative, exponent, b, a.significand[7])
   }
 
-  product = limbs.multiply_roughly(@significand, other.significand)
-  if is_near_tie(product) {
-    @any_product(other)
-  } else {
-    rounded_product(is_negative, exponent, product)
-  }
+  @set_long_product(is_negative, exponent, a, b)
 }
 
-inline fn short_product(
+inline fn Wide.set_short_product(
+  edit self,
   is_negative: Bool,
   exponent: Int,
-  significand: [u64; 8],
+  long: Wide,
   limb: u64,
-) -> Wide {
+) -> F64 {
   if limb == top_bit {
-    return rounded_normal_row(is_negative, exponent - 1, significand, 0)
+    return @set_rounded_row(is_negative, exponent - 1, long.significand, 0)
   }
 
+  @set_limb_product(is_negative, exponent, long, limb)
+}
+
+simd fn Wide.set_limb_product(
+  edit self,
+  is_negative: Bool,
+  exponent: Int,
+  long: Wide,
+  limb: u64,
+) -> F64 {
+  hint.no_inline()
   var product = [u64(0); 9]
-  limbs.multiply_by_limb(edit product, significand, limb)
-  rounded_product(is_negative, exponent, product)
+  limbs.multiply_by_limb(edit product, long.significand, limb)
+  @set_rounded_product(is_negative, exponent, product)
+}
+
+simd fn Wide.set_long_product(
+  edit self,
+  is_negative: Bool,
+  exponent: Int,
+  a: Wide,
+  b: Wide,
+) -> F64 {
+  hint.no_inline()
+  product = limbs.multiply_roughly(a.significand, b.significand)
+  if is_near_tie(product) { return @set(a.any_product(b)) }
+  @set_rounded_product(is_negative, exponent, product)
 }
 
 fn Wide.any_product(self, other: Wide) -> Wide {
@@ -360,20 +415,18 @@ fn Wide.any_product(self, other: Wide) -> Wide {
   rounded(is_negative, @exponent + other.exponent + precision, top)
 }
 
-pub simd fn Wide.divide(self, other: Wide) -> Wide {
-  if @kind is not :finite or other.kind is not :finite { return @any_quotient(other) }
-  is_negative = @is_negative != other.is_negative
-  exponent = @exponent - other.exponent - (precision - 1)
-  if other.is_short() and other.significand[7] == top_bit {
-    return rounded_normal_row(is_negative, exponent, @significand, 0)
+pub simd fn Wide.set_quotient(edit self, a: Wide, b: Wide) -> F64 {
+  hint.no_inline()
+  if a.kind is not :finite or b.kind is not :finite { return @set(a.any_quotient(b)) }
+  is_negative = a.is_negative != b.is_negative
+  exponent = a.exponent - b.exponent - (precision - 1)
+  if b.is_short() and b.significand[7] == top_bit {
+    return @set_rounded_row(is_negative, exponent, a.significand, 0)
   }
 
-  quotient = limbs.divide_roughly(@significand, other.significand)
-  if is_near_tie(quotient) {
-    @any_quotient(other)
-  } else {
-    rounded_product(is_negative, exponent, quotient)
-  }
+  quotient = limbs.divide_roughly(a.significand, b.significand)
+  if is_near_tie(quotient) { return @set(a.any_quotient(b)) }
+  @set_rounded_product(is_negative, exponent, quotient)
 }
 
 fn Wide.any_quotient(self, other: Wide) -> Wide {
@@ -395,20 +448,21 @@ fn Wide.any_quotient(self, other: Wide) -> Wide {
   rounded(is_negative, @exponent - other.exponent - (precision - 1), quotient)
 }
 
-pub simd fn Wide.sqrt(self) -> Wide {
-  if @kind is :zero { return self }
-  if @is_negative { return nan }
-  if @kind is not :finite { return self }
+pub simd fn Wide.set_root(edit self, square: Wide) -> F64 {
+  hint.no_inline()
+  if square.kind is :zero { return @set(square) }
+  if square.is_negative { return @set(nan) }
+  if square.kind is not :finite { return @set(square) }
 
   // The significand is scaled by 2^512 or 2^511, whichever leaves an even exponent.
-  odd = @exponent & 1
+  odd = square.exponent & 1
   var rest = [u64(0); 16]
-  rest[7] = limbs.shifted_down(@significand[0], 0, odd)
+  rest[7] = limbs.shifted_down(square.significand[0], 0, odd)
   for i in 0..7 {
-    rest[8 + i] = limbs.shifted_down(@significand[i + 1], @significand[i], odd)
+    rest[8 + i] = limbs.shifted_down(square.significand[i + 1], square.significand[i], odd)
   }
 
-  rest[15] = @significand[7] >> odd
+  rest[15] = square.significand[7] >> odd
   root = limbs.square_root(edit rest)
 
   // (root + 1/2)² is root² + root + 1/4, so the remainder says which side of a half the true root
@@ -417,15 +471,16 @@ pub simd fn Wide.sqrt(self) -> Wide {
   is_over_half =
     rest[8] != 0 or rest[7] > root[7] or (rest[7] == root[7] and limbs.compare(remainder, root) > 0)
   guard = if is_over_half { top_bit + 1 } else { 0 }
-  rounded_at_top(false, (@exponent + odd - precision) / 2, [
+  [l0, l1, l2, l3, l4, l5, l6, l7] = root
+  @set_rounded_limbs(false, (square.exponent + odd - precision) / 2, [
     guard,
-    root[0],
-    root[1],
-    root[2],
-    root[3],
-    root[4],
-    root[5],
-    root[6],
-    root[7],
+    l0,
+    l1,
+    l2,
+    l3,
+    l4,
+    l5,
+    l6,
+    l7,
   ])
 }
