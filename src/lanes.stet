@@ -2,11 +2,16 @@
 //
 // When lanes take different branches, those that are earliest in the code go on, and the others
 // wait to be caught up with. So the lanes in a loop are always on the same pass.
+part lane_batches
+
+import hint
+import ./batch { Batch, Task, View }
 import ./layout { Grid }
 import ./machine { max_count }
 import ./notebook { Notebook }
 import ./plan { Access, Edge, Loop, Plan, Register, Work }
-import ./program { Address, Place, Program, Test }
+import ./program { Address, Place, Program }
+import ./syntax { Relation }
 import ./squad { Row, Scaled, Squad, row_of, width }
 
 // A set of lanes, with a bit for each.
@@ -69,6 +74,7 @@ type Run {
   shared: List<Scaled?>,
   members: List<Mask>,  // by its counter, the lanes that haven't finished a counted loop
   progress: Progress,
+  workspace: Workspace,
 }
 
 // Lanes can share everything but a table whose size differs among them.
@@ -76,8 +82,11 @@ type Stop = failed | uneven
 
 fn start(program: Program, planned: Plan, crew: Squad) -> Run {
   _ = layout.of(program, crew.hulls[0]) catch _ { fail Stop.failed }
+  var cells = List.filled(program.slot_count, [0.0; width])
+  workspace = Workspace.new(planned.batches, edit cells)
   var run = Run {
-    cells: List.filled(program.slot_count, [0.0; width]),
+    cells,
+    workspace,
     registers: List.filled(program.slot_count, 0),
     grids: List.filled(program.table_count, Grid {}),
     shared: List.filled(program.table_count, none),
@@ -89,8 +98,8 @@ fn start(program: Program, planned: Plan, crew: Squad) -> Run {
     match (given.supply, given.destination) {
       (:written(quantity), :slot(slot)) => run.cells[slot] = [quantity.numbers.ordinary(0); width]
       (:written(quantity), :table_id(id)) => {
-        cells = squad.Cells.rows(quantity.numbers.list().map(x => [x; width]))
-        run.add_table(id, quantity.shape, cells, planned)
+        rows = squad.Cells.rows(quantity.numbers.list().map(x => [x; width]))
+        run.add_table(id, quantity.shape, rows, planned)
       }
       (:input(name, _), :slot(slot)) => run.cells[slot] = match crew.inputs[name] {
         :rows(rows) => rows[0]
@@ -139,9 +148,8 @@ inline fn compute(edit cells: [Row], work: Work, active: Mask, f: fn(F64, F64) -
   put(edit cells, work.to, active, value)
 }
 
-inline fn holding(choice: Test, cells: [Row]) -> Mask {
-  (left, right) = (cells[choice.left], cells[choice.right])
-  match choice.relation {
+inline fn holding(relation: Relation, left: Row, right: Row) -> Mask {
+  match relation {
     :less => lanes_where(lane => left[lane] < right[lane])
     :at_most => lanes_where(lane => left[lane] <= right[lane])
     :greater => lanes_where(lane => left[lane] > right[lane])
@@ -156,13 +164,15 @@ const passes_per_check = 4096
 
 // Takes the common steps. It returns on reaching any other, or when a check is due.
 simd fn advance(
-  code: [plan.Step],
+  planned: Plan,
   grids: [Grid],
   shared: [Scaled?],
   edit cells: [Row],
   edit registers: [Register],
   edit progress: Progress,
+  edit workspace: Workspace,
 ) {
+  code = planned.code[..]
   var next: Size = progress.next, meeting: Size = progress.meeting, active = progress.active
   var steps = 0, passes_left = passes_per_check
   loop {
@@ -173,6 +183,7 @@ simd fn advance(
       (next, meeting, active, steps) = (progress.next, progress.meeting, progress.active, 0)
     }
 
+    var batched: u32? = none
     match code[next] {
       :add(work) => compute(edit cells, work, active, (a, b) => a + b)
       :subtract(work) => compute(edit cells, work, active, (a, b) => a - b)
@@ -185,8 +196,8 @@ simd fn advance(
       }
       :move(to, from) => put(edit cells, to, active, cells[from])
       :pick(to, choice) => {
-        held = holding(choice, cells)
         (left, right) = (cells[choice.left], cells[choice.right])
+        held = holding(choice.relation, left, right)
         value = row_of(lane => if has(held, lane) { left[lane] } else { right[lane] })
         put(edit cells, to, active, value)
         progress.add_steps(active & held, -1)
@@ -213,7 +224,7 @@ simd fn advance(
         put(edit cells, grid.start + offset(grid, access, registers), active, cells[from])
       }
       :branch(choice, if_true, if_false) => {
-        held = holding(choice, cells) & active
+        held = holding(choice.relation, cells[choice.left], cells[choice.right]) & active
         if held == active {
           (next, steps) = (if_true.target, steps + if_true.steps)
         } else if held == 0 {
@@ -246,22 +257,24 @@ simd fn advance(
           (next, steps) = (exit.target, steps + exit.steps)
           continue
         }
+
+        batched = counting.batch
       }
       :next(counting, body) => if registers[counting.counter] != registers[counting.last] {
         if passes_left == 0 { break }
         count = registers[counting.counter] + counting.step
         registers[counting.counter] = count
         if counting.is_read { cells[counting.counter] = [F64(count); width] }
-        (next, steps, passes_left) = (body.target, steps + body.steps, passes_left - 1)
-        continue
+        (next, steps, passes_left) = (body.target - 1, steps + body.steps, passes_left - 1)
+        batched = counting.batch
       }
       :next_counted(counting, body) => {
         if registers[counting.counter] == registers[counting.last] or passes_left == 0 { break }
         count = registers[counting.counter] + counting.step
         registers[counting.counter] = count
         put(edit cells, counting.counter, active, [F64(count); width])
-        (next, steps, passes_left) = (body.target, steps + body.steps, passes_left - 1)
-        continue
+        (next, steps, passes_left) = (body.target - 1, steps + body.steps, passes_left - 1)
+        batched = counting.batch
       }
       :gather(_, _)
         | :scatter(_, _)
@@ -273,6 +286,22 @@ simd fn advance(
     }
 
     next += 1
+    if batched is some(id) {
+      found = planned.batches[id]
+      passes = workspace.run(
+        id,
+        found,
+        grids,
+        shared,
+        edit cells,
+        edit registers,
+        edit progress.steps,
+        active,
+      )
+      if passes > 0 {
+        (next, steps) = (found.end, steps + (passes - 1) * found.again.steps)
+      }
+    }
   }
 
   progress.add_steps(active, steps)
@@ -433,12 +462,13 @@ inline fn run_together(
   var run = start(program, planned, crew)
   loop {
     advance(
-      planned.code,
+      planned,
       run.grids,
       run.shared,
       edit run.cells,
       edit run.registers,
       edit run.progress,
+      edit run.workspace,
     )
     for lane, limit in max_steps {
       if run.progress.steps[lane] > limit { fail Stop.failed }

@@ -96,14 +96,24 @@ test "a loop is skipped if it starts from the same values, whatever else has cha
   [found] = notes.known_loops(form) else panic("it has the loop")
   var state = start(form, plan.of(form, [found]), crew)
   advance(
-    plan.of(form, [found]).code,
+    plan.of(form, [found]),
     state.grids,
     state.shared,
     edit state.cells,
     edit state.registers,
     edit state.progress,
+    edit state.workspace,
   )
   expect state.recall(form, found, notes)
   expect run(form, crew, [1 << 30, 1 << 30], notes)?.map(each => each.figures)
     == outcomes.map(each => each.figures)
+}
+
+test "batches of passes give what plain runs do" (seed: u64) {
+  var rng = random.new(seed)
+  text = samples.batchable(edit rng)
+  expect_same(
+    text,
+    List.filled_by(rng.between(1, width), _ => hull.parse(samples.tangle_hull(edit rng))),
+  )
 }

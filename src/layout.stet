@@ -74,9 +74,13 @@ fn Layout.add_table(edit self, id: u32, quantity: Quantity) -> Size {
 // Where a table is among a runner's cells.
 pub data Grid { start: Size = 0, rows: u32 = 0, columns: u32 = 0 }
 
+pub inline fn Grid.has(self, row: Int, column: Int) -> Bool {
+  1 <= row <= @rows and 1 <= column <= @columns
+}
+
 // Returns none if either index is out of range.
 pub inline fn Grid.offset(self, row: Int, column: Int) -> Int? {
-  if not (1 <= row <= @rows and 1 <= column <= @columns) { return none }
+  if not @has(row, column) { return none }
   (row - 1) * @columns + (column - 1)
 }
 

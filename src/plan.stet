@@ -2,6 +2,7 @@
 // loop counters are integers, simple indexes are part of their loads, and a result goes straight to
 // its variable. It still counts the program's own steps and operations, since reports depend on
 // them.
+import ./batch { Batch }
 import ./notebook { Footprint }
 import ./program { Address, Arithmetic, Count, Instruction, Place, Program, SiteId, Test }
 
@@ -18,6 +19,11 @@ pub inline fn Index.value(self, registers: [Register]) -> Int {
   registers[@register] * Int(@scale) + Int(@offset)
 }
 
+// Returns how much the index grows from one pass of the loop to the next.
+pub inline fn Index.stride(self, counting: Loop) -> Int {
+  if @register == counting.counter { Int(@scale) * counting.step } else { 0 }
+}
+
 pub data Access { table_id: u32, row: Index, column: Index }
 
 // Unlike an Operation, it may overwrite an operand.
@@ -28,7 +34,7 @@ pub data Work { kind: Arithmetic, to: Address, left: Address, right: Address, si
 pub data Edge { target: u32, steps: i32, operations: i32 }
 
 // The counter's slot is only kept up to date if something reads it.
-pub data Loop { counter: Address, last: Address, step: i8, is_read: Bool }
+pub data Loop { counter: Address, last: Address, step: i8, is_read: Bool, batch: u32? = none }
 
 pub type Step =
   | add(Work)
@@ -64,6 +70,7 @@ pub data Plan {
   is_stored: List<Bool>,
   sweeps: List<Sweep>,
   marked: List<Footprint>,
+  batches: List<Batch>,
 }
 
 // A nest of loops that reads through a table, inside another loop that makes it do so again and
@@ -106,8 +113,11 @@ pub fn of(program: Program, take marked: List<Footprint> = []) -> Plan {
   planner.fold_indexes()
   planner.share_loads()
   planner.count_readers()
+  var code = planner.steps()
+  batches = planner.batches(program, edit code)
   Plan {
-    code: planner.steps(),
+    code,
+    batches,
     steps: program.code.size,
     operations: planner.operations_before[program.code.size],
     sweeps: planner.sweeps(),
@@ -274,6 +284,36 @@ fn Planner.count_readers(edit self) {
       @readers[@sources[from]] += 1
     }
   }
+}
+
+// Batches the loops that can be, and gives each of their ends the batch's number.
+fn Planner.batches(self, program: Program, edit code: [Step]) -> List<Batch> {
+  var batches = List<Batch>(), ends = Map<Address, Size>(), variables = Set<Address>()
+  for at, instruction in @code {
+    if instruction is :next_pass(counter, _, _, _) { ends[counter] = at }
+    if instruction is :move(to, _) { _ = variables.add(to) }
+  }
+
+  for end in 0..code.size {
+    :next(counting, again) | :next_counted(counting, again) = code[end] else continue
+    found = batch.of(
+      code,
+      end,
+      slot => variables.has(slot) and program.needs(slot, ends[counting.counter]),
+    ) else continue
+    for at in [Size(again.target) - 1, end] {
+      if edit code[at] is :enter(each, _, _, _)
+          | :enter_counted(each, _)
+          | :next(each, _)
+          | :next_counted(each, _) {
+        each.batch = u32(batches.size)
+      }
+    }
+
+    batches.push(found)
+  }
+
+  batches
 }
 
 fn Planner.sweeps(self) -> List<Sweep> {

@@ -209,3 +209,69 @@ pub fn tangle_and_form(edit rng: Rng) -> (Text, Text) {
   parts[at] = "{tangled_statement(edit rng, 0)}\n{parts[at]}"
   (original, parts.join("\n"))
 }
+
+fn plain_value(edit rng: Rng, depth: Int) -> Text {
+  if depth == 0 {
+    if rng.chance(0.03) { return one_of(edit rng, ["a", "b"]) }
+    return one_of(edit rng, [
+      "u[i]", "u[i]", "u[2 * i - 1]", "y[k, 2]", "w[k + 1]", "i", "h", "h", "g", "a0", "b0", "2",
+      "0.1", "1e16", "1e200",
+    ])
+  }
+
+  (x, y) = (plain_value(edit rng, depth - 1), plain_value(edit rng, rng.below(depth)))
+  one_of(edit rng, [
+    "({x} + {y})",
+    "({x} - {y})",
+    "{x} * {y}",
+    "{x} / {y}",
+    "min({x}, {y})",
+    "max({x}, {y})",
+    "sqrt(abs({x}))",
+    "(-{x})",
+  ])
+}
+
+fn plain_statement(edit rng: Rng, depth: Int) -> Text {
+  value = plain_value(edit rng, rng.below(3))
+  if depth == 0 or rng.chance(0.6) {
+    return one_of(edit rng, [
+      "a = a + {value}",
+      "b = b - {value} + 0.1",
+      "c = max(c, {value})",
+      "c = {value}",
+      "h = {value}",
+      "if i > 1 \{ g = u[i - 1] }",
+    ])
+  }
+
+  relation = one_of(edit rng, ["<", "<=", ">", ">=", "==", "!="])
+  more = one_of(edit rng, ["", "", " and i > p", " or u[i] * 3 == 0.3"])
+  otherwise = if rng.chance(0.5) { "else \{ {plain_statement(edit rng, depth - 1)} }" } else { "" }
+  "if {value} {relation} {plain_value(edit rng, 1)}{more} \{ {plain_statement(edit rng, depth - 1)} } {otherwise}"
+}
+
+// Returns a formula for a `tangle_hull`, whose inner loop is long and can usually be batched.
+pub fn batchable(edit rng: Rng) -> Text {
+  numbers = List.filled_by(139, _ => one_of(edit rng, [
+    "0.1",
+    "0.3",
+    "1",
+    "0",
+    "-2.5",
+    "{rng.below(90)}.7",
+  ]))
+  body = List.filled_by(rng.between(1, 4), _ => plain_statement(edit rng, 2)).join("\n")
+  range = one_of(edit rng, [
+    "1..70", "reverse 1..70", "1..9", "p..20 * q", "reverse p..9 * q", "k + 1..30", "60..71",
+  ])
+  """
+    {tangle(edit rng)[0]}
+    table u = [{numbers.join(", ")}]
+    for k in 1..3 \{ for i in {range} \{
+      h = u[i] / 3  g = 0
+      {body}
+    } }
+    show a, b, c
+    """
+}
