@@ -131,8 +131,10 @@ pub fn of(code: [Step], end: Size, outlasts: fn(Address) -> Bool) -> Batch? {
     if target is some(slot) and builder.ordered.has(slot) {
       read_late.extend(operands)
 
-      // A total that nothing else looks at can be taken through all the passes by itself.
-      is_alone = uses.count(use => use.0 == slot or use.1.has(slot)) == 1
+      // A total that nothing else looks at can be taken through all the passes by itself. A pick
+      // can't, since a runner may make all its comparisons before it moves anything.
+      is_alone = task.action is not :pick(_, _)
+        and uses.count(use => use.0 == slot or use.1.has(slot)) == 1
         and operands.all(operand => operand == slot or not builder.ordered.has(operand))
       if is_alone { totals.push(task) } else { builder.batch.in_turn.push(task) }
     } else if operands.any(operand => builder.ordered.has(operand))

@@ -110,6 +110,12 @@ pub inline fn Ledger.passing_size(self) -> Size { @passing.end - @passing.start 
 pub inline fn Ledger.is_lasting_full(self) -> Bool { @lasting.end > @lasting.limit }
 pub inline fn Ledger.is_full(self) -> Bool { @passing.end > @passing.limit or @is_lasting_full() }
 
+// Returns how many more entries can be made before the passing book, or either, is full.
+pub inline fn Ledger.spare_room(self, counts_lasting: Bool) -> Int {
+  passing = @passing.limit - @passing.end
+  if counts_lasting { min(passing, @lasting.limit - @lasting.end) } else { passing }
+}
+
 // Sees that the passing book can take this many more entries before it's full.
 pub fn Ledger.make_room(edit self, more: Size) {
   if @passing.end + more <= @passing.limit { return }
@@ -278,7 +284,9 @@ inline fn is_in_range(pair: Pair, value: Wide) -> Bool {
 pub fn Ledger.is_in_range(self, id: Id) -> Bool { is_in_range(@pair(id), @value(id)) }
 
 // Returns -1, 0 or 1 as the left's wide value is less, equal or greater, or none for a NaN.
-pub fn Ledger.order(self, left: Id, right: Id) -> Int? { @value(left).compare(@value(right)) }
+pub fn Ledger.order(self, left: Id, right: Id) -> Int? {
+  if left < 0 and right < 0 { (left - right).sign() } else { @value(left).compare(@value(right)) }
+}
 
 inline fn Ledger.lacks_blame(self, id: Id) -> Bool { id >= 0 and @entries[id].label != settled }
 

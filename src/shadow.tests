@@ -278,3 +278,13 @@ test "a run that's alone is stopped at just the step that a plain one is" {
   expect (path is :too_long) == (extra != "") and path == plain_own_path(program, memory, 0)
   expect own_path(program, memory, 0, notes) == path
 }
+
+test "batches of passes are traced as the plain shadow traces them" (seed: u64, is_cramped: Bool) {
+  var rng = random.new(seed)
+  text = samples.batchable(edit rng)
+  expect_same_as_plain(
+    text,
+    hull.parse(samples.tangle_hull(edit rng)),
+    if is_cramped { 100 } else { tracer.usual_room },
+  )
+}

@@ -1,6 +1,9 @@
 // Runs a plan in wide floats, on a ledger. A shadow follows the doubles' branches and notes where
 // it would have left them. A run that's alone takes its own.
+part tracer_batches
+
 import hint
+import ./batch { Batch, Task, View, Way }
 import ./blame
 import ./evidence { Evidence, Incident, Parting }
 import ./layout { Grid, Layout }
@@ -10,6 +13,7 @@ import ./notebook { Footprint, Notebook }
 import ./numbers { Numbers }
 import ./plan { Access, Edge, Loop, Plan, Register, Work }
 import ./program { Address, Arithmetic, Count, Place, Program, SiteId, Test }
+import ./syntax { Relation }
 import ./wide { Wide }
 
 // The plain machine can say what the mistake was.
@@ -37,6 +41,7 @@ pub type Tracer {
   sweep_size: Size = 0,  // the most values that one may make
   settling_size: Size = 0,  // if the passing book is this large as a sweep starts, it's settled
   is_settling_due: Bool = false,
+  columns_start: Size = 0,
   position: Position = Position {},
   pub readonly incidents: Map<SiteId, Incident> = Map(),
   parting: Box<Tracer>? = none,  // a run that goes on alone from where the shadow first differed
@@ -71,6 +76,11 @@ pub fn start(
   }
 
   tracer.cells.grow_to(memory.size, unread)
+  tracer.columns_start = memory.size
+  tracer.cells.grow_by(
+    batch_length * (planned.batches.map(each => each.columns).max() else 0),
+    ledger.zero,
+  )
   for block in memory.blocks {
     if block.table_id is some(id) {
       tracer.sources[id] = Source { numbers: block.numbers, site: block.site }
@@ -307,31 +317,35 @@ fn Tracer.part(edit self, at: Position, planned: Plan) {
   @parting = Box.of(alone)
 }
 
-inline fn Tracer.holds(edit self, choice: Test, at: Position, planned: Plan) -> Bool {
-  (left, right) = (@cells[choice.left], @cells[choice.right])
+// Says if the left is plainly less than the right, and if it's plainly greater, at each precision
+// that matters. Rounding never reverses an order, so nearest doubles that differ settle it.
+inline fn Tracer.plain_order(self, left: Id, right: Id) -> (Bool, Bool) {
   (a, b) = (@ledger.pair(left), @ledger.pair(right))
+  is_alone = not @is_shadow
+  (
+    (a.shadow < b.shadow) & ((a.ordinary < b.ordinary) | is_alone),
+    (a.shadow > b.shadow) & ((a.ordinary > b.ordinary) | is_alone),
+  )
+}
 
-  // Rounding never reverses an order, so nearest doubles that differ settle it.
-  if a.shadow < b.shadow and (a.ordinary < b.ordinary or not @is_shadow) {
-    return choice.relation is :less | :at_most | :unequal
-  }
+// Returns the outcome that this run follows, and the one that wide floats give.
+fn Tracer.outcomes(self, relation: Relation, left: Id, right: Id) -> (Bool, Bool) {
+  own = machine.holds(relation, @ledger.order(left, right))
+  if not @is_shadow { return (own, own) }
+  (machine.holds(relation, @ledger.pair(left).ordinary.order(@ledger.pair(right).ordinary)), own)
+}
 
-  if a.shadow > b.shadow and (a.ordinary > b.ordinary or not @is_shadow) {
-    return choice.relation is :greater | :at_least | :unequal
-  }
-
+inline fn Tracer.holds(edit self, choice: Test, at: Position, planned: Plan) -> Bool {
+  (is_less, is_greater) = @plain_order(@cells[choice.left], @cells[choice.right])
+  if is_less { return choice.relation is :less | :at_most | :unequal }
+  if is_greater { return choice.relation is :greater | :at_least | :unequal }
   @holds_closely(choice, at.next, at.steps, planned)
 }
 
 fn Tracer.holds_closely(edit self, choice: Test, next: Size, steps: Int, planned: Plan) -> Bool {
   hint.no_inline()
   (left_id, right_id) = (@cells[choice.left], @cells[choice.right])
-  own = machine.holds(choice.relation, @ledger.order(left_id, right_id))
-  if not @is_shadow { return own }
-  outcome = machine.holds(
-    choice.relation,
-    @ledger.pair(left_id).ordinary.order(@ledger.pair(right_id).ordinary),
-  )
+  (outcome, own) = @outcomes(choice.relation, left_id, right_id)
   if own == outcome or not @is_first_at(choice.site) { return outcome }
 
   [left, right] = @evidence([left_id, right_id]) else panic("there are two sides")
@@ -376,7 +390,7 @@ inline fn Position.along(self, edge: Edge) -> Position {
 }
 
 // Takes steps until the end, or until the ledger needs settling or the steps are used up.
-simd fn Tracer.advance(edit self, planned: Plan, max_steps: Int) {
+simd fn Tracer.advance(edit self, edit space: Workspace, planned: Plan, max_steps: Int) {
   code = planned.code[..]
   var at = @position
   loop {
@@ -442,6 +456,7 @@ simd fn Tracer.advance(edit self, planned: Plan, max_steps: Int) {
 
         at.next += 1
         if @is_settling_due { break }
+        at = @batched(edit space, counting, at, planned)
         continue
       }
       :enter_counted(counting, exit) => {
@@ -452,6 +467,7 @@ simd fn Tracer.advance(edit self, planned: Plan, max_steps: Int) {
 
         at.next += 1
         if @is_settling_due { break }
+        at = @batched(edit space, counting, at, planned)
         continue
       }
       :next(counting, body) | :next_counted(counting, body) => if @registers[counting.counter]
@@ -463,6 +479,7 @@ simd fn Tracer.advance(edit self, planned: Plan, max_steps: Int) {
         if counting.is_read { @cells[counting.counter] = @ledger.count(count) }
         at = at.along(body)
         if @ledger.is_full() or at.steps > max_steps { break }
+        at = @batched(edit space, counting, at, planned)
         continue
       }
       :open(_, _) | :close(_) | :finish => break
@@ -472,6 +489,23 @@ simd fn Tracer.advance(edit self, planned: Plan, max_steps: Int) {
   }
 
   @position = at
+}
+
+// Returns where the run is after any batch of passes that it can run from here.
+inline fn Tracer.batched(
+  edit self,
+  edit space: Workspace,
+  counting: Loop,
+  at: Position,
+  planned: Plan,
+) -> Position {
+  id = counting.batch else return at
+  if not @run_batch(edit space, id, planned) { return at }
+  Position {
+    next: planned.batches[id].end,
+    steps: at.steps + space.steps,
+    operations: at.operations + space.operations,
+  }
 }
 
 // Returns false if the loop has no passes.
@@ -500,10 +534,11 @@ pub fn Tracer.operations(self, planned: Plan) -> Int { @position.operations + pl
 
 // Goes on to the end or to a mark, or until it's sure to have taken more than `max_steps`.
 pub fn Tracer.run(edit self, program: Program, planned: Plan, max_steps: Int) {
+  var space = Workspace.new(planned.batches, @columns_start)
   while planned.code[@position.next] is not (:finish | :open(_, _) | :close(_))
       and @position.steps <= max_steps {
     cell_count = @cells.size
-    @advance(planned, max_steps)
+    @advance(edit space, planned, max_steps)
     if @is_settling_due and @is_shadow { @clear_spent_slots(program, planned) }
     if @cells.size > cell_count or @ledger.is_lasting_full() {
       @renew(planned)
