@@ -124,12 +124,18 @@ simd fn perform(
       continue
     }
 
+    is_alone = masks[0][0] == 1 and not task.is_merged
     sides = Sides { left: views[task.left], right: views[task.right], from, until }
     match task.action {
+      :compute(:add, _) if sides.is_total(task) => sides.add_up(masks[task.block], edit cells)
       :compute(:add, _) => sides.apply(task, views, masks, edit cells, (a, b) => a + b)
       :compute(:subtract, _) => sides.apply(task, views, masks, edit cells, (a, b) => a - b)
       :compute(:multiply, _) => sides.apply(task, views, masks, edit cells, (a, b) => a * b)
+      :compute(:divide, _) if is_alone =>
+        sides.apply_alone(views[task.to], edit cells, (a, b) => a / b)
       :compute(:divide, _) => sides.apply(task, views, masks, edit cells, (a, b) => a / b)
+      :compute(:sqrt, _) if is_alone =>
+        sides.apply_alone(views[task.to], edit cells, (a, _) => a.sqrt())
       :compute(:sqrt, _) => sides.apply(task, views, masks, edit cells, (a, _) => a.sqrt())
       :compute(:abs, _) => sides.apply(task, views, masks, edit cells, (a, _) => a.abs())
       :compute(:negate, _) => sides.apply(task, views, masks, edit cells, (a, _) => -a)
@@ -172,6 +178,29 @@ simd fn perform(
 }
 
 data Sides { left: View, right: View, from: Int, until: Int }
+
+inline fn Sides.is_total(self, task: Task) -> Bool {
+  task.to == task.left and task.to != task.right and @left.stride == 0
+}
+
+// Keeps a running total in a register, so that each pass needn't wait for the last one's store.
+inline fn Sides.add_up(self, masks: [u8], edit cells: [Row]) {
+  var total = cells[@left.start], right = @right.cell(@from)
+  for mask in masks[@from..@until] {
+    term = cells[right]
+    total = row_of(lane => if has(mask, lane) { total[lane] + term[lane] } else { total[lane] })
+    right += @right.stride
+  }
+
+  cells[@left.start] = total
+}
+
+// A vector's quotient or root takes as long as several single ones. This does just the first lane.
+inline fn Sides.apply_alone(self, to: View, edit cells: [Row], f: fn(F64, F64) -> F64) {
+  for pass in @from..@until {
+    cells[to.cell(pass)][0] = f(cells[@left.cell(pass)][0], cells[@right.cell(pass)][0])
+  }
+}
 
 inline fn Sides.apply(
   self,

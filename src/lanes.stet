@@ -159,6 +159,26 @@ inline fn holding(relation: Relation, left: Row, right: Row) -> Mask {
   }
 }
 
+// Reads a table at indexes that may differ among the lanes.
+inline fn gathered(grid: Grid, shared: Scaled?, cells: [Row], place: Place, active: Mask) -> Row {
+  (rows, columns) = (cells[place.row], cells[place.column])
+  (height, breadth) = (F64(grid.rows), F64(grid.columns))
+  inside = lanes_where(lane => (rows[lane] >= 1.0) & (rows[lane] <= height))
+    & lanes_where(lane => (columns[lane] >= 1.0) & (columns[lane] <= breadth))
+  if (active & inside) != active { fail Stop.failed }
+  offsets = row_of(lane => if has(active, lane) {
+    (rows[lane] - 1.0) * breadth + (columns[lane] - 1.0)
+  } else {
+    0.0
+  })
+
+  if shared is some(scaled) {
+    scaled.times(row_of(lane => scaled.unscaled[whole(offsets[lane])]))
+  } else {
+    row_of(lane => cells[grid.start + whole(offsets[lane])][lane])
+  }
+}
+
 // After this many passes of loops, the lanes' steps are held up against their limits.
 const passes_per_check = 4096
 
@@ -219,6 +239,10 @@ simd fn advance(
           put(edit cells, to, active, cells[grid.start + at])
         }
       }
+      :gather(to, place) => {
+        value = gathered(grids[place.table_id], shared[place.table_id], cells, place, active)
+        put(edit cells, to, active, value)
+      }
       :store(access, from) => {
         grid = grids[access.table_id]
         put(edit cells, grid.start + offset(grid, access, registers), active, cells[from])
@@ -276,13 +300,8 @@ simd fn advance(
         (next, steps, passes_left) = (body.target - 1, steps + body.steps, passes_left - 1)
         batched = counting.batch
       }
-      :gather(_, _)
-        | :scatter(_, _)
-        | :allocate(_)
-        | :enter_counted(_, _)
-        | :open(_, _)
-        | :close(_)
-        | :finish => break
+      :scatter(_, _) | :allocate(_) | :enter_counted(_, _) | :open(_, _) | :close(_) | :finish =>
+        break
     }
 
     next += 1
@@ -313,19 +332,6 @@ inline fn whole(count: F64) -> Int { count.to_int() else panic("it has been coun
 inline fn Run.offset(self, place: Place, lane: Size) -> Size {
   @grids[place.table_id].offset(whole(@cells[place.row][lane]), whole(@cells[place.column][lane]))
     else fail Stop.failed
-}
-
-fn Run.gather(edit self, to: Address, place: Place) {
-  for lane in 0..width {
-    if not has(@progress.active, lane) { continue }
-    at = @offset(place, lane)
-    grid = @grids[place.table_id]
-    @cells[to][lane] = if @shared[place.table_id] is some(scaled) {
-      scaled.row(at)[lane]
-    } else {
-      @cells[grid.start + at][lane]
-    }
-  }
 }
 
 fn Run.scatter(edit self, place: Place, from: Address) {
@@ -406,7 +412,6 @@ fn Run.end_pass(edit self, counting: Loop, body: Edge) {
 // Takes a step that `advance` doesn't, and returns false if it's the last.
 fn Run.take_rare_step(edit self, step: plan.Step) -> Bool {
   match step {
-    :gather(to, place) => @gather(to, place)
     :scatter(place, from) => @scatter(place, from)
     :allocate(place) => @allocate(place)
     :enter_counted(counting, exit) => {

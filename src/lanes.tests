@@ -117,3 +117,12 @@ test "batches of passes give what plain runs do" (seed: u64) {
     List.filled_by(rng.between(1, width), _ => hull.parse(samples.tangle_hull(edit rng))),
   )
 }
+
+test "lanes read a table at their own indexes, and only an active lane's can be out of range" {
+  read = each("t[p, 4 - p]", "t[p + 1, 1]", "t[p - 1, 1]", "t[1, p + 2]", "t[1, p - 1]")
+  guard = each("p > 0", "p == 1", "p == 2")
+  expect_same(
+    "input p  table t = [[1, 2, 3], [4, 5, 6]]  r = 0  if {guard} \{ r = {read} }  show r",
+    [hull.parse("p = 1"), hull.parse("p = 2")],
+  )
+}

@@ -44,10 +44,11 @@ pub inline fn row_of(value: fn(Size) -> F64) -> Row {
   row
 }
 
-pub inline fn Scaled.row(self, at: Size) -> Row {
-  value = @unscaled[at]
-  row_of(lane => value * @scale[lane] + @zero[lane])
+pub inline fn Scaled.times(self, values: Row) -> Row {
+  row_of(lane => values[lane] * @scale[lane] + @zero[lane])
 }
+
+pub inline fn Scaled.row(self, at: Size) -> Row { @times([@unscaled[at]; width]) }
 
 pub fn Cells.add_rows_to(self, edit rows: List<Row>) {
   match self {
