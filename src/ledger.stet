@@ -107,6 +107,7 @@ pub fn Ledger.new(room: Room) -> Ledger {
 
 pub inline fn Ledger.is_passing(self, id: Id) -> Bool { id >= @passing.start }
 pub inline fn Ledger.passing_size(self) -> Size { @passing.end - @passing.start }
+pub fn Ledger.lasting_room(self) -> Size { @lasting.limit - @lasting.start }
 pub inline fn Ledger.is_lasting_full(self) -> Bool { @lasting.end > @lasting.limit }
 pub inline fn Ledger.is_full(self) -> Bool { @passing.end > @passing.limit or @is_lasting_full() }
 

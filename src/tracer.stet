@@ -165,10 +165,14 @@ fn Tracer.least_passing_room(self, ranges: ledger.Ranges, kept: Size) -> Size {
 fn Tracer.settle(edit self, planned: Plan) {
   ranges = @ranges(planned)
   @take_back_loans(true)
+  earlier = @ledger.traced
   @ledger.settle(edit @cells, ranges, @is_shadow)
   least = @least_passing_room(ranges, @ledger.passing_size())
   @ledger.make_room(least + @sweep_size)
-  @settling_size = @ledger.passing_size() + least / 2 + min(4 * @ledger.traced, @sweep_size)
+
+  // If blame is dear at one settling after another, it pays to settle less often.
+  delay = min(4 * min(earlier, @ledger.traced), @sweep_size)
+  @settling_size = @ledger.passing_size() + least / 2 + delay
   @is_settling_due = false
 }
 
@@ -185,6 +189,11 @@ fn Tracer.prepare_to_renew(edit self, planned: Plan) -> (List<(Size, Size)>, Roo
     ranges,
     Room { lasting, passing: least + least / 4 + 2 * @sweep_size, margin: planned.code.size },
   )
+}
+
+// A new table may bring larger sweeps. If it doesn't, what the ledger has is still of use.
+fn Tracer.has_outgrown_ledger(edit self, planned: Plan) -> Bool {
+  @choose_sweeps(planned) > @ledger.lasting_room() * 2 / 3
 }
 
 fn Tracer.renew(edit self, planned: Plan) {
@@ -540,7 +549,7 @@ pub fn Tracer.run(edit self, program: Program, planned: Plan, max_steps: Int) {
     cell_count = @cells.size
     @advance(edit space, planned, max_steps)
     if @is_settling_due and @is_shadow { @clear_spent_slots(program, planned) }
-    if @cells.size > cell_count or @ledger.is_lasting_full() {
+    if (@cells.size > cell_count and @has_outgrown_ledger(planned)) or @ledger.is_lasting_full() {
       @renew(planned)
     } else if @ledger.is_full() or @is_settling_due {
       @settle(planned)
