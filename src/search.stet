@@ -111,26 +111,41 @@ fn next_forms(
   quota: Int,
   edit seen: Set<(Size, Text, Text)>,
 ) -> List<Form> {
-  choices = frontier.map(
+  choices = parallel.map(
+    frontier,
     form => [rewrite.Step { result: form.current, purpose: "cancel terms" }]
-      + rewrite.steps_from(form.current, book)
+      + rewrite.steps_from(form.current, book),
   )
-  var forms = List<Form>()
+  var queue = List<(Size, Size)>()
   for turn in 0..(choices.map(steps => steps.size).max() else 0) {
-    for at, from in frontier {
-      if forms.size == quota { return forms }
-      step = choices[at].get(turn) else continue
-      form = Form {
-        ..from,
-        current: rewrite.tidied(step.result, book),
-        purposes: from.purposes + [step.purpose],
-      }
+    for at, steps in choices {
+      if turn < steps.size { queue.push((at, turn)) }
+    }
+  }
 
-      if seen.add(key(form)) { forms.push(form) }
+  // Some steps lead to forms that have been seen, so it may take several waves to fill the quota.
+  var forms = List<Form>(), done = 0
+  while forms.size < quota and done < queue.size {
+    wave = queue[done..].first_items(max(quota - forms.size, least_wave))
+    done += wave.size
+    made = parallel.map(wave, ((at, turn)) => {
+      form = frontier[at].after(choices[at][turn], book)
+      (key(form), form)
+    })
+
+    for (its_key, form) in take made {
+      if forms.size < quota and seen.add(its_key) { forms.push(form) }
     }
   }
 
   forms
+}
+
+// Fewer steps than this aren't worth sharing among the cores.
+const least_wave = 16
+
+fn Form.after(self, step: rewrite.Step, book: Rulebook) -> Form {
+  Form { ..self, current: rewrite.tidied(step.result, book), purposes: @purposes + [step.purpose] }
 }
 
 // Keeps the forms that are more accurate, by `margin` digits, than the original and than each
