@@ -20,6 +20,18 @@ fn fits(pattern: Expr, subject: Expr, known: Bindings) -> List<Bindings> {
   found
 }
 
+// A quick test that rules out most patterns, without making any bindings.
+fn may_fit(pattern: Expr, subject: Expr) -> Bool {
+  if pattern.head is :name(_) { return true }
+  if pattern.head is :series(_) { return subject.head is :series(_) }
+  if pattern.head != subject.head { return false }
+  (patterns, subjects) = (pattern.parts, subject.parts)
+  (every at, part in patterns { may_fit(part, subjects[at]) })
+    or (pattern.head is :apply(:add | :multiply)
+      and may_fit(patterns[0], subjects[1])
+      and may_fit(patterns[1], subjects[0]))
+}
+
 fn bind(name: Str, subject: Expr, known: Bindings) -> List<Bindings> {
   if known.get(name) is some(earlier) and earlier != subject { return [] }
   var extended = copy known
@@ -71,6 +83,7 @@ fn with_counter(take expression: Expr, known: Bindings) -> Expr {
 
 fn first_fit(choices: [Rule], subject: Expr) -> (Rule, Bindings)? {
   for rule in choices {
+    if not may_fit(rule.before, subject) { continue }
     if fits(rule.before, subject, Bindings()).first() is some(known) { return (rule, known) }
   }
 
@@ -136,6 +149,7 @@ fn steps_at_top(expression: Expr, book: Rulebook) -> List<Step> {
   }
 
   for rule in book.moves {
+    if not may_fit(rule.before, expression) { continue }
     for known in fits(rule.before, expression, Bindings()) {
       steps.push(Step { result: filled(rule.after, known), purpose: copy rule.purpose })
     }
@@ -158,11 +172,17 @@ fn steps_at_top(expression: Expr, book: Rulebook) -> List<Step> {
   steps
 }
 
-// Returns the expressions that are one change away, not yet tidied. Changes near the top are first.
-pub fn steps_from(expression: Expr, book: Rulebook, is_in_sum: Bool = false) -> List<Step> {
+// Returns the expressions that are one change away, not yet tidied, up to `most` of them. Changes
+// near the top are first.
+pub fn steps_from(
+  expression: Expr,
+  book: Rulebook,
+  most: Size = Size.largest(),
+  is_in_sum: Bool = false,
+) -> List<Step> {
   var steps = steps_at_top(expression, book)
   is_sum = terms.is_sum(expression)
-  if is_sum and not is_in_sum {
+  if is_sum and not is_in_sum and steps.size < most {
     for result in terms.reorderings(expression) {
       steps.push(Step { result, purpose: "reorder a sum" })
     }
@@ -170,13 +190,15 @@ pub fn steps_from(expression: Expr, book: Rulebook, is_in_sum: Bool = false) -> 
 
   // Counts and indexes are left alone, since they have to stay whole.
   for at, part in expression.parts {
+    if steps.size >= most { break }
     if expression.head is :cell(_) or (expression.head is :series(_) and at < 2) { continue }
-    for step in steps_from(part, book, is_sum) {
+    for step in steps_from(part, book, most - steps.size, is_sum) {
       var parts = copy expression.parts
       parts[at] = Frozen.of(step.result)
       steps.push(Step { result: Expr { head: expression.head, parts }, purpose: step.purpose })
     }
   }
 
+  steps.truncate(most)
   steps
 }

@@ -61,3 +61,18 @@ test "every step, and its tidied form, has the same value in wide floats" (seed:
     }
   }
 }
+
+test "a limit on the steps keeps the first ones" (seed: u64, most: u8) {
+  var rng = random.new(seed)
+  (tree, book) = (nudged_difference(edit rng), rules.book())
+  expect steps_from(tree, book, most) == steps_from(tree, book).first_items(most)
+}
+
+test "the quick test never rules out a pattern that fits" (seed: u64) {
+  var rng = random.new(seed)
+  book = rules.book()
+  tree = if rng.chance(0.5) { samples.expression(edit rng, 3) } else { nudged_difference(edit rng) }
+  for rule in book.tidying + book.differences + book.moves {
+    expect may_fit(rule.before, tree) or fits(rule.before, tree, Bindings()).is_empty()
+  }
+}

@@ -111,31 +111,38 @@ fn next_forms(
   quota: Int,
   edit seen: Set<(Size, Text, Text)>,
 ) -> List<Form> {
-  choices = parallel.map(
-    frontier,
-    form => [rewrite.Step { result: form.current, purpose: "cancel terms" }]
-      + rewrite.steps_from(form.current, book),
-  )
-  var queue = List<(Size, Size)>()
-  for turn in 0..(choices.map(steps => steps.size).max() else 0) {
-    for at, steps in choices {
-      if turn < steps.size { queue.push((at, turn)) }
+  // Only the first few steps from each form are made, unless those leave the quota unfilled.
+  var forms = List<Form>(), first_turn = 0, turns = 2 + 2 * min(quota / max(frontier.size, 1), 1000)
+  while forms.size < quota {
+    choices = parallel.map(
+      frontier,
+      form => [rewrite.Step { result: form.current, purpose: "cancel terms" }]
+        + rewrite.steps_from(form.current, book, turns - 1),
+    )
+    var queue = List<(Size, Size)>()
+    for turn in first_turn..(choices.map(steps => steps.size).max() else 0) {
+      for at, steps in choices {
+        if turn < steps.size { queue.push((at, turn)) }
+      }
     }
-  }
 
-  // Some steps lead to forms that have been seen, so it may take several waves to fill the quota.
-  var forms = List<Form>(), done = 0
-  while forms.size < quota and done < queue.size {
-    wave = queue[done..].first_items(max(quota - forms.size, least_wave))
-    done += wave.size
-    made = parallel.map(wave, ((at, turn)) => {
-      form = frontier[at].after(choices[at][turn], book)
-      (key(form), form)
-    })
+    // Some steps lead to forms that have been seen, so this may take several waves.
+    var done = 0
+    while forms.size < quota and done < queue.size {
+      wave = queue[done..].first_items(max(quota - forms.size, least_wave))
+      done += wave.size
+      made = parallel.map(wave, ((at, turn)) => {
+        form = frontier[at].after(choices[at][turn], book)
+        (key(form), form)
+      })
 
-    for (its_key, form) in take made {
-      if forms.size < quota and seen.add(its_key) { forms.push(form) }
+      for (its_key, form) in take made {
+        if forms.size < quota and seen.add(its_key) { forms.push(form) }
+      }
     }
+
+    if choices.all(steps => steps.size < turns) { break }
+    (first_turn, turns) = (turns, 4 * turns)
   }
 
   forms
