@@ -107,7 +107,13 @@ pub fn Expr.mentions(self, name: Str) -> Bool {
 }
 
 pub inline fn Expr.with_parts(self, change: fn(Expr) -> Expr) -> Expr {
-  Expr { head: @head, parts: @parts.map(part => Frozen.of(change(part))) }
+  // A part that comes back the same is shared, since the search keeps many forms that are alike.
+  parts = @parts.map(part => {
+    changed = change(part)
+    if changed == part.value { part } else { Frozen.of(changed) }
+  })
+
+  Expr { head: @head, parts }
 }
 
 // Puts `value` wherever the name is used, except in a sum that has it as its own counter.
