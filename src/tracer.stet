@@ -1,6 +1,8 @@
 // Runs a plan in wide floats, on a ledger. A shadow follows the doubles' branches and notes where
 // it would have left them. A run that's alone takes its own.
 part tracer_batches
+part tracer_notes
+part tracer_upkeep
 
 import hint
 import ./batch { Batch, Task, View, Way }
@@ -95,112 +97,6 @@ pub fn start(
   }
 
   tracer
-}
-
-// Larger sweeps aren't kept. This many entries take 60 MB.
-const max_sweep = 1 << 19
-
-// Picks the largest sweeps that the ledger can keep, so that each can reuse the work of the last.
-// Returns how many values they may make in all.
-fn Tracer.choose_sweeps(edit self, planned: Plan) -> Size {
-  var sizes = List.filled(@is_sweep.size, 0), largest = 0
-  for sweep in planned.sweeps {
-    grid = @grids[sweep.table_id]
-    cells = (if sweep.by_row { Int(grid.rows) } else { 1 })
-      * (if sweep.by_column { Int(grid.columns) } else { 1 })
-    size = cells * sweep.length
-    if size > max_sweep { continue }
-    if edit @sources[sweep.table_id] is some(source) and cells == grid.size() {
-      source.is_swept = true
-    }
-
-    if sweep.counter is some(counter) { sizes[counter] = max(sizes[counter], size) }
-    largest = max(largest, size)
-  }
-
-  @sweep_size = largest
-  @is_sweep = sizes.map(size => 4 * size > largest)
-  min(sizes.sum(), max_sweep)
-}
-
-// A slot may still hold a result of the last sweep that nothing will read, and whose blame would
-// take as long to work out as that sweep took. A load is left, since the plan may share it.
-fn Tracer.clear_spent_slots(edit self, program: Program, planned: Plan) {
-  counter = @sweep else return
-  spent = @spent.get_or_insert_by(counter, () => {
-    sweep =
-      planned.sweeps.first_where(sweep => sweep.counter == counter) else panic("it was chosen")
-    slots = Set.of(program.code.filter_map(instruction => if instruction is :load(_, _) {
-      none
-    } else {
-      instruction.target()
-    }))
-
-    slots.keys().filter(slot => not program.needs(slot, sweep.start))
-  })
-
-  for slot in spent { @cells[slot] = ledger.zero }
-}
-
-// The slots, and the tables that may be changed.
-fn Tracer.ranges(self, planned: Plan) -> List<(Size, Size)> {
-  var ranges: List<(Size, Size)> = [(0, @registers.size)]
-  for id, grid in @grids {
-    if planned.is_stored[id] { ranges.push((grid.start, grid.start + grid.size())) }
-  }
-
-  ranges
-}
-
-fn Tracer.take_back_loans(edit self, is_passing: Bool) {
-  for at in @lent[Int(is_passing)] { @cells[at] = unread }
-  @lent[Int(is_passing)].clear()
-}
-
-// Settling takes time for each cell and each value that's kept, which the room has to pay for.
-fn Tracer.least_passing_room(self, ranges: ledger.Ranges, kept: Size) -> Size {
-  @least_room + ranges.sum(((start, end)) => end - start) / 8 + kept
-}
-
-fn Tracer.settle(edit self, planned: Plan) {
-  ranges = @ranges(planned)
-  @take_back_loans(true)
-  earlier = @ledger.traced
-  @ledger.settle(edit @cells, ranges, @is_shadow)
-  least = @least_passing_room(ranges, @ledger.passing_size())
-  @ledger.make_room(least + @sweep_size)
-
-  // If blame is dear at one settling after another, it pays to settle less often.
-  delay = min(4 * min(earlier, @ledger.traced), @sweep_size)
-  @settling_size = @ledger.passing_size() + least / 2 + delay
-  @is_settling_due = false
-}
-
-// A ledger's room depends on the formula and its tables, and never on how many passes a loop makes.
-fn Tracer.prepare_to_renew(edit self, planned: Plan) -> (List<(Size, Size)>, Room) {
-  ranges = @ranges(planned)
-  @take_back_loans(true)
-  @take_back_loans(false)
-  least = @least_passing_room(ranges, 0)
-  (@settling_size, @is_settling_due) = (least / 2, false)
-  lasting =
-    @least_room / 4 + ranges.sum(((start, end)) => end - start) + 2 * @choose_sweeps(planned)
-  (
-    ranges,
-    Room { lasting, passing: least + least / 4 + 2 * @sweep_size, margin: planned.code.size },
-  )
-}
-
-// A new table may bring larger sweeps. If it doesn't, what the ledger has is still of use.
-fn Tracer.has_outgrown_ledger(edit self, planned: Plan) -> Bool {
-  @choose_sweeps(planned) > @ledger.lasting_room() * 2 / 3
-}
-
-fn Tracer.renew(edit self, planned: Plan) {
-  (ranges, room) = @prepare_to_renew(planned)
-  kept = ledger.in_use(@cells, ranges, 0)
-  blames = if @is_shadow { @ledger.blames(kept) } else { [] }
-  @ledger = @ledger.renewed(edit @cells, ranges, kept, blames, room)
 }
 
 simd fn Tracer.read(edit self, table_id: u32, offset: Size, planned: Plan) -> Id {
@@ -555,92 +451,6 @@ pub fn Tracer.run(edit self, program: Program, planned: Plan, max_steps: Int) {
       @settle(planned)
     }
   }
-}
-
-// A cell's value in a note. It has no blame, so only a run that's alone can use notes.
-pub type Noted = small(Id) | other(Frozen<Wide>)
-pub type Notes = Notebook<Noted, Int>
-
-fn Tracer.noted(self, cells: [Size]) -> List<Noted> {
-  cells.map(cell => {
-    id = @cells[cell]
-    if id < 0 and id != unread { return Noted.small(id) }
-    Noted.other(Frozen.of(@value_in(cell)))
-  })
-}
-
-fn Tracer.value_in(self, cell: Size) -> Wide {
-  if @cells[cell] != unread { return @ledger.value(@cells[cell]) }
-  table_id = @grids.find_where(grid => grid.start <= cell < grid.start + grid.size())
-    else panic("it's in a table")
-  some(source) = @sources[table_id] else panic("only a given table has unread cells")
-  source.numbers.wide(cell - @grids[table_id].start)
-}
-
-// Like `run`, but it goes on past each mark, and takes notes there.
-pub fn Tracer.run_noting(edit self, program: Program, planned: Plan, max_steps: Int) -> Notes {
-  var writer = notebook.writer<Noted, Int>(planned.marked.size), earlier = List<Int>()
-  loop {
-    @run(program, planned, max_steps)
-    step = planned.code[@position.next]
-    :open(mark, _) | :close(mark) = step else return writer.finished(planned.marked)
-    @position.next += 1
-    found = planned.marked[mark]
-    if not writer.wants(mark, found, @grids) { continue }
-    if step is :open(_, _) {
-      writer.begin(@noted(found.inputs(@grids)))
-      earlier.push(@position.steps)
-    } else {
-      steps = @position.steps - (earlier.pop() else panic("it was opened"))
-      writer.end(mark, found, @grids, @noted(found.outputs(@grids)), steps, steps)
-    }
-  }
-}
-
-// Like `run`, but it skips each marked loop that there's a note of.
-pub fn Tracer.run_recalling(
-  edit self,
-  program: Program,
-  planned: Plan,
-  max_steps: Int,
-  notes: Notes,
-) {
-  loop {
-    @run(program, planned, max_steps)
-    match planned.code[@position.next] {
-      :open(mark, past) => if @recall(program, planned.marked[mark], notes) {
-        @position.next = past
-      } else {
-        @position.next += 1
-      }
-      :close(_) => @position.next += 1
-      else => return
-    }
-  }
-}
-
-fn Tracer.recall(edit self, program: Program, found: Footprint, notes: Notes) -> Bool {
-  note = notes.find(
-    program,
-    found,
-    @grids,
-    _ => true,
-    (cell, noted) => match noted {
-      :small(id) => @cells[cell] == id
-      :other(value) => @value_in(cell) == value.value
-    },
-  ) else return false
-
-  @ledger.make_room(note.after.size)
-  for at, cell in found.outputs(@grids) {
-    @cells[cell] = match note.after[at] {
-      :small(id) => id
-      :other(value) => @ledger.exact(value)
-    }
-  }
-
-  @position.steps += note.cost
-  true
 }
 
 // Returns the run that has split off from the shadow, if one has since this was last called.
