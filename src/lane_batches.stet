@@ -48,7 +48,6 @@ simd fn Workspace.run(
   edit steps: [Int; width],
   active: Mask,
 ) -> Int {
-  hint.no_inline()
   edit views = @views[id][..]
   passes = found.aim(edit views, grids, registers, batch_length)
   if passes == 0 { return 0 }

@@ -4,7 +4,6 @@
 // wait to be caught up with. So the lanes in a loop are always on the same pass.
 part lane_batches
 
-import hint
 import ./batch { Batch, Task, View }
 import ./layout { Grid }
 import ./machine { max_count }

@@ -5,7 +5,6 @@
 // There are two books. The lasting one has what a sweep over a table makes from lasting values, and
 // so is likely to make again. The passing one has the rest. Settling a book keeps the values that
 // are still in use, with their blame, and forgets the others.
-import hint
 import ./blame { Blame, Pair }
 import ./machine { Precision }
 import ./numbers { Numbers, max_small_whole }
@@ -149,7 +148,6 @@ inline fn Ledger.new_place(edit self, is_lasting: Bool) -> Size {
 
 // Enters a value that has no blame.
 pub fn Ledger.exact(edit self, value: Wide) -> Id {
-  hint.no_inline()
   at = @new_place(false)
   (@entries[at], @values[at]) = (Entry {}, value)
   @pairs[at] = Pair { ordinary: value.to_float(), shadow: value.to_float() }

@@ -1,7 +1,6 @@
 // Numbers as they're written in a formula or a hull file. The digits are kept, so that the shadow
 // can read 0.1 as a tenth, and not as the double that's nearest to a tenth.
 import big { Nat }
-import hint
 import ./limbs
 import ./wide { Wide }
 
@@ -43,7 +42,6 @@ pub fn Numeral.wide(self) -> Wide {
 
 // Sets the wide float to the nearest to the digits that a double prints as.
 pub simd fn set_as_printed(edit value: Wide, x: F64) -> F64 {
-  hint.no_inline()
   (digits, exponent) = x.decimal_digits() else panic("a written number is finite")
   if digits == 0 { return value.set(wide.from_float(x)) }
   set_decimal(edit value, digits < 0, u64(digits.abs()), exponent)
@@ -95,7 +93,6 @@ inline fn set_decimal(edit value: Wide, is_negative: Bool, digits: u64, exponent
 
 // Rounds digits × 10^exponent, from the first 575 or 576 bits of a quotient.
 fn long_decimal(is_negative: Bool, digits: Nat, exponent: Int) -> Wide {
-  hint.no_inline()
   (top, bottom) = (digits.mul(ten_to(max(exponent, 0))), ten_to(max(-exponent, 0)))
   shift = 575 + bottom.bit_length() - top.bit_length()
   division = top.shl(max(shift, 0)).div_rem(bottom.shl(max(-shift, 0))) else panic("10^n isn't 0")

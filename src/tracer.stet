@@ -4,7 +4,6 @@ part tracer_batches
 part tracer_notes
 part tracer_upkeep
 
-import hint
 import ./batch { Batch, Task, View, Way }
 import ./blame
 import ./evidence { Evidence, Incident, Parting }
@@ -100,7 +99,6 @@ pub fn start(
 }
 
 simd fn Tracer.read(edit self, table_id: u32, offset: Size, planned: Plan) -> Id {
-  hint.no_inline()
   at = @grids[table_id].start + offset
   some(source) = @sources[table_id] else panic("only a given table has unread cells")
   id = @ledger.read(source.numbers, offset, source.site, source.is_swept)
@@ -150,7 +148,6 @@ inline fn Tracer.compute(edit self, kind: Arithmetic, work: Work) {
 
 // The cheap operations each get their own copy of the code.
 simd fn Tracer.work_out<kind>(edit self, site: SiteId, left: Id, right: Id) -> Id {
-  hint.no_inline()
   @enter_result(
     if kind == 0 { :add } else if kind == 1 { :subtract } else { :multiply },
     site,
@@ -160,7 +157,6 @@ simd fn Tracer.work_out<kind>(edit self, site: SiteId, left: Id, right: Id) -> I
 }
 
 simd fn Tracer.work_out_any(edit self, kind: Arithmetic, site: SiteId, left: Id, right: Id) -> Id {
-  hint.no_inline()
   @enter_result(kind, site, left, right)
 }
 
@@ -194,7 +190,6 @@ fn Tracer.evidence(edit self, ids: [Id]) -> List<Evidence> {
 
 // Notes a result that's out of range, unless an operand already was.
 fn Tracer.leave_range(edit self, site: SiteId, operands: [Id; 2], result: Id) {
-  hint.no_inline()
   if not operands.all(id => @ledger.is_in_range(id)) or not @is_first_at(site) { return }
   [left, right] = @evidence(operands) else panic("there are two operands")
   @incidents[site] = Incident {
@@ -248,7 +243,6 @@ inline fn Tracer.holds(edit self, choice: Test, at: Position, planned: Plan) -> 
 }
 
 fn Tracer.holds_closely(edit self, choice: Test, next: Size, steps: Int, planned: Plan) -> Bool {
-  hint.no_inline()
   (left_id, right_id) = (@cells[choice.left], @cells[choice.right])
   (outcome, own) = @outcomes(choice.relation, left_id, right_id)
   if own == outcome or not @is_first_at(choice.site) { return outcome }
@@ -268,7 +262,6 @@ fn Tracer.holds_closely(edit self, choice: Test, next: Size, steps: Int, planned
 
 // Counts a value that isn't a small whole number at both precisions.
 fn Tracer.count_closely(edit self, count: Count, next: Size, steps: Int, planned: Plan) -> Id {
-  hint.no_inline()
   id = @cells[count.from]
   pair = @ledger.pair(id)
   value = if @is_shadow { pair.ordinary } else { pair.shadow }

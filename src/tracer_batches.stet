@@ -29,7 +29,6 @@ type Interrupted {}
 // Runs as many passes as it can, and returns false if that's none. Otherwise it leaves the counter
 // at the last of them, and the workspace has the steps and operations of the edges that it took.
 simd fn Tracer.run_batch(edit self, edit space: Workspace, id: Size, planned: Plan) -> Bool {
-  hint.no_inline()
   if space.plain_passes > 0 {
     space.plain_passes -= 1
     return false
@@ -148,7 +147,6 @@ simd fn Tracer.compute_across<variant>(
   right: View,
   passes: Passes,
 ) {
-  hint.no_inline()
   kind: Arithmetic = if variant == 0 {
     :add
   } else if variant == 1 {
@@ -180,7 +178,6 @@ simd fn Tracer.holding(
   right: View,
   passes: Passes,
 ) -> Passes {
-  hint.no_inline()
   var less: Passes = 0, greater: Passes = 0
   each_pass(passes, pass => {
     (is_less, is_greater) = @plain_order(@cells[left.cell(pass)], @cells[right.cell(pass)])

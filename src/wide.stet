@@ -1,6 +1,5 @@
 // A software float with a 512-bit significand. Each operation rounds once, to nearest with ties to
 // even. Zeros, infinities and NaN behave as in IEEE 754, but there are no subnormal numbers.
-import hint
 import ./limbs { top_bit }
 
 pub const precision = 512
@@ -34,7 +33,6 @@ inline fn Wide.unrounded(self) -> Unrounded {
 // Rounds number × 2^(exponent - 64). If bits were dropped from the number, it must have at most a
 // few leading zeros, or normalizing would shift its sticky bit up to where it counts.
 pub fn rounded(is_negative: Bool, exponent: Int, take number: Unrounded) -> Wide {
-  hint.no_inline()
   shift = limbs.normalize(edit number) else return zero
   var significand = [u64(0); 8], scale = exponent - shift
   significand.copy_from(number[1..])
@@ -52,7 +50,6 @@ pub fn rounded(is_negative: Bool, exponent: Int, take number: Unrounded) -> Wide
 // Each `set_` method works in place, since a value that has just been written is slow to copy. It
 // returns the nearest double, while the top limb is at hand.
 pub fn Wide.set(edit self, value: Wide) -> F64 {
-  hint.no_inline()
   self = value
   value.to_float()
 }
@@ -77,7 +74,6 @@ inline fn Wide.set_rounded_limbs(
   [guard, l0, l1, l2, l3, l4, l5, l6, l7] = number
   lowest = l0 +% u64((guard | (l0 & 1)) > top_bit)
   if lowest < l0 or not -max_exponent <= exponent <= max_exponent {
-    hint.cold_path()
     return @set(rounded(is_negative, exponent, [guard, l0, l1, l2, l3, l4, l5, l6, l7]))
   }
 
@@ -92,7 +88,6 @@ inline fn Wide.set_rounded_row(
   guard: u64,
 ) -> F64 {
   if row[0] == u64.max_value() or not -max_exponent <= exponent <= max_exponent {
-    hint.cold_path()
     return @set(rounded_row(is_negative, exponent, row, guard))
   }
 
@@ -106,7 +101,6 @@ inline fn Wide.set_rounded_row(
 }
 
 fn rounded_row(is_negative: Bool, exponent: Int, take row: limbs.Row, guard: u64) -> Wide {
-  hint.no_inline()
   var number = [guard; 9]
   number[1..].copy_from(row)
   rounded(is_negative, exponent, number)
@@ -184,7 +178,6 @@ inline fn quick_float(is_negative: Bool, exponent: Exponent, top: u64) -> F64? {
 }
 
 fn Wide.to_any_float(self) -> F64 {
-  hint.no_inline()
   size = match @kind {
     :nan => return F64.nan()
     :zero => 0.0
@@ -255,7 +248,6 @@ pub fn Wide.sqrt(self) -> Wide { made_by((edit root) => root.set_root(self)) }
 
 // Adds b to a, taking b to have the given sign.
 pub simd fn Wide.set_sum(edit self, a: Wide, b: Wide, is_b_negative: Bool) -> F64 {
-  hint.no_inline()
   gap = a.exponent - b.exponent
   if a.kind is :finite and b.kind is :finite and -64 < gap < 64 {
     is_difference = a.is_negative != is_b_negative
@@ -306,7 +298,6 @@ inline fn Wide.set_close_sum(
 }
 
 fn any_sum(a: Wide, b: Wide) -> Wide {
-  hint.no_inline()
   match (a.kind, b.kind) {
     (:finite, :finite) => if compare_sizes(a, b) >= 0 {
       add_smaller(a, b)
@@ -343,7 +334,6 @@ inline fn Wide.is_short(self) -> Bool {
 }
 
 pub simd fn Wide.set_product(edit self, a: Wide, b: Wide) -> F64 {
-  hint.no_inline()
   if a.kind is not :finite or b.kind is not :finite { return @set(a.any_product(b)) }
   is_negative = a.is_negative != b.is_negative
   exponent = a.exponent + b.exponent + precision
@@ -379,7 +369,6 @@ simd fn Wide.set_limb_product(
   long: Wide,
   limb: u64,
 ) -> F64 {
-  hint.no_inline()
   var product = [u64(0); 9]
   limbs.multiply_by_limb(edit product, long.significand, limb)
   @set_rounded_product(is_negative, exponent, product)
@@ -392,14 +381,12 @@ simd fn Wide.set_long_product(
   a: Wide,
   b: Wide,
 ) -> F64 {
-  hint.no_inline()
   product = limbs.multiply_roughly(a.significand, b.significand)
   if is_near_tie(product) { return @set(a.any_product(b)) }
   @set_rounded_product(is_negative, exponent, product)
 }
 
 fn Wide.any_product(self, other: Wide) -> Wide {
-  hint.no_inline()
   is_negative = @is_negative != other.is_negative
   match (@kind, other.kind) {
     (:finite, :finite) => {}
@@ -416,7 +403,6 @@ fn Wide.any_product(self, other: Wide) -> Wide {
 }
 
 pub simd fn Wide.set_quotient(edit self, a: Wide, b: Wide) -> F64 {
-  hint.no_inline()
   if a.kind is not :finite or b.kind is not :finite { return @set(a.any_quotient(b)) }
   is_negative = a.is_negative != b.is_negative
   exponent = a.exponent - b.exponent - (precision - 1)
@@ -430,7 +416,6 @@ pub simd fn Wide.set_quotient(edit self, a: Wide, b: Wide) -> F64 {
 }
 
 fn Wide.any_quotient(self, other: Wide) -> Wide {
-  hint.no_inline()
   is_negative = @is_negative != other.is_negative
   match (@kind, other.kind) {
     (:finite, :finite) => {}
@@ -449,7 +434,6 @@ fn Wide.any_quotient(self, other: Wide) -> Wide {
 }
 
 pub simd fn Wide.set_root(edit self, square: Wide) -> F64 {
-  hint.no_inline()
   if square.kind is :zero { return @set(square) }
   if square.is_negative { return @set(nan) }
   if square.kind is not :finite { return @set(square) }
