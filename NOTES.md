@@ -7,6 +7,8 @@
   digits as they were written, so reading a number is a rounding that can be blamed.
 - **Is a rearrangement "algebraically equal" if it divides by something that may be zero?** Here it
   is, wherever both forms are defined, and the report names each new divisor.
+- **Does "shadowing every operation" mean doing each one afresh?** Here each has its 512-bit result,
+  but one that's repeated on the very same operands is looked up, which gives the same answer.
 - **Do her formulas need sines and cosines,** for large angles of heel? The spec names only basic
   arithmetic and square roots, so the language has no others. A series can be written as a loop.
 
@@ -17,8 +19,9 @@
 3. A suggested rearrangement is algebraically equal to what I wrote.
 4. The blame for an error adds up to the error, and what can't be traced is shown as untraced.
 5. I'm told of every branch that the shadow would have taken differently.
-6. Tracing a long loop takes no more memory than tracing a short one.
-7. The error that a suggestion is ranked by was measured, by running the very text that I'm shown.
+6. Tracing memory has a limit that's set by my formula and its tables, however long a loop runs.
+7. The error that a suggestion is ranked by was measured, by running the very text that I'm shown. A
+   loop is only skipped if the original has run that same loop from the same values.
 
 ## Other rules
 **Numbers**

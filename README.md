@@ -33,9 +33,18 @@ the digits. The shadow rounds too, so a report is evidence about the inputs that
        Steps: subtract only what differs.
        15.7 of 16 digits are right on average, and 15.3 at worst. Better on 32 hulls, worse on 0.
 
-`trace` shadows 2 to 8 million operations a second. A loop of 100 million took the same 2 MB as one
-of 5 million. `improve` runs the formula thousands of times, so on one with millions of operations it
-takes most of a minute, or less with a lower `--hulls` and `--tries`.
+`trace` shadows about 7 million operations a second, and ten times as many when a formula goes over
+its tables again and again, as a bisection does, since it looks up what it has already worked out.
+Keeping that work takes memory, up to a limit that depends on the formula and its tables, and never
+on how long a loop runs. A loop over no table takes about 3 MB. `improve` runs the formula thousands
+of times, and takes less with a lower `--hulls` and `--tries`. `bench/run.sh` times these jobs, which
+took the following on four cores:
+
+| Job | Time | Memory |
+|-|-|-|
+| `trace` of bench/hydrostatics.calc, on 201 stations by 41 waterlines | 0.35 s | 58 MB |
+| `improve` of it, on the made-up hulls | 0.35 s | 25 MB |
+| `improve` of examples/stability.calc, on 1,001 stations by 201 waterlines | 1.2 s | 25 MB |
 
 The exit code is 1 for a mistake in a formula or a hull, 2 for a wrong option or an unreadable file,
 and 3 if the output couldn't be written.
@@ -70,8 +79,9 @@ hull file may use any names, on lines such as `kg = 7.25` and `table x = [0.0, 2
 ## How far it can be trusted
 
 **Proved**
-- Shadowing never changes an ordinary result. When both finish, a trace holds bit for bit the figures
-  of a plain run. Printing them is only tested.
+- In the plain shadow, shadowing never changes an ordinary result. When both finish, its trace holds
+  bit for bit the figures of a plain run. The tool itself uses a faster tracer, for which this is
+  only tested.
 - No value ever carries more than 32 shares of blame, however long a loop runs. That the rest of the
   tracer doesn't grow is only tested.
 - Splitting a sum into terms, canceling opposite terms, reordering them and joining them again never
@@ -79,15 +89,19 @@ hull file may use any names, on lines such as `kg = 7.25` and `table x = [0.0, 2
 
 **Checked on every run**
 - Before a rearrangement is shown, its text is compiled and run in 512-bit floats on every hull that
-  it was ranked on. It's left out unless each figure matches the original's to 200 bits, counted
-  from the larger of its wide and ordinary values. A figure that the original leaves infinite or
-  undefined is skipped.
+  it was ranked on, except that a loop which is the same as the original's, and starts from the same
+  values, takes the original's results. It's left out unless each figure matches the original's to
+  200 bits, counted from the larger of its wide and ordinary values. A figure that the original
+  leaves infinite or undefined is skipped.
 
 **Only tested**
 - The wide float's sum, difference, product, quotient, square root and conversions are compared with
   exact working in big integers, on inputs that favor ties and long carries.
 - Each rewrite rule is multiplied out exactly, with three terms for a `sum`, and shown to be an
   identity. Matching the rules, and seeing through names and loops, are tested on generated formulas.
+- The tracer finds exactly the figures, shares and incidents that the plain shadow does. Running
+  eight hulls at once, running a loop in batches, and skipping a loop that a form shares with the
+  original give exactly what plain runs do. These are compared on generated formulas.
 - The shares add up to the error, the right subtraction is named, and no differing branch is missed.
 - The parser, the compiler, the ranking and the reports.
 
@@ -97,7 +111,11 @@ hull file may use any names, on lines such as `kg = 7.25` and `table x = [0.0, 2
 |-|-|
 | limbs, wide, numeral | the 512-bit float, and reading decimals into it |
 | parser, syntax, expr, compiler, program | the formula language |
-| hull, shipyard, layout, machine | the inputs, and running at either precision |
-| shadow, blame, accuracy, trace_report | `trace` |
+| hull, numbers, shipyard, layout | the inputs |
+| machine, plain_shadow | plain runs at either precision, and the shadow that the tests compare with |
+| plan, batch, notebook | a program arranged for speed, and notes of what its loops gave |
+| squad, lanes | running in doubles on eight hulls at once |
+| ledger, tracer | running in wide floats, with repeats looked up and blame put off |
+| shadow, blame, evidence, accuracy, trace_report | `trace` |
 | rules, terms, rewrite, targets | equal forms of a formula |
 | trial, search, improve, improve_report | `improve` |
