@@ -44,7 +44,7 @@ took the following on four cores:
 |-|-|-|
 | `trace` of bench/hydrostatics.calc, on 201 stations by 41 waterlines | 0.35 s | 58 MB |
 | `improve` of it, on the made-up hulls | 0.35 s | 25 MB |
-| `improve` of examples/stability.calc, on 1,001 stations by 201 waterlines | 1.2 s | 25 MB |
+| `improve` of examples/stability.calc, on 1,001 stations by 201 waterlines | 1 s | 25 MB |
 
 The exit code is 1 for a mistake in a formula or a hull, 2 for a wrong option or an unreadable file,
 and 3 if the output couldn't be written.
@@ -119,3 +119,5 @@ hull file may use any names, on lines such as `kg = 7.25` and `table x = [0.0, 2
 | shadow, blame, evidence, accuracy, trace_report | `trace` |
 | rules, terms, rewrite, targets | equal forms of a formula |
 | trial, search, improve, improve_report | `improve` |
+
+src/main.counts tells the compiler which code is busiest. bench/train.sh says how to take it again.
