@@ -33,3 +33,9 @@ pub data Trace {
 pub fn Trace.has_parted(self) -> Bool {
   @incidents.any((_, incident) => incident.parting is :branch(_) | :count)
 }
+
+// The trace has just these ordinary figures, bit for bit.
+pub spec fn Trace.has_figures(self, values: [F64]) -> Bool {
+  @figures.size == values.size
+    and every at, value in values { identical(@figures[at].ordinary, value) }
+}

@@ -88,7 +88,7 @@ pub type Machine<N: Precision + Plain> {
   next: Size = 0,
 }
 
-fn start<N: Precision + Plain>(layout: Layout) -> Machine<N> {
+pub fn start<N: Precision + Plain>(layout: Layout) -> Machine<N> {
   var cells = List.filled(layout.size, N.exactly(0.0))
   for block in layout.blocks {
     for at in 0..block.numbers.size() { cells[block.start + at] = N.read(block.numbers, at) }
@@ -204,6 +204,7 @@ pub inline fn run_watched<N: Precision + Plain>(
   }
 
   claim if succeeds { stops_after<N>(program, layout, max_steps, result.steps) }
+  claim if fails problem { ends_in<N>(program, layout, max_steps, problem) }
 
   var machine = start<N>(layout)
   while not machine.is_finished(program) and machine.steps < max_steps {
@@ -228,8 +229,23 @@ pub fn run<N: Precision + Plain>(
   }
 
   claim if succeeds { stops_after<N>(program, layout, max_steps, result.steps) }
+  claim if fails problem { ends_in<N>(program, layout, max_steps, problem) }
 
   run_watched<N>(program, layout, max_steps, (_, _) => {})
+}
+
+// Takes up to this many more steps of a run that has no limit.
+pub fn Machine.advance(edit self, program: Program, layout: Layout, steps: Size) {
+  proved require is_on_course<N>(program, layout, self)
+  claim if succeeds { is_on_course<N>(program, layout, self) }
+  claim if fails problem { ends_in<N>(program, layout, Int.max_value(), problem) }
+
+  limit = @steps + steps
+  while not @is_finished(program) and @steps < limit {
+    invariant is_on_course<N>(program, layout, self)
+
+    _ = @step(program)
+  }
 }
 
 // The rest is for proofs, and describes a run with nothing watching it.
@@ -252,6 +268,12 @@ fn stepped<N: Precision + Plain>(before: Machine<N>, program: Program) -> Machin
   machine
 }
 
+fn mistake_in_step<N: Precision + Plain>(before: Machine<N>, program: Program) -> Mistake? {
+  var machine = copy before
+  _ = machine.step(program) catch problem { return problem }
+  none
+}
+
 pub spec fn goes_on<N: Precision + Plain>(
   program: Program,
   layout: Layout,
@@ -272,4 +294,30 @@ pub spec fn stops_after<N: Precision + Plain>(
   steps >= 0
     and not goes_on<N>(program, layout, max_steps, steps)
     and every earlier in 0..steps { goes_on<N>(program, layout, max_steps, earlier) }
+}
+
+// A run with no limit passes through this very state.
+pub spec fn is_on_course<N: Precision + Plain>(
+  program: Program,
+  layout: Layout,
+  machine: Machine<N>,
+) -> Bool {
+  machine.steps >= 0
+    and identical(state_after<N>(program, layout, machine.steps), machine)
+    and every earlier in 0..machine.steps { goes_on<N>(program, layout, Int.max_value(), earlier) }
+}
+
+// The run comes to a step that fails with this mistake.
+pub spec fn ends_in<N: Precision + Plain>(
+  program: Program,
+  layout: Layout,
+  max_steps: Int,
+  problem: Mistake,
+) -> Bool {
+  any steps in 0..max_steps {
+    state_after<N>(program, layout, steps) is some(machine)
+      and state_after<N>(program, layout, steps + 1) is none
+      and mistake_in_step(machine, program) == problem
+      and every earlier in 0..steps + 1 { goes_on<N>(program, layout, max_steps, earlier) }
+  }
 }

@@ -61,7 +61,7 @@ fn run(text: Str, inputs: Hull) -> Text {
   program = compiler.compile(text)
   values = machine.run<F64>(program, layout.of(program, inputs)).figures(program)
   var lines = ""
-  for at, figure in program.figures { lines.add("{figure.name} = {values[at]}\n") }
+  for at, figure in program.figures { lines.add(trace_report.figure_line(figure.name, values[at])) }
   lines
 }
 

@@ -1,10 +1,13 @@
 // Repeats each operation of an ordinary run in wide floats, and finds the blame for their
 // difference. The shadow stays on the ordinary run's path. If it would have left that, wide floats
 // also go on alone from there, on another core.
+//
+// The ordinary run is the plain machine's, a stretch ahead on a core of its own. It alone decides
+// the figures, any mistake and when a trace ends.
 import parallel
-import ./evidence { Trace }
+import ./evidence { Evidence, Trace }
 import ./layout { Layout }
-import ./machine
+import ./machine { Machine }
 import ./mistake { Mistake }
 import ./notebook
 import ./plan { Plan }
@@ -18,55 +21,120 @@ pub type OwnPath = finished(List<Wide>) | failed(Mistake) | too_long
 // Another precision or another form of a formula may need more passes of a `while`, or never stop.
 pub fn step_allowance(ordinary_steps: Int) -> Int { 50 * ordinary_steps + 100_000 }
 
-// The shadow looks up after this many steps, to see if a run has split off from it.
-const steps_per_look = 50_000
+// The ordinary run is at least this many steps ahead of the shadow. Its lead grows, since the
+// shadow goes at an uneven pace, and the two wait for each other after each stretch.
+const usual_stretch = 1 << 18
 
 // Also returns the shadow's own path, if that isn't the ordinary one.
 pub fn follow(
   program: Program,
   layout: Layout,
   least_room: Size = tracer.usual_room,
+  stretch: Size = usual_stretch,
 ) -> (Trace, OwnPath?) {
+  require stretch > 0
+
+  claim if succeeds and machine.run<F64>(program, layout) returns plain {
+    result.0.has_figures(plain.figures(program))
+  }
+
+  // It fails just when a plain run does, and with the same mistake.
+  claim if machine.run<F64>(program, layout) returns _ { succeeds }
+  claim if machine.run<F64>(program, layout) fails problem { fails own and own == problem }
+
+  var ordinary = machine.start<F64>(layout), escort = Escort.new(program, layout, least_room)
+  while not ordinary.is_finished(program) {
+    invariant machine.is_on_course<F64>(program, layout, ordinary)
+
+    reached = ordinary.steps
+    _ = parallel.both_complete(
+      () => escort.catch_up(program, reached),
+      () => ordinary.advance(program, layout, stretch + reached / 4),
+    )
+  }
+
+  escort.catch_up(program, ordinary.steps)
+  found = escort.findings(program, ordinary)
+  (found, escort.own_path(program, layout, ordinary.steps))
+}
+
+// The runs in wide floats that go along with an ordinary one.
+type Escort {
+  planned: Plan,
+  shadow: Tracer,
+  alone: Tracer? = none,
+  has_shadow_failed: Bool = false,
+  has_alone_failed: Bool = false,
+}
+
+fn Escort.new(program: Program, layout: Layout, least_room: Size) -> Escort {
   planned = plan.of(program)
-  var shadow = tracer.start(planned, layout, true, least_room), alone: Tracer? = none
-  var has_failed = false
-  while not shadow.is_finished(planned) {
-    steps = max(shadow.steps(planned), 0)
-    {
-      if edit alone is some(other) and not has_failed {
-        // Neither waits long for the other, and the run that's alone stays within its allowance.
-        limit = step_allowance(steps)
-        (_, has_failed) = parallel.both_complete(
-          () => shadow.run(program, planned, limit),
-          () => {
-            other.run(program, planned, limit) catch _ { return true }
-            false
-          },
-        )
-      } else {
-        shadow.run(program, planned, steps + steps_per_look)
-        if shadow.take_parting() is some(other) { alone = other }
-      }
-    } catch _ {
-      _ = machine.run<F64>(program, layout)
-      panic("the plain machine fails where the tracer does")
-    }
+  Escort { shadow: tracer.start(planned, layout, true, least_room), planned }
+}
+
+// Takes each run past this many steps. It may go a little further, and so meet a mistake before the
+// ordinary run has.
+fn Escort.catch_up(edit self, program: Program, steps: Int) {
+  if @has_shadow_failed { return }
+  if edit @alone is some(other) and not @has_alone_failed {
+    (@has_shadow_failed, @has_alone_failed) = parallel.both_complete(
+      () => fails_by(edit @shadow, program, @planned, steps),
+      () => fails_by(edit other, program, @planned, steps),
+    )
+  } else {
+    @has_shadow_failed = fails_by(edit @shadow, program, @planned, steps)
+    if @shadow.take_parting() is some(other) { @alone = other }
+  }
+}
+
+fn fails_by(edit run: Tracer, program: Program, planned: Plan, max_steps: Int) -> Bool {
+  run.run(program, planned, max_steps) catch _ { return true }
+  false
+}
+
+fn Escort.findings(edit self, program: Program, ordinary: Machine<F64>) -> Trace {
+  claim result.has_figures(ordinary.figures(program))
+
+  values = ordinary.figures(program)
+  shadowed = @figures_if_agreed(program, values, ordinary.steps)
+    else panic("the shadow has strayed from the ordinary run")
+  Trace {
+    figures: List.filled_by(values.size, at => Evidence { ..shadowed[at], ordinary: values[at] }),
+    incidents: @shadow.incidents,
+    operations: @shadow.operations(@planned),
+    steps: ordinary.steps,
+  }
+}
+
+// The shadow keeps doubles of its own, which its blame is worked out from. Unless those end just as
+// the ordinary run did, it has been explaining some other run.
+fn Escort.figures_if_agreed(
+  edit self,
+  program: Program,
+  values: [F64],
+  steps: Int,
+) -> List<Evidence>? {
+  if @has_shadow_failed or not @shadow.is_finished(@planned) or @shadow.steps(@planned) != steps {
+    return none
   }
 
-  found = Trace {
-    figures: shadow.figures(program),
-    incidents: shadow.incidents,
-    operations: shadow.operations(planned),
-    steps: shadow.steps(planned),
+  shadowed = @shadow.figures(program)
+  if every at, value in values { is_same_double(shadowed[at].ordinary, value) } {
+    shadowed
+  } else {
+    none
+  }
+}
+
+fn is_same_double(a: F64, b: F64) -> Bool { a.bits() == b.bits() or (a.is_nan() and b.is_nan()) }
+
+fn Escort.own_path(edit self, program: Program, layout: Layout, ordinary_steps: Int) -> OwnPath? {
+  edit other = @alone else return none
+  if @has_alone_failed or fails_by(edit other, program, @planned, step_allowance(ordinary_steps)) {
+    return failure(program, layout, ordinary_steps)
   }
 
-  edit other = alone else return (found, none)
-  if has_failed { return (found, failure(program, layout, found.steps)) }
-  other.run(program, planned, step_allowance(found.steps)) catch _ {
-    return (found, failure(program, layout, found.steps))
-  }
-
-  (found, outcome(other, program, planned, found.steps))
+  outcome(other, program, @planned, ordinary_steps)
 }
 
 // Runs wide floats alone from the start, and takes notes for `own_path`.

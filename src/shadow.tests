@@ -178,8 +178,11 @@ fn plain_own_path(program: Program, memory: Layout, ordinary_steps: Int) -> OwnP
 fn expect_same_as_plain(text: Str, inputs: Hull, room: Size = tracer.usual_room) {
   program = compiler.compile(text)
   memory = layout.of(program, inputs)
+
+  // A cramped run also has short stretches, so that it stops and starts inside its loops.
+  stretch = if room < tracer.usual_room { 37 } else { usual_stretch }
   expected = plain_shadow.follow(program, memory) catch mistake {
-    _ = follow(program, memory, room) catch e {
+    _ = follow(program, memory, room, stretch) catch e {
       expect e == mistake
       return
     }
@@ -187,7 +190,7 @@ fn expect_same_as_plain(text: Str, inputs: Hull, room: Size = tracer.usual_room)
     panic("only the plain shadow failed")
   }
 
-  (found, path) = follow(program, memory, room)
+  (found, path) = follow(program, memory, room, stretch)
   expect spelled_out(found) == spelled_out(expected)
   expected_path = plain_own_path(program, memory, expected.steps)
   expect own_path(program, memory, expected.steps, no_notes()) == expected_path
@@ -287,4 +290,18 @@ test "batches of passes are traced as the plain shadow traces them" (seed: u64, 
     hull.parse(samples.tangle_hull(edit rng)),
     if is_cramped { 100 } else { tracer.usual_room },
   )
+}
+
+fn agrees_with_run_on(inputs: Str) -> Bool {
+  program = compiler.compile("input a, n  r = 0  for i in 1..n \{ r = a }  show r")
+  var escort = Escort.new(program, layout.of(program, hull.parse("a = 0.1  n = 2")), 100)
+  escort.catch_up(program, 100)
+  ordinary = machine.run<F64>(program, layout.of(program, hull.parse(inputs)))
+  escort.figures_if_agreed(program, ordinary.figures(program), ordinary.steps) is not none
+}
+
+test agrees_with_run_on {
+  "a = 0.1  n = 2"                 => true
+  "a = 0.10000000000000002  n = 2" => false
+  "a = 0.1  n = 3"                 => false
 }

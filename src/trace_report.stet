@@ -1,8 +1,9 @@
 // The report that `trace` prints.
 import ./accuracy
 import ./blame { Cancellation, Share }
-import ./evidence { Evidence, Incident }
+import ./evidence { Evidence, Incident, Trace }
 import ./layout { Layout }
+import ./machine
 import ./program { Program, Site, SiteId }
 import ./shadow { OwnPath }
 import ./wide { Wide }
@@ -18,26 +19,60 @@ const max_listed_shares = 10
 // A cancellation isn't named unless it magnified a share by this much.
 const least_gain = 4.0
 
-pub fn write(program: Program, layout: Layout) -> Text {
-  (found, own_path) = shadow.follow(program, layout)
-  has_parted = found.has_parted()
+// How both `run` and `trace` print a figure.
+pub fn figure_line(name: Str, value: F64) -> Text { "{name} = {value}\n" }
 
-  var out = ""
-  for at, figure in program.figures {
-    evidence = found.figures[at]
-    out.add("{figure.name} = {evidence.ordinary}\n")
-    if own_path is some(path) { out.add("  {own_path_line(path, at, evidence.ordinary)}\n") }
-    speaker = if has_parted { "Kept to the ordinary branches, the shadow" } else { "The shadow" }
-    out.add("  {speaker} gives {agreement(evidence.ordinary, evidence.shadow)}.\n")
-    if evidence.digits() < sound_digits { explain(edit out, program, evidence) }
-    out.add("\n")
+// Shadowing never changes an ordinary result, or an ordinary mistake.
+pub fn write(program: Program, layout: Layout) -> Text {
+  claim if machine.run<F64>(program, layout) returns plain {
+    succeeds and every at, figure in program.figures {
+      result.contains(figure_line(figure.name, plain.figures(program)[at]))
+    }
   }
 
+  claim if machine.run<F64>(program, layout) fails problem { fails own and own == problem }
+
+  (found, own_path) = shadow.follow(program, layout)
+  var out = ""
+  for at, figure in program.figures {
+    invariant every earlier in 0..at {
+      out.contains(figure_line(program.figures[earlier].name, found.figures[earlier].ordinary))
+    }
+
+    out.add(figure_line(figure.name, found.figures[at].ordinary))
+    out.add(commentary(program, found, own_path, at))
+  }
+
+  out.add(ending(program, found))
+  out
+}
+
+fn commentary(program: Program, found: Trace, own_path: OwnPath?, figure: Size) -> Text {
+  evidence = found.figures[figure]
+  var out = ""
+  if own_path is some(path) {
+    out.add("  {own_path_line(path, figure, evidence.ordinary)}\n")
+  }
+
+  speaker = if found.has_parted() {
+    "Kept to the ordinary branches, the shadow"
+  } else {
+    "The shadow"
+  }
+
+  out.add("  {speaker} gives {agreement(evidence.ordinary, evidence.shadow)}.\n")
+  if evidence.digits() < sound_digits { explain(edit out, program, evidence) }
+  out.add("\n")
+  out
+}
+
+fn ending(program: Program, found: Trace) -> Text {
+  var out = ""
   for site, incident in found.incidents {
     describe(edit out, program, program.sites[site], incident)
   }
 
-  if not has_parted {
+  if not found.has_parted() {
     out.add("The shadow would have taken every branch the same way.\n")
   }
 
