@@ -1,11 +1,38 @@
 // Whole numbers as fixed runs of 64-bit limbs, with the lowest limb first.
+part proofs/limbs
 
 import u128 { U128 }
 
 pub const top_bit: u64 = 1 << 63
 
+// What a 1 in limb n is worth.
+pub spec fn weight(n: Int) -> Int {
+  claim result >= 1
+
+  if n <= 0 { 1 } else { (1 << 64) * weight(n - 1) }
+}
+
+// The number that the lowest n limbs make.
+pub spec fn lowest(number: [u64], n: Int) -> Int {
+  require n <= number.size
+
+  claim 0 <= result < weight(n)
+
+  if n <= 0 { 0 } else { lowest(number, n - 1) + number[n - 1] * weight(n - 1) }
+}
+
+pub spec fn value(number: [u64]) -> Int { lowest(number, number.size) }
+
+// The whole number is exactly top / bottom, or else it's the odd one of the two on either side.
+pub spec fn is_sticky(whole: Int, top: Int, bottom: Int) -> Bool {
+  whole * bottom == top or (whole % 2 == 1 and (whole - 1) * bottom < top < (whole + 1) * bottom)
+}
+
 // Returns a + b + carry, and the carry out. The compiler turns a run of these into add-with-carry.
 inline fn add_carrying(a: u64, b: u64, carry: u64) -> (u64, u64) {
+  claim result.1 <= 1
+  claim if carry <= 1 { result.0 + result.1 * (1 << 64) == a + b + carry }
+
   partial = a +% b
   total = partial +% carry
   (total, u64(partial < a) | u64(total < partial))
@@ -15,8 +42,16 @@ inline fn add_carrying(a: u64, b: u64, carry: u64) -> (u64, u64) {
 pub inline fn add(edit total: [u64], other: [u64]) -> Bool {
   require total.size == other.size
 
+  claim value(total) + Int(result) * weight(total.size) == value(old total) + value(other)
+
   var carry: u64 = 0
-  for i in 0..total.size { (total[i], carry) = add_carrying(total[i], other[i], carry) }
+  for i in 0..total.size {
+    invariant carry <= 1 and every j in i..total.size { total[j] == (old total)[j] }
+    invariant lowest(total, i) + carry * weight(i) == lowest(old total, i) + lowest(other, i)
+
+    (total[i], carry) = add_carrying(total[i], other[i], carry)
+  }
+
   carry != 0
 }
 
@@ -24,20 +59,35 @@ pub inline fn add(edit total: [u64], other: [u64]) -> Bool {
 pub inline fn subtract(edit total: [u64], other: [u64]) {
   require total.size == other.size
 
+  claim if value(old total) >= value(other) { value(total) == value(old total) - value(other) }
+
   var borrow: u64 = 0
   for i in 0..total.size {
+    invariant borrow <= 1 and every j in i..total.size { total[j] == (old total)[j] }
+    invariant lowest(total, i) - borrow * weight(i) == lowest(old total, i) - lowest(other, i)
+
+    spec owed = borrow
     before = total[i]
     partial = before -% other[i]
     total[i] = partial -% borrow
     borrow = u64(before < other[i]) | u64(partial < borrow)
+    prove total[i] - borrow * (1 << 64) == before - other[i] - owed
   }
 }
 
 // Adds 1, and returns true if that carries out of the top.
 pub inline fn increment(edit number: [u64]) -> Bool {
-  for edit limb in number {
-    limb = limb +% 1
-    if limb != 0 { return false }
+  claim value(number) + Int(result) * weight(number.size) == value(old number) + 1
+
+  for i in 0..number.size {
+    invariant every j in i..number.size { number[j] == (old number)[j] }
+    invariant lowest(number, i) + weight(i) == lowest(old number, i) + 1
+
+    number[i] +%= 1
+    if number[i] != 0 {
+      proof same_above(number, old number, i + 1, number.size)
+      return false
+    }
   }
 
   true
@@ -46,6 +96,8 @@ pub inline fn increment(edit number: [u64]) -> Bool {
 // Returns -1, 0 or 1 as `a` is less than, equal to or greater than `b`.
 pub inline fn compare(a: [u64], b: [u64]) -> Int {
   require a.size == b.size
+
+  claim result == (value(a) - value(b)).sign()
 
   for i in reverse 0..a.size {
     if a[i] != b[i] {
@@ -56,45 +108,135 @@ pub inline fn compare(a: [u64], b: [u64]) -> Int {
   0
 }
 
-pub inline fn is_zero(number: [u64]) -> Bool { number.all(limb => limb == 0) }
+pub inline fn is_zero(number: [u64]) -> Bool {
+  claim result == (value(number) == 0)
+
+  proof zero_limbs(number, number.size)
+  number.all(limb => limb == 0)
+}
 
 // Shifts right. If any 1 falls off the end, the lowest bit is set, so that a later rounding can
 // tell an exact half from a little more than half.
 pub inline fn shift_right_sticky(edit number: [u64], distance: Int) {
   require distance >= 0, number.size > 0
 
+  claim is_sticky(value(number), value(old number), 1 << distance)
+
   whole = min(distance / 64, number.size)
+  has_lost_limbs = whole > 0 and drop_limbs(edit number, whole)
+  spec moved = value(number)
   bits = distance % 64
-  var lost: u64 = 0
-  if whole > 0 {
-    for i in 0..whole { lost |= number[i] }
-    for i in 0..number.size {
-      number[i] = if i + whole < number.size { number[i + whole] } else { 0 }
+  has_lost_bits = bits > 0 and drop_bits(edit number, bits)
+  proof two_drops(
+    value(old number),
+    moved,
+    value(number),
+    distance,
+    whole,
+    number.size,
+    has_lost_limbs,
+    has_lost_bits,
+  )
+  mark_inexact(edit number, has_lost_limbs or has_lost_bits)
+}
+
+// Sets the lowest bit, if the number has been cut short.
+pub inline fn mark_inexact(edit number: [u64], is_inexact: Bool) {
+  require number.size > 0
+
+  claim value(number) == value(old number) + Int(is_inexact and value(old number) % 2 == 0)
+
+  number[0] |= u64(is_inexact)
+  proof {
+    same_above(number, old number, 1, number.size)
+    parity(old number, number.size)
+  }
+}
+
+// The whole number is top / bottom, rounded down, and `is_inexact` says if that left anything.
+spec fn is_quotient(whole: Int, is_inexact: Bool, top: Int, bottom: Int) -> Bool {
+  whole * bottom <= top < (whole + 1) * bottom and is_inexact == (whole * bottom != top)
+}
+
+// These two shift right, and return true if any 1 falls off the end.
+inline fn drop_limbs(edit number: [u64], whole: Size) -> Bool {
+  require whole <= number.size
+
+  claim is_quotient(value(number), result, value(old number), weight(whole))
+
+  has_lost = not is_zero(number[..whole])
+  for i in 0..number.size {
+    invariant every j in 0..number.size {
+      number[j]
+        == if j >= i {
+          (old number)[j]
+        } else if j + whole < number.size {
+          (old number)[j + whole]
+        } else {
+          0
+        }
     }
+
+    number[i] = if i + whole < number.size { number[i + whole] } else { 0 }
   }
 
-  if bits > 0 {
-    lost |= number[0] <<% (64 - bits)
-    for i in 1..number.size {
-      number[i - 1] = (number[i - 1] >> bits) | (number[i] <<% (64 - bits))
-    }
-
-    number[number.size - 1] >>= bits
+  proof {
+    moved_by_limbs(number, old number, whole, number.size)
+    same_below(old number, (old number)[..whole], whole)
   }
 
-  number[0] |= u64(lost != 0)
+  has_lost
+}
+
+inline fn drop_bits(edit number: [u64], bits: Int) -> Bool {
+  require number.size > 0, 0 <= bits < 64
+
+  claim is_quotient(value(number), result, value(old number), 1 << bits)
+
+  lost = shifted_down(number[0], 0, bits)
+  for i in 0..number.size {
+    invariant every j in i..number.size { number[j] == (old number)[j] }
+    invariant lowest(number, i) * (1 << bits) + (old number)[0] % (1 << bits)
+      == lowest(old number, i) + ((old number).get(i) else 0) % (1 << bits) * weight(i)
+
+    above = if i + 1 < number.size { number[i + 1] } else { 0 }
+    spec limb = number[i]
+    number[i] = shifted_down(above, number[i], bits)
+    proof multiply_both_sides(
+      number[i] * (1 << bits) + limb % (1 << bits),
+      limb + above % (1 << bits) * (1 << 64),
+      weight(i),
+    )
+  }
+
+  lost != 0
 }
 
 // Returns the lower limb of a pair that's shifted right.
 pub inline fn shifted_down(high: u64, low: u64, bits: Int) -> u64 {
   require 0 <= bits < 64
 
+  claim result * (1 << bits) + low % (1 << bits) == low + high % (1 << bits) * (1 << 64) by {
+    cases bits
+  }
+
   (low >> bits) | ((high <<% 1) <<% (63 - bits))
+}
+
+// What a shift to the left pushes out of a limb.
+pub spec fn spill(limb: u64, bits: Int) -> Int {
+  require 0 <= bits < 64
+
+  limb * (1 << bits) / (1 << 64)
 }
 
 // Returns the upper limb of a pair that's shifted left.
 pub inline fn shifted_up(high: u64, low: u64, bits: Int) -> u64 {
   require 0 <= bits < 64
+
+  claim result + spill(high, bits) * (1 << 64) == high * (1 << bits) + spill(low, bits) by {
+    cases bits
+  }
 
   (high <<% bits) | ((low >> 1) >> (63 - bits))
 }
@@ -175,24 +317,73 @@ pub inline fn row_difference(a: Row, b: Row, has_borrowed: Bool) -> Row {
 
 // Shifts left until the top bit is set, and returns the distance. Returns none for zero.
 pub inline fn normalize(edit number: [u64]) -> Int? {
-  highest = try number.find_last_where(limb => limb != 0)
-  whole = number.size - 1 - highest
-  bits = number[highest].leading_zeros()
-  if whole > 0 {
-    for i in reverse 0..number.size {
-      number[i] = if i >= whole { number[i - whole] } else { 0 }
-    }
+  claim (result is none) == (value(old number) == 0)
+  claim if result is some(distance) {
+    0 <= distance < 64 * number.size
+      and value(number) == value(old number) * (1 << distance)
+      and number[number.size - 1] >= top_bit
   }
 
-  if bits > 0 {
-    for i in reverse 1..number.size {
-      number[i] = (number[i] <<% bits) | (number[i - 1] >> (64 - bits))
-    }
-
-    number[0] = number[0] <<% bits
+  proof zero_limbs(number, number.size)
+  highest = try number.find_last_where(limb => limb != 0)
+  whole = number.size - 1 - highest
+  if whole > 0 { raise_limbs(edit number, whole) }
+  bits = raise_bits(edit number)
+  proof {
+    weight_is_shift(whole)
+    shift_of_sum(64 * whole, bits)
   }
 
   64 * whole + bits
+}
+
+inline fn raise_limbs(edit number: [u64], whole: Size) {
+  proved require whole < number.size
+    and every i in number.size - whole..number.size { number[i] == 0 }
+  claim value(number) == value(old number) * weight(whole)
+  claim number[number.size - 1] == (old number)[number.size - 1 - whole]
+
+  for i in reverse 0..number.size {
+    invariant every j in 0..number.size {
+      number[j]
+        == if j < i { (old number)[j] } else if j >= whole { (old number)[j - whole] } else { 0 }
+    }
+
+    number[i] = if i >= whole { number[i - whole] } else { 0 }
+  }
+
+  proof {
+    moved_by_limbs(old number, number, whole, number.size)
+    zero_limbs(number, whole)
+  }
+}
+
+inline fn raise_bits(edit number: [u64]) -> Int {
+  proved require number.size > 0 and number[number.size - 1] != 0
+  claim 0 <= result < 64 and value(number) == value(old number) * (1 << result)
+  claim number[number.size - 1] >= top_bit
+
+  bits = number[number.size - 1].leading_zeros()
+  proof fills_limb(number[number.size - 1])
+  var below: u64 = 0
+  for i in 0..number.size {
+    invariant every j in i..number.size { number[j] == (old number)[j] }
+    invariant if i > 0 { below == (old number)[i - 1] }
+    invariant if i == number.size { number[i - 1] >= top_bit }
+    invariant lowest(number, i) + spill(below, bits) * weight(i)
+      == lowest(old number, i) * (1 << bits)
+
+    limb = number[i]
+    number[i] = shifted_up(limb, below, bits)
+    proof multiply_both_sides(
+      number[i] + spill(limb, bits) * (1 << 64),
+      limb * (1 << bits) + spill(below, bits),
+      weight(i),
+    )
+    below = limb
+  }
+
+  bits
 }
 
 // Sets `product` to a × b.

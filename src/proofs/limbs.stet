@@ -1,0 +1,107 @@
+// Facts about the numbers that runs of limbs make.
+part of limbs
+
+pub proof fn weight_is_shift(n: Int) {
+  require n >= 0
+
+  claim weight(n) == 1 << (64 * n)
+
+  if n > 0 {
+    weight_is_shift(n - 1)
+    shift_of_sum(64 * (n - 1), 64)
+  }
+}
+
+proof fn weight_of_sum(m: Int, n: Int) {
+  require m >= 0, n >= 0
+
+  claim weight(m + n) == weight(m) * weight(n)
+
+  if m > 0 { weight_of_sum(m - 1, n) }
+}
+
+pub proof fn same_below(a: [u64], b: [u64], n: Int) {
+  require n <= a.size, n <= b.size, every i in 0..n { a[i] == b[i] }
+
+  claim lowest(a, n) == lowest(b, n)
+}
+
+proof fn same_above(a: [u64], b: [u64], from: Int, n: Int) {
+  require 0 <= from <= n, n <= a.size, n <= b.size, every i in from..n { a[i] == b[i] }
+
+  claim lowest(a, n) - lowest(a, from) == lowest(b, n) - lowest(b, from)
+
+  if n > from { same_above(a, b, from, n - 1) }
+}
+
+proof fn zero_limbs(number: [u64], n: Int) {
+  require 0 <= n <= number.size
+
+  claim (lowest(number, n) == 0) == every i in 0..n { number[i] == 0 }
+
+  if n > 0 { zero_limbs(number, n - 1) }
+}
+
+pub proof fn parity(number: [u64], n: Int) {
+  require 1 <= n <= number.size
+
+  claim lowest(number, n) % 2 == number[0] % 2
+
+  if n > 1 {
+    parity(number, n - 1)
+    prove lowest(number, n) == lowest(number, n - 1) + (1 << 64) * (number[n - 1] * weight(n - 2))
+  }
+}
+
+proof fn moved_by_limbs(small: [u64], large: [u64], whole: Int, n: Int) {
+  require 0 <= whole <= large.size, 0 <= n <= small.size
+  require every i in 0..n {
+    small[i] == if i + whole < large.size { large[i + whole] } else { 0 }
+  }
+
+  claim lowest(small, n) * weight(whole) + lowest(large, whole)
+    == lowest(large, min(n + whole, large.size))
+
+  if n > 0 {
+    moved_by_limbs(small, large, whole, n - 1)
+    weight_of_sum(n - 1, whole)
+    multiply_both_sides(weight(n - 1 + whole), weight(n - 1) * weight(whole), small[n - 1])
+  }
+}
+
+// Shifting out a limb's leading zeros sets its top bit, and loses nothing.
+pub proof fn fills_limb(limb: u64) {
+  require limb != 0
+
+  claim limb.leading_zeros() < 64
+  claim top_bit <= limb * (1 << limb.leading_zeros()) < 1 << 64
+  claim spill(limb, limb.leading_zeros()) == 0
+}
+
+// Dropping whole limbs and then bits divides by 2^distance, even if that's more than there are.
+proof fn two_drops(
+  before: Int,
+  moved: Int,
+  after: Int,
+  distance: Int,
+  whole: Int,
+  size: Int,
+  has_lost_limbs: Bool,
+  has_lost_bits: Bool,
+) {
+  require distance >= 0, size >= 0, whole == min(distance / 64, size), 0 <= before < weight(size)
+  require is_quotient(moved, has_lost_limbs, before, weight(whole))
+  require is_quotient(after, has_lost_bits, moved, 1 << (distance % 64))
+
+  claim is_quotient(after, has_lost_limbs or has_lost_bits, before, 1 << distance)
+
+  weight_is_shift(whole)
+  shift_of_sum(64 * whole, distance - 64 * whole)
+  if whole == size {
+    prove moved == 0 and after == 0
+    mul_monotonic(1, 1 << (distance - 64 * whole), weight(whole))
+  } else {
+    mul_monotonic(after * (1 << (distance % 64)) + Int(has_lost_bits), moved, weight(whole))
+    mul_monotonic(moved + 1, (after + 1) * (1 << (distance % 64)), weight(whole))
+  }
+}
