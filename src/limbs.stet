@@ -248,6 +248,10 @@ pub type Row = [u64; 8]
 pub inline fn row_shifted_down(row: Row, above: u64, bits: Int) -> Row {
   require 0 <= bits < 64
 
+  claim value(result) * (1 << bits) + row[0] % (1 << bits)
+    == value(row) + above % (1 << bits) * (1 << 512)
+  claim result[7] == shifted_down(above, row[7], bits)
+
   var next = [u64(0); 8], shifted = [u64(0); 8]
   for k in 0..8 { next[k] = row[(k + 1) & 7] }
   for k in 0..8 {
@@ -255,12 +259,18 @@ pub inline fn row_shifted_down(row: Row, above: u64, bits: Int) -> Row {
   }
 
   for k in 0..8 { shifted[k] = shifted_down(next[k], row[k], bits) }
+  proof each_shifted_down(shifted, row, above, bits, 8)
   shifted
 }
 
 // Shifts left, bringing in bits from the limb `below`.
 pub inline fn row_shifted_up(row: Row, below: u64, bits: Int) -> Row {
   require 0 <= bits < 64
+
+  claim result[7] == shifted_up(row[7], row[6], bits)
+
+  claim value(result) + spill(row[7], bits) * (1 << 512)
+    == value(row) * (1 << bits) + spill(below, bits)
 
   var previous = [u64(0); 8], shifted = [u64(0); 8]
   for k in 0..8 { previous[k] = row[(k + 7) & 7] }
@@ -269,50 +279,90 @@ pub inline fn row_shifted_up(row: Row, below: u64, bits: Int) -> Row {
   }
 
   for k in 0..8 { shifted[k] = shifted_up(row[k], previous[k], bits) }
+  proof each_shifted_up(shifted, row, below, bits, 8)
   shifted
 }
 
 const limb_bits: Row = [1, 2, 4, 8, 16, 32, 64, 128]
 
-// Returns a + b, and true if that carries out of the top. There's a bit for each limb that starts a
-// carry and for each that would pass one on, so one small addition finds every limb that gets one.
+// Returns a + b, and true if that carries out of the top.
 pub inline fn row_sum(a: Row, b: Row) -> (Row, Bool) {
-  var total = [u64(0); 8], starts: u32 = 0, passes: u32 = 0
+  claim value(result.0) + Int(result.1) * (1 << 512) == value(a) + value(b)
+
+  var total = [u64(0); 8]
   for k in 0..8 { total[k] = a[k] +% b[k] }
+  spec partial = total
+  carries = carries_into(
+    limbs_where(k => total[k] < a[k]),
+    limbs_where(k => total[k] == u64.max_value()),
+    false,
+  )
   for k in 0..8 {
-    starts |= if total[k] < a[k] { u32(1) << k } else { 0 }
-  }
+    invariant every j in 0..8 {
+      total[j] == if j < k and has_limb(carries, j) { partial[j] +% 1 } else { partial[j] }
+    }
 
-  for k in 0..8 {
-    passes |= if total[k] == u64.max_value() { u32(1) << k } else { 0 }
-  }
-
-  carries = u64(((starts <<% 1) +% passes) ^ passes)
-  for k in 0..8 {
     total[k] = if (carries & limb_bits[k]) != 0 { total[k] +% 1 } else { total[k] }
   }
 
+  proof carried(total, a, b, carries, 8)
   (total, carries >= 256)
 }
 
 // Returns a - b, less 1 more if `has_borrowed`. The result mustn't be negative.
 pub inline fn row_difference(a: Row, b: Row, has_borrowed: Bool) -> Row {
-  var rest = [u64(0); 8], starts: u32 = 0, passes: u32 = 0
+  claim if value(a) >= value(b) + Int(has_borrowed) {
+    value(result) == value(a) - value(b) - Int(has_borrowed)
+  }
+
+  var rest = [u64(0); 8]
   for k in 0..8 { rest[k] = a[k] -% b[k] }
+  spec partial = rest
+  borrows =
+    carries_into(limbs_where(k => a[k] < b[k]), limbs_where(k => a[k] == b[k]), has_borrowed)
   for k in 0..8 {
-    starts |= if a[k] < b[k] { u32(1) << k } else { 0 }
-  }
+    invariant every j in 0..8 {
+      rest[j] == if j < k and has_limb(borrows, j) { partial[j] -% 1 } else { partial[j] }
+    }
 
-  for k in 0..8 {
-    passes |= if a[k] == b[k] { u32(1) << k } else { 0 }
-  }
-
-  borrows = u64(((starts <<% 1) +% u32(has_borrowed) +% passes) ^ passes)
-  for k in 0..8 {
     rest[k] = if (borrows & limb_bits[k]) != 0 { rest[k] -% 1 } else { rest[k] }
   }
 
+  proof carried(a, rest, b, borrows, 8)
   rest
+}
+
+spec fn has_limb(set: u64, k: Int) -> Bool {
+  require 0 <= k <= 8
+
+  ((set >> k) & 1) == 1
+}
+
+inline fn limbs_where(is_in: fn(Size) -> Bool) -> u32 {
+  claim result < 256 and every k in 0..8 { has_limb(result, k) == is_in(k) }
+
+  var set: u32 = 0
+  for k in 0..8 {
+    set |= if is_in(k) { u32(1) << k } else { 0 }
+  }
+
+  set
+}
+
+// There's a bit for each limb that starts a carry and for each that would pass one on, so one small
+// addition finds every limb that gets one.
+inline fn carries_into(starts: u32, passes: u32, has_carry_in: Bool) -> u64 {
+  proved require starts < 256 and passes < 256
+  proved require every k in 0..8 { not (has_limb(starts, k) and has_limb(passes, k)) }
+  claim has_limb(result, 0) == has_carry_in and has_limb(result, 8) == (result >= 256)
+  claim every k in 0..8 {
+    has_limb(result, k + 1)
+      == (has_limb(starts, k) or (has_limb(passes, k) and has_limb(result, k)))
+  }
+
+  claim every k in 0..8 { has_limb(result, k) == ((result & limb_bits[k]) != 0) }
+
+  u64(((starts <<% 1) +% u32(has_carry_in) +% passes) ^ passes)
 }
 
 // Shifts left until the top bit is set, and returns the distance. Returns none for zero.

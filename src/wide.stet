@@ -1,6 +1,7 @@
 // A software float with a 512-bit significand. Each operation rounds once, to nearest with ties to
 // even. Zeros, infinities and NaN behave as in IEEE 754, but there are no subnormal numbers.
-import ./limbs { top_bit }
+import ./limbs { top_bit, value }
+import ./rounding { digits, rounds }
 
 pub const precision = 512
 
@@ -25,6 +26,8 @@ pub const nan = Wide { kind: :nan }
 pub type Unrounded = [u64; 9]
 
 inline fn Wide.unrounded(self) -> Unrounded {
+  claim value(result) == digits(self) * (1 << 64)
+
   var number = [u64(0); 9]
   number[1..].copy_from(@significand)
   number
@@ -33,9 +36,36 @@ inline fn Wide.unrounded(self) -> Unrounded {
 // Rounds number × 2^(exponent - 64). If bits were dropped from the number, it must have at most a
 // few leading zeros, or normalizing would shift its sticky bit up to where it counts.
 pub fn rounded(is_negative: Bool, exponent: Int, take number: Unrounded) -> Wide {
+  claim if value(number) == 0 {
+    result == zero
+  } else {
+    any shift in 0..576 {
+      rounds(result, is_negative, value(number) * (1 << shift), exponent - shift)
+    }
+  }
+
+  claim if value(number) >= 1 << 574 { rounds(result, is_negative, value(number), exponent) }
+
+  spec given = value(number)
   shift = limbs.normalize(edit number) else return zero
-  var significand = [u64(0); 8], scale = exponent - shift
+  prove if given >= 1 << 574 { shift <= 1 } by {
+    if shift >= 2 {
+      shift_of_sum(2, shift - 2)
+      mul_monotonic(4, 1 << shift, given)
+    }
+  }
+
+  rounded_in_full(is_negative, exponent - shift, number)
+}
+
+inline fn rounded_in_full(is_negative: Bool, exponent: Int, number: Unrounded) -> Wide {
+  proved require number[8] >= top_bit
+  claim value(number) >= 1 << 575 and rounds(result, is_negative, value(number), exponent)
+
+  var significand = [u64(0); 8], scale = exponent
   significand.copy_from(number[1..])
+  prove value(number) == value(significand) * (1 << 64) + number[0]
+  proof limbs.parity(significand, 8)
   rounds_up = number[0] > top_bit or (number[0] == top_bit and (significand[0] & 1) == 1)
   if rounds_up and limbs.increment(edit significand) {
     significand[7] = top_bit
@@ -49,9 +79,11 @@ pub fn rounded(is_negative: Bool, exponent: Int, take number: Unrounded) -> Wide
 
 // Each `set_` method works in place, since a value that has just been written is slow to copy. It
 // returns the nearest double, while the top limb is at hand.
-pub fn Wide.set(edit self, value: Wide) -> F64 {
-  self = value
-  value.to_float()
+pub fn Wide.set(edit self, other: Wide) -> F64 {
+  claim self == other
+
+  self = other
+  other.to_float()
 }
 
 inline fn Wide.set_finite(
@@ -71,13 +103,17 @@ inline fn Wide.set_rounded_limbs(
   exponent: Int,
   number: Unrounded,
 ) -> F64 {
+  claim if number[8] >= top_bit { rounds(self, is_negative, value(number), exponent) }
+
   [guard, l0, l1, l2, l3, l4, l5, l6, l7] = number
   lowest = l0 +% u64((guard | (l0 & 1)) > top_bit)
   if lowest < l0 or not -max_exponent <= exponent <= max_exponent {
     return @set(rounded(is_negative, exponent, [guard, l0, l1, l2, l3, l4, l5, l6, l7]))
   }
 
-  @set_finite(is_negative, exponent, [lowest, l1, l2, l3, l4, l5, l6, l7])
+  nearest = @set_finite(is_negative, exponent, [lowest, l1, l2, l3, l4, l5, l6, l7])
+  proof rounding.rounds_in_lowest_limb(self, [l0, l1, l2, l3, l4, l5, l6, l7], guard)
+  nearest
 }
 
 inline fn Wide.set_rounded_row(
@@ -87,6 +123,9 @@ inline fn Wide.set_rounded_row(
   row: limbs.Row,
   guard: u64,
 ) -> F64 {
+  proved require row[7] >= top_bit
+  claim rounds(self, is_negative, value(row) * (1 << 64) + guard, exponent)
+
   if row[0] == u64.max_value() or not -max_exponent <= exponent <= max_exponent {
     return @set(rounded_row(is_negative, exponent, row, guard))
   }
@@ -97,10 +136,23 @@ inline fn Wide.set_rounded_row(
     significand[k] = row[k] +% if k == 0 { step } else { 0 }
   }
 
-  @set_finite(is_negative, exponent, significand)
+  nearest = @set_finite(is_negative, exponent, significand)
+  proof rounding.rounds_in_lowest_limb(self, row, guard)
+  nearest
 }
 
 fn rounded_row(is_negative: Bool, exponent: Int, take row: limbs.Row, guard: u64) -> Wide {
+  spec whole = value(old row) * (1 << 64) + guard
+  claim if whole == 0 {
+    result == zero
+  } else {
+    any shift in 0..576 {
+      rounds(result, is_negative, whole * (1 << shift), exponent - shift)
+    }
+  }
+
+  claim if whole >= 1 << 574 { rounds(result, is_negative, whole, exponent) }
+
   var number = [guard; 9]
   number[1..].copy_from(row)
   rounded(is_negative, exponent, number)
@@ -113,6 +165,8 @@ pub inline fn Wide.set_rounded_product(
   exponent: Int,
   number: Unrounded,
 ) -> F64 {
+  claim if value(number) >= 1 << 574 { rounds(self, is_negative, value(number), exponent) }
+
   if number[8] >= top_bit { return @set_rounded_limbs(is_negative, exponent, number) }
   var doubled = number
   _ = limbs.add(edit doubled, number)
@@ -134,10 +188,10 @@ pub fn from_float(x: F64) -> Wide {
 
   biased = Int((x.bits() >> 52) & 0x7ff)
   fraction = x.bits() & ((1 << 52) - 1)
-  digits = if biased == 0 { fraction } else { fraction | (1 << 52) }
-  shift = digits.leading_zeros()
+  whole = if biased == 0 { fraction } else { fraction | (1 << 52) }
+  shift = whole.leading_zeros()
   var significand = [u64(0); 8]
-  significand[7] = digits << shift
+  significand[7] = whole << shift
   Wide { kind: :finite, is_negative, exponent: max(biased, 1) - 1075 - shift - 448, significand }
 }
 
@@ -210,6 +264,10 @@ pub fn Wide.abs(self) -> Wide { Wide { ..self, is_negative: false } }
 
 // Compares the sizes of two numbers that aren't NaN, ignoring their signs.
 inline fn compare_sizes(a: Wide, b: Wide) -> Int {
+  claim if a.kind is :finite and b.kind is :finite {
+    (result >= 0) == rounding.is_no_smaller(a, b) and (result <= 0) == rounding.is_no_smaller(b, a)
+  }
+
   if a.kind != b.kind { return (Int(a.kind) - Int(b.kind)).sign() }
   if a.exponent != b.exponent { return (a.exponent - b.exponent).sign() }
   limbs.compare(a.significand, b.significand)
@@ -225,16 +283,22 @@ pub inline fn Wide.compare(self, other: Wide) -> Int? {
 }
 
 inline fn made_by(set: fn(edit Wide) -> F64) -> Wide {
-  var value = zero
-  _ = set(edit value)
-  value
+  var made = zero
+  _ = set(edit made)
+  made
 }
 
 pub simd fn Wide.add(self, other: Wide) -> Wide {
+  claim rounding.is_sum(result, self, other, other.is_negative)
+
   made_by((edit sum) => sum.set_sum(self, other, other.is_negative))
 }
 
-pub fn Wide.subtract(self, other: Wide) -> Wide { @add(other.negated()) }
+pub fn Wide.subtract(self, other: Wide) -> Wide {
+  claim rounding.is_sum(result, self, other, not other.is_negative)
+
+  @add(other.negated())
+}
 
 pub simd fn Wide.multiply(self, other: Wide) -> Wide {
   made_by((edit product) => product.set_product(self, other))
@@ -248,9 +312,16 @@ pub fn Wide.sqrt(self) -> Wide { made_by((edit root) => root.set_root(self)) }
 
 // Adds b to a, taking b to have the given sign.
 pub simd fn Wide.set_sum(edit self, a: Wide, b: Wide, is_b_negative: Bool) -> F64 {
+  claim rounding.is_sum(self, a, b, is_b_negative)
+
   gap = a.exponent - b.exponent
   if a.kind is :finite and b.kind is :finite and -64 < gap < 64 {
     is_difference = a.is_negative != is_b_negative
+    proof {
+      rounding.has_512_bits(a)
+      rounding.has_512_bits(b)
+    }
+
     if gap > 0 or (gap == 0 and (not is_difference or a.significand[7] > b.significand[7])) {
       return @set_close_sum(a, b, gap, a.is_negative, is_difference)
     }
@@ -274,30 +345,89 @@ inline fn Wide.set_close_sum(
 ) -> F64 {
   require 0 <= gap < 64
 
+  proved require large.kind is :finite
+    and small.kind is :finite
+    and gap == large.exponent - small.exponent
+  proved require not is_difference or rounding.is_no_smaller(large, small)
+  claim rounding.is_combined(self, is_negative, large, small, is_difference)
+
   aligned = limbs.row_shifted_down(small.significand, 0, gap)
   dropped = limbs.shifted_down(small.significand[0], 0, gap)
+  spec moved = value(aligned) * (1 << 64) + dropped
+  prove moved * (1 << gap) == digits(small) * (1 << 64)
+  proof rounding.has_512_bits(large)
   if is_difference {
+    proof rounding.aligned_size(moved, large, small)
     rest = limbs.row_difference(large.significand, aligned, dropped != 0)
     guard = 0 -% dropped
-    if rest[7] == 0 {
-      return @set(rounded_row(is_negative, large.exponent, rest, guard))
-    }
-
-    shift = rest[7].leading_zeros()
-    shifted = limbs.row_shifted_up(rest, guard, shift)
-    return @set_rounded_row(is_negative, large.exponent - shift, shifted, guard <<% shift)
+    prove value(rest) * (1 << 64) + guard == digits(large) * (1 << 64) - moved
+    nearest = @set_rounded_rest(is_negative, large.exponent, rest, guard)
+    proof rounding.exact_combination(
+      self,
+      is_negative,
+      large,
+      small,
+      true,
+      digits(large) * (1 << 64) - moved,
+    )
+    return nearest
   }
 
   (total, has_carried) = limbs.row_sum(large.significand, aligned)
   if not has_carried {
-    return @set_rounded_row(is_negative, large.exponent, total, dropped)
+    nearest = @set_rounded_row(is_negative, large.exponent, total, dropped)
+    proof rounding.sticky_combination(
+      self,
+      is_negative,
+      large,
+      small,
+      false,
+      digits(large) * (1 << 64) + moved,
+      0,
+    )
+    return nearest
   }
 
   halved = limbs.row_shifted_down(total, 1, 1)
-  @set_rounded_row(is_negative, large.exponent + 1, halved, (total[0] <<% 63) | (dropped >> 1))
+  guard = limbs.shifted_down(total[0], dropped, 1)
+  prove dropped % 2 == 0 by { cases gap }
+  spec half = value(halved) * (1 << 64) + guard
+  prove 2 * half == digits(large) * (1 << 64) + moved
+  proof multiply_both_sides(2 * half, digits(large) * (1 << 64) + moved, 1 << gap)
+  nearest = @set_rounded_row(is_negative, large.exponent + 1, halved, guard)
+  proof rounding.sticky_combination(self, is_negative, large, small, false, half, 1)
+  nearest
+}
+
+// Rounds what a subtraction has left, which may have any number of leading zeros.
+inline fn Wide.set_rounded_rest(
+  edit self,
+  is_negative: Bool,
+  exponent: Int,
+  rest: limbs.Row,
+  guard: u64,
+) -> F64 {
+  spec whole = value(rest) * (1 << 64) + guard
+  claim if whole == 0 {
+    self == zero
+  } else {
+    any shift in 0..576 {
+      rounds(self, is_negative, whole * (1 << shift), exponent - shift)
+    }
+  }
+
+  if rest[7] == 0 { return @set(rounded_row(is_negative, exponent, rest, guard)) }
+  shift = rest[7].leading_zeros()
+  proof limbs.fills_limb(rest[7])
+  shifted = limbs.row_shifted_up(rest, guard, shift)
+  lowest = limbs.shifted_up(guard, 0, shift)
+  prove value(shifted) * (1 << 64) + lowest == whole * (1 << shift)
+  @set_rounded_row(is_negative, exponent - shift, shifted, lowest)
 }
 
 fn any_sum(a: Wide, b: Wide) -> Wide {
+  claim rounding.is_sum(result, a, b, b.is_negative)
+
   match (a.kind, b.kind) {
     (:finite, :finite) => if compare_sizes(a, b) >= 0 {
       add_smaller(a, b)
@@ -314,17 +444,81 @@ fn any_sum(a: Wide, b: Wide) -> Wide {
 
 // Bits are only dropped when the exponents are over 64 apart, and then at most one bit can cancel.
 fn add_smaller(large: Wide, small: Wide) -> Wide {
-  var total = large.unrounded(), aligned = small.unrounded(), exponent: Int = large.exponent
-  limbs.shift_right_sticky(edit aligned, large.exponent - small.exponent)
-  if large.is_negative != small.is_negative {
-    limbs.subtract(edit total, aligned)
-  } else if limbs.add(edit total, aligned) {
-    limbs.shift_right_sticky(edit total, 1)
-    total[8] |= top_bit
-    exponent += 1
+  proved require rounding.is_no_smaller(large, small)
+  claim rounding.is_combined(
+    result,
+    large.is_negative,
+    large,
+    small,
+    large.is_negative != small.is_negative,
+  )
+
+  var total = large.unrounded(), aligned = small.unrounded()
+  gap = large.exponent - small.exponent
+  limbs.shift_right_sticky(edit aligned, gap)
+  proof {
+    rounding.has_512_bits(large)
+    rounding.aligned_size(value(aligned), large, small)
+    rounding.sticky_offset(value(total), value(aligned), digits(small) * (1 << 64), 1 << gap)
   }
 
-  rounded(large.is_negative, exponent, total)
+  if large.is_negative != small.is_negative {
+    limbs.subtract(edit total, aligned)
+    difference = rounded(large.is_negative, large.exponent, total)
+    proof if value(total) >= 1 << 574 {
+      rounding.sticky_combination(
+        difference,
+        large.is_negative,
+        large,
+        small,
+        true,
+        value(total),
+        0,
+      )
+    } else {
+      multiply_both_sides(value(total), digits(large) * (1 << 64) - value(aligned), 1 << gap)
+      rounding.exact_combination(difference, large.is_negative, large, small, true, value(total))
+    }
+
+    return difference
+  }
+
+  spec whole = value(total) + value(aligned)
+  has_carried = limbs.add(edit total, aligned)
+  if has_carried {
+    halve_with_carry(edit total)
+    proof rounding.sticky_half(
+      value(total),
+      whole,
+      rounding.combined(large, small, false) * (1 << 64),
+      1 << gap,
+    )
+  }
+
+  sum = rounded(large.is_negative, large.exponent + Int(has_carried), total)
+  proof rounding.sticky_combination(
+    sum,
+    large.is_negative,
+    large,
+    small,
+    false,
+    value(total),
+    Int(has_carried),
+  )
+  sum
+}
+
+inline fn halve_with_carry(edit total: Unrounded) {
+  claim limbs.is_sticky(value(total), value(old total) + (1 << 576), 2)
+
+  spec whole = value(total)
+  limbs.shift_right_sticky(edit total, 1)
+  spec (halved, half) = (total, value(total))
+  prove half < 1 << 575
+  total[8] += top_bit
+  proof limbs.same_below(total, halved, 8)
+  prove value(total) == half + (1 << 575)
+  proof rounding.sticky_offset(1 << 575, half, whole, 2)
 }
 
 // Returns true if only the top limb is in use, as in a whole number or one from a double.

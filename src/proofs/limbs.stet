@@ -105,3 +105,61 @@ proof fn two_drops(
     mul_monotonic(moved + 1, (after + 1) * (1 << (distance % 64)), weight(whole))
   }
 }
+
+proof fn each_shifted_down(shifted: Row, row: Row, above: u64, bits: Int, n: Int) {
+  require 0 <= bits < 64, 0 <= n <= 8
+  require every k in 0..8 {
+    shifted[k] == shifted_down(row.get(k + 1) else above, row[k], bits)
+  }
+
+  claim lowest(shifted, n) * (1 << bits) + row[0] % (1 << bits)
+    == lowest(row, n) + (row.get(n) else above) % (1 << bits) * weight(n)
+
+  if n > 0 {
+    each_shifted_down(shifted, row, above, bits, n - 1)
+    multiply_both_sides(
+      shifted[n - 1] * (1 << bits) + row[n - 1] % (1 << bits),
+      row[n - 1] + (row.get(n) else above) % (1 << bits) * (1 << 64),
+      weight(n - 1),
+    )
+  }
+}
+
+proof fn each_shifted_up(shifted: Row, row: Row, below: u64, bits: Int, n: Int) {
+  require 0 <= bits < 64, 0 <= n <= 8
+  require every k in 0..8 {
+    shifted[k] == shifted_up(row[k], row.get(k - 1) else below, bits)
+  }
+
+  claim lowest(shifted, n) + spill(row.get(n - 1) else below, bits) * weight(n)
+    == lowest(row, n) * (1 << bits) + spill(below, bits)
+
+  if n > 0 {
+    each_shifted_up(shifted, row, below, bits, n - 1)
+    multiply_both_sides(
+      shifted[n - 1] + spill(row[n - 1], bits) * (1 << 64),
+      row[n - 1] * (1 << bits) + spill(row.get(n - 2) else below, bits),
+      weight(n - 1),
+    )
+  }
+}
+
+// Limbs that each add up, with their carries, make numbers that do.
+proof fn carried(total: Row, a: Row, b: Row, carries: u64, n: Int) {
+  require 0 <= n <= 8
+  require every k in 0..8 {
+    total[k] + Int(has_limb(carries, k + 1)) * (1 << 64) == a[k] + b[k] + Int(has_limb(carries, k))
+  }
+
+  claim lowest(total, n) + Int(has_limb(carries, n)) * weight(n)
+    == lowest(a, n) + lowest(b, n) + Int(has_limb(carries, 0))
+
+  if n > 0 {
+    carried(total, a, b, carries, n - 1)
+    multiply_both_sides(
+      total[n - 1] + Int(has_limb(carries, n)) * (1 << 64),
+      a[n - 1] + b[n - 1] + Int(has_limb(carries, n - 1)),
+      weight(n - 1),
+    )
+  }
+}

@@ -1,0 +1,86 @@
+// What it means for the wide float's arithmetic to round correctly, in exact whole numbers. It's
+// only for proofs, and calls none of the wide float's code.
+part proofs/rounding
+
+import ./limbs
+import ./wide { Wide }
+
+// A finite wide float is ±digits × 2^exponent.
+pub spec fn digits(x: Wide) -> Int { limbs.value(x.significand) }
+
+// The whole number that's nearest to top / bottom, or the even one of two that are equally near.
+pub spec fn nearest_whole(top: Int, bottom: Int) -> Int {
+  require bottom > 0
+
+  (below, rest) = (top / bottom, top % bottom)
+  if 2 * rest > bottom or (2 * rest == bottom and below % 2 == 1) { below + 1 } else { below }
+}
+
+// x is ±whole × 2^exponent, or infinity or zero if that's beyond the exponent's range. The whole
+// number has 512 bits, unless it has been rounded up to 2^512.
+pub spec fn is_written(x: Wide, is_negative: Bool, whole: Int, exponent: Int) -> Bool {
+  (kept, scale) = if whole == 1 << 512 { (whole / 2, exponent + 1) } else { (whole, exponent) }
+  x.is_negative == is_negative
+    and if scale > 1 << 40 {
+      x.kind is :infinite
+    } else if scale < -(1 << 40) {
+      x.kind is :zero
+    } else {
+      x.kind is :finite and x.exponent == scale and digits(x) == kept
+    }
+}
+
+// The fraction has 512 bits before its point, and x is what's left once the rest is rounded off.
+pub spec fn is_rounded_at(
+  x: Wide,
+  is_negative: Bool,
+  top: Int,
+  bottom: Int,
+  exponent: Int,
+) -> Bool {
+  bottom > 0
+    and bottom * (1 << 511) <= top < bottom * (1 << 512)
+    and is_written(x, is_negative, nearest_whole(top, bottom), exponent)
+}
+
+// How many times a fraction's top and bottom are doubled.
+pub spec data Scaling { up: Int, down: Int }
+
+// x is ±top / bottom × 2^exponent, rounded once to 512 bits, with a tie going to the even number.
+pub spec fn is_rounded(x: Wide, is_negative: Bool, top: Int, bottom: Int, exponent: Int) -> Bool {
+  opaque
+
+  any scaling: Scaling {
+    scaling.up >= 0
+      and scaling.down >= 0
+      and is_rounded_at(
+        x,
+        is_negative,
+        top * (1 << scaling.up),
+        bottom * (1 << scaling.down),
+        exponent - scaling.up + scaling.down,
+      )
+  }
+}
+
+spec fn signed_digits(x: Wide, is_negative: Bool) -> Int {
+  if is_negative { -digits(x) } else { digits(x) }
+}
+
+// x is a + b, rounded, taking b to have the given sign.
+pub spec fn is_sum(x: Wide, a: Wide, b: Wide, is_b_negative: Bool) -> Bool {
+  if a.kind is :finite and b.kind is :finite {
+    unit = min(a.exponent, b.exponent)
+    exact = signed_digits(a, a.is_negative) * (1 << (a.exponent - unit))
+      + signed_digits(b, is_b_negative) * (1 << (b.exponent - unit))
+    return if exact == 0 { x == wide.zero } else { is_rounded(x, exact < 0, exact.abs(), 1, unit) }
+  }
+
+  match (a.kind, b.kind) {
+    (:nan, _) | (_, :nan) => x.kind is :nan
+    (:infinite, :infinite) if a.is_negative != is_b_negative => x.kind is :nan
+    (:zero, :zero) => x.kind is :zero and x.is_negative == (a.is_negative and is_b_negative)
+    (:infinite, _) | (_, :zero) => x == a
+    else => x == Wide { ..b, is_negative: is_b_negative }
+  }
+}
