@@ -440,36 +440,109 @@ inline fn raise_bits(edit number: [u64]) -> Int {
 pub inline fn multiply(edit product: [u64], a: [u64], b: [u64]) {
   require product.size == a.size + b.size
 
-  product.fill(0)
-  for i, factor in b {
-    if factor == 0 { continue }  // A number that came from a double has only one limb in use.
-    var carry: u64 = 0
-    for j in 0..a.size {
-      (high, low) = multiply_add(a[j], factor, carry)
-      product[i + j] = product[i + j] +% low
-      carry = high +% u64(product[i + j] < low)
-    }
+  claim value(product) == value(a) * value(b)
 
-    product[i + a.size] = carry
+  product.fill(0)
+  proof zero_limbs(product, a.size)
+  for i, factor in b {
+    invariant lowest(product, i + a.size) == value(a) * lowest(b, i)
+
+    spec before = product
+    above = add_product(edit product[i..i + a.size], a, factor)
+    spec added = product
+    product[i + a.size] = above
+    proof {
+      window(before, i, i + a.size)
+      window(added, i, i + a.size)
+      same_below(before, added, i)
+      same_below(product, added, i + a.size)
+      weight_of_sum(i, a.size)
+      multiply_both_sides(weight(i + a.size), weight(i) * weight(a.size), above)
+      multiply_both_sides(
+        value(added[i..i + a.size]) + above * weight(a.size),
+        value(before[i..i + a.size]) + value(a) * factor,
+        weight(i),
+      )
+      multiply_both_sides(lowest(b, i + 1), lowest(b, i) + factor * weight(i), value(a))
+    }
   }
+}
+
+// Adds number × factor to the total, and returns the limb above it.
+inline fn add_product(edit total: [u64], number: [u64], factor: u64) -> u64 {
+  require total.size == number.size
+
+  claim value(total) + result * weight(total.size) == value(old total) + value(number) * factor
+
+  if factor == 0 { return 0 }  // A number that came from a double has only one limb in use.
+  var carry: u64 = 0
+  for i in 0..number.size {
+    invariant every j in i..total.size { total[j] == (old total)[j] }
+    invariant lowest(total, i) + carry * weight(i)
+      == lowest(old total, i) + lowest(number, i) * factor
+
+    spec owed = total[i] + number[i] * factor + carry
+    (high, low) = multiply_add(number[i], factor, carry)
+    total[i] +%= low
+    carry = high +% u64(total[i] < low)
+    proof {
+      multiply_both_sides(total[i] + carry * (1 << 64), owed, weight(i))
+      multiply_both_sides(lowest(number, i + 1), lowest(number, i) + number[i] * weight(i), factor)
+    }
+  }
+
+  carry
 }
 
 // Sets `product`, which has one limb more than `number`, to number × factor.
 pub inline fn multiply_by_limb(edit product: [u64], number: [u64], factor: u64) {
   require product.size == number.size + 1
 
+  claim value(product) == value(number) * factor
+
+  above = set_low_product(edit product[..number.size], number, factor)
+  spec low = product
+  product[number.size] = above
+  proof same_below(product, low[..number.size], number.size)
+}
+
+// Sets the low limbs of number × factor, and returns the one above them.
+inline fn set_low_product(edit product: [u64], number: [u64], factor: u64) -> u64 {
+  require product.size == number.size
+
+  claim value(product) + result * weight(number.size) == value(number) * factor
+  claim result < u64.max_value()
+
   var carry: u64 = 0, high: u64 = 0
   for i in 0..number.size {
+    invariant carry <= 1
+    invariant lowest(product, i) + (high + carry) * weight(i) == lowest(number, i) * factor
+
+    spec owed = number[i] * factor + high + carry
     both = u128.mul_wide(number[i], factor)
     (product[i], carry) = add_carrying(both.low, high, carry)
     high = both.high
+    proof {
+      multiply_both_sides(product[i] + (high + carry) * (1 << 64), owed, weight(i))
+      multiply_both_sides(lowest(number, i + 1), lowest(number, i) + number[i] * weight(i), factor)
+    }
   }
 
-  product[number.size] = high +% carry
+  proof {
+    mul_monotonic(factor, u64.max_value(), value(number))
+    if high + carry >= u64.max_value() {
+      mul_monotonic(u64.max_value(), high + carry, weight(number.size))
+    }
+  }
+
+  high +% carry
 }
 
 // Returns the top nine limbs of a × b, less at most 8, by leaving out the products of low limbs.
 pub inline fn multiply_roughly(a: [u64; 8], b: [u64; 8]) -> [u64; 9] {
+  claim value(result) * (1 << 448) <= value(a) * value(b) <= (value(result) + 8) * (1 << 448)
+  claim value(result) >= value(a) * b[7]
+
   var sum = [u64(0); 10]  // limbs 6 to 15
   add_row<2>(edit sum, a, b[0], 0)
   add_row<3>(edit sum, a, b[1], 0)
@@ -479,29 +552,72 @@ pub inline fn multiply_roughly(a: [u64; 8], b: [u64; 8]) -> [u64; 9] {
   add_row<7>(edit sum, a, b[5], 0)
   add_row<8>(edit sum, a, b[6], 0)
   add_row<8>(edit sum, a, b[7], 1)
-  [sum[1], sum[2], sum[3], sum[4], sum[5], sum[6], sum[7], sum[8], sum[9]]
+  proof {
+    left_out(a, 6, b[0])
+    left_out(a, 5, b[1])
+    left_out(a, 4, b[2])
+    left_out(a, 3, b[3])
+    left_out(a, 2, b[4])
+    left_out(a, 1, b[5])
+    left_out(a, 0, b[6])
+    left_out(a, 0, b[7])
+    times_row(value(a), b)
+  }
+
+  without_lowest(sum)
+}
+
+pub inline fn without_lowest(number: [u64; 10]) -> [u64; 9] {
+  claim value(result) * (1 << 64) + number[0] == value(number)
+
+  [_, l0, l1, l2, l3, l4, l5, l6, l7, l8] = number
+  [l0, l1, l2, l3, l4, l5, l6, l7, l8]
+}
+
+// The number that a row makes without its lowest n limbs.
+spec fn upper(number: Row, n: Int) -> Int {
+  opaque
+
+  require 0 <= n <= 8
+
+  claim result >= 0
+
+  value(number[n..])
 }
 
 // Adds factor × the top n limbs of `number` to a sum that has only n limbs from `at` on.
 inline fn add_row<n>(edit sum: [u64; 10], number: [u64; 8], factor: u64, at: Size) {
-  sum[at + n] = add_multiple<n>(edit sum, at, number, factor)
+  proved require at <= 1 and 1 <= n <= 8 and every i in at + n..10 { sum[i] == 0 }
+  claim value(sum) == value(old sum) + upper(number, 8 - n) * factor * weight(at)
+  claim every i in at + n + 1..10 { sum[i] == 0 }
+
+  above = add_multiple<n>(edit sum, at, number, factor)
+  spec added = sum
+  sum[at + n] = above
+  proof changed_limb(sum, added, at + n)
 }
 
 // Adds factor × the top n limbs of `number` to n limbs of the sum, and returns the limb above them.
 inline fn add_multiple<n>(edit sum: [u64; 10], at: Size, number: [u64; 8], factor: u64) -> u64 {
-  var row = [u64(0); n], carry: u64 = 0, high: u64 = 0
-  for i in 0..n {
-    both = u128.mul_wide(number[8 - n + i], factor)
-    (row[i], carry) = add_carrying(both.low, high, carry)
-    high = both.high
+  proved require at <= 1 and 1 <= n <= 8
+  claim value(sum) + result * weight(at + n)
+    == value(old sum) + upper(number, 8 - n) * factor * weight(at)
+  claim every i in at + n..10 { sum[i] == (old sum)[i] }
+
+  var row = [u64(0); n]
+  high = set_low_product(edit row, number[8 - n..], factor)
+  has_carried = add(edit sum[at..at + n], row)
+  proof {
+    unfold upper(number, 8 - n)
+    changed_window(sum, old sum, at, at + n)
   }
 
-  (high, carry) = (high +% carry, 0)
-  for i in 0..n {
-    (sum[at + i], carry) = add_carrying(sum[at + i], row[i], carry)
+  prove value(sum) + (high + Int(has_carried)) * weight(at + n)
+      == value(old sum) + upper(number, 8 - n) * factor * weight(at) by {
+    cases at == 0
   }
 
-  high +% carry
+  high +% u64(has_carried)
 }
 
 inline fn multiply_by_pair(number: [u64; 8], factor: U128) -> [u64; 10] {
@@ -572,6 +688,9 @@ inline fn spread_limb<n>(edit q: [u64; 10], e: [u64; 8]) {
 
 // Returns the high and low limbs of a × b + extra.
 inline fn multiply_add(a: u64, b: u64, extra: u64) -> (u64, u64) {
+  claim result.0 * (1 << 64) + result.1 == a * b + extra
+  claim result.0 < u64.max_value() or result.1 == 0
+
   low = (a *% b) +% extra
   (a.mul_high(b) +% u64(low < extra), low)
 }

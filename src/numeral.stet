@@ -83,7 +83,7 @@ inline fn set_decimal(edit value: Wide, is_negative: Bool, digits: u64, exponent
   shift = digits.leading_zeros()
   var all = [u64(0); 10]
   limbs.multiply_by_limb(edit all, power.bits, digits <<% shift)
-  product = [all[1], all[2], all[3], all[4], all[5], all[6], all[7], all[8], all[9]]
+  product = limbs.without_lowest(all)
   if wide.is_near_tie(product) {
     return value.set(long_decimal(is_negative, Nat.from_u64(digits), exponent))
   }

@@ -84,3 +84,15 @@ pub spec fn is_sum(x: Wide, a: Wide, b: Wide, is_b_negative: Bool) -> Bool {
     else => x == Wide { ..b, is_negative: is_b_negative }
   }
 }
+
+// x is a × b, rounded.
+pub spec fn is_product(x: Wide, a: Wide, b: Wide) -> Bool {
+  is_negative = a.is_negative != b.is_negative
+  match (a.kind, b.kind) {
+    (:finite, :finite) =>
+      is_rounded(x, is_negative, digits(a) * digits(b), 1, a.exponent + b.exponent)
+    (:nan, _) | (_, :nan) | (:zero, :infinite) | (:infinite, :zero) => x.kind is :nan
+    (:infinite, _) | (_, :infinite) => x.kind is :infinite and x.is_negative == is_negative
+    else => x.kind is :zero and x.is_negative == is_negative
+  }
+}

@@ -175,7 +175,13 @@ pub inline fn Wide.set_rounded_product(
 
 // Returns true if such a number, which may be off by up to 16, could be on the wrong side of a tie.
 pub inline fn is_near_tie(number: Unrounded) -> Bool {
+  claim result or rounding.is_clear_of_ties(value(number))
+
   guard = number[0] <<% Int(1 - (number[8] >> 63))
+  prove (value(number) >= 1 << 575) == (number[8] >= top_bit)
+  prove value(number) % (1 << 64) == number[0] by { limbs.splits(number, 1) }
+  prove value(number) % (1 << 63) == number[0] % (1 << 63)
+  prove guard == if number[8] >= top_bit { number[0] } else { 2 * (number[0] % (1 << 63)) }
   guard -% (top_bit - 32) <= 64
 }
 
@@ -301,6 +307,8 @@ pub fn Wide.subtract(self, other: Wide) -> Wide {
 }
 
 pub simd fn Wide.multiply(self, other: Wide) -> Wide {
+  claim rounding.is_product(result, self, other)
+
   made_by((edit product) => product.set_product(self, other))
 }
 
@@ -523,19 +531,25 @@ inline fn halve_with_carry(edit total: Unrounded) {
 
 // Returns true if only the top limb is in use, as in a whole number or one from a double.
 inline fn Wide.is_short(self) -> Bool {
+  claim if result { digits(self) == @significand[7] * (1 << 448) }
+
   low = @significand
   low[6] == 0 and (low[0] | low[1] | low[2] | low[3] | low[4] | low[5]) == 0
 }
 
 pub simd fn Wide.set_product(edit self, a: Wide, b: Wide) -> F64 {
+  claim rounding.is_product(self, a, b)
+
   if a.kind is not :finite or b.kind is not :finite { return @set(a.any_product(b)) }
   is_negative = a.is_negative != b.is_negative
   exponent = a.exponent + b.exponent + precision
   if b.is_short() {
+    proof multiply_both_sides(digits(b), b.significand[7] * (1 << 448), digits(a))
     return @set_short_product(is_negative, exponent, a, b.significand[7])
   }
 
   if a.is_short() {
+    proof multiply_both_sides(digits(a), a.significand[7] * (1 << 448), digits(b))
     return @set_short_product(is_negative, exponent, b, a.significand[7])
   }
 
@@ -549,8 +563,28 @@ inline fn Wide.set_short_product(
   long: Wide,
   limb: u64,
 ) -> F64 {
+  proved require long.kind is :finite and limb >= top_bit
+  claim rounding.is_rounded(
+    self,
+    is_negative,
+    digits(long) * limb * (1 << 448),
+    1,
+    exponent - precision,
+  )
+
   if limb == top_bit {
-    return @set_rounded_row(is_negative, exponent - 1, long.significand, 0)
+    nearest = @set_rounded_row(is_negative, exponent - 1, long.significand, 0)
+    proof rounding.sticky_rounds(
+      self,
+      is_negative,
+      digits(long) * (1 << 64),
+      digits(long) * limb * (1 << 448),
+      1,
+      exponent - precision,
+      0,
+      447,
+    )
+    return nearest
   }
 
   @set_limb_product(is_negative, exponent, long, limb)
@@ -563,9 +597,34 @@ simd fn Wide.set_limb_product(
   long: Wide,
   limb: u64,
 ) -> F64 {
+  proved require long.kind is :finite and limb >= top_bit
+  claim rounding.is_rounded(
+    self,
+    is_negative,
+    digits(long) * limb * (1 << 448),
+    1,
+    exponent - precision,
+  )
+
   var product = [u64(0); 9]
   limbs.multiply_by_limb(edit product, long.significand, limb)
-  @set_rounded_product(is_negative, exponent, product)
+  nearest = @set_rounded_product(is_negative, exponent, product)
+  proof {
+    rounding.has_512_bits(long)
+    mul_monotonic(top_bit, limb, digits(long))
+    rounding.sticky_rounds(
+      self,
+      is_negative,
+      value(product),
+      digits(long) * limb * (1 << 448),
+      1,
+      exponent - precision,
+      0,
+      448,
+    )
+  }
+
+  nearest
 }
 
 simd fn Wide.set_long_product(
@@ -575,12 +634,36 @@ simd fn Wide.set_long_product(
   a: Wide,
   b: Wide,
 ) -> F64 {
+  proved require a.kind is :finite
+    and b.kind is :finite
+    and is_negative == (a.is_negative != b.is_negative)
+  proved require exponent == a.exponent + b.exponent + precision
+  claim rounding.is_product(self, a, b)
+
   product = limbs.multiply_roughly(a.significand, b.significand)
   if is_near_tie(product) { return @set(a.any_product(b)) }
-  @set_rounded_product(is_negative, exponent, product)
+  nearest = @set_rounded_product(is_negative, exponent, product)
+  proof {
+    rounding.has_512_bits(a)
+    mul_monotonic(top_bit, b.significand[7], digits(a))
+    rounding.rough_rounds(
+      self,
+      is_negative,
+      value(product),
+      digits(a) * digits(b),
+      1,
+      a.exponent + b.exponent,
+      0,
+      448,
+    )
+  }
+
+  nearest
 }
 
 fn Wide.any_product(self, other: Wide) -> Wide {
+  claim rounding.is_product(result, self, other)
+
   is_negative = @is_negative != other.is_negative
   match (@kind, other.kind) {
     (:finite, :finite) => {}
@@ -592,8 +675,27 @@ fn Wide.any_product(self, other: Wide) -> Wide {
   var product = [u64(0); 16], top = [u64(0); 9]
   limbs.multiply(edit product, @significand, other.significand)
   top.copy_from(product[7..])
-  top[0] |= u64(not limbs.is_zero(product[..7]))
-  rounded(is_negative, @exponent + other.exponent + precision, top)
+  proof {
+    limbs.splits(product, 7)
+    limbs.same_below(top, product[7..], 9)
+    rounding.has_512_bits(self)
+    rounding.has_512_bits(other)
+    mul_monotonic(1 << 511, digits(other), digits(self))
+  }
+
+  limbs.mark_inexact(edit top, not limbs.is_zero(product[..7]))
+  answer = rounded(is_negative, @exponent + other.exponent + precision, top)
+  proof rounding.sticky_rounds(
+    answer,
+    is_negative,
+    value(top),
+    digits(self) * digits(other),
+    1,
+    @exponent + other.exponent,
+    0,
+    448,
+  )
+  answer
 }
 
 pub simd fn Wide.set_quotient(edit self, a: Wide, b: Wide) -> F64 {

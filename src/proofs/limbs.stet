@@ -163,3 +163,85 @@ proof fn carried(total: Row, a: Row, b: Row, carries: u64, n: Int) {
     )
   }
 }
+
+proof fn window(number: [u64], from: Int, to: Int) {
+  require 0 <= from <= to <= number.size
+
+  claim lowest(number, to) == lowest(number, from) + value(number[from..to]) * weight(from)
+
+  moved_by_limbs(number[from..to], number, from, to - from)
+}
+
+proof fn changed_window(after: [u64], before: [u64], from: Int, to: Int) {
+  require 0 <= from <= to <= after.size, after.size == before.size
+  require every i in 0..after.size { from <= i < to or after[i] == before[i] }
+
+  claim value(after) - value(before)
+    == (value(after[from..to]) - value(before[from..to])) * weight(from)
+
+  window(after, from, to)
+  window(before, from, to)
+  same_below(after, before, from)
+  same_above(after, before, to, after.size)
+}
+
+proof fn changed_limb(after: [u64], before: [u64], at: Int) {
+  require 0 <= at < after.size, after.size == before.size
+  require every i in 0..after.size { i == at or after[i] == before[i] }
+
+  claim value(after) - value(before) == (after[at] - before[at]) * weight(at)
+
+  same_below(after, before, at)
+  same_above(after, before, at + 1, after.size)
+}
+
+// Leaving out n limbs of a number takes less than weight(n + 1) from its product with a limb.
+proof fn left_out(number: Row, n: Int, factor: u64) {
+  require 0 <= n <= 8
+
+  claim 0 <= value(number) * factor - upper(number, n) * factor * weight(n) <= weight(n + 1)
+  claim if n == 0 { upper(number, n) * factor == value(number) * factor }
+  claim upper(number, n) * factor >= 0
+
+  unfold upper(number, n)
+  window(number, n, 8)
+  multiply_both_sides(value(number), lowest(number, n) + upper(number, n) * weight(n), factor)
+  mul_monotonic(factor, 1 << 64, lowest(number, n))
+  mul_nonnegative(factor, lowest(number, n))
+  mul_nonnegative(upper(number, n), factor)
+}
+
+proof fn times_row(factor: Int, row: Row) {
+  claim factor * value(row)
+    == factor * row[0]
+      + factor * row[1] * (1 << 64)
+      + factor * row[2] * (1 << 128)
+      + factor * row[3] * (1 << 192)
+      + factor * row[4] * (1 << 256)
+      + factor * row[5] * (1 << 320)
+      + factor * row[6] * (1 << 384)
+      + factor * row[7] * (1 << 448)
+
+  multiply_both_sides(
+    value(row),
+    row[0]
+      + row[1] * (1 << 64)
+      + row[2] * (1 << 128)
+      + row[3] * (1 << 192)
+      + row[4] * (1 << 256)
+      + row[5] * (1 << 320)
+      + row[6] * (1 << 384)
+      + row[7] * (1 << 448),
+    factor,
+  )
+}
+
+pub proof fn splits(number: [u64], n: Int) {
+  require 0 <= n <= number.size
+
+  claim value(number) == value(number[..n]) + value(number[n..]) * weight(n)
+  claim value(number[..n]) == lowest(number, n)
+
+  window(number, n, number.size)
+  same_below(number, number[..n], n)
+}

@@ -294,3 +294,105 @@ pub proof fn aligned_size(aligned: Int, large: Wide, small: Wide) {
     prove aligned == digits(small) * (1 << 64)
   }
 }
+
+// The number, of 575 or 576 bits, is more than 16 from any tie.
+pub spec fn is_clear_of_ties(number: Int) -> Bool {
+  if number >= 1 << 575 {
+    (number % (1 << 64) - (1 << 63)).abs() > 16
+  } else {
+    (number % (1 << 63) - (1 << 62)).abs() > 16
+  }
+}
+
+// The fraction may be just past a power of two that the number is just short of. Both round to it.
+proof fn rough_at(
+  x: Wide,
+  is_negative: Bool,
+  number: Int,
+  exponent: Int,
+  top: Int,
+  bottom: Int,
+  bits: Int,
+) {
+  require bits == 63 or bits == 64, bottom > 0, number * bottom <= top <= (number + 16) * bottom
+  require is_rounded_at(x, is_negative, number, 1 << bits, exponent)
+  require (number % (1 << bits) - (1 << (bits - 1))).abs() > 16
+
+  claim is_rounded_at(x, is_negative, top, bottom * (1 << bits), exponent)
+    or is_rounded_at(x, is_negative, top, 2 * bottom * (1 << bits), exponent + 1)
+
+  cases bits == 63
+  (whole, half) = (nearest_whole(number, 1 << bits), 1 << (bits - 1))
+  mul_monotonic((1 << bits) * (1 << 511), number, bottom)
+  mul_monotonic((2 * whole - 1) * half + 1, number, bottom)
+  mul_monotonic(number + 17, (2 * whole + 1) * half, bottom)
+  if top < bottom * (1 << bits) * (1 << 512) {
+    between_halves(whole, top, bottom * (1 << bits))
+  } else {
+    mul_monotonic(number + 1, (1 << bits) * (1 << 512), bottom)
+    if number + 17 <= (1 << bits) * (1 << 512) {
+      mul_monotonic(number + 17, (1 << bits) * (1 << 512), bottom)
+    }
+
+    prove whole == 1 << 512
+    between_halves(1 << 511, top, 2 * bottom * (1 << bits))
+  }
+}
+
+// The number is at most 16 short of the exact answer, once that has been scaled.
+pub proof fn rough_rounds(
+  x: Wide,
+  is_negative: Bool,
+  number: Int,
+  top: Int,
+  bottom: Int,
+  exponent: Int,
+  up: Int,
+  down: Int,
+) {
+  require up >= 0, down >= 0, bottom > 0, is_clear_of_ties(number)
+  require number * (bottom * (1 << down))
+    <= top * (1 << up)
+    <= (number + 16) * (bottom * (1 << down))
+  require rounds(x, is_negative, number, exponent - up + down + 64)
+
+  claim is_rounded(x, is_negative, top, bottom, exponent)
+
+  bits = if number >= 1 << 575 { 64 } else { 63 }
+  mul_monotonic(1, bottom, 1 << down)
+  rough_at(
+    x,
+    is_negative,
+    number,
+    exponent - up + down + bits,
+    top * (1 << up),
+    bottom * (1 << down),
+    bits,
+  )
+  more = if is_rounded_at(
+    x,
+    is_negative,
+    top * (1 << up),
+    bottom * (1 << down) * (1 << bits),
+    exponent - up + down + bits,
+  ) {
+    bits
+  } else {
+    bits + 1
+  }
+
+  prove 1 << (bits + 1) == 2 * (1 << bits)
+  shift_of_sum(down, more)
+  multiply_both_sides(1 << (down + more), (1 << down) * (1 << more), bottom)
+  prove is_rounded_at(
+    x,
+    is_negative,
+    top * (1 << up),
+    bottom * (1 << (down + more)),
+    exponent - up + down + more,
+  ) by {
+    cases bits == 63, more == bits
+  }
+
+  scaled(x, is_negative, top, bottom, exponent, Scaling { up, down: down + more })
+}
