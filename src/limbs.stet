@@ -621,9 +621,16 @@ inline fn add_multiple<n>(edit sum: [u64; 10], at: Size, number: [u64; 8], facto
 }
 
 inline fn multiply_by_pair(number: [u64; 8], factor: U128) -> [u64; 10] {
+  claim value(result) == value(number) * factor.value()
+
   var product = [u64(0); 10]
   add_row<8>(edit product, number, factor.low, 0)
   add_row<8>(edit product, number, factor.high, 1)
+  proof {
+    left_out(number, 0, factor.low)
+    left_out(number, 0, factor.high)
+  }
+
   product
 }
 
@@ -638,29 +645,22 @@ inline fn reciprocal(number: [u64; 8]) -> U128 {
   U128 { high: guess }.wrapping_add(step).wrapping_sub(U128 { low: 3 })
 }
 
-// Returns 2^575 × a / b, less at most 16. Both have their top bits set.
+// Returns 2^575 × a / b, less at most 16. Both have their top bits set. Nothing is proved of the
+// reciprocal, so this returns none if it turns out too poor.
 //
-// Multiplying both by b's reciprocal leaves a divisor of 1 - e, where e is under 2^-120. So the
+// Multiplying both by b's reciprocal leaves a divisor of 1 - e, where e is under 2^-64. So the
 // quotient q is the dividend plus q × e, and each of its limbs, from the top, adds to those below.
-pub inline fn divide_roughly(a: [u64; 8], b: [u64; 8]) -> [u64; 9] {
-  scale = reciprocal(b)
-  var divisor = multiply_by_pair(b, scale), carry: u64 = 0
-  for i in 0..9 {
-    (divisor[i], carry) = add_carrying(divisor[i], divisor[i], carry)
+pub inline fn divide_roughly(a: [u64; 8], b: [u64; 8]) -> [u64; 9]? {
+  proved require value(a) < 2 * value(b)
+  claim if result is some(quotient) {
+    value(quotient) * value(b) <= value(a) * (1 << 575) <= (value(quotient) + 16) * value(b)
   }
 
-  e = [
-    ~divisor[1],
-    ~divisor[2],
-    ~divisor[3],
-    ~divisor[4],
-    ~divisor[5],
-    ~divisor[6],
-    ~divisor[7],
-    ~divisor[8],
-  ]
-
+  scale = reciprocal(b)
+  e = try short_of_one(multiply_by_pair(b, scale))
   var q = multiply_by_pair(a, scale)
+  proof mul_monotonic(value(a), 2 * value(b), scale.value())
+  prove slack(q, e, 10) == -value(a) * scale.value() * (1 << 576)
   spread_limb<8>(edit q, e)
   spread_limb<7>(edit q, e)
   spread_limb<6>(edit q, e)
@@ -669,21 +669,99 @@ pub inline fn divide_roughly(a: [u64; 8], b: [u64; 8]) -> [u64; 9] {
   spread_limb<3>(edit q, e)
   spread_limb<2>(edit q, e)
   spread_limb<1>(edit q, e)
-  [q[1], q[2], q[3], q[4], q[5], q[6], q[7], q[8], q[9]]
+  quotient = without_lowest(q)
+  proof spread_is_quotient(
+    value(a),
+    value(b),
+    scale.value(),
+    value(e),
+    value(q),
+    lowest(q, 2),
+    value(quotient),
+  )
+  quotient
+}
+
+// Returns how far twice this number is below 2^640, without the lowest limb.
+inline fn short_of_one(half: [u64; 10]) -> Row? {
+  claim if result is some(e) {
+    1 <= (1 << 640) - 2 * value(half) - value(e) * (1 << 64) <= 1 << 64
+  }
+
+  var divisor = half
+  if add(edit divisor, half) or divisor[9] != u64.max_value() { return none }
+  [_, l1, l2, l3, l4, l5, l6, l7, l8, _] = divisor
+  [~l1, ~l2, ~l3, ~l4, ~l5, ~l6, ~l7, ~l8]
 }
 
 // Adds e × limb n + 1 to the limbs below that one.
 inline fn spread_limb<n>(edit q: [u64; 10], e: [u64; 8]) {
+  proved require 1 <= n <= 8 and slack(q, e, n + 2) > value(e) * (1 << 640) - (1 << 1216)
+  claim 0 <= slack(q, e, n + 1) - slack(old q, e, n + 2) <= 1 << 640
+
+  spec (start, limb) = (q, q[n + 1])
   above = add_multiple<n>(edit q, 0, e, q[n + 1])
+  spec added = q
   q[n] +%= above
-  if q[n] >= above { return }
+  proof {
+    changed_limb(q, added, n)
+    same_above(q, start, n + 1, 10)
+    left_out_of_spread(e, n, limb)
+  }
+
+  prove spread(q, n + 1) == spread(start, n + 2) + limb * weight(n + 1)
+  if q[n] >= above {
+    proof multiply_both_sides(
+      spread(q, n + 1),
+      spread(start, n + 2) + limb * weight(n + 1),
+      value(e),
+    )
+    return
+  }
 
   // The carry adds 1 to a limb that has been spread already, so that 1 is spread too.
-  var carry: u64 = 1
-  for i in n + 1..10 { (q[i], carry) = add_carrying(q[i], 0, carry) }
-  carry = 0
-  for i in 0..n { (q[i], carry) = add_carrying(q[i], e[8 - n + i], carry) }
-  q[n] +%= carry
+  spec wrapped = q
+  has_overflowed = spread_carry<n>(edit q, e)
+  proof {
+    left_out_of_spread(e, n, limb + 1)
+    multiply_both_sides(
+      spread(q, n + 1) + Int(has_overflowed) * (1 << 640),
+      spread(start, n + 2) + (limb + 1) * weight(n + 1),
+      value(e),
+    )
+  }
+
+  prove value(q) + Int(has_overflowed) * (1 << 640) == value(start) + (limb + 1) * upper(e, 8 - n)
+  prove not has_overflowed by {
+    if has_overflowed { prove spread(q, n + 1) == 0 }
+  }
+}
+
+inline fn spread_carry<n>(edit q: [u64; 10], e: [u64; 8]) -> Bool {
+  proved require 1 <= n <= 8 and q[n] < u64.max_value()
+  claim spread(q, n + 1) + Int(result) * (1 << 640) == spread(old q, n + 1) + weight(n + 1)
+  claim lowest(q, n + 1) == lowest(old q, n + 1) + upper(e, 8 - n)
+  claim if result { spread(q, n + 1) == 0 }
+
+  has_overflowed = increment(edit q[n + 1..])
+  spec raised = q
+  proof {
+    window(q, n + 1, 10)
+    window(old q, n + 1, 10)
+    same_below(q, old q, n + 1)
+    unfold upper(e, 8 - n)
+  }
+
+  has_carried = add(edit q[..n], e[8 - n..])
+  spec added = q
+  q[n] += u64(has_carried)
+  proof {
+    same_below(q, added[..n], n)
+    same_below(raised, raised[..n], n)
+    same_above(q, raised, n + 1, 10)
+  }
+
+  has_overflowed
 }
 
 // Returns the high and low limbs of a × b + extra.
@@ -700,15 +778,31 @@ inline fn multiply_add(a: u64, b: u64, extra: u64) -> (u64, u64) {
 inline fn subtract_multiple(edit total: [u64], other: [u64], factor: u64) -> Bool {
   require total.size == other.size + 1
 
+  claim value(total) - Int(result) * weight(total.size) == value(old total) - value(other) * factor
+
   var borrow: u64 = 0
   for i in 0..other.size {
+    invariant every j in i..total.size { total[j] == (old total)[j] }
+    invariant lowest(total, i) - borrow * weight(i)
+      == lowest(old total, i) - lowest(other, i) * factor
+
+    spec owed = total[i] - other[i] * factor - borrow
     (high, low) = multiply_add(other[i], factor, borrow)
     borrow = high +% u64(total[i] < low)
     total[i] = total[i] -% low
+    proof {
+      multiply_both_sides(total[i] - borrow * (1 << 64), owed, weight(i))
+      multiply_both_sides(lowest(other, i + 1), lowest(other, i) + other[i] * weight(i), factor)
+    }
   }
 
   top = total[other.size]
   total[other.size] = top -% borrow
+  proof multiply_both_sides(
+    total[other.size] - Int(top < borrow) * (1 << 64),
+    top - borrow,
+    weight(other.size),
+  )
   top < borrow
 }
 
@@ -716,12 +810,31 @@ inline fn subtract_multiple(edit total: [u64], other: [u64], factor: u64) -> Boo
 inline fn add_back(edit total: [u64], other: [u64]) -> Bool {
   require total.size == other.size + 1
 
-  add(edit total[..other.size], other) and increment(edit total[other.size..])
+  claim value(total) + Int(result) * weight(total.size) == value(old total) + value(other)
+
+  top = total[other.size]
+  has_carried = add(edit total[..other.size], other)
+  spec added = total
+  total[other.size] = top +% u64(has_carried)
+  is_restored = has_carried and top == u64.max_value()
+  proof {
+    same_below(total, added[..other.size], other.size)
+    same_below(old total, (old total)[..other.size], other.size)
+    multiply_both_sides(
+      total[other.size] + Int(is_restored) * (1 << 64),
+      top + Int(has_carried),
+      weight(other.size),
+    )
+  }
+
+  is_restored
 }
 
 // Guesses a quotient's next limb from the leading limbs. The guess is never too small, and since
 // the divisor's top bit is set, it's at most a few too large (Knuth, TAOCP 4.3.1).
 inline fn guess_limb(high: u64, low: u64, divisor: u64) -> u64 {
+  claim result == u64.max_value() or high * (1 << 64) + low < (result + 1) * divisor
+
   if high >= divisor { u64.max_value() } else { high.div_wide(low, divisor).0 }
 }
 
@@ -729,17 +842,78 @@ inline fn guess_limb(high: u64, low: u64, divisor: u64) -> u64 {
 pub inline fn divide(edit quotient: [u64], edit rest: [u64], divisor: [u64]) {
   require divisor.size > 0, rest.size == quotient.size + divisor.size
 
+  proved require value(rest) < value(divisor) * weight(quotient.size)
+  claim value(old rest) == value(quotient) * value(divisor) + lowest(rest, divisor.size)
+  claim lowest(rest, divisor.size) < value(divisor)
+
   size = divisor.size
   for at in reverse 0..quotient.size {
-    var limb = guess_limb(rest[at + size], rest[at + size - 1], divisor[size - 1])
-    var is_too_large = subtract_multiple(edit rest[at..at + size + 1], divisor, limb)
-    while is_too_large {
-      limb -= 1
-      is_too_large = not add_back(edit rest[at..at + size + 1], divisor)
+    invariant lowest(rest, at + size) < value(divisor) * weight(at)
+    invariant value(old rest)
+      == (value(quotient) - lowest(quotient, at)) * value(divisor) + lowest(rest, at + size)
+
+    spec (before, earlier) = (rest, quotient)
+    proof {
+      window(rest, at, at + size + 1)
+      cancel_factor(value(rest[at..at + size + 1]), value(divisor) * (1 << 64), weight(at))
     }
 
+    limb = quotient_limb(edit rest[at..at + size + 1], divisor)
     quotient[at] = limb
+    spec left = value(rest[at..at + size + 1])
+    proof {
+      same_below(rest, before, at)
+      window(rest, at, at + size + 1)
+      top_is_clear(rest[at..at + size + 1])
+      same_above(quotient, earlier, at + 1, quotient.size)
+      mul_monotonic(left + 1, value(divisor), weight(at))
+      multiply_both_sides(
+        value(before[at..at + size + 1]),
+        limb * value(divisor) + left,
+        weight(at),
+      )
+      multiply_both_sides(
+        value(quotient) - lowest(quotient, at),
+        value(earlier) - lowest(earlier, at + 1) + limb * weight(at),
+        value(divisor),
+      )
+    }
   }
+}
+
+// One step of long division, whose quotient is a single limb.
+inline fn quotient_limb(edit rest: [u64], divisor: [u64]) -> u64 {
+  require divisor.size > 0, rest.size == divisor.size + 1
+
+  proved require value(rest) < value(divisor) * (1 << 64)
+  claim value(old rest) == result * value(divisor) + value(rest) and value(rest) < value(divisor)
+
+  size = divisor.size
+  var limb = guess_limb(rest[size], rest[size - 1], divisor[size - 1])
+  prove value(rest) < (limb + 1) * value(divisor) by {
+    if limb < u64.max_value() {
+      mul_monotonic(
+        rest[size] * (1 << 64) + rest[size - 1] + 1,
+        (limb + 1) * divisor[size - 1],
+        weight(size - 1),
+      )
+      mul_monotonic(divisor[size - 1] * weight(size - 1), value(divisor), limb + 1)
+      prove value(rest)
+        == lowest(rest, size - 1) + (rest[size] * (1 << 64) + rest[size - 1]) * weight(size - 1)
+    }
+  }
+
+  var is_too_large = subtract_multiple(edit rest, divisor, limb)
+  while is_too_large {
+    invariant value(rest) - Int(is_too_large) * weight(size + 1)
+      == value(old rest) - limb * value(divisor)
+    invariant value(old rest) < (limb + 1) * value(divisor)
+
+    limb -= 1
+    is_too_large = not add_back(edit rest, divisor)
+  }
+
+  limb
 }
 
 // Returns the whole square root of a two-limb number, by Newton's method from above. A double's

@@ -96,3 +96,14 @@ pub spec fn is_product(x: Wide, a: Wide, b: Wide) -> Bool {
     else => x.kind is :zero and x.is_negative == is_negative
   }
 }
+
+// x is a / b, rounded.
+pub spec fn is_quotient(x: Wide, a: Wide, b: Wide) -> Bool {
+  is_negative = a.is_negative != b.is_negative
+  match (a.kind, b.kind) {
+    (:finite, :finite) => is_rounded(x, is_negative, digits(a), digits(b), a.exponent - b.exponent)
+    (:nan, _) | (_, :nan) | (:zero, :zero) | (:infinite, :infinite) => x.kind is :nan
+    (:infinite, _) | (_, :zero) => x.kind is :infinite and x.is_negative == is_negative
+    else => x.kind is :zero and x.is_negative == is_negative
+  }
+}

@@ -313,6 +313,8 @@ pub simd fn Wide.multiply(self, other: Wide) -> Wide {
 }
 
 pub fn Wide.divide(self, other: Wide) -> Wide {
+  claim rounding.is_quotient(result, self, other)
+
   made_by((edit quotient) => quotient.set_quotient(self, other))
 }
 
@@ -699,19 +701,58 @@ fn Wide.any_product(self, other: Wide) -> Wide {
 }
 
 pub simd fn Wide.set_quotient(edit self, a: Wide, b: Wide) -> F64 {
+  claim rounding.is_quotient(self, a, b)
+
   if a.kind is not :finite or b.kind is not :finite { return @set(a.any_quotient(b)) }
   is_negative = a.is_negative != b.is_negative
   exponent = a.exponent - b.exponent - (precision - 1)
-  if b.is_short() and b.significand[7] == top_bit {
-    return @set_rounded_row(is_negative, exponent, a.significand, 0)
+  proof {
+    rounding.has_512_bits(a)
+    rounding.has_512_bits(b)
   }
 
-  quotient = limbs.divide_roughly(a.significand, b.significand)
+  if b.is_short() and b.significand[7] == top_bit {
+    nearest = @set_rounded_row(is_negative, exponent, a.significand, 0)
+    proof {
+      multiply_both_sides(digits(b), 1 << 511, digits(a))
+      rounding.sticky_rounds(
+        self,
+        is_negative,
+        digits(a) * (1 << 64),
+        digits(a),
+        digits(b),
+        a.exponent - b.exponent,
+        575,
+        0,
+      )
+    }
+
+    return nearest
+  }
+
+  quotient = limbs.divide_roughly(a.significand, b.significand) else return @set(a.any_quotient(b))
   if is_near_tie(quotient) { return @set(a.any_quotient(b)) }
-  @set_rounded_product(is_negative, exponent, quotient)
+  nearest = @set_rounded_product(is_negative, exponent, quotient)
+  proof {
+    rounding.quotient_has_575_bits(value(quotient), a, b)
+    rounding.rough_rounds(
+      self,
+      is_negative,
+      value(quotient),
+      digits(a),
+      digits(b),
+      a.exponent - b.exponent,
+      575,
+      0,
+    )
+  }
+
+  nearest
 }
 
 fn Wide.any_quotient(self, other: Wide) -> Wide {
+  claim rounding.is_quotient(result, self, other)
+
   is_negative = @is_negative != other.is_negative
   match (@kind, other.kind) {
     (:finite, :finite) => {}
@@ -720,13 +761,50 @@ fn Wide.any_quotient(self, other: Wide) -> Wide {
     (:zero, _) | (_, :infinite) => return Wide { kind: :zero, is_negative }
   }
 
-  // The dividend is scaled by 2^575, so that the quotient has 575 or 576 bits.
+  proof {
+    rounding.has_512_bits(self)
+    rounding.has_512_bits(other)
+  }
+
+  quotient = sticky_quotient(@significand, other.significand)
+  answer = rounded(is_negative, @exponent - other.exponent - (precision - 1), quotient)
+  proof {
+    rounding.quotient_has_575_bits(value(quotient), self, other)
+    rounding.sticky_rounds(
+      answer,
+      is_negative,
+      value(quotient),
+      digits(self),
+      digits(other),
+      @exponent - other.exponent,
+      575,
+      0,
+    )
+  }
+
+  answer
+}
+
+// The dividend is scaled by 2^575, so that the quotient has 575 or 576 bits.
+inline fn sticky_quotient(a: limbs.Row, b: limbs.Row) -> Unrounded {
+  proved require value(a) < 2 * value(b)
+  claim limbs.is_sticky(value(result), value(a) * (1 << 575), value(b))
+
   var rest = [u64(0); 17], quotient = [u64(0); 9]
-  rest[9..].copy_from(@significand)
-  limbs.shift_right_sticky(edit rest[8..], 1)
-  limbs.divide(edit quotient, edit rest, other.significand)
-  quotient[0] |= u64(not limbs.is_zero(rest[..8]))
-  rounded(is_negative, @exponent - other.exponent - (precision - 1), quotient)
+  limbs.multiply_by_limb(edit rest[8..], a, top_bit)
+  proof limbs.splits(rest, 8)
+  prove value(rest) == value(a) * (1 << 575) by { limbs.zero_limbs(rest, 8) }
+  limbs.divide(edit quotient, edit rest, b)
+  proof limbs.splits(rest, 8)
+  spec whole = value(quotient)
+  limbs.mark_inexact(edit quotient, not limbs.is_zero(rest[..8]))
+  proof if value(quotient) == whole {
+    multiply_both_sides(value(quotient), whole, value(b))
+  } else {
+    multiply_both_sides(value(quotient), whole + 1, value(b))
+  }
+
+  quotient
 }
 
 pub simd fn Wide.set_root(edit self, square: Wide) -> F64 {

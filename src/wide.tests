@@ -156,3 +156,12 @@ test "products that are nearly ties" (seed: u64) {
     }
   }
 }
+
+// The proof allows it to give up, which would only be slow.
+test "the quick quotient doesn't give up" (seed: u64) {
+  var rng = random.new(seed)
+  for _ in 0..200 {
+    (a, b) = awkward_pair(edit rng)
+    expect limbs.divide_roughly(a.significand, b.significand) is not none
+  }
+}

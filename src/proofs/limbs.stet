@@ -34,7 +34,7 @@ proof fn same_above(a: [u64], b: [u64], from: Int, n: Int) {
   if n > from { same_above(a, b, from, n - 1) }
 }
 
-proof fn zero_limbs(number: [u64], n: Int) {
+pub proof fn zero_limbs(number: [u64], n: Int) {
   require 0 <= n <= number.size
 
   claim (lowest(number, n) == 0) == every i in 0..n { number[i] == 0 }
@@ -244,4 +244,81 @@ pub proof fn splits(number: [u64], n: Int) {
 
   window(number, n, number.size)
   same_below(number, number[..n], n)
+}
+
+// The part of a quotient that's in its limbs from n up.
+spec fn spread(q: [u64; 10], n: Int) -> Int {
+  require n <= 10
+
+  value(q) - lowest(q, n)
+}
+
+// 2^576 times what rounding has taken from q, less the dividend, once limbs from n up are spread.
+spec fn slack(q: [u64; 10], e: Row, n: Int) -> Int {
+  require n <= 10
+
+  spread(q, n) * value(e) - value(q) * (1 << 576)
+}
+
+proof fn left_out_of_spread(e: Row, n: Int, limb: Int) {
+  require 1 <= n <= 8, 0 <= limb <= 1 << 64
+
+  claim 0 <= limb * weight(n + 1) * value(e) - limb * upper(e, 8 - n) * (1 << 576) <= 1 << 640
+
+  unfold upper(e, 8 - n)
+  window(e, 8 - n, 8)
+  weight_of_sum(8 - n, n + 1)
+  dropped = lowest(e, 8 - n) * weight(n + 1)
+  multiply_both_sides(value(e), lowest(e, 8 - n) + upper(e, 8 - n) * weight(8 - n), weight(n + 1))
+  multiply_both_sides(weight(8 - n) * weight(n + 1), 1 << 576, upper(e, 8 - n))
+  multiply_both_sides(weight(n + 1) * value(e) - upper(e, 8 - n) * (1 << 576), dropped, limb)
+  mul_monotonic(lowest(e, 8 - n), weight(8 - n), weight(n + 1))
+  product_grows(limb, dropped, 1 << 64, 1 << 576)
+}
+
+// q solves q = a × scale + q × e, but for what was dropped and its two lowest limbs.
+proof fn spread_is_quotient(
+  a: Int,
+  b: Int,
+  scale: Int,
+  e: Int,
+  q: Int,
+  unspread: Int,
+  quotient: Int,
+) {
+  require b > 0, scale >= 0, 0 <= e < 1 << 512, 0 <= q < 1 << 640, 0 <= unspread < 1 << 128
+  require 1 <= (1 << 640) - 2 * b * scale - e * (1 << 64) <= 1 << 64
+  require 0 <= a * scale * (1 << 576) + (q - unspread) * e - q * (1 << 576) <= 8 * (1 << 640)
+  require quotient * (1 << 64) <= q < (quotient + 1) * (1 << 64)
+
+  claim quotient * b <= a * (1 << 575) <= (quotient + 16) * b
+
+  (rest, gap) = ((1 << 640) - 2 * b * scale - e * (1 << 64), a * (1 << 639) - q * b)
+  product_grows(unspread, e, 1 << 128, 1 << 512)
+  product_grows(q, rest, 1 << 640, 1 << 64)
+  prove 0 <= 2 * gap * scale <= 10 * (1 << 704)
+  prove scale >= 1
+  if gap < 0 { mul_monotonic(gap, -1, scale) }
+  if gap > 11 * (1 << 64) * b { mul_monotonic(11 * (1 << 64) * b, gap, scale) }
+  prove 0 <= gap <= 11 * (1 << 64) * b
+  mul_monotonic(quotient * (1 << 64), q, b)
+  mul_monotonic(q, (quotient + 1) * (1 << 64), b)
+}
+
+pub proof fn cancel_factor(a: Int, b: Int, factor: Int) {
+  require factor >= 0, a * factor < b * factor
+
+  claim a < b
+
+  if a >= b { mul_monotonic(b, a, factor) }
+}
+
+proof fn top_is_clear(number: [u64]) {
+  require number.size > 0, value(number) < weight(number.size - 1)
+
+  claim number[number.size - 1] == 0
+
+  if number[number.size - 1] > 0 {
+    mul_monotonic(1, number[number.size - 1], weight(number.size - 1))
+  }
 }

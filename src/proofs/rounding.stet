@@ -396,3 +396,16 @@ pub proof fn rough_rounds(
 
   scaled(x, is_negative, top, bottom, exponent, Scaling { up, down: down + more })
 }
+
+// A quotient of significands is more than 1/2 by far more than a rough one can be short.
+pub proof fn quotient_has_575_bits(quotient: Int, a: Wide, b: Wide) {
+  require a.kind is :finite,
+    b.kind is :finite,
+    digits(a) * (1 << 575) <= (quotient + 16) * digits(b)
+
+  claim quotient >= 1 << 574
+
+  has_512_bits(a)
+  has_512_bits(b)
+  if quotient < 1 << 574 { mul_monotonic(quotient + 16, (1 << 574) + 16, digits(b)) }
+}
