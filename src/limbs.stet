@@ -916,17 +916,32 @@ inline fn quotient_limb(edit rest: [u64], divisor: [u64]) -> u64 {
   limb
 }
 
-// Returns the whole square root of a two-limb number, by Newton's method from above. A double's
-// root is right to 50 bits, so one step from there leaves it at most 1 too large.
-inline fn root_of_two_limbs(high: u64, low: u64) -> u64 {
+// Returns the whole square root of a two-limb number. A double's root is right to 50 bits, so one
+// step of Newton's method from there leaves it at most 1 out.
+inline fn root_of_two_limbs(square: U128) -> u64 {
+  require square.high >= 1 << 62
+
+  claim result * result <= square.value() < (result + 1) * (result + 1)
+
+  var root = estimated_root(square.high, square.low)
+  while square.less(u128.mul_wide(root, root)) { root -= 1 }
+  while root < u64.max_value() and not square.less(u128.mul_wide(root + 1, root + 1)) {
+    invariant root * root <= square.value()
+
+    root += 1
+  }
+
+  root
+}
+
+inline fn estimated_root(high: u64, low: u64) -> u64 {
   require high >= 1 << 62
 
   if high == u64.max_value() { return u64.max_value() }
   estimate = (F64(Int(high >> 2)).sqrt() * 2147483648.0).to_int() else panic("it's about 2^62")
   above = u64(estimate + 4096).saturating_mul(4)
   quotient = high.div_wide(low, above).0
-  root = if quotient >= above { above } else { quotient + (above - quotient) / 2 }
-  root - u64(U128 { high, low }.less(u128.mul_wide(root, root)))
+  if quotient >= above { above } else { quotient + (above - quotient) / 2 }
 }
 
 // Returns the whole square root of `rest`, and leaves the remainder there. This is the longhand
@@ -934,47 +949,100 @@ inline fn root_of_two_limbs(high: u64, low: u64) -> u64 {
 pub inline fn square_root(edit rest: [u64; 16]) -> [u64; 8] {
   require rest[15] >= 1 << 62
 
+  claim value(old rest) == value(result) * value(result) + lowest(rest, 9)
+  claim lowest(rest, 9) <= 2 * value(result) and result[7] >= top_bit
+
   var twice = [u64(0); 9]
-  top = root_of_two_limbs(rest[15], rest[14])
-  left = U128 { high: rest[15], low: rest[14] }.wrapping_sub(u128.mul_wide(top, top))
-  (rest[14], rest[15]) = (left.low, left.high)
-  (twice[7], twice[8]) = (top <<% 1, 1)
+  top = first_root_limb(edit rest, edit twice)
   l6 = root_limb<6>(edit rest, edit twice, top)
   l5 = root_limb<5>(edit rest, edit twice, top)
   l4 = root_limb<4>(edit rest, edit twice, top)
   l3 = root_limb<3>(edit rest, edit twice, top)
   l2 = root_limb<2>(edit rest, edit twice, top)
   l1 = root_limb<1>(edit rest, edit twice, top)
-  [root_limb<0>(edit rest, edit twice, top), l1, l2, l3, l4, l5, l6, top]
+  root = [root_limb<0>(edit rest, edit twice, top), l1, l2, l3, l4, l5, l6, top]
+  prove value(twice) == 2 * value(root)
+  proof {
+    equal_squares(value(twice), 2 * value(root))
+    unfold is_rooted(rest, twice, top, 0)
+    unfold square_of(rest, twice, 0)
+  }
+
+  root
+}
+
+inline fn first_root_limb(edit rest: [u64; 16], edit twice: [u64; 9]) -> u64 {
+  require rest[15] >= 1 << 62
+
+  claim is_rooted(rest, twice, result, 7) and square_of(rest, twice, 7) == 4 * value(old rest)
+  claim value(twice) == 2 * result * weight(7) and result >= top_bit
+
+  square = U128 { high: rest[15], low: rest[14] }
+  top = root_of_two_limbs(square)
+  proof if top < top_bit { product_grows(top + 1, top + 1, top_bit, top_bit) }
+  left = square.wrapping_sub(u128.mul_wide(top, top))
+  (rest[14], rest[15]) = (left.low, left.high)
+  twice = [0, 0, 0, 0, 0, 0, 0, top <<% 1, 1]
+  prove value(twice) == 2 * top * (1 << 448)
+  proof {
+    same_below(rest, old rest, 14)
+    equal_squares(value(twice), 2 * top * (1 << 448))
+    unfold is_rooted(rest, twice, top, 7)
+    unfold square_of(rest, twice, 7)
+  }
+
+  top
 }
 
 inline fn root_limb<at>(edit rest: [u64; 16], edit twice: [u64; 9], top: u64) -> u64 {
-  half_high = (rest[at + 9] << 63) | (rest[at + 8] >> 1)
-  half_low = (rest[at + 8] <<% 63) | (rest[at + 7] >> 1)
-  var limb = guess_limb(half_high, half_low, top), borrow: u64 = 0
-  twice[at] = limb
-  for i in at..9 {
-    (high, low) = multiply_add(twice[i], limb, borrow)
-    borrow = high +% u64(rest[at + i] < low)
-    rest[at + i] -%= low
-  }
+  proved require at <= 6 and is_rooted(rest, twice, top, at + 1)
+  claim is_rooted(rest, twice, top, at)
+  claim square_of(rest, twice, at) == square_of(old rest, old twice, at + 1)
+  claim value(twice) == value(old twice) + 2 * result * weight(at)
 
-  var is_too_large = rest[at + 9] < borrow
-  rest[at + 9] -%= borrow
-  above = twice[at + 1]
+  proof root_window(rest, twice, top, at)
+  limb = next_root_limb(edit rest[2 * at..at + 10], edit twice[at..], top)
+  proof root_stepped(rest, twice, old rest, old twice, top, at, limb)
+  limb
+}
+
+// `twice` is twice the root so far, with an empty limb below it, and `top` is the root's top limb.
+inline fn next_root_limb(edit rest: [u64], edit twice: [u64], top: u64) -> u64 {
+  require twice.size >= 3, rest.size == twice.size + 1
+
+  proved require twice[0] == 0
+    and twice[1] % 2 == 0
+    and value(twice) >= 2 * top * weight(twice.size - 2)
+  proved require value(rest) < (value(twice) + (1 << 64)) * (1 << 64)
+  claim value(old rest) == (value(old twice) + result) * result + value(rest)
+  claim value(twice) == value(old twice) + 2 * result and twice[0] % 2 == 0
+  claim value(rest) <= value(twice)
+
+  size = twice.size
+  half_high = (rest[size] << 63) | (rest[size - 1] >> 1)
+  half_low = shifted_down(rest[size - 1], rest[size - 2], 1)
+  var limb = guess_limb(half_high, half_low, top)
+  proof guess_is_enough(rest, value(twice), half_high * (1 << 64) + half_low, top, limb)
+  twice[0] = limb
+  proof changed_limb(twice, old twice, 0)
+  var is_too_large = subtract_multiple(edit rest, twice, limb)
+  proof multiply_both_sides(value(twice), value(old twice) + limb, limb)
+  above = twice[1]
   while is_too_large {
+    invariant every i in 2..size { twice[i] == (old twice)[i] }
+    invariant value(rest) - Int(is_too_large) * weight(size + 1)
+      == value(old rest) - (value(old twice) + limb) * limb
+    invariant value(old rest) < (value(old twice) + limb + 1) * (limb + 1)
+
     // (root + 1)² is root² + (2 root + 1).
     limb -= 1
-    (twice[at], twice[at + 1]) = ((limb <<% 1) | 1, above | (limb >> 63))
-    var carry: u64 = 0
-    for i in at..9 {
-      (rest[at + i], carry) = add_carrying(rest[at + i], twice[i], carry)
-    }
-
-    rest[at + 9] +%= carry
-    is_too_large = rest[at + 9] != 0
+    (twice[0], twice[1]) = ((limb <<% 1) | 1, above | (limb >> 63))
+    proof same_above(twice, old twice, 2, size)
+    prove value(twice) == value(old twice) + 2 * limb + 1
+    is_too_large = not add_back(edit rest, twice)
   }
 
-  (twice[at], twice[at + 1]) = (limb <<% 1, above | (limb >> 63))
+  (twice[0], twice[1]) = (limb <<% 1, above | (limb >> 63))
+  proof same_above(twice, old twice, 2, size)
   limb
 }

@@ -107,3 +107,16 @@ pub spec fn is_quotient(x: Wide, a: Wide, b: Wide) -> Bool {
     else => x.kind is :zero and x.is_negative == is_negative
   }
 }
+
+// x is the square root of a, rounded. A root is never a tie, and never leaves the range.
+pub spec fn is_root(x: Wide, a: Wide) -> Bool {
+  if a.kind is :zero or (a.kind is :infinite and not a.is_negative) { return x == a }
+  if a.kind is :nan or a.is_negative { return x.kind is :nan }
+
+  // In units of x's last place, a is this square, and its root has 512 bits before the point.
+  shift = a.exponent - 2 * x.exponent
+  if x.kind is not :finite or x.is_negative or shift < 0 { return false }
+  square = digits(a) * (1 << shift)
+  (below, above) = (2 * digits(x) - 1, 2 * digits(x) + 1)
+  1 << 1022 <= square < 1 << 1024 and below * below < 4 * square < above * above
+}

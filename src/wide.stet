@@ -318,7 +318,11 @@ pub fn Wide.divide(self, other: Wide) -> Wide {
   made_by((edit quotient) => quotient.set_quotient(self, other))
 }
 
-pub fn Wide.sqrt(self) -> Wide { made_by((edit root) => root.set_root(self)) }
+pub fn Wide.sqrt(self) -> Wide {
+  claim rounding.is_root(result, self)
+
+  made_by((edit root) => root.set_root(self))
+}
 
 // Adds b to a, taking b to have the given sign.
 pub simd fn Wide.set_sum(edit self, a: Wide, b: Wide, is_b_negative: Bool) -> F64 {
@@ -808,37 +812,41 @@ inline fn sticky_quotient(a: limbs.Row, b: limbs.Row) -> Unrounded {
 }
 
 pub simd fn Wide.set_root(edit self, square: Wide) -> F64 {
+  claim rounding.is_root(self, square)
+
   if square.kind is :zero { return @set(square) }
   if square.is_negative { return @set(nan) }
   if square.kind is not :finite { return @set(square) }
 
   // The significand is scaled by 2^512 or 2^511, whichever leaves an even exponent.
   odd = square.exponent & 1
-  var rest = [u64(0); 16]
-  rest[7] = limbs.shifted_down(square.significand[0], 0, odd)
-  for i in 0..7 {
-    rest[8 + i] = limbs.shifted_down(square.significand[i + 1], square.significand[i], odd)
-  }
-
-  rest[15] = square.significand[7] >> odd
+  var rest = scaled_for_root(square.significand, odd)
   root = limbs.square_root(edit rest)
-
-  // (root + 1/2)² is root² + root + 1/4, so the remainder says which side of a half the true root
-  // is on. It's never exactly a half.
-  remainder = [rest[0], rest[1], rest[2], rest[3], rest[4], rest[5], rest[6], rest[7]]
-  is_over_half =
-    rest[8] != 0 or rest[7] > root[7] or (rest[7] == root[7] and limbs.compare(remainder, root) > 0)
-  guard = if is_over_half { top_bit + 1 } else { 0 }
+  guard = if is_over_half(rest, root) { top_bit + 1 } else { 0 }
   [l0, l1, l2, l3, l4, l5, l6, l7] = root
-  @set_rounded_limbs(false, (square.exponent + odd - precision) / 2, [
-    guard,
-    l0,
-    l1,
-    l2,
-    l3,
-    l4,
-    l5,
-    l6,
-    l7,
-  ])
+  number = [guard, l0, l1, l2, l3, l4, l5, l6, l7]
+  prove value(number) == value(root) * (1 << 64) + guard
+  nearest = @set_rounded_limbs(false, (square.exponent + odd - precision) / 2, number)
+  proof rounding.root_rounds(self, square, odd, value(root), limbs.lowest(rest, 9))
+  nearest
+}
+
+inline fn scaled_for_root(row: limbs.Row, odd: Int) -> [u64; 16] {
+  require 0 <= odd <= 1
+
+  claim value(result) == value(row) * (1 << (512 - odd))
+
+  [l0, l1, l2, l3, l4, l5, l6, l7] = limbs.row_shifted_down(row, 0, odd)
+  scaled = [0, 0, 0, 0, 0, 0, 0, limbs.shifted_down(row[0], 0, odd), l0, l1, l2, l3, l4, l5, l6, l7]
+  prove value(scaled) == value(row) * (1 << (512 - odd)) by { cases odd == 0 }
+  scaled
+}
+
+// Says if the true root is more than a half above the whole one, which left this remainder.
+inline fn is_over_half(rest: [u64; 16], root: limbs.Row) -> Bool {
+  claim result == (limbs.lowest(rest, 9) > value(root))
+
+  remainder = [rest[0], rest[1], rest[2], rest[3], rest[4], rest[5], rest[6], rest[7]]
+  proof limbs.same_below(remainder, rest, 8)
+  rest[8] != 0 or rest[7] > root[7] or (rest[7] == root[7] and limbs.compare(remainder, root) > 0)
 }

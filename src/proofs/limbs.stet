@@ -322,3 +322,123 @@ proof fn top_is_clear(number: [u64]) {
     mul_monotonic(1, number[number.size - 1], weight(number.size - 1))
   }
 }
+
+pub proof fn equal_squares(a: Int, b: Int) {
+  require a == b
+
+  claim a * a == b * b
+}
+
+// The root's limbs from `at` up are right: one more in the lowest of them would be too much.
+spec fn is_rooted(rest: [u64; 16], twice: [u64; 9], top: u64, at: Int) -> Bool {
+  opaque
+
+  require 0 <= at <= 7
+
+  lowest(twice, at) == 0
+    and twice[at] % 2 == 0
+    and value(twice) >= 2 * top * weight(7)
+    and lowest(rest, at + 9) < (value(twice) + weight(at)) * weight(at)
+}
+
+// Four times the number whose root is being taken.
+spec fn square_of(rest: [u64; 16], twice: [u64; 9], at: Int) -> Int {
+  opaque
+
+  require 0 <= at <= 7
+
+  value(twice) * value(twice) + 4 * lowest(rest, at + 9)
+}
+
+proof fn root_window(rest: [u64; 16], twice: [u64; 9], top: u64, at: Int) {
+  require 0 <= at <= 6, is_rooted(rest, twice, top, at + 1)
+
+  claim twice[at] == 0 and twice[at + 1] % 2 == 0 and lowest(twice, at) == 0
+  claim value(twice[at..]) >= 2 * top * weight(7 - at)
+  claim value(rest[2 * at..at + 10]) < (value(twice[at..]) + (1 << 64)) * (1 << 64)
+
+  unfold is_rooted(rest, twice, top, at + 1)
+  zero_limbs(twice, at + 1)
+  zero_limbs(twice, at)
+  window(twice, at, 9)
+  window(rest, 2 * at, at + 10)
+  cases at
+}
+
+proof fn root_stepped(
+  rest: [u64; 16],
+  twice: [u64; 9],
+  rest_before: [u64; 16],
+  twice_before: [u64; 9],
+  top: u64,
+  at: Int,
+  limb: u64,
+) {
+  require 0 <= at <= 6,
+    is_rooted(rest_before, twice_before, top, at + 1),
+    lowest(twice_before, at) == 0
+  require every i in 0..2 * at { rest[i] == rest_before[i] }
+  require every i in 0..at { twice[i] == twice_before[i] }
+  require value(rest_before[2 * at..at + 10])
+    == (value(twice_before[at..]) + limb) * limb + value(rest[2 * at..at + 10])
+  require value(twice[at..]) == value(twice_before[at..]) + 2 * limb, twice[at] % 2 == 0
+  require value(rest[2 * at..at + 10]) <= value(twice[at..])
+
+  claim is_rooted(rest, twice, top, at)
+  claim square_of(rest, twice, at) == square_of(rest_before, twice_before, at + 1)
+  claim value(twice) == value(twice_before) + 2 * limb * weight(at)
+
+  unfold is_rooted(rest_before, twice_before, top, at + 1)
+  unfold is_rooted(rest, twice, top, at)
+  unfold square_of(rest, twice, at)
+  unfold square_of(rest_before, twice_before, at + 1)
+  same_below(rest, rest_before, 2 * at)
+  same_below(twice, twice_before, at)
+  window(twice, at, 9)
+  window(twice_before, at, 9)
+  window(rest, 2 * at, at + 10)
+  window(rest_before, 2 * at, at + 10)
+  top_is_clear(rest[2 * at..at + 10])
+  prove lowest(rest, at + 10) == lowest(rest, at + 9)
+  weight_of_sum(at, at)
+  longhand_step(
+    value(twice_before[at..]),
+    limb,
+    weight(at),
+    value(rest[2 * at..at + 10]),
+    lowest(rest, 2 * at),
+  )
+  equal_squares(value(twice), (value(twice_before[at..]) + 2 * limb) * weight(at))
+  equal_squares(value(twice_before), value(twice_before[at..]) * weight(at))
+  cases at
+}
+
+proof fn longhand_step(twice: Int, limb: Int, unit: Int, left: Int, below: Int) {
+  require unit >= 1, left <= twice + 2 * limb, below < unit * unit
+
+  claim below + left * (unit * unit) < ((twice + 2 * limb) * unit + unit) * unit
+
+  mul_nonnegative(unit, unit)
+  mul_monotonic(left, twice + 2 * limb, unit * unit)
+}
+
+// Dividing by twice the top limb alone can't give too small a limb.
+proof fn guess_is_enough(rest: [u64], twice: Int, half: Int, top: u64, limb: u64) {
+  require rest.size >= 4,
+    twice >= 2 * top * weight(rest.size - 3),
+    value(rest) < (twice + (1 << 64)) * (1 << 64)
+  require rest[rest.size - 1] * (1 << 128) + rest[rest.size - 2] * (1 << 64) + rest[rest.size - 3]
+    <= 2 * half + 1
+  require limb == u64.max_value() or half < (limb + 1) * top
+
+  claim value(rest) < (twice + limb + 1) * (limb + 1)
+
+  if limb < u64.max_value() {
+    (size, unit) = (rest.size, weight(rest.size - 3))
+    leading = rest[size - 1] * (1 << 128) + rest[size - 2] * (1 << 64) + rest[size - 3]
+    prove weight(size - 2) == (1 << 64) * unit and weight(size - 1) == (1 << 128) * unit
+    prove value(rest) == lowest(rest, size - 3) + leading * unit
+    mul_monotonic(leading + 1, 2 * (limb + 1) * top, unit)
+    mul_monotonic(2 * top * unit, twice + limb + 1, limb + 1)
+  }
+}

@@ -409,3 +409,40 @@ pub proof fn quotient_has_575_bits(quotient: Int, a: Wide, b: Wide) {
   has_512_bits(b)
   if quotient < 1 << 574 { mul_monotonic(quotient + 16, (1 << 574) + 16, digits(b)) }
 }
+
+// (root + 1/2)² is root² + root + 1/4, so the remainder says which side of a half the true root is
+// on.
+pub proof fn root_rounds(x: Wide, a: Wide, odd: Int, root: Int, remainder: Int) {
+  require a.kind is :finite, not a.is_negative, 0 <= odd <= 1, (a.exponent + odd) % 2 == 0
+  require root >= 1 << 511, 0 <= remainder <= 2 * root
+  require digits(a) * (1 << (512 - odd)) == root * root + remainder
+  require rounds(
+    x,
+    false,
+    root * (1 << 64) + if remainder > root { (1 << 63) + 1 } else { 0 },
+    (a.exponent + odd - 512) / 2,
+  )
+
+  claim is_root(x, a)
+
+  has_512_bits(a)
+  square = root * root + remainder
+  if odd == 0 {
+    prove square == digits(a) * (1 << 512)
+  } else {
+    prove square == digits(a) * (1 << 511)
+  }
+
+  whole = root + Int(remainder > root)
+  prove (2 * whole - 1) * (2 * whole - 1) < 4 * square < (2 * whole + 1) * (2 * whole + 1) by {
+    cases remainder > root
+  }
+
+  if whole >= 1 << 512 {
+    product_grows((1 << 513) - 1, (1 << 513) - 1, 2 * whole - 1, 2 * whole - 1)
+  }
+
+  prove x.kind is :finite and digits(x) == whole and a.exponent - 2 * x.exponent == 512 - odd
+  limbs.equal_squares(2 * digits(x) - 1, 2 * whole - 1)
+  limbs.equal_squares(2 * digits(x) + 1, 2 * whole + 1)
+}
