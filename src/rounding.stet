@@ -1,5 +1,6 @@
 // What it means for the wide float's arithmetic to round correctly, in exact whole numbers. It's
 // only for proofs, and calls none of the wide float's code.
+part proofs/order
 part proofs/rounding
 
 import ./limbs
@@ -119,4 +120,20 @@ pub spec fn is_root(x: Wide, a: Wide) -> Bool {
   square = digits(a) * (1 << shift)
   (below, above) = (2 * digits(x) - 1, 2 * digits(x) + 1)
   1 << 1022 <= square < 1 << 1024 and below * below < 4 * square < above * above
+}
+
+// -1, 0 or 1 as a is less than, equal to or greater than b, or none if either is NaN.
+pub spec fn order(a: Wide, b: Wide) -> Int? {
+  if a.kind is :nan or b.kind is :nan { return none }
+  if a.kind is not :finite or b.kind is not :finite { return (region(a) - region(b)).sign() }
+  unit = min(a.exponent, b.exponent)
+  (
+    signed_digits(a, a.is_negative) * (1 << (a.exponent - unit))
+      - signed_digits(b, b.is_negative) * (1 << (b.exponent - unit))
+  ).sign()
+}
+
+spec fn region(x: Wide) -> Int {
+  size = if x.kind is :zero { 0 } else if x.kind is :finite { 1 } else { 2 }
+  if x.is_negative { -size } else { size }
 }

@@ -1,7 +1,7 @@
 // A software float with a 512-bit significand. Each operation rounds once, to nearest with ties to
 // even. Zeros, infinities and NaN behave as in IEEE 754, but there are no subnormal numbers.
 import ./limbs { top_bit, value }
-import ./rounding { digits, rounds }
+import ./rounding { digits, double_of, rounds }
 
 pub const precision = 512
 
@@ -80,6 +80,7 @@ inline fn rounded_in_full(is_negative: Bool, exponent: Int, number: Unrounded) -
 // Each `set_` method works in place, since a value that has just been written is slow to copy. It
 // returns the nearest double, while the top limb is at hand.
 pub fn Wide.set(edit self, other: Wide) -> F64 {
+  claim identical(result, double_of(self))
   claim self == other
 
   self = other
@@ -92,8 +93,10 @@ inline fn Wide.set_finite(
   exponent: Exponent,
   significand: limbs.Row,
 ) -> F64 {
+  claim identical(result, double_of(self))
+
   self = Wide { kind: :finite, is_negative, exponent, significand }
-  quick_float(is_negative, exponent, significand[7]) else @to_any_float()
+  @quick_or_any_float(is_negative, exponent, significand[7])
 }
 
 // These round as `rounded` does, but the top bit is set. They're quick if only one limb changes.
@@ -103,6 +106,7 @@ inline fn Wide.set_rounded_limbs(
   exponent: Int,
   number: Unrounded,
 ) -> F64 {
+  claim identical(result, double_of(self))
   claim if number[8] >= top_bit { rounds(self, is_negative, value(number), exponent) }
 
   [guard, l0, l1, l2, l3, l4, l5, l6, l7] = number
@@ -124,6 +128,7 @@ inline fn Wide.set_rounded_row(
   guard: u64,
 ) -> F64 {
   proved require row[7] >= top_bit
+  claim identical(result, double_of(self))
   claim rounds(self, is_negative, value(row) * (1 << 64) + guard, exponent)
 
   if row[0] == u64.max_value() or not -max_exponent <= exponent <= max_exponent {
@@ -165,6 +170,7 @@ pub inline fn Wide.set_rounded_product(
   exponent: Int,
   number: Unrounded,
 ) -> F64 {
+  claim identical(result, double_of(self))
   claim if value(number) >= 1 << 574 { rounds(self, is_negative, value(number), exponent) }
 
   if number[8] >= top_bit { return @set_rounded_limbs(is_negative, exponent, number) }
@@ -187,6 +193,8 @@ pub inline fn is_near_tie(number: Unrounded) -> Bool {
 
 // Every double is converted exactly.
 pub fn from_float(x: F64) -> Wide {
+  claim identical(double_of(result), x) by { unfold double_of(result) }
+
   if x.is_nan() { return nan }
   is_negative = x.bits() >= top_bit
   if x == 0.0 { return Wide { kind: :zero, is_negative } }
@@ -225,41 +233,67 @@ pub simd fn Wide.shortfall(self, x: F64) -> F64 {
 
 // Returns the nearest double.
 pub inline fn Wide.to_float(self) -> F64 {
+  claim identical(result, double_of(self))
+
   if @kind is not :finite { return @to_any_float() }
-  quick_float(@is_negative, @exponent, @significand[7]) else @to_any_float()
+  @quick_or_any_float(@is_negative, @exponent, @significand[7])
 }
 
-// Returns none unless the double is normal, and the top limb alone says which way to round.
-inline fn quick_float(is_negative: Bool, exponent: Exponent, top: u64) -> F64? {
+// The parts are this number's own, which a caller that has just written them still has at hand.
+inline fn Wide.quick_or_any_float(self, is_negative: Bool, exponent: Exponent, top: u64) -> F64 {
+  proved require @kind is :finite
+    and is_negative == @is_negative
+    and exponent == @exponent
+    and top == @significand[7]
+  claim identical(result, double_of(self))
+
+  // It's quick if the double is normal, and the top limb alone says which way to round.
   power = exponent + precision - 1
-  if not -1022 <= power <= 1023 or (top & 0x7ff) == 0x400 { return none }
+  if not -1022 <= power <= 1023 or (top & 0x7ff) == 0x400 { return @to_any_float() }
   size = (u64(power + 1022) << 52) + (top >> 11) + ((top >> 10) & 1)
+  prove size == rounding.size_bits(power, rounding.sticky_top(self))
+  proof unfold double_of(self)
   F64.from_bits(size | (u64(is_negative) << 63))
 }
 
 fn Wide.to_any_float(self) -> F64 {
+  claim identical(result, double_of(self))
+
+  proof unfold double_of(self)
   size = match @kind {
     :nan => return F64.nan()
     :zero => 0.0
     :infinite => F64.infinity()
-    :finite => @nearest_size()
+    :finite => F64.from_bits(@nearest_bits())
   }
 
   if @is_negative { -size } else { size }
 }
 
-fn Wide.nearest_size(self) -> F64 {
-  power = @exponent + precision - 1  // The number is at least 2^power, and less than twice that.
-  if power > 1023 { return F64.infinity() }
-  if power < -1075 { return 0.0 }
+fn Wide.nearest_bits(self) -> u64 {
+  claim result == rounding.size_bits(@exponent + 511, rounding.sticky_top(self))
 
-  // A subnormal double keeps fewer than 53 bits. What isn't kept moves into the lower limb.
-  var parts = [u64(0), @significand[7] | u64(not limbs.is_zero(@significand[..7]))]
-  limbs.shift_right_sticky(edit parts, 11 + max(-1022 - power, 0))
-  rounds_up = parts[0] > top_bit or (parts[0] == top_bit and (parts[1] & 1) == 1)
+  power = @exponent + precision - 1  // The number is at least 2^power, and less than twice that.
+  if power > 1023 { return F64.infinity().bits() }
+  if power < -1075 { return 0 }
+
+  // A subnormal double keeps fewer than 53 bits.
+  top = @significand[7] | u64(not limbs.is_zero(@significand[..7]))
+  prove top == rounding.sticky_top(self) by { limbs.splits(@significand, 7) }
+  kept = without_bits(top, 11 + max(-1022 - power, 0))
 
   // The leading bit, and any carry from rounding, add themselves to the exponent's field.
-  F64.from_bits((u64(max(power + 1022, 0)) << 52) + parts[1] + u64(rounds_up))
+  (u64(max(power + 1022, 0)) << 52) + kept
+}
+
+// Rounds off a limb's lowest bits.
+inline fn without_bits(limb: u64, count: Int) -> u64 {
+  require 1 <= count <= 64
+
+  claim result == rounding.nearest_whole(limb, 1 << count) by { cases count }
+
+  (kept, rest) = ((limb >> 1) >> (count - 1), limb <<% (64 - count))
+  kept + u64(rest > top_bit or (rest == top_bit and (kept & 1) == 1))
 }
 
 pub fn Wide.negated(self) -> Wide {
@@ -275,6 +309,7 @@ inline fn compare_sizes(a: Wide, b: Wide) -> Int {
   }
 
   if a.kind != b.kind { return (Int(a.kind) - Int(b.kind)).sign() }
+  if a.kind is not :finite { return 0 }
   if a.exponent != b.exponent { return (a.exponent - b.exponent).sign() }
   limbs.compare(a.significand, b.significand)
 }
@@ -282,6 +317,13 @@ inline fn compare_sizes(a: Wide, b: Wide) -> Int {
 // Returns -1, 0 or 1 as this number is less than, equal to or greater than `other`, or none if
 // either is NaN.
 pub inline fn Wide.compare(self, other: Wide) -> Int? {
+  claim result == rounding.order(self, other) by {
+    if @kind is :finite and other.kind is :finite {
+      rounding.sizes_in_order(self, other)
+      rounding.sizes_in_order(other, self)
+    }
+  }
+
   if @kind is :nan or other.kind is :nan { return none }
   if @kind is :zero and other.kind is :zero { return 0 }
   order = if @is_negative == other.is_negative { compare_sizes(self, other) } else { 1 }
@@ -326,6 +368,7 @@ pub fn Wide.sqrt(self) -> Wide {
 
 // Adds b to a, taking b to have the given sign.
 pub simd fn Wide.set_sum(edit self, a: Wide, b: Wide, is_b_negative: Bool) -> F64 {
+  claim identical(result, double_of(self))
   claim rounding.is_sum(self, a, b, is_b_negative)
 
   gap = a.exponent - b.exponent
@@ -363,6 +406,7 @@ inline fn Wide.set_close_sum(
     and small.kind is :finite
     and gap == large.exponent - small.exponent
   proved require not is_difference or rounding.is_no_smaller(large, small)
+  claim identical(result, double_of(self))
   claim rounding.is_combined(self, is_negative, large, small, is_difference)
 
   aligned = limbs.row_shifted_down(small.significand, 0, gap)
@@ -422,6 +466,7 @@ inline fn Wide.set_rounded_rest(
   guard: u64,
 ) -> F64 {
   spec whole = value(rest) * (1 << 64) + guard
+  claim identical(result, double_of(self))
   claim if whole == 0 {
     self == zero
   } else {
@@ -544,6 +589,7 @@ inline fn Wide.is_short(self) -> Bool {
 }
 
 pub simd fn Wide.set_product(edit self, a: Wide, b: Wide) -> F64 {
+  claim identical(result, double_of(self))
   claim rounding.is_product(self, a, b)
 
   if a.kind is not :finite or b.kind is not :finite { return @set(a.any_product(b)) }
@@ -570,6 +616,7 @@ inline fn Wide.set_short_product(
   limb: u64,
 ) -> F64 {
   proved require long.kind is :finite and limb >= top_bit
+  claim identical(result, double_of(self))
   claim rounding.is_rounded(
     self,
     is_negative,
@@ -604,6 +651,7 @@ simd fn Wide.set_limb_product(
   limb: u64,
 ) -> F64 {
   proved require long.kind is :finite and limb >= top_bit
+  claim identical(result, double_of(self))
   claim rounding.is_rounded(
     self,
     is_negative,
@@ -644,6 +692,7 @@ simd fn Wide.set_long_product(
     and b.kind is :finite
     and is_negative == (a.is_negative != b.is_negative)
   proved require exponent == a.exponent + b.exponent + precision
+  claim identical(result, double_of(self))
   claim rounding.is_product(self, a, b)
 
   product = limbs.multiply_roughly(a.significand, b.significand)
@@ -705,6 +754,7 @@ fn Wide.any_product(self, other: Wide) -> Wide {
 }
 
 pub simd fn Wide.set_quotient(edit self, a: Wide, b: Wide) -> F64 {
+  claim identical(result, double_of(self))
   claim rounding.is_quotient(self, a, b)
 
   if a.kind is not :finite or b.kind is not :finite { return @set(a.any_quotient(b)) }
@@ -812,6 +862,7 @@ inline fn sticky_quotient(a: limbs.Row, b: limbs.Row) -> Unrounded {
 }
 
 pub simd fn Wide.set_root(edit self, square: Wide) -> F64 {
+  claim identical(result, double_of(self))
   claim rounding.is_root(self, square)
 
   if square.kind is :zero { return @set(square) }
