@@ -9,6 +9,7 @@ import ./blame { Blame, Pair }
 import ./machine { Precision }
 import ./numbers { Numbers, max_small_whole }
 import ./program { Arithmetic, SiteId }
+import ./rounding { double_of }
 import ./wide { Wide }
 
 // An entry's place, or if it's negative, a small whole number that both precisions have exactly.
@@ -87,21 +88,25 @@ pub type Ledger {
   pub is_sweeping: Bool = false,
   pub readonly traced: Size = 0,  // how many entries the last search for blame went through
 }
+  // The double that's kept beside a wide value is never stale.
+  claim @pairs.size == @values.size
+  claim every at in 0..@values.size { identical(@pairs[at].shadow, double_of(@values[at])) }
 
 pub fn Ledger.new(room: Room) -> Ledger {
   start = spare_entries + room.lasting + room.margin
   size = start + room.passing + room.margin
-  var ledger = Ledger {
+  var pairs = List.filled(size, Pair { ordinary: 0.0, shadow: 0.0 })
+  var values = List.filled(size, wide.zero)
+  proof unfold double_of(wide.zero)
+  for n in 0..ready_wholes { pairs[n].shadow = values[n].set_small(i32(n)) }
+  Ledger {
     entries: List.filled(size, Entry {}),
-    pairs: List.filled(size, Pair { ordinary: 0.0, shadow: 0.0 }),
-    values: List.filled(size, wide.zero),
+    pairs,
+    values,
     lasting: Book.new(spare_entries, room.lasting, room.lasting / 8),
     passing: Book.new(start, room.passing, min(room.passing / 4, 1024)),
     margin: room.margin,
   }
-
-  for n in 0..ready_wholes { ledger.values[n].set_small(i32(n)) }
-  ledger
 }
 
 pub inline fn Ledger.is_passing(self, id: Id) -> Bool { id >= @passing.start }
@@ -123,10 +128,13 @@ pub fn Ledger.make_room(edit self, more: Size) {
   size = @passing.limit + @margin
   @entries.grow_to(size, Entry {})
   @pairs.grow_to(size, Pair { ordinary: 0.0, shadow: 0.0 })
+  proof unfold double_of(wide.zero)
   @values.grow_to(size, wide.zero)
 }
 
 pub inline fn Ledger.pair(self, id: Id) -> Pair {
+  claim identical(result.shadow, double_of(@value(id)))
+
   if id >= 0 { return @pairs[id] }
   Pair { ordinary: F64(small_value(id)), shadow: F64(small_value(id)) }
 }
@@ -232,7 +240,7 @@ inline fn Ledger.operand(edit self, id: Id, side: Size) -> (Size, F64) {
   if id >= 0 { return (id, @pairs[id].ordinary) }
   n = small_value(id)
   if 0 <= n < ready_wholes { return (n, F64(n)) }
-  @values[ready_wholes + side].set_small(i32(n))
+  @pairs[ready_wholes + side].shadow = @values[ready_wholes + side].set_small(i32(n))
   (ready_wholes + side, F64(n))
 }
 
@@ -263,6 +271,9 @@ pub inline fn Ledger.compute(
 
 // Sets the first of the later values, and returns the double that's nearest to it.
 inline fn work_out(kind: Arithmetic, edit later: [Wide], earlier: [Wide], a: Size, b: Size) -> F64 {
+  claim identical(result, double_of(later[0]))
+  claim every at in 1..later.size { later[at] == (old later)[at] }
+
   edit result = later[0]
   (left, right) = (earlier[a], earlier[b])
   match kind {
@@ -284,6 +295,10 @@ pub fn Ledger.is_in_range(self, id: Id) -> Bool { is_in_range(@pair(id), @value(
 
 // Returns -1, 0 or 1 as the left's wide value is less, equal or greater, or none for a NaN.
 pub fn Ledger.order(self, left: Id, right: Id) -> Int? {
+  claim result == rounding.order(@value(left), @value(right)) by {
+    rounding.doubles_keep_order(@value(left), @value(right))
+  }
+
   if left < 0 and right < 0 { (left - right).sign() } else { @value(left).compare(@value(right)) }
 }
 
@@ -401,6 +416,8 @@ inline fn Ledger.keep(
   value: Wide,
   take its_blame: Blame,
 ) -> Id {
+  proved require identical(pair.shadow, double_of(value))
+
   at = @new_place(is_lasting)
   edit book = if is_lasting { @lasting } else { @passing }
   place = i32(book.blames.size)

@@ -1,6 +1,7 @@
 // The numbers of a table, in eight bytes each. A decimal of up to 15 digits is just what its double
 // prints as, so the double is enough to find its wide value again.
 import ./numeral { Numeral }
+import ./rounding
 import ./wide { Wide }
 
 // Each number is unscaled[at] × scale + zero, so a rescaled table shares its model's memory. Adding
@@ -20,6 +21,8 @@ pub inline fn Numbers.ordinary(self, at: Size) -> F64 { @unscaled[at] * @scale +
 
 // Returns the nearest double to the value that it sets.
 pub inline fn Numbers.read_into(self, edit value: Wide, at: Size) -> F64 {
+  claim identical(result, rounding.double_of(value))
+
   if @long is some(long) and long.get(at) is some(found) { return value.set(found) }
   numeral.set_as_printed(edit value, @ordinary(at))
 }

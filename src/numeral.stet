@@ -2,6 +2,7 @@
 // can read 0.1 as a tenth, and not as the double that's nearest to a tenth.
 import big { Nat }
 import ./limbs
+import ./rounding
 import ./wide { Wide }
 
 // The double is kept as its bits, so that numerals are only equal if they're the same in every way.
@@ -42,6 +43,8 @@ pub fn Numeral.wide(self) -> Wide {
 
 // Sets the wide float to the nearest to the digits that a double prints as.
 pub simd fn set_as_printed(edit value: Wide, x: F64) -> F64 {
+  claim identical(result, rounding.double_of(value))
+
   (digits, exponent) = x.decimal_digits() else panic("a written number is finite")
   if digits == 0 { return value.set(wide.from_float(x)) }
   set_decimal(edit value, digits < 0, u64(digits.abs()), exponent)
@@ -78,6 +81,8 @@ fn decimal(is_negative: Bool, digits: u64, exponent: Int) -> Wide {
 // Rounds digits × 10^exponent, which is within a double's range and isn't 0.
 inline fn set_decimal(edit value: Wide, is_negative: Bool, digits: u64, exponent: Int) -> F64 {
   require digits > 0
+
+  claim identical(result, rounding.double_of(value))
 
   power = powers[exponent - least_power]
   shift = digits.leading_zeros()

@@ -2,7 +2,9 @@ import random
 import tasks
 import ./compiler
 import ./hull { Hull }
+import ./machine { Precision }
 import ./plain_shadow
+import ./program { SiteId }
 import ./samples
 import ./shipyard
 
@@ -304,4 +306,67 @@ test agrees_with_run_on {
   "a = 0.1  n = 2"                 => true
   "a = 0.10000000000000002  n = 2" => false
   "a = 0.1  n = 3"                 => false
+}
+
+// Counts the times that wide floats disagree with each comparison. It has no ledger and no blame,
+// and shares none of the bookkeeping that the tracer and the plain shadow have in common.
+fn differing_branches(program: Program, memory: Layout) -> Map<SiteId, Int> {
+  var cells = machine.start<Wide>(memory).cells, times = Map<SiteId, Int>()
+  _ = machine.run_watched<F64>(program, memory, Int.max_value(), (event, ordinary) => match event {
+    :computed(step) => cells[step.to] = cells[step.left].apply(step.kind, cells[step.right])
+    :moved(to, from) => cells[to] = cells[from]
+    :counted(count) => cells[count.to] = wide.from_float(ordinary[count.to])
+    :advanced(counter) => cells[counter] = wide.from_float(ordinary[counter])
+    :tested(choice, outcome) => {
+      order = cells[choice.left].compare(cells[choice.right])
+      if machine.holds(choice.relation, order) != outcome { times.increment(choice.site) }
+    }
+    :grew => cells.grow_to(ordinary.size, wide.zero)
+    :jumped => {}
+  })
+
+  times
+}
+
+fn expect_every_branch_told(text: Str, inputs: Hull) -> Int {
+  program = compiler.compile(text)
+  memory = layout.of(program, inputs)
+  expected = differing_branches(program, memory) catch _ { return 0 }
+  var told = Map<SiteId, Int>()
+  for site, incident in follow(program, memory).0.incidents {
+    if incident.parting is :branch(_) { told[site] = incident.times }
+  }
+
+  expect told == expected
+  expected.values().sum()
+}
+
+test "each branch that differs is told of, as many times as it differs" (
+  seed: u64,
+  is_batched: Bool,
+) {
+  var rng = random.new(seed)
+  text = if is_batched { samples.batchable(edit rng) } else { samples.tangle(edit rng).join("\n") }
+  _ = expect_every_branch_told(text, hull.parse(samples.tangle_hull(edit rng)))
+}
+
+// Random sides are seldom close. These are equal or nearly so on every pass, at one precision or
+// both, and some are beyond a double's range, where the shadow's nearest doubles tie.
+test "close branches are told of, in batches and singly" {
+  (left, right) = each(
+    ("i * 0.1", "i / 10"),
+    ("1e16 + i / 16", "1e16 + 2"),
+    ("1 + (i - 40) * 1e-30", "1"),
+    ("(i - 40) * 1e-200 * 1e-200", "0"),
+    ("i * 1e200 * 1e200", "40 * 1e200 * 1e200"),
+    ("sqrt(1e16 + i / 100 - 1e16 - 0.3)", "0.5"),
+  )
+  store = each("", "t[1] = r")  // A loop that stores isn't batched.
+  var body = "r = r + min({left}, {right}) + max({left}, {right})"
+  for relation in ["<", "<=", ">", ">=", "==", "!="] {
+    body.add("  if {left} {relation} {right} \{ r = r + 1 }")
+  }
+
+  text = "table t[1]  r = 0  for i in 1..80 \{ {body}  {store} }  show r"
+  expect expect_every_branch_told(text, Hull {}) > 20
 }

@@ -67,9 +67,21 @@ fn commentary(program: Program, found: Trace, own_path: OwnPath?, figure: Size) 
 }
 
 fn ending(program: Program, found: Trace) -> Text {
+  // No incident is left out.
+  claim every site, incident in found.incidents {
+    site < program.sites.size
+      and result.contains(description(program, program.sites[site], incident))
+  }
+
   var out = ""
   for site, incident in found.incidents {
-    describe(edit out, program, program.sites[site], incident)
+    invariant every earlier, its in found.incidents {
+      _rest.has(earlier)
+        or (earlier < program.sites.size
+          and out.contains(description(program, program.sites[earlier], its)))
+    }
+
+    out.add(description(program, program.sites[site], incident))
   }
 
   if not found.has_parted() {
@@ -165,7 +177,7 @@ fn rounding_at(program: Program, origin: SiteId) -> Text {
   "line {site.line}, {verb} {quoted(site.source())}"
 }
 
-fn describe(edit out: Text, program: Program, site: Site, incident: Incident) {
+fn description(program: Program, site: Site, incident: Incident) -> Text {
   evidence = incident.evidence
   (headline, subject) = match incident.parting {
     :branch(outcome) => (branch_headline(site, outcome), "left minus right")
@@ -176,7 +188,7 @@ fn describe(edit out: Text, program: Program, site: Site, incident: Incident) {
     )
   }
 
-  out.add("Line {site.line}: {quoted(site.source())} {headline}.\n")
+  var out = "Line {site.line}: {quoted(site.source())} {headline}.\n"
   times = if incident.times == 1 {
     "once, when"
   } else {
@@ -187,6 +199,7 @@ fn describe(edit out: Text, program: Program, site: Site, incident: Incident) {
   out.add("and the shadow's was {wide_number(evidence.shadow)}.\n")
   if evidence.digits() < sound_digits { explain(edit out, program, evidence) }
   out.add("\n")
+  out
 }
 
 fn branch_headline(site: Site, outcome: Bool) -> Text {

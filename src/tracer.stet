@@ -14,6 +14,7 @@ import ./notebook { Footprint, Notebook }
 import ./numbers { Numbers }
 import ./plan { Access, Edge, Loop, Plan, Register, Work }
 import ./program { Address, Arithmetic, Count, Place, Program, SiteId, Test }
+import ./rounding
 import ./syntax { Relation }
 import ./wide { Wide }
 
@@ -201,6 +202,8 @@ fn Tracer.leave_range(edit self, site: SiteId, operands: [Id; 2], result: Id) {
 // Until now the shadow has done just what wide floats would alone, so a run that takes their own
 // branches can start from here.
 fn Tracer.part(edit self, at: Position, planned: Plan) {
+  claim identical(@incidents, old @incidents)
+
   if @has_parted { return }
   @has_parted = true
   var alone = Tracer {
@@ -217,10 +220,40 @@ fn Tracer.part(edit self, at: Position, planned: Plan) {
   @parting = Box.of(alone)
 }
 
+// What a comparison gives in wide floats.
+spec fn Tracer.own_outcome(self, relation: Relation, left: Id, right: Id) -> Bool {
+  machine.holds(relation, rounding.order(@ledger.value(left), @ledger.value(right)))
+}
+
+// What it gives in this run. A shadow goes by the doubles.
+spec fn Tracer.outcome(self, relation: Relation, left: Id, right: Id) -> Bool {
+  if not @is_shadow { return @own_outcome(relation, left, right) }
+  machine.holds(relation, @ledger.pair(left).ordinary.order(@ledger.pair(right).ordinary))
+}
+
+spec fn Tracer.differs(self, relation: Relation, left: Id, right: Id) -> Bool {
+  @outcome(relation, left, right) != @own_outcome(relation, left, right)
+}
+
+spec fn Tracer.times_at(self, site: SiteId) -> Int {
+  if @incidents.get(site) is some(incident) { incident.times } else { 0 }
+}
+
 // Says if the left is plainly less than the right, and if it's plainly greater, at each precision
 // that matters. Rounding never reverses an order, so nearest doubles that differ settle it.
 inline fn Tracer.plain_order(self, left: Id, right: Id) -> (Bool, Bool) {
+  claim every relation: Relation {
+    if result.0 or result.1 {
+      not @differs(relation, left, right)
+        and @outcome(relation, left, right)
+          == machine.holds(relation, if result.0 { -1 } else { 1 })
+    }
+  }
+
+  claim not (result.0 and result.1)
+
   (a, b) = (@ledger.pair(left), @ledger.pair(right))
+  proof rounding.doubles_keep_order(@ledger.value(left), @ledger.value(right))
   is_alone = not @is_shadow
   (
     (a.shadow < b.shadow) & ((a.ordinary < b.ordinary) | is_alone),
@@ -230,12 +263,20 @@ inline fn Tracer.plain_order(self, left: Id, right: Id) -> (Bool, Bool) {
 
 // Returns the outcome that this run follows, and the one that wide floats give.
 fn Tracer.outcomes(self, relation: Relation, left: Id, right: Id) -> (Bool, Bool) {
+  claim result == (@outcome(relation, left, right), @own_outcome(relation, left, right))
+
   own = machine.holds(relation, @ledger.order(left, right))
   if not @is_shadow { return (own, own) }
   (machine.holds(relation, @ledger.pair(left).ordinary.order(@ledger.pair(right).ordinary)), own)
 }
 
+// Each time that wide floats would have gone the other way is counted, and no other time is.
 inline fn Tracer.holds(edit self, choice: Test, at: Position, planned: Plan) -> Bool {
+  spec sides = ((old @cells)[choice.left], (old @cells)[choice.right])
+  claim result == (old self).outcome(choice.relation, sides.0, sides.1)
+  claim @times_at(choice.site)
+    == (old self).times_at(choice.site) + Int((old self).differs(choice.relation, sides.0, sides.1))
+
   (is_less, is_greater) = @plain_order(@cells[choice.left], @cells[choice.right])
   if is_less { return choice.relation is :less | :at_most | :unequal }
   if is_greater { return choice.relation is :greater | :at_least | :unequal }
@@ -243,6 +284,11 @@ inline fn Tracer.holds(edit self, choice: Test, at: Position, planned: Plan) -> 
 }
 
 fn Tracer.holds_closely(edit self, choice: Test, next: Size, steps: Int, planned: Plan) -> Bool {
+  spec sides = ((old @cells)[choice.left], (old @cells)[choice.right])
+  claim result == (old self).outcome(choice.relation, sides.0, sides.1)
+  claim @times_at(choice.site)
+    == (old self).times_at(choice.site) + Int((old self).differs(choice.relation, sides.0, sides.1))
+
   (left_id, right_id) = (@cells[choice.left], @cells[choice.right])
   (outcome, own) = @outcomes(choice.relation, left_id, right_id)
   if own == outcome or not @is_first_at(choice.site) { return outcome }
@@ -262,6 +308,12 @@ fn Tracer.holds_closely(edit self, choice: Test, next: Size, steps: Int, planned
 
 // Counts a value that isn't a small whole number at both precisions.
 fn Tracer.count_closely(edit self, count: Count, next: Size, steps: Int, planned: Plan) -> Id {
+  spec given = (old @ledger).pair((old @cells)[count.from])
+  claim if succeeds {
+    @times_at(count.site)
+      == (old self).times_at(count.site) + Int(old @is_shadow and given.shadow != given.ordinary)
+  }
+
   id = @cells[count.from]
   pair = @ledger.pair(id)
   value = if @is_shadow { pair.ordinary } else { pair.shadow }

@@ -168,6 +168,14 @@ simd fn Tracer.compute_across<variant>(
   })
 }
 
+spec fn Tracer.differs_on(self, pass: Int, relation: Relation, left: View, right: View) -> Bool {
+  require 0 <= pass < 64
+
+  @cells.get(left.cell(pass)) is some(a)
+    and @cells.get(right.cell(pass)) is some(b)
+    and @differs(relation, a, b)
+}
+
 // Returns the passes on which the relation holds.
 simd fn Tracer.holding(
   self,
@@ -178,24 +186,59 @@ simd fn Tracer.holding(
   right: View,
   passes: Passes,
 ) -> Passes {
+  // It gives up on a new incident, and lists the site if a pass repeats an old one.
+  claim if succeeds {
+    every pass in 0..64 {
+      if has_bit(passes, pass) and @differs_on(pass, relation, left, right) {
+        @incidents.has(site) and repeats.has(site)
+      }
+    }
+  }
+
   var less: Passes = 0, greater: Passes = 0
   each_pass(passes, pass => {
+    invariant every done in 0..64 {
+      if has_bit(less | greater, done) { not @differs_on(done, relation, left, right) }
+    }
+
     (is_less, is_greater) = @plain_order(@cells[left.cell(pass)], @cells[right.cell(pass)])
+    proof {
+      set_bit_if(less, pass, is_less)
+      set_bit_if(greater, pass, is_greater)
+    }
+
+    prove if is_less or is_greater { not @differs_on(pass, relation, left, right) }
     less |= u64(is_less) << pass
     greater |= u64(is_greater) << pass
   })
 
   var held = (if machine.holds(relation, -1) { less } else { 0 })
     | (if machine.holds(relation, 1) { greater } else { 0 })
-  each_pass(passes ^ less ^ greater, pass => {
+  var unsettled = passes & ~(less | greater)
+  while unsettled != 0 {
+    invariant every done in 0..64 {
+      if has_bit(passes, done)
+          and not has_bit(unsettled, done)
+          and @differs_on(done, relation, left, right) {
+        @incidents.has(site) and repeats.has(site)
+      }
+    }
+
+    pass = unsettled.trailing_zeros()
+    prove every other in 0..64 {
+      has_bit(unsettled & (unsettled - 1), other) == (has_bit(unsettled, other) and other != pass)
+    } by bits
+
     (outcome, own) = @outcomes(relation, @cells[left.cell(pass)], @cells[right.cell(pass)])
+    prove @differs_on(pass, relation, left, right) == (own != outcome)
     if own != outcome {
       if not @incidents.has(site) { fail Interrupted {} }
       repeats.push(site)
     }
 
     held |= u64(outcome) << pass
-  })
+    unsettled &= unsettled - 1
+  }
 
   held
 }

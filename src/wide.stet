@@ -209,20 +209,13 @@ pub fn from_float(x: F64) -> Wide {
   Wide { kind: :finite, is_negative, exponent: max(biased, 1) - 1075 - shift - 448, significand }
 }
 
-pub inline fn Wide.set_small(edit self, n: i32) {
-  if n == 0 {
-    self = zero
-    return
-  }
+pub inline fn Wide.set_small(edit self, n: i32) -> F64 {
+  claim identical(result, double_of(self))
 
+  if n == 0 { return @set(zero) }
   size = u64(Int(n).abs())
   shift = size.leading_zeros()
-  self = Wide {
-    kind: :finite,
-    is_negative: n < 0,
-    exponent: -448 - shift,
-    significand: [0, 0, 0, 0, 0, 0, 0, size << shift],
-  }
+  @set_finite(n < 0, -448 - shift, [0, 0, 0, 0, 0, 0, 0, size << shift])
 }
 
 // Returns how far the double is above this number.
