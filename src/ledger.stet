@@ -62,6 +62,10 @@ fn Book.new(start: Size, room: Size, buckets: Size) -> Book {
   Book { start, end: start, limit: start + room, overflow: List.filled(buckets + 1, [i32(0); 2]) }
 }
 
+spec fn Book.is_within(self, size: Int) -> Bool {
+  @start <= @end and @blames.size <= 1 + min(@end - @start, size) and @overflow.size <= size
+}
+
 inline fn Book.bucket(self, wanted: u32, left: Id, right: Id) -> Int {
   key = (u64(u32.wrap(left)) << 32) | u64(u32.wrap(right))
   hash = (key +% u64(wanted) *% 0x9e37_79b9_7f4a_7c15) *% 0xd6e8_feb8_6659_fd93
@@ -71,7 +75,7 @@ inline fn Book.bucket(self, wanted: u32, left: Id, right: Id) -> Int {
 // The first entries stand for nothing, but hold the wide values of small operands. The commonest
 // are always there, and there's a spare for any other on each side.
 const ready_wholes = 17
-const spare_entries = ready_wholes + 2
+pub const spare_entries = ready_wholes + 2
 
 // How many entries each book takes before it's full, and how many more it may be given after that.
 pub data Room { lasting: Size, passing: Size, margin: Size }
@@ -84,15 +88,22 @@ pub type Ledger {
   scratch: List<Scratch> = [],
   lasting: Book,
   passing: Book,
-  margin: Size,
+  pub readonly margin: Size,
   pub is_sweeping: Bool = false,
   pub readonly traced: Size = 0,  // how many entries the last search for blame went through
 }
   // The double that's kept beside a wide value is never stale.
   claim @pairs.size == @values.size
   claim every at in 0..@values.size { identical(@pairs[at].shadow, double_of(@values[at])) }
+  // Nothing that it keeps is longer than its list of entries, but for one empty blame in each book.
+  claim @values.size == @entries.size and @scratch.size <= @entries.size
+  claim @lasting.is_within(@entries.size) and @passing.is_within(@entries.size)
 
 pub fn Ledger.new(room: Room) -> Ledger {
+  claim result.passing_start() == spare_entries + room.lasting + room.margin
+  claim result.size() == result.passing_start() + room.passing + room.margin
+    and result.margin == room.margin
+
   start = spare_entries + room.lasting + room.margin
   size = start + room.passing + room.margin
   var pairs = List.filled(size, Pair { ordinary: 0.0, shadow: 0.0 })
@@ -109,6 +120,10 @@ pub fn Ledger.new(room: Room) -> Ledger {
   }
 }
 
+// How many entries it has memory for.
+pub fn Ledger.size(self) -> Size { @entries.size }
+
+pub fn Ledger.passing_start(self) -> Size { @passing.start }
 pub inline fn Ledger.is_passing(self, id: Id) -> Bool { id >= @passing.start }
 pub inline fn Ledger.passing_size(self) -> Size { @passing.end - @passing.start }
 pub fn Ledger.lasting_room(self) -> Size { @lasting.limit - @lasting.start }
@@ -123,6 +138,8 @@ pub inline fn Ledger.spare_room(self, counts_lasting: Bool) -> Int {
 
 // Sees that the passing book can take this many more entries before it's full.
 pub fn Ledger.make_room(edit self, more: Size) {
+  claim @size() <= max(old @size(), @passing_start() + @passing_size() + more + more / 4 + @margin)
+
   if @passing.end + more <= @passing.limit { return }
   @passing.limit = @passing.end + more + more / 4
   size = @passing.limit + @margin
@@ -381,18 +398,39 @@ inline fn Ledger.blame_of(self, id: Id, held: [Blame]) -> read Blame {
 // Where a runner keeps the ids that it may still use.
 pub type Ranges = [(Size, Size)]
 
+pub spec fn span(ranges: Ranges) -> Int { ranges.sum(((start, end)) => end - start) }
+
+pub fn cells_in(ranges: Ranges) -> Int {
+  claim result == span(ranges)
+
+  ranges.sum(((start, end)) => end - start)
+}
+
 // Lists the ids in use, from `least` up, in order and once each.
 pub simd fn in_use(cells: [Id], ranges: Ranges, least: Id) -> List<Id> {
+  claim result.size <= span(ranges)
+
   var kept = List<Id>()
-  for (start, end) in ranges {
-    for block in cells[start..end].chunks(64) {
-      if (block.max() else zero) >= least { kept.append(block.filter(id => id >= least)) }
-    }
+  for at, (start, end) in ranges {
+    invariant kept.size <= span(ranges[..at])
+
+    list_ids(edit kept, cells[start..end], least)
   }
 
   kept.sort_by_int(id => id)
   kept.dedup()
   kept
+}
+
+inline fn list_ids(edit kept: List<Id>, cells: [Id], least: Id) {
+  claim kept.size <= old kept.size + cells.size
+
+  for from in 0..cells.size by 64 {
+    invariant kept.size <= old kept.size + min(from, cells.size)
+
+    block = cells[from..min(from + 64, cells.size)]
+    if (block.max() else zero) >= least { kept.append(block.filter(id => id >= least)) }
+  }
 }
 
 simd fn renumber(edit cells: [Id], ranges: Ranges, kept: [Id], new_ids: [Id]) {
@@ -431,6 +469,8 @@ const lasting_age = 3
 
 // Empties the passing book of all but the values that are in use, and renumbers those.
 pub fn Ledger.settle(edit self, edit cells: [Id], ranges: Ranges, keeps_blame: Bool) {
+  claim @passing_size() <= span(ranges)
+
   kept = in_use(cells, ranges, i32(@passing.start))
   var fresh = if keeps_blame { @blames(kept.filter(id => @lacks_blame(id))).reversed() } else { [] }
   var earlier = replace(edit @passing.blames, [blame.empty()]), new_ids = List<Id>()
@@ -468,6 +508,10 @@ pub fn Ledger.renewed(
   take blames: List<Blame>,
   room: Room,
 ) -> Ledger {
+  claim result.passing_start() == spare_entries + room.lasting + kept.size + room.margin
+  claim result.size() == result.passing_start() + room.passing + room.margin
+    and result.margin == room.margin
+
   var renewed = Ledger.new(Room { ..room, lasting: room.lasting + kept.size })
   renewed.is_sweeping = @is_sweeping
   blames.reverse()

@@ -148,6 +148,34 @@ test "a long loop is traced in little memory" {
   expect operations == 120_000
 }
 
+// Each outer pass sweeps the table at a new level, so the passing book fills. The total and the
+// stored cells outlast several settlings, so the lasting book fills too, and is renewed.
+fn sweeps(passes: Int, start: Str) -> Text {
+  rows = List.filled_by(6, i => "[{List.filled_by(5, j => "{i}.{j + 1}").join(", ")}]")
+  """
+    table y = [{rows.join(", ")}]  table past[64]  r = 0  k = 1  {start}
+    for pass in 1..{passes} \{
+      level = 0.37 + pass / 70001
+      volume = 0
+      for i in 1..6 \{ for j in 1..5 \{ volume = volume + y[i, j] * 0.3 * min(level, y[i, j]) } }
+      past[k] = past[k] + volume
+      if k < 64 \{ k = k + 1 } else \{ k = 1 }
+      r = r + past[k] / 7
+    }
+    show r
+    """
+}
+
+// Memory levels off within 2,000 passes, at 990 KB, or 1,310 KB if the runs part. So a leak of 40
+// bytes a pass would show.
+test "repeated sweeps are traced in the same memory, however many there are" {
+  set_time_limit(120s)
+  (start, memory) = each(("", 1100 << 10), ("if 1e16 + 1 > 1e16 \{ r = 1 }", 1450 << 10))
+  text = sweeps(4000, start)
+  operations = tasks.isolated(limits: tasks.Limits { memory }, () => traced(text).1.operations)
+  expect operations > 360_000
+}
+
 // Every double is compared by its bits.
 fn spelled_out(found: Trace) -> List<Text> {
   incidents = found.incidents.map((site, incident) => {

@@ -49,7 +49,15 @@ pub type Tracer {
   parting: Box<Tracer>? = none,  // a run that goes on alone from where the shadow first differed
   has_parted: Bool = false,
   least_room: Size,
+  margin: Size,          // the plan's length
+  most_swept: Size = 0,  // the most values that its sweeps, of the tables so far, may make
 }
+  // However long a loop runs, the ledger has a limit that's set by the formula and its tables.
+  claim @ledger.size() <= 20 + 2 * @least_room + 2 * @margin + 5 * @cells.size + 4 * @most_swept
+  claim @sweep_size <= @most_swept <= 1 << 19
+  claim @ledger.margin <= @margin
+  claim @ledger.passing_start()
+    <= 20 + @least_room / 4 + @margin + 2 * @cells.size + 2 * @most_swept
 
 fn no_ledger() -> Ledger { Ledger.new(Room { lasting: 0, passing: 0, margin: 0 }) }
 
@@ -75,6 +83,7 @@ pub fn start(
     sources: List.filled(memory.tables.size, none),
     is_sweep: List.filled(slot_count, false),
     least_room,
+    margin: planned.code.size,
   }
 
   tracer.cells.grow_to(memory.size, unread)

@@ -51,7 +51,7 @@ pub fn Tracer.run_recalling(
   loop {
     @run(program, planned, max_steps)
     match planned.code[@position.next] {
-      :open(mark, past) => if @recall(program, planned.marked[mark], notes) {
+      :open(mark, past) => if @recall(program, planned, planned.marked[mark], notes) {
         @position.next = past
       } else {
         @position.next += 1
@@ -62,7 +62,13 @@ pub fn Tracer.run_recalling(
   }
 }
 
-fn Tracer.recall(edit self, program: Program, found: Footprint, notes: Notes) -> Bool {
+fn Tracer.recall(
+  edit self,
+  program: Program,
+  planned: Plan,
+  found: Footprint,
+  notes: Notes,
+) -> Bool {
   note = notes.find(
     program,
     found,
@@ -74,7 +80,7 @@ fn Tracer.recall(edit self, program: Program, found: Footprint, notes: Notes) ->
     },
   ) else return false
 
-  @ledger.make_room(note.after.size)
+  @make_room(note.after.size, planned)
   for at, cell in found.outputs(@grids) {
     @cells[cell] = match note.after[at] {
       :small(id) => id

@@ -7,6 +7,8 @@ const max_sweep = 1 << 19
 // Picks the largest sweeps that the ledger can keep, so that each can reuse the work of the last.
 // Returns how many values they may make in all.
 fn Tracer.choose_sweeps(edit self, planned: Plan) -> Size {
+  claim result <= @most_swept and @most_swept >= old @most_swept
+
   var sizes = List.filled(@is_sweep.size, 0), largest = 0
   for sweep in planned.sweeps {
     grid = @grids[sweep.table_id]
@@ -24,7 +26,9 @@ fn Tracer.choose_sweeps(edit self, planned: Plan) -> Size {
 
   @sweep_size = largest
   @is_sweep = sizes.map(size => 4 * size > largest)
-  min(sizes.sum(), max_sweep)
+  total = min(sizes.sum(), max_sweep)
+  @most_swept = max(@most_swept, max(largest, total))
+  total
 }
 
 // A slot may still hold a result of the last sweep that nothing will read, and whose blame would
@@ -48,11 +52,14 @@ fn Tracer.clear_spent_slots(edit self, program: Program, planned: Plan) {
 
 // The slots, and the tables that may be changed.
 fn Tracer.ranges(self, planned: Plan) -> List<(Size, Size)> {
+  claim ledger.span(result) <= @cells.size
+
   var ranges: List<(Size, Size)> = [(0, @registers.size)]
   for id, grid in @grids {
     if planned.is_stored[id] { ranges.push((grid.start, grid.start + grid.size())) }
   }
 
+  if ledger.cells_in(ranges) > @cells.size { panic("tables don't overlap") }
   ranges
 }
 
@@ -63,10 +70,12 @@ fn Tracer.take_back_loans(edit self, is_passing: Bool) {
 
 // Settling takes time for each cell and each value that's kept, which the room has to pay for.
 fn Tracer.least_passing_room(self, ranges: ledger.Ranges, kept: Size) -> Size {
-  @least_room + ranges.sum(((start, end)) => end - start) / 8 + kept
+  @least_room + ledger.cells_in(ranges) / 8 + kept
 }
 
 fn Tracer.settle(edit self, planned: Plan) {
+  claim @ledger.passing_size() <= @cells.size
+
   ranges = @ranges(planned)
   @take_back_loans(true)
   earlier = @ledger.traced
@@ -80,6 +89,16 @@ fn Tracer.settle(edit self, planned: Plan) {
   @is_settling_due = false
 }
 
+// Makes room for a value in each of this many cells. It settles first, or doing so on each pass of
+// a loop would make the ledger grow and grow.
+fn Tracer.make_room(edit self, values: Size, planned: Plan) {
+  require values <= @cells.size
+
+  if @ledger.spare_room(false) >= values { return }
+  @settle(planned)
+  @ledger.make_room(values)
+}
+
 // A ledger's room depends on the formula and its tables, and never on how many passes a loop makes.
 fn Tracer.prepare_to_renew(edit self, planned: Plan) -> (List<(Size, Size)>, Room) {
   ranges = @ranges(planned)
@@ -87,12 +106,8 @@ fn Tracer.prepare_to_renew(edit self, planned: Plan) -> (List<(Size, Size)>, Roo
   @take_back_loans(false)
   least = @least_passing_room(ranges, 0)
   (@settling_size, @is_settling_due) = (least / 2, false)
-  lasting =
-    @least_room / 4 + ranges.sum(((start, end)) => end - start) + 2 * @choose_sweeps(planned)
-  (
-    ranges,
-    Room { lasting, passing: least + least / 4 + 2 * @sweep_size, margin: planned.code.size },
-  )
+  lasting = @least_room / 4 + ledger.cells_in(ranges) + 2 * @choose_sweeps(planned)
+  (ranges, Room { lasting, passing: least + least / 4 + 2 * @sweep_size, margin: @margin })
 }
 
 // A new table may bring larger sweeps. If it doesn't, what the ledger has is still of use.
