@@ -77,12 +77,18 @@ pub fn rank(text: Str, request: Request) -> Ranking {
     tried: found.size,
   }
 
-  for each in search.shortlist(remeasured, figure, average(original, figure), least_gain) {
-    if ranking.suggestions.size == max_suggestions { break }
-    if is_confirmed(each.form.formula(text), fleet) {
-      ranking.suggestions.push(each)
-    } else {
-      ranking.unconfirmed += 1
+  // As many are checked at once as there's still room for.
+  shortlist = search.shortlist(remeasured, figure, average(original, figure), least_gain)
+  var checked = 0
+  while checked < shortlist.size and ranking.suggestions.size < max_suggestions {
+    wave = shortlist[checked..].first_items(max_suggestions - ranking.suggestions.size)
+    checked += wave.size
+    verdicts = parallel.map(
+      wave,
+      each => fleet.confirms(compiler.compile(each.form.formula(text)), each.digits),
+    )
+    for at, each in wave {
+      if verdicts[at] { ranking.suggestions.push(each) } else { ranking.unconfirmed += 1 }
     }
   }
 
@@ -124,9 +130,4 @@ fn numbered_hull(model: Hull?, number: Int) -> Hull {
 fn least_accurate(digits: [List<F64>]) -> Size {
   List.filled_by(digits[0].size, figure => average(digits, figure)).find_min_by(mean => mean)
     else panic("a formula shows a figure")
-}
-
-fn is_confirmed(formula: Str, fleet: Fleet) -> Bool {
-  program = compiler.compile(formula)
-  parallel.map(fleet.trials, each => each.confirms(program)).all(is_equal => is_equal)
 }

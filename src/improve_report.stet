@@ -23,7 +23,7 @@ pub fn write(ranking: Ranking) -> Text {
   )
   if ranking.unconfirmed > 0 {
     out.add(
-      "{ranking.unconfirmed} that looked better gave other figures in wide floats, and had to be left out.\n"
+      "{ranking.unconfirmed} that looked better gave other figures when checked, and had to be left out.\n"
     )
   }
 

@@ -7,6 +7,7 @@ import ./evidence { Evidence }
 import ./hull { Hull }
 import ./lanes
 import ./layout
+import ./notebook
 import ./program { Program }
 import ./shadow
 import ./squad { Squad }
@@ -122,12 +123,18 @@ pub fn Fleet.original_digits(self) -> List<List<F64>> {
 
 // Returns how many digits of each figure are right at ordinary precision, on each hull. Returns
 // none if the program fails on any, or runs far longer than the original.
-pub fn Fleet.digits(self, program: Program) -> List<List<F64>>? {
+pub fn Fleet.digits(self, program: Program, may_skip: Bool = true) -> List<List<F64>>? {
   var digits = List<List<F64>>()
+  no_notes = notebook.empty<squad.Row, lanes.Cost>()
   for (crew, notes) in @squads {
     trials = @trials[digits.size..digits.size + crew.hulls.size]
     limits = trials.map(each => shadow.step_allowance(each.steps))
-    for lane, outcome in try lanes.run(program, crew, limits, notes) {
+    for lane, outcome in try lanes.run(
+      program,
+      crew,
+      limits,
+      if may_skip { notes } else { no_notes },
+    ) {
       truths = trials[lane].figures
       digits.push(
         List.filled_by(
@@ -141,9 +148,18 @@ pub fn Fleet.digits(self, program: Program) -> List<List<F64>>? {
   digits
 }
 
-// A last check on the algebra, and on the text that was written for it. In wide floats, an equal
-// formula differs from the original by far less than anything that a double can show.
-pub fn Trial.confirms(self, program: Program) -> Bool {
+// The last check before a form is shown, with the digits that it was ranked by. Both precisions
+// choose which loops to skip in the same way, so neither could catch the other's mistake. So the
+// doubles are run again with none skipped.
+pub fn Fleet.confirms(self, program: Program, digits: [List<F64>]) -> Bool {
+  @digits(program, may_skip: false) is some(again)
+    and again == digits
+    and parallel.map(@trials, each => each.confirms(program)).all(is_equal => is_equal)
+}
+
+// A check on the algebra, and on the text that was written for it. In wide floats, an equal formula
+// differs from the original by far less than anything that a double can show.
+fn Trial.confirms(self, program: Program) -> Bool {
   memory = layout.of(program, @hull) catch _ { return false }
   :finished(values) = shadow.own_path(program, memory, @steps, @notes) else return false
   every at, figure in @figures { figure.is_matched_by(values[at]) }

@@ -44,3 +44,22 @@ test "a surveyed fleet has the truths of a traced one, and leaves out the same h
   expect surveyed.trials.map(each => each.steps) == traced.trials.map(each => each.steps)
   expect Fleet.surveyed(program, [hull.parse("b = 1")]) is none
 }
+
+test "a loop that's wrongly skipped can't get a form past the last check" {
+  loops = "input t[n]  r = 0  for i in 1..3000 \{ r = r + t[1] }"
+  program = compiler.compile("{loops}  show r")
+  right = Fleet.surveyed(program, [hull.parse("table t = [0.5]")]) else panic("it runs")
+  other = Fleet.surveyed(program, [hull.parse("table t = [0.25]")]) else panic("it runs")
+  expect right.confirms(program, right.original_digits())
+
+  // With another hull's notes, skipping gives half the total, so an unequal form seems exact.
+  unequal = compiler.compile("{loops}  r = 2 * r  show r")
+  misled = Fleet {
+    trials: [Trial { ..right.trials[0], notes: other.trials[0].notes }],
+    squads: [(right.squads[0].0, other.squads[0].1)],
+  }
+
+  ranked = misled.digits(unequal) else panic("it runs")
+  expect ranked == right.original_digits() and misled.trials[0].confirms(unequal)
+  expect not misled.confirms(unequal, ranked)
+}
