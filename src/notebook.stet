@@ -213,17 +213,52 @@ pub fn Notebook.find(
   fits: fn(C) -> Bool,
   is_same: fn(Size, V) -> Bool,
 ) -> read Note<V, C>? {
+  claim if result is some(note) {
+    @pages.has(found.shape)
+      and note.sizes == found.sizes(grids)
+      and every at, cell in found.inputs(grids) {
+        at < note.before.size and (is_same(cell, note.before[at]) or found.may_differ(at, program))
+      }
+  }
+
   (sizes, inputs) = (found.sizes(grids), found.inputs(grids))
   var is_needed = List<Bool?>.filled(found.slots.size, none)
-  (try @pages.get(found.shape)).first_where(note => {
-    if note.sizes != sizes or not fits(note.cost) { return false }
-    for at, cell in inputs {
-      if is_same(cell, note.before[at]) { continue }
-      if at >= found.slots.size { return false }
-      if is_needed[at] is none { is_needed[at] = program.needs(found.slots[at], found.start) }
-      if is_needed[at] == true { return false }
+  notes = try @pages.get(found.shape)
+  for note in notes {
+    invariant found.is_answered_by(is_needed, program)
+
+    if note.sizes != sizes or not fits(note.cost) { continue }
+    var at = 0
+    while at < inputs.size {
+      invariant found.is_answered_by(is_needed, program)
+        and 0 <= at <= min(inputs.size, note.before.size)
+      invariant every done in 0..at {
+        is_same(inputs[done], note.before[done]) or found.may_differ(done, program)
+      }
+
+      if not is_same(inputs[at], note.before[at]) {
+        if at >= found.slots.size { break }
+        if is_needed[at] is none { is_needed[at] = program.needs(found.slots[at], found.start) }
+        if is_needed[at] == true { break }
+      }
+
+      at += 1
     }
 
-    true
-  })
+    if at == inputs.size { return note }
+  }
+
+  none
+}
+
+// This input is a slot that no way on from the loop's start reads before it's set.
+spec fn Footprint.may_differ(self, input: Int, program: Program) -> Bool {
+  @slots.get(input) is some(slot)
+    and every way: List<Size> { not program.leads_to_read(slot, @start, way) }
+}
+
+spec fn Footprint.is_answered_by(self, is_needed: [Bool?], program: Program) -> Bool {
+  every at, answer in is_needed {
+    if answer == false { @may_differ(at, program) }
+  }
 }

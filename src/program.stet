@@ -98,26 +98,86 @@ pub fn Instruction.target(self) -> Address? {
 
 // Returns true if a run that's at `from` may read the slot's value before it sets it again.
 pub fn Program.needs(self, slot: Address, from: Size) -> Bool {
-  var starts: List<Size> = [from], seen = Set<Size>()
-  while starts.pop() is some(start) {
-    if not seen.add(start) { continue }
-    if start == @code.size and @figures.any(figure => figure.slot == slot) { return true }
-    for at in start..@code.size {
-      var is_read = false
-      @code[at].each_read(read => { is_read = is_read or read == slot })
-      if is_read { return true }
-      if @code[at].target() == slot { break }
-      match @code[at] {
-        :branch(_, first, second) => starts.extend([first, second])
-        :start_loop(_, _, _, target) | :next_pass(_, _, _, target) =>
-          starts.extend([target, at + 1])
-        :jump(target) => starts.push(target)
-        else => if at + 1 < @code.size { continue } else { starts.push(at + 1) }
-      }
+  claim every way: List<Size> {
+    if @leads_to_read(slot, from, way) { result }
+  }
 
-      break
+  var pending: List<Size> = [from], is_seen = List.filled(@code.size + 1, false)
+  while pending.pop() is some(at) {
+    invariant is_seen.size == @code.size + 1 and (is_seen.get(from) == true or pending.has(from))
+    invariant every done in 0..is_seen.size {
+      if is_seen[done] { not @reads_at(done, slot) }
+    }
+
+    invariant every done in 0..@code.size {
+      if is_seen[done] and @code[done].target() != slot {
+        (first, second) = @code[done].onward(done)
+        (is_seen.get(first) == true or pending.has(first))
+          and (is_seen.get(second) == true or pending.has(second))
+      }
+    }
+
+    if replace(edit is_seen[at], true) { continue }
+    if at == @code.size {
+      if @figures.any(figure => figure.slot == slot) { return true }
+      continue
+    }
+
+    var is_read = false
+    @code[at].each_read(read => { is_read = is_read or read == slot })
+    if is_read { return true }
+    if @code[at].target() == slot { continue }
+    (first, second) = @code[at].onward(at)
+    pending.push(first)
+    if second != first { pending.push(second) }
+  }
+
+  prove every way: List<Size> { not @leads_to_read(slot, from, way) } by {
+    if @leads_to_read(slot, from, way) {
+      prove every step in 0..way.size { is_seen.get(way[step]) == true }
     }
   }
 
   false
+}
+
+// Returns the places that a run may go on to, which may be the same one.
+pub inline fn Instruction.onward(self, at: Size) -> (Int, Int) {
+  match self {
+    :branch(_, first, second) => (first, second)
+    :start_loop(_, _, _, target) | :next_pass(_, _, _, target) => (target, at + 1)
+    :jump(target) => (target, target)
+    else => (at + 1, at + 1)
+  }
+}
+
+// The way is a list of places that a run could pass in turn. It reads the slot at the last of them,
+// and doesn't set it before that.
+pub spec fn Program.leads_to_read(self, slot: Address, from: Size, way: [Size]) -> Bool {
+  way.size > 0
+    and way[0] == from
+    and @reads_at(way[way.size - 1], slot)
+    and every step in 1..way.size {
+      @code.get(way[step - 1]) is some(instruction)
+        and instruction.target() != slot
+        and (way[step] == instruction.onward(way[step - 1]).0
+          or way[step] == instruction.onward(way[step - 1]).1)
+    }
+}
+
+// The figures are read at the end.
+spec fn Program.reads_at(self, at: Int, slot: Address) -> Bool {
+  instruction = @code.get(at)
+    else return at == @code.size and any figure in @figures { figure.slot == slot }
+  match instruction {
+    :compute(operation) => slot == operation.left or slot == operation.right
+    :move(_, from) => slot == from
+    :count(count) => slot == count.from
+    :load(_, place) | :allocate(place) => slot == place.row or slot == place.column
+    :store(place, from) => slot == from or slot == place.row or slot == place.column
+    :branch(choice, _, _) => slot == choice.left or slot == choice.right
+    :start_loop(counter, last, _, _) | :next_pass(counter, last, _, _) =>
+      slot == counter or slot == last
+    :jump(_) => false
+  }
 }
