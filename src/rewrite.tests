@@ -76,3 +76,37 @@ test "the quick test never rules out a pattern that fits" (seed: u64) {
     expect may_fit(rule.before, tree) or fits(rule.before, tree, Bindings()).is_empty()
   }
 }
+
+// Random trees seldom have the shapes of the longer rules, so each is built here on purpose.
+test "each rule is applied where it fits, and keeps the value" {
+  set_time_limit(120s)
+  book = rules.book()
+  fillings = each(
+    [("a", "a"), ("b", "b"), ("c", "c"), ("d", "t[1]"), ("w", "a"), ("x", "b + k")],
+    [
+      ("a", "a + b"),
+      ("b", "c - b"),
+      ("c", "a * c"),
+      ("d", "b / c"),
+      ("w", "t[k]"),
+      ("x", "t[k] * k"),
+    ],
+  )
+  ends = each([("p", "1"), ("q", "3")], [("p", "2"), ("q", "3")])
+  var known = Bindings()
+  for (name, text) in fillings[..] + ends[..] + [("i", "k")] {
+    known[name] = parser.parse_expression(text)
+  }
+
+  for rule in book.moves + book.tidying {
+    tree = filled(rule.before, known)
+    before = worth(tree) else panic("{tree.source()} has a value")
+    steps = steps_from(tree, book)
+    expect rule.purpose == "tidy" or steps.any(step => step.result == filled(rule.after, known))
+    for result in [tidied(tree, book)]
+        + steps.filter(step => step.purpose == rule.purpose).map(step => step.result) {
+      after = worth(result) else panic("{result.source()} has a value")
+      expect after.subtract(before).to_float().abs() <= 1e-140
+    }
+  }
+}

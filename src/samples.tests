@@ -275,3 +275,58 @@ pub fn batchable(edit rng: Rng) -> Text {
     show a, b, c
     """
 }
+
+fn whole_value(edit rng: Rng, depth: Int, counters: Int) -> Text {
+  counter: Text = if counters > 0 { "i{rng.below(counters)}" } else { "2" }
+  factor = one_of(edit rng, [counter, "w[{counter}]", "3"])
+  if depth == 0 {
+    return one_of(edit rng, ["a", "b", "c", "d", "d", "t[{counter}]", factor, factor])
+  }
+
+  (x, y) =
+    (whole_value(edit rng, depth - 1, counters), whole_value(edit rng, rng.below(depth), counters))
+  one_of(edit rng, ["{x} + {y}", "{x} - ({y})", "({x}) * {factor}", "min({x}, {y})", x])
+}
+
+fn whole_block(edit rng: Rng, depth: Int, counters: Int) -> Text {
+  List.filled_by(rng.between(1, 3), _ => whole_statement(edit rng, depth, counters)).join("\n")
+}
+
+fn whole_statement(edit rng: Rng, depth: Int, counters: Int) -> Text {
+  (name, value) = (one_of(edit rng, ["a", "b", "c"]), whole_value(edit rng, rng.below(3), counters))
+  if depth == 0 or rng.chance(0.4) {
+    return one_of(edit rng, [
+      "{name} = {name} + {value}",
+      "{name} = {name} - ({value})",
+      "{name} = {value}",
+      "d = {value}",
+      "t[{rng.between(1, 3)}] = {value}",
+      "n = {rng.between(0, 3)}",
+    ])
+  }
+
+  range = one_of(edit rng, ["1..3", "reverse 1..3", "1..n"])
+  match rng.below(5) {
+    0 => "if {value} < b \{\n{whole_block(edit rng, depth - 1, counters)}\n} else \{\n{whole_block(edit rng, 0, counters)}\n}"
+    1 => "k{depth} = 0\nwhile k{depth} < 2 \{\nk{depth} = k{depth} + 1\n{whole_block(edit rng, depth - 1, counters)}\n}"
+    else => "for i{counters} in {range} \{\n{whole_block(edit rng, depth - 1, counters + 1)}\n}"
+  }
+}
+
+// Returns a formula with loops that add up totals, and loops that nearly do. All its values are
+// whole, and far too few are multiplied for a wide float to round, so equal forms agree exactly.
+pub fn whole_formula(edit rng: Rng) -> Text {
+  """
+    table t = [5, -7, 2]  table w = [2, -3, 5]
+    a = 11
+    b = -4
+    c = 0
+    d = a + b
+    n = 3
+    {whole_block(edit rng, 2, 0)}
+    {whole_block(edit rng, 1, 0)}
+    r = a - 2 * b + 3 * c + d
+    last = t[1] + t[2] + t[3]
+    show r, a, b, c, d, last
+    """
+}

@@ -4,6 +4,8 @@ import ./hull { Hull }
 import ./layout
 import ./machine
 import ./parser
+import ./rewrite
+import ./rules
 import ./samples
 import ./wide { Wide }
 
@@ -81,6 +83,26 @@ fn check_spelling(seed: u64) {
       } else {
         expect found.map(figure => figure.abs()) == expected
       }
+    }
+  }
+}
+
+// This covers the lines that are added after loops too, and needs no tolerance.
+test "in whole numbers, every form of every target gives exactly the same figures" (seed: u64) {
+  set_time_limit(120s)
+  var rng = random.new(seed)
+  (text, book) = (samples.whole_formula(edit rng), rules.book())
+  expected = wide_figures(text)
+  for target in all_in(text) {
+    forms = target.expansions()
+    steps = rewrite.steps_from(forms[rng.below(forms.size)], book, 3)
+    for form in forms + steps.map(step => rewrite.tidied(step.result, book)) {
+      found = wide_figures(target.edited(text, target.folded(form))) catch e {
+        expect e.message.contains("already in use")
+        continue
+      }
+
+      expect every at, figure in found { figure.compare(expected[at]) == 0 }
     }
   }
 }
