@@ -28,6 +28,15 @@ pub data Share { origin: SiteId, amount: F64, culprit: Cancellation = Cancellati
 pub type Blame { pub readonly shares: List<Share> = [] }
   // However long a loop runs, what's kept about a value has a fixed limit.
   claim @shares.size <= max_shares
+  // No place has two shares, and no share is infinite or undefined.
+  claim is_in_order(@shares)
+  claim every share in @shares { share.amount.is_finite() }
+
+spec fn is_in_order(shares: [Share]) -> Bool {
+  every later in 0..shares.size {
+    every earlier in 0..later { shares[earlier].origin < shares[later].origin }
+  }
+}
 
 pub fn empty() -> Blame { Blame {} }
 
@@ -41,39 +50,162 @@ pub fn Blame.copy_from(edit self, other: Blame) {
 
 // Sets this to left × left_weight + right × right_weight.
 pub fn Blame.combine(edit self, left: Blame, left_weight: F64, right: Blame, right_weight: F64) {
-  @shares.clear()
-  var at = 0
-  for share in left.shares {
-    while at < right.shares.size and right.shares[at].origin < share.origin {
-      push_scaled(edit @shares, right.shares[at], right_weight)
-      at += 1
-    }
-
-    if at < right.shares.size and right.shares[at].origin == share.origin {
-      other = right.shares[at]
-      (first, second) = (share.amount * left_weight, other.amount * right_weight)
-      larger = if first.abs() >= second.abs() { share } else { other }
-      push_scaled(edit @shares, Share { ..larger, amount: first + second }, 1.0)
-      at += 1
-    } else {
-      push_scaled(edit @shares, share, left_weight)
-    }
-  }
-
-  for share in right.shares[at..] { push_scaled(edit @shares, share, right_weight) }
+  merge(edit @shares, left, left_weight, right, right_weight)
   pool_smallest(edit @shares)
 }
 
+// The amount of a place's share, if it has one.
+spec fn amount_in(shares: [Share], origin: SiteId) -> F64? {
+  opaque
+
+  shares.first_where(share => share.origin == origin)?.amount
+}
+
+spec fn weighted(left: F64?, left_weight: F64, right: F64?, right_weight: F64) -> F64? {
+  amount = match (left, right) {
+    (some(first), some(second)) => first * left_weight + second * right_weight
+    (some(first), none) => first * left_weight
+    (none, some(second)) => second * right_weight
+    (none, none) => 0.0
+  }
+
+  if amount != 0.0 and amount.is_finite() { amount } else { none }
+}
+
+inline fn merge(
+  edit shares: List<Share>,
+  left: Blame,
+  left_weight: F64,
+  right: Blame,
+  right_weight: F64,
+) {
+  // Each place's share is the weighted total of what it had, so none is lost or counted twice.
+  claim every origin: SiteId {
+    identical(
+      amount_in(shares, origin),
+      weighted(
+        amount_in(left.shares, origin),
+        left_weight,
+        amount_in(right.shares, origin),
+        right_weight,
+      ),
+    )
+  }
+
+  claim is_in_order(shares) and every share in shares { share.amount.is_finite() }
+
+  shares.clear()
+  proof no_amounts()
+  var at = 0, other_at = 0
+  while at < left.shares.size or other_at < right.shares.size {
+    spec next = min(origin_at(left.shares, at), origin_at(right.shares, other_at))
+
+    invariant 0 <= at <= left.shares.size and 0 <= other_at <= right.shares.size
+    invariant origin_at(left.shares, at - 1) < next and origin_at(right.shares, other_at - 1) < next
+    invariant is_in_order(shares)
+      and every share in shares { share.amount.is_finite() and share.origin < next }
+    invariant every origin: SiteId {
+      identical(
+        amount_in(shares, origin),
+        if origin >= next {
+          none
+        } else {
+          weighted(
+            amount_in(left.shares, origin),
+            left_weight,
+            amount_in(right.shares, origin),
+            right_weight,
+          )
+        },
+      )
+    }
+
+    proof {
+      amounts_near(left.shares, at)
+      amounts_near(right.shares, other_at)
+    }
+
+    (first, second) = (origin_at(left.shares, at), origin_at(right.shares, other_at))
+    if first < second {
+      push_share(edit shares, left.shares[at], left.shares[at].amount * left_weight)
+      at += 1
+    } else if second < first {
+      push_share(edit shares, right.shares[other_at], right.shares[other_at].amount * right_weight)
+      other_at += 1
+    } else {
+      (share, other) = (left.shares[at], right.shares[other_at])
+      (own, others) = (share.amount * left_weight, other.amount * right_weight)
+      push_share(edit shares, if own.abs() >= others.abs() { share } else { other }, own + others)
+      (at, other_at) = (at + 1, other_at + 1)
+    }
+
+    proof {
+      amounts_near(left.shares, at)
+      amounts_near(right.shares, other_at)
+    }
+  }
+}
+
+// Beyond either end of the list, it's beyond any origin.
+inline fn origin_at(shares: [Share], at: Int) -> Int {
+  if at < 0 { -1 } else if at < shares.size { shares[at].origin } else { 1 << 32 }
+}
+
+proof fn no_amounts() {
+  claim every origin: SiteId { amount_in([], origin) is none }
+}
+
+proof fn amounts_near(shares: [Share], at: Size) {
+  require is_in_order(shares), at <= shares.size
+
+  claim if at < shares.size {
+    identical(amount_in(shares, shares[at].origin), shares[at].amount)
+  }
+
+  claim every origin: SiteId {
+    if origin_at(shares, at - 1) < origin < origin_at(shares, at) {
+      amount_in(shares, origin) is none
+    }
+  }
+}
+
 // A share that's too large for a double can't be followed any further, and becomes untraced.
-inline fn push_scaled(edit shares: List<Share>, share: Share, weight: F64) {
-  amount = share.amount * weight
+inline fn push_share(edit shares: List<Share>, share: Share, amount: F64) {
+  proved require is_in_order(shares)
+    and every earlier in shares { earlier.origin < share.origin and earlier.amount.is_finite() }
+  claim is_in_order(shares)
+    and every each in shares { each.origin <= share.origin and each.amount.is_finite() }
+  claim every origin: SiteId {
+    identical(
+      amount_in(shares, origin),
+      if origin == share.origin and amount != 0.0 and amount.is_finite() {
+        amount
+      } else {
+        amount_in(old shares, origin)
+      },
+    )
+  }
+
   if amount != 0.0 and amount.is_finite() { shares.push(Share { ..share, amount }) }
 }
 
+// So does one that would make a total too large.
+inline fn Share.add(edit self, amount: F64) {
+  if (@amount + amount).is_finite() { @amount += amount }
+}
+
 inline fn pool_smallest(edit shares: List<Share>) {
+  proved require is_in_order(shares) and every share in shares { share.amount.is_finite() }
+  claim shares.size <= max_shares
+    and is_in_order(shares)
+    and every share in shares { share.amount.is_finite() }
+  claim if old shares.size <= max_shares { identical(shares, old shares) }
+
   if shares.size <= max_shares { return }
   if shares[shares.size - 1].origin != pooled { shares.push(Share { origin: pooled, amount: 0.0 }) }
   while shares.size > max_shares {
+    invariant is_in_order(shares) and every each in shares { each.amount.is_finite() }
+
     var smallest = 0, least = F64.infinity()
     for at in 0..shares.size - 1 - spared_shares {
       if shares[at].amount.abs() < least { (smallest, least) = (at, shares[at].amount.abs()) }
@@ -82,7 +214,7 @@ inline fn pool_smallest(edit shares: List<Share>) {
     share = shares.remove(smallest)
     edit pool = shares[shares.size - 1]
     if share.amount.abs() > pool.amount.abs() { pool.culprit = share.culprit }
-    pool.amount += share.amount
+    pool.add(share.amount)
   }
 }
 
@@ -90,7 +222,7 @@ pub fn Blame.add_rounding(edit self, origin: SiteId, amount: F64) {
   if amount == 0.0 or not amount.is_finite() { return }
   at = @shares.partition_point(share => share.origin < origin)
   if at < @shares.size and @shares[at].origin == origin {
-    @shares[at].amount += amount
+    @shares[at].add(amount)
   } else {
     @shares.insert(at, Share { origin, amount })
     pool_smallest(edit @shares)
@@ -99,6 +231,11 @@ pub fn Blame.add_rounding(edit self, origin: SiteId, amount: F64) {
 
 // Records that these shares have just been through a sum, whose true value is `total`.
 pub fn Blame.pass_through(edit self, step: Cancellation, total: F64) {
+  // It only finds culprits, and moves no blame.
+  claim @shares.size == old @shares.size and every at, share in @shares {
+    share.origin == (old @shares)[at].origin and identical(share.amount, (old @shares)[at].amount)
+  }
+
   per_rounding = 1.0 / (total.abs() * unit_roundoff)
   for edit share in @shares {
     // A running total may cancel a little in each pass, so one site's gains are multiplied.

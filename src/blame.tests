@@ -1,3 +1,8 @@
+import random { Rng }
+import ./evidence { Evidence }
+import ./machine { Precision }
+import ./wide
+
 type Amounts = List<(u8, i8)>
 
 fn blame_of(amounts: Amounts) -> Blame {
@@ -45,4 +50,41 @@ test "the strongest cancellation is the culprit, until the value grows again" {
   expect blame.shares[0].culprit.site == 2 and blame.shares[0].culprit.gain > 1e5
   blame.pass_through(Cancellation { site: 4, gain: 1.0 }, 5.0)
   expect blame.shares[0].culprit.gain == 1.0
+}
+
+test "a total that would overflow keeps what it had, and the rest is untraced" {
+  var blame = Blame {}
+  blame.add_rounding(1, 1e308)
+  blame.add_rounding(1, 1e308)
+  expect blame.shares.map(share => share.amount) == [1e308]
+}
+
+// A value of any size, whose error is anything from a rounding to far more than itself.
+fn erring(edit rng: Rng, power: Int, origin: SiteId) -> Evidence {
+  ordinary = (rng.float() - 0.5).ldexp(power)
+  error = if rng.chance(0.2) { 0.0 } else { (rng.float() - 0.5).ldexp(power + rng.between(-70, 8)) }
+  var blame = Blame {}
+  blame.add_rounding(origin, error)
+  Evidence { ordinary, shadow: wide.from_float(ordinary).subtract(wide.from_float(error)), blame }
+}
+
+fn Evidence.pair(self) -> Pair { Pair { ordinary: @ordinary, shadow: @shadow.to_float() } }
+
+// With the proof of `merge`, this is why a whole formula's shares add up.
+test "one operation's shares add up to its error" (seed: u64, kind: Arithmetic) {
+  var rng = random.new(seed)
+  for _ in 0..100 {
+    power = rng.between(-200, 200)
+    a = erring(edit rng, power, 0)
+    b = erring(edit rng, if rng.chance(0.5) { power } else { rng.between(-200, 200) }, 1)
+    var c = Evidence {
+      ordinary: a.ordinary.apply(kind, b.ordinary),
+      shadow: a.shadow.apply(kind, b.shadow),
+      blame: Blame {},
+    }
+
+    if c.ordinary.is_nan() or c.shadow.kind is :nan { continue }  // the root of a negative number
+    c.blame.set_to_result(kind, 2, [a.pair(), b.pair(), c.pair()], a.blame, b.blame)
+    expect c.untraced().abs() <= 1e-13 * c.blame.shares.sum(share => share.amount.abs())
+  }
 }
