@@ -118,32 +118,76 @@ fn explain(edit out: Text, program: Program, evidence: Evidence) {
     if evidence.ordinary == 0.0 { return }
   }
 
-  var groups = Map<SiteId?, List<Share>>(), unlisted = 0.0
-  for rank, share in evidence.blame.shares.sorted_by(share => -share.amount.abs()) {
-    if rank >= max_listed_shares or (share.amount / error).abs() < least_share {
-      unlisted += share.amount / error
-    } else {
-      culprit: SiteId? = if share.culprit.gain >= least_gain { share.culprit.site } else { none }
-      groups.get_or_insert(culprit, []).push(share)
-    }
+  (listed, smaller) = by_size(evidence.blame.shares, error)
+  out.add(listing(program, listed, error))
+  out.add(remainder(smaller.sum(share => share.amount / error), evidence.untraced() / error))
+}
+
+// Parts the shares into those that are listed, the largest first, and those that are only totaled.
+fn by_size(shares: [Share], error: F64) -> (List<Share>, List<Share>) {
+  claim is_permutation(result.0 + result.1, shares)
+
+  sorted = shares.sorted_by(share => -share.amount.abs())
+  large = sorted.find_where(share => (share.amount / error).abs() < least_share) else sorted.size
+  count = min(large, max_listed_shares)
+  (copy sorted[..count], copy sorted[count..])
+}
+
+fn listing(program: Program, shares: [Share], error: F64) -> Text {
+  claim every share in shares {
+    result.contains(share_line(share.amount / error, rounding_at(program, share.origin)))
   }
 
-  for culprit, shares in groups {
-    if culprit is none {
-      out.add("  No cancellation magnified these shares of the error:\n")
-    } else {
-      name_cancellation(edit out, program, shares[0].culprit)
+  var out = "", culprits = List<SiteId?>()
+  for at, first in shares {
+    invariant every share in shares[..at] { culprits.has(named_culprit(share)) }
+    invariant every share in shares {
+      if culprits.has(named_culprit(share)) {
+        out.contains(share_line(share.amount / error, rounding_at(program, share.origin)))
+      }
     }
 
-    for share in shares {
-      list_share(edit out, share.amount / error, rounding_at(program, share.origin))
+    culprit = named_culprit(first)
+    if culprits.has(culprit) { continue }
+    out.add(
+      if culprit is none {
+        "  No cancellation magnified these shares of the error:\n"
+      } else {
+        cancellation(program, first.culprit)
+      }
+    )
+    for done, share in shares {
+      invariant every other_at, other in shares {
+        if culprits.has(named_culprit(other))
+            or (other_at < done and named_culprit(other) == culprit) {
+          out.contains(share_line(other.amount / error, rounding_at(program, other.origin)))
+        }
+      }
+
+      if named_culprit(share) == culprit {
+        out.add(share_line(share.amount / error, rounding_at(program, share.origin)))
+      }
     }
+
+    culprits.push(culprit)
   }
 
-  untraced = evidence.untraced() / error
-  if max(unlisted.abs(), untraced.abs()) >= least_share { out.add("  The rest of the error:\n") }
-  if unlisted.abs() >= least_share { list_share(edit out, unlisted, "smaller roundings") }
-  if untraced.abs() >= least_share { list_share(edit out, untraced, "untraced") }
+  out
+}
+
+fn named_culprit(share: Share) -> SiteId? {
+  if share.culprit.gain >= least_gain { share.culprit.site } else { none }
+}
+
+// Each of these is a fraction of the error, and is only left out if it's known to be slight.
+fn remainder(smaller: F64, untraced: F64) -> Text {
+  claim smaller.abs() < 0.01 or result.contains(share_line(smaller, "smaller roundings"))
+  claim untraced.abs() < 0.01 or result.contains(share_line(untraced, "untraced"))
+
+  var lines = ""
+  if not smaller.abs() < least_share { lines.add(share_line(smaller, "smaller roundings")) }
+  if not untraced.abs() < least_share { lines.add(share_line(untraced, "untraced")) }
+  if lines.is_empty() { "" } else { "  The rest of the error:\n" + lines }
 }
 
 // The shadow's roundings are about 2^459 times smaller than the ordinary ones that it has tracked.
@@ -152,19 +196,20 @@ fn is_shadow_noise(evidence: Evidence) -> Bool {
   evidence.shadow.kind is :finite and evidence.shadow.to_float().abs() < gross.ldexp(-440)
 }
 
-fn name_cancellation(edit out: Text, program: Program, culprit: Cancellation) {
+fn cancellation(program: Program, culprit: Cancellation) -> Text {
   site = program.sites[culprit.site]
   at_once = max(culprit.left.abs(), culprit.right.abs()) / (culprit.left + culprit.right).abs()
   gain = culprit.gain.max_ignoring_nan(at_once)
   lost = if gain < 1e16 { "about {gain.log10().to_fixed(1)} digits" } else { "every digit" }
   sign = if culprit.right < 0.0 { "-" } else { "+" }
-  out.add("  Line {site.line}: {quoted(site.source())} cancels {lost}, in\n")
+  var out = "  Line {site.line}: {quoted(site.source())} cancels {lost}, in\n"
   out.add("      {culprit.left} {sign} {culprit.right.abs()}\n")
   out.add("    It magnified these shares of the error:\n")
+  out
 }
 
-fn list_share(edit out: Text, fraction: F64, cause: Str) {
-  out.add("    {percent(fraction).pad_start(7)}  {cause}\n")
+fn share_line(fraction: F64, cause: Str) -> Text {
+  "    {percent(fraction).pad_start(7)}  {cause}\n"
 }
 
 fn rounding_at(program: Program, origin: SiteId) -> Text {

@@ -1,5 +1,7 @@
+import random
 import ./compiler
 import ./hull { Hull }
+import ./samples
 
 fn report(text: Str) -> Text {
   program = compiler.compile(text)
@@ -64,4 +66,41 @@ test "errors that both sides share don't crowd out the roundings that are left" 
 
 test "an error that has been out of a double's range is shown as untraced" {
   expect report("r = 1e-200 * 1e-200 * 1e300 + 1e-100 show r").contains("+100%  untraced")
+}
+
+// Reads the percentages back from a paragraph, or returns none if one is too large to be in full.
+fn percentages(paragraph: Str) -> List<Int>? {
+  var found = List<Int>()
+  for line in paragraph.lines() {
+    (number, some(_)) = line.trim_start().cut_text("%  ") else continue
+    found.push(try number.to_int())
+  }
+
+  found
+}
+
+// Each line is rounded to a whole percent, and two remainders of under 1% may be left out.
+test "the percentages that are printed add up to 100" (seed: u64, is_batched: Bool) {
+  var rng = random.new(seed)
+  text = if is_batched { samples.batchable(edit rng) } else { samples.tangle(edit rng).join("\n") }
+  program = compiler.compile(text)
+  memory = layout.of(program, hull.parse(samples.tangle_hull(edit rng)))
+  printed = write(program, memory) catch _ { return }
+  figures = shadow.follow(program, memory).0.figures
+  for at, paragraph in printed.split_text("\n\n").list() {
+    shares = percentages(paragraph) else continue
+    expect shares.is_empty() or 2 * (shares.sum() - 100).abs() <= shares.size + 4
+    if figures.get(at) is some(figure)
+        and figure.digits() < 15.0
+        and figure.error().is_finite()
+        and figure.error() != 0.0 {
+      expect not shares.is_empty() or paragraph.contains("the true value may be 0")
+    }
+  }
+}
+
+test "shares too small to list are totaled" {
+  terms = List.filled(15, "(1000.1 - 1000)").join(" + ")
+  shares = percentages(report("r = {terms} show r")) else panic("they're small")
+  expect shares == List.filled(10, 7) + [33]
 }
