@@ -161,7 +161,9 @@ pub fn of(code: [Step], end: Size, outlasts: fn(Address) -> Bool) -> Batch? {
 // Returns the slots that are carried from pass to pass, and those that are worked out from them.
 fn ordered_slots(uses: [(Address?, List<Address>)], carried: [Address]) -> Set<Address> {
   var ordered = Set.of(carried)
-  loop {
+
+  // Each round but the last adds a target.
+  for _ in uses {
     before = ordered.size
     for (target, operands) in uses {
       if target is some(slot) and operands.any(operand => ordered.has(operand)) {
@@ -169,8 +171,10 @@ fn ordered_slots(uses: [(Address?, List<Address>)], carried: [Address]) -> Set<A
       }
     }
 
-    if ordered.size == before { return ordered }
+    if ordered.size == before { break }
   }
+
+  ordered
 }
 
 // Returns each step's block, and then a last one for the end of the pass.
@@ -297,7 +301,10 @@ pub inline fn Batch.aim(
     (row, column) = (access.row.value(registers), access.column.value(registers))
     first = grid.offset(row, column) else return 0
     (down, along) = (access.row.stride(@counting), access.column.stride(@counting))
-    while not grid.has(row + (passes - 1) * down, column + (passes - 1) * along) { passes -= 1 }
+    while passes > 1 and not grid.has(row + (passes - 1) * down, column + (passes - 1) * along) {
+      passes -= 1
+    }
+
     views[number] = View { start: grid.start + first, stride: down * grid.columns + along }
   }
 

@@ -326,6 +326,8 @@ fn Ledger.trace_back(edit self, wanted: [Id]) -> List<Id> {
   if @scratch.size < @entries.size { @scratch = List.filled(@entries.size, Scratch {}) }
   var order = List<Id>(), stack = wanted.filter(id => @lacks_blame(id))
   while stack.pop() is some(id) {
+    decreases (@scratch.count(each => each.uses == 0), stack.size)
+
     // An entry goes back on the stack with its bits flipped, to be listed after its operands.
     if id < 0 {
       order.push(~id)

@@ -360,8 +360,6 @@ inline fn carries_into(starts: u32, passes: u32, has_carry_in: Bool) -> u64 {
       == (has_limb(starts, k) or (has_limb(passes, k) and has_limb(result, k)))
   }
 
-  claim every k in 0..8 { has_limb(result, k) == ((result & limb_bits[k]) != 0) }
-
   u64(((starts <<% 1) +% u32(has_carry_in) +% passes) ^ passes)
 }
 

@@ -238,11 +238,16 @@ pub fn run<N: Precision + Plain>(
 pub fn Machine.advance(edit self, program: Program, layout: Layout, steps: Size) {
   proved require is_on_course<N>(program, layout, self)
   claim if succeeds { is_on_course<N>(program, layout, self) }
+  claim if succeeds {
+    @steps > old @steps or steps == 0 or (old self).is_finished(program)
+  }
+
   claim if fails problem { ends_in<N>(program, layout, Int.max_value(), problem) }
 
   limit = @steps + steps
   while not @is_finished(program) and @steps < limit {
     invariant is_on_course<N>(program, layout, self)
+    invariant @steps > old @steps or identical(self, old self)
 
     _ = @step(program)
   }

@@ -169,12 +169,15 @@ fn Planner.new(program: Program) -> Planner {
 
 // Returns the slot's value as an index if it's one, and lists the instructions that work it out.
 fn Planner.index(self, slot: Address, edit working: List<Size>) -> Index? {
+  decreases max(max_index_length - working.size, 0)
+  claim working.size >= old working.size
+
   match @contents[slot] {
     :unknown => none
     :whole(n) => Index { offset: i32(n) }
     :size | :counter => Index { register: slot, scale: 1 }
     :made_at(at) => {
-      if working.size == max_index_length { return none }
+      if working.size >= max_index_length { return none }
       working.push(at)
       match @code[at] {
         :count(count) => @index(count.from, edit working)
@@ -189,6 +192,8 @@ fn Planner.index(self, slot: Address, edit working: List<Size>) -> Index? {
 }
 
 fn combined(kind: Arithmetic, left: Index, right: Index) -> Index? {
+  decreases right.scale
+
   if right.scale != 0 {
     return if left.scale != 0 or kind is :subtract { none } else { combined(kind, right, left) }
   }
@@ -338,11 +343,13 @@ fn Planner.sweeps(self) -> List<Sweep> {
 }
 
 fn Planner.varies(self, index: Address) -> Bool {
-  match @contents[index] {
-    :whole(_) | :size => false
-    :made_at(at) => if @code[at] is :count(count) { @varies(count.from) } else { true }
-    :counter | :unknown => true
+  source = if @contents[index] is :made_at(at) and @code[at] is :count(count) {
+    count.from
+  } else {
+    index
   }
+
+  @contents[source] is not (:whole(_) | :size)
 }
 
 fn Planner.values_made(self, start: Size, end: Size) -> Int {

@@ -117,6 +117,8 @@ pub fn Program.needs(self, slot: Address, from: Size) -> Bool {
       }
     }
 
+    decreases (is_seen.count(seen => not seen), pending.size)
+
     if replace(edit is_seen[at], true) { continue }
     if at == @code.size {
       if @figures.any(figure => figure.slot == slot) { return true }

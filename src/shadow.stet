@@ -26,6 +26,9 @@ pub fn step_allowance(ordinary_steps: Int) -> Int { 50 * ordinary_steps + 100_00
 const usual_stretch = 1 << 18
 
 // Also returns the shadow's own path, if that isn't the ordinary one.
+//
+// It ends once the ordinary run has, since each of the escort's jobs is proved to end. Stet can't
+// claim that of a function which uses two cores and may panic, so the claims are on those jobs.
 pub fn follow(
   program: Program,
   layout: Layout,
@@ -45,6 +48,7 @@ pub fn follow(
   var ordinary = machine.start<F64>(layout), escort = Escort.new(program, layout, least_room)
   while not ordinary.is_finished(program) {
     invariant machine.is_on_course<F64>(program, layout, ordinary)
+    decreases Int.max_value() - ordinary.steps
 
     reached = ordinary.steps
     _ = parallel.both_complete(
@@ -68,6 +72,8 @@ type Escort {
 }
 
 fn Escort.new(program: Program, layout: Layout, least_room: Size) -> Escort {
+  claim terminates
+
   planned = plan.of(program)
   Escort { shadow: tracer.start(planned, layout, true, least_room), planned }
 }
@@ -88,12 +94,15 @@ fn Escort.catch_up(edit self, program: Program, steps: Int) {
 }
 
 fn fails_by(edit run: Tracer, program: Program, planned: Plan, max_steps: Int) -> Bool {
+  claim terminates
+
   run.run(program, planned, max_steps) catch _ { return true }
   false
 }
 
 fn Escort.findings(edit self, program: Program, ordinary: Machine<F64>) -> Trace {
   claim result.has_figures(ordinary.figures(program))
+  claim terminates
 
   values = ordinary.figures(program)
   shadowed = @figures_if_agreed(program, values, ordinary.steps)
@@ -129,6 +138,8 @@ fn Escort.figures_if_agreed(
 fn is_same_double(a: F64, b: F64) -> Bool { a.bits() == b.bits() or (a.is_nan() and b.is_nan()) }
 
 fn Escort.own_path(edit self, program: Program, layout: Layout, ordinary_steps: Int) -> OwnPath? {
+  claim terminates
+
   edit other = @alone else return none
   if @has_alone_failed or fails_by(edit other, program, @planned, step_allowance(ordinary_steps)) {
     return failure(program, layout, ordinary_steps)

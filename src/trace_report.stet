@@ -48,6 +48,8 @@ pub fn write(program: Program, layout: Layout) -> Text {
 }
 
 fn commentary(program: Program, found: Trace, own_path: OwnPath?, figure: Size) -> Text {
+  claim terminates
+
   evidence = found.figures[figure]
   var out = ""
   if own_path is some(path) {
@@ -67,6 +69,8 @@ fn commentary(program: Program, found: Trace, own_path: OwnPath?, figure: Size) 
 }
 
 fn ending(program: Program, found: Trace) -> Text {
+  claim terminates
+
   // No incident is left out.
   claim every site, incident in found.incidents {
     site < program.sites.size

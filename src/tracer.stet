@@ -26,8 +26,16 @@ const unread: Id = i32.min_value()
 
 data Source { numbers: Numbers, site: SiteId, is_swept: Bool = false }
 
-// Where a run has got to. The counts are from edges and picks, as in plan.Edge.
-data Position { next: Size = 0, steps: Int = 0, operations: Int = 0 }
+// Where a run has got to. The counts are from edges and picks, as in plan.Edge. Each lap
+// back to an earlier place takes at least a step, so a limit on steps is one on laps too. That
+// stops a run even if a faulty plan has the steps wrong.
+data Position { next: Size = 0, steps: Int = 0, operations: Int = 0, laps: Int = 0 }
+
+inline fn Position.is_past(self, max_steps: Int) -> Bool { @steps > max_steps or @laps > max_steps }
+
+spec fn Position.is_beyond(self, earlier: Position) -> Bool {
+  @laps > earlier.laps or (@laps == earlier.laps and @next > earlier.next)
+}
 
 pub type Tracer {
   is_shadow: Bool,
@@ -341,18 +349,34 @@ fn Tracer.count_closely(edit self, count: Count, next: Size, steps: Int, planned
 }
 
 inline fn Position.along(self, edge: Edge) -> Position {
+  require edge.target > @next
+
+  Position { ..@back_along(edge), laps: @laps }
+}
+
+inline fn Position.back_along(self, edge: Edge) -> Position {
   Position {
     next: edge.target,
     steps: @steps + edge.steps,
     operations: @operations + edge.operations,
+    laps: @laps + 1,
   }
 }
 
 // Takes steps until the end, or until the ledger needs settling or the steps are used up.
 simd fn Tracer.advance(edit self, edit space: Workspace, planned: Plan, max_steps: Int) {
+  proved require not @position.is_past(max_steps)
+  claim if succeeds {
+    @position.is_beyond(old @position)
+      or planned.code.get(old @position.next) is some(:open(_, _) | :close(_) | :finish)
+  }
+
   code = planned.code[..]
   var at = @position
   loop {
+    invariant at.laps <= max_steps and (at == old @position or at.is_beyond(old @position))
+    decreases (max_steps - at.laps, max(code.size - at.next, 0))
+
     match code[at.next] {
       :add(work) => @compute(:add, work)
       :subtract(work) => @compute(:subtract, work)
@@ -400,8 +424,8 @@ simd fn Tracer.advance(edit self, edit space: Workspace, planned: Plan, max_step
         continue
       }
       :repeat(edge) => {
-        at = at.along(edge)
-        if @ledger.is_full() or at.steps > max_steps { break }
+        at = at.back_along(edge)
+        if @ledger.is_full() or at.is_past(max_steps) { break }
         continue
       }
       :enter(counting, first, last, exit) => {
@@ -436,8 +460,8 @@ simd fn Tracer.advance(edit self, edit space: Workspace, planned: Plan, max_step
         count = @registers[counting.counter] + counting.step
         @registers[counting.counter] = count
         if counting.is_read { @cells[counting.counter] = @ledger.count(count) }
-        at = at.along(body)
-        if @ledger.is_full() or at.steps > max_steps { break }
+        at = at.back_along(body)
+        if @ledger.is_full() or at.is_past(max_steps) { break }
         at = @batched(edit space, counting, at, planned)
         continue
       }
@@ -458,10 +482,15 @@ inline fn Tracer.batched(
   at: Position,
   planned: Plan,
 ) -> Position {
+  claim result.laps == at.laps and result.next >= at.next
+
   id = counting.batch else return at
   if not @run_batch(edit space, id, planned) { return at }
+  end = planned.batches[id].end
+  if end < at.next { panic("a loop ends after it starts") }
   Position {
-    next: planned.batches[id].end,
+    ..at,
+    next: end,
     steps: at.steps + space.steps,
     operations: at.operations + space.operations,
   }
@@ -495,7 +524,9 @@ pub fn Tracer.operations(self, planned: Plan) -> Int { @position.operations + pl
 pub fn Tracer.run(edit self, program: Program, planned: Plan, max_steps: Int) {
   var space = Workspace.new(planned.batches, @columns_start)
   while planned.code[@position.next] is not (:finish | :open(_, _) | :close(_))
-      and @position.steps <= max_steps {
+      and not @position.is_past(max_steps) {
+    decreases (max(max_steps + 1 - @position.laps, 0), max(planned.code.size - @position.next, 0))
+
     cell_count = @cells.size
     @advance(edit space, planned, max_steps)
     if @is_settling_due and @is_shadow { @clear_spent_slots(program, planned) }
