@@ -288,6 +288,7 @@ pub inline fn Ledger.compute(
 
 // Sets the first of the later values, and returns the double that's nearest to it.
 inline fn work_out(kind: Arithmetic, edit later: [Wide], earlier: [Wide], a: Size, b: Size) -> F64 {
+  claim rounding.is_result(later[0], kind, earlier[a], earlier[b])
   claim identical(result, double_of(later[0]))
   claim every at in 1..later.size { later[at] == (old later)[at] }
 

@@ -3,6 +3,7 @@ import ./layout { Extent, Layout }
 import ./mistake { Mistake }
 import ./numbers { Numbers }
 import ./program { Arithmetic, Count, Operation, Place, Program, SiteId, Test }
+import ./rounding
 import ./syntax { Relation }
 import ./wide { Wide }
 
@@ -43,6 +44,8 @@ pub Wide is Precision {
   fn order(self, right: Wide) -> Int? { @compare(right) }
 
   inline fn apply(self, kind: Arithmetic, right: Wide) -> Wide {
+    claim rounding.is_result(result, kind, self, right)
+
     match kind {
       :add => @add(right)
       :subtract => @subtract(right)

@@ -4,6 +4,7 @@ part proofs/order
 part proofs/rounding
 
 import ./limbs
+import ./program { Arithmetic }
 import ./wide { Wide }
 
 // A finite wide float is ±digits × 2^exponent.
@@ -120,6 +121,18 @@ pub spec fn is_root(x: Wide, a: Wide) -> Bool {
   square = digits(a) * (1 << shift)
   (below, above) = (2 * digits(x) - 1, 2 * digits(x) + 1)
   1 << 1022 <= square < 1 << 1024 and below * below < 4 * square < above * above
+}
+
+// x is what the operation should give, if it's one that rounds.
+pub spec fn is_result(x: Wide, kind: Arithmetic, a: Wide, b: Wide) -> Bool {
+  match kind {
+    :add => is_sum(x, a, b, b.is_negative)
+    :subtract => is_sum(x, a, b, not b.is_negative)
+    :multiply => is_product(x, a, b)
+    :divide => is_quotient(x, a, b)
+    :sqrt => is_root(x, a)
+    :negate | :abs => true
+  }
 }
 
 // -1, 0 or 1 as a is less than, equal to or greater than b, or none if either is NaN.

@@ -66,6 +66,10 @@ pub type Tracer {
   claim @ledger.margin <= @margin
   claim @ledger.passing_start()
     <= 20 + @least_room / 4 + @margin + 2 * @cells.size + 2 * @most_swept
+  // An incident is never forgotten.
+  claim every method {
+    every site, _ in old @incidents { @incidents.has(site) }
+  }
 
 fn no_ledger() -> Ledger { Ledger.new(Room { lasting: 0, passing: 0, margin: 0 }) }
 
