@@ -2,7 +2,7 @@
 // difference. The shadow stays on the ordinary run's path. If it would have left that, wide floats
 // also go on alone from there, on another core.
 //
-// The ordinary run is the plain machine's, a stretch ahead on a core of its own. It alone decides
+// The ordinary run is the plain machine's, beside it on a core of its own. It alone decides
 // the figures, any mistake and when a trace ends.
 import parallel
 import ./evidence { Evidence, Trace }
@@ -21,8 +21,8 @@ pub type OwnPath = finished(List<Wide>) | failed(Mistake) | too_long
 // Another precision or another form of a formula may need more passes of a `while`, or never stop.
 pub fn step_allowance(ordinary_steps: Int) -> Int { 50 * ordinary_steps + 100_000 }
 
-// The ordinary run is at least this many steps ahead of the shadow. Its lead grows, since the
-// shadow goes at an uneven pace, and the two wait for each other after each stretch.
+// The runs wait for each other after each stretch of steps. Later ones are longer than this, since
+// the shadow goes at an uneven pace.
 const usual_stretch = 1 << 18
 
 // Also returns the shadow's own path, if that isn't the ordinary one.
@@ -50,10 +50,11 @@ pub fn follow(
     invariant machine.is_on_course<F64>(program, layout, ordinary)
     decreases Int.max_value() - ordinary.steps
 
-    reached = ordinary.steps
+    steps = stretch + ordinary.steps / 2
+    goal = ordinary.steps + steps
     _ = parallel.both_complete(
-      () => escort.catch_up(program, reached),
-      () => ordinary.advance(program, layout, stretch + reached / 4),
+      () => escort.catch_up(program, goal),
+      () => ordinary.advance(program, layout, steps),
     )
   }
 
@@ -78,8 +79,8 @@ fn Escort.new(program: Program, layout: Layout, least_room: Size) -> Escort {
   Escort { shadow: tracer.start(planned, layout, true, least_room), planned }
 }
 
-// Takes each run past this many steps. It may go a little further, and so meet a mistake before the
-// ordinary run has.
+// Takes each run past this many steps. A mistake is only noted, and left for the ordinary run to
+// report.
 fn Escort.catch_up(edit self, program: Program, steps: Int) {
   if @has_shadow_failed { return }
   if edit @alone is some(other) and not @has_alone_failed {
