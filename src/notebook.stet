@@ -214,7 +214,8 @@ pub fn Notebook.find(
   is_same: fn(Size, V) -> Bool,
 ) -> read Note<V, C>? {
   claim if result is some(note) {
-    @pages.has(found.shape)
+    @pages.get(found.shape) is some(page)
+      and (any filed in page { identical(filed, note) })
       and note.sizes == found.sizes(grids)
       and every at, cell in found.inputs(grids) {
         at < note.before.size and (is_same(cell, note.before[at]) or found.may_differ(at, program))
