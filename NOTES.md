@@ -9,6 +9,8 @@
   is, wherever both forms are defined, and the report names each new divisor.
 - **Does "shadowing every operation" mean doing each one afresh?** Here each has its 512-bit result,
   but one that's repeated on the very same operands is looked up, which gives the same answer.
+- **Does an infinite or undefined error have to be "shown as untraced"?** Here it has no shares at
+  all, since none can be a percentage of it. The report names where a value left a double's range.
 - **Do her formulas need sines and cosines,** for large angles of heel? The spec names only basic
   arithmetic and square roots, so the language has no others. A series can be written as a loop.
 
@@ -46,8 +48,9 @@
   says so when the gap is small enough for that.
 - Each place where the runs part, or where a value leaves a double's range, is described the first
   time and counted after that.
-- A figure with 15 or more right digits isn't explained. Otherwise up to ten shares are listed, each
-  of at least 1%, and a cancellation is named if it magnified one at least fourfold.
+- A figure with 15 or more right digits isn't explained, and nor is an error that's infinite,
+  undefined or too small for a double. Otherwise up to ten shares are listed, each of at least 1%,
+  and a cancellation is named if it magnified one at least fourfold.
 - When more than 32 places have rounded a value, the smallest shares are pooled. The pool may then
   hold part of a share that's also listed by itself.
 

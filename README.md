@@ -35,16 +35,16 @@ the digits. The shadow rounds too, so a report is evidence about the inputs that
 
 `trace` shadows about 7 million operations a second, and ten times as many when a formula goes over
 its tables again and again, as a bisection does, since it looks up what it has already worked out.
-Keeping that work takes memory, up to a limit that depends on the formula and its tables, and never
-on how long a loop runs. A loop over no table takes about 3 MB. `improve` runs the formula thousands
+Keeping that work takes memory, up to [a limit](#the-limit-on-memory) that depends on the formula and
+its tables. A loop over no table takes about 3 MB. `improve` runs the formula thousands
 of times, and takes less with a lower `--hulls` and `--tries`. `bench/run.sh` times these jobs, which
 took the following on four cores:
 
 | Job | Time | Memory |
 |-|-|-|
-| `trace` of bench/hydrostatics.calc, on 201 stations by 41 waterlines | 0.35 s | 58 MB |
-| `improve` of it, on the made-up hulls | 0.35 s | 25 MB |
-| `improve` of examples/stability.calc, on 1,001 stations by 201 waterlines | 1 s | 25 MB |
+| `trace` of bench/hydrostatics.calc, on 201 stations by 41 waterlines | 0.4 s | 58 MB |
+| `improve` of it, on the made-up hulls | 0.4 s | 26 MB |
+| `improve` of examples/stability.calc, on 1,001 stations by 201 waterlines | 1.1 s | 32 MB |
 
 The exit code is 1 for a mistake in a formula or a hull, 2 for a wrong option or an unreadable file,
 and 3 if the output couldn't be written.
@@ -78,38 +78,94 @@ hull file may use any names, on lines such as `kg = 7.25` and `table x = [0.0, 2
 
 ## How far it can be trusted
 
-**Proved**
-- In the plain shadow, shadowing never changes an ordinary result. When both finish, its trace holds
-  bit for bit the figures of a plain run. The tool itself uses a faster tracer, for which this is
-  only tested.
-- No value ever carries more than 32 shares of blame, however long a loop runs. That the rest of the
-  tracer doesn't grow is only tested.
-- Splitting a sum into terms, canceling opposite terms, reordering them and joining them again never
-  changes how many times each term is added or subtracted.
+The proofs are about calls that return. None rules out a crash, which only the tests look for.
+`stet prove --list-claims` lists the claims.
 
-**Checked on every run**
-- Before a rearrangement is shown, its text is compiled and run in 512-bit floats on every hull that
-  it was ranked on, except that a loop which is the same as the original's, and starts from the same
-  values, takes the original's results. It's left out unless each figure matches the original's to
-  200 bits, counted from the larger of its wide and ordinary values. A figure that the original
-  leaves infinite or undefined is skipped.
+**The wide float** (src/rounding.stet says what "correctly" means)
+- *Proved:* every sum, difference, product, quotient and square root is the exact answer, rounded
+  once to 512 bits with ties to even, on the quick paths and the slow ones. That includes overflow,
+  underflow, zeros, infinities and NaN. Comparisons are exact.
+- *Only tested,* against exact working in big integers: reading a decimal, and that a conversion to
+  or from a double gives the nearest value.
 
-**Only tested**
-- The wide float's sum, difference, product, quotient, square root and conversions are compared with
-  exact working in big integers, on inputs that favor ties and long carries.
-- Each rewrite rule is multiplied out exactly, with three terms for a `sum`, and shown to be an
-  identity. Matching the rules, and seeing through names and loops, are tested on generated formulas.
-- The tracer finds exactly the figures, shares and incidents that the plain shadow does. Running
-  eight hulls at once, running a loop in batches, and skipping a loop that a form shares with the
-  original give exactly what plain runs do. These are compared on generated formulas.
-- The shares add up to the error, the right subtraction is named, and no differing branch is missed.
-- The parser, the compiler, the ranking and the reports.
+**The ordinary result**
+- *Proved:* for the same compiled formula and inputs, the report of `trace` has each figure's line
+  just as `run` prints it, from the very same double. It stops with a mistake just when `run` does,
+  and with the same one.
+- *Proved:* each piece of the shadow's work ends, and the shadow is only given more while the
+  ordinary run is still going. So a trace can't hang on a formula that `run` finishes. Stet can't
+  state that last step as one claim, so it rests on reading the short loop in `shadow.follow`.
+- *Checked on every trace:* the tracer's own doubles give the same figures, in the same number of
+  steps. If not, it crashes rather than explain some other run.
+
+**Rearrangements**
+- *Proved:* splitting a sum into terms, canceling opposite terms, reordering them and joining them
+  again never changes how many times each term is added or subtracted.
+- *Proved:* a loop is only skipped by a note that's filed under its shape, with tables of the same
+  sizes, and the same value in each listed input that the program could read before setting it.
+  Working out a loop's shape and listing its inputs are only tested.
+- *Checked before one is shown:* its text is compiled and run on every hull that it was ranked on.
+  In doubles, with no loop skipped, it has to get just the digits that it was ranked by. In wide
+  floats, where shared loops are skipped, each figure has to match the original's to 200 bits,
+  counted from the larger of its wide and ordinary values. A figure that the original leaves
+  infinite or undefined is passed over.
+- *Only tested:* that the other rewrites are equal. Each rule is multiplied out exactly, with three
+  terms for a `sum`, and is applied to expressions of its shape. Seeing through names and loops is
+  tested exactly, on generated formulas in whole numbers.
+
+**Blame**
+- *Proved:* before any pooling, an operation gives each place the weighted total of its operands'
+  shares, unless that's zero or overflows. No place has two shares. Each share is either listed or
+  counted among the smaller roundings, and a remainder or an untraced part of 1% or more gets a line.
+- *Only tested:* that the weights, the roundings and the pooling are right, so that little is left
+  untraced; that the printed percentages add up to 100; and that the right subtraction is named.
+  The untraced part is whatever the shares leave, so a slip in those would show there.
+
+**Branches**
+- *Proved:* whenever the tracer makes a comparison that its wide values decide the other way, that
+  place has an incident, or else the batch of passes is given up. Its shortcut of comparing the
+  nearest doubles is sound. No incident is forgotten, and the report describes each one.
+- *Only tested:* that the tracer reaches every comparison with the right values, reruns a batch that
+  it gave up, and counts a batch's repeats. A separate count of differing branches checks this.
+
+**Memory**
+- *Proved:* the ledger keeps within the limit below, and no value has more than 32 shares.
+- *Checked as it runs:* the tables that may change have no more cells than the tracer does.
+- *Only tested:* that the cells and the sweep in that limit don't grow as a loop runs, and that
+  nothing else does, such as the lists used in working out blame. The tests run thousands of sweeps
+  within a fixed allowance, and test/memory.sh measures the built tool.
+
+**The rest is only tested**
+- The tracer finds exactly the wide values, shares and incidents that the plain shadow does, for all
+  its lookups and batches. Running eight hulls at once, and skipping a loop that a form shares with
+  the original, give exactly what plain runs do. These are compared on generated formulas.
+- The parser, the compiler and the ranking, the reports' wording, and joining a report's proved
+  pieces on blame and branches into one text.
+
+### The limit on memory
+
+Nearly all of a trace's memory is its ledger, at 124 bytes an entry, plus the blame for values that
+are in use. However long a loop runs, a ledger has room for at most
+
+    2,068 + 2 × instructions + 5 × cells + 4 × sweep
+
+entries. The instructions are those of the formula's plan. The cells are its variables and
+intermediate values, 64 more for each of those in its largest batched loop, and its tables' cells.
+The sweep is how many values it may make in going once through the tables that it goes through
+repeatedly, and is never counted as more than 524,288.
+There's a second ledger if the shadow takes its own path, and for a moment a new one beside the old
+when either is renewed.
+
+Room takes no memory until it's used, so the peak creeps up before it levels off. On 201 stations by
+41 waterlines, bench/hydrostatics.calc takes 58 MB for 12 conditions, 69 MB for 600 and 88 MB for
+2,400. With one halving for each, it takes 91 MB for 5,000, and no more for 15,000.
 
 ## The code
 
 | In src/ | Does |
 |-|-|
 | limbs, wide, numeral | the 512-bit float, and reading decimals into it |
+| rounding, proofs/ | what correct rounding is, and the lemmas that prove it |
 | parser, syntax, expr, compiler, program | the formula language |
 | hull, numbers, shipyard, layout | the inputs |
 | machine, plain_shadow | plain runs at either precision, and the shadow that the tests compare with |
