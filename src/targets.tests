@@ -96,8 +96,9 @@ test "in whole numbers, every form of every target gives exactly the same figure
   for target in all_in(text) {
     forms = target.expansions()
     steps = rewrite.steps_from(forms[rng.below(forms.size)], book, 3)
-    for form in forms + steps.map(step => rewrite.tidied(step.result, book)) {
-      found = wide_figures(target.edited(text, target.folded(form))) catch e {
+    changed = forms + steps.map(step => rewrite.tidied(step.result, book))
+    for form in changed.flat_map(form => [form, target.folded(form)]) {
+      found = wide_figures(target.edited(text, form)) catch e {
         expect e.message.contains("already in use")
         continue
       }
