@@ -150,18 +150,28 @@ pub fn Fleet.digits(self, program: Program, may_skip: Bool = true) -> List<List<
 
 // The last check before a form is shown, with the digits that it was ranked by. Both precisions
 // choose which loops to skip in the same way, so neither could catch the other's mistake. So the
-// doubles are run again with none skipped.
+// doubles are run again with none skipped. Digits can't show a change that's too small for a
+// double, or one in a figure that has none right, so wide floats skip nothing on the first hull
+// either.
 pub fn Fleet.confirms(self, program: Program, digits: [List<F64>]) -> Bool {
+  claim result
+    == (@digits(program, may_skip: false) == digits
+      and every at, each in @trials { each.confirms(program, may_skip: at > 0) })
+
   @digits(program, may_skip: false) is some(again)
     and again == digits
-    and parallel.map(@trials, each => each.confirms(program)).all(is_equal => is_equal)
+    and parallel
+      .filled_by(@trials.size, at => @trials[at].confirms(program, may_skip: at > 0))
+      .all(is_equal => is_equal)
 }
 
 // A check on the algebra, and on the text that was written for it. In wide floats, an equal formula
 // differs from the original by far less than anything that a double can show.
-fn Trial.confirms(self, program: Program) -> Bool {
+fn Trial.confirms(self, program: Program, may_skip: Bool = true) -> Bool {
   memory = layout.of(program, @hull) catch _ { return false }
-  :finished(values) = shadow.own_path(program, memory, @steps, @notes) else return false
+  no_notes = shadow.no_notes()
+  notes = if may_skip { @notes } else { no_notes }
+  :finished(values) = shadow.own_path(program, memory, @steps, notes) else return false
   every at, figure in @figures { figure.is_matched_by(values[at]) }
 }
 

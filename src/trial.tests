@@ -45,15 +45,21 @@ test "a surveyed fleet has the truths of a traced one, and leaves out the same h
   expect Fleet.surveyed(program, [hull.parse("b = 1")]) is none
 }
 
+fn fleet_of(program: Program, hulls: [Text]) -> Fleet {
+  Fleet.surveyed(program, hulls.map(text => hull.parse(text))) else panic("it runs")
+}
+
 test "a loop that's wrongly skipped can't get a form past the last check" {
+  // The second pair differs by too little for doubles to show.
+  (other_term, change) = each(("0.25", "2 * r"), ("0.50000000000000000001", "r - 3e-17"))
   loops = "input t[n]  r = 0  for i in 1..3000 \{ r = r + t[1] }"
   program = compiler.compile("{loops}  show r")
-  right = Fleet.surveyed(program, [hull.parse("table t = [0.5]")]) else panic("it runs")
-  other = Fleet.surveyed(program, [hull.parse("table t = [0.25]")]) else panic("it runs")
+  right = fleet_of(program, ["table t = [0.5]"])
+  other = fleet_of(program, ["table t = [{other_term}]"])
   expect right.confirms(program, right.original_digits())
 
-  // With another hull's notes, skipping gives half the total, so an unequal form seems exact.
-  unequal = compiler.compile("{loops}  r = 2 * r  show r")
+  // With another hull's notes, skipping gives another total, so an unequal form seems exact.
+  unequal = compiler.compile("{loops}  r = {change}  show r")
   misled = Fleet {
     trials: [Trial { ..right.trials[0], notes: other.trials[0].notes }],
     squads: [(right.squads[0].0, other.squads[0].1)],
@@ -62,4 +68,16 @@ test "a loop that's wrongly skipped can't get a form past the last check" {
   ranked = misled.digits(unequal) else panic("it runs")
   expect ranked == right.original_digits() and misled.trials[0].confirms(unequal)
   expect not misled.confirms(unequal, ranked)
+}
+
+test "a form is refused if any one figure differs on any one hull" {
+  (odd_hull, odd_figure) = (each(0, 4, 8), each("r", "s"))
+  text = "input a  r = 1 / 3  s = 1 / 7"
+  hulls = List.filled_by(9, at => "a = {Int(at == odd_hull)}")
+  fleet = fleet_of(compiler.compile("{text}  show r, s"), hulls)
+  for (extra, is_equal) in [("0", true), ("1e-40", false)] {
+    changed = compiler.compile("{text}  {odd_figure} = {odd_figure} + a * {extra}  show r, s")
+    expect fleet.digits(changed) == fleet.original_digits()
+    expect fleet.confirms(changed, fleet.original_digits()) == is_equal
+  }
 }
