@@ -28,8 +28,8 @@ pub data Ranking {
   original: List<List<F64>>,  // its digits, on each hull and for each figure
   hulls_left_out: Int,
   tried: Int,
-  unconfirmed: Int = 0,
-  suggestions: List<Measured> = [],
+  unconfirmed: Int,
+  suggestions: List<Measured>,
 }
 
 pub fn rank(text: Str, request: Request) -> Ranking {
@@ -68,31 +68,48 @@ pub fn rank(text: Str, request: Request) -> Ranking {
     edit results,
   )
 
-  var ranking = Ranking {
+  shortlist = search.shortlist(remeasured, figure, average(original, figure), least_gain)
+  (suggestions, unconfirmed) = confirmed(shortlist, text, fleet)
+  Ranking {
     figure_names,
     figure,
     has_inputs,
     original,
     hulls_left_out: hulls - fleet.trials.size,
     tried: found.size,
+    unconfirmed,
+    suggestions,
+  }
+}
+
+// Returns the first few forms that pass the last check, and how many failed it on the way. As many
+// are checked at once as there's still room for.
+fn confirmed(shortlist: [Measured], text: Str, fleet: Fleet) -> (List<Measured>, Int) {
+  claim if succeeds {
+    every each in result.0 { is_confirmed(each, text, fleet) returns true }
   }
 
-  // As many are checked at once as there's still room for.
-  shortlist = search.shortlist(remeasured, figure, average(original, figure), least_gain)
-  var checked = 0
-  while checked < shortlist.size and ranking.suggestions.size < max_suggestions {
-    wave = shortlist[checked..].first_items(max_suggestions - ranking.suggestions.size)
+  // It only stops when it has enough, or has checked them all.
+  claim if succeeds {
+    result.0.size == 5 or result.0.size + result.1 == shortlist.size
+  }
+
+  var kept = List<Measured>(), checked = 0
+  while checked < shortlist.size and kept.size < max_suggestions {
+    wave = shortlist[checked..].first_items(max_suggestions - kept.size)
     checked += wave.size
-    verdicts = parallel.map(
-      wave,
-      each => fleet.confirms(compiler.compile(each.form.formula(text)), each.digits),
-    )
+    verdicts = parallel.map(wave, each => is_confirmed(each, text, fleet))
     for at, each in wave {
-      if verdicts[at] { ranking.suggestions.push(each) } else { ranking.unconfirmed += 1 }
+      if verdicts[at] { kept.push(each) }
     }
   }
 
-  ranking
+  refused = checked - kept.size
+  (kept, refused)
+}
+
+fn is_confirmed(measured: Measured, text: Str, fleet: Fleet) -> Bool {
+  fleet.confirms(compiler.compile(measured.form.formula(text)), measured.digits)
 }
 
 fn survey(program: Program, model: Hull?, numbers: [Int]) -> Fleet {

@@ -3,6 +3,7 @@ import ./layout
 import ./machine
 import ./parser
 import ./samples
+import ./targets
 import ./wide { Wide }
 
 fn ranked(text: Str, tries: Size = 40) -> Ranking {
@@ -60,4 +61,25 @@ test "a formula with no inputs is measured once, even if its ordinary result is 
   ranking = ranked("gap = 1e16 + 1 - 1e16\nr = 1 / gap\nshow r")
   expect ranking.original == [[0.0]]
   expect ranking.suggestions[0].form.written().source() == "1"
+}
+
+// No rule is known to be wrong, so unequal forms are planted. Doubles can't tell them from the
+// rest.
+test "only forms that pass the last check are kept, in order, and up to five" {
+  text = "input beam  r = beam / 3  show r"
+  fleet = survey(compiler.compile(text), none, [1, 2])
+  target = targets.find(parser.parse(text), Set.of([1]))[0]
+  forms = ["1e-40", "0", "0 * 1", "2e-40", "0 * 2", "0 * 3", "0 * 4", "3e-40", "0 * 5"].map(
+    extra => {
+      search.Form {
+        target: Frozen.of(target),
+        start: target.value,
+        current: parser.parse_expression("beam / 3 + {extra}"),
+      }
+    }
+  )
+
+  var results = search.Results()
+  (kept, refused) = confirmed(search.measure(forms, text, fleet, edit results), text, fleet)
+  expect kept.map(each => each.form) == [1, 2, 4, 5, 6].map(at => forms[at]) and refused == 2
 }
