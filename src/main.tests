@@ -108,3 +108,48 @@ test "improve works on sisters of a given hull, and on the figure that's asked f
       == "detective: f, line 1: the hull has no `outer`, on made-up hull 1\n"
   })
 }
+
+// Edits the formula as a reader of the report would. Its loops and assignments take one line each.
+fn edited_by_hand(formula: Str, instruction: Str, assignment: Str) -> Text {
+  line = instruction.words().filter_map(word => word.trim_suffix(",").to_int())[0]
+  var lines: List<Text> = formula.lines().map(each => "{each}")
+  if instruction.starts_with("After the loop") {
+    lines.insert(line, assignment)
+  } else {
+    lines[line - 1] = assignment
+  }
+
+  lines.join("\n")
+}
+
+test "each suggestion that's typed in as it's shown gets the digits that it was ranked by"
+    with scenarios {
+  set_time_limit(120s)
+  (body, count) = each(
+    ("wide = beam * 1.1\nr = (wide + 1e-7)^2 - wide^2", 1),
+    ("wide = beam * 1.1\nwider = wide + 1e-7\nr = wider^2 - (beam * 1.1)^2", 1),
+    ("r = 0\nfor i in 1..400 \{ r = r + 0.1 }", 1),
+    (
+      "small = (beam + 1e-5)^2 - beam^2\nlarge = length * 1e8 + 1e-5 - length * 1e8\nr = 1e-3 * large + small",
+      3,
+    ),
+  )
+  formula = "input beam, length\n{body}\nshow r"
+  with_tool(() => {
+    write_file("f", formula)
+    command = "improve f --hulls 1 --tries 40"
+    report = run_command(command).stdout
+    paragraphs = report.split_text("\n\n").list()
+    expect paragraphs.size == count + 2
+    for rank in 1..=count {
+      [heading, assignment, _, digits, ..] =
+        paragraphs[rank].lines() else panic("it's a suggestion")
+      edited = edited_by_hand(formula, heading.trim_prefix("{rank}. "), assignment.trim())
+      expect run_command("{command} --apply {rank}").stdout == edited
+
+      write_file("edited", edited)
+      traced = run_command("trace edited").stdout
+      expect traced.contains(": {digits.trim().cut(' ').0} of 16 digits agree")
+    }
+  })
+}

@@ -35,3 +35,18 @@ test "a form says what it newly divides by" {
 test "the search keeps to its number of tries" {
   _ = best_form(`r = (length + beam + draught)^2 - length^2 - beam^2`, each(0, 1, 7))
 }
+
+// Both totals have the same empty span after the loop, and `a` is set on several lines.
+test "the same text is measured afresh for another name or another place" {
+  text = "a = 0  b = 0  for i in 1..3 \{ a = a + 1  b = b + 2 }  show a, b"
+  program = compiler.compile(text)
+  fleet = Fleet.surveyed(program, [shipyard.made_up(1)]) else panic("it runs")
+  three = parser.parse_expression("3")
+  forms = targets.find(parser.parse(text), Set.of([1]))
+    .map(target => Form { target: Frozen.of(target), start: three, current: three })
+  var results = Results()
+  is_right = measure(forms, text, fleet, edit results)
+    .map(each => (each.digits[0][0] > 15.0, each.digits[0][1] > 15.0))
+  expect is_right
+    == [(false, true), (true, false), (true, true), (true, false), (true, true), (true, false)]
+}
