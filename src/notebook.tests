@@ -17,7 +17,7 @@ const original = """
     if p > 5 \{ held = j }
     u[1] = u[2] + min(r, s)
     u[2] = v[1, 1] + u[1] / 3
-    total = total + spare * s
+    if j > 2 \{ total = total / 2 } else \{ total = total + 1 } total = total + spare * s
   } }
   first = u[1]
   show total, held, first
@@ -58,10 +58,12 @@ test is_changed_by {
   "x[j]", "y[j]"                          => true
   "x[j] * t[j]", "t[j] * t[j]"            => true
   "u[2] + min", "u[1] + min"              => true
+  "u[1] / 3", "t[1] / 3"                  => true
   "i in 1..150", "i in reverse 1..150"    => true
   "j in 1..n", "j in reverse 1..n"        => true
   "1..150", "1..149"                      => true
   "held = j }\n  u[1] = u[2] + min(r, s)", "held = j\n  u[1] = u[2] + min(r, s) }" => true
+  "} total = total + spare * s", "total = total + spare * s }" => true
   // It's the same loop, but it starts from other values.
   "1.9]", "1.8]"                          => true
   "# before", "x[2] = 0.25"               => true
@@ -72,4 +74,18 @@ test is_changed_by {
   "r / 1.5", "r / 1.50000000000000000001" => false
   "1.9]", "1.90000000000000000001]"       => false
   "spare = 0.6", "spare = 7"              => false
+}
+
+test "a loop that's run too often to keep its notes loses them, and the others keep theirs" {
+  all = [1, 2].map(code => Footprint { start: 0, end: 0, shape: Shape { code: [code] } })
+  runs = each(100, 1000)
+  var taking = writer<Int, Int>(2)
+  for id in [0] + List.filled(runs, 1) {
+    if not taking.wants(id, all[id], []) { continue }
+    taking.begin([7])
+    taking.end(id, all[id], [], [8], 1000, 1000)
+  }
+
+  kept = taking.finished(all).pages.values().map(page => page.size)
+  expect if runs == 100 { kept == [1, 100] } else { kept == [1] }
 }
