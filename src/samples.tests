@@ -323,6 +323,7 @@ pub fn whole_formula(edit rng: Rng) -> Text {
     c = 0
     d = a + b
     n = 3
+    {one_of(edit rng, ["", "for i0 in 1..3 \{ c = c + w[i0] }"])}
     {whole_block(edit rng, 2, 0)}
     {whole_block(edit rng, 1, 0)}
     r = a - 2 * b + 3 * c + d

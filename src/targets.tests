@@ -22,6 +22,8 @@ fn spelled_out(text: Str) -> Text {
 test spelled_out {
   `k = 2 a = k * x b = a + 1 r = b - a`                 => "k * x + 1 - k * x"
   `a = x + 1 a = a * 2 r = a`                           => "(x + 1) * 2"
+  // A sum's counter isn't the variable of the same name.
+  `i = x + 1 r = i * sum(i in 1..3: t[i])`              => "(x + 1) * sum(i in 1..3: t[i])"
   // What a definition reads has changed, or may have.
   `a = x + 1 x = 2 r = a`                               => "a"
   `a = t[1] + 1 t[2] = 0 r = a`                         => "a"
@@ -39,6 +41,8 @@ test spelled_out {
   `s = 0 for i in 1..n { s = s + s } r = s`             => "s"
   `s = 0 for i in 1..n { s = 1 - s } r = s`             => "s"
   `s = 0 for i in 1..n { s = s + 1 n = 0 } r = s`       => "s"
+  `s = 1 for i in s..n { s = s + 1 } r = s`             => "s"
+  `s = 3 for i in 1..s { s = s + 1 } r = s`             => "s"
   `s = x for i in 1..n { s = s + 1 x = 0 } r = s`       => "s"
 }
 
