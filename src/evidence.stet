@@ -27,6 +27,7 @@ pub data Trace {
   incidents: Map<SiteId, Incident>,
   operations: Int,
   steps: Int,
+  largest_table: Int,
 }
 
 // Returns true if the shadow would have left the ordinary run's path.

@@ -453,7 +453,7 @@ fn Run.recall(edit self, program: Program, found: notebook.Footprint, notes: Not
   true
 }
 
-pub data Outcome { figures: List<F64>, steps: Int }
+pub data Outcome { figures: List<F64>, steps: Int, largest_table: Int }
 
 // `at_mark` is given each open and close, and returns the step to go on from.
 inline fn run_together(
@@ -486,10 +486,15 @@ inline fn run_together(
     }
   }
 
+  largest_table = run.grids.map(grid => grid.size()).max() else 0
   List.filled_by(crew.hulls.size, lane => {
     steps = run.progress.steps[lane] + planned.steps
     if steps > max_steps[lane] { fail Stop.failed }
-    Outcome { figures: program.figures.map(figure => run.cells[figure.slot][lane]), steps }
+    Outcome {
+      figures: program.figures.map(figure => run.cells[figure.slot][lane]),
+      steps,
+      largest_table,
+    }
   })
 }
 

@@ -12,14 +12,20 @@ fn plain(program: Program, hulls: [Hull], max_steps: [Int]) -> List<Outcome>? {
     }
 
     if not last.is_finished(program) { return none }
-    outcomes.push(Outcome { figures: last.figures(program), steps: last.steps })
+    outcomes.push(Outcome {
+      figures: last.figures(program),
+      steps: last.steps,
+      largest_table: last.largest_table(),
+    })
   }
 
   outcomes
 }
 
-fn exactly(outcomes: List<Outcome>?) -> List<(List<u64>, Int)>? {
-  (try outcomes).map(outcome => (outcome.figures.map(x => x.bits()), outcome.steps))
+fn exactly(outcomes: List<Outcome>?) -> List<(List<u64>, Int, Int)>? {
+  (try outcomes).map(
+    outcome => (outcome.figures.map(x => x.bits()), outcome.steps, outcome.largest_table)
+  )
 }
 
 // Also tries a limit of just the steps that are needed, and one fewer on the last hull.

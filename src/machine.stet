@@ -102,6 +102,10 @@ pub fn start<N: Precision + Plain>(layout: Layout) -> Machine<N> {
 
 pub fn Machine.is_finished(self, program: Program) -> Bool { @next >= program.code.size }
 
+pub fn Machine.largest_table(self) -> Int {
+  @tables.map(extent => extent.rows * extent.columns).max() else 0
+}
+
 pub fn Machine.figures(self, program: Program) -> List<N> {
   program.figures.map(figure => @cells[figure.slot])
 }

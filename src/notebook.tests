@@ -32,14 +32,19 @@ fn is_changed_by(before: Str, after: Str) -> Bool {
   given = hull.parse(inputs)
   (crew, memory) = (squad.of([given]), layout.of(form, given))
   ([unchanged], notes) = lanes.run_noting(first, crew) else panic("it runs")
-  (_, wide_notes) = shadow.own_path_noting(first, layout.of(first, given), 0)
+  (_, wide_notes) = shadow.own_path_noting(first, layout.of(first, given), shadow.Effort {})
   expect original.contains(before)
   expect notes.known_loops(first).size == 1 and wide_notes.known_loops(first).size == 1
 
   plain = machine.run<F64>(form, memory)
-  expect lanes.run(form, crew, [100_000], notes)
-    == [lanes.Outcome { figures: plain.figures(form), steps: plain.steps }]
-  expect shadow.own_path(form, memory, 0, wide_notes)
+  expect lanes.run(form, crew, [100_000], notes) == [
+    lanes.Outcome {
+      figures: plain.figures(form),
+      steps: plain.steps,
+      largest_table: plain.largest_table(),
+    },
+  ]
+  expect shadow.own_path(form, memory, shadow.Effort {}, wide_notes)
     == :finished(machine.run<Wide>(form, memory).figures(form))
   plain.figures(form) != unchanged.figures
 }

@@ -199,6 +199,7 @@ pub fn follow(program: Program, layout: Layout) -> Trace {
     incidents: shadow.incidents,
     operations: shadow.operations,
     steps: finished.steps,
+    largest_table: finished.largest_table(),
   }
 }
 

@@ -16,10 +16,20 @@ import ./tracer { Notes, Tracer }
 import ./wide { Wide }
 
 // The figures that wide floats reach when they choose their own branches.
-pub type OwnPath = finished(List<Wide>) | failed(Mistake) | too_long
+pub type OwnPath = finished(List<Wide>) | failed(Mistake) | too_long | too_large
+
+// What the ordinary run took, which sets the limits on a run in wide floats alone.
+pub data Effort { steps: Int = 0, largest_table: Int = 0 }
+
+fn effort_of(ordinary: Machine<F64>) -> Effort {
+  Effort { steps: ordinary.steps, largest_table: ordinary.largest_table() }
+}
 
 // Another precision or another form of a formula may need more passes of a `while`, or never stop.
 pub fn step_allowance(ordinary_steps: Int) -> Int { 50 * ordinary_steps + 100_000 }
+
+// It may also size a table differently, and so use up memory that the ordinary run never needed.
+fn table_allowance(largest_table: Int) -> Int { 2 * largest_table + 1_000_000 }
 
 // The runs wait for each other after each stretch of steps. Later ones are longer than this, since
 // the shadow goes at an uneven pace.
@@ -51,16 +61,16 @@ pub fn follow(
     decreases Int.max_value() - ordinary.steps
 
     steps = stretch + ordinary.steps / 2
-    goal = ordinary.steps + steps
+    goal = Effort { ..effort_of(ordinary), steps: ordinary.steps + steps }
     _ = parallel.both_complete(
       () => escort.catch_up(program, goal),
       () => ordinary.advance(program, layout, steps),
     )
   }
 
-  escort.catch_up(program, ordinary.steps)
+  escort.catch_up(program, effort_of(ordinary))
   found = escort.findings(program, ordinary)
-  (found, escort.own_path(program, layout, ordinary.steps))
+  (found, escort.own_path(program, layout, effort_of(ordinary)))
 }
 
 // The runs in wide floats that go along with an ordinary one.
@@ -79,17 +89,18 @@ fn Escort.new(program: Program, layout: Layout, least_room: Size) -> Escort {
   Escort { shadow: tracer.start(planned, layout, true, least_room), planned }
 }
 
-// Takes each run past this many steps. A mistake is only noted, and left for the ordinary run to
+// Takes each run past the goal's steps. A mistake is only noted, and left for the ordinary run to
 // report.
-fn Escort.catch_up(edit self, program: Program, steps: Int) {
+fn Escort.catch_up(edit self, program: Program, goal: Effort) {
   if @has_shadow_failed { return }
   if edit @alone is some(other) and not @has_alone_failed {
+    other.max_table = table_allowance(goal.largest_table)
     (@has_shadow_failed, @has_alone_failed) = parallel.both_complete(
-      () => fails_by(edit @shadow, program, @planned, steps),
-      () => fails_by(edit other, program, @planned, steps),
+      () => fails_by(edit @shadow, program, @planned, goal.steps),
+      () => fails_by(edit other, program, @planned, goal.steps),
     )
   } else {
-    @has_shadow_failed = fails_by(edit @shadow, program, @planned, steps)
+    @has_shadow_failed = fails_by(edit @shadow, program, @planned, goal.steps)
     if @shadow.take_parting() is some(other) { @alone = other }
   }
 }
@@ -113,6 +124,7 @@ fn Escort.findings(edit self, program: Program, ordinary: Machine<F64>) -> Trace
     incidents: @shadow.incidents,
     operations: @shadow.operations(@planned),
     steps: ordinary.steps,
+    largest_table: ordinary.largest_table(),
   }
 }
 
@@ -138,52 +150,57 @@ fn Escort.figures_if_agreed(
 
 fn is_same_double(a: F64, b: F64) -> Bool { a.bits() == b.bits() or (a.is_nan() and b.is_nan()) }
 
-fn Escort.own_path(edit self, program: Program, layout: Layout, ordinary_steps: Int) -> OwnPath? {
+fn Escort.own_path(edit self, program: Program, layout: Layout, ordinary: Effort) -> OwnPath? {
   claim terminates
 
   edit other = @alone else return none
-  if @has_alone_failed or fails_by(edit other, program, @planned, step_allowance(ordinary_steps)) {
-    return failure(program, layout, ordinary_steps)
+  other.max_table = table_allowance(ordinary.largest_table)
+  if @has_alone_failed or fails_by(edit other, program, @planned, step_allowance(ordinary.steps)) {
+    return failure(program, layout, ordinary)
   }
 
-  outcome(other, program, @planned, ordinary_steps)
+  outcome(other, program, @planned, ordinary)
+}
+
+fn start_alone(planned: Plan, layout: Layout, ordinary: Effort) -> Tracer {
+  var alone = tracer.start(planned, layout, false)
+  alone.max_table = table_allowance(ordinary.largest_table)
+  alone
 }
 
 // Runs wide floats alone from the start, and takes notes for `own_path`.
-pub fn own_path_noting(program: Program, layout: Layout, ordinary_steps: Int) -> (OwnPath, Notes) {
+pub fn own_path_noting(program: Program, layout: Layout, ordinary: Effort) -> (OwnPath, Notes) {
   planned = plan.of(program, notebook.loops(program))
-  var alone = tracer.start(planned, layout, false)
-  notes = alone.run_noting(program, planned, step_allowance(ordinary_steps)) catch _ {
-    return (failure(program, layout, ordinary_steps), no_notes())
+  var alone = start_alone(planned, layout, ordinary)
+  notes = alone.run_noting(program, planned, step_allowance(ordinary.steps)) catch _ {
+    return (failure(program, layout, ordinary), no_notes())
   }
 
-  (outcome(alone, program, planned, ordinary_steps), notes)
+  (outcome(alone, program, planned, ordinary), notes)
 }
 
 pub fn no_notes() -> Notes { notebook.empty<tracer.Noted, Int>() }
 
 // Runs wide floats alone from the start. The notes have to be from the same hull.
-pub fn own_path(program: Program, layout: Layout, ordinary_steps: Int, notes: Notes) -> OwnPath {
+pub fn own_path(program: Program, layout: Layout, ordinary: Effort, notes: Notes) -> OwnPath {
   planned = plan.of(program, notes.known_loops(program))
-  var alone = tracer.start(planned, layout, false)
-  alone.run_recalling(program, planned, step_allowance(ordinary_steps), notes) catch _ {
-    return failure(program, layout, ordinary_steps)
+  var alone = start_alone(planned, layout, ordinary)
+  alone.run_recalling(program, planned, step_allowance(ordinary.steps), notes) catch _ {
+    return failure(program, layout, ordinary)
   }
 
-  outcome(alone, program, planned, ordinary_steps)
+  outcome(alone, program, planned, ordinary)
 }
 
-fn outcome(alone: Tracer, program: Program, planned: Plan, ordinary_steps: Int) -> OwnPath {
-  if not alone.is_finished(planned) or alone.steps(planned) > step_allowance(ordinary_steps) {
-    return :too_long
-  }
-
-  :finished(alone.wide_figures(program))
+fn outcome(alone: Tracer, program: Program, planned: Plan, ordinary: Effort) -> OwnPath {
+  if alone.steps(planned) > step_allowance(ordinary.steps) { return :too_long }
+  if alone.is_at_new_table(planned) { return :too_large }
+  if alone.is_finished(planned) { :finished(alone.wide_figures(program)) } else { :too_long }
 }
 
 // Says how a run that's alone failed. It may have been just past its allowance by then.
-fn failure(program: Program, layout: Layout, ordinary_steps: Int) -> OwnPath {
-  _ = machine.run<Wide>(program, layout, step_allowance(ordinary_steps)) catch e {
+fn failure(program: Program, layout: Layout, ordinary: Effort) -> OwnPath {
+  _ = machine.run<Wide>(program, layout, step_allowance(ordinary.steps)) catch e {
     return :failed(e)
   }
 

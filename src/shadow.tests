@@ -190,7 +190,7 @@ fn spelled_out(found: Trace) -> List<Text> {
 
   found.figures.map(figure => evidence_text(figure))
     + incidents
-    + ["{found.operations} {found.steps}"]
+    + ["{found.operations} {found.steps} {found.largest_table}"]
 }
 
 fn evidence_text(found: evidence.Evidence) -> Text {
@@ -223,7 +223,8 @@ fn expect_same_as_plain(text: Str, inputs: Hull, room: Size = tracer.usual_room)
   (found, path) = follow(program, memory, room, stretch)
   expect spelled_out(found) == spelled_out(expected)
   expected_path = plain_own_path(program, memory, expected.steps)
-  expect own_path(program, memory, expected.steps, no_notes()) == expected_path
+  effort = Effort { steps: expected.steps, largest_table: expected.largest_table }
+  expect own_path(program, memory, effort, no_notes()) == expected_path
   if expected.has_parted() { expect path == expected_path } else { expect path is none }
 }
 
@@ -295,10 +296,10 @@ test "a form that skips the original's loops gets what plain wide floats do" (se
   (original, form) = samples.tangle_and_form(edit rng)
   inputs = hull.parse(samples.tangle_hull(edit rng))
   (first, second) = (compiler.compile(original), compiler.compile(form))
-  (path, notes) = own_path_noting(first, layout.of(first, inputs), 0)
+  (path, notes) = own_path_noting(first, layout.of(first, inputs), Effort {})
   expect path == plain_own_path(first, layout.of(first, inputs), 0)
   memory = layout.of(second, inputs)
-  expect own_path(second, memory, 0, notes) == plain_own_path(second, memory, 0)
+  expect own_path(second, memory, Effort {}, notes) == plain_own_path(second, memory, 0)
 }
 
 // The loop takes three steps a pass, and the rest of the formula takes seven.
@@ -307,9 +308,9 @@ test "a run that's alone is stopped at just the step that a plain one is" {
   program =
     compiler.compile("r = 0  for i in 1..33331 \{ r = r + 1 }  s = r  s = s  {extra}  show s")
   memory = layout.of(program, Hull {})
-  (path, notes) = own_path_noting(program, memory, 0)
+  (path, notes) = own_path_noting(program, memory, Effort {})
   expect (path is :too_long) == (extra != "") and path == plain_own_path(program, memory, 0)
-  expect own_path(program, memory, 0, notes) == path
+  expect own_path(program, memory, Effort {}, notes) == path
 }
 
 test "batches of passes are traced as the plain shadow traces them" (seed: u64, is_cramped: Bool) {
@@ -325,7 +326,7 @@ test "batches of passes are traced as the plain shadow traces them" (seed: u64, 
 fn agrees_with_run_on(inputs: Str) -> Bool {
   program = compiler.compile("input a, n  r = 0  for i in 1..n \{ r = a }  show r")
   var escort = Escort.new(program, layout.of(program, hull.parse("a = 0.1  n = 2")), 100)
-  escort.catch_up(program, 100)
+  escort.catch_up(program, Effort { steps: 100 })
   ordinary = machine.run<F64>(program, layout.of(program, hull.parse(inputs)))
   escort.figures_if_agreed(program, ordinary.figures(program), ordinary.steps) is not none
 }
@@ -397,4 +398,34 @@ test "close branches are told of, in batches and singly" {
 
   text = "table t[1]  r = 0  for i in 1..80 \{ {body}  {store} }  show r"
   expect expect_every_branch_told(text, Hull {}) > 20
+}
+
+// k is 0 in doubles and 1 in wide floats. The loop gives the shadow's own path time to get ahead.
+fn own_path_with(tables: Str) -> Text {
+  program = compiler.compile("k = 1e16 + 1 - 1e16  for i in 1..500 * (1 - k) \{}  {tables}  show k")
+  memory = layout.of(program, Hull {})
+  (found, path) = follow(program, memory, stretch: 37)
+  effort = Effort { steps: found.steps, largest_table: found.largest_table }
+  expect path == own_path_noting(program, memory, effort).0
+  expect path == own_path(program, memory, effort, no_notes())
+  match path {
+    some(:finished(_)) => "finished"
+    some(:too_large) => "too large"
+    else => "neither"
+  }
+}
+
+test "the shadow's own path can't take far more memory than the ordinary run" {
+  set_time_limit(120s)
+  for (tables, expected) in [
+    ("table t[4e9 * k]", "too large"),
+    ("table t[1 + 4e9 * k]  r = t[1 - k]", "too large"),
+    ("table t[1000001 * k]", "too large"),
+    ("table t[1000 * k, 1000]", "finished"),
+    // It waits until the ordinary run has made its own tables.
+    ("table t[1000020 * k]  table u[10]", "finished"),
+    ("table t[1000021 * k]  table u[10]", "too large"),
+  ] {
+    expect own_path_with(tables) == expected
+  }
 }

@@ -108,6 +108,7 @@ fn own_path_line(path: OwnPath, figure: Size, ordinary: F64) -> Text {
     :finished(figures) => "gives {agreement(ordinary, figures[figure])}"
     :failed(mistake) => "stops at line {mistake.line}: {mistake.message}"
     :too_long => "runs far longer than the ordinary run did, and was stopped"
+    :too_large => "needs a far larger table than the ordinary run did, and was stopped"
   }
 
   "Taking its own branches, the shadow {outcome}."

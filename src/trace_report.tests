@@ -40,6 +40,7 @@ test "the shadow's own path may fail, or never end" {
   expect report(`table t[1] r = t[1e16 + 1 - 1e16 + 1] show r`)
     .contains("the shadow stops at line 1: `t[1e16 + 1 - 1e16 + 1]` has the index 2")
   expect report(`r = 1 while 1e16 + r > 1e16 {} show r`).contains("and was stopped")
+  expect report(`r = 1e16 + 1 - 1e16 table t[4e9 * r] show r`).contains("needs a far larger table")
 }
 
 test "a division by a difference that vanished blames that difference" {

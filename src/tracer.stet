@@ -56,6 +56,7 @@ pub type Tracer {
   pub readonly incidents: Map<SiteId, Incident> = Map(),
   parting: Box<Tracer>? = none,  // a run that goes on alone from where the shadow first differed
   has_parted: Bool = false,
+  pub max_table: Int = Int.max_value(),  // it waits rather than make a table with more cells
   least_room: Size,
   margin: Size,          // the plan's length
   most_swept: Size = 0,  // the most values that its sweeps, of the tables so far, may make
@@ -147,14 +148,19 @@ inline fn Tracer.whole(self, slot: Address) -> Int {
   @ledger.pair(id).shadow.to_int() else panic("it has been counted")
 }
 
-fn Tracer.allocate(edit self, place: Place) {
+// Returns false if the table is too large to be made for now.
+fn Tracer.allocate(edit self, place: Place) -> Bool {
+  claim @cells.size <= old @cells.size + max(@max_table, 0)
+
   (rows, columns) = (@whole(place.row), @whole(place.column))
   if rows < 0 or columns < 0 or i128(rows) * columns > u32.max_value() { fail Failed {} }
 
   // One side may be enormous if the other is 0, and then no index is in range.
-  if rows * columns == 0 { return }
+  if rows * columns == 0 { return true }
+  if rows * columns > @max_table { return false }
   @grids[place.table_id] = Grid { start: @cells.size, rows: u32(rows), columns: u32(columns) }
   @cells.grow_by(rows * columns, ledger.zero)
+  true
 }
 
 inline fn Tracer.compute(edit self, kind: Arithmetic, work: Work) {
@@ -367,12 +373,14 @@ inline fn Position.back_along(self, edge: Edge) -> Position {
   }
 }
 
-// Takes steps until the end, or until the ledger needs settling or the steps are used up.
+// Takes steps until the end or a new table, or until the ledger needs settling or the steps are
+// used up.
 simd fn Tracer.advance(edit self, edit space: Workspace, planned: Plan, max_steps: Int) {
   proved require not @position.is_past(max_steps)
   claim if succeeds {
     @position.is_beyond(old @position)
-      or planned.code.get(old @position.next) is some(:open(_, _) | :close(_) | :finish)
+      or planned.code.get(old @position.next)
+        is some(:allocate(_) | :open(_, _) | :close(_) | :finish)
   }
 
   code = planned.code[..]
@@ -414,11 +422,6 @@ simd fn Tracer.advance(edit self, edit space: Workspace, planned: Plan, max_step
       :gather(to, place) =>
         @load(to, place.table_id, @whole(place.row), @whole(place.column), planned)
       :scatter(place, from) => @store(place.table_id, @whole(place.row), @whole(place.column), from)
-      :allocate(place) => {
-        @allocate(place)
-        at.next += 1
-        break
-      }
       :branch(choice, if_true, if_false) => {
         if @holds(choice, at, planned) { at = at.along(if_true) } else { at = at.along(if_false) }
         continue
@@ -469,7 +472,7 @@ simd fn Tracer.advance(edit self, edit space: Workspace, planned: Plan, max_step
         at = @batched(edit space, counting, at, planned)
         continue
       }
-      :open(_, _) | :close(_) | :finish => break
+      :allocate(_) | :open(_, _) | :close(_) | :finish => break
     }
 
     at.next += 1
@@ -517,6 +520,10 @@ inline fn Tracer.enter(edit self, counting: Loop, first: Int, last: Int) -> Bool
 
 pub fn Tracer.is_finished(self, planned: Plan) -> Bool { planned.code[@position.next] is :finish }
 
+pub fn Tracer.is_at_new_table(self, planned: Plan) -> Bool {
+  planned.code[@position.next] is :allocate(_)
+}
+
 // Until the run has finished, this may be too few by up to the program's length.
 pub fn Tracer.steps(self, planned: Plan) -> Int {
   @position.steps + if @is_finished(planned) { planned.steps } else { 0 }
@@ -524,7 +531,8 @@ pub fn Tracer.steps(self, planned: Plan) -> Int {
 
 pub fn Tracer.operations(self, planned: Plan) -> Int { @position.operations + planned.operations }
 
-// Goes on to the end or to a mark, or until it's sure to have taken more than `max_steps`.
+// Goes on to the end, to a mark or to a table that's too large, or until it's sure to have taken
+// more than `max_steps`.
 pub fn Tracer.run(edit self, program: Program, planned: Plan, max_steps: Int) {
   var space = Workspace.new(planned.batches, @columns_start)
   while planned.code[@position.next] is not (:finish | :open(_, _) | :close(_))
@@ -532,7 +540,13 @@ pub fn Tracer.run(edit self, program: Program, planned: Plan, max_steps: Int) {
     decreases (max(max_steps + 1 - @position.laps, 0), max(planned.code.size - @position.next, 0))
 
     cell_count = @cells.size
-    @advance(edit space, planned, max_steps)
+    if planned.code[@position.next] is :allocate(place) {
+      if not @allocate(place) { return }
+      @position.next += 1
+    } else {
+      @advance(edit space, planned, max_steps)
+    }
+
     if @is_settling_due and @is_shadow { @clear_spent_slots(program, planned) }
     if (@cells.size > cell_count and @has_outgrown_ledger(planned)) or @ledger.is_lasting_full() {
       @renew(planned)

@@ -9,7 +9,7 @@ import ./lanes
 import ./layout
 import ./notebook
 import ./program { Program }
-import ./shadow
+import ./shadow { Effort }
 import ./squad { Squad }
 import ./tracer
 import ./wide { Wide }
@@ -20,7 +20,7 @@ pub data Figure {
   suspect_lines: Set<Int>,  // where its error, or a branch's, was made or magnified
 }
 
-pub data Trial { hull: Hull, figures: List<Figure>, steps: Int, notes: tracer.Notes }
+pub data Trial { hull: Hull, figures: List<Figure>, effort: Effort, notes: tracer.Notes }
 
 // Returns none if wide floats, taking their own branches, don't reach the end of the formula.
 pub fn prepare(original: Program, hull: Hull) -> Trial? {
@@ -44,7 +44,8 @@ pub fn prepare(original: Program, hull: Hull) -> Trial? {
     suspect_lines: blamed_lines(original, found.figures[at]).union(shared),
   })
 
-  Trial { hull, figures, steps: found.steps, notes: shadow.no_notes() }
+  effort = Effort { steps: found.steps, largest_table: found.largest_table }
+  Trial { hull, figures, effort, notes: shadow.no_notes() }
 }
 
 fn blamed_lines(program: Program, evidence: Evidence) -> Set<Int> {
@@ -106,15 +107,15 @@ pub fn Fleet.surveyed(original: Program, hulls: [Hull]) -> Fleet? {
 
 fn survey(original: Program, hull: Hull, ordinary: lanes.Outcome) -> Trial? {
   memory = layout.of(original, hull) catch _ { panic("the original has run on this hull") }
-  (:finished(truths), notes) =
-    shadow.own_path_noting(original, memory, ordinary.steps) else return none
+  effort = Effort { steps: ordinary.steps, largest_table: ordinary.largest_table }
+  (:finished(truths), notes) = shadow.own_path_noting(original, memory, effort) else return none
   figures = List.filled_by(truths.size, at => Figure {
     truth: truths[at],
     ordinary: ordinary.figures[at],
     suspect_lines: Set(),
   })
 
-  Trial { hull, figures, steps: ordinary.steps, notes }
+  Trial { hull, figures, effort, notes }
 }
 
 pub fn Fleet.original_digits(self) -> List<List<F64>> {
@@ -128,7 +129,7 @@ pub fn Fleet.digits(self, program: Program, may_skip: Bool = true) -> List<List<
   no_notes = notebook.empty<squad.Row, lanes.Cost>()
   for (crew, notes) in @squads {
     trials = @trials[digits.size..digits.size + crew.hulls.size]
-    limits = trials.map(each => shadow.step_allowance(each.steps))
+    limits = trials.map(each => shadow.step_allowance(each.effort.steps))
     for lane, outcome in try lanes.run(
       program,
       crew,
@@ -171,7 +172,7 @@ fn Trial.confirms(self, program: Program, may_skip: Bool = true) -> Bool {
   memory = layout.of(program, @hull) catch _ { return false }
   no_notes = shadow.no_notes()
   notes = if may_skip { @notes } else { no_notes }
-  :finished(values) = shadow.own_path(program, memory, @steps, notes) else return false
+  :finished(values) = shadow.own_path(program, memory, @effort, notes) else return false
   every at, figure in @figures { figure.is_matched_by(values[at]) }
 }
 

@@ -41,7 +41,7 @@ test "a surveyed fleet has the truths of a traced one, and leaves out the same h
   traced = Fleet.new(program, hulls.filter_map(each => prepare(program, each)))
   expect surveyed.original_digits() == traced.original_digits()
   expect surveyed.digits(program) == traced.original_digits()
-  expect surveyed.trials.map(each => each.steps) == traced.trials.map(each => each.steps)
+  expect surveyed.trials.map(each => each.effort) == traced.trials.map(each => each.effort)
   expect Fleet.surveyed(program, [hull.parse("b = 1")]) is none
 }
 
