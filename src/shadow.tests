@@ -323,6 +323,16 @@ test "batches of passes are traced as the plain shadow traces them" (seed: u64, 
   )
 }
 
+test "a shadow that has failed doesn't count as agreeing" {
+  program = compiler.compile("r = 1  show r")
+  memory = layout.of(program, Hull {})
+  var escort = Escort.new(program, memory, 100)
+  escort.catch_up(program, Effort { steps: 100 })
+  escort.has_shadow_failed = each(false, true)
+  agreed = escort.figures_if_agreed(program, [1.0], machine.run<F64>(program, memory).steps)
+  expect (agreed is none) == escort.has_shadow_failed
+}
+
 fn agrees_with_run_on(inputs: Str) -> Bool {
   program = compiler.compile("input a, n  r = 0  for i in 1..n \{ r = a }  show r")
   var escort = Escort.new(program, layout.of(program, hull.parse("a = 0.1  n = 2")), 100)

@@ -50,7 +50,14 @@ test "a division by a difference that vanished blames that difference" {
 }
 
 test "the shadow owns up to its own rounding" {
-  expect report("r = sum(i in 1..10: 0.1) - 1 show r").contains("the true value may be 0")
+  text = report("r = sum(i in 1..10: 0.1) - 1 show r")
+  expect text.contains("the true value may be 0")
+  expect text.contains("-50%  line 1, reading `0.1`") and text.contains("+150%  line 1, rounding")
+}
+
+test "a small true value isn't taken for the shadow's own rounding" {
+  text = report("r = (1 / 3 - 1 / 3) + (1 + 1e-120 - 1) show r")
+  expect text.contains("The shadow gives 1e-120") and not text.contains("the true value may be 0")
 }
 
 test "pooled shares still point to the cancellation" {

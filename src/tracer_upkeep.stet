@@ -64,6 +64,9 @@ fn Tracer.ranges(self, planned: Plan) -> List<(Size, Size)> {
 }
 
 fn Tracer.take_back_loans(edit self, is_passing: Bool) {
+  // The list starts afresh at each settling, so it doesn't grow as a loop runs.
+  claim @lent[Int(is_passing)].is_empty()
+
   for at in @lent[Int(is_passing)] { @cells[at] = unread }
   @lent[Int(is_passing)].clear()
 }
