@@ -58,6 +58,7 @@ test "lanes agree with plain runs at the edges of the language" {
     `for i in 9007199254740991..9007199254740991 { for j in 1..i + 1 { r = 1 } }`,
     `for i in 1e15 * p..1e15 * p + 2 { r = r + i }`,
     `for i in 1..9000 * p { r = r + i } for i in reverse 1..9000 { r = r / 2 + i }`,
+    `table t[1] for i in 1..9000 { t[1] = t[1] / 2 + i * p } r = t[1]`,
     `while r < 9000 * p { r = r + 1 }`,
     `while p == 2 {}`,
     `table t[1e15, 0]`,
@@ -78,6 +79,23 @@ test "sisters read a large table from their model's" {
     "input p, x[n] {change} r = sum(i in 1..n - 1: x[i] * x[p])  s = x[1]  u = x[n]  show r, s, u",
     hulls,
   )
+}
+
+// The small table comes first, so that the large one doesn't start at the first cell.
+test "sisters read a large table from their model's in batches too" {
+  rows = List.filled_by(least_shared / 32, i => {
+    "[{List.filled_by(32, j => "{i + 1}.{j + 1}").join(", ")}]"
+  })
+
+  model = hull.parse("table w = [0.3, 0.7]  table y = [{rows.join(", ")}]")
+  hulls = [model] + List.filled_by(6, at => shipyard.sister(model, at))
+  value = each(
+    "sum(i in 1..n: sum(j in 2..m: (y[i, j] - y[i, j - 1]) * w[1]))",
+    "sum(j in reverse 1..m: sum(i in reverse 1..n: y[i, j] / y[2, j]))",
+    "sum(i in 1..n: min(y[i, i], y[n, m] * w[2]))",
+    "sum(j in 1..m + 1: y[1, j])",
+  )
+  expect_same("input w[k], y[n, m]  r = {value}  show r", hulls)
 }
 
 test "a form that skips the original's loops gets what a plain run does" (seed: u64) {
