@@ -75,6 +75,9 @@ test is_changed_by {
   "# before", "t[2] = 0.25"               => true
   "# before", "v[1, 1] = 1"               => true
   "held = 0.4", "held = 0.5"              => true
+  // Its tables hold the same values, but have other sizes.
+  "table v[1, 2]", "table v[2, 1]"        => false
+  "table u[2]", "table u[3]"              => false
   // These can't be seen in doubles, and the last can't be seen at all.
   "r / 1.5", "r / 1.50000000000000000001" => false
   "1.9]", "1.90000000000000000001]"       => false

@@ -176,6 +176,17 @@ test "repeated sweeps are traced in the same memory, however many there are" {
   expect operations > 360_000
 }
 
+// Room for this sweep would take hundreds of MB. The table's cells take 1 MB.
+test "a sweep that's too large to keep gets no room, and is traced all the same" {
+  text = """
+    table y[500, 500]  r = 0.1
+    for again in 1..3 \{ for i in 1..4 \{ for j in 1..4 \{ r = sqrt(y[i, j] * 0.3 + r) / 7 } } }
+    show r
+    """
+  _ = tasks.isolated(limits: tasks.Limits { memory: 4 << 20 }, () => traced(text).1.operations)
+  expect_same_as_plain(text, Hull {})
+}
+
 // Every double is compared by its bits.
 fn spelled_out(found: Trace) -> List<Text> {
   incidents = found.incidents.map((site, incident) => {
@@ -300,6 +311,28 @@ test "a form that skips the original's loops gets what plain wide floats do" (se
   expect path == plain_own_path(first, layout.of(first, inputs), 0)
   memory = layout.of(second, inputs)
   expect own_path(second, memory, Effort {}, notes) == plain_own_path(second, memory, 0)
+}
+
+// Each pass recalls 100 values, which is more than the ledger's margin. Without settling, 600
+// passes would keep 7 MB of them. The allowance has room for two ledgers, as in a renewal.
+test "a loop that's skipped again and again takes no more memory" {
+  set_time_limit(120s)
+  text = """
+    table t[100]  r = 0
+    for pass in 1..3 \{
+      for i in 1..100 \{ t[i] = 0 }
+      for i in 1..100 \{ for j in 1..20 \{ t[i] = t[i] + 1 / j } }
+    }
+    r = t[1] + t[100]  show r
+    """
+  (first, form) = (compiler.compile(text), compiler.compile(text.replace("1..3 ", "1..600 ")))
+  (expected, notes) = own_path_noting(first, layout.of(first, Hull {}), Effort {})
+  expect expected is :finished(_) and notes.known_loops(form).size == 2
+  found = tasks.isolated(
+    limits: tasks.Limits { memory: 1 << 20 },
+    () => own_path(form, layout.of(form, Hull {}), Effort { steps: 1 << 20 }, notes),
+  )
+  expect found == expected
 }
 
 // The loop takes three steps a pass, and the rest of the formula takes seven.
