@@ -109,6 +109,38 @@ test "improve works on sisters of a given hull, and on the figure that's asked f
   })
 }
 
+test "improve says when it couldn't measure on some hulls, or on any" with scenarios {
+  set_time_limit(120s)
+  with_tool(() => {
+    write_file("hull", "a = 1.0")
+    write_file("some", "input a\nr = a / 3\nif a == 1 \{ while 1e16 + a > 1e16 \{} }\nshow r")
+    report = run_command("improve some --hull hull --hulls 3 --tries 5").stdout
+    expect report.starts_with("r, over 2 hulls")
+      and report.contains("On 1 other hull, the shadow's own path didn't finish.")
+
+    refusal = run_command("improve some --hull hull --hulls 1")
+    expect refusal.exit_code == 1 and refusal.stderr.contains("so errors can't be measured")
+  })
+}
+
+// The second figure is only accurate because it has the very same rounding on both sides. If it's 0
+// at both precisions, the last check allows it no change at all.
+test "improve says what a suggestion costs another figure, and when one was left out"
+    with scenarios {
+  formula = "input beam\nr = beam + 1e-9 - beam\ngap = r - (beam + 1e-9 - beam)"
+  with_tool(() => {
+    write_file("costly", "{formula} + 1e-9\nshow r, gap")
+    costly = run_command("improve costly --figure r --hulls 2 --tries 20").stdout
+    expect costly.contains("1. Change line 2 to\n     r = 1e-9\n")
+      and costly.contains("It costs gap 9.7 digits.")
+
+    write_file("refused", "{formula}\nshow r, gap")
+    refused = run_command("improve refused --figure r --hulls 2 --tries 20").stdout
+    expect refused.contains("1 that looked better gave other figures when checked")
+      and not refused.contains("Change line")
+  })
+}
+
 // Edits the formula as a reader of the report would. Its loops and assignments take one line each.
 fn edited_by_hand(formula: Str, instruction: Str, assignment: Str) -> Text {
   line = instruction.words().filter_map(word => word.trim_suffix(",").to_int())[0]

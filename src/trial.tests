@@ -81,3 +81,10 @@ test "a form is refused if any one figure differs on any one hull" {
     expect fleet.confirms(changed, fleet.original_digits()) == is_equal
   }
 }
+
+test "a figure that the original leaves undefined is passed over, and the others aren't" {
+  text = "r = 1 / 3  s = {each("0 / 0", "1 / 0")}"
+  found = trial_of("{text}  show s, r")
+  expect found.confirms(compiler.compile("{text}  s = 2  show s, r"))
+  expect not found.confirms(compiler.compile("{text}  r = r + 1e-40  show s, r"))
+}
