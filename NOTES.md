@@ -47,6 +47,8 @@
   twice the ordinary run's largest, plus 1,000,000.
 - A comparison whose sides are truly equal may be decided by the shadow's own rounding. The report
   says so when the gap is small enough for that.
+- An ordinary 0 gets no shares if the shadow is within its own rounding of 0. The report says that
+  the true value may be 0.
 - Each place where the runs part, or where a value leaves a double's range, is described the first
   time and counted after that.
 - A figure with 15 or more right digits isn't explained, and nor is an error that's infinite,
@@ -64,5 +66,7 @@
 - The search uses eight hulls of its own, and the ranking uses others. The rank is by the mean number
   of right digits, where the truth is the original formula in wide floats on its own path.
 - At most five are shown. Each halves the error, and halves that of any simpler form of the same idea.
+- A form is left out if it changes any figure that was exactly 0 at both precisions, even by no more
+  than the shadow's own rounding. The report counts the forms that were left out.
 - In rescaling a given hull, a number or a table that's written wholly in whole numbers is left alone,
   since it may be a count.

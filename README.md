@@ -78,7 +78,8 @@ hull file may use any names, on lines such as `kg = 7.25` and `table x = [0.0, 2
 
 ## How far it can be trusted
 
-The proofs are about calls that return. None rules out a crash, which only the tests look for.
+The proofs are about calls that return. None rules out a crash, which only the tests look for, and a
+trace can run out of memory on a table that `run` has room for.
 `stet prove --list-claims` lists the claims.
 
 **The wide float** (src/rounding.stet says what "correctly" means)
@@ -91,7 +92,8 @@ The proofs are about calls that return. None rules out a crash, which only the t
 **The ordinary result**
 - *Proved:* for the same compiled formula and inputs, the report of `trace` has each figure's line
   just as `run` prints it, from the very same double. It stops with a mistake just when `run` does,
-  and with the same one.
+  and with the same one. That the two commands pass on the same formula and hull, and print what
+  they get back, is only tested.
 - *Proved:* each piece of the shadow's work ends, and the shadow is only given more while the
   ordinary run is still going. So a trace can't hang on a formula that `run` finishes. Stet can't
   state that last step as one claim, so it rests on reading the short loop in `shadow.follow`.
@@ -106,9 +108,11 @@ The proofs are about calls that return. None rules out a crash, which only the t
   Working out a loop's shape and listing its inputs are only tested.
 - *Checked before one is shown:* its text is compiled and run on every hull that it was ranked on.
   In doubles, with no loop skipped, it has to get just the digits that it was ranked by. In wide
-  floats, where shared loops are skipped, each figure has to match the original's to 200 bits,
-  counted from the larger of its wide and ordinary values. A figure that the original leaves
-  infinite or undefined is passed over.
+  floats, each figure has to match the original's to 200 bits, counted from the larger of its wide
+  and ordinary values. There no loop is skipped on the first hull, and shared ones are on the rest.
+  A figure that the original leaves infinite or undefined is passed over.
+- *Proved:* a form is only kept as a suggestion if it has passed that check, on every hull. That the
+  report and `--apply` then show that very form is only tested.
 - *Only tested:* that the other rewrites are equal. Each rule is multiplied out exactly, with three
   terms for a `sum`, and is applied to expressions of its shape. Seeing through names and loops is
   tested exactly, on generated formulas in whole numbers.
@@ -133,7 +137,8 @@ The proofs are about calls that return. None rules out a crash, which only the t
 - *Checked as it runs:* the tables that may change have no more cells than the tracer does.
 - *Only tested:* that the cells and the sweep in that limit don't grow as a loop runs, and that
   nothing else does, such as the lists used in working out blame. The tests run thousands of sweeps
-  within a fixed allowance, and test/memory.sh measures the built tool.
+  within a fixed allowance, and test/memory.sh measures the built tool. That the shadow's own path
+  is stopped before it makes a far larger table than the ordinary run is only tested too.
 
 **The rest is only tested**
 - The tracer finds exactly the wide values, shares and incidents that the plain shadow does, for all
