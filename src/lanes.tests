@@ -56,11 +56,14 @@ test "lanes agree with plain runs at the edges of the language" {
     `for i in -0..0 { for j in i..1 { r = min(r, 1 / j) } }`,
     `for i in 9007199254740990..9007199254740991 { for j in i - 1..i + p - 2 { r = r + 1 } }`,
     `for i in 9007199254740991..9007199254740991 { for j in 1..i + 1 { r = 1 } }`,
+    `for i in 9007199254740991..9007199254740991 { for j in i + 1..i + 1 { r = 1 } }`,
     `for i in 1e15 * p..1e15 * p + 2 { r = r + i }`,
     `for i in 1..9000 * p { r = r + i } for i in reverse 1..9000 { r = r / 2 + i }`,
     `table t[1] for i in 1..9000 { t[1] = t[1] / 2 + i * p } r = t[1]`,
     `while r < 9000 * p { r = r + 1 }`,
     `while p == 2 {}`,
+    `table t[1] for i in 1..1e15 { t[1] = i }`,
+    `table t[0, 2] table u[0]`,
     `table t[1e15, 0]`,
     `table t[1e15, 0] r = t[1, 1]`,
     `table t[65536, 65536]`,

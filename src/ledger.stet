@@ -138,6 +138,7 @@ pub inline fn Ledger.spare_room(self, counts_lasting: Bool) -> Int {
 
 // Sees that the passing book can take this many more entries before it's full.
 pub fn Ledger.make_room(edit self, more: Size) {
+  claim @spare_room(false) >= more
   claim @size() <= max(old @size(), @passing_start() + @passing_size() + more + more / 4 + @margin)
 
   if @passing.end + more <= @passing.limit { return }

@@ -65,3 +65,16 @@ test "what a sweep makes from lasting values outlives the passing book" {
   expect ledger.find(:multiply, label_of(:multiply, 2), tenth, tenth) == square
     and ledger.passing_size() == 0
 }
+
+test "the room that's made can be filled" {
+  var ledger = Ledger.new(Room { lasting: 0, passing: 4, margin: 0 }), ids = List<Id>()
+  for more in [3, 2, 100] {
+    ledger.make_room(more)
+    for _ in 0..more { ids.push(ledger.exact(wide.from_float(F64(ids.size) + 0.5))) }
+    expect not ledger.is_full()
+  }
+
+  expect every at, id in ids {
+    ledger.is_passing(id) and ledger.pair(id).shadow == F64(at) + 0.5
+  }
+}

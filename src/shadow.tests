@@ -260,7 +260,10 @@ test "the tracer agrees with the plain shadow at the edges of the language" {
     `for i in 1..5 { r = 1e200 * 1e200 }`,
     `r = 0 / 0 if r == r { r = 1 } r = max(r, r)`,
     `table t[1e15, 0] r = t[1, 1]`,
+    `table t[2, 0] table u[0, 2] table v[0]`,
     `table t[65536, 65536]`,
+    `for i in 1..2 { for j in i + 3e9..i + 3e9 { r = r + j } }`,
+    `for i in -1..-1 { for j in i * 0..0 { r = 1 / j } }`,
     `table t[1e16 + 1 - 1e16 + 1] t[1] = 0.1 r = t[1]`,
     // The runs part early, and then the shadow's own path is longer, endless or a mistake.
     `k = 1e16 + 1 - 1e16  for i in 1..15000 * (1 + k) { r = r + 0.1 }`,
@@ -268,6 +271,16 @@ test "the tracer agrees with the plain shadow at the edges of the language" {
     `while 1e16 + 1 > 1e16 { r = r + 0.1 }`,
   )
   expect_same_as_plain("r = 0  {text}  show r", Hull {})
+}
+
+// An unchanging table's cells are forgotten at each settling, and read again.
+test "a given table that's read and then changed keeps its new values" {
+  text = """
+    input x[n]  r = 0
+    for pass in 1..40 \{ for i in 1..n \{ x[i] = x[i] / 3 + 0.1  r = r + x[i] } }
+    show r
+    """
+  expect_same_as_plain(text, hull.parse("table x = [0.1, 7, 0.3]"), each(0, 100))
 }
 
 const hydrostatics: [u8] = embed "../bench/hydrostatics.calc"
