@@ -7,6 +7,7 @@ test complaint {
   `input x[n], y[n, m] a = sum(i in 1..n: x[i] * y[i, m]) show a, n` => "none"
   `if 1 < 2 { a = 1 } else { a = 2 } show a` => "none"
   `if 1 < 2 { a = 1 } show a`                => "line 1: `a` may not have been set, so set it earlier"
+  `if 1 < 2 {} else { a = 1 } show a`        => "line 1: `a` may not have been set, so set it earlier"
   `for i in 1..2 { a = i } show a`           => "line 1: `a` may not have been set, so set it earlier"
   `for i in 1..2 {} show i`                  => "line 1: `i` hasn't been set"
   "a = 1\nb = b + a"                         => "line 2: `b` hasn't been set"

@@ -28,6 +28,8 @@ test outcome {
   `if 1 > 2 and 1 < 2 or 2 >= 2 { a = 1 } else { a = 2 } show a` => "[1]"
   `if 2 <= 1 or 1 == 2 { a = 1 } else if 0 / 0 != 1 { a = 2 } else { a = 3 } show a` => "[2]"
   `table t = [1, 1e100, 1, -1e100] a = sum(i in 1..4: t[i]) b = careful_sum(i in 1..4: t[i]) show a, b` => "[0, 2]"
+  // What one careful sum has lost isn't carried into the next.
+  `table t = [1, 1e100, -1e100] a = 0 for k in 1..3 { a = careful_sum(i in 1..3: t[i]) } show a` => "[1]"
   `input x[n] a = x[n + 1] show a`                        => "line 1: `x[n + 1]` has the index 4, which is outside 1..3"
   `input y[n, m] y[1, 0] = 1 show n`                      => "line 1: `y[1, 0]` has the index 0, which is outside 1..2"
   `a = sum(i in 1..3 / 2: i) show a`                      => "line 1: `3 / 2` is 1.5, which can't be used as a count or an index"

@@ -84,6 +84,18 @@ test is_changed_by {
   "spare = 0.6", "spare = 7"              => false
 }
 
+// Whole numbers are kept another way, so the term is the only value here that's compared in full.
+test "wide floats don't skip a loop whose one fraction differs, however slightly" {
+  text = "r = 0  for i in 1..900 \{ r = r + term }  show r"
+  first = compiler.compile("term = 0.1  {text}")
+  (_, notes) = shadow.own_path_noting(first, layout.of(first, hull.Hull {}), shadow.Effort {})
+  form = compiler.compile("term = {each("0.3", "0.1 + 1e-150")}  {text}")
+  memory = layout.of(form, hull.Hull {})
+  expect notes.known_loops(form).size == 1
+  expect shadow.own_path(form, memory, shadow.Effort {}, notes)
+    == :finished(machine.run<Wide>(form, memory).figures(form))
+}
+
 test "a loop that's run too often to keep its notes loses them, and the others keep theirs" {
   all = [1, 2].map(code => Footprint { start: 0, end: 0, shape: Shape { code: [code] } })
   runs = each(100, 1000)

@@ -50,3 +50,31 @@ test "the same text is measured afresh for another name or another place" {
   expect is_right
     == [(false, true), (true, false), (true, true), (true, false), (true, true), (true, false)]
 }
+
+// Each form is its line, its steps, its size and its digits. Returns the digits of those kept.
+fn shortlisted(forms: [(Int, Str, Int, F64)]) -> Text {
+  all = targets.find(parser.parse("a = 1\nb = 2"), Set.of([1, 2]))
+  found = forms.map(((line, purpose, size, digits)) => {
+    target = all[line - 1]
+    Measured {
+      form: Form {
+        target: Frozen.of(target),
+        start: target.value,
+        current: target.value,
+        purposes: [purpose],
+      },
+      size,
+      digits: [[digits]],
+    }
+  })
+
+  "{shortlist(found, 0, 8.0, 0.3).map(each => each.digits[0][0])}"
+}
+
+test shortlisted {
+  [(1, "factor", 5, 8.2)]                           => "[]"
+  [(1, "factor", 5, 12.0), (1, "reorder", 9, 12.2)] => "[12]"
+  [(1, "factor", 5, 12.0), (2, "factor", 9, 12.2)]  => "[12]"
+  [(1, "factor", 5, 12.0), (2, "reorder", 9, 12.2)] => "[12.2, 12]"
+  [(1, "factor", 9, 12.5), (1, "factor", 5, 12.0)]  => "[12.5, 12]"
+}

@@ -263,6 +263,7 @@ test "the tracer agrees with the plain shadow at the edges of the language" {
     `table t[2, 0] table u[0, 2] table v[0]`,
     `table t[65536, 65536]`,
     `for i in 1..2 { for j in i + 3e9..i + 3e9 { r = r + j } }`,
+    `for i in 1..2 { for j in (i + 500000000) * 8..(i + 500000000) * 8 { r = r + j } }`,
     `for i in -1..-1 { for j in i * 0..0 { r = 1 / j } }`,
     `table t[1e16 + 1 - 1e16 + 1] t[1] = 0.1 r = t[1]`,
     // The runs part early, and then the shadow's own path is longer, endless or a mistake.
