@@ -105,7 +105,7 @@ trace can run out of memory on a table that `run` has room for.
   again never changes how many times each term is added or subtracted.
 - *Proved:* a loop is only skipped by a note that's filed under its shape, with tables of the same
   sizes, and the same value in each listed input that the program could read before setting it.
-  Working out a loop's shape and listing its inputs are only tested.
+  Working out a loop's shape, listing its inputs and comparing two values are only tested.
 - *Checked before one is shown:* its text is compiled and run on every hull that it was ranked on.
   In doubles, with no loop skipped, it has to get just the digits that it was ranked by. In wide
   floats, each figure has to match the original's to 200 bits, counted from the larger of its wide

@@ -42,6 +42,24 @@ test "when there are too many shares, the smallest are pooled and none is lost" 
   expect both.shares.sum(share => share.amount) == -50.0
 }
 
+test "it's the smallest share that's pooled, and not the oldest or one of the latest" {
+  var blame = Blame {}
+  for origin in 0..=max_shares {
+    amount = match origin {
+      5 => -0.5
+      17 => 0.25
+      30 => 0.125
+      else => -1.0
+    }
+
+    blame.add_rounding(u32(origin), amount)
+  }
+
+  kept = List.filled_by(max_shares + 1, origin => origin).filter(origin => origin is not (5 | 17))
+  expect blame.shares.map(share => Int(share.origin)) == kept + [Int(pooled)]
+  expect blame.shares.last()?.amount == -0.25
+}
+
 test "the strongest cancellation is the culprit, until the value grows again" {
   var blame = Blame {}
   blame.add_rounding(1, 1e-16)

@@ -36,6 +36,11 @@ test "a branch that parts is explained, and the figure is judged on both paths" 
   expect not text.contains("every branch the same way")
 }
 
+test "a min or a max that parts is told of as a choice of values" {
+  expect report("r = max(1e16, 1e16 + 1) show r")
+    .contains("Line 1: `max(1e16, 1e16 + 1)` picks the other value in the shadow.")
+}
+
 test "the shadow's own path may fail, or never end" {
   expect report(`table t[1] r = t[1e16 + 1 - 1e16 + 1] show r`)
     .contains("the shadow stops at line 1: `t[1e16 + 1 - 1e16 + 1]` has the index 2")
@@ -58,6 +63,17 @@ test "the shadow owns up to its own rounding" {
 test "a small true value isn't taken for the shadow's own rounding" {
   text = report("r = (1 / 3 - 1 / 3) + (1 + 1e-120 - 1) show r")
   expect text.contains("The shadow gives 1e-120") and not text.contains("the true value may be 0")
+}
+
+test "an error that no share can be a percentage of has no shares" {
+  (formula, remark) = each(
+    ("r = 1e308 * 1.1 * 2 / 4", "r = Infinity"),
+    ("r = sqrt(0.3 - 0.1 * 3)", "r = NaN"),
+    ("r = 1e-200 * 1e-200", "r = 0"),
+    ("r = 0.1 + 0.6 - 0.7", "the true value may be 0"),
+  )
+  figure = report("{formula} show r").cut_text("\n\n").0
+  expect figure.contains(remark) and not figure.contains("%")
 }
 
 test "pooled shares still point to the cancellation" {
