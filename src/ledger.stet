@@ -78,7 +78,8 @@ const ready_wholes = 17
 pub const spare_entries = ready_wholes + 2
 
 // How many entries each book takes before it's full, and how many more it may be given after that.
-pub data Room { lasting: Size, passing: Size, margin: Size }
+// A blame can be ten times the size of an entry, so the lasting book has less room for those.
+pub data Room { lasting: Size, passing: Size, margin: Size, blames: Size = 0 }
 
 // The lists start as zeros, which take no memory until they're used.
 pub type Ledger {
@@ -89,6 +90,7 @@ pub type Ledger {
   lasting: Book,
   passing: Book,
   pub readonly margin: Size,
+  pub readonly blame_room: Size,
   pub is_sweeping: Bool = false,
   pub readonly traced: Size = 0,  // how many entries the last search for blame went through
 }
@@ -98,11 +100,16 @@ pub type Ledger {
   // Nothing that it keeps is longer than its list of entries, but for one empty blame in each book.
   claim @values.size == @entries.size and @scratch.size <= @entries.size
   claim @lasting.is_within(@entries.size) and @passing.is_within(@entries.size)
+  // The lasting book keeps a blame after its value is last used, but only so many.
+  claim @lasting.blames.size <= 1 + @blame_room
 
 pub fn Ledger.new(room: Room) -> Ledger {
   claim result.passing_start() == spare_entries + room.lasting + room.margin
   claim result.size() == result.passing_start() + room.passing + room.margin
     and result.margin == room.margin
+  claim result.blame_room == room.blames
+    and result.lasting_blames() == 0
+    and result.passing_blames() == 0
 
   start = spare_entries + room.lasting + room.margin
   size = start + room.passing + room.margin
@@ -117,11 +124,21 @@ pub fn Ledger.new(room: Room) -> Ledger {
     lasting: Book.new(spare_entries, room.lasting, room.lasting / 8),
     passing: Book.new(start, room.passing, min(room.passing / 4, 1024)),
     margin: room.margin,
+    blame_room: room.blames,
   }
 }
 
 // How many entries it has memory for.
 pub fn Ledger.size(self) -> Size { @entries.size }
+
+// How many values each book has the blame for.
+pub fn Ledger.lasting_blames(self) -> Int { @lasting.blames.size - 1 }
+pub fn Ledger.passing_blames(self) -> Int { @passing.blames.size - 1 }
+
+// Returns false if only a renewal would let another settled value become a lasting one.
+pub fn Ledger.has_lasting_room(self) -> Bool {
+  not @is_lasting_full() and @lasting_blames() < @blame_room
+}
 
 pub fn Ledger.passing_start(self) -> Size { @passing.start }
 pub inline fn Ledger.is_passing(self, id: Id) -> Bool { id >= @passing.start }
@@ -459,6 +476,7 @@ inline fn Ledger.keep(
   take its_blame: Blame,
 ) -> Id {
   proved require identical(pair.shadow, double_of(value))
+  proved require not is_lasting or @lasting_blames() < @blame_room
 
   at = @new_place(is_lasting)
   edit book = if is_lasting { @lasting } else { @passing }
@@ -473,7 +491,7 @@ const lasting_age = 3
 
 // Empties the passing book of all but the values that are in use, and renumbers those.
 pub fn Ledger.settle(edit self, edit cells: [Id], ranges: Ranges, keeps_blame: Bool) {
-  claim @passing_size() <= span(ranges)
+  claim @passing_blames() <= @passing_size() <= span(ranges)
 
   kept = in_use(cells, ranges, i32(@passing.start))
   var fresh = if keeps_blame { @blames(kept.filter(id => @lacks_blame(id))).reversed() } else { [] }
@@ -490,7 +508,7 @@ pub fn Ledger.settle(edit self, edit cells: [Id], ranges: Ranges, keeps_blame: B
 
     new_ids.push(
       @keep(
-        age >= lasting_age and not @is_lasting_full(),
+        age >= lasting_age and @has_lasting_room(),
         i32(min(age, lasting_age)),
         pair,
         value,
@@ -515,8 +533,10 @@ pub fn Ledger.renewed(
   claim result.passing_start() == spare_entries + room.lasting + kept.size + room.margin
   claim result.size() == result.passing_start() + room.passing + room.margin
     and result.margin == room.margin
+  claim result.blame_room == room.blames + kept.size and result.passing_blames() == 0
 
-  var renewed = Ledger.new(Room { ..room, lasting: room.lasting + kept.size })
+  var renewed =
+    Ledger.new(Room { ..room, lasting: room.lasting + kept.size, blames: room.blames + kept.size })
   renewed.is_sweeping = @is_sweeping
   blames.reverse()
   new_ids =

@@ -1,6 +1,6 @@
 import ./numeral
 
-const room = Room { lasting: 1000, passing: 1000, margin: 0 }
+const room = Room { lasting: 1000, passing: 1000, margin: 0, blames: 100 }
 
 fn read(edit ledger: Ledger, text: Str, site: SiteId, is_lasting: Bool = false) -> Id {
   ledger.read(numbers.single(numeral.parse(text) else panic("it's a number")), 0, site, is_lasting)

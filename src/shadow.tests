@@ -176,6 +176,31 @@ test "repeated sweeps are traced in the same memory, however many there are" {
   expect operations > 360_000
 }
 
+// The sweep gives the lasting book much room, which it doesn't use. Each cell of `past` then stays
+// long enough to be moved there, with over 20 shares, and soon after that it's overwritten.
+// Keeping all that blame until the book is full would take over 6 MB.
+test "the blame for values that are no longer in use doesn't pile up" {
+  set_time_limit(120s)
+  steps = List.filled_by(6, at => "v = v * 1.0{at + 1} + 0.{at + 1}1").join("  ")
+  program = compiler.compile("""
+    table y[20, 20]  table past[200]  r = 0.1  k = 1
+    for again in 1..2 \{ for i in 1..2 \{ for j in 1..2 \{ r = sqrt(y[i, j] * 0.3 + r) / 7 } } }
+    for pass in 1..4000 \{
+      v = r / pass
+      for i in 1..6 \{ {steps} }
+      past[k] = v
+      if k < 200 \{ k = k + 1 } else \{ k = 1 }
+    }
+    show r
+    """)
+  memory = layout.of(program, Hull {})
+  operations = tasks.isolated(
+    limits: tasks.Limits { memory: 4 << 20 },
+    () => follow(program, memory, least_room: 0).0.operations,
+  )
+  expect operations > 290_000
+}
+
 // Room for this sweep would take hundreds of MB. The table's cells take 1 MB.
 test "a sweep that's too large to keep gets no room, and is traced all the same" {
   text = """

@@ -63,6 +63,8 @@ pub type Tracer {
 }
   // However long a loop runs, the ledger has a limit that's set by the formula and its tables.
   claim @ledger.size() <= 20 + 2 * @least_room + 2 * @margin + 5 * @cells.size + 4 * @most_swept
+  claim @ledger.blame_room <= @least_room + 3 * @cells.size + @most_swept / 32
+  claim @ledger.passing_blames() <= @cells.size
   claim @sweep_size <= @most_swept <= 1 << 19
   claim @ledger.margin <= @margin
   claim @ledger.passing_start()
@@ -548,7 +550,8 @@ pub fn Tracer.run(edit self, program: Program, planned: Plan, max_steps: Int) {
     }
 
     if @is_settling_due and @is_shadow { @clear_spent_slots(program, planned) }
-    if (@cells.size > cell_count and @has_outgrown_ledger(planned)) or @ledger.is_lasting_full() {
+    if (@cells.size > cell_count and @has_outgrown_ledger(planned))
+        or not @ledger.has_lasting_room() {
       @renew(planned)
     } else if @ledger.is_full() or @is_settling_due {
       @settle(planned)

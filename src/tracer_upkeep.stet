@@ -109,8 +109,16 @@ fn Tracer.prepare_to_renew(edit self, planned: Plan) -> (List<(Size, Size)>, Roo
   @take_back_loans(false)
   least = @least_passing_room(ranges, 0)
   (@settling_size, @is_settling_due) = (least / 2, false)
-  lasting = @least_room / 4 + ledger.cells_in(ranges) + 2 * @choose_sweeps(planned)
-  (ranges, Room { lasting, passing: least + least / 4 + 2 * @sweep_size, margin: @margin })
+  (in_use, swept) = (ledger.cells_in(ranges), @choose_sweeps(planned))
+  room = Room {
+    lasting: @least_room / 4 + in_use + 2 * swept,
+    passing: least + least / 4 + 2 * @sweep_size,
+    margin: @margin,
+    // A renewal forgets the sweeps' work, so it's put off for longer if there's more of that.
+    blames: @least_room + 2 * in_use + swept / 32,
+  }
+
+  (ranges, room)
 }
 
 // A new table may bring larger sweeps. If it doesn't, what the ledger has is still of use.
