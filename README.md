@@ -133,9 +133,9 @@ trace can run out of memory on a table that `run` has room for.
   it gave up, and counts a batch's repeats. A separate count of differing branches checks this.
 
 **Memory**
-- *Proved:* the ledger keeps within the limit below, and no value has more than 32 shares.
+- *Proved:* the ledger keeps within the limits below, and no value has more than 32 shares.
 - *Checked as it runs:* the tables that may change have no more cells than the tracer does.
-- *Only tested:* that the cells and the sweep in that limit don't grow as a loop runs, and that
+- *Only tested:* that the cells and the sweep in those limits don't grow as a loop runs, and that
   nothing else does, such as the lists used in working out blame. The tests run thousands of sweeps
   within a fixed allowance, and test/memory.sh measures the built tool. That the shadow's own path
   is stopped before it makes a far larger table than the ordinary run is only tested too.
@@ -149,21 +149,24 @@ trace can run out of memory on a table that `run` has room for.
 
 ### The limit on memory
 
-Nearly all of a trace's memory is its ledger, at 124 bytes an entry, plus the blame for values that
-are in use. However long a loop runs, a ledger has room for at most
+Nearly all of a trace's memory is its ledger. An entry takes 124 bytes, and a value's blame takes 48
+for each of its shares, of which it has up to 32. However long a loop runs, a ledger has at most
 
-    2,068 + 2 × instructions + 5 × cells + 4 × sweep
+    2,068 + 2 × instructions + 5 × cells + 4 × sweep    entries
+    1,024 + 4 × cells + sweep / 32                      values' blame
 
-entries. The instructions are those of the formula's plan. The cells are its variables and
-intermediate values, 64 more for each of those in its largest batched loop, and its tables' cells.
-The sweep is how many values it may make in going once through the tables that it goes through
-repeatedly, and is never counted as more than 524,288.
-There's a second ledger if the shadow takes its own path, and for a moment a new one beside the old
-when either is renewed.
+The instructions are those of the formula's plan. The cells are its variables and intermediate
+values, 64 more for each of those in its largest batched loop, and its tables' cells. The sweep is
+how many values it may make in going once through the tables that it goes through repeatedly. It's
+never counted as more than 524,288, so its part of a ledger is under 300 MB. There's a second ledger
+if the shadow takes its own path, and for a moment a new one beside the old when either is renewed.
 
-Room takes no memory until it's used, so the peak creeps up before it levels off. On 201 stations by
-41 waterlines, bench/hydrostatics.calc takes 58 MB for 12 conditions, 69 MB for 600 and 88 MB for
-2,400. With one halving for each, it takes 91 MB for 5,000, and no more for 15,000.
+Room takes no memory until it's used, so the peak creeps up until the ledgers have been renewed. On
+201 stations by 41 waterlines, bench/hydrostatics.calc has two ledgers of about 505,000 entries:
+
+| Conditions | 1 | 12 | 120 | 600 | 2,400 | 14,400 |
+|-|-|-|-|-|-|-|
+| Peak memory | 38 MB | 58 MB | 76 MB | 95 MB | 94 MB | 105 MB |
 
 ## The code
 
