@@ -185,3 +185,18 @@ test "each suggestion that's typed in as it's shown gets the digits that it was 
     }
   })
 }
+
+// Line breaks mean no more than spaces, so an assignment needn't have a line to itself.
+test "a suggestion can be typed in when its assignment shares a line, or takes two" with scenarios {
+  (body, expected) = each(
+    (
+      "if beam > 1 \{ r = beam + 1e-9 - beam } else \{ r = 0 }",
+      "1. Change line 2 to\n     if beam > 1 \{ r = 1e-9 } else \{ r = 0 }\n",
+    ),
+    ("r = beam + 1e-9\n  - beam", "1. Replace lines 2 to 3 with\n     r = 1e-9\n"),
+  )
+  with_tool(() => {
+    write_file("f", "input beam\n{body}\nshow r")
+    expect run_command("improve f --hulls 1 --tries 5").stdout.contains(expected)
+  })
+}
