@@ -1,5 +1,6 @@
 // These tests run the real main on a simulated machine.
 import server/scenarios { CommandResult, run_command, start_command, write_file }
+import ./samples
 
 const stability: [u8] = embed "../examples/stability.calc"
 const layer: [u8] = embed "../examples/layer.calc"
@@ -141,19 +142,6 @@ test "improve says what a suggestion costs another figure, and when one was left
   })
 }
 
-// Edits the formula as a reader of the report would. Its loops and assignments take one line each.
-fn edited_by_hand(formula: Str, instruction: Str, assignment: Str) -> Text {
-  line = instruction.words().filter_map(word => word.trim_suffix(",").to_int())[0]
-  var lines: List<Text> = formula.lines().map(each => "{each}")
-  if instruction.starts_with("After the loop") {
-    lines.insert(line, assignment)
-  } else {
-    lines[line - 1] = assignment
-  }
-
-  lines.join("\n")
-}
-
 test "each suggestion that's typed in as it's shown gets the digits that it was ranked by"
     with scenarios {
   set_time_limit(120s)
@@ -174,9 +162,8 @@ test "each suggestion that's typed in as it's shown gets the digits that it was 
     paragraphs = report.split_text("\n\n").list()
     expect paragraphs.size == count + 2
     for rank in 1..=count {
-      [heading, assignment, _, digits, ..] =
-        paragraphs[rank].lines() else panic("it's a suggestion")
-      edited = edited_by_hand(formula, heading.trim_prefix("{rank}. "), assignment.trim())
+      [_, _, _, digits, ..] = paragraphs[rank].lines() else panic("it's a suggestion")
+      edited = samples.edited_by_hand(formula, paragraphs[rank])
       expect run_command("{command} --apply {rank}").stdout == edited
 
       write_file("edited", edited)

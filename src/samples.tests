@@ -331,3 +331,14 @@ pub fn whole_formula(edit rng: Rng) -> Text {
     show r, a, b, c, d, last
     """
 }
+
+// Edits the formula as a reader of one of the report's suggestions would, a whole line at a time.
+pub fn edited_by_hand(formula: Str, suggestion: Str) -> Text {
+  heading = suggestion.lines()[0]
+  numbers = heading.words().filter_map(word => word.trim_suffix(",").to_int())
+  (first, last) = (numbers[0], numbers[numbers.size - 1])
+  typed = suggestion.lines().filter(line => line.starts_with("     ")).map(line => line.trim())
+  lines = formula.lines()
+  kept = if heading.contains("After") { first } else { first - 1 }
+  (lines[..kept] + typed + lines[last..]).join("\n")
+}
