@@ -60,7 +60,8 @@
 **Improving**
 - It works on the figure with the fewest right digits, unless `--figure` names another.
 - A suggestion changes one assignment, or adds one after a loop. To combine several, apply one and
-  run `improve` again. Conditions aren't rearranged.
+  run `improve` again. Conditions aren't rearranged. The report gives whole lines to type, with any
+  other statements that share them.
 - A loop's total is treated as a `sum` only if the loop adds to it once in each pass, outside any
   `if`, and the term doesn't depend on earlier passes.
 - The search uses eight hulls of its own, and the ranking uses others. The rank is by the mean number

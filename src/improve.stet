@@ -22,6 +22,7 @@ pub data Request { model: Hull?, hulls: Int, tries: Size, figure: Text? }
 pub type Refusal = no_such_figure(Text) | no_truth
 
 pub data Ranking {
+  formula: Text,
   figure_names: List<Text>,
   figure: Size,
   has_inputs: Bool,
@@ -71,6 +72,7 @@ pub fn rank(text: Str, request: Request) -> Ranking {
   shortlist = search.shortlist(remeasured, figure, average(original, figure), least_gain)
   (suggestions, unconfirmed) = confirmed(shortlist, text, fleet)
   Ranking {
+    formula: text,
     figure_names,
     figure,
     has_inputs,

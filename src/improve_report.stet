@@ -1,6 +1,7 @@
 // The report that `improve` prints.
 import ./improve { Ranking }
 import ./search { Measured, average }
+import ./targets { Retyping }
 import ./wording
 
 // A smaller change in digits than this, on one hull or in another figure, isn't worth a mention.
@@ -44,14 +45,17 @@ fn digits_text(digits: [List<F64>], figure: Size) -> Text {
 
 fn describe(edit out: Text, ranking: Ranking, rank: Int, suggestion: Measured) {
   form = suggestion.form
-  target = form.target
-  place = if target.is_after_loop() {
-    "After the loop at line {target.line}, add"
+  Retyping { first, last, lines } = form.target.retyping(ranking.formula, form.written())
+  place = if last < first {
+    "After line {last}, add"
+  } else if last == first {
+    "Change line {first} to"
   } else {
-    "Change line {target.line} to"
+    "Replace lines {first} to {last} with"
   }
 
-  out.add("{rank}. {place}\n     {target.name} = {form.written().source()}\n")
+  out.add("{rank}. {place}\n")
+  for line in lines { out.add("     {line}\n") }
   out.add("   Steps: {form.purposes.join(", then ")}.\n")
   out.add("   {digits_text(suggestion.digits, ranking.figure)}.")
   if ranking.has_inputs {

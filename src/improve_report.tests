@@ -5,10 +5,11 @@ import ./search { Form }
 import ./targets { Target }
 
 // Returns the report on a ranking whose one suggestion puts 7 in the target's place.
-fn report_on(target: Target) -> Text {
+fn report_on(formula: Str, target: Target) -> Text {
   seven = parser.parse_expression("7")
   form = Form { target: Frozen.of(target), start: seven, current: seven }
   write(Ranking {
+    formula,
     figure_names: ["r"],
     figure: 0,
     has_inputs: false,
@@ -44,7 +45,7 @@ test "doing just what the report says gives the formula that was measured" (seed
   text = laid_out(edit rng, formula)
   every_line = Set.of(List.filled_by(text.lines().size, at => at + 1))
   for target in targets.find(parser.parse(text), every_line) {
-    typed = samples.edited_by_hand(text, report_on(target).split_text("\n\n").list()[1])
+    typed = samples.edited_by_hand(text, report_on(text, target).split_text("\n\n").list()[1])
     expect code_of(typed) == code_of(target.edited(text, parser.parse_expression("7")))
   }
 }

@@ -9,7 +9,7 @@ pub data Definition { name: Text, value: Expr }
 
 // A rearrangement replaces `span`. The total of a loop has an empty span just after the loop, where
 // a new line works it out again.
-pub data Target { line: Int, name: Text, span: Span, value: Expr, known: List<Definition> }
+pub data Target { name: Text, span: Span, value: Expr, known: List<Definition> }
 
 // These keep the search's work in proportion to the formula's length.
 const max_definitions = 64
@@ -26,6 +26,25 @@ pub fn Target.edited(self, text: Str, value: Expr) -> Text {
   last_line = before.cut_last('\n').1 else before
   indent = last_line[..last_line.size - last_line.trim_start().size]
   "{before}\n{indent}{@name} = {value.source()}{after}"
+}
+
+// Whole lines that take the place of those from `first` to `last`. If that's none, they go after
+// `last`.
+pub data Retyping { first: Int, last: Int, lines: List<Text> }
+
+// Returns the same edit for someone to make by hand. A line may hold other statements too, and an
+// assignment may take several lines.
+pub fn Target.retyping(self, text: Str, value: Expr) -> Retyping {
+  (before, after) = (text[..@span.start], text[@span.end..])
+  (first, last) = (1 + before.count("\n"), 1 + text[..@span.end].count("\n"))
+  (start, rest) = (before.cut_last('\n').1 else before, after.cut('\n').0)
+  if @is_after_loop() and rest.cut('#').0.is_blank() {
+    return Retyping { first: last + 1, last, lines: ["{@name} = {value.source()}"] }
+  }
+
+  changed = @edited(text[..@span.end + rest.size], value)
+  lines = changed[before.size - start.size..].lines().map(line => "{line.trim()}")
+  Retyping { first, last, lines }
 }
 
 // Returns the target's value, and then that with more and more of its names spelled out, starting
@@ -75,13 +94,7 @@ fn walk(
       :assign(assignment) => {
         Assignment { target, value, value_span: span } = assignment
         if lines.has(statement.line) {
-          found.push(Target {
-            line: statement.line,
-            name: target.source(),
-            span,
-            value,
-            known: before,
-          })
+          found.push(Target { name: target.source(), span, value, known: before })
         }
 
         if target.head is :name(name) { define(edit known, name, value, before, changed) }
@@ -94,13 +107,7 @@ fn walk(
           define(edit known, total.name, total.value, before, changed)
           if is_suspect and known.last() is some(last) and last.name == total.name {
             others = known[..known.size - 1]
-            found.push(Target {
-              line: statement.line,
-              name: total.name,
-              span,
-              value: last.value,
-              known: copy others,
-            })
+            found.push(Target { name: total.name, span, value: last.value, known: copy others })
           }
         }
       }
