@@ -36,8 +36,21 @@ test "moments are moved to the first point, and the distant origin drops out" {
 fn worth(expression: Expr) -> Wide? {
   text = "a = 1.37  b = 0.591  c = 2.83  table t = [0.713, 1.19, 3.07]  r = {expression.source()}  show r"
   program = compiler.compile(text) catch _ { return none }
-  value = machine.run<Wide>(program, layout.of(program, Hull {})).figures(program)[0]
-  if value.kind is :zero | :finite { value } else { none }
+  var is_defined = true
+  finished = machine.run_watched<Wide>(
+    program,
+    layout.of(program, Hull {}),
+    Int.max_value(),
+    (event, cells) => {
+      if event is :computed(step) and cells[step.to].kind is :infinite | :nan { is_defined = false }
+    },
+  )
+
+  if is_defined { finished.figures(program)[0] } else { none }
+}
+
+test "a division by 0 leaves a value undefined, even if a min passes over it" {
+  expect worth(parser.parse_expression("min(b / (a + c - (a + c)), 0.1)")) is none
 }
 
 // Changes one name, so that the difference of the two has much in common.
