@@ -83,3 +83,9 @@ test "only forms that pass the last check are kept, in order, and up to five" {
   (kept, refused) = confirmed(search.measure(forms, text, fleet, edit results), text, fleet)
   expect kept.map(each => each.form) == [1, 2, 4, 5, 6].map(at => forms[at]) and refused == 2
 }
+
+// The true value is 0, and so is the ordinary one. The shadow's own rounding takes it below 0.
+test "a form that turns a figure into NaN isn't suggested" {
+  text = "r = sqrt(0.7 - 0.1 - 0.6)  show r"
+  expect ranked(text).suggestions.map(each => each.form.formula(text)) == []
+}
