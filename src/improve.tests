@@ -89,3 +89,28 @@ test "a form that turns a figure into NaN isn't suggested" {
   text = "r = sqrt(0.7 - 0.1 - 0.6)  show r"
   expect ranked(text).suggestions.map(each => each.form.formula(text)) == []
 }
+
+// Each figure is at the edge of being defined, where a rounding decides it at either precision.
+test "a result that isn't a number is never said to have right digits" (seed: u64) {
+  set_time_limit(120s)
+  var rng = random.new(seed)
+  (a, b) = (rng.between(1, 4), rng.between(1, 4))
+  gap = [
+    "0.{a + b} - 0.{a} - 0.{b}",
+    "beam + 0.{a} - beam - 0.{a}",
+    "beam / 7 * 7 - beam",
+  ][rng.below(3)]
+  edge = ["sqrt(gap)", "1 / gap", "gap / gap"][rng.below(3)]
+  text = "input beam  gap = {gap}  r = {edge}  s = beam + 1e-9 - beam  show r, s"
+  ranking =
+    rank(text, Request { model: none, hulls: 3, tries: 10, figure: ["r", "s"][rng.below(2)] })
+  forms = ranking.suggestions.map(each => (each.form.formula(text), each.digits))
+  for (formula, digits) in forms + [(text, ranking.original)] {
+    program = compiler.compile(formula)
+    for at, row in digits {
+      values =
+        machine.run<F64>(program, layout.of(program, shipyard.made_up(at + 1))).figures(program)
+      expect every figure, value in values { value.is_finite() or row[figure] == 0.0 }
+    }
+  }
+}
