@@ -58,7 +58,9 @@
   hold part of a share that's also listed by itself.
 
 **Improving**
-- It works on the figure with the fewest right digits, unless `--figure` names another.
+- It works on the figure with the most digits to gain, unless `--figure` names another.
+- On a hull where the shadow leaves a figure infinite or undefined, no form gets any digits right,
+  and none can be gained. The report counts those hulls.
 - A suggestion changes one assignment, or adds one after a loop. To combine several, apply one and
   run `improve` again. Conditions aren't rearranged. The report gives whole lines to type, with any
   other statements that share them.

@@ -28,6 +28,7 @@ pub data Ranking {
   has_inputs: Bool,
   original: List<List<F64>>,  // its digits, on each hull and for each figure
   hulls_left_out: Int,
+  hulls_undefined: Int,  // of those that were ranked on
   tried: Int,
   unconfirmed: Int,
   suggestions: List<Measured>,
@@ -57,7 +58,7 @@ pub fn rank(text: Str, request: Request) -> Ranking {
   }
 
   original = fleet.original_digits()
-  figure = figure_names.find_where(name => request.figure == name) else least_accurate(original)
+  figure = figure_names.find_where(name => request.figure == name) else fleet.least_accurate()
   found = search.explore(text, training, figure, request.tries)
   baseline = average(training.original_digits(), figure)
   finalists = search.shortlist(found, figure, baseline, least_gain / 2.0)
@@ -78,6 +79,7 @@ pub fn rank(text: Str, request: Request) -> Ranking {
     has_inputs,
     original,
     hulls_left_out: hulls - fleet.trials.size,
+    hulls_undefined: fleet.hulls_undefined(figure),
     tried: found.size,
     unconfirmed,
     suggestions,
@@ -144,9 +146,4 @@ fn trials(program: Program, model: Hull?, numbers: [Int]) -> Fleet {
 fn numbered_hull(model: Hull?, number: Int) -> Hull {
   given = model else return shipyard.made_up(number)
   if number == 1 { given } else { shipyard.sister(given, number) }
-}
-
-fn least_accurate(digits: [List<F64>]) -> Size {
-  List.filled_by(digits[0].size, figure => average(digits, figure)).find_min_by(mean => mean)
-    else panic("a formula shows a figure")
 }

@@ -28,6 +28,13 @@ pub fn write(ranking: Ranking) -> Text {
     )
   }
 
+  if ranking.hulls_undefined > 0 {
+    hulls_undefined = ranking.hulls_undefined.with_noun("hull", "hulls")
+    out.add(
+      "On {hulls_undefined}, the shadow's {name} is infinite or undefined, so no digit counts as right.\n"
+    )
+  }
+
   if ranking.hulls_left_out > 0 {
     out.add(
       "On {ranking.hulls_left_out.with_noun("other hull", "other hulls")}, the shadow's own path didn't finish.\n"

@@ -187,3 +187,14 @@ test "a suggestion can be typed in when its assignment shares a line, or takes t
     expect run_command("improve f --hulls 1 --tries 5").stdout.contains(expected)
   })
 }
+
+test "improve says where a figure is undefined, and would rather work on one that isn't"
+    with scenarios {
+  with_tool(() => {
+    write_file("f", "input beam\nr = sqrt(-beam)\ns = beam + 1e-9 - beam\nshow r, s")
+    chosen = run_command("improve f --hulls 2 --tries 5").stdout
+    expect chosen.starts_with("s, over 2 hulls") and not chosen.contains("undefined")
+    expect run_command("improve f --hulls 2 --tries 5 --figure r").stdout
+      .contains("On 2 hulls, the shadow's r is infinite or undefined")
+  })
+}

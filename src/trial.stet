@@ -20,6 +20,14 @@ pub data Figure {
   suspect_lines: Set<Int>,  // where its error, or a branch's, was made or magnified
 }
 
+fn Figure.is_defined(self) -> Bool { @truth.kind is :zero | :finite }
+
+// A NaN that matches the shadow's isn't right. The shadow's own rounding may be all that made it
+// one.
+fn Figure.right_digits(self, value: F64) -> F64 {
+  if @is_defined() { accuracy.digits(value, @truth) } else { 0.0 }
+}
+
 pub data Trial { hull: Hull, figures: List<Figure>, effort: Effort, notes: tracer.Notes }
 
 // Returns none if wide floats, taking their own branches, don't reach the end of the formula.
@@ -59,7 +67,7 @@ fn blamed_lines(program: Program, evidence: Evidence) -> Set<Int> {
 }
 
 pub fn Trial.original_digits(self) -> List<F64> {
-  @figures.map(figure => accuracy.digits(figure.ordinary, figure.truth))
+  @figures.map(figure => figure.right_digits(figure.ordinary))
 }
 
 // Trials, with their hulls set side by side so that a form runs on several at once.
@@ -122,6 +130,20 @@ pub fn Fleet.original_digits(self) -> List<List<F64>> {
   @trials.map(each => each.original_digits())
 }
 
+pub fn Fleet.hulls_undefined(self, figure: Size) -> Int {
+  @trials.count(each => not each.figures[figure].is_defined())
+}
+
+// Returns the figure that has the most digits to gain. It has none on a hull where it's undefined.
+pub fn Fleet.least_accurate(self) -> Size {
+  kept = List.filled_by(@trials[0].figures.size, at => @trials.sum(each => {
+    figure = each.figures[at]
+    if figure.is_defined() { figure.right_digits(figure.ordinary) } else { accuracy.full_digits }
+  }))
+
+  kept.find_min_by(digits => digits) else panic("a formula shows a figure")
+}
+
 // Returns how many digits of each figure are right at ordinary precision, on each hull. Returns
 // none if the program fails on any, or runs far longer than the original.
 pub fn Fleet.digits(self, program: Program, may_skip: Bool = true) -> List<List<F64>>? {
@@ -138,10 +160,7 @@ pub fn Fleet.digits(self, program: Program, may_skip: Bool = true) -> List<List<
     ) {
       truths = trials[lane].figures
       digits.push(
-        List.filled_by(
-          outcome.figures.size,
-          at => accuracy.digits(outcome.figures[at], truths[at].truth),
-        )
+        List.filled_by(outcome.figures.size, at => truths[at].right_digits(outcome.figures[at]))
       )
     }
   }
@@ -177,7 +196,7 @@ fn Trial.confirms(self, program: Program, may_skip: Bool = true) -> Bool {
 }
 
 fn Figure.is_matched_by(self, value: Wide) -> Bool {
-  if @truth.kind is :nan | :infinite { return true }  // The original isn't defined here.
+  if not @is_defined() { return true }
 
   // The ordinary result gives the scale when the true one is 0.
   gap = value.subtract(@truth).abs().multiply(wide.from_float((1.0).ldexp(200)))
