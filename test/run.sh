@@ -31,3 +31,19 @@ expect_text err 'no such file or folder'
 
 expect_exit 0 "$PROGRAM" --help
 expect_text out usage
+
+# This bisection ends on the given hull. From a draught of 8, doubles are too far apart for it to.
+cat > bisect.calc <<'END'
+input draught
+low = 0
+high = 2 * draught
+while high - low > 1e-15 {
+  middle = (low + high) / 2
+  if middle < draught { low = middle } else { high = middle }
+}
+layer = (low + 1e-9) - low
+show layer
+END
+echo 'draught = 7.9' > hull
+expect_exit 0 timeout 30 "$PROGRAM" improve bisect.calc --hull hull --hulls 8
+expect_text out 'layer = 1e-9'
