@@ -114,3 +114,25 @@ test "a result that isn't a number is never said to have right digits" (seed: u6
     }
   }
 }
+
+// The loop never ends if `a` is between the two numbers. Hull 1 has 1, and the others have from
+// 0.95 to 1.05.
+test "a hull that the formula doesn't end on is left out, wherever it comes" {
+  set_time_limit(120s)
+  (low, high) = each((0.9, 0.96), (0.97, 0.99), (1.0, 1.02), (1.04, 1.1), (1.0, 1.1))
+  model = hull.parse("a = 1.0")
+  text = "input a  while a > {low} and a < {high} \{}  r = a + 1e-9 - a  show r"
+  ranking = rank(text, Request { model, hulls: 10, tries: 5, figure: none })
+  values =
+    List.filled_by(10, at => numbered_hull(model, at + 1).quantities["a"].numbers.ordinary(0))
+  endless = values.count(a => low < a < high)
+  expect ranking.hulls_left_out == endless and ranking.original.size == 10 - endless
+  expect ranking.suggestions.map(each => each.form.written().source()) == ["1e-9"]
+}
+
+test "a formula is improved even if it only ends on the given hull" {
+  set_time_limit(120s)
+  text = "input a  while a != 1 \{}  r = a + 1e-9 - a  show r"
+  ranking = rank(text, Request { model: hull.parse("a = 1.0"), hulls: 2, tries: 5, figure: none })
+  expect ranking.hulls_left_out == 1 and ranking.suggestions.size == 1
+}
