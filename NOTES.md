@@ -37,7 +37,8 @@
 - A loop's ends are worked out once. A counter can't reuse a name that's in use.
 - One expression may have 2,000 operands, and blocks may nest 500 deep, so that neither can overflow
   the stack. A table may have up to 2^32 - 1 cells, if memory allows.
-- A `while` that never ends at ordinary precision runs until it's interrupted.
+- A `while` that never ends at ordinary precision, on the given hull or else on made-up hull 1, runs
+  until it's interrupted.
 
 **Tracing**
 - The shadow follows the ordinary run's branches, so that each operation has a partner. If they'd
@@ -68,6 +69,9 @@
   `if`, and the term doesn't depend on earlier passes.
 - The search uses eight hulls of its own, and the ranking uses others. The rank is by the mean number
   of right digits, where the truth is the original formula in wide floats on its own path.
+- A hull is left out, and counted in the report, if the shadow's own path doesn't finish on it. So is
+  one where the ordinary run takes over 20,000,000 steps, and over 50 times the first hull's plus
+  100,000. If that leaves the search none of its own hulls, it uses the first.
 - At most five are shown. Each halves the error, and halves that of any simpler form of the same idea.
 - A form is left out if it changes any figure that was exactly 0 at both precisions, even by no more
   than the shadow's own rounding. The report counts the forms that were left out.

@@ -3,9 +3,12 @@
 import parallel
 import ./compiler
 import ./hull { Hull }
+import ./layout
+import ./machine
 import ./mistake { Mistake }
 import ./program { Program }
 import ./search { Measured, average }
+import ./shadow
 import ./shipyard
 import ./trial { Fleet }
 
@@ -17,7 +20,13 @@ const max_suggestions = 5
 const least_gain = 0.3
 
 // With a `model`, the hulls are that one and its sisters, instead of the shipyard's own.
-pub data Request { model: Hull?, hulls: Int, tries: Size, figure: Text? }
+pub data Request {
+  model: Hull?,
+  hulls: Int,
+  tries: Size,
+  figure: Text?,
+  least_steps: Int = 20_000_000,  // that any hull may take, which is a few million operations
+}
 
 pub type Refusal = no_such_figure(Text) | no_truth
 
@@ -45,14 +54,18 @@ pub fn rank(text: Str, request: Request) -> Ranking {
   has_inputs = program.givens.any(given => given.supply is :input(_, _))
   hulls = if has_inputs { request.hulls } else { 1 }
   numbers = List.filled_by(hulls, at => at + 1)
-  fleet = if has_inputs {
-    survey(program, request.model, numbers)
+  max_steps = max(step_allowance(program, request.model), request.least_steps)
+  fleet = (if has_inputs {
+    survey(program, request.model, numbers, max_steps)
   } else {
-    trials(program, request.model, numbers)
-  }
+    trials(program, request.model, numbers, max_steps)
+  }) else fail Refusal.no_truth
 
+  // If none of the search's own hulls is of use, it makes do with the first.
   training = if has_inputs {
-    trials(program, request.model, List.filled_by(search_hulls, at => -at))
+    trials(program, request.model, List.filled_by(search_hulls, at => -at), max_steps)
+      else trials(program, request.model, [1], max_steps)
+      else fail Refusal.no_truth
   } else {
     copy fleet
   }
@@ -116,31 +129,45 @@ fn is_confirmed(measured: Measured, text: Str, fleet: Fleet) -> Bool {
   fleet.confirms(compiler.compile(measured.form.formula(text)), measured.digits)
 }
 
-fn survey(program: Program, model: Hull?, numbers: [Int]) -> Fleet {
-  hulls = parallel.map(numbers, number => numbered_hull(model, number))
-  fleet = Fleet.surveyed(program, hulls) else return trials(program, model, numbers)
-  if fleet.trials.is_empty() { fail Refusal.no_truth }
-  fleet
+// The first hull is the one that `run` takes. A loop that ends on it may never end on another.
+fn step_allowance(program: Program, model: Hull?) -> Int {
+  first = machine.run<F64>(program, layout.of(program, numbered_hull(model, 1))) catch e {
+    fail on_hull(e, model, 1)
+  }
+
+  shadow.step_allowance(first.steps)
 }
 
-fn trials(program: Program, model: Hull?, numbers: [Int]) -> Fleet {
-  prepared = parallel.map(numbers, number => {
-    trial.prepare(program, numbered_hull(model, number)) catch e {
-      origin = if model is none {
-        "made-up hull {number}"
-      } else if number == 1 {
-        "the given hull"
-      } else {
-        "a rescaled copy of the given hull"
-      }
+// These two leave out each hull that a run doesn't finish on, and return none if that's all of
+// them.
+fn survey(program: Program, model: Hull?, numbers: [Int], max_steps: Int) -> Fleet? {
+  hulls = parallel.map(numbers, number => numbered_hull(model, number))
+  fleet =
+    Fleet.surveyed(program, hulls, max_steps) else return trials(program, model, numbers, max_steps)
+  if fleet.trials.is_empty() { none } else { fleet }
+}
 
-      fail Mistake { ..e, message: "{e.message}, on {origin}" }
+fn trials(program: Program, model: Hull?, numbers: [Int], max_steps: Int) -> Fleet? {
+  prepared = parallel.map(numbers, number => {
+    trial.prepare(program, numbered_hull(model, number), max_steps) catch e {
+      fail on_hull(e, model, number)
     }
   })
 
   finished = prepared.filter_map(result => result)
-  if finished.is_empty() { fail Refusal.no_truth }
-  Fleet.new(program, finished)
+  if finished.is_empty() { none } else { Fleet.new(program, finished) }
+}
+
+fn on_hull(mistake: Mistake, model: Hull?, number: Int) -> Mistake {
+  origin = if model is none {
+    "made-up hull {number}"
+  } else if number == 1 {
+    "the given hull"
+  } else {
+    "a rescaled copy of the given hull"
+  }
+
+  Mistake { ..mistake, message: "{mistake.message}, on {origin}" }
 }
 
 fn numbered_hull(model: Hull?, number: Int) -> Hull {

@@ -67,7 +67,7 @@ test "a formula with no inputs is measured once, even if its ordinary result is 
 // rest.
 test "only forms that pass the last check are kept, in order, and up to five" {
   text = "input beam  r = beam / 3  show r"
-  fleet = survey(compiler.compile(text), none, [1, 2])
+  fleet = survey(compiler.compile(text), none, [1, 2], 1000) else panic("it runs")
   target = targets.find(parser.parse(text), Set.of([1]))[0]
   forms = ["1e-40", "0", "0 * 1", "2e-40", "0 * 2", "0 * 3", "0 * 4", "3e-40", "0 * 5"].map(
     extra => {
@@ -118,11 +118,10 @@ test "a result that isn't a number is never said to have right digits" (seed: u6
 // The loop never ends if `a` is between the two numbers. Hull 1 has 1, and the others have from
 // 0.95 to 1.05.
 test "a hull that the formula doesn't end on is left out, wherever it comes" {
-  set_time_limit(120s)
   (low, high) = each((0.9, 0.96), (0.97, 0.99), (1.0, 1.02), (1.04, 1.1), (1.0, 1.1))
   model = hull.parse("a = 1.0")
   text = "input a  while a > {low} and a < {high} \{}  r = a + 1e-9 - a  show r"
-  ranking = rank(text, Request { model, hulls: 10, tries: 5, figure: none })
+  ranking = rank(text, Request { model, hulls: 10, tries: 5, figure: none, least_steps: 0 })
   values =
     List.filled_by(10, at => numbered_hull(model, at + 1).quantities["a"].numbers.ordinary(0))
   endless = values.count(a => low < a < high)
@@ -131,8 +130,14 @@ test "a hull that the formula doesn't end on is left out, wherever it comes" {
 }
 
 test "a formula is improved even if it only ends on the given hull" {
-  set_time_limit(120s)
   text = "input a  while a != 1 \{}  r = a + 1e-9 - a  show r"
-  ranking = rank(text, Request { model: hull.parse("a = 1.0"), hulls: 2, tries: 5, figure: none })
+  ranking = rank(text, Request {
+    model: hull.parse("a = 1.0"),
+    hulls: 2,
+    tries: 5,
+    figure: none,
+    least_steps: 0,
+  })
+
   expect ranking.hulls_left_out == 1 and ranking.suggestions.size == 1
 }

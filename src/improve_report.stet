@@ -37,7 +37,7 @@ pub fn write(ranking: Ranking) -> Text {
 
   if ranking.hulls_left_out > 0 {
     out.add(
-      "On {ranking.hulls_left_out.with_noun("other hull", "other hulls")}, the shadow's own path didn't finish.\n"
+      "On {ranking.hulls_left_out.with_noun("other hull", "other hulls")}, the ordinary run or the shadow's own path didn't finish.\n"
     )
   }
 

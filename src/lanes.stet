@@ -525,10 +525,14 @@ fn run_apart(program: Program, crew: Squad, max_steps: [Int]) -> List<Outcome>? 
   outcomes
 }
 
-// Runs the program with no limit, and takes notes on its loops.
-pub fn run_noting(program: Program, crew: Squad) -> (List<Outcome>, Notes)? {
+// Runs the program with the same limit on every hull, and takes notes on its loops.
+pub fn run_noting(
+  program: Program,
+  crew: Squad,
+  max_steps: Int = Int.max_value(),
+) -> (List<Outcome>, Notes)? {
   planned = plan.of(program, notebook.loops(program))
-  limits = List.filled(crew.hulls.size, Int.max_value())
+  limits = List.filled(crew.hulls.size, max_steps)
   var writer = notebook.writer<Row, Cost>(planned.marked.size), earlier = List<[Int; width]>()
   outcomes = run_together(program, planned, crew, limits, (edit run, step) => {
     :open(mark, _) | :close(mark) = step else panic("it's a mark")

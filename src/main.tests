@@ -117,7 +117,9 @@ test "improve says when it couldn't measure on some hulls, or on any" with scena
     write_file("some", "input a\nr = a / 3\nif a == 1 \{ while 1e16 + a > 1e16 \{} }\nshow r")
     report = run_command("improve some --hull hull --hulls 3 --tries 5").stdout
     expect report.starts_with("r, over 2 hulls")
-      and report.contains("On 1 other hull, the shadow's own path didn't finish.")
+      and report.contains(
+        "On 1 other hull, the ordinary run or the shadow's own path didn't finish."
+      )
 
     refusal = run_command("improve some --hull hull --hulls 1")
     expect refusal.exit_code == 1 and refusal.stderr.contains("so errors can't be measured")

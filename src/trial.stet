@@ -7,6 +7,7 @@ import ./evidence { Evidence }
 import ./hull { Hull }
 import ./lanes
 import ./layout
+import ./machine
 import ./notebook
 import ./program { Program }
 import ./shadow { Effort }
@@ -30,9 +31,11 @@ fn Figure.right_digits(self, value: F64) -> F64 {
 
 pub data Trial { hull: Hull, figures: List<Figure>, effort: Effort, notes: tracer.Notes }
 
-// Returns none if wide floats, taking their own branches, don't reach the end of the formula.
-pub fn prepare(original: Program, hull: Hull) -> Trial? {
+// Returns none if doubles don't reach the end of the formula in `max_steps`, or if wide floats
+// don't when they take their own branches.
+pub fn prepare(original: Program, hull: Hull, max_steps: Int = Int.max_value()) -> Trial? {
   memory = layout.of(original, hull)
+  if not machine.run<F64>(original, memory, max_steps).is_finished(original) { return none }
   (found, own_path) = shadow.follow(original, memory)
   var truths = found.figures.map(figure => figure.shadow)
   if own_path is some(path) {
@@ -84,12 +87,16 @@ pub fn Fleet.new(original: Program, take trials: List<Trial>) -> Fleet {
 }
 
 // Makes a fleet that's only for ranking, and so has no suspect lines. That takes no shadow, but
-// only a run at each precision. Returns none if doubles fail on a hull, and `prepare` can then say
-// why.
-pub fn Fleet.surveyed(original: Program, hulls: [Hull]) -> Fleet? {
+// only a run at each precision. Returns none if doubles fail on a hull or take too many steps, and
+// `prepare` can then say which.
+pub fn Fleet.surveyed(
+  original: Program,
+  hulls: [Hull],
+  max_steps: Int = Int.max_value(),
+) -> Fleet? {
   runs = parallel.map(hulls.chunks(squad.width).list(), some_hulls => {
     crew = squad.of(some_hulls)
-    (outcomes, notes) = try lanes.run_noting(original, crew)
+    (outcomes, notes) = try lanes.run_noting(original, crew, max_steps)
     some((outcomes, (crew, notes)))
   })
 

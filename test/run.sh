@@ -47,3 +47,14 @@ END
 echo 'draught = 7.9' > hull
 expect_exit 0 timeout 30 "$PROGRAM" improve bisect.calc --hull hull --hulls 8
 expect_text out 'layer = 1e-9'
+
+# A hull isn't left out for taking a few million operations, however quick the first one was.
+cat > uneven.calc <<'END'
+input draught
+total = 0
+if draught > 7.9 { for i in 1..1500000 { total = total + i / 2 } }
+layer = (draught + 1e-9) - draught
+show layer
+END
+expect_exit 0 timeout 30 "$PROGRAM" improve uneven.calc --hull hull --hulls 8 --tries 5
+expect_text out 'layer, over 8 hulls'
