@@ -1,4 +1,5 @@
 import random
+import tasks
 import ./layout
 import ./machine
 import ./parser
@@ -140,4 +141,20 @@ test "a formula is improved even if it only ends on the given hull" {
   })
 
   expect ranking.hulls_left_out == 1 and ranking.suggestions.size == 1
+}
+
+// k is 0 in doubles and 3 in wide floats, and either gives one cell. Other orders make it 2 or 4.
+test "a form that would make an enormous table doesn't stop the search" {
+  text = """
+    a = 1e16
+    b = 1e16
+    k = a + 1 + 1 + 1 - b
+    table t[1 + 4e9 * min(1, abs((k - 3) * k))]
+    show k
+    """
+  best = tasks.isolated(
+    limits: tasks.Limits { memory: 16 << 20 },
+    () => ranked(text).suggestions[0].digits,
+  )
+  expect best[0][0] > 15.0
 }
