@@ -1,3 +1,4 @@
+import tasks
 import ./compiler
 
 fn trial_of(text: Str) -> Trial {
@@ -87,4 +88,21 @@ test "a figure that the original leaves undefined is passed over, and the others
   found = trial_of("{text}  show s, r")
   expect found.confirms(compiler.compile("{text}  s = 2  show s, r"))
   expect not found.confirms(compiler.compile("{text}  r = r + 1e-40  show s, r"))
+}
+
+// The original's largest table has 10 cells. Sizes that differ among the hulls are run one by one.
+test "a form is measured unless it makes a far larger table than the original, on any hull" {
+  set_time_limit(120s)
+  (tables, is_measured) = each(
+    ("table t[1000020]", true),
+    ("table t[1000021]", false),
+    ("table t[2000, 2000]", false),
+    ("table t[4e9]", false),
+    ("table t[5 + a]", true),
+    ("table t[5 + 4e9 * a]", false),
+  )
+  fleet = fleet_of(compiler.compile("input a  table t[10]  show a"), ["a = 0", "a = 1"])
+  changed = compiler.compile("input a  {tables}  show a")
+  digits = tasks.isolated(limits: tasks.Limits { memory: 200 << 20 }, () => fleet.digits(changed))
+  expect (digits is not none) == is_measured
 }
