@@ -44,8 +44,8 @@
 - The shadow follows the ordinary run's branches, so that each operation has a partner. If they'd
   have parted, the formula is also run in wide floats alone, and both answers are shown.
 - That run, and any run of a rearrangement, is stopped after 50 times the original's steps plus
-  100,000. A run in wide floats alone is also stopped before it makes a table with more cells than
-  twice the ordinary run's largest, plus 1,000,000.
+  100,000. Each is also stopped before it makes a table with more cells than twice the ordinary
+  run's largest, plus 1,000,000.
 - A comparison whose sides are truly equal may be decided by the shadow's own rounding. The report
   says so when the gap is small enough for that.
 - An ordinary 0 gets no shares if the shadow is within its own rounding of 0. The report says that

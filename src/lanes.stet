@@ -74,18 +74,20 @@ type Run {
   members: List<Mask>,  // by its counter, the lanes that haven't finished a counted loop
   progress: Progress,
   workspace: Workspace,
+  max_table: Int,
 }
 
 // Lanes can share everything but a table whose size differs among them.
 type Stop = failed | uneven
 
-fn start(program: Program, planned: Plan, crew: Squad) -> Run {
+fn start(program: Program, planned: Plan, crew: Squad, max_table: Int) -> Run {
   _ = layout.of(program, crew.hulls[0]) catch _ { fail Stop.failed }
   var cells = List.filled(program.slot_count, [0.0; width])
   workspace = Workspace.new(planned.batches, edit cells)
   var run = Run {
     cells,
     workspace,
+    max_table: min(max_table, u32.max_value()),
     registers: List.filled(program.slot_count, 0),
     grids: List.filled(program.table_count, Grid {}),
     shared: List.filled(program.table_count, none),
@@ -346,7 +348,7 @@ fn Run.allocate(edit self, place: Place) {
   (rows, columns) = (@cells[place.row], @cells[place.column])
   alike = lanes_where(lane => rows[lane] == rows[0] and columns[lane] == columns[0])
   if (@progress.active & alike) != @progress.active { fail Stop.uneven }
-  if rows[0] < 0.0 or columns[0] < 0.0 or rows[0] * columns[0] > F64(u32.max_value()) {
+  if rows[0] < 0.0 or columns[0] < 0.0 or rows[0] * columns[0] > F64(@max_table) {
     fail Stop.failed
   }
 
@@ -461,9 +463,10 @@ inline fn run_together(
   planned: Plan,
   crew: Squad,
   max_steps: [Int],
+  max_table: Int,
   at_mark: fn(edit Run, plan.Step) -> u32,
 ) -> List<Outcome> {
-  var run = start(program, planned, crew)
+  var run = start(program, planned, crew, max_table)
   loop {
     advance(
       planned,
@@ -498,28 +501,35 @@ inline fn run_together(
   })
 }
 
-// Returns none if the program fails on any of the hulls, or takes more than that hull's steps. The
-// notes have to be from the same squad.
-pub fn run(program: Program, crew: Squad, max_steps: [Int], notes: Notes) -> List<Outcome>? {
+// Returns none if the program fails on any of the hulls, takes more than that hull's steps, or
+// would make a table of more than `max_table` cells. The notes have to be from the same squad.
+pub fn run(
+  program: Program,
+  crew: Squad,
+  max_steps: [Int],
+  notes: Notes,
+  max_table: Int = Int.max_value(),
+) -> List<Outcome>? {
   require max_steps.size == crew.hulls.size
 
   planned = plan.of(program, notes.known_loops(program))
-  run_together(program, planned, crew, max_steps, (edit run, step) => {
+  run_together(program, planned, crew, max_steps, max_table, (edit run, step) => {
     if step is :open(mark, past) and run.recall(program, planned.marked[mark], notes) {
       past
     } else {
       run.progress.next + 1
     }
   }) catch stop {
-    if stop is :failed { none } else { run_apart(program, crew, max_steps) }
+    if stop is :failed { none } else { run_apart(program, crew, max_steps, max_table) }
   }
 }
 
-fn run_apart(program: Program, crew: Squad, max_steps: [Int]) -> List<Outcome>? {
+fn run_apart(program: Program, crew: Squad, max_steps: [Int], max_table: Int) -> List<Outcome>? {
   var outcomes = List<Outcome>()
   for at in 0..crew.hulls.size {
     alone = squad.of(crew.hulls[at..at + 1])
-    outcomes.append(try run(program, alone, max_steps[at..at + 1], notebook.empty<Row, Cost>()))
+    no_notes = notebook.empty<Row, Cost>()
+    outcomes.append(try run(program, alone, max_steps[at..at + 1], no_notes, max_table))
   }
 
   outcomes
@@ -534,7 +544,7 @@ pub fn run_noting(
   planned = plan.of(program, notebook.loops(program))
   limits = List.filled(crew.hulls.size, max_steps)
   var writer = notebook.writer<Row, Cost>(planned.marked.size), earlier = List<[Int; width]>()
-  outcomes = run_together(program, planned, crew, limits, (edit run, step) => {
+  outcomes = run_together(program, planned, crew, limits, Int.max_value(), (edit run, step) => {
     :open(mark, _) | :close(mark) = step else panic("it's a mark")
     found = planned.marked[mark]
     if not writer.wants(mark, found, run.grids) { return run.progress.next + 1 }
@@ -558,7 +568,7 @@ pub fn run_noting(
     run.progress.next + 1
   }) catch stop {
     if stop is :failed { return none }
-    return (try run_apart(program, crew, limits), notebook.empty<Row, Cost>())
+    return (try run_apart(program, crew, limits, Int.max_value()), notebook.empty<Row, Cost>())
   }
 
   (outcomes, writer.finished(planned.marked))

@@ -121,7 +121,7 @@ test "a loop is skipped if it starts from the same values, whatever else has cha
   ) else panic("it runs")
   form = compiler.compile("input p  spare = 2 / p  r = 1 - 1  {body}  show r")
   [found] = notes.known_loops(form) else panic("it has the loop")
-  var state = start(form, plan.of(form, [found]), crew)
+  var state = start(form, plan.of(form, [found]), crew, Int.max_value())
   advance(
     plan.of(form, [found]),
     state.grids,

@@ -29,7 +29,7 @@ fn effort_of(ordinary: Machine<F64>) -> Effort {
 pub fn step_allowance(ordinary_steps: Int) -> Int { 50 * ordinary_steps + 100_000 }
 
 // It may also size a table differently, and so use up memory that the ordinary run never needed.
-fn table_allowance(largest_table: Int) -> Int { 2 * largest_table + 1_000_000 }
+pub fn table_allowance(largest_table: Int) -> Int { 2 * largest_table + 1_000_000 }
 
 // The runs wait for each other after each stretch of steps. Later ones are longer than this, since
 // the shadow goes at an uneven pace.

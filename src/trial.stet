@@ -152,19 +152,16 @@ pub fn Fleet.least_accurate(self) -> Size {
 }
 
 // Returns how many digits of each figure are right at ordinary precision, on each hull. Returns
-// none if the program fails on any, or runs far longer than the original.
+// none if the program fails on any, or takes far more time or memory than the original.
 pub fn Fleet.digits(self, program: Program, may_skip: Bool = true) -> List<List<F64>>? {
   var digits = List<List<F64>>()
   no_notes = notebook.empty<squad.Row, lanes.Cost>()
   for (crew, notes) in @squads {
     trials = @trials[digits.size..digits.size + crew.hulls.size]
     limits = trials.map(each => shadow.step_allowance(each.effort.steps))
-    for lane, outcome in try lanes.run(
-      program,
-      crew,
-      limits,
-      if may_skip { notes } else { no_notes },
-    ) {
+    max_table = shadow.table_allowance(trials.map(each => each.effort.largest_table).max() else 0)
+    usable = if may_skip { notes } else { no_notes }
+    for lane, outcome in try lanes.run(program, crew, limits, usable, max_table) {
       truths = trials[lane].figures
       digits.push(
         List.filled_by(outcome.figures.size, at => truths[at].right_digits(outcome.figures[at]))
