@@ -60,6 +60,13 @@ test "the shadow owns up to its own rounding" {
   expect text.contains("-50%  line 1, reading `0.1`") and text.contains("+150%  line 1, rounding")
 }
 
+// Doubles happen to do this exactly, and wide floats don't.
+test "the shadow owns up to its own rounding when no ordinary one is left" {
+  text = report("x = 0.7  r = 0  if 0.5 + x - 0.5 == x \{ r = 1 }  show r")
+  expect text.contains("is true, but the shadow finds it false")
+    and text.contains("shadow's own rounding")
+}
+
 test "a small true value isn't taken for the shadow's own rounding" {
   text = report("r = (1 / 3 - 1 / 3) + (1 + 1e-120 - 1) show r")
   expect text.contains("The shadow gives 1e-120") and not text.contains("the true value may be 0")
