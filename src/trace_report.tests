@@ -67,6 +67,22 @@ test "the shadow owns up to its own rounding when no ordinary one is left" {
     and text.contains("shadow's own rounding")
 }
 
+// The shadow's rounding of numbers near 1 is from 1e-150 to 1e-159.
+test "wherever the shadow misses a true 0, the report says that its rounding may be why" {
+  (left, right) = each(
+    ("a + b - a", "b"),
+    ("a * b / a", "b"),
+    ("(a + b) * (a - b)", "a^2 - b^2"),
+    ("sqrt(b)^2", "b"),
+    ("sum(i in 1..7: b)", "7 * b"),
+  )
+  given = "a = 0.{each(1..10)}  b = 0.{each(1..10)}"
+  text = report("{given}  r = {left} - ({right})  if {left} == {right} \{}  show r")
+  for paragraph in text.split_text("\n\n") {
+    expect not paragraph.contains("e-15") or paragraph.contains("shadow's own rounding")
+  }
+}
+
 test "a small true value isn't taken for the shadow's own rounding" {
   text = report("r = (1 / 3 - 1 / 3) + (1 + 1e-120 - 1) show r")
   expect text.contains("The shadow gives 1e-120") and not text.contains("the true value may be 0")
