@@ -47,7 +47,7 @@
   100,000. Each is also stopped before it makes a table with more cells than twice the ordinary
   run's largest, plus 1,000,000.
 - A comparison whose sides are truly equal may be decided by the shadow's own rounding. The report
-  says so when the gap is small enough for that.
+  says so when the gap is small enough for that, or when no ordinary rounding has a share in it.
 - An ordinary 0 gets no shares if the shadow is within its own rounding of 0. The report says that
   the true value may be 0.
 - Each place where the runs part, or where a value leaves a double's range, is described the first

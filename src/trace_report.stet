@@ -121,6 +121,10 @@ fn explain(edit out: Text, program: Program, evidence: Evidence) {
   if is_shadow_noise(evidence) {
     out.add("  That's within the shadow's own rounding of zero, so the true value may be 0.\n")
     if evidence.ordinary == 0.0 { return }
+  } else if evidence.blame.shares.is_empty() {
+    // With no shares, there's nothing to judge the size of the shadow's rounding by.
+    out.add("  No ordinary rounding was traced to it. Unless a value left a double's range,\n")
+    out.add("  the difference may be the shadow's own rounding.\n")
   }
 
   (listed, smaller) = by_size(evidence.blame.shares, error)
