@@ -200,3 +200,13 @@ test "improve says where a figure is undefined, and would rather work on one tha
       .contains("On 2 hulls, the shadow's r is infinite or undefined")
   })
 }
+
+test "improve says so when a given hull's whole numbers leave it nothing to vary" with scenarios {
+  with_tool(() => {
+    write_file("hull", "beam = 7  kg = 3.5")
+    write_file("f", "input beam\nr = beam + 1e-9 - beam\nshow r")
+    report = run_command("improve f --hull hull --tries 5").stdout
+    expect report.starts_with("r, with no inputs to vary") and not report.contains("Better on")
+    expect report.contains("Whole numbers aren't rescaled, so no other value was tried for beam.")
+  })
+}
