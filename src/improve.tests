@@ -158,3 +158,16 @@ test "a form that would make an enormous table doesn't stop the search" {
   )
   expect best[0][0] > 15.0
 }
+
+test "the hulls that are counted all differ in something that the formula reads" {
+  numbers = ["7", "7.0", "0.0"]
+  model = hull.parse("a = {each(numbers)}  table t = [0, {each(numbers)}]  unread = 1.5")
+  text = "input a, t[n]  r = a + t[2] + 1e-9 - a  show r"
+  ranking = rank(text, Request { model, hulls: 4, tries: 5, figure: none })
+  inputs = List.filled_by(4, at => {
+    quantities = numbered_hull(model, at + 1).quantities
+    "{quantities["a"].numbers.list()} {quantities["t"].numbers.list()}"
+  })
+
+  expect ranking.original.size == Set.of(inputs).size
+}
