@@ -76,4 +76,5 @@
 - A form is left out if it changes any figure that was exactly 0 at both precisions, even by no more
   than the shadow's own rounding. The report counts the forms that were left out.
 - In rescaling a given hull, a number or a table that's written wholly in whole numbers is left alone,
-  since it may be a count.
+  since it may be a count. Write `7.0` to have it rescaled. The report names the inputs that didn't
+  vary, and if that's all of them, the formula is measured once.

@@ -34,7 +34,8 @@ pub data Ranking {
   formula: Text,
   figure_names: List<Text>,
   figure: Size,
-  has_inputs: Bool,
+  has_variety: Bool,
+  unvaried: List<Text>,       // the inputs that are the same on every hull
   original: List<List<F64>>,  // its digits, on each hull and for each figure
   hulls_left_out: Int,
   hulls_undefined: Int,  // of those that were ranked on
@@ -50,19 +51,24 @@ pub fn rank(text: Str, request: Request) -> Ranking {
     fail Refusal.no_such_figure(name)
   }
 
-  // A formula with no inputs is the same on every hull.
-  has_inputs = program.givens.any(given => given.supply is :input(_, _))
-  hulls = if has_inputs { request.hulls } else { 1 }
+  // A formula with no inputs that vary is the same on every hull.
+  inputs =
+    program.givens.filter_map(given => if given.supply is :input(name, _) { name } else { none })
+  unvaried = inputs.filter(
+    name => request.model?.quantities.get(name) is some(given) and not shipyard.is_rescaled(given)
+  )
+  has_variety = unvaried.size < inputs.size
+  hulls = if has_variety { request.hulls } else { 1 }
   numbers = List.filled_by(hulls, at => at + 1)
   max_steps = max(step_allowance(program, request.model), request.least_steps)
-  fleet = (if has_inputs {
+  fleet = (if has_variety {
     survey(program, request.model, numbers, max_steps)
   } else {
     trials(program, request.model, numbers, max_steps)
   }) else fail Refusal.no_truth
 
   // If none of the search's own hulls is of use, it makes do with the first.
-  training = if has_inputs {
+  training = if has_variety {
     trials(program, request.model, List.filled_by(search_hulls, at => -at), max_steps)
       else trials(program, request.model, [1], max_steps)
       else fail Refusal.no_truth
@@ -89,7 +95,8 @@ pub fn rank(text: Str, request: Request) -> Ranking {
     formula: text,
     figure_names,
     figure,
-    has_inputs,
+    has_variety,
+    unvaried: unvaried.map(name => copy name),
     original,
     hulls_left_out: hulls - fleet.trials.size,
     hulls_undefined: fleet.hulls_undefined(figure),

@@ -10,7 +10,7 @@ const noticeable = 0.3
 pub fn write(ranking: Ranking) -> Text {
   name = ranking.figure_names[ranking.figure]
   hulls = ranking.original.size.with_noun("hull", "hulls")
-  setting = if ranking.has_inputs { "over {hulls}" } else { "with no inputs to vary" }
+  setting = if ranking.has_variety { "over {hulls}" } else { "with no inputs to vary" }
   var out = "{name}, {setting}: as written, {digits_text(ranking.original, ranking.figure)}.\n\n"
   for at, suggestion in ranking.suggestions { describe(edit out, ranking, at + 1, suggestion) }
 
@@ -26,6 +26,11 @@ pub fn write(ranking: Ranking) -> Text {
     out.add(
       "{ranking.unconfirmed} that looked better gave other figures when checked, and had to be left out.\n"
     )
+  }
+
+  if not ranking.unvaried.is_empty() {
+    names = ranking.unvaried.join(", ")
+    out.add("Whole numbers aren't rescaled, so no other value was tried for {names}.\n")
   }
 
   if ranking.hulls_undefined > 0 {
@@ -65,7 +70,7 @@ fn describe(edit out: Text, ranking: Ranking, rank: Int, suggestion: Measured) {
   for line in lines { out.add("     {line}\n") }
   out.add("   Steps: {form.purposes.join(", then ")}.\n")
   out.add("   {digits_text(suggestion.digits, ranking.figure)}.")
-  if ranking.has_inputs {
+  if ranking.has_variety {
     gains = List.filled_by(
       ranking.original.size,
       at => suggestion.digits[at][ranking.figure] - ranking.original[at][ranking.figure],

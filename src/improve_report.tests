@@ -12,7 +12,8 @@ fn report_on(formula: Str, target: Target) -> Text {
     formula,
     figure_names: ["r"],
     figure: 0,
-    has_inputs: false,
+    has_variety: false,
+    unvaried: [],
     original: [[1.0]],
     hulls_left_out: 0,
     hulls_undefined: 0,

@@ -67,14 +67,19 @@ pub fn made_up(number: Int) -> Hull {
   hull.parse(drawing(number)) catch e { panic("a made-up hull can't be read: {e.message}") }
 }
 
+// A number or a table that's written in whole numbers may be a count or a multiplier, and is left
+// as it is. No scale would change one that's all zeros.
+pub fn is_rescaled(quantity: Quantity) -> Bool {
+  not quantity.numbers.is_whole and quantity.numbers.unscaled.any(number => number != 0.0)
+}
+
 // Returns the same shape at a slightly different scale. Numbers that were nearly equal stay so, but
-// every rounding falls differently. A number or a table that's written in whole numbers may be a
-// count or a multiplier, and is left as it is.
+// every rounding falls differently.
 pub fn sister(model: Hull, number: Int) -> Hull {
   var rng = random.new(number), scaled = copy model
   scale = between(edit rng, 0.95, 1.05)
   for name, quantity in model.quantities {
-    if quantity.numbers.is_whole { continue }
+    if not is_rescaled(quantity) { continue }
     scaled.quantities[name] = Quantity { ..quantity, numbers: quantity.numbers.scaled(scale) }
   }
 
