@@ -24,3 +24,15 @@ head -n 1 out | diff - plain
 } > chain.calc
 timeout 50 "$PROGRAM" improve chain.calc --hulls 4 --tries 20 > out
 grep -q '^1\. Change line 1' out
+
+# Two million operations, in 400 loops that each go over the hull several times.
+{
+  echo 'input y[n, m]  r = 0'
+  for k in $(seq 400); do
+    echo "for c in 1..5 { s = 0  for i in 1..n { for j in 1..m { s = s + y[i, j] * (c + r) / 3 } }"
+    echo "  r = (r + s) / 1e4 }"
+  done
+  echo 'show r'
+} > sweeps.calc
+timeout 10 "$PROGRAM" trace sweeps.calc > out
+grep -q '^1,852,000 operations were shadowed' out
