@@ -177,7 +177,7 @@ Room takes no memory until it's used, so the peak creeps up until the ledgers ha
 | parser, syntax, expr, compiler, program | the formula language |
 | hull, numbers, shipyard, layout | the inputs |
 | machine, plain_shadow | plain runs at either precision, and the shadow that the tests compare with |
-| plan, batch, notebook | a program arranged for speed, and notes of what its loops gave |
+| plan, batch, liveness, notebook | a program arranged for speed, and notes of what its loops gave |
 | squad, lanes | running in doubles on eight hulls at once |
 | ledger, tracer | running in wide floats, with repeats looked up and blame put off |
 | shadow, blame, evidence, accuracy, trace_report | `trace` |

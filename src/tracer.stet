@@ -9,6 +9,7 @@ import ./blame
 import ./evidence { Evidence, Incident, Parting }
 import ./layout { Grid, Layout }
 import ./ledger { Id, Ledger, Room }
+import ./liveness
 import ./machine { Precision, max_count }
 import ./notebook { Footprint, Notebook }
 import ./numbers { Numbers }
@@ -46,7 +47,7 @@ pub type Tracer {
   sources: List<Source?>,
   lent: [List<Size>; 2] = [[], []],  // the cells of unchanging tables that each book has
   is_sweep: List<Bool>,  // by its counter, for each loop
-  spent: Map<Address, List<Address>> = Map(),  // the slots that aren't needed as each sweep starts
+  clearing: Clearing? = none,  // only worked out if it's wanted
   sweep: Address? = none,  // the counter of the one that's under way
   sweep_size: Size = 0,  // the most values that one may make
   settling_size: Size = 0,  // if the passing book is this large as a sweep starts, it's settled

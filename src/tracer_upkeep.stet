@@ -31,23 +31,33 @@ fn Tracer.choose_sweeps(edit self, planned: Plan) -> Size {
   total
 }
 
+// The slots that may be cleared, and by where each sweep starts, those of them that it still needs.
+data Clearing { slots: List<Address>, needed: Map<Size, List<Address>> }
+
+// A load is left, since the plan may share it.
+fn Clearing.new(program: Program, planned: Plan) -> Clearing {
+  slots = Set.of(program.code.filter_map(instruction => if instruction is :load(_, _) {
+    none
+  } else {
+    instruction.target()
+  })).keys()
+
+  Clearing {
+    needed: liveness.needed_at(program, slots, planned.sweeps.map(sweep => sweep.start)),
+    slots,
+  }
+}
+
 // A slot may still hold a result of the last sweep that nothing will read, and whose blame would
-// take as long to work out as that sweep took. A load is left, since the plan may share it.
+// take as long to work out as that sweep took.
 fn Tracer.clear_spent_slots(edit self, program: Program, planned: Plan) {
   counter = @sweep else return
-  spent = @spent.get_or_insert_by(counter, () => {
-    sweep =
-      planned.sweeps.first_where(sweep => sweep.counter == counter) else panic("it was chosen")
-    slots = Set.of(program.code.filter_map(instruction => if instruction is :load(_, _) {
-      none
-    } else {
-      instruction.target()
-    }))
-
-    slots.keys().filter(slot => not program.needs(slot, sweep.start))
-  })
-
-  for slot in spent { @cells[slot] = ledger.zero }
+  sweep = planned.sweeps.first_where(sweep => sweep.counter == counter) else panic("it was chosen")
+  if @clearing is none { @clearing = Clearing.new(program, planned) }
+  some(clearing) = @clearing else panic("it was just made")
+  kept = clearing.needed[sweep.start].map(slot => (slot, @cells[slot]))
+  for slot in clearing.slots { @cells[slot] = ledger.zero }
+  for (slot, id) in kept { @cells[slot] = id }
 }
 
 // The slots, and the tables that may be changed.
