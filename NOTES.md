@@ -10,7 +10,18 @@
 - **Does "shadowing every operation" mean doing each one afresh?** Here each has its 512-bit result,
   but one that's repeated on the very same operands is looked up, which gives the same answer.
 - **Does an infinite or undefined error have to be "shown as untraced"?** Here it has no shares at
-  all, since none can be a percentage of it. The report names where a value left a double's range.
+  all, since none can be a percentage of it. The report names where a value left a double's range,
+  unless that came from a written number below 2.2e-308, as in `1 / 1e-310`. Those could be refused.
+- **Should `improve` treat a figure that's truly 0 as 0?** Here the truth is what the shadow gives,
+  which may be 1e-153. A form that gives exactly 0 then has no right digits, so none is suggested for
+  `beam + 0.1 - beam - 0.1`, and that figure is the one that's worked on unless `--figure` names
+  another. Such a figure can also rule out an equal form for another, as "Improving" says. The
+  alternative is a size below which a figure counts as 0, which only she can give.
+- **Should a given hull's whole numbers be rescaled?** Here they aren't, since they may be counts. So
+  a copy may have `draught = 4` with waterlines that end at 3.9, and a mistake on a copy stops
+  `improve`. The alternative is to mark the counts in the hull file.
+- **Is there a most for `--hulls`?** Here there's none. Each made-up hull takes about 9 KB, so
+  millions run out of memory.
 - **Do her formulas need sines and cosines,** for large angles of heel? The spec names only basic
   arithmetic and square roots, so the language has no others. A series can be written as a loop.
 
@@ -73,8 +84,8 @@
   one where the ordinary run takes over 20,000,000 steps, and over 50 times the first hull's plus
   100,000. If that leaves the search none of its own hulls, it uses the first.
 - At most five are shown. Each halves the error, and halves that of any simpler form of the same idea.
-- A form is left out if it changes any figure that was exactly 0 at both precisions, even by no more
-  than the shadow's own rounding. The report counts the forms that were left out.
+- A form is left out if it changes any figure that was 0 in doubles and 0 or nearly so in the shadow,
+  even by no more than the shadow's own rounding. The report counts the forms that were left out.
 - In rescaling a given hull, a number or a table that's written wholly in whole numbers is left alone,
   since it may be a count. Write `7.0` to have it rescaled. The report names the inputs that didn't
   vary, and if that's all of them, the formula is measured once.

@@ -47,7 +47,7 @@ took the following on four cores:
 | `improve` of examples/stability.calc, on 1,001 stations by 201 waterlines | 1.1 s | 32 MB |
 
 The exit code is 1 for a mistake in a formula or a hull, 2 for a wrong option or an unreadable file,
-and 3 if the output couldn't be written.
+3 if the output couldn't be written, 102 if memory ran out and 141 if a pipe's reader has gone.
 
 ## Formulas
 
@@ -87,7 +87,8 @@ trace can run out of memory on a table that `run` has room for.
   once to 512 bits with ties to even, on the quick paths and the slow ones. That includes overflow,
   underflow, zeros, infinities and NaN. Comparisons are exact.
 - *Only tested,* against exact working in big integers: reading a decimal, and that a conversion to
-  or from a double gives the nearest value.
+  or from a double gives the nearest value. The proofs don't cover `abs` either, or the tracer's
+  shortcut for small whole numbers, which is compared with the plain shadow.
 
 **The ordinary result**
 - *Proved:* for the same compiled formula and inputs, the report of `trace` has each figure's line
@@ -112,7 +113,7 @@ trace can run out of memory on a table that `run` has room for.
   and ordinary values. There no loop is skipped on the first hull, and shared ones are on the rest.
   A figure that the original leaves infinite or undefined is passed over.
 - *Proved:* a form is only kept as a suggestion if it has passed that check, on every hull. That the
-  report and `--apply` then show that very form is only tested.
+  report and `--apply` then show that very form is only tested, by typing in what the report says.
 - *Only tested:* that the other rewrites are equal. Each rule is multiplied out exactly, with three
   terms for a `sum`, and is applied to expressions of its shape. Seeing through names and loops is
   tested exactly, on generated formulas in whole numbers.
@@ -137,8 +138,9 @@ trace can run out of memory on a table that `run` has room for.
 - *Checked as it runs:* the tables that may change have no more cells than the tracer does.
 - *Only tested:* that the cells and the sweep in those limits don't grow as a loop runs, and that
   nothing else does, such as the lists used in working out blame. The tests run thousands of sweeps
-  within a fixed allowance, and test/memory.sh measures the built tool. That the shadow's own path
-  is stopped before it makes a far larger table than the ordinary run is only tested too.
+  within a fixed allowance, and test/memory.sh measures the built tool. That the shadow's own path,
+  or a rearrangement, is stopped before it makes a far larger table than the ordinary run is only
+  tested too.
 
 **The rest is only tested**
 - The tracer finds exactly the wide values, shares and incidents that the plain shadow does, for all
@@ -146,6 +148,7 @@ trace can run out of memory on a table that `run` has room for.
   the original, give exactly what plain runs do. These are compared on generated formulas.
 - The parser, the compiler and the ranking, the reports' wording, and joining a report's proved
   pieces on blame and branches into one text.
+- `improve` leaves out a hull that the formula doesn't end on, and counts no digit of a NaN as right.
 
 ### The limit on memory
 
