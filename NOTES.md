@@ -1,49 +1,36 @@
 # Notes
 
 ## Open questions
-- **Does "512-bit" count the whole number or its significand?** Here it's the significand. The sign
-  and the exponent are kept beside it.
-- **Is `0.1` a tenth, or the double nearest to a tenth?** Here it's a tenth. The shadow reads the
-  digits as they were written, so reading a number is a rounding that can be blamed.
-- **Is a rearrangement "algebraically equal" if it divides by something that may be zero?** Here it
-  is, wherever both forms are defined, and the report names each new divisor.
-- **Does "shadowing every operation" mean doing each one afresh?** Here each has its 512-bit result,
-  but one that's repeated on the very same operands is looked up, which gives the same answer.
-- **Does an infinite or undefined error have to be "shown as untraced"?** Here it has no shares at
-  all, since none can be a percentage of it. The report names where a value left a double's range,
-  unless that came from a written number below 2.2e-308, as in `1 / 1e-310`. Those could be refused.
-- **Should `improve` treat a figure that's truly 0 as 0?** Here the truth is what the shadow gives,
-  which may be 1e-153. A form that gives exactly 0 then has no right digits, so none is suggested for
-  `beam + 0.1 - beam - 0.1`, and that figure is the one that's worked on unless `--figure` names
-  another. Such a figure can also rule out an equal form for another, as "Improving" says. The
-  alternative is a size below which a figure counts as 0, which only she can give.
-- **Should a given hull's whole numbers be rescaled?** Here they aren't, since they may be counts. So
-  a copy may have `draught = 4` with waterlines that end at 3.9, and a mistake on a copy stops
-  `improve`. The alternative is to mark the counts in the hull file.
-- **Is there a most for `--hulls`?** Here there's none. Each made-up hull takes about 9 KB, so
-  millions run out of memory.
-- **Do her formulas need sines and cosines,** for large angles of heel? The spec names only basic
-  arithmetic and square roots, so the language has no others. A series can be written as a loop.
+None.
 
 ## Rules that must always hold
 1. The shadow's sum, difference, product, quotient and square root are the exact answer, rounded
    once to the nearest 512-bit number, with ties going to the even one.
 2. Shadowing never changes my ordinary result, by so much as a bit.
-3. A suggested rearrangement is algebraically equal to what I wrote.
+3. A suggested rearrangement is algebraically equal to what I wrote, in every figure. A form that
+   really changes my balance check, even from 0 to 1e-30, is never suggested.
 4. The blame for an error adds up to the error, and what can't be traced is shown as untraced.
 5. I'm told of every branch that the shadow would have taken differently.
 6. Tracing memory has a limit that's set by my formula and its tables, however long a loop runs.
 7. The error that a suggestion is ranked by was measured, by running the very text that I'm shown. A
    loop is only skipped if the original has run that same loop from the same values.
+8. A formula that runs on my hull is never refused because of a copy that `improve` made.
+9. Every hull that I asked to rank on is either measured or counted as left out, with the reason.
 
 ## Other rules
 **Numbers**
+- The 512 bits are the significand. The sign and the exponent are kept beside it.
+- `0.1` is a tenth. The shadow reads the digits as they were written, so reading a number is a
+  rounding that can be blamed.
 - A wide float's binary exponent runs to about ±2^40. Past that it becomes infinity or zero.
-- A written number that's too large or too small for a double is refused.
+- A written number that's too large or too small for a double is refused. One below 2.2e-308, which
+  a double holds with fewer digits, is accepted.
 - Dividing by zero, or the root of a negative number, gives an infinity or a NaN, and the run goes on.
 - `min(a, b)` is `a` if `a <= b`, and otherwise `b`. `max` is alike, and both count as branches.
 
 **Formulas**
+- There are no sines or cosines yet, though large angles of heel need them. A series can be written
+  as a loop.
 - A name that's first set in a loop, or in only one arm of an `if`, can't be used after it.
 - A loop's ends are worked out once. A counter can't reuse a name that's in use.
 - One expression may have 2,000 operands, and blocks may nest 500 deep, so that neither can overflow
@@ -52,6 +39,9 @@
   until it's interrupted.
 
 **Tracing**
+- Looking up an operation that's repeated on the very same operands counts as shadowing it.
+- An infinite or undefined error has no shares. The report names where a value left a double's
+  range, unless that came from a written number below 2.2e-308, as in `1 / 1e-310`.
 - The shadow follows the ordinary run's branches, so that each operation has a partner. If they'd
   have parted, the formula is also run in wide floats alone, and both answers are shown.
 - That run, and any run of a rearrangement, is stopped after 50 times the original's steps plus
@@ -70,6 +60,9 @@
   hold part of a share that's also listed by itself.
 
 **Improving**
+- `--hulls` may be 10,000 at most. More is a wrong option.
+- A form may divide by something new, if the report names that divisor. It's equal to the original
+  wherever both are defined.
 - It works on the figure with the most digits to gain, unless `--figure` names another.
 - On a hull where the shadow leaves a figure infinite or undefined, no form gets any digits right,
   and none can be gained. The report counts those hulls.
