@@ -24,13 +24,14 @@ data HullChoice {
 }
 
 type Positive = Int where it >= 1
+type HullCount = Int where 1 <= it <= 10_000
 
 data Search {
-  hull: cli.File?,       // make up hulls by rescaling this one
-  figure: Text?,         // improve this figure, instead of the least accurate
-  hulls: Positive = 32,  // rank on N hulls
-  tries: Size = 2000,    // try at most N rearrangements
-  apply: Positive?,      // print the whole formula, with suggestion N applied
+  hull: cli.File?,        // make up hulls by rescaling this one
+  figure: Text?,          // improve this figure, instead of the least accurate
+  hulls: HullCount = 32,  // rank on N hulls
+  tries: Size = 2000,     // try at most N rearrangements
+  apply: Positive?,       // print the whole formula, with suggestion N applied
 }
 
 Command is cli.Cli

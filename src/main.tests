@@ -210,3 +210,11 @@ test "improve says so when a given hull's whole numbers leave it nothing to vary
     expect report.contains("Whole numbers aren't rescaled, so no other value was tried for beam.")
   })
 }
+
+test "more than 10,000 hulls is a wrong option, and the help says so" with scenarios {
+  with_tool(() => {
+    refusal = run_command("improve layer.calc --hulls 10001")
+    expect refusal.exit_code == 2 and refusal.stdout == "" and refusal.stderr.contains("--hulls")
+    expect run_command("improve --help").stdout.contains("rank on N hulls (1 to 10000)")
+  })
+}

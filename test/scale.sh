@@ -36,3 +36,16 @@ grep -q '^1\. Change line 1' out
 } > sweeps.calc
 timeout 10 "$PROGRAM" trace sweeps.calc > out
 grep -q '^1,852,000 operations were shadowed' out
+
+# The most hulls that may be asked for.
+cat > layer.calc <<'END'
+input length, beam, draught
+area = length * beam * 0.8
+sinkage = 0.000001
+before = area * draught
+after = area * (draught + sinkage)
+layer = after - before
+show layer
+END
+timeout 30 "$PROGRAM" improve layer.calc --hulls 10000 --apply 1 > out
+sed 's/after - before/area * sinkage/' layer.calc | diff - out
