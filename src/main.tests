@@ -218,3 +218,26 @@ test "more than 10,000 hulls is a wrong option, and the help says so" with scena
     expect run_command("improve --help").stdout.contains("rank on N hulls (1 to 10000)")
   })
 }
+
+// Checks that the first suggestion changes `before` in the formula to `after`, and nothing else.
+fn expect_applied(formula: Str, before: Str, after: Str, options: Str = "") {
+  write_file("f", formula)
+  expect run_command("improve f --apply 1 {options}".trim())
+    == CommandResult { exit_code: 0, stdout: formula.replace(before, after) }
+}
+
+const balanced_layer = """
+  input length, beam, draught
+  area = length * beam * 0.8
+  sinkage = 0.000001
+  before = area * draught
+  after = area * (draught + sinkage)
+  layer = after - before
+  check = before + layer - after
+  show layer, check
+
+  """
+
+test "a balance check doesn't throw out a right suggestion" with scenarios {
+  with_tool(() => expect_applied(balanced_layer, "after - before", "area * sinkage"))
+}
