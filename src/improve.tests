@@ -171,3 +171,35 @@ test "the hulls that are counted all differ in something that the formula reads"
 
   expect ranking.original.size == Set.of(inputs).size
 }
+
+// Returns a formula that leaves `layer` with about ten digits, and then sets `check` to something
+// that's truly 0. Each precision may give that exactly, or leave a rounding.
+fn with_balance_check(edit rng: random.Rng) -> Text {
+  imbalance = [
+    "before + layer - after",
+    "after - before - layer",
+    "layer / area - sinkage",
+    "(after - layer) / before - 1",
+    "(before + layer)^2 - after^2",
+    "sum(i in 1..7: layer / 7) + before - after",
+  ][rng.below(6)]
+  """
+    input length, beam, draught
+    area = length * beam * 0.{rng.between(1, 9)}
+    sinkage = {rng.between(1, 9)}e-6
+    before = area * draught
+    after = area * (draught + sinkage)
+    layer = after - before
+    check = ({imbalance}) * 1e{rng.between(-30, 30)}
+    """
+}
+
+test "showing a balance check costs another figure none of its suggestions" (seed: u64) {
+  set_time_limit(120s)
+  var rng = random.new(seed)
+  body = with_balance_check(edit rng)
+  request = Request { model: none, hulls: 4, tries: 10, figure: "layer" }
+  alone = rank("{body}\nshow layer", request).suggestions.map(each => each.form)
+  beside = rank("{body}\nshow check, layer", request).suggestions.map(each => each.form)
+  expect beside == alone and not alone.is_empty()
+}

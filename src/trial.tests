@@ -106,3 +106,33 @@ test "a form is measured unless it makes a far larger table than the original, o
   digits = tasks.isolated(limits: tasks.Limits { memory: 200 << 20 }, () => fleet.digits(changed))
   expect (digits is not none) == is_measured
 }
+
+// The original's shadow gives `truth`. Its doubles give `ordinary`, since they lose the 1.
+fn figure_of(truth: Str, ordinary: Str) -> Trial {
+  trial_of("kept = 1e16 + 1 - 1e16  r = kept * {truth} + (1 - kept) * {ordinary}  show r")
+}
+
+fn allows(truth: Str, ordinary: Str, value: Str) -> Bool {
+  figure_of(truth, ordinary).confirms(form(value))
+}
+
+test allows {
+  // Where a figure counts as 0, so does any wide value below 1e-100.
+  "0", "0", "1e-150"                   => true
+  "0", "0", "-9.9e-101"                => true
+  "-1e-150", "0", "0"                  => true
+  "9.9e-101", "-1e-120", "-9.9e-101"   => true
+  "1e-150", "1e-149", "1e-120"         => true
+  // Any other has to be within 200 bits.
+  "0", "0", "1e-100"                   => false
+  "0", "0", "-1e-30"                   => false
+  "0", "0", "0 / 0"                    => false
+  "1e-150", "1e-12", "1e-30"           => false
+  "1e-150", "1e-12", "1e-70"           => false
+  "1e-150", "1e-12", "1e-75"           => true
+  // These don't count as 0.
+  "1e-100", "0", "0"                   => false
+  "1e-150", "1.1e-150", "0"            => false
+  "1e-150", "1.1e-150", "1.00001e-150" => false
+  "1e-150", "1.1e-150", "1e-150"       => true
+}
