@@ -77,8 +77,8 @@ None.
   one where the ordinary run takes over 20,000,000 steps, and over 50 times the first hull's plus
   100,000. If that leaves the search none of its own hulls, it uses the first.
 - At most five are shown. Each halves the error, and halves that of any simpler form of the same idea.
-- A form is left out if it changes any figure that was 0 in doubles and 0 or nearly so in the shadow,
-  even by no more than the shadow's own rounding. The report counts the forms that were left out.
+- A form is left out if it takes a figure that was 0 in doubles, and 0 or nearly so in the shadow, to
+  1e-100 or more, even by the shadow's own rounding. The report counts the forms that were left out.
 - In rescaling a given hull, a number or a table that's written wholly in whole numbers is left alone,
   since it may be a count. Write `7.0` to have it rescaled. The report names the inputs that didn't
   vary, and if that's all of them, the formula is measured once.

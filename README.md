@@ -76,6 +76,17 @@ half-breadths `y[station, waterline]`. It's a Wigley form, a tanker, a trawler o
 hull file may use any names, on lines such as `kg = 7.25` and `table x = [0.0, 2.5]`. Given one,
 `improve` measures on that hull and on copies that are up to 5% larger or smaller.
 
+## Figures that are truly 0
+
+The shadow rounds too, so for a balance check such as `before + layer - after` it may give 1e-150
+and not 0. For `improve`, a figure *counts as 0* on a hull if, for the formula as written, the shadow
+gives exactly 0, or gives less than 1e-100 in size while the ordinary result has none of its digits
+right. A tiny figure that has some digits right doesn't count as 0. Where a figure counts as 0:
+
+- A form isn't left out on its account if the form's wide value is below 1e-100 in size too.
+
+The rule has a limit: a true value below 1e-100 can be taken for 0. `run` and `trace` don't use it.
+
 ## How far it can be trusted
 
 The proofs are about calls that return. None rules out a crash, which only the tests look for, and a
@@ -111,7 +122,8 @@ trace can run out of memory on a table that `run` has room for.
   In doubles, with no loop skipped, it has to get just the digits that it was ranked by. In wide
   floats, each figure has to match the original's to 200 bits, counted from the larger of its wide
   and ordinary values. There no loop is skipped on the first hull, and shared ones are on the rest.
-  A figure that the original leaves infinite or undefined is passed over.
+  A figure that the original leaves infinite or undefined is passed over, and one that
+  [counts as 0](#figures-that-are-truly-0) is also matched by any value below 1e-100 in size.
 - *Proved:* a form is only kept as a suggestion if it has passed that check, on every hull. That the
   report and `--apply` then show that very form is only tested, by typing in what the report says.
 - *Only tested:* that the other rewrites are equal. Each rule is multiplied out exactly, with three

@@ -127,7 +127,7 @@ test "improve says when it couldn't measure on some hulls, or on any" with scena
 }
 
 // The second figure is only accurate because it has the very same rounding on both sides. If it's 0
-// at both precisions, the last check allows it no change at all.
+// at both precisions, the last check allows it no wide value of 1e-100 or more.
 test "improve says what a suggestion costs another figure, and when one was left out"
     with scenarios {
   formula = "input beam\nr = beam + 1e-9 - beam\ngap = r - (beam + 1e-9 - beam)"
@@ -137,7 +137,7 @@ test "improve says what a suggestion costs another figure, and when one was left
     expect costly.contains("1. Change line 2 to\n     r = 1e-9\n")
       and costly.contains("It costs gap 9.7 digits.")
 
-    write_file("refused", "{formula}\nshow r, gap")
+    write_file("refused", "{formula}\ngap = gap * 1e80\nshow r, gap")
     refused = run_command("improve refused --figure r --hulls 2 --tries 20").stdout
     expect refused.contains("1 that looked better gave other figures when checked")
       and not refused.contains("Change line")

@@ -9,6 +9,7 @@ import ./lanes
 import ./layout
 import ./machine
 import ./notebook
+import ./numeral
 import ./program { Program }
 import ./shadow { Effort }
 import ./squad { Squad }
@@ -22,6 +23,17 @@ pub data Figure {
 }
 
 fn Figure.is_defined(self) -> Bool { @truth.kind is :zero | :finite }
+
+// The shadow rounds too, so where the true value is 0, it may give anything smaller than this.
+const near_zero = (numeral.parse("1e-100") else panic("it's a number")).wide()
+
+fn is_smaller(value: Wide, limit: Wide) -> Bool { value.abs().compare(limit) is some(-1) }
+
+// A tiny figure is no mere rounding if doubles get some of its digits right too.
+fn Figure.counts_as_zero(self) -> Bool {
+  @truth.kind is :zero
+    or (is_smaller(@truth, near_zero) and accuracy.digits(@ordinary, @truth) == 0.0)
+}
 
 // A NaN that matches the shadow's isn't right. The shadow's own rounding may be all that made it
 // one.
@@ -201,6 +213,7 @@ fn Trial.confirms(self, program: Program, may_skip: Bool = true) -> Bool {
 
 fn Figure.is_matched_by(self, value: Wide) -> Bool {
   if not @is_defined() { return true }
+  if @counts_as_zero() and is_smaller(value, near_zero) { return true }
 
   // The ordinary result gives the scale when the true one is 0.
   gap = value.subtract(@truth).abs().multiply(wide.from_float((1.0).ldexp(200)))
