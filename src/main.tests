@@ -241,3 +241,40 @@ const balanced_layer = """
 test "a balance check doesn't throw out a right suggestion" with scenarios {
   with_tool(() => expect_applied(balanced_layer, "after - before", "area * sinkage"))
 }
+
+// The moment about the centroid is truly 0.
+test "a balance check isn't the figure that improve works on" with scenarios {
+  formula = """
+    input draught, x[n], y[n, m]
+    area = sum(i in 1..n: y[i, m])
+    lcf = sum(i in 1..n: y[i, m] * x[i]) / area
+    check = sum(i in 1..n: y[i, m] * (x[i] - lcf))
+    sinkage = 0.000001
+    layer = area * (draught + sinkage) - area * draught
+    show layer, check
+
+    """
+  with_tool(() => {
+    expect_applied(formula, "area * (draught + sinkage) - area * draught", "area * sinkage")
+  })
+}
+
+test "exactly 0 is suggested for a figure that's truly 0" with scenarios {
+  formula = "input beam\nr = beam + 0.1 - beam - 0.1\nshow r\n"
+  with_tool(() => expect_applied(formula, "beam + 0.1 - beam - 0.1", "0"))
+}
+
+test "a tiny figure that has some digits right is still worked on" with scenarios {
+  formula = """
+    input length, beam, draught
+    area = length * beam
+    sinkage = 0.000001
+    layer = area * (draught + sinkage) - area * draught
+    tiny = layer * 1e-150
+    show area, tiny
+
+    """
+  with_tool(() => {
+    expect_applied(formula, "area * (draught + sinkage) - area * draught", "area * sinkage")
+  })
+}
