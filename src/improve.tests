@@ -1,5 +1,6 @@
 import random
 import tasks
+import ./accuracy
 import ./layout
 import ./machine
 import ./parser
@@ -175,14 +176,16 @@ test "the hulls that are counted all differ in something that the formula reads"
 // Returns a formula that leaves `layer` with about ten digits, and then sets `check` to something
 // that's truly 0. Each precision may give that exactly, or leave a rounding.
 fn with_balance_check(edit rng: random.Rng) -> Text {
-  imbalance = [
+  imbalance = each(
     "before + layer - after",
     "after - before - layer",
     "layer / area - sinkage",
     "(after - layer) / before - 1",
     "(before + layer)^2 - after^2",
     "sum(i in 1..7: layer / 7) + before - after",
-  ][rng.below(6)]
+    "layer + beam - beam - layer",
+    "sqrt(layer)^2 - layer",
+  )
   """
     input length, beam, draught
     area = length * beam * 0.{rng.between(1, 9)}
@@ -202,4 +205,53 @@ test "showing a balance check costs another figure none of its suggestions" (see
   alone = rank("{body}\nshow layer", request).suggestions.map(each => each.form)
   beside = rank("{body}\nshow check, layer", request).suggestions.map(each => each.form)
   expect beside == alone and not alone.is_empty()
+}
+
+test "a balance check is right just where it's exactly 0, and never takes over" (seed: u64) {
+  set_time_limit(120s)
+  var rng = random.new(seed)
+  text = "{with_balance_check(edit rng)}\nshow check, layer"
+  ranking = rank(text, Request { model: none, hulls: 4, tries: 10, figure: none })
+  expect ranking.figure_names[ranking.figure] == "layer"
+
+  forms = ranking.suggestions.map(each => (each.form.formula(text), each.digits))
+  for (formula, digits) in forms + [(text, ranking.original)] {
+    program = compiler.compile(formula)
+    for at, row in digits {
+      values =
+        machine.run<F64>(program, layout.of(program, shipyard.made_up(at + 1))).figures(program)
+      expect row[0] == if values[0] == 0.0 { accuracy.full_digits } else { 0.0 }
+    }
+  }
+}
+
+// `zero` is truly 0, which doubles miss. `partly` is only so on hull 1, and elsewhere has lost
+// digits.
+fn chosen(shown: Str, figure: Text?) -> Text {
+  text = """
+    input beam
+    exact = 2
+    zero = beam + 0.1 - beam - 0.1
+    other_zero = 0.1 + 0.2 - 0.3
+    partly = zero
+    if beam != {shipyard.made_up(1).quantities["beam"].numbers.ordinary(0)} \{ partly = zero + 1e-6 }
+    layer = beam + 1e-9 - beam
+    tiny = layer * 1e-150
+    show {shown}
+    """
+  ranking = rank(text, Request { model: none, hulls: 2, tries: 0, figure })
+  ranking.figure_names[ranking.figure]
+}
+
+test chosen {
+  "zero, layer", none      => "layer"
+  "zero, layer", "zero"    => "zero"
+  "zero, tiny", none       => "tiny"
+  "zero, partly", none     => "partly"
+  "partly, layer", none    => "layer"
+  // A tie goes to the first.
+  "zero, other_zero", none => "zero"
+  "other_zero, zero", none => "other_zero"
+  "exact, zero", none      => "exact"
+  "zero, exact", none      => "zero"
 }
