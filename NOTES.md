@@ -1,7 +1,9 @@
 # Notes
 
 ## Open questions
-None.
+- **When does a result have "none of its digits right",** for a figure to count as 0? Here it's when
+  the error is at least as large as the shadow's value, which is how digits are counted everywhere
+  else. So 4e-150 for 3e-150 has half a digit right, and doesn't count as 0.
 
 ## Rules that must always hold
 1. The shadow's sum, difference, product, quotient and square root are the exact answer, rounded

@@ -83,6 +83,9 @@ and not 0. For `improve`, a figure *counts as 0* on a hull if, for the formula a
 gives exactly 0, or gives less than 1e-100 in size while the ordinary result has none of its digits
 right. A tiny figure that has some digits right doesn't count as 0. Where a figure counts as 0:
 
+- It has no digits to gain when `improve` chooses a figure. `--figure` can still name it, and a tie
+  goes to the first that's shown.
+- A result of exactly 0 has all its digits right, and any other has none.
 - A form isn't left out on its account if the form's wide value is below 1e-100 in size too.
 
 The rule has a limit: a true value below 1e-100 can be taken for 0. `run` and `trace` don't use it.

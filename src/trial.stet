@@ -38,8 +38,11 @@ fn Figure.counts_as_zero(self) -> Bool {
 // A NaN that matches the shadow's isn't right. The shadow's own rounding may be all that made it
 // one.
 fn Figure.right_digits(self, value: F64) -> F64 {
-  if @is_defined() { accuracy.digits(value, @truth) } else { 0.0 }
+  if not @is_defined() { return 0.0 }
+  accuracy.digits(value, if @counts_as_zero() { wide.zero } else { @truth })
 }
+
+fn Figure.may_gain_digits(self) -> Bool { @is_defined() and not @counts_as_zero() }
 
 pub data Trial { hull: Hull, figures: List<Figure>, effort: Effort, notes: tracer.Notes }
 
@@ -153,11 +156,16 @@ pub fn Fleet.hulls_undefined(self, figure: Size) -> Int {
   @trials.count(each => not each.figures[figure].is_defined())
 }
 
-// Returns the figure that has the most digits to gain. It has none on a hull where it's undefined.
+// Returns the figure that has the most digits to gain. It has none on a hull where it's undefined
+// or counts as 0. A tie goes to the first.
 pub fn Fleet.least_accurate(self) -> Size {
   kept = List.filled_by(@trials[0].figures.size, at => @trials.sum(each => {
     figure = each.figures[at]
-    if figure.is_defined() { figure.right_digits(figure.ordinary) } else { accuracy.full_digits }
+    if figure.may_gain_digits() {
+      figure.right_digits(figure.ordinary)
+    } else {
+      accuracy.full_digits
+    }
   }))
 
   kept.find_min_by(digits => digits) else panic("a formula shows a figure")
