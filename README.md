@@ -88,7 +88,8 @@ right. A tiny figure that has some digits right doesn't count as 0. Where a figu
 - A result of exactly 0 has all its digits right, and any other has none.
 - A form isn't left out on its account if the form's wide value is below 1e-100 in size too.
 
-The rule has a limit: a true value below 1e-100 can be taken for 0. `run` and `trace` don't use it.
+The report names each figure that counted as 0, and on how many hulls. The rule has a limit: a true
+value below 1e-100 can be taken for 0. `run` and `trace` don't use it.
 
 ## How far it can be trusted
 

@@ -38,7 +38,8 @@ pub data Ranking {
   unvaried: List<Text>,       // the inputs that are the same on every hull
   original: List<List<F64>>,  // its digits, on each hull and for each figure
   hulls_left_out: Int,
-  hulls_undefined: Int,  // of those that were ranked on
+  hulls_undefined: Int,      // of those that were ranked on
+  hulls_at_zero: List<Int>,  // for each figure, how many of those it counts as 0 on
   tried: Int,
   unconfirmed: Int,
   suggestions: List<Measured>,
@@ -100,6 +101,7 @@ pub fn rank(text: Str, request: Request) -> Ranking {
     original,
     hulls_left_out: hulls - fleet.trials.size,
     hulls_undefined: fleet.hulls_undefined(figure),
+    hulls_at_zero: List.filled_by(figure_names.size, at => fleet.hulls_at_zero(at)),
     tried: found.size,
     unconfirmed,
     suggestions,

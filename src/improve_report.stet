@@ -40,6 +40,13 @@ pub fn write(ranking: Ranking) -> Text {
     )
   }
 
+  for figure, count in ranking.hulls_at_zero {
+    if count == 0 { continue }
+    out.add(
+      "{ranking.figure_names[figure]} counted as 0 on {count.with_noun("hull", "hulls")}, where only a result of exactly 0 is right.\n"
+    )
+  }
+
   if ranking.hulls_left_out > 0 {
     out.add(
       "On {ranking.hulls_left_out.with_noun("other hull", "other hulls")}, the ordinary run or the shadow's own path didn't finish.\n"

@@ -17,6 +17,7 @@ fn report_on(formula: Str, target: Target) -> Text {
     original: [[1.0]],
     hulls_left_out: 0,
     hulls_undefined: 0,
+    hulls_at_zero: [0],
     tried: 1,
     unconfirmed: 0,
     suggestions: [Measured { form, size: 1, digits: [[15.0]] }],

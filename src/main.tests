@@ -278,3 +278,25 @@ test "a tiny figure that has some digits right is still worked on" with scenario
     expect_applied(formula, "area * (draught + sinkage) - area * draught", "area * sinkage")
   })
 }
+
+test "improve names each figure that counted as 0, and on how many hulls" with scenarios {
+  with_tool(() => {
+    write_file("hull", "a = 1.0")
+    write_file(
+      "f",
+      """
+        input a
+        always = a + 0.1 - a - 0.1
+        layer = a + 1e-9 - a
+        once = a - 1
+        tiny = layer * 1e-150
+        show always, layer, once, tiny
+        """,
+    )
+    report = run_command("improve f --hull hull --hulls 5 --tries 5").stdout
+    expect report.lines().filter(line => line.contains("counted as 0")) == [
+      "always counted as 0 on 5 hulls, where only a result of exactly 0 is right.",
+      "once counted as 0 on 1 hull, where only a result of exactly 0 is right.",
+    ]
+  })
+}

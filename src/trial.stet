@@ -156,6 +156,10 @@ pub fn Fleet.hulls_undefined(self, figure: Size) -> Int {
   @trials.count(each => not each.figures[figure].is_defined())
 }
 
+pub fn Fleet.hulls_at_zero(self, figure: Size) -> Int {
+  @trials.count(each => each.figures[figure].counts_as_zero())
+}
+
 // Returns the figure that has the most digits to gain. It has none on a hull where it's undefined
 // or counts as 0. A tie goes to the first.
 pub fn Fleet.least_accurate(self) -> Size {
