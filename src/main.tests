@@ -300,3 +300,58 @@ test "improve names each figure that counted as 0, and on how many hulls" with s
     ]
   })
 }
+
+const top_layer = """
+  input draught, z[m], aw[m]
+  j = 1
+  while z[j] < draught \{ j = j + 1 }
+  sinkage = 0.000001
+  layer = aw[j] * (draught + sinkage) - aw[j] * draught
+  show layer
+
+  """
+
+fn write_box(draught: Int) {
+  write_file(
+    "box",
+    """
+      length = 60
+      draught = {draught}
+      table z = [0, 0.5, 1, 2, 3, 4]
+      table aw = [410.5, 455.25, 480.1, 510.7, 531.3, 545.9]
+      """,
+  )
+}
+
+// A smaller copy keeps the whole-number draught, which is then above its top waterline.
+test "a mistake on a rescaled copy doesn't stop improve" with scenarios {
+  with_tool(() => {
+    write_box(4)
+    expect_applied(
+      top_layer,
+      "aw[j] * (draught + sinkage) - aw[j] * draught",
+      "aw[j] * sinkage",
+      each("--hull box", "--hull box --hulls 1"),
+    )
+  })
+}
+
+test "a mistake on the given hull, or on a made-up one, stops improve" with scenarios {
+  with_tool(() => {
+    write_box(5)
+    write_file("f", top_layer)
+    expect run_command("improve f --hull box") == CommandResult {
+      exit_code: 1,
+      stderr: "detective: f, line 3: `z[j]` has the index 7, which is outside 1..6, on the given hull\n",
+    }
+
+    // Only made-up hull 1 gets through. With one hull to rank on, it's the search that stops.
+    beam = figure(run_command("hull 1").stdout, "beam")
+    write_file("g", "input beam, x[n]\nr = 1\nif beam != {beam} \{ r = x[0] }\nshow r")
+    (hulls, number) = each((2, 2), (1, 0))
+    expect run_command("improve g --hulls {hulls}") == CommandResult {
+      exit_code: 1,
+      stderr: "detective: g, line 3: `x[0]` has the index 0, which is outside 1..21, on made-up hull {number}\n",
+    }
+  })
+}
