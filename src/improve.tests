@@ -1,6 +1,7 @@
 import random
 import tasks
 import ./accuracy
+import ./improve_report
 import ./layout
 import ./machine
 import ./parser
@@ -254,4 +255,72 @@ test chosen {
   "other_zero, zero", none => "other_zero"
   "exact, zero", none      => "exact"
   "zero, exact", none      => "zero"
+}
+
+// Each statement goes wrong on the copies in a band of scales, which may hold none of them or all.
+fn with_troubled_copies(edit rng: random.Rng) -> Text {
+  troubles = [
+    "j = t[3]",
+    "t[0] = 1",
+    "j = sum(i in 1..a: i)",
+    "size = -1",
+    "size = 1e10",
+    "while a > 0 \{}",
+  ]
+  bands = List.filled_by(3, _ => {
+    low = rng.between(900, 1050)
+    high = low + rng.between(0, [30, 200][rng.below(2)])
+    "if a != 1 and a > {low}e-3 and a < {high}e-3 \{ {troubles[rng.below(troubles.size)]} }"
+  })
+
+  """
+    input a  table t[2]  size = 1
+    {bands.join("\n")}
+    table u[size]
+    r = a + 1e-9 - a
+    show r
+    """
+}
+
+test "every copy is measured, or is counted with the reason that a plain run gives" (seed: u64) {
+  set_time_limit(120s)
+  var rng = random.new(seed)
+  (text, model, hulls) = (with_troubled_copies(edit rng), hull.parse("a = 1.0"), rng.between(1, 20))
+  program = compiler.compile(text)
+  var measured = 0, unfinished = 0, mistakes = List<Mistake>()
+  for number in 1..=hulls {
+    plain = machine.run<F64>(
+      program,
+      layout.of(program, numbered_hull(model, number)),
+      1000,
+    ) catch e {
+      mistakes.push(e)
+      continue
+    }
+
+    if plain.is_finished(program) { measured += 1 } else { unfinished += 1 }
+  }
+
+  var expected = List<Text>()
+  if unfinished > 0 {
+    expected.push(
+      "On {unfinished.with_noun("other hull", "other hulls")}, the ordinary run or the shadow's own path didn't finish."
+    )
+  }
+
+  if mistakes.first() is some(first) {
+    expected.push(
+      "{mistakes.size.with_noun("rescaled copy was", "rescaled copies were")} left out because the formula made a mistake there."
+    )
+    expected.push("The first mistake was on line {first.line}: {first.message}.")
+  }
+
+  ranking = rank(text, Request { model, hulls, tries: 5, figure: none, least_steps: 0 })
+  expect ranking.original.size == measured
+  expect ranking.suggestions.map(each => each.form.written().source()) == ["1e-9"]
+  expect improve_report.write(ranking)
+      .lines()
+      .filter(line => line.contains("finish") or line.contains("mistake"))
+      .join("\n")
+    == expected.join("\n")
 }
