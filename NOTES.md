@@ -78,6 +78,7 @@
 - A hull is left out, and counted in the report, if the shadow's own path doesn't finish on it. So is
   one where the ordinary run takes over 20,000,000 steps, and over 50 times the first hull's plus
   100,000. If that leaves the search none of its own hulls, it uses the first.
+- A mistake that only the shadow's own path makes counts as not finishing, on any hull.
 - At most five are shown. Each halves the error, and halves that of any simpler form of the same idea.
 - A form is left out if it takes a figure that was 0 in doubles, and 0 or nearly so in the shadow, to
   1e-100 or more, even by the shadow's own rounding. The report counts the forms that were left out.

@@ -74,7 +74,9 @@ Expressions have `+ - * /`, `^` with a plain whole number, `sqrt`, `abs`, `min`,
 A made-up hull has `length`, `beam`, `draught`, `kg`, 21 stations `x`, 11 waterlines `z` and
 half-breadths `y[station, waterline]`. It's a Wigley form, a tanker, a trawler or a barge. Your own
 hull file may use any names, on lines such as `kg = 7.25` and `table x = [0.0, 2.5]`. Given one,
-`improve` measures on that hull and on copies that are up to 5% larger or smaller.
+`improve` measures on that hull and on copies that are up to 5% larger or smaller. A copy on which
+the formula as written makes a mistake is left out. The report counts those of the ranking, and
+gives the first one's mistake. A mistake on your own hull, or on a made-up one, stops `improve`.
 
 ## Figures that are truly 0
 

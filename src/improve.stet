@@ -10,7 +10,7 @@ import ./program { Program }
 import ./search { Measured, average }
 import ./shadow
 import ./shipyard
-import ./trial { Fleet }
+import ./trial { Fleet, Trial }
 
 const search_hulls = 8
 const max_finalists = 24
@@ -37,7 +37,8 @@ pub data Ranking {
   has_variety: Bool,
   unvaried: List<Text>,       // the inputs that are the same on every hull
   original: List<List<F64>>,  // its digits, on each hull and for each figure
-  hulls_left_out: Int,
+  hulls_unfinished: Int,
+  mistakes: List<Mistake>,   // one for each rescaled copy that it ruled out
   hulls_undefined: Int,      // of those that were ranked on
   hulls_at_zero: List<Int>,  // for each figure, how many of those it counts as 0 on
   tried: Int,
@@ -62,16 +63,18 @@ pub fn rank(text: Str, request: Request) -> Ranking {
   hulls = if has_variety { request.hulls } else { 1 }
   numbers = List.filled_by(hulls, at => at + 1)
   max_steps = max(step_allowance(program, request.model), request.least_steps)
-  fleet = (if has_variety {
+  sample = if has_variety {
     survey(program, request.model, numbers, max_steps)
   } else {
     trials(program, request.model, numbers, max_steps)
-  }) else fail Refusal.no_truth
+  }
+
+  fleet = sample.fleet else fail Refusal.no_truth
 
   // If none of the search's own hulls is of use, it makes do with the first.
   training = if has_variety {
-    trials(program, request.model, List.filled_by(search_hulls, at => -at), max_steps)
-      else trials(program, request.model, [1], max_steps)
+    trials(program, request.model, List.filled_by(search_hulls, at => -at), max_steps).fleet
+      else trials(program, request.model, [1], max_steps).fleet
       else fail Refusal.no_truth
   } else {
     copy fleet
@@ -99,7 +102,8 @@ pub fn rank(text: Str, request: Request) -> Ranking {
     has_variety,
     unvaried: unvaried.map(name => copy name),
     original,
-    hulls_left_out: hulls - fleet.trials.size,
+    hulls_unfinished: hulls - fleet.trials.size - sample.mistakes.size,
+    mistakes: sample.mistakes,
     hulls_undefined: fleet.hulls_undefined(figure),
     hulls_at_zero: List.filled_by(figure_names.size, at => fleet.hulls_at_zero(at)),
     tried: found.size,
@@ -147,35 +151,45 @@ fn step_allowance(program: Program, model: Hull?) -> Int {
   shadow.step_allowance(first.steps)
 }
 
-// These two leave out each hull that a run doesn't finish on, and return none if that's all of
-// them.
-fn survey(program: Program, model: Hull?, numbers: [Int], max_steps: Int) -> Fleet? {
+// The hulls that can be measured on, if there are any. One is left out if a run doesn't finish on
+// it, or if it's a rescaled copy on which the formula makes a mistake.
+data Sample { fleet: Fleet?, mistakes: List<Mistake> = [] }
+
+fn survey(program: Program, model: Hull?, numbers: [Int], max_steps: Int) -> Sample {
   hulls = parallel.map(numbers, number => numbered_hull(model, number))
   fleet =
     Fleet.surveyed(program, hulls, max_steps) else return trials(program, model, numbers, max_steps)
-  if fleet.trials.is_empty() { none } else { fleet }
+  Sample { fleet: if fleet.trials.is_empty() { none } else { fleet } }
 }
 
-fn trials(program: Program, model: Hull?, numbers: [Int], max_steps: Int) -> Fleet? {
-  prepared = parallel.map(numbers, number => {
-    trial.prepare(program, numbered_hull(model, number), max_steps) catch e {
-      fail on_hull(e, model, number)
-    }
-  })
+type Attempt = finished(Trial) | unfinished | mistaken(Mistake)
 
-  finished = prepared.filter_map(result => result)
-  if finished.is_empty() { none } else { Fleet.new(program, finished) }
+fn trials(program: Program, model: Hull?, numbers: [Int], max_steps: Int) -> Sample {
+  attempts = parallel.map(numbers, number => attempt(program, model, number, max_steps))
+  var finished = List<Trial>(), mistakes = List<Mistake>()
+  for each in take attempts {
+    match take each {
+      :finished(found) => finished.push(found)
+      :unfinished => {}
+      :mistaken(mistake) => mistakes.push(mistake)
+    }
+  }
+
+  Sample { fleet: if finished.is_empty() { none } else { Fleet.new(program, finished) }, mistakes }
+}
+
+// A user can print a made-up hull and run the formula on it, but has no way to see a copy.
+fn attempt(program: Program, model: Hull?, number: Int, max_steps: Int) -> Attempt {
+  prepared = trial.prepare(program, numbered_hull(model, number), max_steps) catch e {
+    if model is not none and number != 1 { return :mistaken(e) }
+    fail on_hull(e, model, number)
+  }
+
+  if prepared is some(found) { :finished(found) } else { :unfinished }
 }
 
 fn on_hull(mistake: Mistake, model: Hull?, number: Int) -> Mistake {
-  origin = if model is none {
-    "made-up hull {number}"
-  } else if number == 1 {
-    "the given hull"
-  } else {
-    "a rescaled copy of the given hull"
-  }
-
+  origin = if model is none { "made-up hull {number}" } else { "the given hull" }
   Mistake { ..mistake, message: "{mistake.message}, on {origin}" }
 }
 

@@ -70,7 +70,7 @@ test "a formula with no inputs is measured once, even if its ordinary result is 
 // rest.
 test "only forms that pass the last check are kept, in order, and up to five" {
   text = "input beam  r = beam / 3  show r"
-  fleet = survey(compiler.compile(text), none, [1, 2], 1000) else panic("it runs")
+  fleet = survey(compiler.compile(text), none, [1, 2], 1000).fleet else panic("it runs")
   target = targets.find(parser.parse(text), Set.of([1]))[0]
   forms = ["1e-40", "0", "0 * 1", "2e-40", "0 * 2", "0 * 3", "0 * 4", "3e-40", "0 * 5"].map(
     extra => {
@@ -128,7 +128,7 @@ test "a hull that the formula doesn't end on is left out, wherever it comes" {
   values =
     List.filled_by(10, at => numbered_hull(model, at + 1).quantities["a"].numbers.ordinary(0))
   endless = values.count(a => low < a < high)
-  expect ranking.hulls_left_out == endless and ranking.original.size == 10 - endless
+  expect ranking.hulls_unfinished == endless and ranking.original.size == 10 - endless
   expect ranking.suggestions.map(each => each.form.written().source()) == ["1e-9"]
 }
 
@@ -142,7 +142,7 @@ test "a formula is improved even if it only ends on the given hull" {
     least_steps: 0,
   })
 
-  expect ranking.hulls_left_out == 1 and ranking.suggestions.size == 1
+  expect ranking.hulls_unfinished == 1 and ranking.suggestions.size == 1
 }
 
 // k is 0 in doubles and 3 in wide floats, and either gives one cell. Other orders make it 2 or 4.

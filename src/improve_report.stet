@@ -47,10 +47,16 @@ pub fn write(ranking: Ranking) -> Text {
     )
   }
 
-  if ranking.hulls_left_out > 0 {
+  if ranking.hulls_unfinished > 0 {
     out.add(
-      "On {ranking.hulls_left_out.with_noun("other hull", "other hulls")}, the ordinary run or the shadow's own path didn't finish.\n"
+      "On {ranking.hulls_unfinished.with_noun("other hull", "other hulls")}, the ordinary run or the shadow's own path didn't finish.\n"
     )
+  }
+
+  if ranking.mistakes.first() is some(first) {
+    copies = ranking.mistakes.size.with_noun("rescaled copy was", "rescaled copies were")
+    out.add("{copies} left out because the formula made a mistake there.\n")
+    out.add("The first mistake was on line {first.line}: {first.message}.\n")
   }
 
   out.add("The shadow rounds too, so this is evidence about the inputs tried.\n")

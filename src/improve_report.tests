@@ -15,7 +15,8 @@ fn report_on(formula: Str, target: Target) -> Text {
     has_variety: false,
     unvaried: [],
     original: [[1.0]],
-    hulls_left_out: 0,
+    hulls_unfinished: 0,
+    mistakes: [],
     hulls_undefined: 0,
     hulls_at_zero: [0],
     tried: 1,
