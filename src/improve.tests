@@ -324,3 +324,10 @@ test "every copy is measured, or is counted with the reason that a plain run giv
       .join("\n")
     == expected.join("\n")
 }
+
+test "a copy that would make an enormous table is left out" {
+  text = "input a  size = 1  if a != 1 \{ size = 4e9 }  table t[size]  r = a + 1e-9 - a  show r"
+  request = Request { model: hull.parse("a = 1.0"), hulls: 3, tries: 5, figure: none }
+  ranking = tasks.isolated(limits: tasks.Limits { memory: 64 << 20 }, () => rank(text, request))
+  expect ranking.hulls_unfinished == 2 and ranking.suggestions.size == 1
+}
