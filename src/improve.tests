@@ -331,3 +331,32 @@ test "a copy that would make an enormous table is left out" {
   ranking = tasks.isolated(limits: tasks.Limits { memory: 64 << 20 }, () => rank(text, request))
   expect ranking.hulls_unfinished == 2 and ranking.suggestions.size == 1
 }
+
+// The given hull's table has 10 cells. Of the first 16 hulls, some or all of the copies have
+// another.
+test "a copy is measured unless it makes a far larger table than the given hull" {
+  set_time_limit(120s)
+  (rows, columns, condition, fate) = each(
+    ("1000020", "1", "a > 1.04", "measured"),
+    ("1000021", "1", "a > 1.04", "unfinished"),
+    ("2000", "2000", "a != 1", "unfinished"),
+    ("1", "4e9", "a < 1", "unfinished"),
+    ("-2000", "-2000", "a < 1", "mistaken"),
+    ("2", "4e9", "a != 1", "mistaken"),
+  )
+  start = "input a  rows = 10  columns = 1  odd = 0  if {condition} \{ rows = {rows}  columns = {columns}  odd = 1 }"
+  model = hull.parse("a = 1.0")
+  marker = compiler.compile("{start}  show odd")
+  odd = List
+    .filled_by(16, at => numbered_hull(model, at + 1))
+    .count(each => machine.run<F64>(marker, layout.of(marker, each)).figures(marker) == [1.0])
+  request = Request { model, hulls: 16, tries: 0, figure: none }
+  ranking = tasks.isolated(
+    limits: tasks.Limits { memory: 2 << 30 },
+    () => rank("{start}  table t[rows, columns]  show a", request),
+  )
+
+  expect odd > 0 and ranking.original.size == if fate == "measured" { 16 } else { 16 - odd }
+  expect ranking.hulls_unfinished == if fate == "unfinished" { odd } else { 0 }
+  expect ranking.mistakes.size == if fate == "mistaken" { odd } else { 0 }
+}
