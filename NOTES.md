@@ -75,9 +75,11 @@
   `if`, and the term doesn't depend on earlier passes.
 - The search uses eight hulls of its own, and the ranking uses others. The rank is by the mean number
   of right digits, where the truth is the original formula in wide floats on its own path.
-- A hull is left out, and counted in the report, if the shadow's own path doesn't finish on it. So is
-  one where the ordinary run takes over 20,000,000 steps, and over 50 times the first hull's plus
-  100,000. If that leaves the search none of its own hulls, it uses the first.
+- A hull is left out, and counted as not finishing, if the shadow's own path doesn't finish on it. So
+  is one where the ordinary run takes over 20,000,000 steps, and over 50 times the first hull's plus
+  100,000. So is a rescaled copy that would make a table with more cells than twice the given hull's
+  largest, plus 1,000,000.
+- If the search is left with none of its own hulls, it uses the first.
 - A mistake that only the shadow's own path makes counts as not finishing, on any hull.
 - At most five are shown. Each halves the error, and halves that of any simpler form of the same idea.
 - A form is left out if it takes a figure that was 0 in doubles, and 0 or nearly so in the shadow, to

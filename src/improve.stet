@@ -10,7 +10,7 @@ import ./program { Program }
 import ./search { Measured, average }
 import ./shadow
 import ./shipyard
-import ./trial { Fleet, Trial }
+import ./trial { Fleet, Limits, Trial }
 
 const search_hulls = 8
 const max_finalists = 24
@@ -62,19 +62,19 @@ pub fn rank(text: Str, request: Request) -> Ranking {
   has_variety = unvaried.size < inputs.size
   hulls = if has_variety { request.hulls } else { 1 }
   numbers = List.filled_by(hulls, at => at + 1)
-  max_steps = max(step_allowance(program, request.model), request.least_steps)
+  limits = hull_limits(program, request)
   sample = if has_variety {
-    survey(program, request.model, numbers, max_steps)
+    survey(program, request.model, numbers, limits)
   } else {
-    trials(program, request.model, numbers, max_steps)
+    trials(program, request.model, numbers, limits)
   }
 
   fleet = sample.fleet else fail Refusal.no_truth
 
   // If none of the search's own hulls is of use, it makes do with the first.
   training = if has_variety {
-    trials(program, request.model, List.filled_by(search_hulls, at => -at), max_steps).fleet
-      else trials(program, request.model, [1], max_steps).fleet
+    trials(program, request.model, List.filled_by(search_hulls, at => -at), limits).fleet
+      else trials(program, request.model, [1], limits).fleet
       else fail Refusal.no_truth
   } else {
     copy fleet
@@ -142,30 +142,33 @@ fn is_confirmed(measured: Measured, text: Str, fleet: Fleet) -> Bool {
   fleet.confirms(compiler.compile(measured.form.formula(text)), measured.digits)
 }
 
-// The first hull is the one that `run` takes. A loop that ends on it may never end on another.
-fn step_allowance(program: Program, model: Hull?) -> Int {
+// The first hull is the one that `run` takes. A loop that ends on it may never end on another, and
+// a table that fits in memory there may not on a rescaled copy.
+fn hull_limits(program: Program, request: Request) -> Limits {
+  model = request.model
   first = machine.run<F64>(program, layout.of(program, numbered_hull(model, 1))) catch e {
     fail on_hull(e, model, 1)
   }
 
-  shadow.step_allowance(first.steps)
+  steps = max(shadow.step_allowance(first.steps), request.least_steps)
+  if model is none { return Limits { steps } }
+  Limits { steps, table_cells: shadow.table_allowance(first.largest_table()) }
 }
 
 // The hulls that can be measured on, if there are any. One is left out if a run doesn't finish on
 // it, or if it's a rescaled copy on which the formula makes a mistake.
 data Sample { fleet: Fleet?, mistakes: List<Mistake> = [] }
 
-fn survey(program: Program, model: Hull?, numbers: [Int], max_steps: Int) -> Sample {
+fn survey(program: Program, model: Hull?, numbers: [Int], limits: Limits) -> Sample {
   hulls = parallel.map(numbers, number => numbered_hull(model, number))
-  fleet =
-    Fleet.surveyed(program, hulls, max_steps) else return trials(program, model, numbers, max_steps)
+  fleet = Fleet.surveyed(program, hulls, limits) else return trials(program, model, numbers, limits)
   Sample { fleet: if fleet.trials.is_empty() { none } else { fleet } }
 }
 
 type Attempt = finished(Trial) | unfinished | mistaken(Mistake)
 
-fn trials(program: Program, model: Hull?, numbers: [Int], max_steps: Int) -> Sample {
-  attempts = parallel.map(numbers, number => attempt(program, model, number, max_steps))
+fn trials(program: Program, model: Hull?, numbers: [Int], limits: Limits) -> Sample {
+  attempts = parallel.map(numbers, number => attempt(program, model, number, limits))
   var finished = List<Trial>(), mistakes = List<Mistake>()
   for each in take attempts {
     match take each {
@@ -179,8 +182,8 @@ fn trials(program: Program, model: Hull?, numbers: [Int], max_steps: Int) -> Sam
 }
 
 // A user can print a made-up hull and run the formula on it, but has no way to see a copy.
-fn attempt(program: Program, model: Hull?, number: Int, max_steps: Int) -> Attempt {
-  prepared = trial.prepare(program, numbered_hull(model, number), max_steps) catch e {
+fn attempt(program: Program, model: Hull?, number: Int, limits: Limits) -> Attempt {
+  prepared = trial.prepare(program, numbered_hull(model, number), limits) catch e {
     if model is not none and number != 1 { return :mistaken(e) }
     fail on_hull(e, model, number)
   }

@@ -70,7 +70,8 @@ test "a formula with no inputs is measured once, even if its ordinary result is 
 // rest.
 test "only forms that pass the last check are kept, in order, and up to five" {
   text = "input beam  r = beam / 3  show r"
-  fleet = survey(compiler.compile(text), none, [1, 2], 1000).fleet else panic("it runs")
+  fleet =
+    survey(compiler.compile(text), none, [1, 2], Limits { steps: 1000 }).fleet else panic("it runs")
   target = targets.find(parser.parse(text), Set.of([1]))[0]
   forms = ["1e-40", "0", "0 * 1", "2e-40", "0 * 2", "0 * 3", "0 * 4", "3e-40", "0 * 5"].map(
     extra => {

@@ -535,16 +535,17 @@ fn run_apart(program: Program, crew: Squad, max_steps: [Int], max_table: Int) ->
   outcomes
 }
 
-// Runs the program with the same limit on every hull, and takes notes on its loops.
+// Runs the program with the same limits on every hull, and takes notes on its loops.
 pub fn run_noting(
   program: Program,
   crew: Squad,
   max_steps: Int = Int.max_value(),
+  max_table: Int = Int.max_value(),
 ) -> (List<Outcome>, Notes)? {
   planned = plan.of(program, notebook.loops(program))
   limits = List.filled(crew.hulls.size, max_steps)
   var writer = notebook.writer<Row, Cost>(planned.marked.size), earlier = List<[Int; width]>()
-  outcomes = run_together(program, planned, crew, limits, Int.max_value(), (edit run, step) => {
+  outcomes = run_together(program, planned, crew, limits, max_table, (edit run, step) => {
     :open(mark, _) | :close(mark) = step else panic("it's a mark")
     found = planned.marked[mark]
     if not writer.wants(mark, found, run.grids) { return run.progress.next + 1 }
@@ -568,7 +569,7 @@ pub fn run_noting(
     run.progress.next + 1
   }) catch stop {
     if stop is :failed { return none }
-    return (try run_apart(program, crew, limits, Int.max_value()), notebook.empty<Row, Cost>())
+    return (try run_apart(program, crew, limits, max_table), notebook.empty<Row, Cost>())
   }
 
   (outcomes, writer.finished(planned.marked))

@@ -241,6 +241,24 @@ pub fn run<N: Precision + Plain>(
   run_watched<N>(program, layout, max_steps, (_, _) => {})
 }
 
+// Returns false if doubles don't reach the end in `max_steps`, or would first make a table of more
+// than `max_table` cells.
+pub fn finishes_within(program: Program, layout: Layout, max_steps: Int, max_table: Int) -> Bool {
+  var machine = start<F64>(layout)
+  while not machine.is_finished(program) {
+    if machine.steps >= max_steps { return false }
+    if program.code[machine.next] is :allocate(place) {
+      // A size that no table can have is left for the step to report as a mistake.
+      (rows, columns) = machine.indexes(place)
+      if rows > 0 and max_table < i128(rows) * columns <= u32.max_value() { return false }
+    }
+
+    _ = machine.step(program)
+  }
+
+  true
+}
+
 // Takes up to this many more steps of a run that has no limit.
 pub fn Machine.advance(edit self, program: Program, layout: Layout, steps: Size) {
   proved require is_on_course<N>(program, layout, self)

@@ -46,11 +46,14 @@ fn Figure.may_gain_digits(self) -> Bool { @is_defined() and not @counts_as_zero(
 
 pub data Trial { hull: Hull, figures: List<Figure>, effort: Effort, notes: tracer.Notes }
 
-// Returns none if doubles don't reach the end of the formula in `max_steps`, or if wide floats
+// The most that the original's ordinary run may take on one hull.
+pub data Limits { steps: Int = Int.max_value(), table_cells: Int = Int.max_value() }
+
+// Returns none if doubles don't reach the end of the formula within the limits, or if wide floats
 // don't when they take their own branches.
-pub fn prepare(original: Program, hull: Hull, max_steps: Int = Int.max_value()) -> Trial? {
+pub fn prepare(original: Program, hull: Hull, limits: Limits = Limits {}) -> Trial? {
   memory = layout.of(original, hull)
-  if not machine.run<F64>(original, memory, max_steps).is_finished(original) { return none }
+  if not machine.finishes_within(original, memory, limits.steps, limits.table_cells) { return none }
   (found, own_path) = shadow.follow(original, memory)
   var truths = found.figures.map(figure => figure.shadow)
   if own_path is some(path) {
@@ -102,16 +105,12 @@ pub fn Fleet.new(original: Program, take trials: List<Trial>) -> Fleet {
 }
 
 // Makes a fleet that's only for ranking, and so has no suspect lines. That takes no shadow, but
-// only a run at each precision. Returns none if doubles fail on a hull or take too many steps, and
+// only a run at each precision. Returns none if doubles fail on a hull or go over a limit, and
 // `prepare` can then say which.
-pub fn Fleet.surveyed(
-  original: Program,
-  hulls: [Hull],
-  max_steps: Int = Int.max_value(),
-) -> Fleet? {
+pub fn Fleet.surveyed(original: Program, hulls: [Hull], limits: Limits = Limits {}) -> Fleet? {
   runs = parallel.map(hulls.chunks(squad.width).list(), some_hulls => {
     crew = squad.of(some_hulls)
-    (outcomes, notes) = try lanes.run_noting(original, crew, max_steps)
+    (outcomes, notes) = try lanes.run_noting(original, crew, limits.steps, limits.table_cells)
     some((outcomes, (crew, notes)))
   })
 
