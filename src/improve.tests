@@ -361,3 +361,19 @@ test "a copy is measured unless it makes a far larger table than the given hull"
   expect ranking.hulls_unfinished == if fate == "unfinished" { odd } else { 0 }
   expect ranking.mistakes.size == if fate == "mistaken" { odd } else { 0 }
 }
+
+// The shadow's own path never ends on the given hull, and all copies but one run into the trouble.
+fn only_measurable_on(number: Int, trouble: Str) -> Text {
+  a = numbered_hull(hull.parse("a = 1.0"), number).quantities["a"].numbers.ordinary(0)
+  """
+    input a  table t[2]
+    if a == 1 \{ while 1e16 + a > 1e16 \{} } else if a != {a} \{ {trouble} }
+    r = a + 1e-9 - a
+    show r
+    """
+}
+
+test "a formula isn't refused for want of a copy to search on" {
+  request = Request { model: hull.parse("a = 1.0"), hulls: 2, tries: 5, figure: none }
+  expect rank(only_measurable_on(2, "t[3] = 1"), request).suggestions.size == 1
+}
