@@ -377,3 +377,14 @@ test "a formula isn't refused for want of a copy to search on" {
   request = Request { model: hull.parse("a = 1.0"), hulls: 2, tries: 5, figure: none }
   expect rank(only_measurable_on(2, "t[3] = 1"), request).suggestions.size == 1
 }
+
+test "a formula is improved if any one hull of the ranking can be measured on" {
+  set_time_limit(120s)
+  (number, trouble) =
+    (each(2, 8, 9), each("t[3] = 1", "while a > 0 \{}", "while 1e16 + a / 2 > 1e16 \{}"))
+  model = hull.parse("a = 1.0")
+  request = Request { model, hulls: 9, tries: 5, figure: none, least_steps: 0 }
+  ranking = rank(only_measurable_on(number, trouble), request)
+  expect ranking.original.size == 1 and ranking.hulls_unfinished + ranking.mistakes.size == 8
+  expect ranking.suggestions.map(each => each.form.written().source()) == ["1e-9"]
+}
