@@ -79,7 +79,7 @@
   is one where the ordinary run takes over 20,000,000 steps, and over 50 times the first hull's plus
   100,000. So is a rescaled copy that would make a table with more cells than twice the given hull's
   largest, plus 1,000,000.
-- If the search is left with none of its own hulls, it uses the first.
+- If the search is left with none of its own hulls, it uses the first that the ranking measures on.
 - A mistake that only the shadow's own path makes counts as not finishing, on any hull.
 - At most five are shown. Each halves the error, and halves that of any simpler form of the same idea.
 - A form is left out if it takes a figure that was 0 in doubles, and 0 or nearly so in the shadow, to

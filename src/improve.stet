@@ -71,11 +71,12 @@ pub fn rank(text: Str, request: Request) -> Ranking {
 
   fleet = sample.fleet else fail Refusal.no_truth
 
-  // If none of the search's own hulls is of use, it makes do with the first.
+  // If none of the search's own hulls is of use, it makes do with the first of the ranking's.
   training = if has_variety {
     trials(program, request.model, List.filled_by(search_hulls, at => -at), limits).fleet
-      else trials(program, request.model, [1], limits).fleet
-      else fail Refusal.no_truth
+      else Fleet.new(program, [
+        trial.prepare(program, fleet.trials[0].hull) else fail Refusal.no_truth,
+      ])
   } else {
     copy fleet
   }
