@@ -136,3 +136,10 @@ test allows {
   "1e-150", "1.1e-150", "1.00001e-150" => false
   "1e-150", "1.1e-150", "1e-150"       => true
 }
+
+// The check is exactly 0 in wide floats, and doubles are out by 3e34.
+test "a change to a balance check of huge quantities is caught" {
+  check = "big = 1e50  r = big + 1e34 + 1e34 + 1e34 - big - 3 * 1e34"
+  found = trial_of("{check}  show r")
+  expect not found.confirms(compiler.compile("{check}  r = r + 1e-30  show r"))
+}
