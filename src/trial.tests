@@ -143,3 +143,10 @@ test "a change to a balance check of huge quantities is caught" {
   found = trial_of("{check}  show r")
   expect not found.confirms(compiler.compile("{check}  r = r + 1e-30  show r"))
 }
+
+test "a change of 1e-30 to a figure that's about 0 is caught, whatever doubles give" {
+  (truth, power) = (each("0", "1e-150", "-1e-150", "1e-90"), each(-300, -12, 29, 30, 31, 60, 300))
+  found = figure_of(truth, "1e{power}")
+  expect found.confirms(form(truth))
+  expect not found.confirms(form("{truth} + {each("1e-30", "-1e-30", "1")}"))
+}
