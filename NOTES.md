@@ -4,6 +4,10 @@
 - **When does a result have "none of its digits right",** for a figure to count as 0? Here it's when
   the error is at least as large as the shadow's value, which is how digits are counted everywhere
   else. So 4e-150 for 3e-150 has half a digit right, and doesn't count as 0.
+- **Which comes first, "as strict as today" or catching a change from 0 to 1e-30?** They clash only
+  where doubles put a balance check above 1e29, since the last check's tolerance grows with that
+  error. Here rule 3 wins: a figure below 1e-31 may never change by 1e-31 or more. So an equal form
+  can be left out if the quantities in a balance check are above about 1e120.
 
 ## Rules that must always hold
 1. The shadow's sum, difference, product, quotient and square root are the exact answer, rounded

@@ -130,6 +130,7 @@ trace can run out of memory on a table that `run` has room for.
   and ordinary values. There no loop is skipped on the first hull, and shared ones are on the rest.
   A figure that the original leaves infinite or undefined is passed over, and one that
   [counts as 0](#figures-that-are-truly-0) is also matched by any value below 1e-100 in size.
+  However far out its ordinary value is, one that's below 1e-31 may not change by that much.
 - *Proved:* a form is only kept as a suggestion if it has passed that check, on every hull. That the
   report and `--apply` then show that very form is only tested, by typing in what the report says.
 - *Only tested:* that the other rewrites are equal. Each rule is multiplied out exactly, with three
@@ -167,6 +168,8 @@ trace can run out of memory on a table that `run` has room for.
 - The parser, the compiler and the ranking, the reports' wording, and joining a report's proved
   pieces on blame and branches into one text.
 - `improve` leaves out a hull that the formula doesn't end on, and counts no digit of a NaN as right.
+  It leaves out and counts a copy that makes a mistake or a far larger table, as plain runs of
+  generated formulas confirm. Which figures count as 0, and what follows from it, is only tested too.
 
 ### The limit on memory
 

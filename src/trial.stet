@@ -222,12 +222,18 @@ fn Trial.confirms(self, program: Program, may_skip: Bool = true) -> Bool {
   every at, figure in @figures { figure.is_matched_by(values[at]) }
 }
 
+// A balance check mustn't change by 1e-30. This is lower, to leave room for the shadow's rounding.
+const real_change = wide.from_float(1e-31)
+
 fn Figure.is_matched_by(self, value: Wide) -> Bool {
   if not @is_defined() { return true }
   if @counts_as_zero() and is_smaller(value, near_zero) { return true }
 
+  change = value.subtract(@truth)
+  if is_smaller(@truth, real_change) and not is_smaller(change, real_change) { return false }
+
   // The ordinary result gives the scale when the true one is 0.
-  gap = value.subtract(@truth).abs().multiply(wide.from_float((1.0).ldexp(200)))
+  gap = change.abs().multiply(wide.from_float((1.0).ldexp(200)))
   scales = [@truth, if @ordinary.is_finite() { wide.from_float(@ordinary) } else { wide.zero }]
   scales.any(scale => gap.compare(scale.abs()) is some(-1 | 0))
 }
