@@ -1,20 +1,15 @@
 # Notes
 
 ## Open questions
-- **When does a result have "none of its digits right",** for a figure to count as 0? Here it's when
-  the error is at least as large as the shadow's value, which is how digits are counted everywhere
-  else. So 4e-150 for 3e-150 has half a digit right, and doesn't count as 0.
-- **Which comes first, "as strict as today" or catching a change from 0 to 1e-30?** They clash only
-  where doubles put a balance check above 1e29, since the last check's tolerance grows with that
-  error. Here rule 3 wins: a figure below 1e-31 may never change by 1e-31 or more. So an equal form
-  can be left out if the quantities in a balance check are above about 1e120.
+None.
 
 ## Rules that must always hold
 1. The shadow's sum, difference, product, quotient and square root are the exact answer, rounded
    once to the nearest 512-bit number, with ties going to the even one.
 2. Shadowing never changes my ordinary result, by so much as a bit.
-3. A suggested rearrangement is algebraically equal to what I wrote, in every figure. A form that
-   really changes my balance check, even from 0 to 1e-30, is never suggested.
+3. A suggested rearrangement is algebraically equal to what I wrote, in every figure and every cell
+   shown, and at every angle where both are defined, not only those tried. `asin(sin(a))` isn't `a`.
+   A form that really changes my balance check, even from 0 to 1e-30, is never suggested.
 4. The blame for an error adds up to the error, and what can't be traced is shown as untraced.
 5. I'm told of every branch that the shadow would have taken differently.
 6. Tracing memory has a limit that's set by my formula and its tables, however long a loop runs.
@@ -22,6 +17,10 @@
    loop is only skipped if the original has run that same loop from the same values.
 8. A formula that runs on my hull is never refused because of a copy that `improve` made.
 9. Every hull that I asked to rank on is either measured or counted as left out, with the reason.
+10. `sin`, `cos`, `tan`, `asin`, `acos` and `atan` give the exact value rounded once, at both
+    precisions, however tiny or huge the angle.
+11. A formula that ran before there were angles and curves gets the same output from `run` and
+    `trace`, no slower, and no worse a first suggestion.
 
 ## Other rules
 **Numbers**
@@ -35,8 +34,8 @@
 - `min(a, b)` is `a` if `a <= b`, and otherwise `b`. `max` is alike, and both count as branches.
 
 **Formulas**
-- There are no sines or cosines yet, though large angles of heel need them. A series can be written
-  as a loop.
+- A formula names its own `pi` if it gives that name to a variable, an input, a size, a table or a
+  counter, even a sum's. A `pi` in the hull file doesn't count unless it's an input.
 - A name that's first set in a loop, or in only one arm of an `if`, can't be used after it.
 - A loop's ends are worked out once. A counter can't reuse a name that's in use.
 - One expression may have 2,000 operands, and blocks may nest 500 deep, so that neither can overflow
@@ -61,12 +60,16 @@
   time and counted after that.
 - A figure with 15 or more right digits isn't explained, and nor is an error that's infinite,
   undefined or too small for a double. Otherwise up to ten shares are listed, each of at least 1%,
-  and a cancellation is named if it magnified one at least fourfold.
+  and a cancellation or a call is named if it magnified one at least fourfold.
 - When more than 32 places have rounded a value, the smallest shares are pooled. The pool may then
   hold part of a share that's also listed by itself.
 
 **Improving**
 - `--hulls` may be 10,000 at most. More is a wrong option.
+- A result has none of its digits right when its error is at least as large as the shadow's value.
+  So 4e-150 for 3e-150 has half a digit right, and doesn't count as 0.
+- A figure below 1e-31 may never change by 1e-31 or more, however far out doubles are. So an equal
+  form can be left out if the quantities in a balance check are above about 1e120.
 - A form may divide by something new, if the report names that divisor. It's equal to the original
   wherever both are defined.
 - It works on the figure with the most digits to gain, unless `--figure` names another.
