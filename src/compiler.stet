@@ -114,6 +114,10 @@ fn Compiler.value(edit self, expression: Expr) -> Address {
       to
     }
     :apply(operator) => @application(operator, expression)
+    :call(function) => {
+      operand = @value(expression.parts[0])
+      @compute(:call(function), operand, operand, @site(:value(expression)))
+    }
     :power(exponent) => {
       base = @value(expression.parts[0])
       @power(base, exponent, @site(:value(expression)))

@@ -1,5 +1,6 @@
 // Expressions as trees. They hold no positions, so two that read the same are equal.
 import ./numeral { Numeral }
+import ./trig { Function }
 
 // How tightly an expression holds together, from loosest to tightest.
 pub type Grip = sum | product | sign | power | atom
@@ -24,6 +25,7 @@ pub type Head =
   | name(Text)
   | cell(Text)  // The parts are the indexes.
   | apply(Operator)
+  | call(Function)
   | power(Size)
   | series(Series)  // The parts are the first count, the last count and the term.
 
@@ -34,7 +36,7 @@ fn has_room(head: Head, count: Int) -> Bool {
     :number(_) | :name(_) => count == 0
     :cell(_) => count >= 1
     :apply(operator) => count == operator.arity
-    :power(_) => count == 1
+    :call(_) | :power(_) => count == 1
     :series(_) => count == 3
   }
 }
@@ -57,7 +59,7 @@ fn Expr.grip(self) -> Grip {
   match @head {
     :apply(operator) => operator.grip
     :power(_) => :power
-    :number(_) | :name(_) | :cell(_) | :series(_) => :atom
+    :number(_) | :name(_) | :cell(_) | :call(_) | :series(_) => :atom
   }
 }
 
@@ -72,6 +74,7 @@ pub fn Expr.source(self) -> Text {
     :number(number) => number.text
     :name(name) => name
     :cell(table_name) => "{table_name}[{@listed_parts()}]"
+    :call(function) => "{function.name}({@listed_parts()})"
     :power(exponent) => "{@parts[0].operand_text(grip + 1)}^{exponent}"
     :apply(operator) => match operator.grip {
       :sum | :product => {
@@ -100,7 +103,7 @@ pub fn Expr.mentions(self, name: Str) -> Bool {
   is_here = match @head {
     :name(own) | :cell(own) => own == name
     :series(series) => series.counter == name
-    :number(_) | :apply(_) | :power(_) => false
+    :number(_) | :apply(_) | :call(_) | :power(_) => false
   }
 
   is_here or @parts.any(part => part.mentions(name))

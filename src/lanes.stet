@@ -10,8 +10,10 @@ import ./machine { max_count }
 import ./notebook { Notebook }
 import ./plan { Access, Edge, Loop, Plan, Register, Work }
 import ./program { Address, Place, Program }
+import ./quick_trig
 import ./syntax { Relation }
 import ./squad { Row, Scaled, Squad, row_of, width }
+import ./trig { Function }
 
 // A set of lanes, with a bit for each.
 type Mask = u32
@@ -149,6 +151,20 @@ inline fn compute(edit cells: [Row], work: Work, active: Mask, f: fn(F64, F64) -
   put(edit cells, work.to, active, value)
 }
 
+// An angle is often the same on every hull, and is then only worked on once.
+fn call(edit cells: [Row], function: Function, to: Size, from: Size, active: Mask) {
+  var given = F64.nan(), value = F64.nan()
+  for lane in 0..width {
+    if not has(active, lane) { continue }
+    if cells[from][lane].bits() != given.bits() {
+      given = cells[from][lane]
+      value = quick_trig.in_double(function, given)
+    }
+
+    cells[to][lane] = value
+  }
+}
+
 inline fn holding(relation: Relation, left: Row, right: Row) -> Mask {
   match relation {
     :less => lanes_where(lane => left[lane] < right[lane])
@@ -213,6 +229,7 @@ simd fn advance(
       :unary(work) => match work.kind {
         :sqrt => compute(edit cells, work, active, (a, _) => a.sqrt())
         :abs => compute(edit cells, work, active, (a, _) => a.abs())
+        :call(function) => call(edit cells, function, work.to, work.left, active)
         else => compute(edit cells, work, active, (a, _) => -a)
       }
       :move(to, from) => put(edit cells, to, active, cells[from])

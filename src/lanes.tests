@@ -62,6 +62,8 @@ test "lanes agree with plain runs at the edges of the language" {
     `table t[1] for i in 1..9000 { t[1] = t[1] / 2 + i * p } r = t[1]`,
     `while r < 9000 * p { r = r + 1 }`,
     `while p == 2 {}`,
+    `for i in 1..30 { if i > 5 * p { r = r + sin(p) + cos(i) * tan(i / p) } }`,
+    `r = p for i in 1..30 { if i > 5 * p { r = cos(r) } }`,
     `table t[1] for i in 1..1e15 { t[1] = i }`,
     `table t[0, 2] table u[0]`,
     `table t[1e15, 0]`,

@@ -8,7 +8,7 @@
 import ./blame { Blame, Pair }
 import ./machine { Precision }
 import ./numbers { Numbers, max_small_whole }
-import ./program { Arithmetic, SiteId }
+import ./program { Arithmetic, SiteId, all_arithmetic }
 import ./rounding { double_of }
 import ./wide { Wide }
 
@@ -33,7 +33,7 @@ const arithmetic = 2
 inline fn label(site: SiteId, action: Int) -> u32 { u32(Int(site) * 16 + action) }
 
 pub inline fn label_of(kind: Arithmetic, site: SiteId) -> u32 {
-  label(site, arithmetic + Int(kind))
+  label(site, arithmetic + kind.number())
 }
 
 // `first` and `second` are entries that had this one as their newer operand, or else 0. Since
@@ -317,7 +317,7 @@ inline fn work_out(kind: Arithmetic, edit later: [Wide], earlier: [Wide], a: Siz
     :multiply => result.set_product(left, right)
     :divide => result.set_quotient(left, right)
     :sqrt => result.set_root(left)
-    :negate | :abs => result.set(left.apply(kind, right))
+    :negate | :abs | :call(_) => result.set(left.apply(kind, right))
   }
 }
 
@@ -382,7 +382,7 @@ pub simd fn Ledger.blames(edit self, wanted: [Id]) -> List<Blame> {
       made.add_rounding(site, @values[id].shortfall(@pairs[id].ordinary))
     } else {
       pairs = [@pair(left), @pair(right), @pairs[id]]
-      kind = Arithmetic.all[action - arithmetic]
+      kind = all_arithmetic[action - arithmetic]
       made.set_to_result(kind, site, pairs, @blame_of(left, held), @blame_of(right, held))
       @release(left, edit vacant)
       @release(right, edit vacant)

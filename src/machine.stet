@@ -3,8 +3,10 @@ import ./layout { Extent, Layout }
 import ./mistake { Mistake }
 import ./numbers { Numbers }
 import ./program { Arithmetic, Count, Operation, Place, Program, SiteId, Test }
+import ./quick_trig
 import ./rounding
 import ./syntax { Relation }
+import ./trig
 import ./wide { Wide }
 
 pub trait Precision {
@@ -29,6 +31,7 @@ pub F64 is Precision {
       :negate => -self
       :sqrt => @sqrt()
       :abs => @abs()
+      :call(function) => quick_trig.in_double(function, self)
     }
   }
 
@@ -54,6 +57,7 @@ pub Wide is Precision {
       :negate => @negated()
       :sqrt => @sqrt()
       :abs => @abs()
+      :call(function) => trig.in_wide(function, self)
     }
   }
 }

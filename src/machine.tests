@@ -30,6 +30,8 @@ test outcome {
   `table t = [1, 1e100, 1, -1e100] a = sum(i in 1..4: t[i]) b = careful_sum(i in 1..4: t[i]) show a, b` => "[0, 2]"
   // What one careful sum has lost isn't carried into the next.
   `table t = [1, 1e100, -1e100] a = 0 for k in 1..3 { a = careful_sum(i in 1..3: t[i]) } show a` => "[1]"
+  `table tan = [2, 5] sin = sin(1.57) a = tan[2] * tan (1) + sin show sin, a` => "[0.9999996829318346, 8.787038306206346]"
+  `a = asin(2) b = acos(0.5) c = atan(1) d = cos(2^1024) show a, b, c, d` => "[NaN, 1.0471975511965979, 0.7853981633974483, NaN]"
   `input x[n] a = x[n + 1] show a`                        => "line 1: `x[n + 1]` has the index 4, which is outside 1..3"
   `input y[n, m] y[1, 0] = 1 show n`                      => "line 1: `y[1, 0]` has the index 0, which is outside 1..2"
   `a = sum(i in 1..3 / 2: i) show a`                      => "line 1: `3 / 2` is 1.5, which can't be used as a count or an index"
@@ -67,6 +69,7 @@ fn walked(expression: Expr, names: Map<Text, F64>) -> F64 {
     :apply(:abs) => values[0].abs()
     :apply(:min) => if values[0] <= values[1] { values[0] } else { values[1] }
     :apply(:max) => if values[0] >= values[1] { values[0] } else { values[1] }
+    :call(function) => trig.in_wide(function, wide.from_float(values[0])).to_float()
     :series(_) => panic("handled above")
   }
 }

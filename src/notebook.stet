@@ -91,7 +91,7 @@ fn footprint(program: Program, names: [Text?], start: Size, end: Size) -> Footpr
 // All that there is to an instruction, apart from its site, its slots and its table.
 fn outline(instruction: Instruction, start: Size) -> [Int; 4] {
   match instruction {
-    :compute(operation) => [0, Int(operation.kind), 0, 0]
+    :compute(operation) => [0, operation.kind.number(), 0, 0]
     :move(_, _) => [1, 0, 0, 0]
     :count(_) => [2, 0, 0, 0]
     :load(_, _) => [3, 0, 0, 0]

@@ -7,6 +7,7 @@ import ./numeral { Numeral }
 import ./syntax {
   Action, Assignment, Comparison, Condition, Input, Quantity, Range, Relation, Span, Statement,
 }
+import ./trig { Function }
 
 // Everything that walks a tree is recursive, so a tree mustn't be deeper than the stack.
 const max_expression_size = 2000
@@ -180,11 +181,19 @@ fn Parser.atom(edit self) -> Expr {
   if @eat_keyword("sum") { return @series(is_careful: false) }
   if @eat_keyword("careful_sum") { return @series(is_careful: true) }
   for operator in Operator.all {
-    if operator.grip is :atom and @eat_keyword(operator.symbol) { return @call(operator) }
+    if operator.grip is :atom and @eat_keyword(operator.symbol) {
+      return expr.of(:apply(operator), @arguments(operator.symbol, operator.arity))
+    }
   }
 
   name = @name("a value")
   @value_end = @input.offset()
+
+  // These words aren't reserved, so it's the bracket that makes one a call.
+  if @input.skip_to_token() == '(' and Function.from_name(name) is some(function) {
+    return expr.of(:call(function), @arguments(name, 1))
+  }
+
   if @eat("[") { expr.of(:cell(name), @list("]")) } else { Expr { head: :name(name) } }
 }
 
@@ -200,16 +209,15 @@ fn Parser.list(edit self, bracket: Str) -> List<Expr> {
   items
 }
 
-fn Parser.call(edit self, operator: Operator) -> Expr {
+fn Parser.arguments(edit self, word: Str, count: Int) -> List<Expr> {
   line = @line()
   @require_token("(")
   arguments = @list(")")
-  if arguments.size != operator.arity {
-    wanted = operator.arity.with_noun("value", "values")
-    fail Mistake { line, message: "`{operator.symbol}` takes {wanted}" }
+  if arguments.size != count {
+    fail Mistake { line, message: "`{word}` takes {count.with_noun("value", "values")}" }
   }
 
-  expr.of(:apply(operator), arguments)
+  arguments
 }
 
 fn Parser.range(edit self) -> Range {

@@ -11,6 +11,9 @@ test reprinted {
   "(-x)^2 - -(a*b)"                    => "(-x)^2 - -(a * b)"
   "sum(i in reverse 1..n-1:y[i,2.50])" => "sum(i in reverse 1..n - 1: y[i, 2.50])"
   "summit + minute"                    => "summit + minute"
+  "sin (cos) - tan[atan(sin)]^2"       => "sin(cos) - tan[atan(sin)]^2"
+  "sin(a, b)"                          => "line 1: `sin` takes 1 value"
+  "sine(a)"                            => "line 1: expected the end, but found `(a)`"
   "a +\n"                              => "line 1: expected a value, but found the end"
   "a +\n\n* b"                         => "line 3: expected a value, but found `*`"
   "min(a)"                             => "line 1: `min` takes 2 values"
@@ -54,7 +57,8 @@ test "a grid is read row by row" {
 }
 
 test "an assignment knows just where its value is written" {
-  value = each("a", "2", "(a + 1)", "t[1]", "a -\n b^2", "sqrt(a)", "sum(i in 1..2: i)")
+  value =
+    each("a", "2", "(a + 1)", "t[1]", "a -\n b^2", "sqrt(a)", "sin(a)", "sin", "sum(i in 1..2: i)")
   text = "\n x =  {value}  # why\n y = 1"
   first = parse(text)[0]
   :assign(assignment) = first.action else panic("an assignment")

@@ -153,6 +153,7 @@ inline fn weights(kind: Arithmetic, a: Pair, b: Pair, c: Pair) -> (F64, F64) {
     :negate => (-1.0, 0.0)
     :sqrt => (1.0 / (c.ordinary + c.shadow), 0.0)
     :abs => ((a.ordinary + a.shadow) / (c.ordinary + c.shadow), 0.0)
+    :call(_) => (0.0, 0.0)
   }
 }
 
@@ -164,7 +165,7 @@ inline fn rounding(kind: Arithmetic, a: F64, b: F64, c: F64) -> F64 {
     :multiply => (-a).mul_add(b, c)
     :divide => c.mul_add(b, -a) / b
     :sqrt => if c == 0.0 { 0.0 } else { c.mul_add(c, -a) / (2.0 * c) }
-    :negate | :abs => 0.0
+    :negate | :abs | :call(_) => 0.0
   }
 }
 

@@ -2,6 +2,7 @@
 // memory, and the tables follow the slots.
 import ./expr { Expr }
 import ./syntax { Comparison, Quantity, Relation }
+import ./trig { Function }
 
 pub type Address = u32
 
@@ -18,7 +19,38 @@ pub fn Site.source(self) -> Text {
   }
 }
 
-pub type Arithmetic = add | subtract | multiply | divide | negate | sqrt | abs
+pub type Arithmetic = add | subtract | multiply | divide | negate | sqrt | abs | call(Function)
+
+pub const all_arithmetic: [Arithmetic; 13] = [
+  :add,
+  :subtract,
+  :multiply,
+  :divide,
+  :negate,
+  :sqrt,
+  :abs,
+  :call(:sin),
+  :call(:cos),
+  :call(:tan),
+  :call(:asin),
+  :call(:acos),
+  :call(:atan),
+]
+
+pub inline fn Arithmetic.number(self) -> Size {
+  claim result < all_arithmetic.size and all_arithmetic[result] == self
+
+  match self {
+    :add => 0
+    :subtract => 1
+    :multiply => 2
+    :divide => 3
+    :negate => 4
+    :sqrt => 5
+    :abs => 6
+    :call(function) => 7 + Int(function)
+  }
+}
 
 // An operation that has one operand has it as both `left` and `right`. It never overwrites an
 // operand, so the shadow can still read those afterward.

@@ -123,7 +123,7 @@ pub spec fn is_root(x: Wide, a: Wide) -> Bool {
   1 << 1022 <= square < 1 << 1024 and below * below < 4 * square < above * above
 }
 
-// x is what the operation should give, if it's one that rounds.
+// x is what the operation should give, if it's one that rounds. Calls are only tested.
 pub spec fn is_result(x: Wide, kind: Arithmetic, a: Wide, b: Wide) -> Bool {
   match kind {
     :add => is_sum(x, a, b, b.is_negative)
@@ -131,7 +131,7 @@ pub spec fn is_result(x: Wide, kind: Arithmetic, a: Wide, b: Wide) -> Bool {
     :multiply => is_product(x, a, b)
     :divide => is_quotient(x, a, b)
     :sqrt => is_root(x, a)
-    :negate | :abs => true
+    :negate | :abs | :call(_) => true
   }
 }
 

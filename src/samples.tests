@@ -2,6 +2,7 @@
 import random { Rng }
 import ./expr { Expr, Operator, Series }
 import ./numeral
+import ./trig { Function }
 
 fn leaf(edit rng: Rng, counters: Int) -> Expr {
   if counters > 0 and rng.chance(0.4) {
@@ -13,6 +14,8 @@ fn leaf(edit rng: Rng, counters: Int) -> Expr {
   number = numeral.parse(["0", "1", "2", "0.1", "2.5e3"][rng.below(5)]) else panic("it's a number")
   Expr { head: :number(number) }
 }
+
+fn any_function(edit rng: Rng) -> Function { Function.all[rng.below(Function.all.size)] }
 
 // Returns an expression in the names a, b and c, and a table t of three numbers.
 pub fn expression(edit rng: Rng, depth: Int, counters: Int = 0) -> Expr {
@@ -34,6 +37,7 @@ pub fn expression(edit rng: Rng, depth: Int, counters: Int = 0) -> Expr {
 
   first = expression(edit rng, depth - 1, counters)
   if rng.chance(0.1) { return expr.of(:power(rng.below(5)), [first]) }
+  if rng.chance(0.06) { return expr.of(:call(any_function(edit rng)), [first]) }
   operator = Operator.all[rng.below(if rng.chance(0.7) { 4 } else { Operator.all.size })]
   if operator.arity == 1 { return expr.unary(operator, first) }
   expr.binary(operator, first, expression(edit rng, depth - 1, counters))
@@ -122,6 +126,10 @@ fn tangled_value(edit rng: Rng, depth: Int, counters: Int) -> Text {
   if rng.chance(0.1) {
     word = one_of(edit rng, ["sum", "sum", "careful_sum"])
     return "{word}({tangled_range(edit rng, counters)}: {tangled_value(edit rng, depth - 1, counters + 1)})"
+  }
+
+  if rng.chance(0.04) {
+    return "{any_function(edit rng).name}({tangled_value(edit rng, depth - 1, counters)})"
   }
 
   (x, y) =
@@ -217,6 +225,10 @@ fn plain_value(edit rng: Rng, depth: Int) -> Text {
       "u[i]", "u[i]", "u[2 * i - 1]", "y[k, 2]", "w[k + 1]", "i", "h", "h", "g", "a0", "b0", "2",
       "0.1", "1e16", "1e200",
     ])
+  }
+
+  if rng.chance(0.06) {
+    return "{any_function(edit rng).name}({plain_value(edit rng, depth - 1)})"
   }
 
   (x, y) = (plain_value(edit rng, depth - 1), plain_value(edit rng, rng.below(depth)))
