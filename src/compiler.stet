@@ -1,13 +1,15 @@
 // Turns statements into instructions, and checks that each name is used as what it is.
 import ./expr { Expr, Operator, Series }
 import ./mistake { Mistake }
+import ./numbers { Numbers }
 import ./numeral { Numeral }
 import ./parser
 import ./program {
   Address, Arithmetic, Count, Figure, Given, Instruction, NamedSize, Operation, Place, Program,
   Site, SiteId, Subject, Test,
 }
-import ./syntax { Assignment, Condition, Input, Range, Statement }
+import ./syntax { Assignment, Condition, Input, Quantity, Range, Statement }
+import ./trig
 
 type Binding =
   | variable(Address)
@@ -15,12 +17,16 @@ type Binding =
   | whole(Address)  // a counter or a size
   | table_of(id: u32, rank: Int)
 
+// A formula that names its own `pi`, anywhere, has no built-in one.
+type Pi = unmentioned | built_in(first_line: Int) | own
+
 type Compiler {
   program: Program = Program {},
   scope: Map<Text, Binding> = Map(),      // the names that are sure to have a value here
   variables: Map<Text, Address> = Map(),  // so that both arms of an `if` use the same slot
   line: Int = 1,
   depth: Int = 0,
+  pi: Pi = :unmentioned,
 }
 
 pub fn compile(text: Str) -> Program {
@@ -59,6 +65,15 @@ fn Compiler.jump_here_from(edit self, at: Size) { @program.code[at] = :jump(@her
 fn Compiler.declare(edit self, name: Str, binding: Binding) {
   if @scope.has(name) { fail @mistake("`{name}` is already in use") }
   @scope[name] = binding
+  if name != "pi" { return }
+  if @pi is :built_in(line) {
+    fail Mistake {
+      line,
+      message: "`pi` hasn't been set, since line {@line} names the formula's own",
+    }
+  }
+
+  @pi = :own
 }
 
 fn Compiler.lookup(self, name: Str) -> Binding {
@@ -73,11 +88,15 @@ fn Compiler.lookup(self, name: Str) -> Binding {
 // Expressions. Each returns the slot that will hold its value.
 
 fn Compiler.constant(edit self, number: Numeral) -> Address {
+  @given(number.text, numbers.single(number))
+}
+
+fn Compiler.given(edit self, text: Str, take number: Numbers) -> Address {
   slot = @new_slot()
-  site = @site(:given(number.text))
+  site = @site(:given(text))
   @program.givens.push(Given {
     destination: :slot(slot),
-    supply: :written(syntax.single(number)),
+    supply: :written(Quantity { shape: [], numbers: number }),
     site,
   })
 
@@ -96,7 +115,14 @@ fn Compiler.compute(
   to
 }
 
-fn Compiler.scalar(self, name: Str) -> Address {
+fn Compiler.is_built_in(self, name: Str) -> Bool { name == "pi" and @pi is not :own }
+
+fn Compiler.scalar(edit self, name: Str) -> Address {
+  if @is_built_in(name) {
+    if @pi is :unmentioned { @pi = :built_in(@line) }
+    return @given(name, numbers.irrational(trig.pi))
+  }
+
   match @lookup(name) {
     :variable(slot) | :input(slot) | :whole(slot) => slot
     :table_of(_, _) => fail @mistake("`{name}` is a table, so it needs an index")
@@ -196,11 +222,12 @@ fn Compiler.counted(edit self, expression: Expr) -> Address {
 }
 
 fn Compiler.index(edit self, expression: Expr) -> Address {
-  if expression.head is :name(name) and @lookup(name) is :whole(slot) { return slot }
+  if expression.head is :name(name) and @scope.get(name) is some(:whole(slot)) { return slot }
   @counted(expression)
 }
 
 fn Compiler.place(edit self, name: Str, cell: Expr) -> Place {
+  if @is_built_in(name) { fail @mistake("`{name}` isn't a table") }
   :table_of(table_id, rank) = @lookup(name) else fail @mistake("`{name}` isn't a table")
   if cell.parts.size != rank {
     fail @mistake("`{name}` takes {rank.with_noun("index", "indexes")}")

@@ -21,6 +21,26 @@ test complaint {
   `table t[t[1]]`                            => "line 1: `t` hasn't been set"
   `table t[1, 2, 3]`                         => "line 1: a table has one or two indexes"
   `a = 1 a[1] = 2`                           => "line 1: `a` isn't a table"
+  `a = 2 * pi show a, pi`                    => "none"
+  `a = pi[1]`                                => "line 1: `pi` isn't a table"
+  `if 1 < 2 { pi = 3 } show pi`              => "line 1: `pi` may not have been set, so set it earlier"
+  `for pi in 1..2 {} show pi`                => "line 1: `pi` hasn't been set"
   `a = 1 show a, a`                          => "line 1: `a` is shown twice"
   `while 1 < 2 { table t[1] }`               => "line 1: `input`, `table` and `show` can't be inside a loop or an `if`"
+}
+
+test "a formula that names its own pi, in any way, has no built-in one before that" {
+  naming = each(
+    "pi = 3.14",
+    "pi = pi + 1",
+    "if 1 > 2 \{ pi = 3 }",
+    "input pi",
+    "input x[pi]",
+    "table pi[2]",
+    "table pi = [3]",
+    "for pi in 1..2 \{}",
+    "a = sum(pi in 1..2: 1)",
+  )
+  expect complaint("half = pi / 2\nthird = pi / 3\n{naming}\nshow half")
+    == "line 1: `pi` hasn't been set, since line 3 names the formula's own"
 }

@@ -32,6 +32,9 @@ test outcome {
   `table t = [1, 1e100, -1e100] a = 0 for k in 1..3 { a = careful_sum(i in 1..3: t[i]) } show a` => "[1]"
   `table tan = [2, 5] sin = sin(1.57) a = tan[2] * tan (1) + sin show sin, a` => "[0.9999996829318346, 8.787038306206346]"
   `a = asin(2) b = acos(0.5) c = atan(1) d = cos(2^1024) show a, b, c, d` => "[NaN, 1.0471975511965979, 0.7853981633974483, NaN]"
+  `a = sin(pi) show a, pi`                                => "[1.2246467991473532e-16, 3.141592653589793]"
+  `pi = 3.14 a = 2 * pi show a`                           => "[6.28]"
+  `input x[n] a = x[pi] show a`                           => "line 1: `pi` is 3.141592653589793, which can't be used as a count or an index"
   `input x[n] a = x[n + 1] show a`                        => "line 1: `x[n + 1]` has the index 4, which is outside 1..3"
   `input y[n, m] y[1, 0] = 1 show n`                      => "line 1: `y[1, 0]` has the index 0, which is outside 1..2"
   `a = sum(i in 1..3 / 2: i) show a`                      => "line 1: `3 / 2` is 1.5, which can't be used as a count or an index"
@@ -46,6 +49,12 @@ test outcome {
 test "wide floats keep what doubles lose, and take their own branches" {
   text = `a = (1e30 + 0.1) - 1e30  if a > 0 { b = 1 } else { b = 2 }  show a, b`
   expect figures<F64>(text) == [0.0, 2.0] and figures<Wide>(text) == [0.1, 1.0]
+}
+
+test "wide floats have all 512 bits of pi" {
+  expect figures<Wide>(`a = pi - 3.141592653589793 b = sin(pi) * 2^510 show a, b`) is [a, b]
+    and a == 2.384626433832795e-16
+    and 0.0 < b.abs() <= 0.5
 }
 
 // Works out an expression straight from its tree.

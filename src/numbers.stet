@@ -120,3 +120,10 @@ pub fn single(number: Numeral) -> Numbers {
   builder.add(number.text, number.ordinary())
   builder.finished()
 }
+
+// A number that no digits can give, from the wide float that's nearest to it.
+pub fn irrational(value: Wide) -> Numbers {
+  var builder = Builder { is_whole: false }
+  builder.push_long(value.to_float(), value)
+  builder.finished()
+}

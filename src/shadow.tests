@@ -27,6 +27,7 @@ fn verdict(text: Str) -> Text {
 
 test verdict {
   `r = 1024 * 0.25 - 255 show r`                        => "exact"
+  `r = pi - 3.140625 show r`                            => "pi, by pi - 3.140625"
   `r = 2 * 0.1 show r`                                  => "0.1"
   `a = 1e9 + 1 / 3  r = 5 * (a - 1e9) + 1 - 0.5 show r` => "1e9 + 1 / 3, by a - 1e9"
   `a = 100000001 table t[2] t[2] = a * a  r = sqrt(t[2] + -1e16) show r` => "a * a, by t[2] + -1e16"
