@@ -4,6 +4,9 @@
 // carries a list of signed shares, one for each place in the formula whose rounding has reached it,
 // and the shares add up to its error. All passes of a loop add to the same share.
 import ./program { Arithmetic, SiteId }
+import ./quick_trig
+import ./trig { Function }
+import ./wide { Wide }
 
 // When a value has more shares than this, the smallest are pooled into one that has no single
 // origin.
@@ -18,7 +21,8 @@ const spared_shares = 8
 pub const unit_roundoff = F64.epsilon() / 2.0
 
 // A sum, left + right, that was `gain` times smaller than its operands, and so made their relative
-// errors that much larger. A gain of 1 stands for no cancellation.
+// errors that much larger. A gain of 1 stands for no cancellation. A call can do the same to its
+// operand, which is then `left`.
 pub data Cancellation { site: SiteId = 0, gain: F64 = 1.0, left: F64 = 0.0, right: F64 = 0.0 }
 
 // `culprit` is the cancellation that did the most to magnify the share.
@@ -229,7 +233,7 @@ pub fn Blame.add_rounding(edit self, origin: SiteId, amount: F64) {
   }
 }
 
-// Records that these shares have just been through a sum, whose true value is `total`.
+// Records that these shares have just been through a sum or a call, whose true value is `total`.
 pub fn Blame.pass_through(edit self, step: Cancellation, total: F64) {
   // It only finds culprits, and moves no blame.
   claim @shares.size == old @shares.size and every at, share in @shares {
@@ -268,7 +272,7 @@ inline fn weights(kind: Arithmetic, a: Pair, b: Pair, c: Pair) -> (F64, F64) {
     :negate => (-1.0, 0.0)
     :sqrt => (1.0 / (c.ordinary + c.shadow), 0.0)
     :abs => ((a.ordinary + a.shadow) / (c.ordinary + c.shadow), 0.0)
-    :call(_) => (0.0, 0.0)
+    :call(_) => panic("it takes `set_to_call`")
   }
 }
 
@@ -280,7 +284,8 @@ inline fn rounding(kind: Arithmetic, a: F64, b: F64, c: F64) -> F64 {
     :multiply => (-a).mul_add(b, c)
     :divide => c.mul_add(b, -a) / b
     :sqrt => if c == 0.0 { 0.0 } else { c.mul_add(c, -a) / (2.0 * c) }
-    :negate | :abs | :call(_) => 0.0
+    :negate | :abs => 0.0
+    :call(_) => panic("it takes `set_to_call`")
   }
 }
 
@@ -309,4 +314,55 @@ pub inline fn Blame.set_to_result(
   }
 
   @add_rounding(site, rounding(kind, a.ordinary, b.ordinary, c.ordinary))
+}
+
+// One value, and the whole of its shadow.
+pub data WidePair { ordinary: F64, shadow: Wide }
+
+// Sets this to the blame for a call's result c, from that for its operand a.
+pub fn Blame.set_to_call(
+  edit self,
+  function: Function,
+  site: SiteId,
+  a: WidePair,
+  c: WidePair,
+  earlier: Blame,
+) {
+  given = wide.from_float(a.ordinary)
+  unrounded = if given == a.shadow { c.shadow } else { trig.in_wide(function, given) }
+  (rise, run) = (unrounded.subtract(c.shadow), given.subtract(a.shadow))
+
+  // The slope between the two values passes on the whole error, however large. If they're so close
+  // that it would be lost in the shadow's rounding, the derivative is as good.
+  weight = if is_slight(rise, c.shadow, 400) and is_slight(run, wide.from_float(1.0), 200) {
+    derivative(function, a.ordinary, c.ordinary)
+  } else {
+    rise.divide(run).to_float()
+  }
+
+  @combine(earlier, weight, earlier, 0.0)
+  gain = (weight * a.shadow.divide(c.shadow).to_float()).abs()
+  @pass_through(Cancellation { site, gain, left: a.ordinary }, c.shadow.to_float())
+  @add_rounding(site, unrounded.shortfall(c.ordinary))
+}
+
+fn is_slight(part: Wide, whole: Wide, bits: Int) -> Bool {
+  part.kind is :zero or part.divide(whole).to_float().abs() < (1.0).ldexp(-bits)
+}
+
+// Returns how many times larger a call makes a slight relative error in its operand.
+pub fn gain_of_call(function: Function, a: F64) -> F64 {
+  c = quick_trig.in_double(function, a)
+  (derivative(function, a, c) * a / c).abs()
+}
+
+fn derivative(function: Function, a: F64, c: F64) -> F64 {
+  match function {
+    :sin => quick_trig.in_double(:cos, a)
+    :cos => -quick_trig.in_double(:sin, a)
+    :tan => 1.0 + c * c
+    :asin => 1.0 / ((1.0 - a) * (1.0 + a)).sqrt()
+    :acos => -1.0 / ((1.0 - a) * (1.0 + a)).sqrt()
+    :atan => 1.0 / (1.0 + a * a)
+  }
 }

@@ -88,12 +88,18 @@ fn erring(edit rng: Rng, power: Int, origin: SiteId) -> Evidence {
 
 fn Evidence.pair(self) -> Pair { Pair { ordinary: @ordinary, shadow: @shadow.to_float() } }
 
+fn Evidence.wide_pair(self) -> WidePair { WidePair { ordinary: @ordinary, shadow: @shadow } }
+
 // With the proof of `merge`, this is why a whole formula's shares add up.
 test "one operation's shares add up to its error" (seed: u64, kind: Arithmetic) {
-  if kind is :call(_) { return }
   var rng = random.new(seed)
   for _ in 0..100 {
-    power = rng.between(-200, 200)
+    power = if kind is :call(_) and rng.chance(0.7) {
+      rng.between(-3, 4)
+    } else {
+      rng.between(-200, 200)
+    }
+
     a = erring(edit rng, power, 0)
     b = erring(edit rng, if rng.chance(0.5) { power } else { rng.between(-200, 200) }, 1)
     var c = Evidence {
@@ -103,7 +109,28 @@ test "one operation's shares add up to its error" (seed: u64, kind: Arithmetic) 
     }
 
     if c.ordinary.is_nan() or c.shadow.kind is :nan { continue }  // the root of a negative number
-    c.blame.set_to_result(kind, 2, [a.pair(), b.pair(), c.pair()], a.blame, b.blame)
+    if kind is :call(function) {
+      c.blame.set_to_call(function, 2, a.wide_pair(), c.wide_pair(), a.blame)
+    } else {
+      c.blame.set_to_result(kind, 2, [a.pair(), b.pair(), c.pair()], a.blame, b.blame)
+    }
+
     expect c.untraced().abs() <= 1e-13 * c.blame.shares.sum(share => share.amount.abs())
   }
+}
+
+// The operand's two shares add up to 0, so there's no slope between its two values to go by.
+test "shares that offset each other pass through a call as a lone one would" (function: Function) {
+  (x, error) = (0.625, (1.0).ldexp(-80))
+  weights = [0.0, error].map(gap => {
+    var earlier = Blame {}, found = Blame {}
+    earlier.add_rounding(0, error)
+    earlier.add_rounding(1, gap - error)
+    a = WidePair { ordinary: x, shadow: wide.from_float(x).subtract(wide.from_float(gap)) }
+    c = WidePair { ordinary: x.apply(:call(function), x), shadow: trig.in_wide(function, a.shadow) }
+    found.set_to_call(function, 2, a, c, earlier)
+    found.shares[0].amount / error
+  })
+
+  expect weights[0].is_near(weights[1], 1e-14) and weights[0].abs() > 0.5
 }

@@ -7,6 +7,7 @@ import ./evidence { Evidence, Incident, Parting, Trace }
 import ./layout { Layout }
 import ./machine { Event, Precision }
 import ./program { Arithmetic, Count, Operation, Program, SiteId, Test }
+import ./trig { Function }
 import ./wide { Wide }
 
 // `near` is the double nearest to `value`.
@@ -96,10 +97,14 @@ inline fn Cell.is_in_range(self, ordinary: F64) -> Bool {
     and (@value.kind is :zero or F64.smallest_normal() <= @near.abs() <= F64.max_value())
 }
 
-// Notes a result that's out of range, unless an operand already was.
+// Notes a result that's out of range, unless an operand already was. A call that gives NaN where
+// the shadow doesn't is always noted.
 fn Shadow.leave_range(edit self, operation: Operation, ordinary: [F64]) {
   operands = [operation.left, operation.right]
-  if not operands.all(at => @cells[at].is_in_range(ordinary[at])) { return }
+  is_lone_nan = operation.kind is :call(_)
+    and ordinary[operation.to].is_nan()
+    and @cells[operation.to].value.kind is not :nan
+  if not is_lone_nan and not operands.all(at => @cells[at].is_in_range(ordinary[at])) { return }
   if not @is_first_at(operation.site) { return }
 
   (left, right) = (@evidence(operation.left, ordinary), @evidence(operation.right, ordinary))
@@ -116,7 +121,12 @@ fn Shadow.compute(edit self, operation: Operation, ordinary: [F64]) {
   b = Pair { ordinary: ordinary[right], shadow: @cells[right].near }
   c = Pair { ordinary: ordinary[operation.to], shadow: value.to_float() }
 
-  (left_weight, right_weight) = weights(operation.kind, a, b, c)
+  (left_weight, right_weight) = if operation.kind is :call(function) {
+    (slope(function, a.ordinary, @cells[left].value), 0.0)
+  } else {
+    weights(operation.kind, a, b, c)
+  }
+
   @scratch.combine(@cells[left].blame, left_weight, @cells[right].blame, right_weight)
   if operation.kind is :add | :subtract {
     gain = max(a.shadow.abs(), b.shadow.abs()) / c.shadow.abs()
@@ -128,6 +138,9 @@ fn Shadow.compute(edit self, operation: Operation, ordinary: [F64]) {
     }
 
     @scratch.pass_through(step, c.shadow)
+  } else if operation.kind is :call(_) {
+    gain = (left_weight * @cells[left].value.divide(value).to_float()).abs()
+    @scratch.pass_through(Cancellation { site: operation.site, gain, left: a.ordinary }, c.shadow)
   }
 
   @scratch.add_rounding(
@@ -153,7 +166,27 @@ inline fn weights(kind: Arithmetic, a: Pair, b: Pair, c: Pair) -> (F64, F64) {
     :negate => (-1.0, 0.0)
     :sqrt => (1.0 / (c.ordinary + c.shadow), 0.0)
     :abs => ((a.ordinary + a.shadow) / (c.ordinary + c.shadow), 0.0)
-    :call(_) => (0.0, 0.0)
+    :call(_) => panic("it has a `slope`")
+  }
+}
+
+// The slope between a call's two results, or its derivative if the shadow can hardly tell them
+// apart.
+fn slope(function: Function, a: F64, shadow: Wide) -> F64 {
+  (given, result) = (wide.from_float(a), trig.in_wide(function, shadow))
+  (rise, run) = (trig.in_wide(function, given).subtract(result), given.subtract(shadow))
+  is_level = rise.kind is :zero or rise.divide(result).to_float().abs() < (1.0).ldexp(-400)
+  if not (is_level and run.to_float().abs() < (1.0).ldexp(-200)) {
+    return rise.divide(run).to_float()
+  }
+
+  match function {
+    :sin => a.apply(:call(:cos), a)
+    :cos => -a.apply(:call(:sin), a)
+    :tan => 1.0 + a.apply(:call(:tan), a).powi(2)
+    :asin => 1.0 / ((1.0 - a) * (1.0 + a)).sqrt()
+    :acos => -1.0 / ((1.0 - a) * (1.0 + a)).sqrt()
+    :atan => 1.0 / (1.0 + a * a)
   }
 }
 
@@ -165,7 +198,9 @@ inline fn rounding(kind: Arithmetic, a: F64, b: F64, c: F64) -> F64 {
     :multiply => (-a).mul_add(b, c)
     :divide => c.mul_add(b, -a) / b
     :sqrt => if c == 0.0 { 0.0 } else { c.mul_add(c, -a) / (2.0 * c) }
-    :negate | :abs | :call(_) => 0.0
+    :negate | :abs => 0.0
+    :call(function) =>
+      wide.from_float(c).subtract(trig.in_wide(function, wide.from_float(a))).to_float()
   }
 }
 

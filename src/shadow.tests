@@ -36,6 +36,15 @@ test verdict {
   `r = (1000.1 - 1000) + 1048576 / 3 show r`            => "1000.1 - 1000 + 1048576 / 3"
   // No one pass cancels much.
   `r = 1024.1 d = 512 for i in 1..10 { r = r - d  d = d / 2 } show r` => "1024.1, by r - d"
+  `r = sin(1) show r`                                   => "sin(1)"
+  `r = 1 - cos(1 / 1024) show r`                        => "cos(1 / 1024), by 1 - cos(1 / 1024)"
+  `r = cos(1.57) show r`                                => "1.57, by cos(1.57)"
+  `r = acos(0.9999999) show r`                          => "0.9999999, by acos(0.9999999)"
+  `r = tan(pi / 2) show r`                              => "pi, by tan(pi / 2)"
+  `r = acos(1 - 1e-20) show r`                          => "1 - 1e-20, by acos(1 - 1e-20)"
+  // The call hides what the cancellation magnified, or magnifies it far less.
+  `r = cos((1000.1 - 1000) / 1024) show r`              => "cos((1000.1 - 1000) / 1024)"
+  `r = cos((1000.1 - 1000) * 15) show r`                => "1000.1, by 1000.1 - 1000"
   // The error in `a` cancels itself.
   `a = 1000.1 r = (a - a) + 1 / 3 show r`               => "1 / 3"
 }
@@ -66,6 +75,11 @@ test "the shares add up to the error" {
     "abs(a)",
     "sqrt(abs(a))",
     "a^5",
+    "sin(a) * cos(9 * b)",
+    "tan(a) + atan(1e9 * b)",
+    "asin(a / 3) - acos(b / 3)",
+    "sin(1e30 * a)",
+    "a * (sin(1 / 2^70) - 1 / 2^70)",
     "careful_sum(i in 1..9: a / i + b)",
   )
   for a in operands {
@@ -109,6 +123,9 @@ test incidents {
   `table t[2] a = t[1e16 + 1 - 1e16 + 1]`              => "1e16 + 1 - 1e16 + 1 counted x1"
   `table t[2] a = t[0.1 * 10]`                         => ""
   `a = 2 * (1 / (1e16 + 1 - 1e16))`                    => "1 / (1e16 + 1 - 1e16) gave Infinity x1"
+  `a = 2 * acos(0.1 * 3 / 0.3)`                        => "acos(0.1 * 3 / 0.3) gave NaN x1"
+  `for i in 1..9 { a = sin(i / (1e16 + 1 - 1e16)) }`   => "i / (1e16 + 1 - 1e16) gave Infinity x9; sin(i / (1e16 + 1 - 1e16)) gave NaN x9"
+  `a = sin(1 / 0)`                                     => "1 / 0 gave Infinity x1"
   `a = 1e-200 * 1e-200 * 2`                            => "1e-200 * 1e-200 gave 0 x1"
 }
 

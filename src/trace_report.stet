@@ -16,7 +16,7 @@ const sound_digits = 15.0
 const least_share = 0.01
 const max_listed_shares = 10
 
-// A cancellation isn't named unless it magnified a share by this much.
+// A cancellation or a call isn't named unless it magnified a share by this much.
 const least_gain = 4.0
 
 // How both `run` and `trace` print a figure.
@@ -114,7 +114,7 @@ fn own_path_line(path: OwnPath, figure: Size, ordinary: F64) -> Text {
   "Taking its own branches, the shadow {outcome}."
 }
 
-// Lists the shares of an error, under the cancellations that magnified them.
+// Lists the shares of an error, under the cancellations and calls that magnified them.
 fn explain(edit out: Text, program: Program, evidence: Evidence) {
   error = evidence.error()
   if error == 0.0 or not error.is_finite() { return }
@@ -207,14 +207,23 @@ fn is_shadow_noise(evidence: Evidence) -> Bool {
 
 fn cancellation(program: Program, culprit: Cancellation) -> Text {
   site = program.sites[culprit.site]
-  at_once = max(culprit.left.abs(), culprit.right.abs()) / (culprit.left + culprit.right).abs()
-  gain = culprit.gain.max_ignoring_nan(at_once)
-  lost = if gain < 1e16 { "about {gain.log10().to_fixed(1)} digits" } else { "every digit" }
-  sign = if culprit.right < 0.0 { "-" } else { "+" }
-  var out = "  Line {site.line}: {quoted(site.source())} cancels {lost}, in\n"
-  out.add("      {culprit.left} {sign} {culprit.right.abs()}\n")
+  (effect, working) = if site.subject is :value(expression) and expression.head is :call(function) {
+    at_once = blame.gain_of_call(function, culprit.left)
+    ("loses {lost_digits(culprit, at_once)}", "{function.name}({culprit.left})")
+  } else {
+    at_once = max(culprit.left.abs(), culprit.right.abs()) / (culprit.left + culprit.right).abs()
+    sign = if culprit.right < 0.0 { "-" } else { "+" }
+    ("cancels {lost_digits(culprit, at_once)}", "{culprit.left} {sign} {culprit.right.abs()}")
+  }
+
+  var out = "  Line {site.line}: {quoted(site.source())} {effect}, in\n      {working}\n"
   out.add("    It magnified these shares of the error:\n")
   out
+}
+
+fn lost_digits(culprit: Cancellation, at_once: F64) -> Text {
+  gain = culprit.gain.max_ignoring_nan(at_once)
+  if gain < 1e16 { "about {gain.log10().to_fixed(1)} digits" } else { "every digit" }
 }
 
 fn share_line(fraction: F64, cause: Str) -> Text {

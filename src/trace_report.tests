@@ -26,6 +26,30 @@ test "it points to the subtraction, and to the rounding that it magnified" {
     """
 }
 
+test "it points to a call that magnified a share, as it does to a subtraction" {
+  expect report("phi = 1.57\nr = cos(phi)\nshow r").starts_with("""
+    r = 0.0007963267107332633
+      The shadow gives 0.0007963267107333255: 13.1 of 16 digits agree (relative error 7.8e-14).
+      Line 2: `cos(phi)` loses about 3.3 digits, in
+          cos(1.57)
+        It magnified these shares of the error:
+          +100%  line 1, reading `1.57`
+
+    """)
+}
+
+test "a call's own rounding can be blamed, and so can that of pi" {
+  expect report("c = cos(1 / 1024)\nr = 1 - c\nshow r")
+    .contains("+100%  line 1, rounding `cos(1 / 1024)`")
+  expect report("r = sin(pi) show r").contains("+100%  line 1, reading `pi`")
+}
+
+test "a call that gives NaN where the shadow doesn't is named" {
+  expect report("c = 0.1 * 3 / 0.3 - 1e-30\nr = asin(c)\nshow r").contains(
+    "Line 2: `asin(c)` leaves the range of ordinary numbers, giving NaN where the shadow has 1.57"
+  )
+}
+
 test "a branch that parts is explained, and the figure is judged on both paths" {
   text = report("margin = 1e16 + 1 - 1e16\nif margin > 0.5 \{ r = 1 } else \{ r = 2 }\nshow r")
   expect text.contains("Taking its own branches, the shadow gives 1: 0.0 of 16 digits agree")

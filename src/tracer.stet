@@ -199,7 +199,7 @@ inline fn Tracer.enter_result(
   right: Id,
 ) -> Id {
   (id, is_in_range) = @ledger.compute(kind, ledger.label_of(kind, site), left, right)
-  if not is_in_range and @is_shadow { @leave_range(site, [left, right], id) }
+  if not is_in_range and @is_shadow { @leave_range(kind, site, [left, right], id) }
   id
 }
 
@@ -219,12 +219,16 @@ fn Tracer.evidence(edit self, ids: [Id]) -> List<Evidence> {
   })
 }
 
-// Notes a result that's out of range, unless an operand already was.
-fn Tracer.leave_range(edit self, site: SiteId, operands: [Id; 2], result: Id) {
-  if not operands.all(id => @ledger.is_in_range(id)) or not @is_first_at(site) { return }
+// Notes a result that's out of range, unless an operand already was. A call that gives NaN where
+// the shadow doesn't is always noted.
+fn Tracer.leave_range(edit self, kind: Arithmetic, site: SiteId, operands: [Id; 2], result: Id) {
+  pair = @ledger.pair(result)
+  is_lone_nan = kind is :call(_) and pair.ordinary.is_nan() and not pair.shadow.is_nan()
+  is_news = is_lone_nan or operands.all(id => @ledger.is_in_range(id))
+  if not is_news or not @is_first_at(site) { return }
   [left, right] = @evidence(operands) else panic("there are two operands")
   @incidents[site] = Incident {
-    parting: :range(@ledger.pair(result).ordinary, @ledger.value(result)),
+    parting: :range(pair.ordinary, @ledger.value(result)),
     evidence: if right.digits() < left.digits() { right } else { left },
   }
 }
