@@ -389,7 +389,59 @@ fn Compiler.show(edit self, name: Str) {
     fail @mistake("`{name}` is shown twice")
   }
 
-  slot = @new_slot()
-  @emit(:move(slot, @scalar(name)))
-  @program.figures.push(Figure { name, slot })
+  figure = if @scope.get(name) is some(:table_of(id, rank)) {
+    Figure { name, home: :table_id(@copy_of_table(id, name)), rank }
+  } else {
+    Figure { name, home: :slot(@copy_of(@scalar(name))) }
+  }
+
+  @program.figures.push(figure)
+}
+
+fn Compiler.copy_of(edit self, from: Address) -> Address {
+  to = @new_slot()
+  @emit(:move(to, from))
+  to
+}
+
+// Makes a table that has no name, and fills it from this one, a column at a time.
+fn Compiler.copy_of_table(edit self, from: u32, name: Str) -> u32 {
+  (one, site) = (@constant(numeral.whole(1)), @site(:value(expr.named(name))))
+  sizes = @sizes_of(from)
+  (to, rows, columns) = (@program.table_count, sizes[0], sizes.get(1) else one)
+  @program.table_count += 1
+  @emit(:allocate(Place { table_id: to, row: rows, column: columns, site }))
+
+  // A table with no rows may have any number of columns.
+  guard = @reserve()
+  across = @open_count(one, columns)
+  down = @open_count(one, rows)
+  cell = Place { table_id: from, row: down.counter, column: across.counter, site }
+  value = @new_slot()
+  @emit(:load(value, cell))
+  @emit(:store(Place { ..cell, table_id: to }, value))
+  @close_loop(down)
+  @close_loop(across)
+  has_rows = Test { relation: :at_least, left: rows, right: one, site }
+  @program.code[guard] = :branch(has_rows, guard + 1, @here())
+  to
+}
+
+// The ends are copied, since a plan takes whatever works out a loop's end to be the loop's alone.
+fn Compiler.open_count(edit self, first: Address, last: Address) -> OpenLoop {
+  OpenLoop { counter: @copy_of(first), last: @copy_of(last), step: 1, start: @reserve() }
+}
+
+// Returns slots that hold the table's number of rows, and of columns unless that's sure to be 1.
+fn Compiler.sizes_of(edit self, id: u32) -> List<Address> {
+  for instruction in @program.code {
+    if instruction is :allocate(place) and place.table_id == id { return [place.row, place.column] }
+  }
+
+  given = @program.givens.first_where(each => each.destination == :table_id(id))
+    else panic("a table that isn't made is given")
+  match copy given.supply {
+    :written(quantity) => quantity.shape.map(size => @constant(numeral.whole(size)))
+    :input(_, sizes) => sizes.map(size => size.slot)
+  }
 }

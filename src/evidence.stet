@@ -2,6 +2,7 @@
 import ./accuracy
 import ./blame { Blame }
 import ./program { SiteId }
+import ./shown { Shape }
 import ./wide { Wide }
 
 // One value, as each precision has it.
@@ -23,7 +24,8 @@ pub type Parting =
 pub data Incident { parting: Parting, evidence: Evidence, times: Int = 1 }
 
 pub data Trace {
-  figures: List<Evidence>,
+  figures: List<Evidence>,  // with one for each cell of a table
+  shapes: List<Shape>,
   incidents: Map<SiteId, Incident>,
   operations: Int,
   steps: Int,

@@ -11,6 +11,7 @@ import ./notebook { Notebook }
 import ./plan { Access, Edge, Loop, Plan, Register, Work }
 import ./program { Address, Place, Program }
 import ./quick_trig
+import ./shown { Shape }
 import ./syntax { Relation }
 import ./squad { Row, Scaled, Squad, row_of, width }
 import ./trig { Function }
@@ -361,7 +362,7 @@ fn Run.scatter(edit self, place: Place, from: Address) {
 }
 
 // A table is made outside any block, so the first lane is active.
-fn Run.allocate(edit self, place: Place) {
+fn Run.allocate(edit self, place: Place, program: Program) {
   (rows, columns) = (@cells[place.row], @cells[place.column])
   alike = lanes_where(lane => rows[lane] == rows[0] and columns[lane] == columns[0])
   if (@progress.active & alike) != @progress.active { fail Stop.uneven }
@@ -371,6 +372,7 @@ fn Run.allocate(edit self, place: Place) {
 
   // One side may be enormous if the other is 0, and then no index is in range.
   size = whole(rows[0] * columns[0])
+  if program.is_too_large_to_show(place.table_id, size) { fail Stop.failed }
   @grids[place.table_id] = if size == 0 {
     Grid {}
   } else {
@@ -428,10 +430,10 @@ fn Run.end_pass(edit self, counting: Loop, body: Edge) {
 }
 
 // Takes a step that `advance` doesn't, and returns false if it's the last.
-fn Run.take_rare_step(edit self, step: plan.Step) -> Bool {
+fn Run.take_rare_step(edit self, step: plan.Step, program: Program) -> Bool {
   match step {
     :scatter(place, from) => @scatter(place, from)
-    :allocate(place) => @allocate(place)
+    :allocate(place) => @allocate(place, program)
     :enter_counted(counting, exit) => {
       @members[counting.counter] = @progress.active
       @regroup(counting, @progress.next + 1, exit)
@@ -472,7 +474,7 @@ fn Run.recall(edit self, program: Program, found: notebook.Footprint, notes: Not
   true
 }
 
-pub data Outcome { figures: List<F64>, steps: Int, largest_table: Int }
+pub data Outcome { figures: List<F64>, shapes: List<Shape>, steps: Int, largest_table: Int }
 
 // `at_mark` is given each open and close, and returns the step to go on from.
 inline fn run_together(
@@ -501,17 +503,19 @@ inline fn run_together(
     step = planned.code[run.progress.next]
     if step is :open(_, _) | :close(_) {
       run.progress.next = at_mark(edit run, step)
-    } else if not run.take_rare_step(step) {
+    } else if not run.take_rare_step(step, program) {
       break
     }
   }
 
   largest_table = run.grids.map(grid => grid.size()).max() else 0
+  shown_cells = shown.cells(program, run.grids)
   List.filled_by(crew.hulls.size, lane => {
     steps = run.progress.steps[lane] + planned.steps
     if steps > max_steps[lane] { fail Stop.failed }
     Outcome {
-      figures: program.figures.map(figure => run.cells[figure.slot][lane]),
+      figures: shown_cells.map(cell => run.cells[cell][lane]),
+      shapes: shown.shapes(program, run.grids),
       steps,
       largest_table,
     }

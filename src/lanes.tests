@@ -14,6 +14,7 @@ fn plain(program: Program, hulls: [Hull], max_steps: [Int]) -> List<Outcome>? {
     if not last.is_finished(program) { return none }
     outcomes.push(Outcome {
       figures: last.figures(program),
+      shapes: last.shapes(program),
       steps: last.steps,
       largest_table: last.largest_table(),
     })
@@ -22,9 +23,14 @@ fn plain(program: Program, hulls: [Hull], max_steps: [Int]) -> List<Outcome>? {
   outcomes
 }
 
-fn exactly(outcomes: List<Outcome>?) -> List<(List<u64>, Int, Int)>? {
+fn exactly(outcomes: List<Outcome>?) -> List<(List<u64>, List<Shape>, Int, Int)>? {
   (try outcomes).map(
-    outcome => (outcome.figures.map(x => x.bits()), outcome.steps, outcome.largest_table)
+    outcome => (
+      outcome.figures.map(x => x.bits()),
+      outcome.shapes,
+      outcome.steps,
+      outcome.largest_table,
+    )
   )
 }
 
@@ -70,6 +76,9 @@ test "lanes agree with plain runs at the edges of the language" {
     `table t[1e15, 0] r = t[1, 1]`,
     `table t[65536, 65536]`,
     `table t[p - 2]`,
+    `table t[1e15, 0] table u[0, 1e15] show t, u`,
+    `table t[p, 3 - p] t[p, 1] = p show t`,
+    `table t[9999 + p] show t`,
     `input keel`,
   )
   expect_same("input p  r = 0  {text}  show r", [hull.parse("p = 1"), hull.parse("p = 2")])
@@ -81,7 +90,7 @@ test "sisters read a large table from their model's" {
   hulls = [model] + List.filled_by(6, at => shipyard.sister(model, at))
   change = each("", "x[2] = 5")
   expect_same(
-    "input p, x[n] {change} r = sum(i in 1..n - 1: x[i] * x[p])  s = x[1]  u = x[n]  show r, s, u",
+    "input p, x[n] {change} r = sum(i in 1..n - 1: x[i] * x[p])  s = x[1]  u = x[n]  show r, s, u, x",
     hulls,
   )
 }

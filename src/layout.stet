@@ -74,6 +74,12 @@ fn Layout.add_table(edit self, id: u32, quantity: Quantity) -> Size {
 // Where a table is among a runner's cells.
 pub data Grid { start: Size = 0, rows: u32 = 0, columns: u32 = 0 }
 
+// One side of an empty table may be enormous, so it's taken to have no rows and no columns.
+pub fn Extent.grid(self) -> Grid {
+  if @rows == 0 or @columns == 0 { return Grid {} }
+  Grid { start: @start, rows: u32(@rows), columns: u32(@columns) }
+}
+
 pub inline fn Grid.has(self, row: Int, column: Int) -> Bool {
   1 <= row <= @rows and 1 <= column <= @columns
 }

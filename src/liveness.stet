@@ -7,7 +7,10 @@ pub fn needed_at(program: Program, slots: [Address], places: [Size]) -> Map<Size
   end = program.code.size
   var readers = List.filled(program.slot_count, List<Size>())
   var ways_in = List.filled(end + 1, List<Size>())
-  for figure in program.figures { readers[figure.slot].push(end) }
+  for figure in program.figures {
+    if figure.home is :slot(slot) { readers[slot].push(end) }
+  }
+
   for at, instruction in program.code {
     instruction.each_read(slot => readers[slot].push(at))
     (first, second) = instruction.onward(at)

@@ -2,9 +2,10 @@
 import ./layout { Extent, Layout }
 import ./mistake { Mistake }
 import ./numbers { Numbers }
-import ./program { Arithmetic, Count, Operation, Place, Program, SiteId, Test }
+import ./program { Arithmetic, Count, Operation, Place, Program, SiteId, Test, max_shown_cells }
 import ./quick_trig
 import ./rounding
+import ./shown { Shape }
 import ./syntax { Relation }
 import ./trig
 import ./wide { Wide }
@@ -111,7 +112,15 @@ pub fn Machine.largest_table(self) -> Int {
 }
 
 pub fn Machine.figures(self, program: Program) -> List<N> {
-  program.figures.map(figure => @cells[figure.slot])
+  @shown_cells(program).map(cell => @cells[cell])
+}
+
+pub fn Machine.shown_cells(self, program: Program) -> List<Size> {
+  shown.cells(program, @tables.map(extent => extent.grid()))
+}
+
+pub fn Machine.shapes(self, program: Program) -> List<Shape> {
+  shown.shapes(program, @tables.map(extent => extent.grid()))
 }
 
 inline fn Machine.step(edit self, program: Program) -> Event {
@@ -185,6 +194,11 @@ fn Machine.allocate(edit self, place: Place, program: Program) -> Event {
 
   if i128(rows) * columns > u32.max_value() {
     fail mistake(program, place.site, "has more cells than can be held in memory")
+  }
+
+  if program.is_too_large_to_show(place.table_id, rows * columns) {
+    (cells, most) = ((rows * columns).with_commas(), max_shown_cells.with_commas())
+    fail mistake(program, place.site, "has {cells} cells, but at most {most} can be shown")
   }
 
   @tables[place.table_id] = Extent { start: @cells.size, rows, columns }

@@ -35,6 +35,9 @@ test outcome {
   `a = sin(pi) show a, pi`                                => "[1.2246467991473532e-16, 3.141592653589793]"
   `pi = 3.14 a = 2 * pi show a`                           => "[6.28]"
   `input x[n] a = x[pi] show a`                           => "line 1: `pi` is 3.141592653589793, which can't be used as a count or an index"
+  `input x[n], y[n, m] y[2, 1] = 9 show x, y y[1, 1] = 7 x[1] = 7` => "[0, 10, 30, 1, 2, 9, 4, 5, 6]"
+  `n = 2 table t[n, n + 1] n = 5 t[2, 1] = 4 show t, n`   => "[0, 0, 0, 4, 0, 0, 5]"
+  `table t = [[1, 2, 3], [4, 5, 6]] table u[0, 1e15] table v[1e15, 0] show u, t, v` => "[1, 2, 3, 4, 5, 6]"
   `input x[n] a = x[n + 1] show a`                        => "line 1: `x[n + 1]` has the index 4, which is outside 1..3"
   `input y[n, m] y[1, 0] = 1 show n`                      => "line 1: `y[1, 0]` has the index 0, which is outside 1..2"
   `a = sum(i in 1..3 / 2: i) show a`                      => "line 1: `3 / 2` is 1.5, which can't be used as a count or an index"

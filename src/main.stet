@@ -10,6 +10,7 @@ import ./layout
 import ./machine
 import ./mistake { Mistake }
 import ./shipyard
+import ./shown
 import ./trace_report
 
 // Finds where a formula loses its digits, by running it beside a 512-bit float.
@@ -60,9 +61,13 @@ fn HullChoice.read(self) -> Hull {
 
 fn run(text: Str, inputs: Hull) -> Text {
   program = compiler.compile(text)
-  values = machine.run<F64>(program, layout.of(program, inputs)).figures(program)
+  finished = machine.run<F64>(program, layout.of(program, inputs))
+  labels = shown.labels(program, finished.shapes(program))
   var lines = ""
-  for at, figure in program.figures { lines.add(trace_report.figure_line(figure.name, values[at])) }
+  for at, value in finished.figures(program) {
+    lines.add(trace_report.figure_line(labels[at], value))
+  }
+
   lines
 }
 

@@ -355,3 +355,156 @@ test "a mistake on the given hull, or on a made-up one, stops improve" with scen
     }
   })
 }
+
+const barge = "beam = 12.0  draught = 4.5  kg = 4.1"
+
+// Checks that `trace` has the same lines as `run`, in the same order.
+fn expect_printed(formula: Str, lines: Str) {
+  with_tool(() => {
+    write_file("barge", barge)
+    write_file("f", formula)
+    expect run_command("run f --hull barge") == CommandResult { exit_code: 0, stdout: lines }
+    traced = run_command("trace f --hull barge").stdout
+    expect traced.lines().filter(line => line.contains(" = ")) == lines.lines()
+  })
+}
+
+test "a table is shown cell by cell, as it was at that point" with scenarios {
+  expect_printed(
+    """
+      input beam, draught, kg
+      bm = beam^2 / (12 * draught)
+      gm = draught / 2 + bm - kg
+      table gz[4]
+      table kn[2, 2]
+      table spare[0]
+      for k in 1..4 \{
+        phi = (k - 1) * 10 * pi / 180
+        gz[k] = sin(phi) * (gm + bm / 2 * tan(phi)^2)
+      }
+      for i in 1..2 \{ for j in 1..2 \{ kn[i, j] = i * cos(j) } }
+      loll = atan(sqrt(2 * 0.1 / bm)) * 180 / pi
+      show gm, gz, spare, kn, loll
+      gz[2] = 99
+      """,
+    """
+      gm = 0.8166666666666664
+      gz[1] = 0
+      gz[2] = 0.1490112530118722
+      gz[3] = 0.33972830348032856
+      gz[4] = 0.6305555555555553
+      kn[1, 1] = 0.5403023058681398
+      kn[1, 2] = -0.4161468365471424
+      kn[2, 1] = 1.0806046117362795
+      kn[2, 2] = -0.8322936730942848
+      loll = 15.315576852808087
+
+      """,
+  )
+}
+
+test "angles at the edges are rounded once" with scenarios {
+  expect_printed(
+    """
+      table e[14]
+      e[1] = sin(pi)
+      e[2] = tan(pi / 2)
+      e[3] = sin(1e22)
+      e[4] = cos(1.7976931348623157e308)
+      e[5] = tan(6381956970095103 * 2^797)
+      e[6] = sin(1e-300)
+      e[7] = 1 / sin(0 * -1)
+      e[8] = asin(-1)
+      e[9] = acos(-1)
+      e[10] = acos(0.9999999999999999)
+      e[11] = acos(1.0000000000000002)
+      e[12] = cos(1 / 0)
+      e[13] = atan(-1 / 0)
+      e[14] = acos(1)
+      show e
+      """,
+    """
+      e[1] = 1.2246467991473532e-16
+      e[2] = 16331239353195370
+      e[3] = -0.8522008497671888
+      e[4] = -0.9999876894265599
+      e[5] = -2133485385753704000
+      e[6] = 1e-300
+      e[7] = -Infinity
+      e[8] = -1.5707963267948966
+      e[9] = 3.141592653589793
+      e[10] = 1.4901161193847656e-8
+      e[11] = NaN
+      e[12] = NaN
+      e[13] = -1.5707963267948966
+      e[14] = 0
+
+      """,
+  )
+}
+
+test "the last bits of 30,000 calls add up as exactly rounded ones do" with scenarios {
+  set_time_limit(120s)
+  expect_printed(
+    """
+      table seen[6]
+      for i in 1..5000 \{
+        a = i / 5001
+        seen[1] = seen[1] + (sin(7 * a) * 2^60 + 2^69 - 2^69 - sin(7 * a) * 2^60)
+        seen[2] = seen[2] + (cos(7 * a) * 2^60 + 2^69 - 2^69 - cos(7 * a) * 2^60)
+        seen[3] = seen[3] + (tan(a) * 2^60 + 2^69 - 2^69 - tan(a) * 2^60)
+        seen[4] = seen[4] + (asin(a) * 2^60 + 2^69 - 2^69 - asin(a) * 2^60)
+        seen[5] = seen[5] + (acos(a) * 2^60 + 2^69 - 2^69 - acos(a) * 2^60)
+        seen[6] = seen[6] + (atan(7 * a) * 2^60 + 2^69 - 2^69 - atan(7 * a) * 2^60)
+      }
+      show seen
+      """,
+    """
+      seen[1] = -2987709.40625
+      seen[2] = -3581288.4375
+      seen[3] = 1892575.3125
+      seen[4] = -458823.5
+      seen[5] = -461628
+      seen[6] = 1828161.75
+
+      """,
+  )
+}
+
+test "the new words aren't reserved" with scenarios {
+  expect_printed(
+    """
+      pi = 3.14
+      table tan = [2, 5]
+      sin = sin(pi / 2)
+      mixed = tan[2] * tan(1) + sin
+      show pi, sin, tan, mixed
+      """,
+    """
+      pi = 3.14
+      sin = 0.9999996829318346
+      tan[1] = 2
+      tan[2] = 5
+      mixed = 8.787038306206346
+
+      """,
+  )
+}
+
+test "pi before the formula's own, or showing over 10,000 cells, is a mistake" with scenarios {
+  (formula, message) = each(
+    (
+      "half = pi / 2\npi = 3.14\nshow half",
+      "line 1: `pi` hasn't been set, since line 2 names the formula's own",
+    ),
+    (
+      "table kn[73, 137]\nshow kn",
+      "line 2: `kn` has 10,001 cells, but at most 10,000 can be shown",
+    ),
+  )
+  with_tool(() => {
+    write_file("f", formula)
+    expect run_command("{each("run", "trace")} f")
+      == CommandResult { exit_code: 1, stderr: "detective: f, {message}\n" }
+  })
+}

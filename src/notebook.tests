@@ -25,6 +25,11 @@ const original = """
 
 const inputs = "p = 0.01  q = 0.02  table x = [0.1, 0.2, 0.3]  table y = [0.7, 0.8, 0.9]"
 
+fn finished_in_wide(form: Program, memory: layout.Layout) -> shadow.OwnPath {
+  last = machine.run<Wide>(form, memory)
+  :finished(last.figures(form), last.shapes(form))
+}
+
 // Changes the original, and says if that changes its figures. Whether it does or not, each
 // precision has to get just what a plain run does, though it has the original's notes.
 fn is_changed_by(before: Str, after: Str) -> Bool {
@@ -40,12 +45,13 @@ fn is_changed_by(before: Str, after: Str) -> Bool {
   expect lanes.run(form, crew, [100_000], notes) == [
     lanes.Outcome {
       figures: plain.figures(form),
+      shapes: plain.shapes(form),
       steps: plain.steps,
       largest_table: plain.largest_table(),
     },
   ]
   expect shadow.own_path(form, memory, shadow.Effort {}, wide_notes)
-    == :finished(machine.run<Wide>(form, memory).figures(form))
+    == finished_in_wide(form, memory)
   plain.figures(form) != unchanged.figures
 }
 
@@ -92,8 +98,7 @@ test "wide floats don't skip a loop whose one fraction differs, however slightly
   form = compiler.compile("term = {each("0.3", "0.1 + 1e-150")}  {text}")
   memory = layout.of(form, hull.Hull {})
   expect notes.known_loops(form).size == 1
-  expect shadow.own_path(form, memory, shadow.Effort {}, notes)
-    == :finished(machine.run<Wide>(form, memory).figures(form))
+  expect shadow.own_path(form, memory, shadow.Effort {}, notes) == finished_in_wide(form, memory)
 }
 
 test "a loop that's run too often to keep its notes loses them, and the others keep theirs" {

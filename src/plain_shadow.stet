@@ -219,7 +219,7 @@ pub fn follow(program: Program, layout: Layout) -> Trace {
 
   claim if succeeds {
     machine.state_after<F64>(program, layout, result.steps) is some(last)
-      and has_figures(result, program, last.cells)
+      and has_figures(result, last.shown_cells(program), last.cells)
   }
 
   var shadow = Shadow.new(layout)
@@ -229,9 +229,10 @@ pub fn follow(program: Program, layout: Layout) -> Trace {
     Int.max_value(),
     (event, ordinary) => shadow.follow(event, ordinary),
   )
-  figures = program.figures.map(figure => shadow.evidence(figure.slot, finished.cells))
+  figures = finished.shown_cells(program).map(cell => shadow.evidence(cell, finished.cells))
   Trace {
     figures,
+    shapes: finished.shapes(program),
     incidents: shadow.incidents,
     operations: shadow.operations,
     steps: finished.steps,
@@ -239,9 +240,9 @@ pub fn follow(program: Program, layout: Layout) -> Trace {
   }
 }
 
-spec fn has_figures(found: Trace, program: Program, cells: [F64]) -> Bool {
-  found.figures.size == program.figures.size and every at, figure in program.figures {
-    figure.slot < cells.size and identical(found.figures[at].ordinary, cells[figure.slot])
+spec fn has_figures(found: Trace, places: [Size], cells: [F64]) -> Bool {
+  found.figures.size == places.size and every at, place in places {
+    place < cells.size and identical(found.figures[at].ordinary, cells[place])
   }
 }
 
@@ -249,6 +250,6 @@ spec fn has_figures(found: Trace, program: Program, cells: [F64]) -> Bool {
 pub proof fn figures_are_unchanged(program: Program, layout: Layout) {
   claim if follow(program, layout) returns found
       and machine.run<F64>(program, layout) returns plain {
-    has_figures(found, program, plain.cells)
+    has_figures(found, plain.shown_cells(program), plain.cells)
   }
 }

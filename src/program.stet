@@ -106,8 +106,10 @@ pub type Supply = written(Quantity) | input(Text, List<NamedSize>)
 // Numbers that are in memory before the program starts.
 pub data Given { destination: Destination, supply: Supply, site: SiteId }
 
-// A result that the formula shows.
-pub data Figure { name: Text, slot: Address }
+// A result that the formula shows, and where it's copied to. Its rank is how many indexes it takes.
+pub data Figure { name: Text, home: Destination, rank: Int = 0 }
+
+pub const max_shown_cells = 10_000
 
 pub data Program {
   code: List<Instruction> = [],
@@ -116,6 +118,10 @@ pub data Program {
   figures: List<Figure> = [],
   slot_count: Address = 0,
   table_count: u32 = 0,
+}
+
+pub fn Program.is_too_large_to_show(self, table_id: u32, cells: Int) -> Bool {
+  cells > max_shown_cells and @figures.any(figure => figure.home == :table_id(table_id))
 }
 
 // Returns the slot that the instruction sets, if it sets one.
@@ -153,7 +159,7 @@ pub fn Program.needs(self, slot: Address, from: Size) -> Bool {
 
     if replace(edit is_seen[at], true) { continue }
     if at == @code.size {
-      if @figures.any(figure => figure.slot == slot) { return true }
+      if @figures.any(figure => figure.home == :slot(slot)) { return true }
       continue
     }
 
@@ -202,7 +208,7 @@ pub spec fn Program.leads_to_read(self, slot: Address, from: Size, way: [Size]) 
 // The figures are read at the end.
 spec fn Program.reads_at(self, at: Int, slot: Address) -> Bool {
   instruction = @code.get(at)
-    else return at == @code.size and any figure in @figures { figure.slot == slot }
+    else return at == @code.size and any figure in @figures { figure.home == :slot(slot) }
   match instruction {
     :compute(operation) => slot == operation.left or slot == operation.right
     :move(_, from) => slot == from

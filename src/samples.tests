@@ -196,7 +196,9 @@ pub fn tangle(edit rng: Rng) -> List<Text> {
   size = one_of(edit rng, ["3", "m", "m", "p + 2"])
   start = "input a0, b0, p, q, y[n, m]  table t[{size}]  table w = [0.5, 1, -3, 0.7, 1e9]  a = a0  b = b0  c = 1.1"
   middle = List.filled_by(rng.between(1, 4), _ => tangled_statement(edit rng, 3))
-  [start] + middle + ["last = t[1] + t[2] + t[3]  show a, b, c, last"]
+  early = one_of(edit rng, ["", "", "  show w", "  show t, y"])
+  late = if early.ends_with("y") { "w" } else { one_of(edit rng, ["n", "t", "y"]) }
+  [start + early] + middle + ["last = t[1] + t[2] + t[3]  show a, b, {late}, c, last"]
 }
 
 // Returns a tangle with long loops, and the same with one part changed or added.

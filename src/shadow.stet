@@ -12,11 +12,12 @@ import ./mistake { Mistake }
 import ./notebook
 import ./plan { Plan }
 import ./program { Program }
+import ./shown { Shape }
 import ./tracer { Notes, Tracer }
 import ./wide { Wide }
 
 // The figures that wide floats reach when they choose their own branches.
-pub type OwnPath = finished(List<Wide>) | failed(Mistake) | too_long | too_large
+pub type OwnPath = finished(List<Wide>, List<Shape>) | failed(Mistake) | too_long | too_large
 
 // What the ordinary run took, which sets the limits on a run in wide floats alone.
 pub data Effort { steps: Int = 0, largest_table: Int = 0 }
@@ -48,7 +49,7 @@ pub fn follow(
   require stretch > 0
 
   claim if succeeds and machine.run<F64>(program, layout) returns plain {
-    result.0.has_figures(plain.figures(program))
+    result.0.has_figures(plain.figures(program)) and result.0.shapes == plain.shapes(program)
   }
 
   // It fails just when a plain run does, and with the same mistake.
@@ -113,7 +114,7 @@ fn fails_by(edit run: Tracer, program: Program, planned: Plan, max_steps: Int) -
 }
 
 fn Escort.findings(edit self, program: Program, ordinary: Machine<F64>) -> Trace {
-  claim result.has_figures(ordinary.figures(program))
+  claim result.has_figures(ordinary.figures(program)) and result.shapes == ordinary.shapes(program)
   claim terminates
 
   values = ordinary.figures(program)
@@ -121,6 +122,7 @@ fn Escort.findings(edit self, program: Program, ordinary: Machine<F64>) -> Trace
     else panic("the shadow has strayed from the ordinary run")
   Trace {
     figures: List.filled_by(values.size, at => Evidence { ..shadowed[at], ordinary: values[at] }),
+    shapes: ordinary.shapes(program),
     incidents: @shadow.incidents,
     operations: @shadow.operations(@planned),
     steps: ordinary.steps,
@@ -195,7 +197,8 @@ pub fn own_path(program: Program, layout: Layout, ordinary: Effort, notes: Notes
 fn outcome(alone: Tracer, program: Program, planned: Plan, ordinary: Effort) -> OwnPath {
   if alone.steps(planned) > step_allowance(ordinary.steps) { return :too_long }
   if alone.is_at_new_table(planned) { return :too_large }
-  if alone.is_finished(planned) { :finished(alone.wide_figures(program)) } else { :too_long }
+  if not alone.is_finished(planned) { return :too_long }
+  :finished(alone.wide_figures(program), alone.shapes(program))
 }
 
 // Says how a run that's alone failed. It may have been just past its allowance by then.

@@ -244,7 +244,7 @@ fn spelled_out(found: Trace) -> List<Text> {
 
   found.figures.map(figure => evidence_text(figure))
     + incidents
-    + ["{found.operations} {found.steps} {found.largest_table}"]
+    + ["{found.shapes} {found.operations} {found.steps} {found.largest_table}"]
 }
 
 fn evidence_text(found: evidence.Evidence) -> Text {
@@ -256,7 +256,8 @@ fn plain_own_path(program: Program, memory: Layout, ordinary_steps: Int) -> OwnP
     return :failed(e)
   }
 
-  if alone.is_finished(program) { :finished(alone.figures(program)) } else { :too_long }
+  if not alone.is_finished(program) { return :too_long }
+  :finished(alone.figures(program), alone.shapes(program))
 }
 
 fn expect_same_as_plain(text: Str, inputs: Hull, room: Size = tracer.usual_room) {
@@ -305,6 +306,10 @@ test "the tracer agrees with the plain shadow at the edges of the language" {
     `table t[1e15, 0] r = t[1, 1]`,
     `table t[2, 0] table u[0, 2] table v[0]`,
     `table t[65536, 65536]`,
+    `table t[1e15, 0] table u[0, 1e15] table v[-0] show t, u, v`,
+    `table t[73, 137] show t`,
+    `table t[2 + (1e16 + 1 - 1e16), 3] t[2, 1] = 0.1 show t`,
+    `table t[1 + 10000 * (1e16 + 1 - 1e16)] show t`,
     `for i in 1..2 { for j in i + 3e9..i + 3e9 { r = r + j } }`,
     `for i in 1..2 { for j in (i + 500000000) * 8..(i + 500000000) * 8 { r = r + j } }`,
     `for i in -1..-1 { for j in i * 0..0 { r = 1 / j } }`,
@@ -384,7 +389,7 @@ test "a loop that's skipped again and again takes no more memory" {
     """
   (first, form) = (compiler.compile(text), compiler.compile(text.replace("1..3 ", "1..600 ")))
   (expected, notes) = own_path_noting(first, layout.of(first, Hull {}), Effort {})
-  expect expected is :finished(_) and notes.known_loops(form).size == 2
+  expect expected is :finished(_, _) and notes.known_loops(form).size == 2
   found = tasks.isolated(
     limits: tasks.Limits { memory: 1 << 20 },
     () => own_path(form, layout.of(form, Hull {}), Effort { steps: 1 << 20 }, notes),
@@ -509,7 +514,7 @@ fn own_path_with(tables: Str) -> Text {
   expect path == own_path_noting(program, memory, effort).0
   expect path == own_path(program, memory, effort, no_notes())
   match path {
-    some(:finished(_)) => "finished"
+    some(:finished(_, _)) => "finished"
     some(:too_large) => "too large"
     else => "neither"
   }

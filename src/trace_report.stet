@@ -6,6 +6,7 @@ import ./layout { Layout }
 import ./machine
 import ./program { Program, Site, SiteId }
 import ./shadow { OwnPath }
+import ./shown
 import ./wide { Wide }
 import ./wording { percent, quoted, rough, wide_number }
 
@@ -19,51 +20,88 @@ const max_listed_shares = 10
 // A cancellation or a call isn't named unless it magnified a share by this much.
 const least_gain = 4.0
 
-// How both `run` and `trace` print a figure.
+// Only this many of a table's cells are explained.
+const max_explained_cells = 3
+
+// How both `run` and `trace` print a figure, or a cell of one.
 pub fn figure_line(name: Str, value: F64) -> Text { "{name} = {value}\n" }
 
 // Shadowing never changes an ordinary result, or an ordinary mistake.
 pub fn write(program: Program, layout: Layout) -> Text {
   claim if machine.run<F64>(program, layout) returns plain {
-    succeeds and every at, figure in program.figures {
-      result.contains(figure_line(figure.name, plain.figures(program)[at]))
+    labels = shown.labels(program, plain.shapes(program))
+    succeeds and every at, value in plain.figures(program) {
+      at < labels.size and result.contains(figure_line(labels[at], value))
     }
   }
 
   claim if machine.run<F64>(program, layout) fails problem { fails own and own == problem }
 
   (found, own_path) = shadow.follow(program, layout)
+  (labels, comments) = (shown.labels(program, found.shapes), commentary(program, found, own_path))
   var out = ""
-  for at, figure in program.figures {
+  for at, evidence in found.figures {
     invariant every earlier in 0..at {
-      out.contains(figure_line(program.figures[earlier].name, found.figures[earlier].ordinary))
+      earlier < labels.size
+        and out.contains(figure_line(labels[earlier], found.figures[earlier].ordinary))
     }
 
-    out.add(figure_line(figure.name, found.figures[at].ordinary))
-    out.add(commentary(program, found, own_path, at))
+    out.add(figure_line(labels[at], evidence.ordinary))
+    out.add(comments[at])
   }
 
   out.add(ending(program, found))
   out
 }
 
-fn commentary(program: Program, found: Trace, own_path: OwnPath?, figure: Size) -> Text {
+// Returns what's said below each value's line.
+fn commentary(program: Program, found: Trace, own_path: OwnPath?) -> List<Text> {
   claim terminates
 
-  evidence = found.figures[figure]
-  var out = ""
-  if own_path is some(path) {
-    out.add("  {own_path_line(path, figure, evidence.ordinary)}\n")
+  own_spans = if own_path is some(:finished(_, shapes)) { shown.spans(shapes) } else { [] }
+  var comments = List<Text>()
+  for figure, (start, end) in shown.spans(found.shapes) {
+    cells = found.figures[start..end]
+    explained = least_accurate(cells)
+    is_resized = own_path is some(:finished(_, shapes)) and shapes[figure] != found.shapes[figure]
+    for at, evidence in cells {
+      var out = ""
+      if own_path is some(path) and not is_resized {
+        outcome = if path is :finished(values, _) {
+          "gives {agreement(evidence.ordinary, values[own_spans[figure].0 + at])}"
+        } else {
+          stoppage(path)
+        }
+
+        out.add("  Taking its own branches, the shadow {outcome}.\n")
+      }
+
+      out.add(verdict(program, found, evidence, may_explain: explained.has(at)))
+      comments.push(out)
+    }
   }
 
+  comments
+}
+
+// The sort is stable, so a tie goes to the first.
+fn least_accurate(cells: [Evidence]) -> List<Size> {
+  digits = cells.map(cell => cell.digits())
+  copy List
+    .filled_by(cells.size, at => Size(at))
+    .sorted_by(at => digits[at])
+    .first_items(max_explained_cells)
+}
+
+fn verdict(program: Program, found: Trace, evidence: Evidence, may_explain: Bool) -> Text {
   speaker = if found.has_parted() {
     "Kept to the ordinary branches, the shadow"
   } else {
     "The shadow"
   }
 
-  out.add("  {speaker} gives {agreement(evidence.ordinary, evidence.shadow)}.\n")
-  if evidence.digits() < sound_digits { explain(edit out, program, evidence) }
+  var out = "  {speaker} gives {agreement(evidence.ordinary, evidence.shadow)}.\n"
+  if may_explain and evidence.digits() < sound_digits { explain(edit out, program, evidence) }
   out.add("\n")
   out
 }
@@ -103,15 +141,13 @@ fn agreement(ordinary: F64, truth: Wide) -> Text {
   "{wide_number(truth)}: {digits} of 16 digits agree (relative error {error})"
 }
 
-fn own_path_line(path: OwnPath, figure: Size, ordinary: F64) -> Text {
-  outcome = match path {
-    :finished(figures) => "gives {agreement(ordinary, figures[figure])}"
+fn stoppage(path: OwnPath) -> Text {
+  match path {
+    :finished(_, _) => panic("it wasn't stopped")
     :failed(mistake) => "stops at line {mistake.line}: {mistake.message}"
     :too_long => "runs far longer than the ordinary run did, and was stopped"
     :too_large => "needs a far larger table than the ordinary run did, and was stopped"
   }
-
-  "Taking its own branches, the shadow {outcome}."
 }
 
 // Lists the shares of an error, under the cancellations and calls that magnified them.

@@ -157,11 +157,13 @@ test "the percentages that are printed add up to 100" (seed: u64, is_batched: Bo
   program = compiler.compile(text)
   memory = layout.of(program, hull.parse(samples.tangle_hull(edit rng)))
   printed = write(program, memory) catch _ { return }
-  figures = shadow.follow(program, memory).0.figures
+  found = shadow.follow(program, memory).0
+  (figures, labels) = (found.figures, shown.labels(program, found.shapes))
   for at, paragraph in printed.split_text("\n\n").list() {
     shares = percentages(paragraph) else continue
     expect shares.is_empty() or 2 * (shares.sum() - 100).abs() <= shares.size + 4
     if figures.get(at) is some(figure)
+        and not labels[at].contains("[")
         and figure.digits() < 15.0
         and figure.error().is_finite()
         and figure.error() != 0.0 {
@@ -174,4 +176,24 @@ test "shares too small to list are totaled" {
   terms = List.filled(15, "(1000.1 - 1000)").join(" + ")
   shares = percentages(report("r = {terms} show r")) else panic("they're small")
   expect shares == List.filled(10, 7) + [33]
+}
+
+// Each cell is 0.1 with as many of its digits lost as the power has.
+fn explained_cells(powers: Str) -> Text {
+  text = report("""
+    table big = [{powers}]  table t[5]  table u[2, 2]
+    for i in 1..5 \{ t[i] = big[i] + 0.1 - big[i] }
+    u[2, 1] = 1e3 + 0.1 - 1e3
+    show t, u
+    """)
+  cells = text.split_text("\n\n").filter(paragraph => paragraph.contains("] = "))
+  expect cells.size == 9 and cells.all(cell => cell.contains("of 16 digits agree"))
+  cells.filter(cell => cell.contains("%")).map(cell => cell.cut_text(" = ").0).join("; ")
+}
+
+test explained_cells {
+  "1e4, 1e12, 1e6, 1e14, 1e9"    => "t[2]; t[4]; t[5]; u[2, 1]"
+  "1e6, 1e6, 1e6, 1e6, 1e9"      => "t[1]; t[2]; t[5]; u[2, 1]"
+  "1e20, 1e20, 1e20, 1e20, 1e20" => "t[1]; t[2]; t[3]; u[2, 1]"
+  "0, 0, 0, 1e6, 0"              => "t[4]; u[2, 1]"
 }

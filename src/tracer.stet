@@ -16,6 +16,7 @@ import ./numbers { Numbers }
 import ./plan { Access, Edge, Loop, Plan, Register, Work }
 import ./program { Address, Arithmetic, Count, Place, Program, SiteId, Test }
 import ./rounding
+import ./shown { Shape }
 import ./syntax { Relation }
 import ./wide { Wide }
 
@@ -91,11 +92,7 @@ pub fn start(
     is_shadow,
     cells: List.filled(slot_count, ledger.zero),
     registers: List.filled(slot_count, 0),
-    grids: memory.tables.map(extent => Grid {
-      start: extent.start,
-      rows: u32(extent.rows),
-      columns: u32(extent.columns),
-    }),
+    grids: memory.tables.map(extent => extent.grid()),
     sources: List.filled(memory.tables.size, none),
     is_sweep: List.filled(slot_count, false),
     least_room,
@@ -152,11 +149,12 @@ inline fn Tracer.whole(self, slot: Address) -> Int {
 }
 
 // Returns false if the table is too large to be made for now.
-fn Tracer.allocate(edit self, place: Place) -> Bool {
+fn Tracer.allocate(edit self, place: Place, program: Program) -> Bool {
   claim @cells.size <= old @cells.size + max(@max_table, 0)
 
   (rows, columns) = (@whole(place.row), @whole(place.column))
   if rows < 0 or columns < 0 or i128(rows) * columns > u32.max_value() { fail Failed {} }
+  if program.is_too_large_to_show(place.table_id, rows * columns) { fail Failed {} }
 
   // One side may be enormous if the other is 0, and then no index is in range.
   if rows * columns == 0 { return true }
@@ -548,7 +546,7 @@ pub fn Tracer.run(edit self, program: Program, planned: Plan, max_steps: Int) {
 
     cell_count = @cells.size
     if planned.code[@position.next] is :allocate(place) {
-      if not @allocate(place) { return }
+      if not @allocate(place, program) { return }
       @position.next += 1
     } else {
       @advance(edit space, planned, max_steps)
@@ -568,9 +566,11 @@ pub fn Tracer.run(edit self, program: Program, planned: Plan, max_steps: Int) {
 pub fn Tracer.take_parting(edit self) -> Tracer? { (try @parting.take()).value }
 
 pub fn Tracer.figures(edit self, program: Program) -> List<Evidence> {
-  @evidence(program.figures.map(figure => @cells[figure.slot]))
+  @evidence(shown.cells(program, @grids).map(cell => @cells[cell]))
 }
 
 pub fn Tracer.wide_figures(self, program: Program) -> List<Wide> {
-  program.figures.map(figure => @ledger.value(@cells[figure.slot]))
+  shown.cells(program, @grids).map(cell => @ledger.value(@cells[cell]))
 }
+
+pub fn Tracer.shapes(self, program: Program) -> List<Shape> { shown.shapes(program, @grids) }

@@ -57,7 +57,7 @@ pub fn prepare(original: Program, hull: Hull, limits: Limits = Limits {}) -> Tri
   (found, own_path) = shadow.follow(original, memory)
   var truths = found.figures.map(figure => figure.shadow)
   if own_path is some(path) {
-    :finished(figures) = path else return none
+    :finished(figures, _) = path else return none
     truths = figures
   }
 
@@ -137,7 +137,7 @@ pub fn Fleet.surveyed(original: Program, hulls: [Hull], limits: Limits = Limits 
 fn survey(original: Program, hull: Hull, ordinary: lanes.Outcome) -> Trial? {
   memory = layout.of(original, hull) catch _ { panic("the original has run on this hull") }
   effort = Effort { steps: ordinary.steps, largest_table: ordinary.largest_table }
-  (:finished(truths), notes) = shadow.own_path_noting(original, memory, effort) else return none
+  (:finished(truths, _), notes) = shadow.own_path_noting(original, memory, effort) else return none
   figures = List.filled_by(truths.size, at => Figure {
     truth: truths[at],
     ordinary: ordinary.figures[at],
@@ -218,7 +218,7 @@ fn Trial.confirms(self, program: Program, may_skip: Bool = true) -> Bool {
   memory = layout.of(program, @hull) catch _ { return false }
   no_notes = shadow.no_notes()
   notes = if may_skip { @notes } else { no_notes }
-  :finished(values) = shadow.own_path(program, memory, @effort, notes) else return false
+  :finished(values, _) = shadow.own_path(program, memory, @effort, notes) else return false
   every at, figure in @figures { figure.is_matched_by(values[at]) }
 }
 
