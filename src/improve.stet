@@ -33,6 +33,7 @@ pub type Refusal = no_such_figure(Text) | no_truth
 pub data Ranking {
   formula: Text,
   figure_names: List<Text>,
+  is_table: List<Bool>,
   figure: Size,
   has_variety: Bool,
   unvaried: List<Text>,       // the inputs that are the same on every hull
@@ -40,7 +41,7 @@ pub data Ranking {
   hulls_unfinished: Int,
   mistakes: List<Mistake>,   // one for each rescaled copy that it ruled out
   hulls_undefined: Int,      // of those that were ranked on
-  hulls_at_zero: List<Int>,  // for each figure, how many of those it counts as 0 on
+  hulls_at_zero: List<Int>,  // for each figure, how many of those it has a cell that counts as 0 on
   tried: Int,
   unconfirmed: Int,
   suggestions: List<Measured>,
@@ -99,6 +100,7 @@ pub fn rank(text: Str, request: Request) -> Ranking {
   Ranking {
     formula: text,
     figure_names,
+    is_table: program.figures.map(each => each.rank > 0),
     figure,
     has_variety,
     unvaried: unvaried.map(name => copy name),

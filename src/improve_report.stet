@@ -42,8 +42,13 @@ pub fn write(ranking: Ranking) -> Text {
 
   for figure, count in ranking.hulls_at_zero {
     if count == 0 { continue }
+    (zero, on) = (ranking.figure_names[figure], count.with_noun("hull", "hulls"))
     out.add(
-      "{ranking.figure_names[figure]} counted as 0 on {count.with_noun("hull", "hulls")}, where only a result of exactly 0 is right.\n"
+      if ranking.is_table[figure] {
+        "Some cell of {zero} counted as 0 on {on}. Such cells are passed over, unless all are.\n"
+      } else {
+        "{zero} counted as 0 on {on}, where only a result of exactly 0 is right.\n"
+      }
     )
   }
 

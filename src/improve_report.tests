@@ -11,6 +11,7 @@ fn report_on(formula: Str, target: Target) -> Text {
   write(Ranking {
     formula,
     figure_names: ["r"],
+    is_table: [false],
     figure: 0,
     has_variety: false,
     unvaried: [],

@@ -508,3 +508,26 @@ test "pi before the formula's own, or showing over 10,000 cells, is a mistake" w
       == CommandResult { exit_code: 1, stderr: "detective: f, {message}\n" }
   })
 }
+
+test "improve works on a table as one figure, and its cell at 0 doesn't hide the rest"
+    with scenarios {
+  formula = """
+    input beam
+    table gz[3]
+    table spare[2]
+    for k in 1..3 \{ gz[k] = beam + (k - 1) * 1e-9 - beam }
+    third = beam / 3
+    show third, spare, gz
+
+    """
+  with_tool(() => {
+    options = "--hulls 4 --tries 10{each("", " --figure gz")}"
+    expect_applied(formula, "beam + (k - 1) * 1e-9 - beam", "(k - 1) * 1e-9", options)
+    report = run_command("improve f {options}").stdout
+    expect report.starts_with("gz, over 4 hulls: as written, 6.")
+    expect report.lines().filter(line => line.contains("counted as 0")) == [
+      "Some cell of spare counted as 0 on 4 hulls. Such cells are passed over, unless all are.",
+      "Some cell of gz counted as 0 on 4 hulls. Such cells are passed over, unless all are.",
+    ]
+  })
+}

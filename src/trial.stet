@@ -12,17 +12,15 @@ import ./notebook
 import ./numeral
 import ./program { Program }
 import ./shadow { Effort }
+import ./shown { Shape }
 import ./squad { Squad }
 import ./tracer
 import ./wide { Wide }
 
-pub data Figure {
-  truth: Wide,
-  ordinary: F64,
-  suspect_lines: Set<Int>,  // where its error, or a branch's, was made or magnified
-}
+// One number that's shown.
+pub data Cell { truth: Wide, ordinary: F64 }
 
-fn Figure.is_defined(self) -> Bool { @truth.kind is :zero | :finite }
+fn Cell.is_defined(self) -> Bool { @truth.kind is :zero | :finite }
 
 // The shadow rounds too, so where the true value is 0, it may give anything smaller than this.
 const near_zero = (numeral.parse("1e-100") else panic("it's a number")).wide()
@@ -30,21 +28,53 @@ const near_zero = (numeral.parse("1e-100") else panic("it's a number")).wide()
 fn is_smaller(value: Wide, limit: Wide) -> Bool { value.abs().compare(limit) is some(-1) }
 
 // A tiny figure is no mere rounding if doubles get some of its digits right too.
-fn Figure.counts_as_zero(self) -> Bool {
+fn Cell.counts_as_zero(self) -> Bool {
   @truth.kind is :zero
     or (is_smaller(@truth, near_zero) and accuracy.digits(@ordinary, @truth) == 0.0)
 }
 
 // A NaN that matches the shadow's isn't right. The shadow's own rounding may be all that made it
 // one.
-fn Figure.right_digits(self, value: F64) -> F64 {
+fn Cell.right_digits(self, value: F64) -> F64 {
   if not @is_defined() { return 0.0 }
   accuracy.digits(value, if @counts_as_zero() { wide.zero } else { @truth })
 }
 
-fn Figure.may_gain_digits(self) -> Bool { @is_defined() and not @counts_as_zero() }
+fn Cell.may_gain_digits(self) -> Bool { @is_defined() and not @counts_as_zero() }
 
-pub data Trial { hull: Hull, figures: List<Figure>, effort: Effort, notes: tracer.Notes }
+// A plain figure has one cell.
+pub data Figure {
+  cells: List<Cell>,
+  suspect_lines: Set<Int> = Set(),  // where its error, or a branch's, was made or magnified
+}
+
+fn Figure.may_gain_digits(self) -> Bool { @cells.any(cell => cell.may_gain_digits()) }
+
+// It has the digits of its worst cell. Those with none to gain are passed over, unless all are.
+fn Figure.right_digits(self, value: fn(Size) -> F64) -> F64 {
+  counts_all = not @may_gain_digits()
+  var least = accuracy.full_digits
+  for at, cell in @cells {
+    if counts_all or cell.may_gain_digits() { least = min(least, cell.right_digits(value(at))) }
+  }
+
+  least
+}
+
+fn Figure.original_digits(self) -> F64 { @right_digits(at => @cells[at].ordinary) }
+
+fn figures_of(shapes: [Shape], cell: fn(Size) -> Cell) -> List<Figure> {
+  shown.spans(shapes)
+    .map(((start, end)) => Figure { cells: List.filled_by(end - start, at => cell(start + at)) })
+}
+
+pub data Trial {
+  hull: Hull,
+  figures: List<Figure>,
+  shapes: List<Shape>,
+  effort: Effort,
+  notes: tracer.Notes,
+}
 
 // The most that the original's ordinary run may take on one hull.
 pub data Limits { steps: Int = Int.max_value(), table_cells: Int = Int.max_value() }
@@ -67,14 +97,16 @@ pub fn prepare(original: Program, hull: Hull, limits: Limits = Limits {}) -> Tri
     shared.add_all(blamed_lines(original, incident.evidence))
   }
 
-  figures = List.filled_by(truths.size, at => Figure {
-    truth: truths[at],
-    ordinary: found.figures[at].ordinary,
-    suspect_lines: blamed_lines(original, found.figures[at]).union(shared),
-  })
+  var figures =
+    figures_of(found.shapes, at => Cell { truth: truths[at], ordinary: found.figures[at].ordinary })
+  for at, (start, end) in shown.spans(found.shapes) {
+    edit lines = figures[at].suspect_lines
+    for cell in found.figures[start..end] { lines.add_all(blamed_lines(original, cell)) }
+    lines.add_all(shared)
+  }
 
   effort = Effort { steps: found.steps, largest_table: found.largest_table }
-  Trial { hull, figures, effort, notes: shadow.no_notes() }
+  Trial { hull, figures, shapes: found.shapes, effort, notes: shadow.no_notes() }
 }
 
 fn blamed_lines(program: Program, evidence: Evidence) -> Set<Int> {
@@ -87,8 +119,15 @@ fn blamed_lines(program: Program, evidence: Evidence) -> Set<Int> {
   lines
 }
 
-pub fn Trial.original_digits(self) -> List<F64> {
-  @figures.map(figure => figure.right_digits(figure.ordinary))
+pub fn Trial.original_digits(self) -> List<F64> { @figures.map(figure => figure.original_digits()) }
+
+// Returns none if a table has another size than the original's.
+fn Trial.digits(self, outcome: lanes.Outcome) -> List<F64>? {
+  if outcome.shapes != @shapes { return none }
+  spans = shown.spans(@shapes)
+  List.filled_by(spans.size, figure => {
+    @figures[figure].right_digits(at => outcome.figures[spans[figure].0 + at])
+  })
 }
 
 // Trials, with their hulls set side by side so that a form runs on several at once.
@@ -138,13 +177,9 @@ fn survey(original: Program, hull: Hull, ordinary: lanes.Outcome) -> Trial? {
   memory = layout.of(original, hull) catch _ { panic("the original has run on this hull") }
   effort = Effort { steps: ordinary.steps, largest_table: ordinary.largest_table }
   (:finished(truths, _), notes) = shadow.own_path_noting(original, memory, effort) else return none
-  figures = List.filled_by(truths.size, at => Figure {
-    truth: truths[at],
-    ordinary: ordinary.figures[at],
-    suspect_lines: Set(),
-  })
-
-  Trial { hull, figures, effort, notes }
+  figures =
+    figures_of(ordinary.shapes, at => Cell { truth: truths[at], ordinary: ordinary.figures[at] })
+  Trial { hull, figures, shapes: ordinary.shapes, effort, notes }
 }
 
 pub fn Fleet.original_digits(self) -> List<List<F64>> {
@@ -152,11 +187,14 @@ pub fn Fleet.original_digits(self) -> List<List<F64>> {
 }
 
 pub fn Fleet.hulls_undefined(self, figure: Size) -> Int {
-  @trials.count(each => not each.figures[figure].is_defined())
+  @trials.count(each => {
+    found = each.figures[figure]
+    not found.may_gain_digits() and found.cells.any(cell => not cell.is_defined())
+  })
 }
 
 pub fn Fleet.hulls_at_zero(self, figure: Size) -> Int {
-  @trials.count(each => each.figures[figure].counts_as_zero())
+  @trials.count(each => each.figures[figure].cells.any(cell => cell.counts_as_zero()))
 }
 
 // Returns the figure that has the most digits to gain. It has none on a hull where it's undefined
@@ -164,18 +202,15 @@ pub fn Fleet.hulls_at_zero(self, figure: Size) -> Int {
 pub fn Fleet.least_accurate(self) -> Size {
   kept = List.filled_by(@trials[0].figures.size, at => @trials.sum(each => {
     figure = each.figures[at]
-    if figure.may_gain_digits() {
-      figure.right_digits(figure.ordinary)
-    } else {
-      accuracy.full_digits
-    }
+    if figure.may_gain_digits() { figure.original_digits() } else { accuracy.full_digits }
   }))
 
   kept.find_min_by(digits => digits) else panic("a formula shows a figure")
 }
 
 // Returns how many digits of each figure are right at ordinary precision, on each hull. Returns
-// none if the program fails on any, or takes far more time or memory than the original.
+// none if the program fails on any, shows a table of another size, or takes far more time or
+// memory than the original.
 pub fn Fleet.digits(self, program: Program, may_skip: Bool = true) -> List<List<F64>>? {
   var digits = List<List<F64>>()
   no_notes = notebook.empty<squad.Row, lanes.Cost>()
@@ -185,10 +220,7 @@ pub fn Fleet.digits(self, program: Program, may_skip: Bool = true) -> List<List<
     max_table = shadow.table_allowance(trials.map(each => each.effort.largest_table).max() else 0)
     usable = if may_skip { notes } else { no_notes }
     for lane, outcome in try lanes.run(program, crew, limits, usable, max_table) {
-      truths = trials[lane].figures
-      digits.push(
-        List.filled_by(outcome.figures.size, at => truths[at].right_digits(outcome.figures[at]))
-      )
+      digits.push(try trials[lane].digits(outcome))
     }
   }
 
@@ -218,14 +250,16 @@ fn Trial.confirms(self, program: Program, may_skip: Bool = true) -> Bool {
   memory = layout.of(program, @hull) catch _ { return false }
   no_notes = shadow.no_notes()
   notes = if may_skip { @notes } else { no_notes }
-  :finished(values, _) = shadow.own_path(program, memory, @effort, notes) else return false
-  every at, figure in @figures { figure.is_matched_by(values[at]) }
+  :finished(values, shapes) = shadow.own_path(program, memory, @effort, notes) else return false
+  shapes == @shapes and every figure, span in shown.spans(shapes) {
+    every at, cell in @figures[figure].cells { cell.is_matched_by(values[span.0 + at]) }
+  }
 }
 
 // A balance check mustn't change by 1e-30. This is lower, to leave room for the shadow's rounding.
 const real_change = wide.from_float(1e-31)
 
-fn Figure.is_matched_by(self, value: Wide) -> Bool {
+fn Cell.is_matched_by(self, value: Wide) -> Bool {
   if not @is_defined() { return true }
   if @counts_as_zero() and is_smaller(value, near_zero) { return true }
 

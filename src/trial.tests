@@ -12,7 +12,7 @@ const original = "input a, h\nunused = a / 3\nsum_ = a + h\nr = sum_^2 - a^2\nsh
 test "forms are measured against the original in wide floats" {
   found = trial_of(original)
   fleet = Fleet.new(compiler.compile(original), [found])
-  expect found.figures[0].truth.to_float() == 200000.000001
+  expect found.figures[0].cells[0].truth.to_float() == 200000.000001
   expect fleet.digits(form("(a + h)^2 - a^2")) is some([[digits]]) and digits.is_near(11.3, 0.01)
   expect fleet.digits(form("h * (2 * a + h)")) is some([[better]]) and better > 15.5
   expect fleet.digits(form("sum(i in 1..a: h)")) is none
@@ -28,7 +28,8 @@ test "a form that isn't equal is caught, however slight the difference" {
 }
 
 test "the truth follows the shadow's own branches" {
-  expect trial_of(`r = 1 if 1e16 + 1 > 1e16 { r = 2 } show r`).figures[0].truth.to_float() == 2.0
+  expect trial_of(`r = 1 if 1e16 + 1 > 1e16 { r = 2 } show r`).figures[0].cells[0].truth.to_float()
+    == 2.0
   expect prepare(compiler.compile(`r = 1 while 1e16 + r > 1e16 {} show r`), Hull {}) is none
 }
 
@@ -149,4 +150,48 @@ test "a change of 1e-30 to a figure that's about 0 is caught, whatever doubles g
   found = figure_of(truth, "1e{power}")
   expect found.confirms(form(truth))
   expect not found.confirms(form("{truth} + {each("1e-30", "-1e-30", "1")}"))
+}
+
+// `rough` has 3.6 digits right, `fair` has 9.6, and `zero` is truly 0, which doubles miss.
+fn table_digits(cells: Str) -> Text {
+  values = cells.split(',').filter(cell => cell != "")
+  stores = List.filled_by(values.size, at => "t[{at + 1}] = {values[at]}").join("  ")
+  text = """
+    rough = 1e12 + 0.1 - 1e12  fair = 1e6 + 0.1 - 1e6  zero = 0.1 + 0.2 - 0.3
+    table t[{values.size}]  {stores}  show rough, t, fair
+    """
+  program = compiler.compile(text)
+  fleet = fleet_of(program, [""])
+  expect fleet.digits(program) == fleet.original_digits()
+    and trial_of(text).original_digits() == fleet.original_digits()[0]
+  digits = fleet.original_digits()[0].map(each => each.to_fixed(1))
+  expect digits[0] == "3.6" and digits[2] == "9.6"
+  "{digits[1]}, zero on {fleet.hulls_at_zero(1)}, undefined on {fleet.hulls_undefined(1)}"
+}
+
+test table_digits {
+  "1,rough,fair"                  => "3.6, zero on 0, undefined on 0"
+  "zero,fair,0"                   => "9.6, zero on 1, undefined on 0"
+  "1 / 0,0 / 0,fair"              => "9.6, zero on 0, undefined on 0"
+  // Doubles give NaN, but the shadow doesn't.
+  "1,acos(0.1 * 3 / 0.3 - 1e-30)" => "0.0, zero on 0, undefined on 0"
+  // None is passed over if all would be.
+  "0,0"                           => "16.0, zero on 1, undefined on 0"
+  "0,zero"                        => "0.0, zero on 1, undefined on 0"
+  "0,1 / 0"                       => "0.0, zero on 1, undefined on 1"
+  ""                              => "16.0, zero on 0, undefined on 0"
+}
+
+test "a form is refused if any one cell differs, even one that's passed over" {
+  text = "table t[2, 2]  t[1, 2] = 1 / 3  t[2, 1] = 0.1 + 0.2 - 0.3  t[2, 2] = 1e12 + 0.1 - 1e12"
+  found = trial_of("{text}  show t")
+  cell = "t[{each(1, 2)}, {each(1, 2)}]"
+  expect found.confirms(compiler.compile("{text}  show t  {cell} = 1"))
+  expect not found.confirms(compiler.compile("{text}  {cell} = {cell} + 1e-40  show t"))
+}
+
+test "a form that shows a table of another size is neither measured nor confirmed" {
+  fleet = fleet_of(compiler.compile("table t[2, 3]  show t"), [""])
+  changed = compiler.compile("table t[{each("3, 2", "2, 2", "2, 4", "0, 3")}]  show t")
+  expect fleet.digits(changed) is none and not fleet.trials[0].confirms(changed)
 }
