@@ -10,7 +10,7 @@ import ./program { Program }
 import ./search { Measured, average }
 import ./shadow
 import ./shipyard
-import ./trial { Fleet, Limits, Trial }
+import ./trial { Fleet, Limits, Resized, Trial }
 
 const search_hulls = 8
 const max_finalists = 24
@@ -28,7 +28,7 @@ pub data Request {
   least_steps: Int = 20_000_000,  // that any hull may take, which is a few million operations
 }
 
-pub type Refusal = no_such_figure(Text) | no_truth
+pub type Refusal = no_such_figure(Text) | no_truth | resized
 
 pub data Ranking {
   formula: Text,
@@ -39,6 +39,7 @@ pub data Ranking {
   unvaried: List<Text>,       // the inputs that are the same on every hull
   original: List<List<F64>>,  // its digits, on each hull and for each figure
   hulls_unfinished: Int,
+  hulls_resized: Int,
   mistakes: List<Mistake>,   // one for each rescaled copy that it ruled out
   hulls_undefined: Int,      // of those that were ranked on
   hulls_at_zero: List<Int>,  // for each figure, how many of those it has a cell that counts as 0 on
@@ -70,13 +71,14 @@ pub fn rank(text: Str, request: Request) -> Ranking {
     trials(program, request.model, numbers, limits)
   }
 
-  fleet = sample.fleet else fail Refusal.no_truth
+  fleet = sample.fleet else fail if sample.resized > 0 { Refusal.resized } else { Refusal.no_truth }
 
   // If none of the search's own hulls is of use, it makes do with the first of the ranking's.
   training = if has_variety {
     trials(program, request.model, List.filled_by(search_hulls, at => -at), limits).fleet
       else Fleet.new(program, [
-        trial.prepare(program, fleet.trials[0].hull) else fail Refusal.no_truth,
+        (trial.prepare(program, fleet.trials[0].hull) catch Resized(_) { fail Refusal.resized })
+          else fail Refusal.no_truth,
       ])
   } else {
     copy fleet
@@ -105,7 +107,8 @@ pub fn rank(text: Str, request: Request) -> Ranking {
     has_variety,
     unvaried: unvaried.map(name => copy name),
     original,
-    hulls_unfinished: hulls - fleet.trials.size - sample.mistakes.size,
+    hulls_unfinished: hulls - fleet.trials.size - sample.mistakes.size - sample.resized,
+    hulls_resized: sample.resized,
     mistakes: sample.mistakes,
     hulls_undefined: fleet.hulls_undefined(figure),
     hulls_at_zero: List.filled_by(figure_names.size, at => fleet.hulls_at_zero(at)),
@@ -159,8 +162,9 @@ fn hull_limits(program: Program, request: Request) -> Limits {
 }
 
 // The hulls that can be measured on, if there are any. One is left out if a run doesn't finish on
-// it, or if it's a rescaled copy on which the formula makes a mistake.
-data Sample { fleet: Fleet?, mistakes: List<Mistake> = [] }
+// it, if the shadow resizes a shown table, or if it's a rescaled copy on which the formula makes a
+// mistake.
+data Sample { fleet: Fleet?, mistakes: List<Mistake> = [], resized: Int = 0 }
 
 fn survey(program: Program, model: Hull?, numbers: [Int], limits: Limits) -> Sample {
   hulls = parallel.map(numbers, number => numbered_hull(model, number))
@@ -168,27 +172,35 @@ fn survey(program: Program, model: Hull?, numbers: [Int], limits: Limits) -> Sam
   Sample { fleet: if fleet.trials.is_empty() { none } else { fleet } }
 }
 
-type Attempt = finished(Trial) | unfinished | mistaken(Mistake)
+type Attempt = finished(Trial) | unfinished | resized | mistaken(Mistake)
 
 fn trials(program: Program, model: Hull?, numbers: [Int], limits: Limits) -> Sample {
   attempts = parallel.map(numbers, number => attempt(program, model, number, limits))
-  var finished = List<Trial>(), mistakes = List<Mistake>()
+  var finished = List<Trial>(), mistakes = List<Mistake>(), resized = 0
   for each in take attempts {
     match take each {
       :finished(found) => finished.push(found)
       :unfinished => {}
+      :resized => resized += 1
       :mistaken(mistake) => mistakes.push(mistake)
     }
   }
 
-  Sample { fleet: if finished.is_empty() { none } else { Fleet.new(program, finished) }, mistakes }
+  Sample {
+    fleet: if finished.is_empty() { none } else { Fleet.new(program, finished) },
+    mistakes,
+    resized,
+  }
 }
 
 // A user can print a made-up hull and run the formula on it, but has no way to see a copy.
 fn attempt(program: Program, model: Hull?, number: Int, limits: Limits) -> Attempt {
   prepared = trial.prepare(program, numbered_hull(model, number), limits) catch e {
-    if model is not none and number != 1 { return :mistaken(e) }
-    fail on_hull(e, model, number)
+    match e {
+      Resized(_) => return :resized
+      Mistake(mistake) if model is not none and number != 1 => return :mistaken(mistake)
+      Mistake(mistake) => fail on_hull(mistake, model, number)
+    }
   }
 
   if prepared is some(found) { :finished(found) } else { :unfinished }

@@ -58,6 +58,12 @@ pub fn write(ranking: Ranking) -> Text {
     )
   }
 
+  if ranking.hulls_resized > 0 {
+    out.add(
+      "On {ranking.hulls_resized.with_noun("other hull", "other hulls")}, the shadow's own path gave a shown table another size.\n"
+    )
+  }
+
   if ranking.mistakes.first() is some(first) {
     copies = ranking.mistakes.size.with_noun("rescaled copy was", "rescaled copies were")
     out.add("{copies} left out because the formula made a mistake there.\n")

@@ -17,6 +17,7 @@ fn report_on(formula: Str, target: Target) -> Text {
     unvaried: [],
     original: [[1.0]],
     hulls_unfinished: 0,
+    hulls_resized: 0,
     mistakes: [],
     hulls_undefined: 0,
     hulls_at_zero: [0],

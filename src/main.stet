@@ -94,6 +94,10 @@ fn refused(refusal: Refusal) -> Failure {
       exit_code: 1,
       message: "the shadow doesn't finish when it takes its own branches, so errors can't be measured",
     }
+    :resized => Failure {
+      exit_code: 1,
+      message: "the shadow gives a shown table another size when it takes its own branches, so errors can't be measured",
+    }
   }
 }
 

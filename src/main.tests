@@ -531,3 +531,30 @@ test "improve works on a table as one figure, and its cell at 0 doesn't hide the
     ]
   })
 }
+
+// On the given hull, only the shadow takes the branch.
+test "improve leaves out and counts a hull where the shadow resizes a shown table" with scenarios {
+  formula = """
+    input a
+    n = 2
+    if a == 1 and 1e17 + a > 1e17 \{ n = 3 }
+    table t[n]
+    t[2] = a + 1e-9 - a
+    r = t[2]
+    """
+  with_tool(() => {
+    write_file("hull", "a = 1.0")
+    write_file("f", "{formula}\nshow t, r")
+    report =
+      run_command("improve f --hull hull --hulls 4 --tries 5 --figure {each("t", "r")}").stdout
+    expect report.contains(", over 3 hulls") and report.contains("t[2] = 1e-9")
+    expect report.lines().filter(line => line.contains("other hull"))
+      == ["On 1 other hull, the shadow's own path gave a shown table another size."]
+
+    refusal = run_command("improve f --hull hull --hulls 1")
+    expect refusal.exit_code == 1 and refusal.stderr.contains("gives a shown table another size")
+
+    write_file("f", "{formula}\nshow r")
+    expect run_command("improve f --hull hull --hulls 4 --tries 5").stdout.starts_with("r, over 4")
+  })
+}

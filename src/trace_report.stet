@@ -6,7 +6,7 @@ import ./layout { Layout }
 import ./machine
 import ./program { Program, Site, SiteId }
 import ./shadow { OwnPath }
-import ./shown
+import ./shown { Shape }
 import ./wide { Wide }
 import ./wording { percent, quoted, rough, wide_number }
 
@@ -50,6 +50,7 @@ pub fn write(program: Program, layout: Layout) -> Text {
     out.add(comments[at])
   }
 
+  if own_path is some(path) { out.add(other_sizes(program, found, path)) }
   out.add(ending(program, found))
   out
 }
@@ -104,6 +105,30 @@ fn verdict(program: Program, found: Trace, evidence: Evidence, may_explain: Bool
   if may_explain and evidence.digits() < sound_digits { explain(edit out, program, evidence) }
   out.add("\n")
   out
+}
+
+// Says what no value's own comment could, since it has no partner on the shadow's own path.
+fn other_sizes(program: Program, found: Trace, path: OwnPath) -> Text {
+  claim terminates
+
+  opening = "Taking its own branches, the shadow"
+  :finished(_, shapes) = path
+    else return if found.figures.is_empty() { "{opening} {stoppage(path)}.\n\n" } else { "" }
+  var out = ""
+  for at, figure in program.figures {
+    if shapes[at] == found.shapes[at] { continue }
+    (own, ordinary) = (size_text(shapes[at], figure.rank), size_text(found.shapes[at], figure.rank))
+    out.add(
+      "{opening} gives `{figure.name}` another size: {own}, where the ordinary run has {ordinary}.\n\n"
+    )
+  }
+
+  out
+}
+
+fn size_text(shape: Shape, rank: Int) -> Text {
+  if rank == 1 or shape.size() == 0 { return shape.size().with_noun("cell", "cells") }
+  "{shape.rows} by {shape.columns}"
 }
 
 fn ending(program: Program, found: Trace) -> Text {

@@ -197,3 +197,24 @@ test explained_cells {
   "1e20, 1e20, 1e20, 1e20, 1e20" => "t[1]; t[2]; t[3]; u[2, 1]"
   "0, 0, 0, 1e6, 0"              => "t[4]; u[2, 1]"
 }
+
+// k is 0 in doubles and 1 in wide floats.
+test "it says when the shadow's own path gives a shown table another size" {
+  (size, remark) = each(
+    ("2 + k", "gives `t` another size: 3 cells, where the ordinary run has 2 cells."),
+    ("2 - 2 * k", "gives `t` another size: 0 cells, where the ordinary run has 2 cells."),
+    ("k", "gives `t` another size: 1 cell, where the ordinary run has 0 cells."),
+    ("2 + k, 3 - k", "gives `t` another size: 3 by 2, where the ordinary run has 2 by 3."),
+  )
+  text = report("k = 1e16 + 1 - 1e16  table t[{size}]  table u = [5, 7]  show t, u")
+  expect text.lines().filter(line => line.contains("Taking its own branches")) == [
+    "  Taking its own branches, the shadow gives 5: 16.0 of 16 digits agree (relative error 0).",
+    "  Taking its own branches, the shadow gives 7: 16.0 of 16 digits agree (relative error 0).",
+    "Taking its own branches, the shadow {remark}",
+  ]
+}
+
+test "it says when only the shadow's own table is too large to show" {
+  expect report("k = 1e16 + 1 - 1e16  table t[{each(0, 1)} + 20000 * k]  show t")
+    .contains("Taking its own branches, the shadow stops at line 1: `t` has 20,00")
+}

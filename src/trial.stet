@@ -79,6 +79,9 @@ pub data Trial {
 // The most that the original's ordinary run may take on one hull.
 pub data Limits { steps: Int = Int.max_value(), table_cells: Int = Int.max_value() }
 
+// On their own path, wide floats gave a shown table another size, so its cells have no truths.
+pub type Resized {}
+
 // Returns none if doubles don't reach the end of the formula within the limits, or if wide floats
 // don't when they take their own branches.
 pub fn prepare(original: Program, hull: Hull, limits: Limits = Limits {}) -> Trial? {
@@ -87,7 +90,8 @@ pub fn prepare(original: Program, hull: Hull, limits: Limits = Limits {}) -> Tri
   (found, own_path) = shadow.follow(original, memory)
   var truths = found.figures.map(figure => figure.shadow)
   if own_path is some(path) {
-    :finished(figures, _) = path else return none
+    :finished(figures, shapes) = path else return none
+    if shapes != found.shapes { fail Resized {} }
     truths = figures
   }
 
@@ -144,8 +148,8 @@ pub fn Fleet.new(original: Program, take trials: List<Trial>) -> Fleet {
 }
 
 // Makes a fleet that's only for ranking, and so has no suspect lines. That takes no shadow, but
-// only a run at each precision. Returns none if doubles fail on a hull or go over a limit, and
-// `prepare` can then say which.
+// only a run at each precision. Returns none if doubles fail on a hull or go over a limit, or if a
+// table is resized, and `prepare` can then say which.
 pub fn Fleet.surveyed(original: Program, hulls: [Hull], limits: Limits = Limits {}) -> Fleet? {
   runs = parallel.map(hulls.chunks(squad.width).list(), some_hulls => {
     crew = squad.of(some_hulls)
@@ -160,7 +164,10 @@ pub fn Fleet.surveyed(original: Program, hulls: [Hull], limits: Limits = Limits 
     squads.push(crew)
   }
 
-  trials = parallel.filled_by(hulls.size, at => survey(original, hulls[at], outcomes[at]))
+  trials = parallel.filled_by(hulls.size, at => survey(original, hulls[at], outcomes[at])) catch _ {
+    return none
+  }
+
   var finished = List<Trial>()
   for each in take trials {
     if each is some(found) { finished.push(found) }
@@ -176,10 +183,11 @@ pub fn Fleet.surveyed(original: Program, hulls: [Hull], limits: Limits = Limits 
 fn survey(original: Program, hull: Hull, ordinary: lanes.Outcome) -> Trial? {
   memory = layout.of(original, hull) catch _ { panic("the original has run on this hull") }
   effort = Effort { steps: ordinary.steps, largest_table: ordinary.largest_table }
-  (:finished(truths, _), notes) = shadow.own_path_noting(original, memory, effort) else return none
-  figures =
-    figures_of(ordinary.shapes, at => Cell { truth: truths[at], ordinary: ordinary.figures[at] })
-  Trial { hull, figures, shapes: ordinary.shapes, effort, notes }
+  (:finished(truths, shapes), notes) =
+    shadow.own_path_noting(original, memory, effort) else return none
+  if shapes != ordinary.shapes { fail Resized {} }
+  figures = figures_of(shapes, at => Cell { truth: truths[at], ordinary: ordinary.figures[at] })
+  Trial { hull, figures, shapes, effort, notes }
 }
 
 pub fn Fleet.original_digits(self) -> List<List<F64>> {
