@@ -558,3 +558,64 @@ test "improve leaves out and counts a hull where the shadow resizes a shown tabl
     expect run_command("improve f --hull hull --hulls 4 --tries 5").stdout.starts_with("r, over 4")
   })
 }
+
+const energy = """
+  input beam, draught
+  bm = beam^2 / (12 * draught)
+  gm = 0.3 * bm
+  table energy[5]
+  for k in 1..5 \{
+    phi = (k - 1) * 0.01 * pi / 180
+    energy[k] = gm * (1 - cos(phi)) + bm / 2 * (1 / cos(phi) + cos(phi) - 2)
+  }
+  show bm, energy
+  """
+
+const slope = """
+  input beam, draught
+  bm = beam^2 / (12 * draught)
+  gm = 0.3 * bm
+  phi = 20 * pi / 180
+  step = 0.00000001
+  before = sin(phi) * (gm + bm / 2 * tan(phi)^2)
+  after = sin(phi + step) * (gm + bm / 2 * tan(phi + step)^2)
+  slope = (after - before) / step
+  show slope
+  """
+
+test "an energy curve and a slope lose digits as they're written" with scenarios {
+  (formula, lines) = each(
+    (
+      energy,
+      """
+        bm = 2.6666666666666665
+        energy[1] = 0
+        energy[2] = 1.2184697310383776e-8
+        energy[3] = 4.8738791432375214e-8
+        energy[4] = 1.0966229346820454e-7
+        energy[5] = 1.9495522008602013e-7
+
+        """,
+    ),
+    (slope, "slope = 1.2936709536948143\n"),
+  )
+  expect_printed(formula, lines)
+}
+
+// Returns the digits that are right on average as written, and then with each suggestion.
+fn average_digits(formula: Str) -> List<F64> {
+  write_file("f", formula)
+  run_command("improve f").stdout.lines().filter_map(line => {
+    (before, some(_)) = line.cut_text(" of 16 digits are right") else return none
+    before.words().last()?.to_float()
+  })
+}
+
+test "the first suggestion for each averages at least 14 digits" with scenarios {
+  set_time_limit(120s)
+  with_tool(() => {
+    expect average_digits(each(energy, slope)) is [written, first, ..]
+      and written < 9.0
+      and first >= 14.0
+  })
+}

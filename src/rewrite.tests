@@ -123,3 +123,22 @@ test "each rule is applied where it fits, and keeps the value" {
     }
   }
 }
+
+// A rule that only held over part of a turn would pass on the small angles that a formula is tried
+// on.
+test "every step on angles has the same value in every quadrant" (seed: u64) {
+  set_time_limit(120s)
+  var rng = random.new(seed)
+  book = rules.book()
+  shapes = book.moves.map(rule => rule.before.source()).filter(text => text.contains("(a)"))
+    + ["asin(sin(a))", "acos(cos(a))", "atan(tan(a))", "sqrt(1 - sin(a)^2)", "sqrt(1 - cos(a)^2)"]
+  (first, second) = (shapes[rng.below(shapes.size)], shapes[rng.below(shapes.size)])
+  tree = parser.parse_expression("{first} {["+", "-", "*"][rng.below(3)]} ({second})")
+    .substituted("a", parser.parse_expression("a + {rng.between(-40, 40)}"))
+    .substituted("b", parser.parse_expression("b + {rng.between(-40, 40)}"))
+  before = worth(tree) else return
+  for step in steps_from(tree, book) {
+    after = worth(tidied(step.result, book)) else continue
+    expect after.subtract(before).to_float().abs() <= 1e-100
+  }
+}

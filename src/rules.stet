@@ -39,6 +39,9 @@ fn differences() -> List<Rule> {
     rule("a^3 - b^3", "(a - b) * (a^2 + a * b + b^2)", "factor a difference of cubes"),
     rule("a^4 - b^4", "(a - b) * (a + b) * (a^2 + b^2)", "factor a difference of fourth powers"),
     rule("sqrt(a) - sqrt(b)", "(a - b) / (sqrt(a) + sqrt(b))", "multiply by the conjugate"),
+    rule("sin(a) - sin(b)", "2 * cos((a + b) / 2) * sin((a - b) / 2)", "subtract the angles"),
+    rule("cos(a) - cos(b)", "2 * sin((a + b) / 2) * sin((b - a) / 2)", "subtract the angles"),
+    rule("tan(a) - tan(b)", "sin(a - b) / (cos(a) * cos(b))", "subtract the angles"),
     rule("a / b - a / c", "a * (c - b) / (b * c)", "use a common denominator"),
     rule("a * b - c * d", "(a - c) * b + c * (b - d)", "subtract factor by factor"),
     rule("a / b - c / d", "((a - c) * d - c * (b - d)) / (b * d)", "use a common denominator"),
@@ -74,6 +77,26 @@ fn others() -> List<Rule> {
   ]
 }
 
+// Each holds at every angle where both sides are defined. So none takes a root, which would lose a
+// sign, or undoes a function by its inverse, which only works over part of a turn.
+fn angles() -> List<Rule> {
+  (halving, squares) = ("use the half angle", "use sin^2 + cos^2 = 1")
+  [
+    rule("1 - cos(a)", "2 * sin(a / 2)^2", halving),
+    rule("cos(a) - 1", "-2 * sin(a / 2)^2", halving),
+    rule("c - c * cos(a)", "2 * c * sin(a / 2)^2", halving),
+    rule("c * cos(a) - c", "-2 * c * sin(a / 2)^2", halving),
+    rule("c / cos(a) - c", "2 * c * sin(a / 2)^2 / cos(a)", halving),
+    rule("c - c / cos(a)", "-2 * c * sin(a / 2)^2 / cos(a)", halving),
+    rule("1 / cos(a) + cos(a) - 2", "4 * sin(a / 2)^4 / cos(a)", halving),
+    rule("1 / cos(a) - cos(a)", "sin(a) * tan(a)", squares),
+    rule("1 - sin(a)^2", "cos(a)^2", squares),
+    rule("sin(a)^2 - 1", "-cos(a)^2", squares),
+    rule("1 - cos(a)^2", "sin(a)^2", squares),
+    rule("cos(a)^2 - 1", "-sin(a)^2", squares),
+  ]
+}
+
 // By the parallel-axis theorem, a second moment about the centroid is the same whichever origin
 // the moments were taken about. One that's near the body leaves far less to cancel.
 fn axis_shifts() -> List<Rule> {
@@ -100,6 +123,6 @@ pub fn book() -> Rulebook {
   Rulebook {
     tidying: tidying(),
     differences: differences(),
-    moves: axis_shifts() + differences() + others(),
+    moves: angles() + axis_shifts() + differences() + others(),
   }
 }

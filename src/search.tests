@@ -21,6 +21,14 @@ test best {
   `big = 1e12 * length  r = big + beam - big`               => "beam"
   `b = 1e6 * length  r = (-b + sqrt(b * b - 4 * beam)) / 2` => "-(4 * beam) / (sqrt(b^2 - 4 * beam) + b) / 2"
   `r = 0  for i in 1..400 { r = r + 0.1 }`                  => "careful_sum(i in 1..400: 0.1)"
+  `a = beam / 1e6  r = 1 - cos(a)`                          => "2 * sin(a / 2)^2"
+  `a = beam / 1e6  r = 1 / cos(a) - 1`                      => "2 * sin(a / 2)^2 / cos(a)"
+  `a = 1.57 + beam / 1e6  r = 1 - sin(a)^2`                 => "cos(a)^2"
+  `h = 1e-9  r = sin(1 + h) - sin(1)`                       => "2 * cos((1 + h + 1) / 2) * sin(h / 2)"
+  `h = 1e-9  r = cos(1 + h) - cos(1)`                       => "2 * sin((1 + h + 1) / 2) * sin(-h / 2)"
+  `h = 1e-9  r = tan(1 + h) - tan(1)`                       => "sin(h) / (cos(1 + h) * cos(1))"
+  // It's only `a` while that's within a right angle of 0.
+  `a = 1.57 + beam / 1e6  r = asin(sin(a))`                 => "nothing"
   `r = length * beam`                                       => "nothing"
   // The digits were lost in reading the numbers, which no rearrangement can undo.
   `r = 1000000.2 - 1000000.1`                               => "nothing"
