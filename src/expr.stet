@@ -109,6 +109,8 @@ pub fn Expr.mentions(self, name: Str) -> Bool {
   is_here or @parts.any(part => part.mentions(name))
 }
 
+pub fn Expr.has_call(self) -> Bool { @head is :call(_) or @parts.any(part => part.has_call()) }
+
 pub inline fn Expr.with_parts(self, change: fn(Expr) -> Expr) -> Expr {
   // A part that comes back the same is shared, since the search keeps many forms that are alike.
   parts = @parts.map(part => {

@@ -613,9 +613,14 @@ fn average_digits(formula: Str) -> List<F64> {
 
 test "the first suggestion for each averages at least 14 digits" with scenarios {
   set_time_limit(120s)
+  formula = each(
+    energy,
+    energy.replace("1 / cos(phi) + cos(phi) - 2", "1 / cos(phi) - 2 + cos(phi)"),
+    energy.replace("1 / cos(phi) + cos(phi) - 2", "(1.0 / cos(phi) - 1) - (1 - cos(phi))"),
+    slope,
+    slope.replace("20 * pi", "50 * pi"),
+  )
   with_tool(() => {
-    expect average_digits(each(energy, slope)) is [written, first, ..]
-      and written < 9.0
-      and first >= 14.0
+    expect average_digits(formula) is [written, first, ..] and written < 9.0 and first >= 14.0
   })
 }

@@ -1,6 +1,7 @@
 // Applies the rules to expressions. Everything that's returned is algebraically equal to what was
 // given, wherever both are defined.
 import ./expr { Expr, Series }
+import ./numeral
 import ./rules { Rule, Rulebook }
 import ./terms
 
@@ -120,7 +121,20 @@ fn written_terms(sum: Expr) -> Int {
 fn narrowed(left: Expr, right: Expr, book: Rulebook) -> Expr {
   if left == right { return expr.zero() }
   difference = expr.binary(:subtract, copy left, copy right)
-  if terms.canceled(terms.split(difference)).size < written_terms(difference) { return difference }
+  kept = terms.canceled(terms.split(difference))
+  if kept.size < written_terms(difference) {
+    // A curve's slope gains nothing until its last difference of angles is gone, so a search that
+    // stopped here would drop the form. Formulas with no angles keep the search that they've had.
+    if kept is [first, second]
+        and not first.is_negative
+        and second.is_negative
+        and difference.has_call() {
+      return narrowed(first.value, second.value, book)
+    }
+
+    return difference
+  }
+
   (rule, known) = first_fit(book.differences, difference) else return difference
   filled_and_narrowed(rule.after, known, book)
 }
@@ -172,14 +186,51 @@ fn steps_at_top(expression: Expr, book: Rulebook) -> List<Step> {
   steps
 }
 
-// Returns the expressions that are one change away, not yet tidied, up to `most` of them. Changes
-// near the top are first.
-pub fn steps_from(
+// Applies the rules for angles wherever they fit, and lists their purposes. A curve often loses as
+// much in each of several terms, and then no one change gains anything.
+fn with_angle_rules(
   expression: Expr,
   book: Rulebook,
-  most: Size = Size.largest(),
+  edit purposes: List<Text>,
   is_in_sum: Bool = false,
-) -> List<Step> {
+) -> Expr {
+  // A rule's 1 only fits a number that's written as it is.
+  if expression.head is :number(number) and number.text.strip_suffix(".0") is some(whole) {
+    return Expr { head: :number(numeral.parse(whole) else panic("it's the same number")) }
+  }
+
+  if expression.head is :cell(_) { return copy expression }
+  is_sum = terms.is_sum(expression)
+  var inner = copy expression
+  for at, part in expression.parts {
+    if expression.head is :series(_) and at < 2 { continue }
+    inner.parts[at] = Frozen.of(with_angle_rules(part, book, edit purposes, is_sum))
+  }
+
+  for order in [inner] + if is_sum and not is_in_sum { terms.reorderings(inner) } else { [] } {
+    (rule, known) = first_fit(book.angles, order) else continue
+    _ = purposes.push_unique(rule.purpose)
+    return filled(rule.after, known)
+  }
+
+  inner
+}
+
+// Returns the expressions that are one change away, not yet tidied, up to `most` of them. Changes
+// to the whole are first, and then those near the top.
+pub fn steps_from(expression: Expr, book: Rulebook, most: Size = Size.largest()) -> List<Step> {
+  var steps = steps_within(expression, book, most, false), purposes = List<Text>()
+  if not expression.has_call() { return steps }
+  result = with_angle_rules(expression, book, edit purposes)
+  if not purposes.is_empty() {
+    steps.insert(0, Step { result, purpose: purposes.join(" and ") })
+  }
+
+  steps.truncate(most)
+  steps
+}
+
+fn steps_within(expression: Expr, book: Rulebook, most: Size, is_in_sum: Bool) -> List<Step> {
   var steps = steps_at_top(expression, book)
   is_sum = terms.is_sum(expression)
   if is_sum and not is_in_sum and steps.size < most {
@@ -192,7 +243,7 @@ pub fn steps_from(
   for at, part in expression.parts {
     if steps.size >= most { break }
     if expression.head is :cell(_) or (expression.head is :series(_) and at < 2) { continue }
-    for step in steps_from(part, book, most - steps.size, is_sum) {
+    for step in steps_within(part, book, most - steps.size, is_sum) {
       var parts = copy expression.parts
       parts[at] = Frozen.of(step.result)
       steps.push(Step { result: Expr { head: expression.head, parts }, purpose: step.purpose })

@@ -15,15 +15,19 @@ fn results(text: Str, purpose: Str) -> Text {
 }
 
 test results {
-  "1 + (b * a - a * c)", "common factor"                 => "1 + a * (b - c)"
-  "(x + h)^2 - x^2", "differs"                           => "h * (x + h + x)"
-  "3 * sqrt(x + h) - 3 * sqrt(x)", "differs"             => "3 * (h / (sqrt(x + h) + sqrt(x)))"
-  "1 / (x + h) - 1 / x", "differs"                       => "-h / ((x + h) * x)"
-  "-b + sqrt(b * b - c)", "conjugate"                    => "-c / (sqrt(b^2 - c) + b); -c / (sqrt(b^2 - c) - -b)"
+  "1 + (b * a - a * c)", "common factor"                     => "1 + a * (b - c)"
+  "(x + h)^2 - x^2", "differs"                               => "h * (x + h + x)"
+  "3 * sqrt(x + h) - 3 * sqrt(x)", "differs"                 => "3 * (h / (sqrt(x + h) + sqrt(x)))"
+  "1 / (x + h) - 1 / x", "differs"                           => "-h / ((x + h) * x)"
+  "-b + sqrt(b * b - c)", "conjugate"                        => "-c / (sqrt(b^2 - c) + b); -c / (sqrt(b^2 - c) - -b)"
   "sum(i in 1..n: t[i] * (x + h)) - sum(j in 1..n: t[j] * x)", "differs" => "sum(i in 1..n: t[i] * h)"
-  "sum(i in 1..n: t[i]) - sum(i in 2..n: t[i])", "merge" => ""
+  "sum(i in 1..n: t[i]) - sum(i in 2..n: t[i])", "merge"     => ""
   "sum(i in 1..n: i) - sum(j in 1..n: sum(i in 1..j: j))", "merge" => ""
-  "t[a * b - a * c]", ""                                 => ""
+  "g + 3 * sin(x + h) - (g + 3 * sin(x))", "differs"         => "3 * (2 * cos((x + h + x) / 2) * sin(h / 2))"
+  "(1.0 - cos(x)) * (1 - sin(y)^2) * 10.0", "angle and"      => "2 * sin(x / 2)^2 * cos(y)^2 * 10"
+  "cos(x) - 2 + 1 / cos(x)", "half angle"                    => "4 * sin(x / 2)^4 / cos(x)"
+  "t[1 - cos(x)] * sum(i in 1..1 - cos(x): i)", "half angle" => ""
+  "t[a * b - a * c]", ""                                     => ""
 }
 
 test "moments are moved to the first point, and the distant origin drops out" {

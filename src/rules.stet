@@ -84,6 +84,7 @@ fn angles() -> List<Rule> {
   [
     rule("1 - cos(a)", "2 * sin(a / 2)^2", halving),
     rule("cos(a) - 1", "-2 * sin(a / 2)^2", halving),
+    rule("-cos(a) + 1", "2 * sin(a / 2)^2", halving),
     rule("c - c * cos(a)", "2 * c * sin(a / 2)^2", halving),
     rule("c * cos(a) - c", "-2 * c * sin(a / 2)^2", halving),
     rule("c / cos(a) - c", "2 * c * sin(a / 2)^2 / cos(a)", halving),
@@ -117,12 +118,18 @@ fn axis_shifts() -> List<Rule> {
 }
 
 // `moves` has every rule that's tried as one step of a search.
-pub data Rulebook { tidying: List<Rule>, differences: List<Rule>, moves: List<Rule> }
+pub data Rulebook {
+  tidying: List<Rule>,
+  differences: List<Rule>,
+  angles: List<Rule>,
+  moves: List<Rule>,
+}
 
 pub fn book() -> Rulebook {
   Rulebook {
     tidying: tidying(),
     differences: differences(),
+    angles: angles(),
     moves: angles() + axis_shifts() + differences() + others(),
   }
 }
