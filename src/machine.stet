@@ -1,4 +1,5 @@
 // Runs a program, in doubles or in wide floats.
+import hint
 import ./layout { Extent, Layout }
 import ./mistake { Mistake }
 import ./numbers { Numbers }
@@ -187,6 +188,7 @@ inline fn Machine.address(self, place: Place, program: Program) -> Size {
 }
 
 fn Machine.allocate(edit self, place: Place, program: Program) -> Event {
+  hint.no_inline()  // Inside the loop that runs a program, it slows every other step.
   (rows, columns) = @indexes(place)
   if rows < 0 or columns < 0 {
     fail mistake(program, place.site, "can't have a negative size")
