@@ -24,3 +24,11 @@ done
 "$program" run bench/hydrostatics.calc --hull tmp/fine.hull > /dev/null
 "$program" trace examples/stability.calc --hull tmp/survey.hull > /dev/null
 "$program" improve tmp/loops.calc --hulls 1 --tries 100 > /dev/null
+
+# Many angles.
+cat > tmp/angles.calc <<'END'
+total = 0
+for i in 1..1000 { total = total + sin(i / 99) * cos(i) + tan(i / 999) + acos(1 / i) + atan(i / 7) }
+show total
+END
+"$program" trace tmp/angles.calc > /dev/null
