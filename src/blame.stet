@@ -333,9 +333,9 @@ pub fn Blame.set_to_call(
   (rise, run) = (unrounded.subtract(c.shadow), given.subtract(a.shadow))
 
   // The slope between the two values passes on the whole error, however large. If they're so close
-  // that it would be lost in the shadow's rounding, the derivative is as good.
+  // that it would be lost in the shadow's rounding, the derivative halfway between is as good.
   weight = if is_slight(rise, c.shadow, 400) and is_slight(run, wide.from_float(1.0), 200) {
-    derivative(function, a.ordinary, c.ordinary)
+    derivative(function, a.ordinary - run.to_float() / 2.0)
   } else {
     rise.divide(run).to_float()
   }
@@ -352,15 +352,14 @@ fn is_slight(part: Wide, whole: Wide, bits: Int) -> Bool {
 
 // Returns how many times larger a call makes a slight relative error in its operand.
 pub fn gain_of_call(function: Function, a: F64) -> F64 {
-  c = quick_trig.in_double(function, a)
-  (derivative(function, a, c) * a / c).abs()
+  (derivative(function, a) * a / quick_trig.in_double(function, a)).abs()
 }
 
-fn derivative(function: Function, a: F64, c: F64) -> F64 {
+fn derivative(function: Function, a: F64) -> F64 {
   match function {
     :sin => quick_trig.in_double(:cos, a)
     :cos => -quick_trig.in_double(:sin, a)
-    :tan => 1.0 + c * c
+    :tan => 1.0 + quick_trig.in_double(:tan, a).powi(2)
     :asin => 1.0 / ((1.0 - a) * (1.0 + a)).sqrt()
     :acos => -1.0 / ((1.0 - a) * (1.0 + a)).sqrt()
     :atan => 1.0 / (1.0 + a * a)

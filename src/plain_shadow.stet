@@ -180,13 +180,14 @@ fn slope(function: Function, a: F64, shadow: Wide) -> F64 {
     return rise.divide(run).to_float()
   }
 
+  middle = a - run.to_float() / 2.0
   match function {
-    :sin => a.apply(:call(:cos), a)
-    :cos => -a.apply(:call(:sin), a)
-    :tan => 1.0 + a.apply(:call(:tan), a).powi(2)
-    :asin => 1.0 / ((1.0 - a) * (1.0 + a)).sqrt()
-    :acos => -1.0 / ((1.0 - a) * (1.0 + a)).sqrt()
-    :atan => 1.0 / (1.0 + a * a)
+    :sin => middle.apply(:call(:cos), middle)
+    :cos => -middle.apply(:call(:sin), middle)
+    :tan => 1.0 + middle.apply(:call(:tan), middle).powi(2)
+    :asin => 1.0 / ((1.0 - middle) * (1.0 + middle)).sqrt()
+    :acos => -1.0 / ((1.0 - middle) * (1.0 + middle)).sqrt()
+    :atan => 1.0 / (1.0 + middle * middle)
   }
 }
 

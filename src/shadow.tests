@@ -79,6 +79,7 @@ test "the shares add up to the error" {
     "tan(a) + atan(1e9 * b)",
     "asin(a / 3) - acos(b / 3)",
     "sin(1e30 * a)",
+    "(cos(1e-62 * a) - 1) * 1e124",
     "a * (sin(1 / 2^70) - 1 / 2^70)",
     "careful_sum(i in 1..9: a / i + b)",
   )
