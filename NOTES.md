@@ -1,7 +1,10 @@
 # Notes
 
 ## Open questions
-None.
+- **Is a call named when a subtraction magnified the same share still more?** Not here. A call is
+  named "as a canceling subtraction is", so each share is listed under whichever did the most to it.
+- **Does a table with no cell at 0 get a line in `improve`'s report?** Not here, just as a plain
+  figure that never counts as 0 doesn't.
 
 ## Rules that must always hold
 1. The shadow's sum, difference, product, quotient and square root are the exact answer, rounded
@@ -46,7 +49,10 @@ None.
 **Tracing**
 - Looking up an operation that's repeated on the very same operands counts as shadowing it.
 - An infinite or undefined error has no shares. The report names where a value left a double's
-  range, unless that came from a written number below 2.2e-308, as in `1 / 1e-310`.
+  range, unless that came from a written number below 2.2e-308, as in `1 / 1e-310`. So the error in
+  `atan` of an ordinary infinity is untraced.
+- A call that gives NaN where the shadow doesn't is named even if it was given an infinity or a NaN.
+- A table's cells are ranked by their right digits, so all that have none are tied.
 - The shadow follows the ordinary run's branches, so that each operation has a partner. If they'd
   have parted, the formula is also run in wide floats alone, and both answers are shown.
 - That run, and any run of a rearrangement, is stopped after 50 times the original's steps plus
@@ -87,7 +93,12 @@ None.
   100,000. So is a rescaled copy that would make a table with more cells than twice the given hull's
   largest, plus 1,000,000.
 - If the search is left with none of its own hulls, it uses the first that the ranking measures on.
-- A mistake that only the shadow's own path makes counts as not finishing, on any hull.
+- A mistake that only the shadow's own path makes counts as not finishing, on any hull. Showing over
+  10,000 cells is one.
+- A table has another size if its rows or its columns differ, but all empty tables are alike. If that
+  leaves no hull to measure on, `improve` says so and exits with 1. A form that changes a shown
+  table's size is left out.
+- An empty table has all its digits right, and none to gain.
 - At most five are shown. Each halves the error, and halves that of any simpler form of the same idea.
 - A form is left out if it takes a figure that was 0 in doubles, and 0 or nearly so in the shadow, to
   1e-100 or more, even by the shadow's own rounding. The report counts the forms that were left out.

@@ -9,6 +9,7 @@ the digits. The shadow rounds too, so a report is evidence about the inputs that
     tmp/detective run examples/stability.calc        # the figures alone
     tmp/detective trace examples/layer.calc          # where their digits went
     tmp/detective trace examples/steps.calc          # a loop that runs once too often
+    tmp/detective trace examples/gz.calc             # a curve of righting levers, cell by cell
     tmp/detective improve examples/stability.calc    # rearrangements, the most accurate first
     tmp/detective improve examples/layer.calc --apply 1 > tmp/better.calc
     tmp/detective hull 7 > tmp/my.hull               # a made-up hull, to edit
@@ -69,6 +70,48 @@ Expressions have `+ - * /`, `^` with a plain whole number, `sqrt`, `abs`, `min`,
 `careful_sum`, which carries its roundings along. `and` binds more tightly than `or`. `input`,
 `table` and `show` can't be inside a block. Counts and indexes have to come out whole.
 
+## Angles
+
+`sin`, `cos`, `tan`, `asin`, `acos` and `atan` work in radians. Each gives the exact value rounded
+once, to a double in the ordinary run and to 512 bits in the shadow, and so does `pi`.
+
+- `asin` and `acos` outside -1..1 give NaN, as do `sin`, `cos` and `tan` from 2^1024 in size, and the
+  run goes on. `atan` of an infinity is ±π/2. `sin`, `tan`, `asin` and `atan` keep a zero's sign.
+- These words aren't reserved, so `sin = sin(phi)` is fine. A formula that names its own `pi`
+  anywhere has no built-in one, even on earlier lines.
+- `trace` can blame a call's own rounding, and the reading of `pi`. Earlier shares pass through a
+  call, however large the error. A call that magnifies a share at least fourfold, such as `cos` near
+  a right angle or `acos` near 1, is named with its line, as a canceling subtraction is. So is one
+  that gives NaN where the shadow doesn't. Tracing 100,000 calls on different angles takes 1 to 4 s.
+- `improve` has better forms of `1 - cos(a)`, `1 / cos(a) - 1`, `1 - sin(a)^2` and their like, and of
+  differences of two nearby sines, cosines or tangents. Each holds at every angle where both forms
+  are defined. It never takes `asin(sin(a))` for `a`.
+
+## Curves
+
+`show` may name a table, and takes its cells as they are at that point. This is from examples/gz.calc:
+
+    table gz[7]
+    for k in 1..7 {
+      phi = (k - 1) * 5 * pi / 180
+      gz[k] = sin(phi) * (gm + bm / 2 * tan(phi)^2)
+    }
+    show gz
+
+- `run` prints each cell on its own line, row by row, as `gz[2] = 0.5` or `kn[1, 2] = 4`. An empty
+  table prints nothing. Showing one of over 10,000 cells is a mistake.
+- `trace` gives every cell that same line, and its digits. It explains only the three least accurate
+  cells of each table, with ties going to the first.
+- `improve` treats a table as one figure, which `--figure` can name. Its digits on a hull are its
+  worst cell's. Cells that [count as 0](#figures-that-are-truly-0), or that the shadow leaves infinite
+  or undefined, are passed over unless all are, so GZ upright doesn't hide the rest. The report has
+  a line for each table that says on how many hulls some cell counted as 0, if any did.
+- If the shadow's own path gives a shown table another size, `trace` says so, and `improve` leaves
+  that hull out and counts it.
+
+`improve` keeps about 100 bytes for each shown cell on each hull. With a call in each of 10,000
+cells, it took 2 s and 70 MB on 32 hulls, and 12 s and 330 MB on 300.
+
 ## Hulls
 
 A made-up hull has `length`, `beam`, `draught`, `kg`, 21 stations `x`, 11 waterlines `z` and
@@ -107,11 +150,21 @@ trace can run out of memory on a table that `run` has room for.
   or from a double gives the nearest value. The proofs don't cover `abs` either, or the tracer's
   shortcut for small whole numbers, which is compared with the plain shadow.
 
+**Angles**
+- *Checked on every call:* a value is worked out to more bits than it needs, and only used if both
+  ends of its margin of error round to the same number. If not, it's worked out to more, and past
+  4,608 bits the tool would crash rather than guess. A double that 75 bits don't settle is the
+  nearest to the 512-bit value, which could only be wrong if that were exactly a tie.
+- *Only tested:* that those margins hold, and so that each function is the exact value rounded once.
+  The wide values are compared with a slow model in big integers, and the doubles with the wide
+  values, on tiny, huge and ordinary angles and next to each zero and pole.
+
 **The ordinary result**
-- *Proved:* for the same compiled formula and inputs, the report of `trace` has each figure's line
-  just as `run` prints it, from the very same double. It stops with a mistake just when `run` does,
-  and with the same one. That the two commands pass on the same formula and hull, and print what
-  they get back, is only tested.
+- *Proved:* for the same compiled formula and inputs, the report of `trace` has each figure's or
+  cell's line just as `run` prints it, from the very same double. It stops with a mistake just when
+  `run` does, and with the same one. That the two commands pass on the same formula and hull, and
+  print what they get back, is only tested. So are copying a shown table, and listing and naming its
+  cells, which the two share.
 - *Proved:* each piece of the shadow's work ends, and the shadow is only given more while the
   ordinary run is still going. So a trace can't hang on a formula that `run` finishes. Stet can't
   state that last step as one claim, so it rests on reading the short loop in `shadow.follow`.
@@ -126,24 +179,24 @@ trace can run out of memory on a table that `run` has room for.
   Working out a loop's shape, listing its inputs and comparing two values are only tested.
 - *Checked before one is shown:* its text is compiled and run on every hull that it was ranked on.
   In doubles, with no loop skipped, it has to get just the digits that it was ranked by. In wide
-  floats, each figure has to match the original's to 200 bits, counted from the larger of its wide
-  and ordinary values. There no loop is skipped on the first hull, and shared ones are on the rest.
-  A figure that the original leaves infinite or undefined is passed over, and one that
+  floats, each figure or cell has to match the original's to 200 bits, counted from the larger of
+  its wide and ordinary values. There no loop is skipped on the first hull, and shared ones are on
+  the rest. A figure that the original leaves infinite or undefined is passed over, and one that
   [counts as 0](#figures-that-are-truly-0) is also matched by any value below 1e-100 in size.
   However far out its ordinary value is, one that's below 1e-31 may not change by that much.
 - *Proved:* a form is only kept as a suggestion if it has passed that check, on every hull. That the
   report and `--apply` then show that very form is only tested, by typing in what the report says.
 - *Only tested:* that the other rewrites are equal. Each rule is multiplied out exactly, with three
-  terms for a `sum`, and is applied to expressions of its shape. Seeing through names and loops is
-  tested exactly, on generated formulas in whole numbers.
+  terms for a `sum` and with angles as any points on a circle, and is applied to expressions of its
+  shape. Seeing through names and loops is tested exactly, on generated formulas in whole numbers.
 
 **Blame**
 - *Proved:* before any pooling, an operation gives each place the weighted total of its operands'
   shares, unless that's zero or overflows. No place has two shares. Each share is either listed or
   counted among the smaller roundings, and a remainder or an untraced part of 1% or more gets a line.
 - *Only tested:* that the weights, the roundings and the pooling are right, so that little is left
-  untraced; that the printed percentages add up to 100; and that the right subtraction is named.
-  The untraced part is whatever the shares leave, so a slip in those would show there.
+  untraced; that the printed percentages add up to 100; and that the right subtraction or call is
+  named. The untraced part is whatever the shares leave, so a slip in those would show there.
 
 **Branches**
 - *Proved:* whenever the tracer makes a comparison that its wide values decide the other way, that
@@ -170,6 +223,7 @@ trace can run out of memory on a table that `run` has room for.
 - `improve` leaves out a hull that the formula doesn't end on, and counts no digit of a NaN as right.
   It leaves out and counts a copy that makes a mistake or a far larger table, as plain runs of
   generated formulas confirm. Which figures count as 0, and what follows from it, is only tested too.
+- Which of a table's cells are explained or passed over, and noticing that one has been resized.
 
 ### The limit on memory
 
@@ -180,10 +234,11 @@ for each of its shares, of which it has up to 32. However long a loop runs, a le
     1,024 + 4 × cells + sweep / 32                      values' blame
 
 The instructions are those of the formula's plan. The cells are its variables and intermediate
-values, 64 more for each of those in its largest batched loop, and its tables' cells. The sweep is
-how many values it may make in going once through the tables that it goes through repeatedly. It's
-never counted as more than 524,288, so its part of a ledger is under 300 MB. There's a second ledger
-if the shadow takes its own path, and for a moment a new one beside the old when either is renewed.
+values, 64 more for each of those in its largest batched loop, and its tables' cells, twice if
+shown. The sweep is how many values it may make in going once through the tables that it goes
+through repeatedly. It's never counted as more than 524,288, so its part of a ledger is under 300
+MB. There's a second ledger if the shadow takes its own path, and for a moment a new one beside the
+old when either is renewed.
 
 Room takes no memory until it's used, so the peak creeps up until the ledgers have been renewed. On
 201 stations by 41 waterlines, bench/hydrostatics.calc has two ledgers of about 505,000 entries:
@@ -198,8 +253,10 @@ Room takes no memory until it's used, so the peak creeps up until the ledgers ha
 |-|-|
 | limbs, wide, numeral | the 512-bit float, and reading decimals into it |
 | rounding, proofs/ | what correct rounding is, and the lemmas that prove it |
+| trig, quick_trig | the functions of angles, in wide floats and in doubles |
 | parser, syntax, expr, compiler, program | the formula language |
 | hull, numbers, shipyard, layout | the inputs |
+| shown | the figures and cells that a formula shows |
 | machine, plain_shadow | plain runs at either precision, and the shadow that the tests compare with |
 | plan, batch, liveness, notebook | a program arranged for speed, and notes of what its loops gave |
 | squad, lanes | running in doubles on eight hulls at once |
