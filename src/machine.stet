@@ -1,5 +1,4 @@
 // Runs a program, in doubles or in wide floats.
-import hint
 import ./layout { Extent, Layout }
 import ./mistake { Mistake }
 import ./numbers { Numbers }
@@ -187,8 +186,8 @@ inline fn Machine.address(self, place: Place, program: Program) -> Size {
   extent.start + (row - 1) * extent.columns + (column - 1)
 }
 
-fn Machine.allocate(edit self, place: Place, program: Program) -> Event {
-  hint.no_inline()  // Inside the loop that runs a program, it slows every other step.
+// `simd` keeps this out of the loop that runs a program, where it would slow every other step.
+simd fn Machine.allocate(edit self, place: Place, program: Program) -> Event {
   (rows, columns) = @indexes(place)
   if rows < 0 or columns < 0 {
     fail mistake(program, place.site, "can't have a negative size")

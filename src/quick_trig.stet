@@ -2,14 +2,12 @@
 //
 // Pairs of doubles give over 80 bits, which settle nearly every result in a small part of the time
 // that a wide float takes.
-import hint
 import ./trig { Function }
 import ./wide { Wide }
 
 // Rounding twice could only go wrong if the 459 bits between the two precisions were just those of
 // a tie, and there are too few doubles for such a coincidence.
 pub fn in_double(function: Function, x: F64) -> F64 {
-  hint.no_inline()
   if x.abs() < least_size and function is not :acos {
     return if function is :cos { 1.0 } else { x }
   }
