@@ -1,10 +1,9 @@
 # Notes
 
 ## Open questions
-- **Is a call named when a subtraction magnified the same share still more?** Not here. A call is
-  named "as a canceling subtraction is", so each share is listed under whichever did the most to it.
-- **Does a table with no cell at 0 get a line in `improve`'s report?** Not here, just as a plain
-  figure that never counts as 0 doesn't.
+- **What is `tan(90)` in degrees?** It has no exact value, and no angle in radians ever lands on
+  it. Here it's `sin(90) / cos(90)`, an infinity as in any division by zero, and the run goes on. So
+  it's Infinity at 90 and -270, and -Infinity at -90 and 270, as in IEEE 754's `tanPi`.
 
 ## Rules that must always hold
 1. The shadow's sum, difference, product, quotient and square root are the exact answer, rounded
@@ -21,9 +20,13 @@
 8. A formula that runs on my hull is never refused because of a copy that `improve` made.
 9. Every hull that I asked to rank on is either measured or counted as left out, with the reason.
 10. `sin`, `cos`, `tan`, `asin`, `acos` and `atan` give the exact value rounded once, at both
-    precisions, however tiny or huge the angle.
+    precisions and in either unit, however tiny or huge the angle.
 11. A formula that ran before there were angles and curves gets the same output from `run` and
-    `trace`, no slower, and no worse a first suggestion.
+    `trace`, and no worse a first suggestion. It's no slower, but for the few percent that `run` lost
+    when angles were added, which I accept.
+12. `angles in degrees` changes the unit of my angles and nothing else, in every command.
+13. A formula without that statement gets the same output as before there was one, from every
+    command.
 
 ## Other rules
 **Numbers**
@@ -35,10 +38,13 @@
   a double holds with fewer digits, is accepted.
 - Dividing by zero, or the root of a negative number, gives an infinity or a NaN, and the run goes on.
 - `min(a, b)` is `a` if `a <= b`, and otherwise `b`. `max` is alike, and both count as branches.
+- In degrees, a sine that's exactly 0 has its angle's sign, a cosine that's exactly 0 is positive, and
+  the tangent there is their quotient. So `1 / cos(90)` is Infinity, and `1 / sin(-180)` is -Infinity.
 
 **Formulas**
 - A formula names its own `pi` if it gives that name to a variable, an input, a size, a table or a
   counter, even a sum's. A `pi` in the hull file doesn't count unless it's an input.
+- A second `angles` statement is a mistake, even with the same unit, and so is one in a hull file.
 - A name that's first set in a loop, or in only one arm of an `if`, can't be used after it.
 - A loop's ends are worked out once. A counter can't reuse a name that's in use.
 - One expression may have 2,000 operands, and blocks may nest 500 deep, so that neither can overflow
@@ -52,6 +58,8 @@
   range, unless that came from a written number below 2.2e-308, as in `1 / 1e-310`. So the error in
   `atan` of an ordinary infinity is untraced.
 - A call that gives NaN where the shadow doesn't is named even if it was given an infinity or a NaN.
+- Each share is listed under whichever subtraction or call did the most to magnify it. So a call
+  isn't named for a share that a subtraction magnified still more.
 - A table's cells are ranked by their right digits, so all that have none are tied.
 - The shadow follows the ordinary run's branches, so that each operation has a partner. If they'd
   have parted, the formula is also run in wide floats alone, and both answers are shown.
@@ -98,6 +106,7 @@
 - A table has another size if its rows or its columns differ, but all empty tables are alike. If that
   leaves no hull to measure on, `improve` says so and exits with 1. A form that changes a shown
   table's size is left out.
+- A table with no cell that counts as 0 gets no line about that in the report.
 - An empty table has all its digits right, and none to gain.
 - At most five are shown. Each halves the error, and halves that of any simpler form of the same idea.
 - A form is left out if it takes a figure that was 0 in doubles, and 0 or nearly so in the shadow, to
