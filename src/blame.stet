@@ -329,7 +329,7 @@ pub fn Blame.set_to_call(
   earlier: Blame,
 ) {
   given = wide.from_float(a.ordinary)
-  unrounded = if given == a.shadow { c.shadow } else { trig.in_wide(function, given) }
+  unrounded = if given == a.shadow { c.shadow } else { trig.in_wide(function, :radians, given) }
   (rise, run) = (unrounded.subtract(c.shadow), given.subtract(a.shadow))
 
   // The slope between the two values passes on the whole error, however large. If they're so close

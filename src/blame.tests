@@ -127,7 +127,11 @@ test "shares that offset each other pass through a call as a lone one would" (fu
     earlier.add_rounding(0, error)
     earlier.add_rounding(1, gap - error)
     a = WidePair { ordinary: x, shadow: wide.from_float(x).subtract(wide.from_float(gap)) }
-    c = WidePair { ordinary: x.apply(:call(function), x), shadow: trig.in_wide(function, a.shadow) }
+    c = WidePair {
+      ordinary: x.apply(:call(function), x),
+      shadow: trig.in_wide(function, :radians, a.shadow),
+    }
+
     found.set_to_call(function, 2, a, c, earlier)
     found.shares[0].amount / error
   })

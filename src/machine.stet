@@ -58,7 +58,7 @@ pub Wide is Precision {
       :negate => @negated()
       :sqrt => @sqrt()
       :abs => @abs()
-      :call(function) => trig.in_wide(function, self)
+      :call(function) => trig.in_wide(function, :radians, self)
     }
   }
 }

@@ -81,7 +81,7 @@ fn walked(expression: Expr, names: Map<Text, F64>) -> F64 {
     :apply(:abs) => values[0].abs()
     :apply(:min) => if values[0] <= values[1] { values[0] } else { values[1] }
     :apply(:max) => if values[0] >= values[1] { values[0] } else { values[1] }
-    :call(function) => trig.in_wide(function, wide.from_float(values[0])).to_float()
+    :call(function) => trig.in_wide(function, :radians, wide.from_float(values[0])).to_float()
     :series(_) => panic("handled above")
   }
 }

@@ -173,8 +173,8 @@ inline fn weights(kind: Arithmetic, a: Pair, b: Pair, c: Pair) -> (F64, F64) {
 // The slope between a call's two results, or its derivative if the shadow can hardly tell them
 // apart.
 fn slope(function: Function, a: F64, shadow: Wide) -> F64 {
-  (given, result) = (wide.from_float(a), trig.in_wide(function, shadow))
-  (rise, run) = (trig.in_wide(function, given).subtract(result), given.subtract(shadow))
+  (given, result) = (wide.from_float(a), trig.in_wide(function, :radians, shadow))
+  (rise, run) = (trig.in_wide(function, :radians, given).subtract(result), given.subtract(shadow))
   is_level = rise.kind is :zero or rise.divide(result).to_float().abs() < (1.0).ldexp(-400)
   if not (is_level and run.to_float().abs() < (1.0).ldexp(-200)) {
     return rise.divide(run).to_float()
@@ -201,7 +201,7 @@ inline fn rounding(kind: Arithmetic, a: F64, b: F64, c: F64) -> F64 {
     :sqrt => if c == 0.0 { 0.0 } else { c.mul_add(c, -a) / (2.0 * c) }
     :negate | :abs => 0.0
     :call(function) =>
-      wide.from_float(c).subtract(trig.in_wide(function, wide.from_float(a))).to_float()
+      wide.from_float(c).subtract(trig.in_wide(function, :radians, wide.from_float(a))).to_float()
   }
 }
 

@@ -12,7 +12,8 @@ pub fn in_double(function: Function, x: F64) -> F64 {
     return if function is :cos { 1.0 } else { x }
   }
 
-  estimate(function, x)?.rounded() else trig.in_wide(function, wide.from_float(x)).to_float()
+  estimate(function, x)?.rounded()
+    else trig.in_wide(function, :radians, wide.from_float(x)).to_float()
 }
 
 // Below this, x^2 is too small to change a double.

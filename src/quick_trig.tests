@@ -28,7 +28,7 @@ test printed {
 test "the sine, the tangent and their inverses keep a zero's sign, at both precisions" {
   (function, zero) = (each(Function.sin, :tan, :asin, :atan), each(0.0, -0.0))
   expect in_double(function, zero).bits() == zero.bits()
-  expect trig.in_wide(function, wide.from_float(zero)) == wide.from_float(zero)
+  expect trig.in_wide(function, :radians, wide.from_float(zero)) == wide.from_float(zero)
 }
 
 // Ordinary, tiny or huge, or else a few steps from 1 or from a multiple of a right angle.
@@ -57,7 +57,7 @@ test "an estimate is well within its tolerance, and the double is the wide float
   var rng = random.new(seed)
   for _ in 0..20 {
     x = argument(edit rng)
-    truth = trig.in_wide(function, wide.from_float(x))
+    truth = trig.in_wide(function, :radians, wide.from_float(x))
     expect in_double(function, x).bits() == truth.to_float().bits()
     found = estimate(function, x) else continue
     if found.high.is_nan() or x.abs() < least_size { continue }

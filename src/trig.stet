@@ -8,10 +8,12 @@ import ./wide { Wide }
 
 pub type Function = sin | cos | tan | asin | acos | atan
 
-pub fn in_wide(function: Function, x: Wide) -> Wide {
-  if without_working(function, x) is some(value) { return value }
+pub type Unit = radians | degrees
+
+pub fn in_wide(function: Function, unit: Unit, x: Wide) -> Wide {
+  if without_working(function, unit, x) is some(value) { return value }
   for bits in precisions {
-    if bounds(function, x, bits)?.rounded(bits) is some(value) { return value }
+    if bounds(function, unit, x, bits)?.rounded(bits) is some(value) { return value }
   }
 
   panic("no angle is within 2^-3000 of a tie")
@@ -31,9 +33,9 @@ const wide_one = wide.from_float(1.0)
 // A finite number's size is less than 2 to this power, and at least half that.
 fn power_of(x: Wide) -> Int { x.exponent + wide.precision }
 
-// The results that are undefined, exact or all but exact. Any other is irrational, and so isn't a
-// tie.
-fn without_working(function: Function, x: Wide) -> Wide? {
+// The results that are undefined, exact or all but exact. Any other is irrational, or as short as
+// the sine of 30 degrees, and so isn't a tie.
+fn without_working(function: Function, unit: Unit, x: Wide) -> Wide? {
   is_defined = match function {
     :sin | :cos | :tan => x.kind is :zero or (x.kind is :finite and power_of(x) <= max_power)
     :asin | :acos => x.abs().compare(wide_one) is some(-1 | 0)
@@ -43,19 +45,32 @@ fn without_working(function: Function, x: Wide) -> Wide? {
   if not is_defined { return wide.nan }
   is_tiny = x.kind is :zero or (x.kind is :finite and power_of(x) <= least_power)
   match function {
-    :sin | :tan | :asin | :atan if is_tiny => x
+    :sin | :tan | :asin | :atan if x.kind is :zero or (is_tiny and unit is :radians) => x
     :cos if is_tiny => wide_one
     :acos if x == wide_one => wide.zero
+    :sin | :cos | :tan if unit is :degrees and not is_tiny => on_an_axis(function, x)
     else => none
   }
+}
+
+// Returns none unless the angle, in degrees, is some whole right angles. The zeros and infinities
+// have the signs that IEEE 754 gives to sinPi, cosPi and tanPi.
+fn on_an_axis(function: Function, x: Wide) -> Wide? {
+  turn = Turn.of(x, :degrees, precisions[0])
+  if not turn.rest.is_zero() { return none }
+  (level, at) = (if x.is_negative { -0.0 } else { 0.0 }, turn.quarters.floor_mod(4))
+  (sine, cosine) = ([level, 1.0, level, -1.0][at], [1.0, 0.0, -1.0, 0.0][at])
+  wide.from_float(
+    if function is :sin { sine } else if function is :cos { cosine } else { sine / cosine }
+  )
 }
 
 // From here on, an Integer counts units of 2^-bits. Each step is out by a unit or two, and no
 // series has 1,000 terms, so a sine, a cosine or an angle is out by far less than this.
 const slack = 1 << 16
 
-// The exact value's size is from `low` to `high`.
-data Bounds { is_negative: Bool, low: Nat, high: Nat }
+// The exact value's size is from `low` to `high`, times 2^power.
+data Bounds { is_negative: Bool, low: Nat, high: Nat, power: Int = 0 }
 
 // Returns none if even the sign is in doubt.
 fn around(value: Integer) -> Bounds? {
@@ -70,15 +85,16 @@ fn Bounds.over(self, divisor: Bounds, bits: Size) -> Bounds {
     is_negative: @is_negative != divisor.is_negative,
     low: quotient(@low.shl(bits), divisor.high),
     high: quotient(@high.shl(bits), divisor.low).add(Nat.from_u64(1)),
+    power: @power - divisor.power,
   }
 }
 
 fn Bounds.rounded(self, bits: Size) -> Wide? {
-  value = nearest(@is_negative, @low, bits)
-  if value == nearest(@is_negative, @high, bits) { value } else { none }
+  value = nearest(@is_negative, @low, bits - @power)
+  if value == nearest(@is_negative, @high, bits - @power) { value } else { none }
 }
 
-fn nearest(is_negative: Bool, size: Nat, bits: Size) -> Wide {
+fn nearest(is_negative: Bool, size: Nat, bits: Int) -> Wide {
   extra = max(size.bit_length() - 576, 0)
   var number = [u64(0); 9]
   top = size.shr(extra).limbs
@@ -87,11 +103,33 @@ fn nearest(is_negative: Bool, size: Nat, bits: Size) -> Wide {
   wide.rounded(is_negative, extra - bits + 64, number)
 }
 
-fn bounds(function: Function, x: Wide, bits: Size) -> Bounds? {
+fn bounds(function: Function, unit: Unit, x: Wide, bits: Size) -> Bounds? {
+  is_straight = function is not :cos | :acos and x.kind is :finite and 2 * power_of(x) <= -bits
+  found = try if is_straight {
+    straight(function, unit, x, bits)
+  } else {
+    curved(function, unit, x, bits)
+  }
+
+  if unit is :radians or function is :sin | :cos | :tan { return found }
+  found.over(try around(degree(bits)), bits)
+}
+
+// Where x^2 is less than a unit, an angle in radians is as good as its sine or its tangent. It's
+// scaled up, so that it keeps all its bits however tiny it is.
+fn straight(function: Function, unit: Unit, x: Wide, bits: Size) -> Bounds? {
+  scaled = fixed(x, bits - power_of(x))
+  is_in_degrees = unit is :degrees and function is :sin | :tan
+  found = try around(if is_in_degrees { to_radians(scaled, bits) } else { scaled })
+  Bounds { ..found, power: power_of(x) }
+}
+
+// Here and in `straight`, an angle is taken in `unit`, but an inverse gives radians.
+fn curved(function: Function, unit: Unit, x: Wide, bits: Size) -> Bounds? {
   match function {
-    :sin | :cos => around(Turn.of(x, bits).sine(Int(function is :cos), bits))
+    :sin | :cos => around(Turn.of(x, unit, bits).sine(Int(function is :cos), bits))
     :tan => {
-      turn = Turn.of(x, bits)
+      turn = Turn.of(x, unit, bits)
       (try around(turn.sine(0, bits))).over(try around(turn.sine(1, bits)), bits)
     }
     :asin => around(angle(fixed(x, bits), other_side(fixed(x, bits), bits), bits))
@@ -119,18 +157,24 @@ fn quotient(top: Nat, bottom: Nat) -> Nat {
   (top.div_rem(bottom) else panic("the divisor isn't 0")).quotient
 }
 
-// An angle, as some right angles and a rest of at most π/4 either way.
+// An angle, as some right angles and a rest of at most π/4 radians either way.
 data Turn { quarters: Int, rest: Integer }
 
-fn Turn.of(x: Wide, bits: Size) -> Turn {
+fn Turn.of(x: Wide, unit: Unit, bits: Size) -> Turn {
   // The error in π/2 is multiplied by the number of right angles, which these bits make up for.
   extra = max(power_of(x), 0)
-  (whole, quarter) = (fixed(x, bits + extra), right_angle(bits + extra))
+  whole = fixed(x, bits + extra)
+  quarter = match unit {
+    :radians => right_angle(bits + extra)
+    :degrees => Integer.from_int(90).shl(bits + extra)
+  }
+
   count = whole.div_rounded(quarter, :half_even) else panic("π isn't 0")
   quarters = Int(count.magnitude.low_limbs(1)[0] % 4)
+  rest = whole.sub(count.mul(quarter)).shr(extra)
   Turn {
     quarters: if count.negative { -quarters } else { quarters },
-    rest: whole.sub(count.mul(quarter)).shr(extra),
+    rest: if unit is :degrees { to_radians(rest, bits) } else { rest },
   }
 }
 
@@ -166,7 +210,7 @@ fn other_side(side: Integer, bits: Size) -> Integer {
 // which leaves a small angle whose series is short.
 fn angle(y: Integer, x: Integer, bits: Size) -> Integer {
   guess = wide.from_float(roughly(y, bits).atan2(roughly(x, bits)))
-  turn = Turn.of(guess, bits)
+  turn = Turn.of(guess, :radians, bits)
   (sine, cosine) = (turn.sine(0, bits), turn.sine(1, bits))
   (across, along) = (y.mul(cosine).sub(x.mul(sine)), x.mul(cosine).add(y.mul(sine)).shr(bits))
   rest = small_arctangent(quotient(across.magnitude, along.magnitude), bits)
@@ -213,5 +257,12 @@ fn arctangent_of_one_over(n: u64) -> Nat {
 }
 
 fn right_angle(bits: Size) -> Integer { long_pi.shr(pi_bits - bits + 1).to_integer() }
+
+// A degree, in radians.
+const long_degree: Nat = quotient(long_pi, Nat.from_u64(180))
+
+fn degree(bits: Size) -> Integer { long_degree.shr(pi_bits - bits).to_integer() }
+
+fn to_radians(degrees: Integer, bits: Size) -> Integer { degrees.mul(degree(bits)).shr(bits) }
 
 pub const pi: Wide = nearest(false, long_pi, pi_bits)
