@@ -352,14 +352,14 @@ fn is_slight(part: Wide, whole: Wide, bits: Int) -> Bool {
 
 // Returns how many times larger a call makes a slight relative error in its operand.
 pub fn gain_of_call(function: Function, a: F64) -> F64 {
-  (derivative(function, a) * a / quick_trig.in_double(function, a)).abs()
+  (derivative(function, a) * a / quick_trig.in_double(function, :radians, a)).abs()
 }
 
 fn derivative(function: Function, a: F64) -> F64 {
   match function {
-    :sin => quick_trig.in_double(:cos, a)
-    :cos => -quick_trig.in_double(:sin, a)
-    :tan => 1.0 + quick_trig.in_double(:tan, a).powi(2)
+    :sin => quick_trig.in_double(:cos, :radians, a)
+    :cos => -quick_trig.in_double(:sin, :radians, a)
+    :tan => 1.0 + quick_trig.in_double(:tan, :radians, a).powi(2)
     :asin => 1.0 / ((1.0 - a) * (1.0 + a)).sqrt()
     :acos => -1.0 / ((1.0 - a) * (1.0 + a)).sqrt()
     :atan => 1.0 / (1.0 + a * a)

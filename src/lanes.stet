@@ -159,7 +159,7 @@ fn call(edit cells: [Row], function: Function, to: Size, from: Size, active: Mas
     if not has(active, lane) { continue }
     if cells[from][lane].bits() != given.bits() {
       given = cells[from][lane]
-      value = quick_trig.in_double(function, given)
+      value = quick_trig.in_double(function, :radians, given)
     }
 
     cells[to][lane] = value

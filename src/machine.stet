@@ -32,7 +32,7 @@ pub F64 is Precision {
       :negate => -self
       :sqrt => @sqrt()
       :abs => @abs()
-      :call(function) => quick_trig.in_double(function, self)
+      :call(function) => quick_trig.in_double(function, :radians, self)
     }
   }
 

@@ -2,22 +2,25 @@
 //
 // Pairs of doubles give over 80 bits, which settle nearly every result in a small part of the time
 // that a wide float takes.
-import ./trig { Function }
+import ./trig { Function, Unit }
 import ./wide { Wide }
 
 // Rounding twice could only go wrong if the 459 bits between the two precisions were just those of
 // a tie, and there are too few doubles for such a coincidence.
-pub fn in_double(function: Function, x: F64) -> F64 {
-  if x.abs() < least_size and function is not :acos {
+pub fn in_double(function: Function, unit: Unit, x: F64) -> F64 {
+  if unit is :radians and x.abs() < least_size and function is not :acos {
     return if function is :cos { 1.0 } else { x }
   }
 
-  estimate(function, x)?.rounded()
-    else trig.in_wide(function, :radians, wide.from_float(x)).to_float()
+  estimate(function, unit, x)?.rounded()
+    else trig.in_wide(function, unit, wide.from_float(x)).to_float()
 }
 
 // Below this, x^2 is too small to change a double.
 const least_size = (1.0).ldexp(-30)
+
+// Degrees have no such shortcut, and far below this, a pair's low half would underflow.
+const least_in_degrees = (1.0).ldexp(-400)
 
 // Larger angles need more of π than three doubles hold.
 const max_size = (1.0).ldexp(30)
@@ -70,24 +73,34 @@ inline fn Pair.root(self) -> Pair {
 }
 
 // Returns none, or else NaN, where it can't keep within the tolerance.
-simd fn estimate(function: Function, x: F64) -> Pair? {
+simd fn estimate(function: Function, unit: Unit, x: F64) -> Pair? {
   if not x.abs() <= max_size { return none }
-  if function is :atan { return angle(Pair { high: x }, Pair { high: 1.0 }) }
-  if function is :asin | :acos {
-    other = exact_sum(1.0, x).times(exact_sum(1.0, -x)).root()
-    return if function is :asin {
-      angle(Pair { high: x }, other)
-    } else {
-      angle(other, Pair { high: x })
-    }
+  if unit is :degrees and x.abs() < least_in_degrees and function is not :acos { return none }
+  if function is :asin | :acos | :atan {
+    radians = try inverse(function, x)
+    return if unit is :degrees { radians.over(degree) } else { radians }
   }
 
-  (sine, cosine) = try sine_and_cosine(x)
+  (sine, cosine) = try if unit is :degrees {
+    sine_and_cosine_of_degrees(x)
+  } else {
+    sine_and_cosine(x)
+  }
+
   if function is :sin { sine } else if function is :cos { cosine } else { sine.over(cosine) }
+}
+
+inline fn inverse(function: Function, x: F64) -> Pair? {
+  if function is :atan { return angle(Pair { high: x }, Pair { high: 1.0 }) }
+  other = exact_sum(1.0, x).times(exact_sum(1.0, -x)).root()
+  if function is :asin { angle(Pair { high: x }, other) } else { angle(other, Pair { high: x }) }
 }
 
 // The three doubles add up to π/2, to within 2^-160.
 const right_angle: [F64; 3] = pieces(trig.pi.divide(wide.from_float(2.0)))
+
+// A degree, in radians.
+const degree: Pair = Pair { high: right_angle[0], low: right_angle[1] }.over(Pair { high: 90.0 })
 
 fn pieces(whole: Wide) -> [F64; 3] {
   rest = whole.subtract(wide.from_float(whole.to_float()))
@@ -113,6 +126,18 @@ simd fn sine_and_cosine(x: F64) -> (Pair, Pair)? {
 
   // Each right angle that's taken off may put the rest out by 2^-155.
   if rest.high.abs() < count.abs() * (1.0).ldexp(-70) { return none }
+  turned(count, rest)
+}
+
+// Right angles come off exactly. If nothing is left, a wide float gives the zeros their signs.
+simd fn sine_and_cosine_of_degrees(x: F64) -> (Pair, Pair)? {
+  count = (x / 90.0).round()
+  rest = x - count * 90.0
+  if rest == 0.0 { none } else { turned(count, Pair { high: rest }.times(degree)) }
+}
+
+// Returns the sine and the cosine of `count` right angles, and up to about π/4 radians either way.
+inline fn turned(count: F64, rest: Pair) -> (Pair, Pair)? {
   square = rest.times(rest)
   var sine = Pair { high: 0.0 }, cosine = Pair { high: 0.0 }
   for term in reverse 0..terms {

@@ -1,7 +1,10 @@
 import random { Rng }
 
-fn printed(function: Function, x: F64) -> Text {
-  value = in_double(function, x)
+fn printed(function: Function, x: F64) -> Text { printed_in(:radians, function, x) }
+fn in_degrees(function: Function, x: F64) -> Text { printed_in(:degrees, function, x) }
+
+fn printed_in(unit: Unit, function: Function, x: F64) -> Text {
+  value = in_double(function, unit, x)
   if value == 0.0 and 1.0 / value < 0.0 { "-0" } else { "{value}" }
 }
 
@@ -25,14 +28,36 @@ test printed {
   :atan, F64.nan()                      => "NaN"
 }
 
+// 1e22 degrees is 280 more than some whole turns, and the largest double is 128 more.
+test in_degrees {
+  :sin, 30.0                => "0.5"
+  :sin, -180.0              => "-0"
+  :cos, 90.0                => "0"
+  :tan, 45.0                => "1"
+  :tan, 90.0                => "Infinity"
+  :sin, 1e22                => "-0.984807753012208"
+  :cos, F64.max_value()     => "-0.6156614753256583"
+  :sin, 1e-310              => "1.745329251995e-312"
+  :sin, -5e-324             => "-0"
+  :asin, 5e-324             => "2.8e-322"
+  :asin, -1.0               => "-90"
+  :acos, 0.5                => "60"
+  :acos, -5e-324            => "90"
+  :acos, 1.0000000000000002 => "NaN"
+  :cos, F64.infinity()      => "NaN"
+  :atan, -F64.infinity()    => "-90"
+  :atan, F64.nan()          => "NaN"
+}
+
 test "the sine, the tangent and their inverses keep a zero's sign, at both precisions" {
-  (function, zero) = (each(Function.sin, :tan, :asin, :atan), each(0.0, -0.0))
-  expect in_double(function, zero).bits() == zero.bits()
-  expect trig.in_wide(function, :radians, wide.from_float(zero)) == wide.from_float(zero)
+  (function, unit, zero) = (each(Function.sin, :tan, :asin, :atan), each(Unit.all), each(0.0, -0.0))
+  expect in_double(function, unit, zero).bits() == zero.bits()
+  expect trig.in_wide(function, unit, wide.from_float(zero)) == wide.from_float(zero)
 }
 
 // Ordinary, tiny or huge, or else a few steps from 1 or from a multiple of a right angle.
-fn argument(edit rng: Rng) -> F64 {
+fn argument(edit rng: Rng, unit: Unit) -> F64 {
+  quarter = if unit is :degrees { 90.0 } else { right_angle[0] }
   sign = if rng.chance(0.5) { 1.0 } else { -1.0 }
   sign * match rng.below(6) {
     0 => (1.0 + rng.float()).ldexp(rng.between(-1074, 1023))
@@ -40,10 +65,10 @@ fn argument(edit rng: Rng) -> F64 {
     2 => 1.0 - rng.float().ldexp(-rng.below(54))
     3 => {
       count = 1 + rng.below(1 << rng.below(31))
-      F64.from_bits((F64(count) * right_angle[0]).bits() + u64(rng.below(5)) - 2)
+      F64.from_bits((F64(count) * quarter).bits() + u64(rng.below(5)) - 2)
     }
     4 => rng.float()
-    else => 7.0 * rng.float()
+    else => rng.float() * if unit is :degrees { 400.0 } else { 7.0 }
   }
 }
 
@@ -52,15 +77,16 @@ fn argument(edit rng: Rng) -> F64 {
 test "an estimate is well within its tolerance, and the double is the wide float's nearest" (
   seed: u64,
   function: Function,
+  unit: Unit,
 ) {
   set_time_limit(120s)
   var rng = random.new(seed)
   for _ in 0..20 {
-    x = argument(edit rng)
-    truth = trig.in_wide(function, :radians, wide.from_float(x))
-    expect in_double(function, x).bits() == truth.to_float().bits()
-    found = estimate(function, x) else continue
-    if found.high.is_nan() or x.abs() < least_size { continue }
+    x = argument(edit rng, unit)
+    truth = trig.in_wide(function, unit, wide.from_float(x))
+    expect in_double(function, unit, x).bits() == truth.to_float().bits()
+    found = estimate(function, unit, x) else continue
+    if found.high.is_nan() or (unit is :radians and x.abs() < least_size) { continue }
     error = wide.from_float(found.high).add(wide.from_float(found.low)).subtract(truth)
     expect error.to_float().abs() <= found.high.abs() * tolerance / 256.0
   }
@@ -73,10 +99,25 @@ test "an estimate that's too near a tie is passed on" {
 
   // The second term of each series is just 4.5 last places, and the third decides the rounding.
   (x, last_place) = ((3.0).ldexp(-26), (1.0).ldexp(-77))
-  expect estimate(each(:tan, :atan), x)?.rounded() is none
-  expect in_double(:tan, x) == x + 5.0 * last_place and in_double(:atan, x) == x - 4.0 * last_place
+  expect estimate(each(:tan, :atan), :radians, x)?.rounded() is none
+  expect in_double(:tan, :radians, x) == x + 5.0 * last_place
+    and in_double(:atan, :radians, x) == x - 4.0 * last_place
 }
 
-test "everyday angles are settled without a wide float" (function: Function) {
-  expect every step in 1..100 { estimate(function, F64(step) / 101.0)?.rounded() is not none }
+test "everyday angles are settled without a wide float" (function: Function, unit: Unit) {
+  expect every step in 1..100 {
+    estimate(function, unit, F64(step) / 101.0)?.rounded() is not none
+  }
+}
+
+// Halfway between two right angles, the count of them may be rounded either way.
+test "every whole degree, and the doubles beside it, gets the wide float's nearest" {
+  set_time_limit(120s)
+  function = each(Function.sin, :cos, :tan)
+  for whole in -360..=360 {
+    for x in [-1.0, 0.0, 1.0].map(step => F64(whole) * (1.0 + step * F64.epsilon() * 0.6)) {
+      truth = trig.in_wide(function, :degrees, wide.from_float(x))
+      expect in_double(function, :degrees, x).bits() == truth.to_float().bits()
+    }
+  }
 }
