@@ -5,7 +5,7 @@
 // and the shares add up to its error. All passes of a loop add to the same share.
 import ./program { Arithmetic, SiteId }
 import ./quick_trig
-import ./trig { Function }
+import ./trig { Function, Unit }
 import ./wide { Wide }
 
 // When a value has more shares than this, the smallest are pooled into one that has no single
@@ -272,7 +272,7 @@ inline fn weights(kind: Arithmetic, a: Pair, b: Pair, c: Pair) -> (F64, F64) {
     :negate => (-1.0, 0.0)
     :sqrt => (1.0 / (c.ordinary + c.shadow), 0.0)
     :abs => ((a.ordinary + a.shadow) / (c.ordinary + c.shadow), 0.0)
-    :call(_) => panic("it takes `set_to_call`")
+    :call(_, _) => panic("it takes `set_to_call`")
   }
 }
 
@@ -285,7 +285,7 @@ inline fn rounding(kind: Arithmetic, a: F64, b: F64, c: F64) -> F64 {
     :divide => c.mul_add(b, -a) / b
     :sqrt => if c == 0.0 { 0.0 } else { c.mul_add(c, -a) / (2.0 * c) }
     :negate | :abs => 0.0
-    :call(_) => panic("it takes `set_to_call`")
+    :call(_, _) => panic("it takes `set_to_call`")
   }
 }
 
@@ -323,19 +323,20 @@ pub data WidePair { ordinary: F64, shadow: Wide }
 pub fn Blame.set_to_call(
   edit self,
   function: Function,
+  unit: Unit,
   site: SiteId,
   a: WidePair,
   c: WidePair,
   earlier: Blame,
 ) {
   given = wide.from_float(a.ordinary)
-  unrounded = if given == a.shadow { c.shadow } else { trig.in_wide(function, :radians, given) }
+  unrounded = if given == a.shadow { c.shadow } else { trig.in_wide(function, unit, given) }
   (rise, run) = (unrounded.subtract(c.shadow), given.subtract(a.shadow))
 
   // The slope between the two values passes on the whole error, however large. If they're so close
   // that it would be lost in the shadow's rounding, the derivative halfway between is as good.
   weight = if is_slight(rise, c.shadow, 400) and is_slight(run, wide.from_float(1.0), 200) {
-    derivative(function, a.ordinary - run.to_float() / 2.0)
+    derivative_below(function, unit, a.ordinary, run.to_float() / 2.0)
   } else {
     rise.divide(run).to_float()
   }
@@ -351,17 +352,27 @@ fn is_slight(part: Wide, whole: Wide, bits: Int) -> Bool {
 }
 
 // Returns how many times larger a call makes a slight relative error in its operand.
-pub fn gain_of_call(function: Function, a: F64) -> F64 {
-  (derivative(function, a) * a / quick_trig.in_double(function, :radians, a)).abs()
+pub fn gain_of_call(function: Function, unit: Unit, a: F64) -> F64 {
+  (derivative(function, unit, a) * a / quick_trig.in_double(function, unit, a)).abs()
 }
 
-fn derivative(function: Function, a: F64) -> F64 {
+// In degrees, `a` can be the very crest of a wave. A gap that's too slight to change a double then
+// makes all of the slope.
+fn derivative_below(function: Function, unit: Unit, a: F64, gap: F64) -> F64 {
+  slope = derivative(function, unit, a - gap)
+  is_on_crest = function is :sin | :cos and slope == 0.0 and a - gap == a
+  if not is_on_crest { return slope }
+  quick_trig.in_double(function, unit, a) * unit.in_radians.powi(2) * gap
+}
+
+fn derivative(function: Function, unit: Unit, a: F64) -> F64 {
+  size = unit.in_radians
   match function {
-    :sin => quick_trig.in_double(:cos, :radians, a)
-    :cos => -quick_trig.in_double(:sin, :radians, a)
-    :tan => 1.0 + quick_trig.in_double(:tan, :radians, a).powi(2)
-    :asin => 1.0 / ((1.0 - a) * (1.0 + a)).sqrt()
-    :acos => -1.0 / ((1.0 - a) * (1.0 + a)).sqrt()
-    :atan => 1.0 / (1.0 + a * a)
+    :sin => quick_trig.in_double(:cos, unit, a) * size
+    :cos => -quick_trig.in_double(:sin, unit, a) * size
+    :tan => (1.0 + quick_trig.in_double(:tan, unit, a).powi(2)) * size
+    :asin => 1.0 / ((1.0 - a) * (1.0 + a)).sqrt() / size
+    :acos => -1.0 / ((1.0 - a) * (1.0 + a)).sqrt() / size
+    :atan => 1.0 / (1.0 + a * a) / size
   }
 }

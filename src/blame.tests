@@ -94,7 +94,7 @@ fn Evidence.wide_pair(self) -> WidePair { WidePair { ordinary: @ordinary, shadow
 test "one operation's shares add up to its error" (seed: u64, kind: Arithmetic) {
   var rng = random.new(seed)
   for _ in 0..100 {
-    power = if kind is :call(_) and rng.chance(0.7) {
+    power = if kind is :call(_, _) and rng.chance(0.7) {
       rng.between(-3, 4)
     } else {
       rng.between(-200, 200)
@@ -109,8 +109,8 @@ test "one operation's shares add up to its error" (seed: u64, kind: Arithmetic) 
     }
 
     if c.ordinary.is_nan() or c.shadow.kind is :nan { continue }  // the root of a negative number
-    if kind is :call(function) {
-      c.blame.set_to_call(function, 2, a.wide_pair(), c.wide_pair(), a.blame)
+    if kind is :call(function, unit) {
+      c.blame.set_to_call(function, unit, 2, a.wide_pair(), c.wide_pair(), a.blame)
     } else {
       c.blame.set_to_result(kind, 2, [a.pair(), b.pair(), c.pair()], a.blame, b.blame)
     }
@@ -120,21 +120,43 @@ test "one operation's shares add up to its error" (seed: u64, kind: Arithmetic) 
 }
 
 // The operand's two shares add up to 0, so there's no slope between its two values to go by.
-test "shares that offset each other pass through a call as a lone one would" (function: Function) {
-  (x, error) = (0.625, (1.0).ldexp(-80))
+test "shares that offset each other pass through a call as a lone one would" (
+  function: Function,
+  unit: Unit,
+) {
+  x = if unit is :degrees and function is :sin | :cos | :tan { 36.0 } else { 0.625 }
+  error = (1.0).ldexp(-80)
   weights = [0.0, error].map(gap => {
     var earlier = Blame {}, found = Blame {}
     earlier.add_rounding(0, error)
     earlier.add_rounding(1, gap - error)
     a = WidePair { ordinary: x, shadow: wide.from_float(x).subtract(wide.from_float(gap)) }
     c = WidePair {
-      ordinary: x.apply(:call(function), x),
-      shadow: trig.in_wide(function, :radians, a.shadow),
+      ordinary: x.apply(:call(function, unit), x),
+      shadow: trig.in_wide(function, unit, a.shadow),
     }
 
-    found.set_to_call(function, 2, a, c, earlier)
+    found.set_to_call(function, unit, 2, a, c, earlier)
     found.shares[0].amount / error
   })
 
-  expect weights[0].is_near(weights[1], 1e-14) and weights[0].abs() > 0.5
+  expect weights[0].is_near(weights[1], 1e-14) and weights[0].abs() > 0.5 * unit.in_radians
+}
+
+// In degrees a double can be just on a crest or a zero, with its shadow any distance away.
+test "an error passes whole through a call at some right angles" {
+  (function, x) = (each(Function.sin, :cos), each(0.0, 90.0, -180.0, 270.0))
+  error = each(1.0, -1.0).ldexp(each(-30, -150, -205, -220))
+  var earlier = Blame {}
+  earlier.add_rounding(0, error)
+  a = WidePair { ordinary: x, shadow: wide.from_float(x).subtract(wide.from_float(error)) }
+  kind = Arithmetic.call(function, :degrees)
+  var c = Evidence {
+    ordinary: x.apply(kind, x),
+    shadow: a.shadow.apply(kind, a.shadow),
+    blame: Blame {},
+  }
+
+  c.blame.set_to_call(function, :degrees, 1, a, c.wide_pair(), earlier)
+  expect c.error() != 0.0 and c.untraced().abs() <= 1e-13 * c.error().abs()
 }

@@ -142,7 +142,7 @@ fn Compiler.value(edit self, expression: Expr) -> Address {
     :apply(operator) => @application(operator, expression)
     :call(function) => {
       operand = @value(expression.parts[0])
-      @compute(:call(function), operand, operand, @site(:value(expression)))
+      @compute(:call(function, @program.unit), operand, operand, @site(:value(expression)))
     }
     :power(exponent) => {
       base = @value(expression.parts[0])

@@ -138,10 +138,10 @@ simd fn perform(
       :compute(:sqrt, _) => sides.apply(task, views, masks, edit cells, (a, _) => a.sqrt())
       :compute(:abs, _) => sides.apply(task, views, masks, edit cells, (a, _) => a.abs())
       :compute(:negate, _) => sides.apply(task, views, masks, edit cells, (a, _) => -a)
-      :compute(:call(function), _) => for pass in from..until {
+      :compute(:call(function, unit), _) => for pass in from..until {
         // A fixed value also serves the lanes that only take the block on a later pass.
         active = masks[if task.is_fixed { 0 } else { task.block }][pass]
-        call(edit cells, function, views[task.to].cell(pass), sides.left.cell(pass), active)
+        call(edit cells, function, unit, views[task.to].cell(pass), sides.left.cell(pass), active)
       }
       :move => sides.apply(task, views, masks, edit cells, (a, _) => a)
       :pick(relation, _) => {

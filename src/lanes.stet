@@ -14,7 +14,7 @@ import ./quick_trig
 import ./shown { Shape }
 import ./syntax { Relation }
 import ./squad { Row, Scaled, Squad, row_of, width }
-import ./trig { Function }
+import ./trig { Function, Unit }
 
 // A set of lanes, with a bit for each.
 type Mask = u32
@@ -153,13 +153,13 @@ inline fn compute(edit cells: [Row], work: Work, active: Mask, f: fn(F64, F64) -
 }
 
 // An angle is often the same on every hull, and is then only worked on once.
-fn call(edit cells: [Row], function: Function, to: Size, from: Size, active: Mask) {
+fn call(edit cells: [Row], function: Function, unit: Unit, to: Size, from: Size, active: Mask) {
   var given = F64.nan(), value = F64.nan()
   for lane in 0..width {
     if not has(active, lane) { continue }
     if cells[from][lane].bits() != given.bits() {
       given = cells[from][lane]
-      value = quick_trig.in_double(function, :radians, given)
+      value = quick_trig.in_double(function, unit, given)
     }
 
     cells[to][lane] = value
@@ -230,7 +230,7 @@ simd fn advance(
       :unary(work) => match work.kind {
         :sqrt => compute(edit cells, work, active, (a, _) => a.sqrt())
         :abs => compute(edit cells, work, active, (a, _) => a.abs())
-        :call(function) => call(edit cells, function, work.to, work.left, active)
+        :call(function, unit) => call(edit cells, function, unit, work.to, work.left, active)
         else => compute(edit cells, work, active, (a, _) => -a)
       }
       :move(to, from) => put(edit cells, to, active, cells[from])

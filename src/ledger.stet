@@ -29,8 +29,11 @@ pub inline fn small_value(id: Id) -> Int { Int(id) - small_zero }
 const settled = 0
 const reading = 1
 const arithmetic = 2
+const actions = 32
 
-inline fn label(site: SiteId, action: Int) -> u32 { u32(Int(site) * 16 + action) }
+expect arithmetic + all_arithmetic.size <= actions
+
+inline fn label(site: SiteId, action: Int) -> u32 { u32(Int(site) * actions + action) }
 
 pub inline fn label_of(kind: Arithmetic, site: SiteId) -> u32 {
   label(site, arithmetic + kind.number())
@@ -321,7 +324,7 @@ inline fn work_out(kind: Arithmetic, edit later: [Wide], earlier: [Wide], a: Siz
     :multiply => result.set_product(left, right)
     :divide => result.set_quotient(left, right)
     :sqrt => result.set_root(left)
-    :negate | :abs | :call(_) => result.set(left.apply(kind, right))
+    :negate | :abs | :call(_, _) => result.set(left.apply(kind, right))
   }
 }
 
@@ -360,7 +363,7 @@ fn Ledger.trace_back(edit self, wanted: [Id]) -> List<Id> {
     @scratch[id].uses += 1
     if @scratch[id].uses > 1 { continue }
     Entry { label: done, left, right, .. } = @entries[id]
-    if done % 16 == reading {
+    if done % actions == reading {
       order.push(id)
       continue
     }
@@ -380,14 +383,21 @@ pub simd fn Ledger.blames(edit self, wanted: [Id]) -> List<Blame> {
   var held = List<Blame>(), vacant = List<u32>(), made = blame.empty()
   for id in order {
     Entry { label: done, left, right, .. } = @entries[id]
-    (site, action) = (done / 16, done % 16)
+    (site, action) = (done / actions, done % actions)
     if action == reading {
       made.clear()
       made.add_rounding(site, @values[id].shortfall(@pairs[id].ordinary))
     } else {
       kind = all_arithmetic[action - arithmetic]
-      if kind is :call(function) {
-        made.set_to_call(function, site, @wide_pair(left), @wide_pair(id), @blame_of(left, held))
+      if kind is :call(function, unit) {
+        made.set_to_call(
+          function,
+          unit,
+          site,
+          @wide_pair(left),
+          @wide_pair(id),
+          @blame_of(left, held),
+        )
       } else {
         pairs = [@pair(left), @pair(right), @pairs[id]]
         made.set_to_result(kind, site, pairs, @blame_of(left, held), @blame_of(right, held))

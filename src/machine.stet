@@ -32,7 +32,7 @@ pub F64 is Precision {
       :negate => -self
       :sqrt => @sqrt()
       :abs => @abs()
-      :call(function) => quick_trig.in_double(function, :radians, self)
+      :call(function, unit) => quick_trig.in_double(function, unit, self)
     }
   }
 
@@ -58,7 +58,7 @@ pub Wide is Precision {
       :negate => @negated()
       :sqrt => @sqrt()
       :abs => @abs()
-      :call(function) => trig.in_wide(function, :radians, self)
+      :call(function, unit) => trig.in_wide(function, unit, self)
     }
   }
 }

@@ -7,7 +7,7 @@ import ./evidence { Evidence, Incident, Parting, Trace }
 import ./layout { Layout }
 import ./machine { Event, Precision }
 import ./program { Arithmetic, Count, Operation, Program, SiteId, Test }
-import ./trig { Function }
+import ./trig { Function, Unit }
 import ./wide { Wide }
 
 // `near` is the double nearest to `value`.
@@ -101,7 +101,7 @@ inline fn Cell.is_in_range(self, ordinary: F64) -> Bool {
 // the shadow doesn't is always noted.
 fn Shadow.leave_range(edit self, operation: Operation, ordinary: [F64]) {
   operands = [operation.left, operation.right]
-  is_lone_nan = operation.kind is :call(_)
+  is_lone_nan = operation.kind is :call(_, _)
     and ordinary[operation.to].is_nan()
     and @cells[operation.to].value.kind is not :nan
   if not is_lone_nan and not operands.all(at => @cells[at].is_in_range(ordinary[at])) { return }
@@ -121,8 +121,8 @@ fn Shadow.compute(edit self, operation: Operation, ordinary: [F64]) {
   b = Pair { ordinary: ordinary[right], shadow: @cells[right].near }
   c = Pair { ordinary: ordinary[operation.to], shadow: value.to_float() }
 
-  (left_weight, right_weight) = if operation.kind is :call(function) {
-    (slope(function, a.ordinary, @cells[left].value), 0.0)
+  (left_weight, right_weight) = if operation.kind is :call(function, unit) {
+    (slope(function, unit, a.ordinary, @cells[left].value), 0.0)
   } else {
     weights(operation.kind, a, b, c)
   }
@@ -138,7 +138,7 @@ fn Shadow.compute(edit self, operation: Operation, ordinary: [F64]) {
     }
 
     @scratch.pass_through(step, c.shadow)
-  } else if operation.kind is :call(_) {
+  } else if operation.kind is :call(_, _) {
     gain = (left_weight * @cells[left].value.divide(value).to_float()).abs()
     @scratch.pass_through(Cancellation { site: operation.site, gain, left: a.ordinary }, c.shadow)
   }
@@ -166,29 +166,36 @@ inline fn weights(kind: Arithmetic, a: Pair, b: Pair, c: Pair) -> (F64, F64) {
     :negate => (-1.0, 0.0)
     :sqrt => (1.0 / (c.ordinary + c.shadow), 0.0)
     :abs => ((a.ordinary + a.shadow) / (c.ordinary + c.shadow), 0.0)
-    :call(_) => panic("it has a `slope`")
+    :call(_, _) => panic("it has a `slope`")
   }
 }
 
 // The slope between a call's two results, or its derivative if the shadow can hardly tell them
 // apart.
-fn slope(function: Function, a: F64, shadow: Wide) -> F64 {
-  (given, result) = (wide.from_float(a), trig.in_wide(function, :radians, shadow))
-  (rise, run) = (trig.in_wide(function, :radians, given).subtract(result), given.subtract(shadow))
+fn slope(function: Function, unit: Unit, a: F64, shadow: Wide) -> F64 {
+  (given, result) = (wide.from_float(a), trig.in_wide(function, unit, shadow))
+  (rise, run) = (trig.in_wide(function, unit, given).subtract(result), given.subtract(shadow))
   is_level = rise.kind is :zero or rise.divide(result).to_float().abs() < (1.0).ldexp(-400)
   if not (is_level and run.to_float().abs() < (1.0).ldexp(-200)) {
     return rise.divide(run).to_float()
   }
 
   middle = a - run.to_float() / 2.0
-  match function {
-    :sin => middle.apply(:call(:cos), middle)
-    :cos => -middle.apply(:call(:sin), middle)
-    :tan => 1.0 + middle.apply(:call(:tan), middle).powi(2)
+  per_radian = match function {
+    :sin => middle.apply(:call(:cos, unit), middle)
+    :cos => -middle.apply(:call(:sin, unit), middle)
+    :tan => 1.0 + middle.apply(:call(:tan, unit), middle).powi(2)
     :asin => 1.0 / ((1.0 - middle) * (1.0 + middle)).sqrt()
     :acos => -1.0 / ((1.0 - middle) * (1.0 + middle)).sqrt()
     :atan => 1.0 / (1.0 + middle * middle)
   }
+
+  radians = if unit is :degrees { (1.0).to_radians() } else { 1.0 }
+  if function is :asin | :acos | :atan { return per_radian / radians }
+  if per_radian != 0.0 or middle != a { return per_radian * radians }
+
+  // At its crest, a wave is a parabola.
+  a.apply(:call(function, unit), a) * radians.powi(2) * (run.to_float() / 2.0)
 }
 
 // Returns how far the ordinary result c is from the exact result for its own operands.
@@ -200,8 +207,8 @@ inline fn rounding(kind: Arithmetic, a: F64, b: F64, c: F64) -> F64 {
     :divide => c.mul_add(b, -a) / b
     :sqrt => if c == 0.0 { 0.0 } else { c.mul_add(c, -a) / (2.0 * c) }
     :negate | :abs => 0.0
-    :call(function) =>
-      wide.from_float(c).subtract(trig.in_wide(function, :radians, wide.from_float(a))).to_float()
+    :call(function, unit) =>
+      wide.from_float(c).subtract(trig.in_wide(function, unit, wide.from_float(a))).to_float()
   }
 }
 

@@ -472,7 +472,7 @@ fn step_for(work: Work) -> Step {
     :subtract => :subtract(work)
     :multiply => :multiply(work)
     :divide => :divide(work)
-    :negate | :sqrt | :abs | :call(_) => :unary(work)
+    :negate | :sqrt | :abs | :call(_, _) => :unary(work)
   }
 }
 

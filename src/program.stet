@@ -2,7 +2,7 @@
 // memory, and the tables follow the slots.
 import ./expr { Expr }
 import ./syntax { Comparison, Quantity, Relation }
-import ./trig { Function }
+import ./trig { Function, Unit }
 
 pub type Address = u32
 
@@ -19,9 +19,17 @@ pub fn Site.source(self) -> Text {
   }
 }
 
-pub type Arithmetic = add | subtract | multiply | divide | negate | sqrt | abs | call(Function)
+pub type Arithmetic =
+  | add
+  | subtract
+  | multiply
+  | divide
+  | negate
+  | sqrt
+  | abs
+  | call(Function, Unit)
 
-pub const all_arithmetic: [Arithmetic; 13] = [
+pub const all_arithmetic: [Arithmetic; 19] = [
   :add,
   :subtract,
   :multiply,
@@ -29,12 +37,18 @@ pub const all_arithmetic: [Arithmetic; 13] = [
   :negate,
   :sqrt,
   :abs,
-  :call(:sin),
-  :call(:cos),
-  :call(:tan),
-  :call(:asin),
-  :call(:acos),
-  :call(:atan),
+  :call(:sin, :radians),
+  :call(:cos, :radians),
+  :call(:tan, :radians),
+  :call(:asin, :radians),
+  :call(:acos, :radians),
+  :call(:atan, :radians),
+  :call(:sin, :degrees),
+  :call(:cos, :degrees),
+  :call(:tan, :degrees),
+  :call(:asin, :degrees),
+  :call(:acos, :degrees),
+  :call(:atan, :degrees),
 ]
 
 pub inline fn Arithmetic.number(self) -> Size {
@@ -48,7 +62,7 @@ pub inline fn Arithmetic.number(self) -> Size {
     :negate => 4
     :sqrt => 5
     :abs => 6
-    :call(function) => 7 + Int(function)
+    :call(function, unit) => 7 + 6 * Int(unit) + Int(function)
   }
 }
 
@@ -118,6 +132,7 @@ pub data Program {
   figures: List<Figure> = [],
   slot_count: Address = 0,
   table_count: u32 = 0,
+  unit: Unit = :radians,  // of its angles
 }
 
 pub fn Program.is_too_large_to_show(self, table_id: u32, cells: Int) -> Bool {

@@ -131,7 +131,7 @@ pub spec fn is_result(x: Wide, kind: Arithmetic, a: Wide, b: Wide) -> Bool {
     :multiply => is_product(x, a, b)
     :divide => is_quotient(x, a, b)
     :sqrt => is_root(x, a)
-    :negate | :abs | :call(_) => true
+    :negate | :abs | :call(_, _) => true
   }
 }
 

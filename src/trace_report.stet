@@ -269,7 +269,7 @@ fn is_shadow_noise(evidence: Evidence) -> Bool {
 fn cancellation(program: Program, culprit: Cancellation) -> Text {
   site = program.sites[culprit.site]
   (effect, working) = if site.subject is :value(expression) and expression.head is :call(function) {
-    at_once = blame.gain_of_call(function, culprit.left)
+    at_once = blame.gain_of_call(function, program.unit, culprit.left)
     ("loses {lost_digits(culprit, at_once)}", "{function.name}({culprit.left})")
   } else {
     at_once = max(culprit.left.abs(), culprit.right.abs()) / (culprit.left + culprit.right).abs()

@@ -221,7 +221,7 @@ fn Tracer.evidence(edit self, ids: [Id]) -> List<Evidence> {
 // the shadow doesn't is always noted.
 fn Tracer.leave_range(edit self, kind: Arithmetic, site: SiteId, operands: [Id; 2], result: Id) {
   pair = @ledger.pair(result)
-  is_lone_nan = kind is :call(_) and pair.ordinary.is_nan() and not pair.shadow.is_nan()
+  is_lone_nan = kind is :call(_, _) and pair.ordinary.is_nan() and not pair.shadow.is_nan()
   is_news = is_lone_nan or operands.all(id => @ledger.is_in_range(id))
   if not is_news or not @is_first_at(site) { return }
   [left, right] = @evidence(operands) else panic("there are two operands")

@@ -8,7 +8,10 @@ import ./wide { Wide }
 
 pub type Function = sin | cos | tan | asin | acos | atan
 
-pub type Unit = radians | degrees
+pub table Unit | in_radians: F64 {
+  radians      | 1.0
+  degrees      | 0.017453292519943295
+}
 
 pub fn in_wide(function: Function, unit: Unit, x: Wide) -> Wide {
   if without_working(function, unit, x) is some(value) { return value }
