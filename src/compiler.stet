@@ -31,7 +31,14 @@ type Compiler {
 
 pub fn compile(text: Str) -> Program {
   var compiler = Compiler {}
-  for statement in parser.parse(text) { compiler.statement(statement) }
+  for at, statement in parser.parse(text) {
+    if at == 0 and statement.action is :angles(unit) {
+      compiler.program.unit = unit
+    } else {
+      compiler.statement(statement)
+    }
+  }
+
   if compiler.program.figures.is_empty() {
     fail compiler.mistake("the formula has no result, so end it with a line such as `show gm`")
   }
@@ -297,6 +304,8 @@ fn Compiler.statement(edit self, statement: Statement) {
   }
 
   match statement.action {
+    :angles(unit) =>
+      fail @mistake("`angles in {unit.name}` can only be a formula's first statement")
     :input(inputs) => for input in inputs { @input(input) }
     :written_table(name, quantity) => {
       table_id = @new_table(name, quantity.shape.size)

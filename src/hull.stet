@@ -43,5 +43,7 @@ fn signed_number(value: Expr) -> Numeral? {
 test "a hull file has numbers and tables, and nothing else" {
   hull = parse("trim = -0.25  table z = [0, 1.5]")
   expect hull.quantities["trim"].numbers.ordinary(0) == -0.25 and hull.quantities["z"].shape == [2]
-  expect parse(each("a = 1 + 1", "a[1] = 1", "show a", "a = 1 a = 2")) fails Mistake { line: 1, .. }
+  expect parse(
+    each("a = 1 + 1", "a[1] = 1", "show a", "angles in degrees", "a = 1 a = 2")
+  ) fails Mistake { line: 1, .. }
 }

@@ -359,9 +359,9 @@ test "a mistake on the given hull, or on a made-up one, stops improve" with scen
 const barge = "beam = 12.0  draught = 4.5  kg = 4.1"
 
 // Checks that `trace` has the same lines as `run`, in the same order.
-fn expect_printed(formula: Str, lines: Str) {
+fn expect_printed(formula: Str, lines: Str, hull: Str = barge) {
   with_tool(() => {
-    write_file("barge", barge)
+    write_file("barge", hull)
     write_file("f", formula)
     expect run_command("run f --hull barge") == CommandResult { exit_code: 0, stdout: lines }
     traced = run_command("trace f --hull barge").stdout
@@ -622,5 +622,163 @@ test "the first suggestion for each averages at least 14 digits" with scenarios 
   )
   with_tool(() => {
     expect average_digits(formula) is [written, first, ..] and written < 9.0 and first >= 14.0
+  })
+}
+
+const deep_barge = "beam = 20.0\ndraught = 6.25\n"
+
+test "a GZ curve can have its heels in degrees" with scenarios {
+  expect_printed(
+    """
+      # Righting levers of a wall-sided barge.
+
+      angles in degrees
+      input beam, draught
+      bm = beam^2 / (12 * draught)
+      gm = 0.3 * bm
+      table heel = [0, 2, 8, 15, 20, 25]
+      table gz[6]
+      for k in 1..6 \{
+        gz[k] = sin(heel[k]) * (gm + bm / 2 * tan(heel[k])^2)
+      }
+      show gz
+      """,
+    """
+      gz[1] = 0
+      gz[2] = 0.05595268417787067
+      gz[3] = 0.23000738550194702
+      gz[4] = 0.46366346251480195
+      gz[5] = 0.6680559355164682
+      gz[6] = 0.9212433833468148
+
+      """,
+    hull: deep_barge,
+  )
+}
+
+test "in degrees, the inverses give degrees, and pi is as it was" with scenarios {
+  expect_printed(
+    """
+      angles in degrees
+      deck_edge = atan(3 / 10)
+      port = asin(-0.35)
+      wind = acos(0.9)
+      arm = 0.4 * cos(25)
+      upright = atan(1 / 0)
+      outside = asin(1.5)
+      circle = 2 * pi
+      show deck_edge, port, wind, arm, upright, outside, circle
+      """,
+    """
+      deck_edge = 16.69924423399362
+      port = -20.487315114722662
+      wind = 25.841932763167126
+      arm = 0.36252311481466
+      upright = 90
+      outside = NaN
+      circle = 6.283185307179586
+
+      """,
+  )
+}
+
+test "angles may be said to be in radians" with scenarios {
+  expect_printed(
+    """
+      angles in radians
+      a = sin(0.5)
+      b = atan(1 / 0)
+      show a, b
+      """,
+    """
+      a = 0.479425538604203
+      b = 1.5707963267948966
+
+      """,
+  )
+}
+
+test "the statement's words aren't reserved in a formula that has it" with scenarios {
+  expect_printed(
+    """
+      angles in degrees
+      table angles = [15, 20]
+      degrees = 2
+      radians = sum(k in 1..degrees: sin(angles[k]))
+      angles[1] = 25
+      show angles, degrees, radians
+      """,
+    """
+      angles[1] = 25
+      angles[2] = 20
+      degrees = 2
+      radians = 0.6008391884281894
+
+      """,
+  )
+}
+
+test "nor are they in a formula that doesn't" with scenarios {
+  expect_printed(
+    """
+      angles = 0.5
+      degrees = sin(angles)
+      show angles, degrees
+      """,
+    """
+      angles = 0.5
+      degrees = 0.479425538604203
+
+      """,
+  )
+}
+
+const energy_in_degrees = """
+  angles in degrees
+  input beam, draught
+  bm = beam^2 / (12 * draught)
+  gm = 0.3 * bm
+  table energy[4]
+  for k in 1..4 \{
+    heel = k * 0.01
+    energy[k] = gm * (1 - cos(heel)) + bm / 2 * (1 / cos(heel) + cos(heel) - 2)
+  }
+  show energy
+
+  """
+
+test "an energy curve in degrees loses digits as it's written" with scenarios {
+  expect_printed(
+    energy_in_degrees,
+    """
+      energy[1] = 2.4369394620767552e-8
+      energy[2] = 9.747758286475043e-8
+      energy[3] = 2.1932458693640908e-7
+      energy[4] = 3.8991044017204026e-7
+
+      """,
+    hull: deep_barge,
+  )
+}
+
+test "the unit is a mistake anywhere but first, and so is any other unit" with scenarios {
+  misplaced = "can only be a formula's first statement"
+  (formula, message) = each(
+    (
+      "heel = 20\n\nangles in degrees\ngz = sin(heel)\nshow gz\n",
+      "line 3: `angles in degrees` {misplaced}",
+    ),
+    ("angles in radians\nangles in radians\nshow pi", "line 2: `angles in radians` {misplaced}"),
+    ("if 1 < 2 \{\nangles in degrees }\nshow pi", "line 2: `angles in degrees` {misplaced}"),
+    ("show pi\nangles in degrees", "line 2: `angles in degrees` {misplaced}"),
+    (
+      "# Heel in grads.\nangles in grads\ngz = sin(20)\nshow gz\n",
+      "line 2: expected `degrees` or `radians`, but found `grads`",
+    ),
+  )
+  with_tool(() => {
+    write_file("f", formula)
+    expect run_command("{each("run", "trace", "improve")} f")
+      == CommandResult { exit_code: 1, stderr: "detective: f, {message}\n" }
   })
 }

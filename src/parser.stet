@@ -7,7 +7,7 @@ import ./numeral { Numeral }
 import ./syntax {
   Action, Assignment, Comparison, Condition, Input, Quantity, Range, Relation, Span, Statement,
 }
-import ./trig { Function }
+import ./trig { Function, Unit }
 
 // Everything that walks a tree is recursive, so a tree mustn't be deeper than the stack.
 const max_expression_size = 2000
@@ -368,7 +368,24 @@ fn Parser.choice(edit self) -> Action {
   :choose(condition, body, @block())
 }
 
+// `angles` isn't reserved, so it's the `in` that makes this a statement of the unit.
+fn Parser.angle_unit(edit self) -> Unit? {
+  line = @line()
+  var ahead = copy @input
+  if not (ahead.eat_keyword("angles", name_bytes) and ahead.eat_keyword("in", name_bytes)) {
+    return none
+  }
+
+  @input = ahead
+  for unit in Unit.all {
+    if @eat_keyword(unit.name) { return unit }
+  }
+
+  fail Mistake { ..@expected("`degrees` or `radians`"), line }
+}
+
 fn Parser.action(edit self) -> Action {
+  if @angle_unit() is some(unit) { return :angles(unit) }
   if @eat_keyword("input") { return :input(@inputs()) }
   if @eat_keyword("table") { return @table_declaration() }
   if @eat_keyword("for") { return :count(@range(), @block()) }

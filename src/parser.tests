@@ -46,6 +46,11 @@ test complaint {
   `while a { }`                                       => "line 1: expected a comparison such as `<`, but found `\{`"
   `for i in 1..2 { a = 1`                             => "line 1: expected `}`, but found the end"
   `if a < b {} else iffy = 1`                         => "line 1: expected `\{`, but found `iffy`"
+  "angles # of heel\n in\n degrees angles = 1 angles[1] = 2" => "none"
+  "for angles in 1..2 \{ a = angles } input degrees, radians" => "none"
+  "angles in degreesx = 1"                            => "line 1: expected `degrees` or `radians`, but found `degreesx`"
+  "angles in\n\na = 1"                                => "line 1: expected `degrees` or `radians`, but found `a`"
+  "angles input"                                      => "line 1: expected `=`, but found `input`"
   "a = 1\n2 = a"                                      => "line 2: expected a statement, but found `2`"
 }
 

@@ -2,6 +2,7 @@
 import ./expr { Expr }
 import ./numbers { Numbers }
 import ./numeral { Numeral }
+import ./trig { Unit }
 
 // One number has the shape [], a list has [count], and a grid has [rows, columns].
 pub data Quantity { shape: List<Int>, numbers: Numbers }
@@ -40,6 +41,7 @@ pub data Span { start: Size, end: Size }
 pub data Assignment { target: Expr, value: Expr, value_span: Span }
 
 pub type Action =
+  | angles(Unit)
   | input(List<Input>)
   | written_table(Text, Quantity)
   | blank_table(Text, List<Expr>)

@@ -116,7 +116,7 @@ fn walk(
         walk(body, before, lines, edit found)
         walk(otherwise, before, lines, edit found)
       }
-      :input(_) | :written_table(_, _) | :blank_table(_, _) | :show(_) => {}
+      :angles(_) | :input(_) | :written_table(_, _) | :blank_table(_, _) | :show(_) => {}
     }
   }
 }
@@ -158,7 +158,7 @@ fn names_set_by(statement: Statement) -> List<Text> {
     }
     :count(_, body) | :repeat(_, body) => body.flat_map(inner => names_set_by(inner))
     :choose(_, body, otherwise) => (body + otherwise).flat_map(inner => names_set_by(inner))
-    :input(_) | :written_table(_, _) | :blank_table(_, _) | :show(_) => []
+    :angles(_) | :input(_) | :written_table(_, _) | :blank_table(_, _) | :show(_) => []
   }
 }
 
