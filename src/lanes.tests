@@ -156,6 +156,11 @@ test "batches of passes give what plain runs do" (seed: u64) {
   )
 }
 
+test "lanes agree with plain runs on zeros and poles in degrees" {
+  text = samples.right_angles(each(:sin, :cos, :tan), each(false, true))
+  expect_same(text, [1, 1, 2, 3].map(p => hull.parse("p = {p}")))
+}
+
 test "lanes read a table at their own indexes, and only an active lane's can be out of range" {
   read = each("t[p, 4 - p]", "t[p + 1, 1]", "t[p - 1, 1]", "t[1, p + 2]", "t[1, p - 1]")
   guard = each("p > 0", "p == 1", "p == 2")

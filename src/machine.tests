@@ -61,9 +61,9 @@ test "wide floats have all 512 bits of pi" {
 }
 
 // Works out an expression straight from its tree.
-fn walked(expression: Expr, names: Map<Text, F64>) -> F64 {
-  if expression.head is :series(series) { return walked_series(series, expression, names) }
-  values = expression.parts.map(part => walked(part, names))
+fn walked(expression: Expr, unit: trig.Unit, names: Map<Text, F64>) -> F64 {
+  if expression.head is :series(series) { return walked_series(series, expression, unit, names) }
+  values = expression.parts.map(part => walked(part, unit, names))
   match expression.head {
     :number(number) => number.ordinary()
     :name(name) => names[name]
@@ -81,17 +81,22 @@ fn walked(expression: Expr, names: Map<Text, F64>) -> F64 {
     :apply(:abs) => values[0].abs()
     :apply(:min) => if values[0] <= values[1] { values[0] } else { values[1] }
     :apply(:max) => if values[0] >= values[1] { values[0] } else { values[1] }
-    :call(function) => trig.in_wide(function, :radians, wide.from_float(values[0])).to_float()
+    :call(function) => trig.in_wide(function, unit, wide.from_float(values[0])).to_float()
     :series(_) => panic("handled above")
   }
 }
 
-fn walked_series(series: expr.Series, expression: Expr, names: Map<Text, F64>) -> F64 {
+fn walked_series(
+  series: expr.Series,
+  expression: Expr,
+  unit: trig.Unit,
+  names: Map<Text, F64>,
+) -> F64 {
   var inner = copy names, total = 0.0, lost = 0.0
-  last = whole(walked(expression.parts[1], names))
+  last = whole(walked(expression.parts[1], unit, names))
   for pass in 1..=last {
     inner[series.counter] = F64(if series.is_reversed { last + 1 - pass } else { pass })
-    term = walked(expression.parts[2], inner)
+    term = walked(expression.parts[2], unit, inner)
     next = total + term
     lost += if total.abs() >= term.abs() { (total - next) + term } else { (term - next) + total }
     total = next
@@ -100,11 +105,11 @@ fn walked_series(series: expr.Series, expression: Expr, names: Map<Text, F64>) -
   if series.is_careful { total + lost } else { total }
 }
 
-test "the machine agrees with a walk of the tree" (seed: u64) {
+test "the machine agrees with a walk of the tree" (seed: u64, unit: trig.Unit) {
   var rng = random.new(seed)
   tree = samples.expression(edit rng, 5)
-  expected = walked(tree, Map.of_pairs([("a", 1.7), ("b", -0.03), ("c", 1e7)]))
-  text = "a = 1.7 b = -0.03 c = 1e7 table t = [0.3, -7.1, 1e9] r = {tree.source()} show r"
+  expected = walked(tree, unit, Map.of_pairs([("a", 1.7), ("b", -0.03), ("c", 1e7)]))
+  text = "angles in {unit.name} a = 1.7 b = -0.03 c = 1e7 table t = [0.3, -7.1, 1e9] r = {tree.source()} show r"
   found = figures<F64>(text)[0]
   expect found == expected or (found.is_nan() and expected.is_nan())
 }

@@ -1,4 +1,5 @@
 // These tests run the real main on a simulated machine.
+import random
 import server/scenarios { CommandResult, run_command, start_command, write_file }
 import ./samples
 
@@ -619,6 +620,8 @@ test "the first suggestion for each averages at least 14 digits" with scenarios 
     energy.replace("1 / cos(phi) + cos(phi) - 2", "(1.0 / cos(phi) - 1) - (1 - cos(phi))"),
     slope,
     slope.replace("20 * pi", "50 * pi"),
+    energy_in_degrees,
+    "angles in degrees\n" + slope.replace(" * pi / 180", ""),
   )
   with_tool(() => {
     expect average_digits(formula) is [written, first, ..] and written < 9.0 and first >= 14.0
@@ -780,5 +783,62 @@ test "the unit is a mistake anywhere but first, and so is any other unit" with s
     write_file("f", formula)
     expect run_command("{each("run", "trace", "improve")} f")
       == CommandResult { exit_code: 1, stderr: "detective: f, {message}\n" }
+  })
+}
+
+test "trace names a call in degrees as it was written, and finds all of its error" with scenarios {
+  (value, heading, working, cause) = each(
+    ("cos(89.9999)", "`cos(89.9999)` loses about 6.0 digits", "cos(89.9999)", "reading `89.9999`"),
+    ("sin(360.1)", "`sin(360.1)` loses about 3.6 digits", "sin(360.1)", "reading `360.1`"),
+    (
+      "acos(0.99999999)",
+      "`acos(0.99999999)` loses about 7.7 digits",
+      "acos(0.99999999)",
+      "reading `0.99999999`",
+    ),
+    ("cos(90 + 1e-20)", "`cos(90 + 1e-20)` loses every digit", "cos(90)", "rounding `90 + 1e-20`"),
+    (
+      "1 - sin(90 + 1e-70)",
+      "`1 - sin(90 + 1e-70)` cancels every digit",
+      "1 - 1",
+      "rounding `90 + 1e-70`",
+    ),
+  )
+  with_tool(() => {
+    write_file("f", "angles in degrees\nr = {value}\nshow r")
+    expect run_command("trace f").stdout.lines()[2..7] == [
+      "  Line 2: {heading}, in",
+      "      {working}",
+      "    It magnified these shares of the error:",
+      "      +100%  line 2, {cause}",
+      "",
+    ]
+  })
+}
+
+test "--apply keeps the statement, even on the line that it changes" with scenarios {
+  formula = "# Heel.\n\nangles in degrees{each("\n", "  ")}r = 1 - cos(0.01)\nshow r\n"
+  with_tool(() => expect_applied(formula, "1 - cos(0.01)", "2 * sin(0.01 / 2)^2", "--tries 20"))
+}
+
+// A comment stands in for the statement, so that the lines have the same numbers.
+test "the statement changes nothing in radians, or where there are no angles" (
+  seed: u64,
+  is_in_degrees: Bool,
+) with scenarios {
+  set_time_limit(120s)
+  var rng = random.new(seed)
+  var body = samples.formula(edit rng).trim_prefix("angles in degrees") + "\nshow pi"
+  if is_in_degrees {
+    for name in ["asin", "acos", "atan", "sin", "cos", "tan"] { body = body.replace(name, "abs") }
+  }
+
+  with_tool(() => {
+    for command in ["run f", "trace f", "improve f --tries 10"] {
+      write_file("f", "# No statement.\n{body}")
+      without = run_command(command)
+      write_file("f", "angles in {if is_in_degrees { "degrees" } else { "radians" }}\n{body}")
+      expect without.exit_code == 0 and run_command(command) == without
+    }
   })
 }

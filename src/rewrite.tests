@@ -5,6 +5,7 @@ import ./layout
 import ./machine
 import ./parser
 import ./samples
+import ./trig { Unit }
 import ./wide { Wide }
 
 fn results(text: Str, purpose: Str) -> Text {
@@ -37,8 +38,8 @@ test "moments are moved to the first point, and the distant origin drops out" {
 }
 
 // Returns none if the value isn't defined. The numbers are unrelated, so little cancels by chance.
-fn worth(expression: Expr) -> Wide? {
-  text = "a = 1.37  b = 0.591  c = 2.83  table t = [0.713, 1.19, 3.07]  r = {expression.source()}  show r"
+fn worth(expression: Expr, unit: Unit = :radians) -> Wide? {
+  text = "angles in {unit.name}  a = 1.37  b = 0.591  c = 2.83  table t = [0.713, 1.19, 3.07]  r = {expression.source()}  show r"
   program = compiler.compile(text) catch _ { return none }
   var is_defined = true
   finished = machine.run_watched<Wide>(
@@ -130,19 +131,20 @@ test "each rule is applied where it fits, and keeps the value" {
 
 // A rule that only held over part of a turn would pass on the small angles that a formula is tried
 // on.
-test "every step on angles has the same value in every quadrant" (seed: u64) {
+test "every step on angles has the same value in every quadrant" (seed: u64, unit: Unit) {
   set_time_limit(120s)
   var rng = random.new(seed)
   book = rules.book()
   shapes = book.moves.map(rule => rule.before.source()).filter(text => text.contains("(a)"))
     + ["asin(sin(a))", "acos(cos(a))", "atan(tan(a))", "sqrt(1 - sin(a)^2)", "sqrt(1 - cos(a)^2)"]
   (first, second) = (shapes[rng.below(shapes.size)], shapes[rng.below(shapes.size)])
+  reach = if unit is :degrees { 2000 } else { 40 }
   tree = parser.parse_expression("{first} {["+", "-", "*"][rng.below(3)]} ({second})")
-    .substituted("a", parser.parse_expression("a + {rng.between(-40, 40)}"))
-    .substituted("b", parser.parse_expression("b + {rng.between(-40, 40)}"))
-  before = worth(tree) else return
+    .substituted("a", parser.parse_expression("a + {rng.between(-reach, reach)}"))
+    .substituted("b", parser.parse_expression("b + {rng.between(-reach, reach)}"))
+  before = worth(tree, unit) else return
   for step in steps_from(tree, book) {
-    after = worth(tidied(step.result, book)) else continue
+    after = worth(tidied(step.result, book), unit) else continue
     expect after.subtract(before).to_float().abs() <= 1e-100
   }
 }

@@ -46,11 +46,16 @@ pub fn expression(edit rng: Rng, depth: Int, counters: Int = 0) -> Expr {
 // Gives values to the names that `expression` uses. Two of them are nearly equal.
 pub const values = "a = 1.7  b = 1.700001  c = -3e7  table t = [0.3, 7.1, 0.30001]\n"
 
+// The start of a formula in either unit.
+fn opening(edit rng: Rng) -> Str {
+  if rng.chance(0.5) { "angles in degrees  " } else { "" }
+}
+
 // Returns a formula with a loop, a branch and a table that's written to.
 pub fn formula(edit rng: Rng) -> Text {
   parts = List.filled_by(7, _ => expression(edit rng, 3).source())
   """
-    {values}
+    {opening(edit rng)}{values}
     c = {parts[5]}
     for k in 1..3 \{
       a = {parts[0]}
@@ -194,7 +199,7 @@ pub fn tangled_statement(edit rng: Rng, depth: Int, counters: Int = 0) -> Text {
 // Returns the parts of a formula that has every kind of statement, nested in every way. A few fail.
 pub fn tangle(edit rng: Rng) -> List<Text> {
   size = one_of(edit rng, ["3", "m", "m", "p + 2"])
-  start = "input a0, b0, p, q, y[n, m]  table t[{size}]  table w = [0.5, 1, -3, 0.7, 1e9]  a = a0  b = b0  c = 1.1"
+  start = "{opening(edit rng)}input a0, b0, p, q, y[n, m]  table t[{size}]  table w = [0.5, 1, -3, 0.7, 1e9]  a = a0  b = b0  c = 1.1"
   middle = List.filled_by(rng.between(1, 4), _ => tangled_statement(edit rng, 3))
   early = one_of(edit rng, ["", "", "  show w", "  show t, y"])
   late = if early.ends_with("y") { "w" } else { one_of(edit rng, ["n", "t", "y"]) }
@@ -355,4 +360,21 @@ pub fn edited_by_hand(formula: Str, suggestion: Str) -> Text {
   lines = formula.lines()
   kept = if heading.contains("After") { first } else { first - 1 }
   (lines[..kept] + typed + lines[last..]).join("\n")
+}
+
+// Returns a formula for a `tangle_hull` that lands on zeros and poles, at one precision or both.
+// A loop that stores isn't batched.
+pub fn right_angles(function: Function, is_batched: Bool) -> Text {
+  """
+    angles in degrees
+    input p
+    table t[1]  a = 0  b = 0  c = 0
+    for i in 1..80 \{
+      a = a + atan({function.name}((i - 40) * 30 * p))
+      b = b + atan({function.name}((i - 40) * 1.1 * 300 / 11))
+      c = c + (1 - abs({function.name}(i * 180 - 90 * p + 1e-70)))
+      {if is_batched { "" } else { "t[1] = a" }}
+    }
+    show a, b, c
+    """
 }

@@ -419,6 +419,11 @@ test "batches of passes are traced as the plain shadow traces them" (seed: u64, 
   )
 }
 
+test "zeros and poles in degrees are traced as the plain shadow traces them" {
+  text = samples.right_angles(each(:sin, :cos, :tan), each(false, true))
+  expect_same_as_plain(text, hull.parse("p = {each(1, 2)}"), tracer.usual_room)
+}
+
 test "a shadow that has failed doesn't count as agreeing" {
   program = compiler.compile("r = 1  show r")
   memory = layout.of(program, Hull {})
