@@ -72,13 +72,24 @@ Expressions have `+ - * /`, `^` with a plain whole number, `sqrt`, `abs`, `min`,
 
 ## Angles
 
-`sin`, `cos`, `tan`, `asin`, `acos` and `atan` work in radians. Each gives the exact value rounded
-once, to a double in the ordinary run and to 512 bits in the shadow, and so does `pi`.
+`sin`, `cos`, `tan`, `asin`, `acos` and `atan` work in radians, unless the formula begins with
 
+    angles in degrees
+
+Then the first three take degrees, and their inverses give degrees. In either unit, each gives the
+exact value rounded once, to a double in the ordinary run and to 512 bits in the shadow. So does `pi`,
+which is always 3.14159….
+
+- `angles in radians` may be written too, and changes nothing. Only comments and blank lines may come
+  before either statement. Anywhere else, or with any other unit, it's a mistake.
+- In degrees, `sin(30)` is exactly 0.5 and `cos(90)` is exactly 0. `tan(90)` is Infinity, as a
+  division by zero is. `trace` and `improve` quote the formula as it's written, and `--apply` keeps
+  the statement.
 - `asin` and `acos` outside -1..1 give NaN, as do `sin`, `cos` and `tan` from 2^1024 in size, and the
-  run goes on. `atan` of an infinity is ±π/2. `sin`, `tan`, `asin` and `atan` keep a zero's sign.
-- These words aren't reserved, so `sin = sin(phi)` is fine. A formula that names its own `pi`
-  anywhere has no built-in one, even on earlier lines.
+  run goes on. `atan` of an infinity is ±π/2, or ±90 in degrees. `sin`, `tan`, `asin` and `atan`
+  keep a zero's sign.
+- These words aren't reserved, and nor are `angles`, `degrees` and `radians`, so `sin = sin(phi)` is
+  fine. A formula that names its own `pi` anywhere has no built-in one, even on earlier lines.
 - `trace` can blame a call's own rounding, and the reading of `pi`. Earlier shares pass through a
   call, however large the error. A call that magnifies a share at least fourfold, such as `cos` near
   a right angle or `acos` near 1, is named with its line, as a canceling subtraction is. So is one
@@ -91,9 +102,14 @@ once, to a double in the ordinary run and to 512 bits in the shadow, and so does
 
 `show` may name a table, and takes its cells as they are at that point. This is from examples/gz.calc:
 
+    angles in degrees
+    input beam, draught
+    bm = beam^2 / (12 * draught)
+    gm = 0.3 * bm
+
     table gz[7]
     for k in 1..7 {
-      phi = (k - 1) * 5 * pi / 180
+      phi = (k - 1) * 5
       gz[k] = sin(phi) * (gm + bm / 2 * tan(phi)^2)
     }
     show gz
@@ -157,7 +173,10 @@ trace can run out of memory on a table that `run` has room for.
   nearest to the 512-bit value, which could only be wrong if that were exactly a tie.
 - *Only tested:* that those margins hold, and so that each function is the exact value rounded once.
   The wide values are compared with a slow model in big integers, and the doubles with the wide
-  values, on tiny, huge and ordinary angles and next to each zero and pole.
+  values, in both units, on tiny, huge and ordinary angles and next to each zero and pole.
+- *Only tested:* that `angles in degrees` reaches every call in each command, and changes nothing
+  else. Generated formulas with no calls get the same reports with it as without it, and so do any
+  with `angles in radians`.
 
 **The ordinary result**
 - *Proved:* for the same compiled formula and inputs, the report of `trace` has each figure's or

@@ -32,3 +32,5 @@ for i in 1..1000 { total = total + sin(i / 99) * cos(i) + tan(i / 999) + acos(1 
 show total
 END
 "$program" trace tmp/angles.calc > /dev/null
+(echo 'angles in degrees'; cat tmp/angles.calc) > tmp/degrees.calc
+"$program" trace tmp/degrees.calc > /dev/null

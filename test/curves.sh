@@ -18,6 +18,14 @@ head -n 1 out | diff - plain
 grep -q 'Line 4: `cos(1e300 \* a)` loses every digit' out
 if grep untraced out; then exit 1; fi
 
+# As many in degrees, and sines of angles too tiny for pairs of doubles.
+(echo 'angles in degrees'; sed 's/7 \* a/700 * a) + sin(1e-200 * a/' calls.calc) > degrees.calc
+timeout 30 "$PROGRAM" trace degrees.calc > out
+"$PROGRAM" run degrees.calc > plain
+head -n 1 out | diff - plain
+grep -q 'Line 5: `cos(1e300 \* a)` loses every digit' out
+if grep untraced out; then exit 1; fi
+
 cat > grid.calc <<'END'
 input beam
 table rise[100, 100]
@@ -30,5 +38,8 @@ timeout 30 "$PROGRAM" trace grid.calc > out
 grep '^rise' out | diff - plain
 [ "$(grep -c 'of 16 digits agree' out)" -eq 10000 ]
 [ "$(grep -c 'cancels about' out)" -eq 3 ]
-timeout 50 "$PROGRAM" improve grid.calc --hulls 4 --tries 20 > out
-grep -q '^   15\.. of 16 digits are right on average' out
+(echo 'angles in degrees'; cat grid.calc) > grid_in_degrees.calc
+for formula in grid.calc grid_in_degrees.calc; do
+  timeout 50 "$PROGRAM" improve $formula --hulls 4 --tries 20 > out
+  grep -q '^   15\.. of 16 digits are right on average' out
+done
