@@ -23,7 +23,8 @@ pub F64 is Precision {
   fn exactly(x: F64) -> F64 { x }
   fn nearest(self) -> F64 { self }
 
-  inline fn apply(self, kind: Arithmetic, right: F64) -> F64 {
+  // If this is `inline`, the proofs about runs get lost in `quick_trig`. It's as fast without.
+  fn apply(self, kind: Arithmetic, right: F64) -> F64 {
     match kind {
       :add => self + right
       :subtract => self - right
