@@ -154,24 +154,26 @@ value below 1e-100 can be taken for 0. `run` and `trace` don't use it.
 
 ## How far it can be trusted
 
-The proofs are about calls that return. None rules out a crash, which only the tests look for, and a
-trace can run out of memory on a table that `run` has room for.
-`stet prove --list-claims` lists the claims.
+No proof rules out a crash, which only the tests look for, and a trace can run out of memory on a
+table that `run` has room for. Most of the proofs are about one step of the work. Unless it's said
+otherwise below, it's only tested that each step is given the right values, and that its answer
+reaches the report. `stet prove --list-claims` lists the claims.
 
 **The wide float** (src/rounding.stet says what "correctly" means)
 - *Proved:* every sum, difference, product, quotient and square root is the exact answer, rounded
   once to 512 bits with ties to even, on the quick paths and the slow ones. That includes overflow,
   underflow, zeros, infinities and NaN. Comparisons are exact.
 - *Only tested,* against exact working in big integers: reading a decimal, and that a conversion to
-  or from a double gives the nearest value. The proofs don't cover `abs` either, or the tracer's
-  shortcut for small whole numbers, which is compared with the plain shadow.
+  or from a double gives the nearest value. The proofs don't cover `abs` either, or the shortcut that
+  `trace` takes for small whole numbers.
 
 **Angles**
 - *Checked on every call:* a value is worked out to more bits than it needs, and only used if both
   ends of its margin of error round to the same number. If not, it's worked out to more, and past
   4,608 bits the tool would crash rather than guess. A double that 75 bits don't settle is the
   nearest to the 512-bit value, which could only be wrong if that were exactly a tie.
-- *Only tested:* that those margins hold, and so that each function is the exact value rounded once.
+- *Only tested:* that those margins hold, and the shortcuts for tiny angles and whole right angles,
+  which skip that check. So it's only tested that each function is the exact value rounded once.
   The wide values are compared with a slow model in big integers, and the doubles with the wide
   values, in both units, on tiny, huge and ordinary angles and next to each zero and pole.
 - *Only tested:* that `angles in degrees` reaches every call in each command, and changes nothing
@@ -187,46 +189,51 @@ trace can run out of memory on a table that `run` has room for.
 - *Proved:* each piece of the shadow's work ends, and the shadow is only given more while the
   ordinary run is still going. So a trace can't hang on a formula that `run` finishes. Stet can't
   state that last step as one claim, so it rests on reading the short loop in `shadow.follow`.
-- *Checked on every trace:* the tracer's own doubles give the same figures, in the same number of
-  steps. If not, it crashes rather than explain some other run.
+- *Checked on every trace:* the doubles that blame is worked out from give the same figures as the
+  ordinary run, in the same number of steps. If not, it crashes rather than explain some other run.
 
 **Rearrangements**
 - *Proved:* splitting a sum into terms, canceling opposite terms, reordering them and joining them
   again never changes how many times each term is added or subtracted.
-- *Proved:* a loop is only skipped by a note that's filed under its shape, with tables of the same
-  sizes, and the same value in each listed input that the program could read before setting it.
-  Working out a loop's shape, listing its inputs and comparing two values are only tested.
-- *Checked before one is shown:* its text is compiled and run on every hull that it was ranked on.
+- *Proved:* to save time, `improve` may skip a loop and reuse an earlier result. It only picks the
+  result of a matching loop that had tables of the same sizes and started from the same values.
+  Telling which loops match, listing the values that one reads and comparing two are only tested.
+- *Checked before a suggestion is shown:* its text is compiled and run on each hull it was ranked on.
   In doubles, with no loop skipped, it has to get just the digits that it was ranked by. In wide
-  floats, each figure or cell has to match the original's to 200 bits, counted from the larger of
-  its wide and ordinary values. There no loop is skipped on the first hull, and shared ones are on
-  the rest. A figure that the original leaves infinite or undefined is passed over, and one that
-  [counts as 0](#figures-that-are-truly-0) is also matched by any value below 1e-100 in size.
-  However far out its ordinary value is, one that's below 1e-31 may not change by that much.
-- *Proved:* a form is only kept as a suggestion if it has passed that check, on every hull. That the
-  report and `--apply` then show that very form is only tested, by typing in what the report says.
+  floats, with no loop skipped on the first hull, each figure or cell has to match the original's to
+  200 bits of its wide or its ordinary value, whichever is larger. There are three special cases:
+  - One that's below 1e-31 may never change by that much.
+  - One that [counts as 0](#figures-that-are-truly-0) is also matched by any value below 1e-100.
+  - One that the original leaves infinite or undefined isn't compared, so a suggestion may change
+    it, as from Infinity to NaN.
+- *Proved:* the last step of choosing suggestions keeps only forms that pass that check. The check
+  itself is only tested. So is that the report and `--apply` show the very form that passed, by
+  typing in what the report says.
 - *Only tested:* that the other rewrites are equal. Each rule is multiplied out exactly, with three
   terms for a `sum` and with angles as any points on a circle, and is applied to expressions of its
   shape. Seeing through names and loops is tested exactly, on generated formulas in whole numbers.
 
 **Blame**
-- *Proved:* before any pooling, an operation gives each place the weighted total of its operands'
-  shares, unless that's zero or overflows. No place has two shares. Each share is either listed or
-  counted among the smaller roundings, and a remainder or an untraced part of 1% or more gets a line.
+- *Proved:* when two operands' shares are merged, each place in the formula gets one share, the
+  weighted total of what it had, unless that's zero or overflows. Small ones may be pooled afterward.
+- *Proved:* where the report lists shares, each is either listed or counted among the smaller
+  roundings. Those get a line if they come to 1% or more, and so does the untraced part.
 - *Only tested:* that the weights, the roundings and the pooling are right, so that little is left
   untraced; that the printed percentages add up to 100; and that the right subtraction or call is
   named. The untraced part is whatever the shares leave, so a slip in those would show there.
 
 **Branches**
-- *Proved:* whenever the tracer makes a comparison that its wide values decide the other way, that
-  place has an incident, or else the batch of passes is given up. Its shortcut of comparing the
-  nearest doubles is sound. No incident is forgotten, and the report describes each one.
-- *Only tested:* that the tracer reaches every comparison with the right values, reruns a batch that
-  it gave up, and counts a batch's repeats. A separate count of differing branches checks this.
+- *Proved:* a comparison that the shadow would decide the other way is recorded, or else the passes
+  of the loop that it's in are set aside to be run again one at a time. No record is dropped as the
+  run goes on, and the report's ending describes each record that it's given.
+- *Only tested:* that every comparison is reached, that those passes are run again, and the count of
+  how often a branch differed. So it's only tested that you're told of every branch that differs. The
+  tests compare what a trace records with a separate count.
 
 **Memory**
-- *Proved:* the ledger keeps within the limits below, and no value has more than 32 shares.
-- *Checked as it runs:* the tables that may change have no more cells than the tracer does.
+- *Proved:* the ledger, where a trace keeps its recent values, stays within
+  [the limits below](#the-limit-on-memory), and no value has more than 32 shares.
+- *Checked as it runs:* the tables that may change fit in the cells that those limits count.
 - *Only tested:* that the cells and the sweep in those limits don't grow as a loop runs, and that
   nothing else does, such as the lists used in working out blame. The tests run thousands of sweeps
   within a fixed allowance, and test/memory.sh measures the built tool. That the shadow's own path,
@@ -234,11 +241,10 @@ trace can run out of memory on a table that `run` has room for.
   tested too.
 
 **The rest is only tested**
-- The tracer finds exactly the wide values, shares and incidents that the plain shadow does, for all
-  its lookups and batches. Running eight hulls at once, and skipping a loop that a form shares with
+- For all its shortcuts, `trace` finds exactly the wide values, shares and differing branches that a
+  slow, plain shadow does. Running eight hulls at once, and skipping a loop that a form shares with
   the original, give exactly what plain runs do. These are compared on generated formulas.
-- The parser, the compiler and the ranking, the reports' wording, and joining a report's proved
-  pieces on blame and branches into one text.
+- The parser, the compiler, the ranking and the reports' wording.
 - `improve` leaves out a hull that the formula doesn't end on, and counts no digit of a NaN as right.
   It leaves out and counts a copy that makes a mistake or a far larger table, as plain runs of
   generated formulas confirm. Which figures count as 0, and what follows from it, is only tested too.
