@@ -842,3 +842,80 @@ test "the statement changes nothing in radians, or where there are no angles" (
     }
   })
 }
+
+test "improve leaves alone a figure that an exact tie makes right" with scenarios {
+  with_tool(() => {
+    write_file(
+      "f",
+      """
+        input length, beam
+        depth = 4.3 + 5.4 + 4.7
+        if depth <= 14.4 \{ area = length * beam } else \{ area = length * beam / 2 }
+        show area
+        """,
+    )
+    expect run_command("improve f --apply 1")
+      == CommandResult { exit_code: 1, stderr: "detective: there's no suggestion 1\n" }
+  })
+}
+
+fn expect_traced(formula: Str, report: Str) {
+  with_tool(() => {
+    write_file("f", formula)
+    expect run_command("trace f") == CommandResult { exit_code: 0, stdout: report }
+  })
+}
+
+test "trace finds a loop that steps past an exact tie" with scenarios {
+  expect_traced(
+    """
+      depth = 0
+      volume = 0
+      while depth < 5 \{
+        volume = volume + 200 * 0.1
+        depth = depth + 0.1
+      }
+      show volume
+      """,
+    """
+      volume = 1020
+        Taking its own branches, the shadow gives 1000: 1.7 of 16 digits agree (relative error 2.0e-2).
+        Kept to the ordinary branches, the shadow gives 1020: 16.0 of 16 digits agree (relative error 0).
+
+      Line 3: `depth < 5` is true, but the shadow finds it false.
+        That happened once, when left minus right was -1.7763568394002505e-15, and the shadow's was -2.9833362924800827e-153.
+        That's within the shadow's own rounding of zero, so the true value may be 0.
+        No cancellation magnified these shares of the error:
+            +116%  line 5, rounding `depth + 0.1`
+             -16%  line 5, reading `0.1`
+
+      153 operations were shadowed. The shadow rounds too, so this is evidence about these inputs only.
+
+      """,
+  )
+}
+
+test "sides that tie are equal in the shadow, and sides 1e-110 apart aren't" with scenarios {
+  expect_traced(
+    """
+      depth = 4.3 + 5.4 + 4.7
+      a = 0
+      if depth <= 14.4 \{ a = a + 1 }
+      if 1 + 1e-110 > 1 \{ a = a + 10 }
+      show a
+      """,
+    """
+      a = 1
+        Taking its own branches, the shadow gives 11: 0.0 of 16 digits agree (relative error 9.1e-1).
+        Kept to the ordinary branches, the shadow gives 1: 16.0 of 16 digits agree (relative error 0).
+
+      Line 4: `1 + 1e-110 > 1` is false, but the shadow finds it true.
+        That happened once, when left minus right was 0, and the shadow's was 1e-110.
+        No cancellation magnified these shares of the error:
+            +100%  line 4, rounding `1 + 1e-110`
+
+      4 operations were shadowed. The shadow rounds too, so this is evidence about these inputs only.
+
+      """,
+  )
+}
