@@ -7,6 +7,7 @@ import ./plain_shadow
 import ./program { SiteId }
 import ./samples
 import ./shipyard
+import ./syntax { Relation }
 
 fn traced(text: Str) -> (Program, Trace) {
   program = compiler.compile(text)
@@ -539,4 +540,72 @@ test "the shadow's own path can't take far more memory than the ordinary run" {
   ] {
     expect own_path_with(tables) == expected
   }
+}
+
+// Returns the first figure, from each kind of run in which the shadow takes its own branches.
+fn on_own_paths(text: Str) -> List<F64> {
+  program = compiler.compile(text)
+  memory = layout.of(program, Hull {})
+  (found, parted) = follow(program, memory)
+  paths = [
+    parted else OwnPath.finished([found.figures[0].shadow], []),
+    own_path_noting(program, memory, Effort {}).0,
+    own_path(program, memory, Effort {}, no_notes()),
+    plain_own_path(program, memory, 0),
+  ]
+  paths.map(path => {
+    :finished(figures, _) = path else panic("it ends")
+    figures[0].to_float()
+  })
+}
+
+// Returns an expression that's exactly 1, which wide floats may miss on either side.
+fn roughly_one(edit rng: random.Rng) -> Text {
+  tenths = List.filled_by(rng.between(2, 9), _ => rng.between(1, 999))
+  "({tenths.map(n => "{n}e-1").join(" + ")}) / {tenths.sum()}e-1"
+}
+
+// From the fourth, the sizes are beyond a double's range, or just halfway between two doubles.
+test "a condition goes as in exact arithmetic, but for gaps under 1e-120 of its sides" (
+  seed: u64,
+  relation: Relation,
+) {
+  var rng = random.new(seed)
+  for size in [
+    "14.4",
+    "1e-130",
+    "1e130",
+    "1e-200 * 1e-200",
+    "1e200 * 1e200",
+    "(1 + 1 / 2^53)",
+    "(1 + 3 / 2^53)",
+    "(1 - 1 / 2^54)",
+    "(2^1024 - 2^970)",
+    "(1 / 2^1075)",
+  ] {
+    (gap, order) = [
+      ("0", 0),
+      ("0", 0),
+      ("9.9e-121", 0),
+      ("-9.9e-121", 0),
+      ("1.01e-120", 1),
+      ("-1.01e-120", -1),
+    ][rng.below(6)]
+    sign = [1, -1][rng.below(2)]
+    (left, right) = ("{sign} * ({roughly_one(edit rng)} + {gap}) * {size}", "{sign} * {size}")
+    condition = "{left} {relation.symbol} {right}"
+    formula = [
+      "for i in 1..5 \{ if {condition} \{ r = r + 1 } }",
+      "for i in 1..5 \{ if {condition} \{ r = r + 1 }  t[1] = r }",
+      "while r < 5 and {condition} \{ r = r + 1 }",
+    ][rng.below(3)]
+    expected = if machine.holds(relation, sign * order) { 5.0 } else { 0.0 }
+    expect on_own_paths("table t[1]  r = 0  {formula}  show r") == List.filled(4, expected)
+  }
+}
+
+test "min and max tell apart sides that a condition takes as equal" {
+  body = "r = r + max(1, 1 + 1e-130) - min(1 + 1e-130, 1)  {each("", "t[1] = r")}"
+  gaps = on_own_paths("table t[1]  r = 0  for i in 1..5 \{ {body} }  show r")
+  expect gaps == List.filled(4, 5e-130)
 }
