@@ -1,9 +1,7 @@
 # Notes
 
 ## Open questions
-- **What is `tan(90)` in degrees?** It has no exact value, and no angle in radians ever lands on
-  it. Here it's `sin(90) / cos(90)`, an infinity as in any division by zero, and the run goes on. So
-  it's Infinity at 90 and -270, and -Infinity at -90 and 270, as in IEEE 754's `tanPi`.
+None.
 
 ## Rules that must always hold
 1. The shadow's sum, difference, product, quotient and square root are the exact answer, rounded
@@ -23,10 +21,12 @@
     precisions and in either unit, however tiny or huge the angle.
 11. A formula that ran before there were angles and curves gets the same output from `run` and
     `trace`, and no worse a first suggestion. It's no slower, but for the few percent that `run` lost
-    when angles were added, which I accept.
+    when angles were added, which I accept. Only a correction that I ask for may change a report.
 12. `angles in degrees` changes the unit of my angles and nothing else, in every command.
 13. A formula without that statement gets the same output as before there was one, from every
-    command.
+    command, but for those corrections.
+14. Sides of an `if` or a `while` that count as equal are equal in every run of the shadow. `run`
+    doesn't use that rule.
 
 ## Other rules
 **Numbers**
@@ -40,6 +40,8 @@
 - `min(a, b)` is `a` if `a <= b`, and otherwise `b`. `max` is alike, and both count as branches.
 - In degrees, a sine that's exactly 0 has its angle's sign, a cosine that's exactly 0 is positive, and
   the tangent there is their quotient. So `1 / cos(90)` is Infinity, and `1 / sin(-180)` is -Infinity.
+- `tan(90)` in degrees is `sin(90) / cos(90)`, an infinity as in any division by zero, and the run
+  goes on. So it's Infinity at 90 and -270, and -Infinity at -90 and 270.
 
 **Formulas**
 - A formula names its own `pi` if it gives that name to a variable, an input, a size, a table or a
@@ -66,8 +68,8 @@
 - That run, and any run of a rearrangement, is stopped after 50 times the original's steps plus
   100,000. Each is also stopped before it makes a table with more cells than twice the ordinary
   run's largest, plus 1,000,000.
-- A comparison whose sides are truly equal may be decided by the shadow's own rounding. The report
-  says so when the gap is small enough for that, or when no ordinary rounding has a share in it.
+- Where a branch differs, the report says that the true gap may be 0 if it's within the shadow's own
+  rounding, or if no ordinary rounding has a share in it.
 - An ordinary 0 gets no shares if the shadow is within its own rounding of 0. The report says that
   the true value may be 0.
 - Each place where the runs part, or where a value leaves a double's range, is described the first

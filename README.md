@@ -137,6 +137,17 @@ hull file may use any names, on lines such as `kg = 7.25` and `table x = [0.0, 2
 the formula as written makes a mistake is left out. The report counts those of the ranking, and
 gives the first one's mistake. A mistake on your own hull, or on a made-up one, stops `improve`.
 
+## Exact ties
+
+The shadow rounds too, so it may put `4.3 + 5.4 + 4.7` a hair above `14.4`. So wherever it decides an
+`if` or a `while`, in `trace` and `improve` alike, two finite sides *count as equal* if they differ
+by less than 1e-120 times the size of the larger. Sides further apart are compared exactly, as are
+those of `min` and `max`. The ordinary run doesn't use the rule, which has its limits:
+
+- Sides that truly differ by less than that are taken as equal, so `1 + 1e-130 > 1` is false.
+- Sides that are truly equal are still told apart if cancellation has cost the shadow over 30 or so
+  of its 154 digits, as in `1e40 + 0.1 - 1e40 == 0.1`.
+
 ## Figures that are truly 0
 
 The shadow rounds too, so for a balance check such as `before + layer - after` it may give 1e-150

@@ -5,8 +5,7 @@
 // an earlier pass, such as a total, is done afterward and in order.
 import ./layout { Grid }
 import ./plan { Access, Edge, Loop, Register, Step }
-import ./program { Address, Arithmetic, SiteId }
-import ./syntax { Relation }
+import ./program { Address, Arithmetic, SiteId, Test }
 
 // Where an operand is on each pass. A `fixed` column has the same value on all of them.
 pub type Place = slot(Address) | column(u32) | fixed(u32) | cells(Access)
@@ -31,9 +30,9 @@ pub data Way { block: Block, steps: i32 = 0, operations: i32 = 0 }
 pub type Action =
   | compute(Arithmetic, SiteId)
   | move
-  | pick(Relation, SiteId)
+  | pick(Test)
   | load(Access)
-  | branch(Relation, SiteId, if_true: Way, if_false: Way)
+  | branch(Test, if_true: Way, if_false: Way)
   | go(Way)
 
 // `to`, `left` and `right` are numbers of places. If the task `is_merged`, its target has to keep
@@ -133,7 +132,7 @@ pub fn of(code: [Step], end: Size, outlasts: fn(Address) -> Bool) -> Batch? {
 
       // A total that nothing else looks at can be taken through all the passes by itself. A pick
       // can't, since a runner may make all its comparisons before it moves anything.
-      is_alone = task.action is not :pick(_, _)
+      is_alone = task.action is not :pick(_)
         and uses.count(use => use.0 == slot or use.1.has(slot)) == 1
         and operands.all(operand => operand == slot or not builder.ordered.has(operand))
       if is_alone { totals.push(task) } else { builder.batch.in_turn.push(task) }
@@ -145,7 +144,7 @@ pub fn of(code: [Step], end: Size, outlasts: fn(Address) -> Bool) -> Batch? {
     }
 
     match task.action {
-      :branch(_, _, first, second) => reached.extend([first.block, second.block])
+      :branch(_, first, second) => reached.extend([first.block, second.block])
       :go(onward) => _ = reached.add(onward.block)
       else => if way.block != blocks[at] and at + 1 < body.size {
         builder.batch.across.push(Task { action: :go(way), block: blocks[at] })
@@ -243,10 +242,9 @@ fn Builder.task(
   action: Action = match step {
     :add(work) | :subtract(work) | :multiply(work) | :divide(work) | :unary(work) =>
       :compute(work.kind, work.site)
-    :pick(_, choice) => :pick(choice.relation, choice.site)
+    :pick(_, choice) => :pick(choice)
     :load(_, access) => :load(access)
-    :branch(choice, if_true, if_false) =>
-      :branch(choice.relation, choice.site, way(if_true), way(if_false))
+    :branch(choice, if_true, if_false) => :branch(choice, way(if_true), way(if_false))
     :jump(edge) => :go(way(edge))
     else => :move
   }

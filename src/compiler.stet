@@ -273,7 +273,8 @@ fn Compiler.condition(edit self, condition: Condition) -> Size {
     for comparison in comparisons {
       (left, right) = (@value(comparison.left), @value(comparison.right))
       site = @site(:comparison(comparison))
-      tests.push((@reserve(), Test { relation: comparison.relation, left, right, site }))
+      choice = Test { relation: comparison.relation, left, right, site, is_condition: true }
+      tests.push((@reserve(), choice))
     }
 
     passed.push(@reserve())

@@ -144,11 +144,11 @@ simd fn perform(
         call(edit cells, function, unit, views[task.to].cell(pass), sides.left.cell(pass), active)
       }
       :move => sides.apply(task, views, masks, edit cells, (a, _) => a)
-      :pick(relation, _) => {
+      :pick(choice) => {
         var counts: u64 = 0
         for pass in from..until {
           (left, right) = (cells[sides.left.cell(pass)], cells[sides.right.cell(pass)])
-          (held, mask) = (holding(relation, left, right), masks[task.block][pass])
+          (held, mask) = (holding(choice.relation, left, right), masks[task.block][pass])
           value = row_of(lane => if has(held, lane) { left[lane] } else { right[lane] })
           put(edit cells, views[task.to].cell(pass), if task.is_merged { mask } else { 255 }, value)
           counts += lane_bytes[held & mask]
@@ -156,12 +156,13 @@ simd fn perform(
 
         charge(edit steps, counts, -1)
       }
-      :branch(relation, _, if_true, if_false) => {
+      :branch(choice, if_true, if_false) => {
         var true_counts: u64 = 0, false_counts: u64 = 0, true_passes: u32 = 0, false_passes: u32 = 0
         for pass in from..until {
           mask = masks[task.block][pass]
           held = u8(
-            holding(relation, cells[sides.left.cell(pass)], cells[sides.right.cell(pass)]) & mask
+            holding(choice.relation, cells[sides.left.cell(pass)], cells[sides.right.cell(pass)])
+              & mask
           )
           masks[if_true.block][pass] |= held
           masks[if_false.block][pass] |= mask ^ held

@@ -8,7 +8,7 @@
 import ./blame { Blame, Pair, WidePair }
 import ./machine { Precision }
 import ./numbers { Numbers, max_small_whole }
-import ./program { Arithmetic, SiteId, all_arithmetic }
+import ./program { Arithmetic, SiteId, Test, all_arithmetic }
 import ./rounding { double_of }
 import ./wide { Wide }
 
@@ -336,13 +336,17 @@ inline fn is_in_range(pair: Pair, value: Wide) -> Bool {
 
 pub fn Ledger.is_in_range(self, id: Id) -> Bool { is_in_range(@pair(id), @value(id)) }
 
-// Returns -1, 0 or 1 as the left's wide value is less, equal or greater, or none for a NaN.
-pub fn Ledger.order(self, left: Id, right: Id) -> Int? {
-  claim result == rounding.order(@value(left), @value(right)) by {
+// Returns -1, 0 or 1 as the left's wide value counts as less, equal or greater, or none for a NaN.
+pub fn Ledger.order(self, left: Id, right: Id, choice: Test) -> Int? {
+  claim result == @value(left).order(@value(right), choice) by {
     rounding.doubles_keep_order(@value(left), @value(right))
   }
 
-  if left < 0 and right < 0 { (left - right).sign() } else { @value(left).compare(@value(right)) }
+  if left < 0 and right < 0 {
+    (left - right).sign()
+  } else {
+    @value(left).order(@value(right), choice)
+  }
 }
 
 inline fn Ledger.lacks_blame(self, id: Id) -> Bool { id >= 0 and @entries[id].label != settled }

@@ -7,6 +7,7 @@ import ./quick_trig
 import ./rounding
 import ./shown { Shape }
 import ./syntax { Relation }
+import ./ties
 import ./trig
 import ./wide { Wide }
 
@@ -15,7 +16,7 @@ pub trait Precision {
   exactly(x: F64) -> Self
   nearest(self) -> F64
   apply(self, kind: Arithmetic, right: Self) -> Self
-  order(self, right: Self) -> Int?
+  order(self, right: Self, choice: Test) -> Int?
 }
 
 pub F64 is Precision {
@@ -37,7 +38,7 @@ pub F64 is Precision {
     }
   }
 
-  fn order(self, right: F64) -> Int? {
+  fn order(self, right: F64, _choice: Test) -> Int? {
     if self < right { -1 } else if self > right { 1 } else if self == right { 0 } else { none }
   }
 }
@@ -46,7 +47,15 @@ pub Wide is Precision {
   fn read(numbers: Numbers, at: Size) -> Wide { numbers.wide(at) }
   fn exactly(x: F64) -> Wide { wide.from_float(x) }
   fn nearest(self) -> F64 { @to_float() }
-  fn order(self, right: Wide) -> Int? { @compare(right) }
+
+  fn order(self, right: Wide, choice: Test) -> Int? {
+    exactly = @compare(right)
+    if exactly != 0 and choice.is_condition and ties.count_as_equal(self, right) {
+      0
+    } else {
+      exactly
+    }
+  }
 
   inline fn apply(self, kind: Arithmetic, right: Wide) -> Wide {
     claim rounding.is_result(result, kind, self, right)
@@ -147,7 +156,7 @@ inline fn Machine.step(edit self, program: Program) -> Event {
     }
     :allocate(place) => @allocate(place, program)
     :branch(choice, if_true, if_false) => {
-      outcome = holds(choice.relation, @cells[choice.left].order(@cells[choice.right]))
+      outcome = holds(choice.relation, @cells[choice.left].order(@cells[choice.right], choice))
       @next = if outcome { if_true } else { if_false }
       :tested(choice, outcome)
     }

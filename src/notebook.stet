@@ -97,7 +97,12 @@ fn outline(instruction: Instruction, start: Size) -> [Int; 4] {
     :load(_, _) => [3, 0, 0, 0]
     :store(_, _) => [4, 0, 0, 0]
     :allocate(_) => panic("a table is made outside any loop")
-    :branch(choice, first, second) => [5, Int(choice.relation), first - start, second - start]
+    :branch(choice, first, second) => [
+      if choice.is_condition { 9 } else { 5 },
+      Int(choice.relation),
+      first - start,
+      second - start,
+    ]
     :jump(target) => [6, 0, target - start, 0]
     :start_loop(_, _, step, exit) => [7, step, exit - start, 0]
     :next_pass(_, _, step, body) => [8, step, body - start, 0]

@@ -77,7 +77,7 @@ fn Shadow.count(edit self, count: Count, ordinary: [F64]) {
 }
 
 fn Shadow.retest(edit self, choice: Test, outcome: Bool, ordinary: [F64]) {
-  order = @cells[choice.left].value.compare(@cells[choice.right].value)
+  order = @cells[choice.left].value.order(@cells[choice.right].value, choice)
   if machine.holds(choice.relation, order) == outcome or not @is_first_at(choice.site) { return }
 
   (left, right) = (@evidence(choice.left, ordinary), @evidence(choice.right, ordinary))

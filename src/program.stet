@@ -71,7 +71,14 @@ pub inline fn Arithmetic.number(self) -> Size {
 pub data Operation { kind: Arithmetic, to: Address, left: Address, right: Address, site: SiteId }
   where to != left, to != right
 
-pub data Test { relation: Relation, left: Address, right: Address, site: SiteId }
+// It `is_condition` if it's part of an `if` or a `while`, and not a `min` or a `max`.
+pub data Test {
+  relation: Relation,
+  left: Address,
+  right: Address,
+  site: SiteId,
+  is_condition: Bool = false,
+}
 
 // Copies a value that's used as a count or an index, and so has to be whole.
 pub data Count { to: Address, from: Address, site: SiteId }

@@ -459,7 +459,7 @@ fn differing_branches(program: Program, memory: Layout) -> Map<SiteId, Int> {
     :counted(count) => cells[count.to] = wide.from_float(ordinary[count.to])
     :advanced(counter) => cells[counter] = wide.from_float(ordinary[counter])
     :tested(choice, outcome) => {
-      order = cells[choice.left].compare(cells[choice.right])
+      order = cells[choice.left].order(cells[choice.right], choice)
       if machine.holds(choice.relation, order) != outcome { times.increment(choice.site) }
     }
     :grew => cells.grow_to(ordinary.size, wide.zero)

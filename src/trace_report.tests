@@ -86,7 +86,7 @@ test "the shadow owns up to its own rounding" {
 
 // Doubles happen to do this exactly, and wide floats don't.
 test "the shadow owns up to its own rounding when no ordinary one is left" {
-  text = report("x = 0.7  r = 0  if 0.5 + x - 0.5 == x \{ r = 1 }  show r")
+  text = report("x = 0.7  r = 0  if 0.5 + x - 0.5 - x == 0 \{ r = 1 }  show r")
   expect text.contains("is true, but the shadow finds it false")
     and text.contains("shadow's own rounding")
 }

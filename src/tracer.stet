@@ -17,7 +17,7 @@ import ./plan { Access, Edge, Loop, Plan, Register, Work }
 import ./program { Address, Arithmetic, Count, Place, Program, SiteId, Test }
 import ./rounding
 import ./shown { Shape }
-import ./syntax { Relation }
+import ./ties
 import ./wide { Wide }
 
 // The plain machine can say what the mistake was.
@@ -253,18 +253,21 @@ fn Tracer.part(edit self, at: Position, planned: Plan) {
 }
 
 // What a comparison gives in wide floats.
-spec fn Tracer.own_outcome(self, relation: Relation, left: Id, right: Id) -> Bool {
-  machine.holds(relation, rounding.order(@ledger.value(left), @ledger.value(right)))
+spec fn Tracer.own_outcome(self, choice: Test, left: Id, right: Id) -> Bool {
+  machine.holds(choice.relation, @ledger.value(left).order(@ledger.value(right), choice))
 }
 
 // What it gives in this run. A shadow goes by the doubles.
-spec fn Tracer.outcome(self, relation: Relation, left: Id, right: Id) -> Bool {
-  if not @is_shadow { return @own_outcome(relation, left, right) }
-  machine.holds(relation, @ledger.pair(left).ordinary.order(@ledger.pair(right).ordinary))
+spec fn Tracer.outcome(self, choice: Test, left: Id, right: Id) -> Bool {
+  if not @is_shadow { return @own_outcome(choice, left, right) }
+  machine.holds(
+    choice.relation,
+    @ledger.pair(left).ordinary.order(@ledger.pair(right).ordinary, choice),
+  )
 }
 
-spec fn Tracer.differs(self, relation: Relation, left: Id, right: Id) -> Bool {
-  @outcome(relation, left, right) != @own_outcome(relation, left, right)
+spec fn Tracer.differs(self, choice: Test, left: Id, right: Id) -> Bool {
+  @outcome(choice, left, right) != @own_outcome(choice, left, right)
 }
 
 spec fn Tracer.times_at(self, site: SiteId) -> Int {
@@ -272,13 +275,13 @@ spec fn Tracer.times_at(self, site: SiteId) -> Int {
 }
 
 // Says if the left is plainly less than the right, and if it's plainly greater, at each precision
-// that matters. Rounding never reverses an order, so nearest doubles that differ settle it.
+// that matters. Rounding never reverses an order, so doubles that are far apart settle it.
 inline fn Tracer.plain_order(self, left: Id, right: Id) -> (Bool, Bool) {
-  claim every relation: Relation {
+  claim every choice: Test {
     if result.0 or result.1 {
-      not @differs(relation, left, right)
-        and @outcome(relation, left, right)
-          == machine.holds(relation, if result.0 { -1 } else { 1 })
+      not @differs(choice, left, right)
+        and @outcome(choice, left, right)
+          == machine.holds(choice.relation, if result.0 { -1 } else { 1 })
     }
   }
 
@@ -286,28 +289,29 @@ inline fn Tracer.plain_order(self, left: Id, right: Id) -> (Bool, Bool) {
 
   (a, b) = (@ledger.pair(left), @ledger.pair(right))
   proof rounding.doubles_keep_order(@ledger.value(left), @ledger.value(right))
-  is_alone = not @is_shadow
+  (is_alone, are_apart) = (not @is_shadow, ties.are_far_apart(a.shadow, b.shadow))
   (
-    (a.shadow < b.shadow) & ((a.ordinary < b.ordinary) | is_alone),
-    (a.shadow > b.shadow) & ((a.ordinary > b.ordinary) | is_alone),
+    are_apart & (a.shadow < b.shadow) & ((a.ordinary < b.ordinary) | is_alone),
+    are_apart & (a.shadow > b.shadow) & ((a.ordinary > b.ordinary) | is_alone),
   )
 }
 
 // Returns the outcome that this run follows, and the one that wide floats give.
-fn Tracer.outcomes(self, relation: Relation, left: Id, right: Id) -> (Bool, Bool) {
-  claim result == (@outcome(relation, left, right), @own_outcome(relation, left, right))
+fn Tracer.outcomes(self, choice: Test, left: Id, right: Id) -> (Bool, Bool) {
+  claim result == (@outcome(choice, left, right), @own_outcome(choice, left, right))
 
-  own = machine.holds(relation, @ledger.order(left, right))
+  own = machine.holds(choice.relation, @ledger.order(left, right, choice))
   if not @is_shadow { return (own, own) }
-  (machine.holds(relation, @ledger.pair(left).ordinary.order(@ledger.pair(right).ordinary)), own)
+  order = @ledger.pair(left).ordinary.order(@ledger.pair(right).ordinary, choice)
+  (machine.holds(choice.relation, order), own)
 }
 
 // Each time that wide floats would have gone the other way is counted, and no other time is.
 inline fn Tracer.holds(edit self, choice: Test, at: Position, planned: Plan) -> Bool {
   spec sides = ((old @cells)[choice.left], (old @cells)[choice.right])
-  claim result == (old self).outcome(choice.relation, sides.0, sides.1)
+  claim result == (old self).outcome(choice, sides.0, sides.1)
   claim @times_at(choice.site)
-    == (old self).times_at(choice.site) + Int((old self).differs(choice.relation, sides.0, sides.1))
+    == (old self).times_at(choice.site) + Int((old self).differs(choice, sides.0, sides.1))
 
   (is_less, is_greater) = @plain_order(@cells[choice.left], @cells[choice.right])
   if is_less { return choice.relation is :less | :at_most | :unequal }
@@ -317,12 +321,12 @@ inline fn Tracer.holds(edit self, choice: Test, at: Position, planned: Plan) -> 
 
 fn Tracer.holds_closely(edit self, choice: Test, next: Size, steps: Int, planned: Plan) -> Bool {
   spec sides = ((old @cells)[choice.left], (old @cells)[choice.right])
-  claim result == (old self).outcome(choice.relation, sides.0, sides.1)
+  claim result == (old self).outcome(choice, sides.0, sides.1)
   claim @times_at(choice.site)
-    == (old self).times_at(choice.site) + Int((old self).differs(choice.relation, sides.0, sides.1))
+    == (old self).times_at(choice.site) + Int((old self).differs(choice, sides.0, sides.1))
 
   (left_id, right_id) = (@cells[choice.left], @cells[choice.right])
-  (outcome, own) = @outcomes(choice.relation, left_id, right_id)
+  (outcome, own) = @outcomes(choice, left_id, right_id)
   if own == outcome or not @is_first_at(choice.site) { return outcome }
 
   [left, right] = @evidence([left_id, right_id]) else panic("there are two sides")

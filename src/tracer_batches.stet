@@ -114,14 +114,14 @@ simd fn Tracer.perform(
       }
       :move => each_pass(passes, pass => { @cells[to.cell(pass)] = @cells[left.cell(pass)] })
       :load(access) => @read_across(access.table_id, to, passes, planned)
-      :pick(relation, site) => {
-        held = @holding(edit space.repeats, relation, site, left, right, passes)
+      :pick(choice) => {
+        held = @holding(edit space.repeats, choice, left, right, passes)
         each_pass(held, pass => { @cells[to.cell(pass)] = @cells[left.cell(pass)] })
         each_pass(passes ^ held, pass => { @cells[to.cell(pass)] = @cells[right.cell(pass)] })
         space.steps -= held.count_ones()
       }
-      :branch(relation, site, if_true, if_false) => {
-        held = @holding(edit space.repeats, relation, site, left, right, passes)
+      :branch(choice, if_true, if_false) => {
+        held = @holding(edit space.repeats, choice, left, right, passes)
         space.send(held, if_true)
         space.send(passes ^ held, if_false)
       }
@@ -168,20 +168,19 @@ simd fn Tracer.compute_across<variant>(
   })
 }
 
-spec fn Tracer.differs_on(self, pass: Int, relation: Relation, left: View, right: View) -> Bool {
+spec fn Tracer.differs_on(self, pass: Int, choice: Test, left: View, right: View) -> Bool {
   require 0 <= pass < 64
 
   @cells.get(left.cell(pass)) is some(a)
     and @cells.get(right.cell(pass)) is some(b)
-    and @differs(relation, a, b)
+    and @differs(choice, a, b)
 }
 
 // Returns the passes on which the relation holds.
 simd fn Tracer.holding(
   self,
   edit repeats: List<SiteId>,
-  relation: Relation,
-  site: SiteId,
+  choice: Test,
   left: View,
   right: View,
   passes: Passes,
@@ -189,8 +188,8 @@ simd fn Tracer.holding(
   // It gives up on a new incident, and lists the site if a pass repeats an old one.
   claim if succeeds {
     every pass in 0..64 {
-      if has_bit(passes, pass) and @differs_on(pass, relation, left, right) {
-        @incidents.has(site) and repeats.has(site)
+      if has_bit(passes, pass) and @differs_on(pass, choice, left, right) {
+        @incidents.has(choice.site) and repeats.has(choice.site)
       }
     }
   }
@@ -198,7 +197,7 @@ simd fn Tracer.holding(
   var less: Passes = 0, greater: Passes = 0
   each_pass(passes, pass => {
     invariant every done in 0..64 {
-      if has_bit(less | greater, done) { not @differs_on(done, relation, left, right) }
+      if has_bit(less | greater, done) { not @differs_on(done, choice, left, right) }
     }
 
     (is_less, is_greater) = @plain_order(@cells[left.cell(pass)], @cells[right.cell(pass)])
@@ -207,20 +206,20 @@ simd fn Tracer.holding(
       set_bit_if(greater, pass, is_greater)
     }
 
-    prove if is_less or is_greater { not @differs_on(pass, relation, left, right) }
+    prove if is_less or is_greater { not @differs_on(pass, choice, left, right) }
     less |= u64(is_less) << pass
     greater |= u64(is_greater) << pass
   })
 
-  var held = (if machine.holds(relation, -1) { less } else { 0 })
-    | (if machine.holds(relation, 1) { greater } else { 0 })
+  var held = (if machine.holds(choice.relation, -1) { less } else { 0 })
+    | (if machine.holds(choice.relation, 1) { greater } else { 0 })
   var unsettled = passes & ~(less | greater)
   while unsettled != 0 {
     invariant every done in 0..64 {
       if has_bit(passes, done)
           and not has_bit(unsettled, done)
-          and @differs_on(done, relation, left, right) {
-        @incidents.has(site) and repeats.has(site)
+          and @differs_on(done, choice, left, right) {
+        @incidents.has(choice.site) and repeats.has(choice.site)
       }
     }
 
@@ -229,11 +228,11 @@ simd fn Tracer.holding(
       has_bit(unsettled & (unsettled - 1), other) == (has_bit(unsettled, other) and other != pass)
     } by bits
 
-    (outcome, own) = @outcomes(relation, @cells[left.cell(pass)], @cells[right.cell(pass)])
-    prove @differs_on(pass, relation, left, right) == (own != outcome)
+    (outcome, own) = @outcomes(choice, @cells[left.cell(pass)], @cells[right.cell(pass)])
+    prove @differs_on(pass, choice, left, right) == (own != outcome)
     if own != outcome {
-      if not @incidents.has(site) { fail Interrupted {} }
-      repeats.push(site)
+      if not @incidents.has(choice.site) { fail Interrupted {} }
+      repeats.push(choice.site)
     }
 
     held |= u64(outcome) << pass
