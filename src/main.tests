@@ -919,3 +919,25 @@ test "sides that tie are equal in the shadow, and sides 1e-110 apart aren't" wit
       """,
   )
 }
+
+test "trace warns of a comparison with 0 that's too close to call" with scenarios {
+  expect_traced(
+    """
+      left = 5
+      passes = 0
+      while left > 0 \{
+        left = left - 0.1
+        passes = passes + 1
+      }
+      show passes
+      """,
+    """
+      passes = 51
+        The shadow gives 51: 16.0 of 16 digits agree (relative error 0).
+
+      Line 3: `left > 0` is too close for the shadow to call.
+      102 operations were shadowed. The shadow rounds too, so this is evidence about these inputs only.
+
+      """,
+  )
+}
