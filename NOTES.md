@@ -68,6 +68,8 @@ None.
 - That run, and any run of a rearrangement, is stopped after 50 times the original's steps plus
   100,000. Each is also stopped before it makes a table with more cells than twice the ordinary
   run's largest, plus 1,000,000.
+- Comparisons that are too close to call are listed in the formula's order. `trace` warns of those on
+  either path, even one that was stopped.
 - Where a branch differs, the report says that the true gap may be 0 if it's within the shadow's own
   rounding, or if no ordinary rounding has a share in it.
 - An ordinary 0 gets no shares if the shadow is within its own rounding of 0. The report says that
@@ -110,6 +112,8 @@ None.
   table's size is left out.
 - A table with no cell that counts as 0 gets no line about that in the report.
 - An empty table has all its digits right, and none to gain.
+- `improve` warns of the close calls that the formula as written has on the shadow's own path, on the
+  hulls that it ranked on. Those that it left out, or only searched on, don't count.
 - At most five are shown. Each halves the error, and halves that of any simpler form of the same idea.
 - A form is left out if it takes a figure that was 0 in doubles, and 0 or nearly so in the shadow, to
   1e-100 or more, even by the shadow's own rounding. The report counts the forms that were left out.

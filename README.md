@@ -147,6 +147,15 @@ those of `min` and `max`. The ordinary run doesn't use the rule, which has its l
 - Sides that truly differ by less than that are taken as equal, so `1 + 1e-130 > 1` is false.
 - Sides that are truly equal are still told apart if cancellation has cost the shadow over 30 or so
   of its 154 digits, as in `1e40 + 0.1 - 1e40 == 0.1`.
+- It can't settle a comparison with 0. If one side is 0 in the shadow, and the other is below 1e-120
+  in size but isn't 0, they're compared exactly, and the report warns you just before its last line:
+
+      Line 3: `left > 0` is too close for the shadow to call.
+
+  There's one such line for each comparison, whether or not the runs agree, and `trace` then doesn't
+  say that every branch would be the same. `left > 0.05` is a safer way to count down by 0.1.
+- A true 0 that the shadow misses by 1e-120 or more gets no warning, as can happen with quantities
+  above about 1e30. Nor do two sides that are truly 0, if the shadow misses both.
 
 ## Figures that are truly 0
 

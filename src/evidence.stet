@@ -27,6 +27,7 @@ pub data Trace {
   figures: List<Evidence>,  // with one for each cell of a table
   shapes: List<Shape>,
   incidents: Map<SiteId, Incident>,
+  close_calls: Set<SiteId>,  // the conditions that were too close for the shadow to call
   operations: Int,
   steps: Int,
   largest_table: Int,

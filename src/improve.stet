@@ -6,7 +6,7 @@ import ./hull { Hull }
 import ./layout
 import ./machine
 import ./mistake { Mistake }
-import ./program { Program }
+import ./program { Program, Site }
 import ./search { Measured, average }
 import ./shadow
 import ./shipyard
@@ -43,6 +43,7 @@ pub data Ranking {
   mistakes: List<Mistake>,   // one for each rescaled copy that it ruled out
   hulls_undefined: Int,      // of those that were ranked on
   hulls_at_zero: List<Int>,  // for each figure, how many of those it has a cell that counts as 0 on
+  close_calls: List<Site>,   // the conditions that were too close to call on any of those
   tried: Int,
   unconfirmed: Int,
   suggestions: List<Measured>,
@@ -112,6 +113,7 @@ pub fn rank(text: Str, request: Request) -> Ranking {
     mistakes: sample.mistakes,
     hulls_undefined: fleet.hulls_undefined(figure),
     hulls_at_zero: List.filled_by(figure_names.size, at => fleet.hulls_at_zero(at)),
+    close_calls: program.sites_among(fleet.close_calls()),
     tried: found.size,
     unconfirmed,
     suggestions,

@@ -70,6 +70,7 @@ pub fn write(ranking: Ranking) -> Text {
     out.add("The first mistake was on line {first.line}: {first.message}.\n")
   }
 
+  for site in ranking.close_calls { out.add(wording.close_call(site)) }
   out.add("The shadow rounds too, so this is evidence about the inputs tried.\n")
   out
 }

@@ -21,6 +21,7 @@ fn report_on(formula: Str, target: Target) -> Text {
     mistakes: [],
     hulls_undefined: 0,
     hulls_at_zero: [0],
+    close_calls: [],
     tried: 1,
     unconfirmed: 0,
     suggestions: [Measured { form, size: 1, digits: [[15.0]] }],

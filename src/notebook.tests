@@ -37,7 +37,7 @@ fn is_changed_by(before: Str, after: Str) -> Bool {
   given = hull.parse(inputs)
   (crew, memory) = (squad.of([given]), layout.of(form, given))
   ([unchanged], notes) = lanes.run_noting(first, crew) else panic("it runs")
-  (_, wide_notes) = shadow.own_path_noting(first, layout.of(first, given), shadow.Effort {})
+  (_, wide_notes, _) = shadow.own_path_noting(first, layout.of(first, given), shadow.Effort {})
   expect original.contains(before)
   expect notes.known_loops(first).size == 1 and wide_notes.known_loops(first).size == 1
 
@@ -94,7 +94,7 @@ test is_changed_by {
 test "wide floats don't skip a loop whose one fraction differs, however slightly" {
   text = "r = 0  for i in 1..900 \{ r = r + term }  show r"
   first = compiler.compile("term = 0.1  {text}")
-  (_, notes) = shadow.own_path_noting(first, layout.of(first, hull.Hull {}), shadow.Effort {})
+  (_, notes, _) = shadow.own_path_noting(first, layout.of(first, hull.Hull {}), shadow.Effort {})
   form = compiler.compile("term = {each("0.3", "0.1 + 1e-150")}  {text}")
   memory = layout.of(form, hull.Hull {})
   expect notes.known_loops(form).size == 1

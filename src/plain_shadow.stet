@@ -7,6 +7,7 @@ import ./evidence { Evidence, Incident, Parting, Trace }
 import ./layout { Layout }
 import ./machine { Event, Precision }
 import ./program { Arithmetic, Count, Operation, Program, SiteId, Test }
+import ./ties
 import ./trig { Function, Unit }
 import ./wide { Wide }
 
@@ -18,6 +19,7 @@ type Shadow {
   scratch: Blame = blame.empty(),
   operations: Int = 0,
   incidents: Map<SiteId, Incident> = Map(),
+  close_calls: Set<SiteId> = Set(),
 }
 
 fn Shadow.new(layout: Layout) -> Shadow {
@@ -77,7 +79,9 @@ fn Shadow.count(edit self, count: Count, ordinary: [F64]) {
 }
 
 fn Shadow.retest(edit self, choice: Test, outcome: Bool, ordinary: [F64]) {
-  order = @cells[choice.left].value.order(@cells[choice.right].value, choice)
+  (a, b) = (@cells[choice.left].value, @cells[choice.right].value)
+  if choice.is_condition and ties.are_too_close_to_call(a, b) { _ = @close_calls.add(choice.site) }
+  order = a.order(b, choice)
   if machine.holds(choice.relation, order) == outcome or not @is_first_at(choice.site) { return }
 
   (left, right) = (@evidence(choice.left, ordinary), @evidence(choice.right, ordinary))
@@ -242,6 +246,7 @@ pub fn follow(program: Program, layout: Layout) -> Trace {
     figures,
     shapes: finished.shapes(program),
     incidents: shadow.incidents,
+    close_calls: shadow.close_calls,
     operations: shadow.operations,
     steps: finished.steps,
     largest_table: finished.largest_table(),

@@ -142,6 +142,11 @@ pub data Program {
   unit: Unit = :radians,  // of its angles
 }
 
+// Returns these sites in the order that they're written.
+pub fn Program.sites_among(self, ids: Set<SiteId>) -> List<Site> {
+  ids.keys().sorted().map(id => @sites[id])
+}
+
 pub fn Program.is_too_large_to_show(self, table_id: u32, cells: Int) -> Bool {
   cells > max_shown_cells and @figures.any(figure => figure.home == :table_id(table_id))
 }

@@ -11,13 +11,16 @@ import ./machine { Machine }
 import ./mistake { Mistake }
 import ./notebook
 import ./plan { Plan }
-import ./program { Program }
+import ./program { Program, SiteId }
 import ./shown { Shape }
 import ./tracer { Notes, Tracer }
 import ./wide { Wide }
 
 // The figures that wide floats reach when they choose their own branches.
 pub type OwnPath = finished(List<Wide>, List<Shape>) | failed(Mistake) | too_long | too_large
+
+// The conditions that were too close to call on that path, however it ended.
+pub type CloseCalls = Set<SiteId>
 
 // What the ordinary run took, which sets the limits on a run in wide floats alone.
 pub data Effort { steps: Int = 0, largest_table: Int = 0 }
@@ -36,7 +39,7 @@ pub fn table_allowance(largest_table: Int) -> Int { 2 * largest_table + 1_000_00
 // the shadow goes at an uneven pace.
 const usual_stretch = 1 << 18
 
-// Also returns the shadow's own path, if that isn't the ordinary one.
+// Also returns the shadow's own path, if that isn't the ordinary one, and its close calls.
 //
 // It ends once the ordinary run has, since each of the escort's jobs is proved to end. Stet can't
 // claim that of a function which uses two cores and may panic, so the claims are on those jobs.
@@ -45,7 +48,7 @@ pub fn follow(
   layout: Layout,
   least_room: Size = tracer.usual_room,
   stretch: Size = usual_stretch,
-) -> (Trace, OwnPath?) {
+) -> (Trace, OwnPath?, CloseCalls) {
   require stretch > 0
 
   claim if succeeds and machine.run<F64>(program, layout) returns plain {
@@ -71,7 +74,8 @@ pub fn follow(
 
   escort.catch_up(program, effort_of(ordinary))
   found = escort.findings(program, ordinary)
-  (found, escort.own_path(program, layout, effort_of(ordinary)))
+  path = escort.own_path(program, layout, effort_of(ordinary))
+  (found, path, escort.alone?.close_calls else escort.shadow.close_calls)
 }
 
 // The runs in wide floats that go along with an ordinary one.
@@ -124,6 +128,7 @@ fn Escort.findings(edit self, program: Program, ordinary: Machine<F64>) -> Trace
     figures: List.filled_by(values.size, at => Evidence { ..shadowed[at], ordinary: values[at] }),
     shapes: ordinary.shapes(program),
     incidents: @shadow.incidents,
+    close_calls: @shadow.close_calls,
     operations: @shadow.operations(@planned),
     steps: ordinary.steps,
     largest_table: ordinary.largest_table(),
@@ -171,14 +176,18 @@ fn start_alone(planned: Plan, layout: Layout, ordinary: Effort) -> Tracer {
 }
 
 // Runs wide floats alone from the start, and takes notes for `own_path`.
-pub fn own_path_noting(program: Program, layout: Layout, ordinary: Effort) -> (OwnPath, Notes) {
+pub fn own_path_noting(
+  program: Program,
+  layout: Layout,
+  ordinary: Effort,
+) -> (OwnPath, Notes, CloseCalls) {
   planned = plan.of(program, notebook.loops(program))
   var alone = start_alone(planned, layout, ordinary)
   notes = alone.run_noting(program, planned, step_allowance(ordinary.steps)) catch _ {
-    return (failure(program, layout, ordinary), no_notes())
+    return (failure(program, layout, ordinary), no_notes(), alone.close_calls)
   }
 
-  (outcome(alone, program, planned, ordinary), notes)
+  (outcome(alone, program, planned, ordinary), notes, alone.close_calls)
 }
 
 pub fn no_notes() -> Notes { notebook.empty<tracer.Noted, Int>() }

@@ -8,6 +8,7 @@ import ./program { SiteId }
 import ./samples
 import ./shipyard
 import ./syntax { Relation }
+import ./ties
 
 fn traced(text: Str) -> (Program, Trace) {
   program = compiler.compile(text)
@@ -262,6 +263,18 @@ fn plain_own_path(program: Program, memory: Layout, ordinary_steps: Int) -> OwnP
   :finished(alone.figures(program), alone.shapes(program))
 }
 
+fn plain_close_calls(program: Program, memory: Layout) -> CloseCalls {
+  var sites = CloseCalls()
+  _ = machine.run_watched<Wide>(program, memory, Int.max_value(), (event, cells) => {
+    :tested(choice, _) = event else return
+    if choice.is_condition and ties.are_too_close_to_call(cells[choice.left], cells[choice.right]) {
+      _ = sites.add(choice.site)
+    }
+  })
+
+  sites
+}
+
 fn expect_same_as_plain(text: Str, inputs: Hull, room: Size = tracer.usual_room) {
   program = compiler.compile(text)
   memory = layout.of(program, inputs)
@@ -277,12 +290,15 @@ fn expect_same_as_plain(text: Str, inputs: Hull, room: Size = tracer.usual_room)
     panic("only the plain shadow failed")
   }
 
-  (found, path) = follow(program, memory, room, stretch)
-  expect spelled_out(found) == spelled_out(expected)
+  (found, path, own_close_calls) = follow(program, memory, room, stretch)
+  expect spelled_out(found) == spelled_out(expected) and found.close_calls == expected.close_calls
   expected_path = plain_own_path(program, memory, expected.steps)
   effort = Effort { steps: expected.steps, largest_table: expected.largest_table }
   expect own_path(program, memory, effort, no_notes()) == expected_path
   if expected.has_parted() { expect path == expected_path } else { expect path is none }
+  if expected_path is :finished(_, _) {
+    expect own_close_calls == plain_close_calls(program, memory)
+  }
 }
 
 // With no room to spare, the ledger is settled on most passes of a loop.
@@ -371,7 +387,7 @@ test "a form that skips the original's loops gets what plain wide floats do" (se
   (original, form) = samples.tangle_and_form(edit rng)
   inputs = hull.parse(samples.tangle_hull(edit rng))
   (first, second) = (compiler.compile(original), compiler.compile(form))
-  (path, notes) = own_path_noting(first, layout.of(first, inputs), Effort {})
+  (path, notes, _) = own_path_noting(first, layout.of(first, inputs), Effort {})
   expect path == plain_own_path(first, layout.of(first, inputs), 0)
   memory = layout.of(second, inputs)
   expect own_path(second, memory, Effort {}, notes) == plain_own_path(second, memory, 0)
@@ -390,7 +406,7 @@ test "a loop that's skipped again and again takes no more memory" {
     r = t[1] + t[100]  show r
     """
   (first, form) = (compiler.compile(text), compiler.compile(text.replace("1..3 ", "1..600 ")))
-  (expected, notes) = own_path_noting(first, layout.of(first, Hull {}), Effort {})
+  (expected, notes, _) = own_path_noting(first, layout.of(first, Hull {}), Effort {})
   expect expected is :finished(_, _) and notes.known_loops(form).size == 2
   found = tasks.isolated(
     limits: tasks.Limits { memory: 1 << 20 },
@@ -405,7 +421,7 @@ test "a run that's alone is stopped at just the step that a plain one is" {
   program =
     compiler.compile("r = 0  for i in 1..33331 \{ r = r + 1 }  s = r  s = s  {extra}  show s")
   memory = layout.of(program, Hull {})
-  (path, notes) = own_path_noting(program, memory, Effort {})
+  (path, notes, _) = own_path_noting(program, memory, Effort {})
   expect (path is :too_long) == (extra != "") and path == plain_own_path(program, memory, 0)
   expect own_path(program, memory, Effort {}, notes) == path
 }
@@ -516,7 +532,7 @@ test "close branches are told of, in batches and singly" {
 fn own_path_with(tables: Str) -> Text {
   program = compiler.compile("k = 1e16 + 1 - 1e16  for i in 1..500 * (1 - k) \{}  {tables}  show k")
   memory = layout.of(program, Hull {})
-  (found, path) = follow(program, memory, stretch: 37)
+  (found, path, _) = follow(program, memory, stretch: 37)
   effort = Effort { steps: found.steps, largest_table: found.largest_table }
   expect path == own_path_noting(program, memory, effort).0
   expect path == own_path(program, memory, effort, no_notes())
@@ -546,7 +562,7 @@ test "the shadow's own path can't take far more memory than the ordinary run" {
 fn on_own_paths(text: Str) -> List<F64> {
   program = compiler.compile(text)
   memory = layout.of(program, Hull {})
-  (found, parted) = follow(program, memory)
+  (found, parted, _) = follow(program, memory)
   paths = [
     parted else OwnPath.finished([found.figures[0].shadow], []),
     own_path_noting(program, memory, Effort {}).0,

@@ -37,7 +37,7 @@ pub fn write(program: Program, layout: Layout) -> Text {
 
   claim if machine.run<F64>(program, layout) fails problem { fails own and own == problem }
 
-  (found, own_path) = shadow.follow(program, layout)
+  (found, own_path, own_close_calls) = shadow.follow(program, layout)
   (labels, comments) = (shown.labels(program, found.shapes), commentary(program, found, own_path))
   var out = ""
   for at, evidence in found.figures {
@@ -51,7 +51,7 @@ pub fn write(program: Program, layout: Layout) -> Text {
   }
 
   if own_path is some(path) { out.add(other_sizes(program, found, path)) }
-  out.add(ending(program, found))
+  out.add(ending(program, found, program.sites_among(found.close_calls.union(own_close_calls))))
   out
 }
 
@@ -131,7 +131,7 @@ fn size_text(shape: Shape, rank: Int) -> Text {
   "{shape.rows} by {shape.columns}"
 }
 
-fn ending(program: Program, found: Trace) -> Text {
+fn ending(program: Program, found: Trace, close_calls: [Site]) -> Text {
   claim terminates
 
   // No incident is left out.
@@ -151,7 +151,8 @@ fn ending(program: Program, found: Trace) -> Text {
     out.add(description(program, program.sites[site], incident))
   }
 
-  if not found.has_parted() {
+  for site in close_calls { out.add(wording.close_call(site)) }
+  if not found.has_parted() and close_calls.is_empty() {
     out.add("The shadow would have taken every branch the same way.\n")
   }
 

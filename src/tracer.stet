@@ -56,6 +56,7 @@ pub type Tracer {
   columns_start: Size = 0,
   position: Position = Position {},
   pub readonly incidents: Map<SiteId, Incident> = Map(),
+  pub readonly close_calls: Set<SiteId> = Set(),  // the conditions that were too close to call
   parting: Box<Tracer>? = none,  // a run that goes on alone from where the shadow first differed
   has_parted: Bool = false,
   pub max_table: Int = Int.max_value(),  // it waits rather than make a table with more cells
@@ -71,9 +72,12 @@ pub type Tracer {
   claim @ledger.margin <= @margin
   claim @ledger.passing_start()
     <= 20 + @least_room / 4 + @margin + 2 * @cells.size + 2 * @most_swept
-  // An incident is never forgotten.
+  // An incident is never forgotten, and nor is a close call.
   claim every method {
     every site, _ in old @incidents { @incidents.has(site) }
+  }
+  claim every method {
+    every site in old @close_calls { @close_calls.has(site) }
   }
 
 fn no_ledger() -> Ledger { Ledger.new(Room { lasting: 0, passing: 0, margin: 0 }) }
@@ -234,7 +238,7 @@ fn Tracer.leave_range(edit self, kind: Arithmetic, site: SiteId, operands: [Id; 
 // Until now the shadow has done just what wide floats would alone, so a run that takes their own
 // branches can start from here.
 fn Tracer.part(edit self, at: Position, planned: Plan) {
-  claim identical(@incidents, old @incidents)
+  claim identical(@incidents, old @incidents) and identical(@close_calls, old @close_calls)
 
   if @has_parted { return }
   @has_parted = true
@@ -270,6 +274,10 @@ spec fn Tracer.differs(self, choice: Test, left: Id, right: Id) -> Bool {
   @outcome(choice, left, right) != @own_outcome(choice, left, right)
 }
 
+fn Tracer.is_close_call(self, choice: Test, left: Id, right: Id) -> Bool {
+  choice.is_condition and ties.are_too_close_to_call(@ledger.value(left), @ledger.value(right))
+}
+
 spec fn Tracer.times_at(self, site: SiteId) -> Int {
   if @incidents.get(site) is some(incident) { incident.times } else { 0 }
 }
@@ -280,6 +288,7 @@ inline fn Tracer.plain_order(self, left: Id, right: Id) -> (Bool, Bool) {
   claim every choice: Test {
     if result.0 or result.1 {
       not @differs(choice, left, right)
+        and not @is_close_call(choice, left, right)
         and @outcome(choice, left, right)
           == machine.holds(choice.relation, if result.0 { -1 } else { 1 })
     }
@@ -312,6 +321,8 @@ inline fn Tracer.holds(edit self, choice: Test, at: Position, planned: Plan) -> 
   claim result == (old self).outcome(choice, sides.0, sides.1)
   claim @times_at(choice.site)
     == (old self).times_at(choice.site) + Int((old self).differs(choice, sides.0, sides.1))
+  claim @close_calls.has(choice.site)
+    == ((old @close_calls).has(choice.site) or (old self).is_close_call(choice, sides.0, sides.1))
 
   (is_less, is_greater) = @plain_order(@cells[choice.left], @cells[choice.right])
   if is_less { return choice.relation is :less | :at_most | :unequal }
@@ -324,9 +335,12 @@ fn Tracer.holds_closely(edit self, choice: Test, next: Size, steps: Int, planned
   claim result == (old self).outcome(choice, sides.0, sides.1)
   claim @times_at(choice.site)
     == (old self).times_at(choice.site) + Int((old self).differs(choice, sides.0, sides.1))
+  claim @close_calls.has(choice.site)
+    == ((old @close_calls).has(choice.site) or (old self).is_close_call(choice, sides.0, sides.1))
 
   (left_id, right_id) = (@cells[choice.left], @cells[choice.right])
   (outcome, own) = @outcomes(choice, left_id, right_id)
+  if @is_close_call(choice, left_id, right_id) { _ = @close_calls.add(choice.site) }
   if own == outcome or not @is_first_at(choice.site) { return outcome }
 
   [left, right] = @evidence([left_id, right_id]) else panic("there are two sides")

@@ -23,7 +23,7 @@ fn Workspace.new(batches: [Batch], start: Size) -> Workspace {
 }
 
 // Incidents are described in the order that they happened, and a batch has another order. So one
-// that meets a new incident is given up, and its passes are run singly.
+// that meets a new incident, or a new close call, is given up, and its passes are run singly.
 type Interrupted {}
 
 // Runs as many passes as it can, and returns false if that's none. Otherwise it leaves the counter
@@ -228,7 +228,9 @@ simd fn Tracer.holding(
       has_bit(unsettled & (unsettled - 1), other) == (has_bit(unsettled, other) and other != pass)
     } by bits
 
-    (outcome, own) = @outcomes(choice, @cells[left.cell(pass)], @cells[right.cell(pass)])
+    (a, b) = (@cells[left.cell(pass)], @cells[right.cell(pass)])
+    if @is_close_call(choice, a, b) and not @close_calls.has(choice.site) { fail Interrupted {} }
+    (outcome, own) = @outcomes(choice, a, b)
     prove @differs_on(pass, choice, left, right) == (own != outcome)
     if own != outcome {
       if not @incidents.has(choice.site) { fail Interrupted {} }

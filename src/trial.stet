@@ -11,7 +11,7 @@ import ./machine
 import ./notebook
 import ./numeral
 import ./program { Program }
-import ./shadow { Effort }
+import ./shadow { CloseCalls, Effort }
 import ./shown { Shape }
 import ./squad { Squad }
 import ./tracer
@@ -74,6 +74,7 @@ pub data Trial {
   shapes: List<Shape>,
   effort: Effort,
   notes: tracer.Notes,
+  close_calls: CloseCalls,
 }
 
 // The most that the original's ordinary run may take on one hull.
@@ -87,7 +88,7 @@ pub type Resized {}
 pub fn prepare(original: Program, hull: Hull, limits: Limits = Limits {}) -> Trial? {
   memory = layout.of(original, hull)
   if not machine.finishes_within(original, memory, limits.steps, limits.table_cells) { return none }
-  (found, own_path) = shadow.follow(original, memory)
+  (found, own_path, close_calls) = shadow.follow(original, memory)
   var truths = found.figures.map(figure => figure.shadow)
   if own_path is some(path) {
     :finished(figures, shapes) = path else return none
@@ -110,7 +111,7 @@ pub fn prepare(original: Program, hull: Hull, limits: Limits = Limits {}) -> Tri
   }
 
   effort = Effort { steps: found.steps, largest_table: found.largest_table }
-  Trial { hull, figures, shapes: found.shapes, effort, notes: shadow.no_notes() }
+  Trial { hull, figures, shapes: found.shapes, effort, notes: shadow.no_notes(), close_calls }
 }
 
 fn blamed_lines(program: Program, evidence: Evidence) -> Set<Int> {
@@ -183,11 +184,11 @@ pub fn Fleet.surveyed(original: Program, hulls: [Hull], limits: Limits = Limits 
 fn survey(original: Program, hull: Hull, ordinary: lanes.Outcome) -> Trial? {
   memory = layout.of(original, hull) catch _ { panic("the original has run on this hull") }
   effort = Effort { steps: ordinary.steps, largest_table: ordinary.largest_table }
-  (:finished(truths, shapes), notes) =
+  (:finished(truths, shapes), notes, close_calls) =
     shadow.own_path_noting(original, memory, effort) else return none
   if shapes != ordinary.shapes { fail Resized {} }
   figures = figures_of(shapes, at => Cell { truth: truths[at], ordinary: ordinary.figures[at] })
-  Trial { hull, figures, shapes, effort, notes }
+  Trial { hull, figures, shapes, effort, notes, close_calls }
 }
 
 pub fn Fleet.original_digits(self) -> List<List<F64>> {
@@ -203,6 +204,12 @@ pub fn Fleet.hulls_undefined(self, figure: Size) -> Int {
 
 pub fn Fleet.hulls_at_zero(self, figure: Size) -> Int {
   @trials.count(each => each.figures[figure].cells.any(cell => cell.counts_as_zero()))
+}
+
+pub fn Fleet.close_calls(self) -> CloseCalls {
+  var sites = CloseCalls()
+  for each in @trials { sites.add_all(each.close_calls) }
+  sites
 }
 
 // Returns the figure that has the most digits to gain. It has none on a hull where it's undefined

@@ -1,4 +1,5 @@
 // Numbers and pieces of formulas, as reports show them.
+import ./program { Site }
 import ./wide { Wide }
 
 // Writes size × 10^power with two digits, as in 3.1e-8.
@@ -35,6 +36,10 @@ pub fn quoted(source: Str) -> Text {
   } else {
     "`{source.first_bytes(42)} ... {source.last_bytes(25)}`"
   }
+}
+
+pub fn close_call(site: Site) -> Text {
+  "Line {site.line}: {quoted(site.source())} is too close for the shadow to call.\n"
 }
 
 test rough {
