@@ -342,11 +342,7 @@ pub fn Ledger.order(self, left: Id, right: Id, choice: Test) -> Int? {
     rounding.doubles_keep_order(@value(left), @value(right))
   }
 
-  if left < 0 and right < 0 {
-    (left - right).sign()
-  } else {
-    @value(left).order(@value(right), choice)
-  }
+  if left < 0 and left == right { 0 } else { @value(left).order(@value(right), choice) }
 }
 
 inline fn Ledger.lacks_blame(self, id: Id) -> Bool { id >= 0 and @entries[id].label != settled }

@@ -275,7 +275,13 @@ spec fn Tracer.differs(self, choice: Test, left: Id, right: Id) -> Bool {
 }
 
 fn Tracer.is_close_call(self, choice: Test, left: Id, right: Id) -> Bool {
-  choice.is_condition and ties.are_too_close_to_call(@ledger.value(left), @ledger.value(right))
+  claim result
+    == (choice.is_condition
+      and ties.are_too_close_to_call(@ledger.value(left), @ledger.value(right)))
+
+  choice.is_condition
+    and left != right
+    and ties.are_too_close_to_call(@ledger.value(left), @ledger.value(right))
 }
 
 spec fn Tracer.times_at(self, site: SiteId) -> Int {

@@ -176,6 +176,14 @@ spec fn Tracer.differs_on(self, pass: Int, choice: Test, left: View, right: View
     and @differs(choice, a, b)
 }
 
+spec fn Tracer.is_close_on(self, pass: Int, choice: Test, left: View, right: View) -> Bool {
+  require 0 <= pass < 64
+
+  @cells.get(left.cell(pass)) is some(a)
+    and @cells.get(right.cell(pass)) is some(b)
+    and @is_close_call(choice, a, b)
+}
+
 // Returns the passes on which the relation holds.
 simd fn Tracer.holding(
   self,
@@ -194,10 +202,21 @@ simd fn Tracer.holding(
     }
   }
 
+  // It also gives up on a new close call.
+  claim if succeeds {
+    every pass in 0..64 {
+      if has_bit(passes, pass) and @is_close_on(pass, choice, left, right) {
+        @close_calls.has(choice.site)
+      }
+    }
+  }
+
   var less: Passes = 0, greater: Passes = 0
   each_pass(passes, pass => {
     invariant every done in 0..64 {
-      if has_bit(less | greater, done) { not @differs_on(done, choice, left, right) }
+      if has_bit(less | greater, done) {
+        not @differs_on(done, choice, left, right) and not @is_close_on(done, choice, left, right)
+      }
     }
 
     (is_less, is_greater) = @plain_order(@cells[left.cell(pass)], @cells[right.cell(pass)])
@@ -206,7 +225,10 @@ simd fn Tracer.holding(
       set_bit_if(greater, pass, is_greater)
     }
 
-    prove if is_less or is_greater { not @differs_on(pass, choice, left, right) }
+    prove if is_less or is_greater {
+      not @differs_on(pass, choice, left, right) and not @is_close_on(pass, choice, left, right)
+    }
+
     less |= u64(is_less) << pass
     greater |= u64(is_greater) << pass
   })
@@ -220,6 +242,14 @@ simd fn Tracer.holding(
           and not has_bit(unsettled, done)
           and @differs_on(done, choice, left, right) {
         @incidents.has(choice.site) and repeats.has(choice.site)
+      }
+    }
+
+    invariant every done in 0..64 {
+      if has_bit(passes, done)
+          and not has_bit(unsettled, done)
+          and @is_close_on(done, choice, left, right) {
+        @close_calls.has(choice.site)
       }
     }
 
