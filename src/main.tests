@@ -1029,3 +1029,39 @@ test "improve warns of a close call on any hull that it measured, and on no othe
     expect_too_close("{command} 12", ["Line 2: `1e-130 > 0`", "Line 3: `2e-130 > 0`"])
   })
 }
+
+test "nothing is untraced just because some shares are huge" with scenarios {
+  expect_traced(
+    """
+      beam = 32.2
+      a = (beam + 1e-40) * 1.1 - beam * 1.1
+      b = atan(1e18 + 0.001) - atan(1e18)
+      show a, b
+      """,
+    """
+      a = 0
+        The shadow gives 1.1e-40: 0.0 of 16 digits agree (relative error 1.0e0).
+        Line 2: `(beam + 1e-40) * 1.1 - beam * 1.1` cancels every digit, in
+            35.42000000000001 - 35.42000000000001
+          It magnified these shares of the error:
+          -2.6e27%  line 2, reading `1.1`
+          +2.6e27%  line 2, reading `1.1`
+          -2.6e27%  line 2, rounding `(beam + 1e-40) * 1.1`
+          +2.6e27%  line 2, rounding `beam * 1.1`
+            +100%  line 2, rounding `beam + 1e-40`
+
+      b = 0
+        The shadow gives 1e-39: 0.0 of 16 digits agree (relative error 1.0e0).
+        Line 3: `atan(1e18 + 0.001) - atan(1e18)` cancels every digit, in
+            1.5707963267948966 - 1.5707963267948966
+          It magnified these shares of the error:
+          +6.0e24%  line 3, rounding `atan(1e18 + 0.001)`
+          -6.0e24%  line 3, rounding `atan(1e18)`
+            +100%  line 3, rounding `1e18 + 0.001`
+
+      The shadow would have taken every branch the same way.
+      8 operations were shadowed. The shadow rounds too, so this is evidence about these inputs only.
+
+      """,
+  )
+}

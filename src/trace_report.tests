@@ -218,3 +218,16 @@ test "it says when only the shadow's own table is too large to show" {
   expect report("k = 1e16 + 1 - 1e16  table t[{each(0, 1)} + 20000 * k]  show t")
     .contains("Taking its own branches, the shadow stops at line 1: `t` has 20,00")
 }
+
+// Each term has two pairs of equal and opposite shares, and one that's all of its error. With three
+// terms or more, some of the pairs are among the smaller roundings.
+test "huge shares that offset each other take nothing from the rest" {
+  (large, small) = each(("32.2", "1e-20"), ("32.2", "1e-100"), ("3.3e300", "1e250"))
+  count = each(1, 2, 3, 5)
+  terms = List.filled(count, "((beam + {small}) * 1.1 - beam * 1.1)").join(" + ")
+  text = report("beam = {large}  r = {terms}  show r")
+  expect not text.contains("untraced")
+  expect text.contains(
+    if count < 3 { "+{100 / count}%  line 1" } else { "+100%  smaller roundings" }
+  )
+}
