@@ -10,7 +10,8 @@ None.
 3. A suggested rearrangement is algebraically equal to what I wrote, in every figure and every cell
    shown, and at every angle where both are defined, not only those tried. `asin(sin(a))` isn't `a`.
    A form that really changes my balance check, even from 0 to 1e-30, is never suggested.
-4. The blame for an error adds up to the error, and what can't be traced is shown as untraced.
+4. The blame for an error adds up to the error, however large some shares are, and what can't be
+   traced is shown as untraced.
 5. I'm told of every branch that the shadow would have taken differently.
 6. Tracing memory has a limit that's set by my formula and its tables, however long a loop runs.
 7. The error that a suggestion is ranked by was measured, by running the very text that I'm shown. A

@@ -1,4 +1,5 @@
 // What a trace finds.
+import math
 import ./accuracy
 import ./blame { Blame }
 import ./program { SiteId }
@@ -12,8 +13,10 @@ pub fn Evidence.error(self) -> F64 { wide.from_float(@ordinary).subtract(@shadow
 
 pub fn Evidence.digits(self) -> F64 { accuracy.digits(@ordinary, @shadow) }
 
-// The part of the error that no share accounts for.
-pub fn Evidence.untraced(self) -> F64 { @error() - @blame.shares.sum(share => share.amount) }
+// The part of the error that no share accounts for. Shares may be far larger than it is.
+pub fn Evidence.untraced(self) -> F64 {
+  math.exact_sum([@error()] + @blame.shares.map(share => -share.amount))
+}
 
 pub type Parting =
   | branch(outcome: Bool)  // The evidence is the comparison's left side minus its right.

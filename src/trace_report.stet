@@ -1,4 +1,5 @@
 // The report that `trace` prints.
+import math
 import ./accuracy
 import ./blame { Cancellation, Share }
 import ./evidence { Evidence, Incident, Trace }
@@ -191,7 +192,8 @@ fn explain(edit out: Text, program: Program, evidence: Evidence) {
 
   (listed, smaller) = by_size(evidence.blame.shares, error)
   out.add(listing(program, listed, error))
-  out.add(remainder(smaller.sum(share => share.amount / error), evidence.untraced() / error))
+  unlisted = math.exact_sum(smaller.map(share => share.amount))
+  out.add(remainder(unlisted / error, evidence.untraced() / error))
 }
 
 // Parts the shares into those that are listed, the largest first, and those that are only totaled.
