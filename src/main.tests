@@ -1065,3 +1065,55 @@ test "nothing is untraced just because some shares are huge" with scenarios {
       """,
   )
 }
+
+test "trace names the subtraction that magnified the error, and not a later one" with scenarios {
+  expect_traced(
+    """
+      draught = 11.26
+      rise = draught + 1e-6 - draught
+      gap = rise - 0.99999e-6
+      r = gap * 1.00000001 - gap
+      show r
+      """,
+    """
+      r = 9.99925150425352e-20
+        The shadow gives 1e-19: 4.1 of 16 digits agree (relative error 7.5e-5).
+        Line 2: `draught + 1e-6 - draught` cancels about 7.1 digits, in
+            11.260000999999999 - 11.26
+          It magnified these shares of the error:
+            +100%  line 2, rounding `draught + 1e-6`
+
+      The shadow would have taken every branch the same way.
+      5 operations were shadowed. The shadow rounds too, so this is evidence about these inputs only.
+
+      """,
+  )
+}
+
+test "trace names each of two subtractions, with the shares that it magnified" with scenarios {
+  expect_traced(
+    """
+      draught = 11.26
+      rise = draught + 1e-6 - draught
+      r = rise * 1.00000001 - rise
+      show r
+      """,
+    """
+      r = 1.0000000036274937e-14
+        The shadow gives 1e-14: 8.4 of 16 digits agree (relative error 3.6e-9).
+        Line 3: `rise * 1.00000001 - rise` cancels about 8.0 digits, in
+            0.0000010000000092515996 - 9.999999992515995e-7
+          It magnified these shares of the error:
+            +288%  line 3, rounding `rise * 1.00000001`
+            -168%  line 3, reading `1.00000001`
+        Line 2: `draught + 1e-6 - draught` cancels about 7.1 digits, in
+            11.260000999999999 - 11.26
+          It magnified these shares of the error:
+             -21%  line 2, rounding `draught + 1e-6`
+
+      The shadow would have taken every branch the same way.
+      4 operations were shadowed. The shadow rounds too, so this is evidence about these inputs only.
+
+      """,
+  )
+}
