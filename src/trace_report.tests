@@ -231,3 +231,74 @@ test "huge shares that offset each other take nothing from the rest" {
     if count < 3 { "+{100 / count}%  line 1" } else { "+100%  smaller roundings" }
   )
 }
+
+// Returns the heading that the first figure's share is listed under, and the line below that.
+fn heading_over(text: Str, cause: Str) -> (Text, Text) {
+  printed = report(text)
+  lines = printed.lines()
+  share = lines.find_where(line => line.ends_with("%  {cause}")) else panic("it's listed")
+  at = lines[..share].find_last_where(line => not line.starts_with("   ")) else panic("it has one")
+  (lines[at].trim(), lines[at + 1].trim())
+}
+
+// Returns lines that take v from 1 to 1, each with how many bits it magnifies v's error by.
+fn magnifying(edit rng: random.Rng, bits: Int) -> List<(Text, Int)> {
+  angle = "(90 - 90 / 2^{bits})"
+  match rng.below(4) {
+    0 => [("v = (v - (1 - 1 / 2^{bits})) * 2^{bits}", bits)]
+    1 => [("v = cos(v * {angle}) / sin(90 / 2^{bits})", bits)]
+    2 => [("for i in 1..{bits} \{ v = (v - 0.5) * 2 }", bits)]
+    // Two subtractions take turns, and neither does much in one pass.
+    else => [
+      ("for i in 1..{bits / 2} \{ v = (v - 0.5) * 2", bits / 2),
+      ("v = (v - 0.75) * 4 }", bits),
+    ]
+  }
+}
+
+// Returns a line that cancels, but leaves the relative error of v much as it was.
+fn idle_line(edit rng: random.Rng, bits_so_far: Int) -> Text {
+  (step, large) = ("2^{rng.between(3, 20)}", "2^{max(bits_so_far - 5, 0)}")
+  [
+    "v = (v * (1 + 1 / {step}) - v) * {step}",
+    "v = (v - v * (1 - 1 / {step})) * {step}",
+    "v = v + {large} - {large}",
+  ][rng.below(3)]
+}
+
+test "a subtraction that does more than undo a dilution is charged in full" {
+  lines = "v = 1 + 1e-16\nv = v - (1 - 1 / 2^12)\nv = v + 1 / 2^4\nr = v - (1 / 2^4 + 1 / 2^12 - 1 / 2^18)"
+  expect heading_over("{lines} show r", "line 1, rounding `1 + 1e-16`").0.starts_with("Line 4:")
+}
+
+// The first line's rounding is nearly all of the error, and each later line's gain is known.
+test "a share is listed under the line that magnified it most" (seed: u64) {
+  var rng = random.new(seed), lines: List<(Text, Int)> = [("angles in degrees  v = 1 + 1e-16", 0)]
+  var strengths: List<Int> = [4, 8, 12, 6]
+  rng.shuffle(edit strengths)
+  for bits in strengths[..rng.between(2, 4)] {
+    lines.append(magnifying(edit rng, bits))
+    if rng.chance(0.6) {
+      lines.push((idle_line(edit rng, lines.sum(line => line.1)), 0))
+    }
+  }
+
+  // The first of these only undoes a dilution of v^8. What the second does is undone at once.
+  if rng.chance(0.3) { lines.push(("v = v^8 + 2^5 - 2^5", 0)) }
+  if rng.chance(0.3) { lines.push(("v = v - (1 - 1 / 2^14) + (1 - 1 / 2^14)", 0)) }
+  text = lines.map(line => line.0).join("\n") + "\nshow v"
+  worst = lines.map(line => line.1).max()
+  (heading, _) = heading_over(text, "line 1, rounding `1 + 1e-16`")
+  named = heading.trim_prefix("Line ").cut(':').0.to_int() else panic("{heading} names no line")
+  expect lines[named - 1].1 == worst
+}
+
+test "a cancellation isn't blamed for roundings that pile up in a loop" {
+  body = each(
+    "r = 0  for i in 1..20000 \{ r = r + 0.3  r = r - 0.1 }",
+    "r = -0.3000001  for i in 1..9000 \{ r = r + 0.1 }",
+    "t = 0  for i in 1..9000 \{ t = t + 0.1 }  r = t * (1 + 1 / 2^4) - t",
+  )
+  text = report("{body}  show r")
+  expect text.lines()[2] == "  No cancellation magnified these shares of the error:"
+}
