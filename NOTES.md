@@ -28,6 +28,7 @@ None.
     command, but for those corrections.
 14. Sides of an `if` or a `while` that count as equal are equal in every run of the shadow. `run`
     doesn't use that rule.
+15. Each share is listed under the subtraction or call that really magnified it most.
 
 ## Other rules
 **Numbers**
@@ -61,8 +62,12 @@ None.
   range, unless that came from a written number below 2.2e-308, as in `1 / 1e-310`. So the error in
   `atan` of an ordinary infinity is untraced.
 - A call that gives NaN where the shadow doesn't is named even if it was given an infinity or a NaN.
-- Each share is listed under whichever subtraction or call did the most to magnify it. So a call
-  isn't named for a share that a subtraction magnified still more.
+- A step magnifies a share by as much as it raises that share's relative error, and one place's
+  passes are multiplied. Roundings that pile up in a loop aren't magnified by that.
+- A step that only undoes a dilution, as in `x + large - large`, isn't named for x's shares, unless
+  they had become as small as a few roundings of `large`. Nor is one whose work is later undone.
+- A share remembers eight places that magnified it: the strongest and the latest. So if more than
+  seven take turns in a loop, their passes may not be multiplied.
 - A table's cells are ranked by their right digits, so all that have none are tied.
 - The shadow follows the ordinary run's branches, so that each operation has a partner. If they'd
   have parted, the formula is also run in wide floats alone, and both answers are shown.

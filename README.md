@@ -272,8 +272,9 @@ reaches the report. `stet prove --list-claims` lists the claims.
 
 ### The limit on memory
 
-Nearly all of a trace's memory is its ledger. An entry takes 124 bytes, and a value's blame takes 48
-for each of its shares, of which it has up to 32. However long a loop runs, a ledger has at most
+Nearly all of a trace's memory is its ledger. An entry takes 124 bytes. A value's blame takes 40 for
+each of its shares, of which it has up to 32, and 48 for each of up to eight places that magnified a
+share. However long a loop runs, a ledger has at most
 
     2,068 + 2 × instructions + 5 × cells + 4 × sweep    entries
     1,024 + 4 × cells + sweep / 32                      values' blame
@@ -306,7 +307,8 @@ Room takes no memory until it's used, so the peak creeps up until the ledgers ha
 | plan, batch, liveness, notebook | a program arranged for speed, and notes of what its loops gave |
 | squad, lanes | running in doubles on eight hulls at once |
 | ledger, tracer | running in wide floats, with repeats looked up and blame put off |
-| shadow, blame, evidence, accuracy, trace_report | `trace` |
+| ties | when the shadow takes two sides as equal, or as too close to call |
+| shadow, blame, culprits, evidence, accuracy, trace_report | `trace` |
 | rules, terms, rewrite, targets | equal forms of a formula |
 | trial, search, improve, improve_report | `improve` |
 

@@ -3,6 +3,7 @@
 // An operation's error is its own rounding plus a multiple of each operand's error. So each value
 // carries a list of signed shares, one for each place in the formula whose rounding has reached it,
 // and the shares add up to its error. All passes of a loop add to the same share.
+import ./culprits { Addend, Cancellation, History, Suspect }
 import ./program { Arithmetic, SiteId }
 import ./quick_trig
 import ./trig { Function, Unit }
@@ -17,19 +18,14 @@ pub const pooled: SiteId = u32.max_value()
 // are often common to both sides of a coming subtraction, which leaves only these.
 const spared_shares = 8
 
-// The most that one rounding to a double can change a number by, relative to its size.
-pub const unit_roundoff = F64.epsilon() / 2.0
-
-// A sum, left + right, that was `gain` times smaller than its operands, and so made their relative
-// errors that much larger. A gain of 1 stands for no cancellation. A call can do the same to its
-// operand, which is then `left`.
-pub data Cancellation { site: SiteId = 0, gain: F64 = 1.0, left: F64 = 0.0, right: F64 = 0.0 }
-
-// `culprit` is the cancellation that did the most to magnify the share.
-pub data Share { origin: SiteId, amount: F64, culprit: Cancellation = Cancellation {} }
+pub data Share { origin: SiteId, amount: F64, history: History }
 
 // The shares are in order of their origins, so that two lists can be merged in one pass.
-pub type Blame { pub readonly shares: List<Share> = [] }
+pub type Blame {
+  pub readonly shares: List<Share> = [],
+  suspects: List<Suspect> = [],
+  scale: F64 = 1.0,  // 1 over the size of the true value
+}
   // However long a loop runs, what's kept about a value has a fixed limit.
   claim @shares.size <= max_shares
   // No place has two shares, and no share is infinite or undefined.
@@ -44,19 +40,52 @@ spec fn is_in_order(shares: [Share]) -> Bool {
 
 pub fn empty() -> Blame { Blame {} }
 
-pub fn Blame.clear(edit self) { @shares.clear() }
+// Makes this the blame for a value that has no error yet.
+pub fn Blame.reset(edit self, value: F64) {
+  @shares.clear()
+  @suspects.clear()
+  @scale = 1.0 / value.abs()
+}
 
 // Like an assignment, but it reuses the list's memory.
 pub fn Blame.copy_from(edit self, other: Blame) {
   @shares.clear()
   @shares.extend(other.shares)
+  @suspects.clear()
+  @suspects.extend(other.suspects)
+  @scale = other.scale
 }
 
-// Sets this to left × left_weight + right × right_weight.
-pub fn Blame.combine(edit self, left: Blame, left_weight: F64, right: Blame, right_weight: F64) {
-  merge(edit @shares, left, left_weight, right, right_weight)
+inline fn Blame.relative(self, amount: F64) -> F64 { amount.abs() * @scale }
+
+// Returns how many roundings of the value it would take to make one of its shares.
+pub fn Blame.roundings_in(self, share: Share) -> F64 {
+  @relative(share.amount) / culprits.unit_roundoff
+}
+
+// Returns the subtraction or call that did the most to magnify one of its shares.
+pub fn Blame.culprit(self, share: Share) -> Cancellation? {
+  share.history.culprit(@suspects, @relative(share.amount))
+}
+
+// Sets this to left × left_weight + right × right_weight, for a step whose true result is `value`.
+pub inline fn Blame.combine(
+  edit self,
+  left: Blame,
+  left_weight: F64,
+  right: Blame,
+  right_weight: F64,
+  value: F64 = 1.0,
+  step: Cancellation = Cancellation {},
+) {
+  @reset(value)
+  passage = Passage { step, scale: @scale }
+  merge(edit @shares, edit @suspects, passage, left, left_weight, right, right_weight)
   pool_smallest(edit @shares)
 }
+
+// A step, and the scale of its result.
+data Passage { step: Cancellation, scale: F64 }
 
 // The amount of a place's share, if it has one.
 spec fn amount_in(shares: [Share], origin: SiteId) -> F64? {
@@ -78,6 +107,8 @@ spec fn weighted(left: F64?, left_weight: F64, right: F64?, right_weight: F64) -
 
 inline fn merge(
   edit shares: List<Share>,
+  edit suspects: List<Suspect>,
+  passage: Passage,
   left: Blame,
   left_weight: F64,
   right: Blame,
@@ -131,15 +162,25 @@ inline fn merge(
 
     (first, second) = (origin_at(left.shares, at), origin_at(right.shares, other_at))
     if first < second {
-      push_share(edit shares, left.shares[at], left.shares[at].amount * left_weight)
+      share = left.shares[at]
+      push_share(edit shares, edit suspects, passage, left, share, share.amount * left_weight)
       at += 1
     } else if second < first {
-      push_share(edit shares, right.shares[other_at], right.shares[other_at].amount * right_weight)
+      share = right.shares[other_at]
+      push_share(edit shares, edit suspects, passage, right, share, share.amount * right_weight)
       other_at += 1
     } else {
       (share, other) = (left.shares[at], right.shares[other_at])
-      (own, others) = (share.amount * left_weight, other.amount * right_weight)
-      push_share(edit shares, if own.abs() >= others.abs() { share } else { other }, own + others)
+      (own, others) = (share.addend(left_weight), other.addend(right_weight))
+      amount = own.amount + others.amount
+      if others.outweighs(own) {
+        joined = Share { ..other, history: others.joined_by(own) }
+        push_share(edit shares, edit suspects, passage, right, joined, amount)
+      } else {
+        joined = Share { ..share, history: own.joined_by(others) }
+        push_share(edit shares, edit suspects, passage, left, joined, amount)
+      }
+
       (at, other_at) = (at + 1, other_at + 1)
     }
 
@@ -148,6 +189,10 @@ inline fn merge(
       amounts_near(right.shares, other_at)
     }
   }
+}
+
+inline fn Share.addend(self, weight: F64) -> Addend {
+  Addend { amount: @amount * weight, history: @history }
 }
 
 // Beyond either end of the list, it's beyond any origin.
@@ -173,8 +218,16 @@ proof fn amounts_near(shares: [Share], at: Size) {
   }
 }
 
-// A share that's too large for a double can't be followed any further, and becomes untraced.
-inline fn push_share(edit shares: List<Share>, share: Share, amount: F64) {
+// Takes an operand's share through a step, which leaves it this amount. One that's too large for a
+// double can't be followed any further, and becomes untraced.
+inline fn push_share(
+  edit shares: List<Share>,
+  edit suspects: List<Suspect>,
+  passage: Passage,
+  operand: Blame,
+  share: Share,
+  amount: F64,
+) {
   proved require is_in_order(shares)
     and every earlier in shares { earlier.origin < share.origin and earlier.amount.is_finite() }
   claim is_in_order(shares)
@@ -190,7 +243,10 @@ inline fn push_share(edit shares: List<Share>, share: Share, amount: F64) {
     )
   }
 
-  if amount != 0.0 and amount.is_finite() { shares.push(Share { ..share, amount }) }
+  if amount == 0.0 or not amount.is_finite() { return }
+  (before, after) = (operand.relative(share.amount), amount.abs() * passage.scale)
+  history = share.history.passed(operand.suspects, edit suspects, passage.step, before, after)
+  shares.push(Share { origin: share.origin, amount, history })
 }
 
 // So does one that would make a total too large.
@@ -206,7 +262,10 @@ inline fn pool_smallest(edit shares: List<Share>) {
   claim if old shares.size <= max_shares { identical(shares, old shares) }
 
   if shares.size <= max_shares { return }
-  if shares[shares.size - 1].origin != pooled { shares.push(Share { origin: pooled, amount: 0.0 }) }
+  if shares[shares.size - 1].origin != pooled {
+    shares.push(Share { origin: pooled, amount: 0.0, history: History { peak: 0.0 } })
+  }
+
   while shares.size > max_shares {
     invariant is_in_order(shares) and every each in shares { each.amount.is_finite() }
 
@@ -217,44 +276,22 @@ inline fn pool_smallest(edit shares: List<Share>) {
 
     share = shares.remove(smallest)
     edit pool = shares[shares.size - 1]
-    if share.amount.abs() > pool.amount.abs() { pool.culprit = share.culprit }
+    if share.amount.abs() > pool.amount.abs() { pool.history = share.history }
     pool.add(share.amount)
   }
 }
 
 pub fn Blame.add_rounding(edit self, origin: SiteId, amount: F64) {
   if amount == 0.0 or not amount.is_finite() { return }
+  new = Share { origin, amount, history: History { peak: @relative(amount) } }
   at = @shares.partition_point(share => share.origin < origin)
   if at < @shares.size and @shares[at].origin == origin {
-    @shares[at].add(amount)
+    edit share = @shares[at]
+    share.history = share.addend(1.0).rounded_again(new.addend(1.0))
+    share.add(amount)
   } else {
-    @shares.insert(at, Share { origin, amount })
+    @shares.insert(at, new)
     pool_smallest(edit @shares)
-  }
-}
-
-// Records that these shares have just been through a sum or a call, whose true value is `total`.
-pub fn Blame.pass_through(edit self, step: Cancellation, total: F64) {
-  // It only finds culprits, and moves no blame.
-  claim @shares.size == old @shares.size and every at, share in @shares {
-    share.origin == (old @shares)[at].origin and identical(share.amount, (old @shares)[at].amount)
-  }
-
-  per_rounding = 1.0 / (total.abs() * unit_roundoff)
-  for edit share in @shares {
-    // A running total may cancel a little in each pass, so one site's gains are multiplied.
-    if share.culprit.site == step.site {
-      gain = share.culprit.gain * step.gain
-      if step.gain > 1.0 { share.culprit = step }
-      share.culprit.gain = gain
-    } else if step.gain > share.culprit.gain {
-      share.culprit = step
-    }
-
-    // A cancellation is forgiven once the value has grown enough to make the share small again.
-    magnified = share.amount.abs() * per_rounding
-    if magnified < share.culprit.gain { share.culprit.gain = magnified }
-    if not share.culprit.gain > 1.0 { share.culprit.gain = 1.0 }
   }
 }
 
@@ -304,15 +341,12 @@ pub inline fn Blame.set_to_result(
 ) {
   (a, b, c) = (pairs[0], pairs[1], pairs[2])
   (left_weight, right_weight) = weights(kind, a, b, c)
-  @combine(left, left_weight, right, right_weight)
+  var step = Cancellation { site, left: a.ordinary, right: b.ordinary * right_weight }
   if kind is :add | :subtract {
-    gain = max(a.shadow.abs(), b.shadow.abs()) / c.shadow.abs()
-    @pass_through(
-      Cancellation { site, gain, left: a.ordinary, right: b.ordinary * right_weight },
-      c.shadow,
-    )
+    step.gain = max(a.shadow.abs(), b.shadow.abs()) / c.shadow.abs()
   }
 
+  @combine(left, left_weight, right, right_weight, c.shadow, step)
   @add_rounding(site, rounding(kind, a.ordinary, b.ordinary, c.ordinary))
 }
 
@@ -341,9 +375,9 @@ pub fn Blame.set_to_call(
     rise.divide(run).to_float()
   }
 
-  @combine(earlier, weight, earlier, 0.0)
   gain = (weight * a.shadow.divide(c.shadow).to_float()).abs()
-  @pass_through(Cancellation { site, gain, left: a.ordinary }, c.shadow.to_float())
+  step = Cancellation { site, gain, left: a.ordinary }
+  @combine(earlier, weight, earlier, 0.0, c.shadow.to_float(), step)
   @add_rounding(site, unrounded.shortfall(c.ordinary))
 }
 

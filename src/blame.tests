@@ -60,14 +60,21 @@ test "it's the smallest share that's pooled, and not the oldest or one of the la
   expect blame.shares.last()?.amount == -0.25
 }
 
+fn Blame.pass_through(edit self, step: Cancellation, value: F64) {
+  earlier = copy self
+  @combine(earlier, 1.0, Blame {}, 0.0, value, step)
+}
+
 test "the strongest cancellation is the culprit, until the value grows again" {
   var blame = Blame {}
   blame.add_rounding(1, 1e-16)
   blame.pass_through(Cancellation { site: 2, gain: 1e6 }, 1e-6)
   blame.pass_through(Cancellation { site: 3, gain: 10.0 }, 1e-7)
-  expect blame.shares[0].culprit.site == 2 and blame.shares[0].culprit.gain > 1e5
+  expect blame.culprit(blame.shares[0]) is some(culprit)
+    and culprit.site == 2
+    and culprit.gain > 1e5
   blame.pass_through(Cancellation { site: 4, gain: 1.0 }, 5.0)
-  expect blame.shares[0].culprit.gain == 1.0
+  expect blame.culprit(blame.shares[0]) is none
 }
 
 test "a total that would overflow keeps what it had, and the rest is untraced" {

@@ -385,7 +385,7 @@ pub simd fn Ledger.blames(edit self, wanted: [Id]) -> List<Blame> {
     Entry { label: done, left, right, .. } = @entries[id]
     (site, action) = (done / actions, done % actions)
     if action == reading {
-      made.clear()
+      made.reset(@pairs[id].shadow)
       made.add_rounding(site, @values[id].shortfall(@pairs[id].ordinary))
     } else {
       kind = all_arithmetic[action - arithmetic]
@@ -513,7 +513,8 @@ pub fn Ledger.settle(edit self, edit cells: [Id], ranges: Ranges, keeps_blame: B
   claim @passing_blames() <= @passing_size() <= span(ranges)
 
   kept = in_use(cells, ranges, i32(@passing.start))
-  var fresh = if keeps_blame { @blames(kept.filter(id => @lacks_blame(id))).reversed() } else { [] }
+  var fresh = if keeps_blame { @blames(kept.filter(id => @lacks_blame(id))) } else { [] }
+  fresh.reverse()
   var earlier = replace(edit @passing.blames, [blame.empty()]), new_ids = List<Id>()
   @passing.end = @passing.start
   @passing.overflow.fill([0, 0])

@@ -2,7 +2,8 @@
 //
 // It repeats each step of an ordinary run in wide floats, and keeps the blame for their difference.
 // The shadow stays on the ordinary run's path, and only ever reads that run's memory.
-import ./blame { Blame, Cancellation }
+import ./blame { Blame }
+import ./culprits { Cancellation }
 import ./evidence { Evidence, Incident, Parting, Trace }
 import ./layout { Layout }
 import ./machine { Event, Precision }
@@ -28,6 +29,7 @@ fn Shadow.new(layout: Layout) -> Shadow {
     for at in 0..block.numbers.size() {
       value = block.numbers.wide(at)
       var reading = blame.empty()
+      reading.reset(value.to_float())
       reading.add_rounding(
         block.site,
         wide.from_float(block.numbers.ordinary(at)).subtract(value).to_float(),
@@ -60,7 +62,7 @@ inline fn Shadow.follow(edit self, event: Event, ordinary: [F64]) {
 fn Shadow.set_exactly(edit self, at: Size, count: F64) {
   edit cell = @cells[at]
   (cell.value, cell.near) = (wide.from_float(count), count)
-  cell.blame.clear()
+  cell.blame.reset(count)
 }
 
 // Counts the incident, and returns true if it's the site's first, which the caller then describes.
@@ -91,7 +93,8 @@ fn Shadow.retest(edit self, choice: Test, outcome: Bool, ordinary: [F64]) {
     blame: blame.empty(),
   }
 
-  gap.blame.combine(left.blame, 1.0, right.blame, -1.0)
+  size = max(@cells[choice.left].near.abs(), @cells[choice.right].near.abs())
+  gap.blame.combine(left.blame, 1.0, right.blame, -1.0, size)
   @incidents[choice.site] = Incident { parting: :branch(outcome), evidence: gap }
 }
 
@@ -131,22 +134,22 @@ fn Shadow.compute(edit self, operation: Operation, ordinary: [F64]) {
     weights(operation.kind, a, b, c)
   }
 
-  @scratch.combine(@cells[left].blame, left_weight, @cells[right].blame, right_weight)
+  var step = Cancellation { site: operation.site, left: a.ordinary }
   if operation.kind is :add | :subtract {
-    gain = max(a.shadow.abs(), b.shadow.abs()) / c.shadow.abs()
-    step = Cancellation {
-      site: operation.site,
-      gain,
-      left: a.ordinary,
-      right: b.ordinary * right_weight,
-    }
-
-    @scratch.pass_through(step, c.shadow)
+    step.gain = max(a.shadow.abs(), b.shadow.abs()) / c.shadow.abs()
+    step.right = b.ordinary * right_weight
   } else if operation.kind is :call(_, _) {
-    gain = (left_weight * @cells[left].value.divide(value).to_float()).abs()
-    @scratch.pass_through(Cancellation { site: operation.site, gain, left: a.ordinary }, c.shadow)
+    step.gain = (left_weight * @cells[left].value.divide(value).to_float()).abs()
   }
 
+  @scratch.combine(
+    @cells[left].blame,
+    left_weight,
+    @cells[right].blame,
+    right_weight,
+    c.shadow,
+    step,
+  )
   @scratch.add_rounding(
     operation.site,
     rounding(operation.kind, a.ordinary, b.ordinary, c.ordinary),

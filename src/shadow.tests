@@ -20,11 +20,8 @@ fn verdict(text: Str) -> Text {
   (program, found) = traced(text)
   share = found.figures[0].blame.shares.max_by(share => share.amount.abs()) else return "exact"
   origin = program.sites[share.origin].source()
-  if share.culprit.gain < 4.0 {
-    origin
-  } else {
-    "{origin}, by {program.sites[share.culprit.site].source()}"
-  }
+  culprit = found.figures[0].blame.culprit(share) else return origin
+  if culprit.gain < 4.0 { origin } else { "{origin}, by {program.sites[culprit.site].source()}" }
 }
 
 test verdict {
@@ -251,7 +248,8 @@ fn spelled_out(found: Trace) -> List<Text> {
 }
 
 fn evidence_text(found: evidence.Evidence) -> Text {
-  "{found.ordinary.bits()} {found.shadow} {found.blame.shares}"
+  culprits = found.blame.shares.filter_map(share => found.blame.culprit(share))
+  "{found.ordinary.bits()} {found.shadow} {found.blame.shares} {culprits}"
 }
 
 fn plain_own_path(program: Program, memory: Layout, ordinary_steps: Int) -> OwnPath {

@@ -1,7 +1,8 @@
 // The report that `trace` prints.
 import math
 import ./accuracy
-import ./blame { Cancellation, Share }
+import ./blame { Blame, Share }
+import ./culprits { Cancellation, least_gain }
 import ./evidence { Evidence, Incident, Trace }
 import ./layout { Layout }
 import ./machine
@@ -17,9 +18,6 @@ const sound_digits = 15.0
 // A share of the error that's less than this isn't listed by itself.
 const least_share = 0.01
 const max_listed_shares = 10
-
-// A cancellation or a call isn't named unless it magnified a share by this much.
-const least_gain = 4.0
 
 // Only this many of a table's cells are explained.
 const max_explained_cells = 3
@@ -191,7 +189,7 @@ fn explain(edit out: Text, program: Program, evidence: Evidence) {
   }
 
   (listed, smaller) = by_size(evidence.blame.shares, error)
-  out.add(listing(program, listed, error))
+  out.add(listing(program, evidence.blame, listed, error))
   unlisted = math.exact_sum(smaller.map(share => share.amount))
   out.add(remainder(unlisted / error, evidence.untraced() / error))
 }
@@ -206,51 +204,54 @@ fn by_size(shares: [Share], error: F64) -> (List<Share>, List<Share>) {
   (copy sorted[..count], copy sorted[count..])
 }
 
-fn listing(program: Program, shares: [Share], error: F64) -> Text {
+fn listing(program: Program, whole: Blame, shares: [Share], error: F64) -> Text {
   claim every share in shares {
     result.contains(share_line(share.amount / error, rounding_at(program, share.origin)))
   }
 
-  var out = "", culprits = List<SiteId?>()
+  var out = "", headed = List<SiteId?>()
   for at, first in shares {
-    invariant every share in shares[..at] { culprits.has(named_culprit(share)) }
+    invariant every share in shares[..at] { headed.has(named_site(whole, share)) }
     invariant every share in shares {
-      if culprits.has(named_culprit(share)) {
+      if headed.has(named_site(whole, share)) {
         out.contains(share_line(share.amount / error, rounding_at(program, share.origin)))
       }
     }
 
-    culprit = named_culprit(first)
-    if culprits.has(culprit) { continue }
+    culprit = named_site(whole, first)
+    if headed.has(culprit) { continue }
     out.add(
-      if culprit is none {
-        "  No cancellation magnified these shares of the error:\n"
+      if named_culprit(whole, first) is some(named) {
+        cancellation(program, named, whole.roundings_in(first))
       } else {
-        cancellation(program, first.culprit)
+        "  No cancellation magnified these shares of the error:\n"
       }
     )
     for done, share in shares {
       invariant every other_at, other in shares {
-        if culprits.has(named_culprit(other))
-            or (other_at < done and named_culprit(other) == culprit) {
+        if headed.has(named_site(whole, other))
+            or (other_at < done and named_site(whole, other) == culprit) {
           out.contains(share_line(other.amount / error, rounding_at(program, other.origin)))
         }
       }
 
-      if named_culprit(share) == culprit {
+      if named_site(whole, share) == culprit {
         out.add(share_line(share.amount / error, rounding_at(program, share.origin)))
       }
     }
 
-    culprits.push(culprit)
+    headed.push(culprit)
   }
 
   out
 }
 
-fn named_culprit(share: Share) -> SiteId? {
-  if share.culprit.gain >= least_gain { share.culprit.site } else { none }
+fn named_culprit(whole: Blame, share: Share) -> Cancellation? {
+  culprit = try whole.culprit(share)
+  if culprit.gain >= least_gain { culprit } else { none }
 }
+
+fn named_site(whole: Blame, share: Share) -> SiteId? { named_culprit(whole, share)?.site }
 
 // Each of these is a fraction of the error, and is only left out if it's known to be slight.
 fn remainder(smaller: F64, untraced: F64) -> Text {
@@ -269,15 +270,18 @@ fn is_shadow_noise(evidence: Evidence) -> Bool {
   evidence.shadow.kind is :finite and evidence.shadow.to_float().abs() < gross.ldexp(-440)
 }
 
-fn cancellation(program: Program, culprit: Cancellation) -> Text {
+fn cancellation(program: Program, culprit: Cancellation, roundings: F64) -> Text {
   site = program.sites[culprit.site]
   (effect, working) = if site.subject is :value(expression) and expression.head is :call(function) {
     at_once = blame.gain_of_call(function, program.unit, culprit.left)
-    ("loses {lost_digits(culprit, at_once)}", "{function.name}({culprit.left})")
+    ("loses {lost_digits(culprit, roundings, at_once)}", "{function.name}({culprit.left})")
   } else {
     at_once = max(culprit.left.abs(), culprit.right.abs()) / (culprit.left + culprit.right).abs()
     sign = if culprit.right < 0.0 { "-" } else { "+" }
-    ("cancels {lost_digits(culprit, at_once)}", "{culprit.left} {sign} {culprit.right.abs()}")
+    (
+      "cancels {lost_digits(culprit, roundings, at_once)}",
+      "{culprit.left} {sign} {culprit.right.abs()}",
+    )
   }
 
   var out = "  Line {site.line}: {quoted(site.source())} {effect}, in\n      {working}\n"
@@ -285,8 +289,9 @@ fn cancellation(program: Program, culprit: Cancellation) -> Text {
   out
 }
 
-fn lost_digits(culprit: Cancellation, at_once: F64) -> Text {
-  gain = culprit.gain.max_ignoring_nan(at_once)
+// Many passes may lose more than the one that's shown, but no more than the share has cost.
+fn lost_digits(culprit: Cancellation, roundings: F64, at_once: F64) -> Text {
+  gain = min(culprit.gain, roundings).max_ignoring_nan(at_once)
   if gain < 1e16 { "about {gain.log10().to_fixed(1)} digits" } else { "every digit" }
 }
 

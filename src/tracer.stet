@@ -356,7 +356,9 @@ fn Tracer.holds_closely(edit self, choice: Test, next: Size, steps: Int, planned
     blame: blame.empty(),
   }
 
-  gap.blame.combine(left.blame, 1.0, right.blame, -1.0)
+  // Comparing the sides magnifies nothing, so the shares keep their sizes.
+  size = max(left.shadow.to_float().abs(), right.shadow.to_float().abs())
+  gap.blame.combine(left.blame, 1.0, right.blame, -1.0, size)
   @incidents[choice.site] = Incident { parting: :branch(outcome), evidence: gap }
   @part(Position { next, steps }, planned)
   outcome
