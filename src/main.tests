@@ -1117,3 +1117,36 @@ test "trace names each of two subtractions, with the shares that it magnified" w
       """,
   )
 }
+
+test "the numbers shown for a loop or a sum are those that cancelled" with scenarios {
+  expect_traced(
+    """
+      table w = [8200.3, 0.00002, 0.00001]
+      spare = 8200.31
+      for i in 1..3 \{ spare = spare - w[i] }
+      table m = [482315.7, -482315.6, -0.0001]
+      net = sum(i in 1..3: m[i])
+      show spare, net
+      """,
+    """
+      spare = 0.00997000000021828
+        The shadow gives 0.00997: 10.7 of 16 digits agree (relative error 2.2e-11).
+        Line 3: `spare - w[i]` cancels about 5.9 digits, in
+            8200.31 - 8200.3
+          It magnified these shares of the error:
+            +333%  line 1, reading `w`
+            -233%  line 2, reading `8200.31`
+
+      net = 0.0999000000349246
+        The shadow gives 0.0999: 9.5 of 16 digits agree (relative error 3.5e-10).
+        Line 5: `sum(i in 1..3: m[i])` cancels about 6.7 digits, in
+            482315.7 - 482315.6
+          It magnified these shares of the error:
+            +100%  line 4, reading `m`
+
+      The shadow would have taken every branch the same way.
+      6 operations were shadowed. The shadow rounds too, so this is evidence about these inputs only.
+
+      """,
+  )
+}
