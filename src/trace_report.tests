@@ -302,3 +302,38 @@ test "a cancellation isn't blamed for roundings that pile up in a loop" {
   text = report("{body}  show r")
   expect text.lines()[2] == "  No cancellation magnified these shares of the error:"
 }
+
+// Each weight takes most of what's left, or a tenth of it. One is put on and taken off again.
+test "the numbers shown for a running total are those of the pass that cancels most" (
+  seed: u64,
+  is_sum: Bool,
+) {
+  var rng = random.new(seed), left = 1.0, weights = List<F64>(), shown = ""
+  var powers: List<Int> = [0, 0, 1, 4, 7, 11]
+  rng.shuffle(edit powers)
+  for power in powers {
+    weight = if power == 0 { left / 8.0 } else { left - left.ldexp(-power) }
+    if power == 11 { shown = "{left} - {weight}" }
+    left -= weight
+    weights.push(-weight)
+  }
+
+  weights.extend([left.ldexp(14), -left.ldexp(14)])
+  total = if is_sum {
+    "r = sum(i in 1..9: w[i])"
+  } else {
+    "r = w[1]  for i in 2..9 \{ r = r + w[i] }"
+  }
+
+  cells = weights.map(weight => weight.to_fixed(40)).join(", ")
+  text = "table w = [1.0000000000000001, {cells}]  {total}  show r"
+  expect heading_over(text, "line 1, reading `w`").1 == shown
+}
+
+// The 100 terms that hardly cancel have more error in all than the one that does.
+test "the numbers shown for a sum of differences are those of the term with the most error" {
+  odd = each(1, 2, 50, 101)
+  cells = List.filled_by(101, at => if at + 1 == odd { "64" } else { "2" }).join(", ")
+  text = "table w = [{cells}]  r = sum(i in 1..101: w[i] + 0.7 - w[i] - 0.65)  show r"
+  expect heading_over(text, "line 1, rounding `w[i] + 0.7`").1 == "64.7 - 64"
+}
