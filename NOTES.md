@@ -66,6 +66,8 @@ None.
   passes are multiplied. Roundings that pile up in a loop aren't magnified by that.
 - A step that only undoes a dilution, as in `x + large - large`, isn't named for x's shares, unless
   they had become as small as a few roundings of `large`. Nor is one whose work is later undone.
+- A share that many passes add to is listed by its largest part, or the first of those that tie. The
+  numbers shown are from the pass that magnified that part most, for the largest share in the group.
 - A share remembers eight places that magnified it: the strongest and the latest. So if more than
   seven take turns in a loop, their passes may not be multiplied.
 - A table's cells are ranked by their right digits, so all that have none are tied.

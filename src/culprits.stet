@@ -17,7 +17,8 @@ pub const least_gain = 4.0
 pub data Cancellation { site: SiteId = 0, gain: F64 = 1.0, left: F64 = 0.0, right: F64 = 0.0 }
 
 // A running total may cancel a little in each pass, so `gain` is the product of all of one site's.
-// Before the first, the share's size had reached `start`, and `shown` is the latest.
+// Before the first, the share's size had reached `start`, and `shown` is the one with the most
+// gain.
 pub data Suspect { shown: Cancellation, gain: F64, start: F64 }
 
 // This leaves room for the strongest so far, and for a loop in which seven take turns.
@@ -28,6 +29,7 @@ pub const max_suspects = 8
 pub data History {
   peak: F64,          // the greatest size that it's known to have had
   single: F32 = 1.0,  // how much of it counts toward its size, as piling up roundings isn't a gain
+  part: F32 = 1.0,    // how much of it is the largest part, whose history this is
   first: u16 = 0,
   end: u16 = 0,
 }
@@ -36,10 +38,10 @@ pub data History {
 pub data Addend { amount: F64, history: History }
 
 inline fn Addend.single(self) -> F64 { @amount.abs() * @history.single }
+inline fn Addend.part(self) -> F64 { @amount.abs() * @history.part }
 
-pub inline fn Addend.outweighs(self, earlier: Addend) -> Bool {
-  @amount.abs() > earlier.amount.abs()
-}
+// The fractions are rounded, so parts that are this near are a tie, which the earlier wins.
+pub inline fn Addend.outweighs(self, earlier: Addend) -> Bool { @part() > 1.001 * earlier.part() }
 
 inline fn fraction(part: F64, whole: F64) -> F32 { F32(min(part / whole.abs(), 1.0)) }
 
@@ -48,6 +50,7 @@ pub inline fn Addend.joined_by(self, other: Addend) -> History {
   History {
     ..@history,
     single: fraction(@single() + other.single(), @amount.abs() + other.amount.abs()),
+    part: fraction(@part(), @amount + other.amount),
   }
 }
 
@@ -57,6 +60,7 @@ pub inline fn Addend.rounded_again(self, other: Addend) -> History {
   History {
     ..larger.history,
     single: fraction(max(@single(), other.single()), @amount + other.amount),
+    part: fraction(larger.part(), @amount + other.amount),
   }
 }
 
@@ -101,7 +105,7 @@ inline fn charge(edit suspects: List<Suspect>, first: Size, step: Cancellation, 
   for edit suspect in suspects[first..] {
     if suspect.shown.site != step.site { continue }
     suspect.gain *= step.gain
-    suspect.shown = step
+    if step.gain > suspect.shown.gain { suspect.shown = step }
     return
   }
 
