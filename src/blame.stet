@@ -3,7 +3,7 @@
 // An operation's error is its own rounding plus a multiple of each operand's error. So each value
 // carries a list of signed shares, one for each place in the formula whose rounding has reached it,
 // and the shares add up to its error. All passes of a loop add to the same share.
-import ./culprits { Addend, Cancellation, History, Suspect }
+import ./culprits { Addend, Cancellation, History, Suspect, max_suspects }
 import ./program { Arithmetic, SiteId }
 import ./quick_trig
 import ./trig { Function, Unit }
@@ -27,7 +27,7 @@ pub type Blame {
   scale: F64 = 1.0,  // 1 over the size of the true value
 }
   // However long a loop runs, what's kept about a value has a fixed limit.
-  claim @shares.size <= max_shares
+  claim @shares.size <= max_shares and @suspects.size <= 2 * max_shares * max_suspects
   // No place has two shares, and no share is infinite or undefined.
   claim is_in_order(@shares)
   claim every share in @shares { share.amount.is_finite() }
@@ -78,7 +78,7 @@ pub inline fn Blame.combine(
   value: F64 = 1.0,
   step: Cancellation = Cancellation {},
 ) {
-  @reset(value)
+  @scale = 1.0 / value.abs()
   passage = Passage { step, scale: @scale }
   merge(edit @shares, edit @suspects, passage, left, left_weight, right, right_weight)
   pool_smallest(edit @shares)
@@ -128,14 +128,17 @@ inline fn merge(
   }
 
   claim is_in_order(shares) and every share in shares { share.amount.is_finite() }
+  claim suspects.size <= (left.shares.size + right.shares.size) * max_suspects
 
   shares.clear()
+  suspects.clear()
   proof no_amounts()
   var at = 0, other_at = 0
   while at < left.shares.size or other_at < right.shares.size {
     spec next = min(origin_at(left.shares, at), origin_at(right.shares, other_at))
 
     invariant 0 <= at <= left.shares.size and 0 <= other_at <= right.shares.size
+    invariant suspects.size <= (at + other_at) * max_suspects
     invariant origin_at(left.shares, at - 1) < next and origin_at(right.shares, other_at - 1) < next
     invariant is_in_order(shares)
       and every share in shares { share.amount.is_finite() and share.origin < next }

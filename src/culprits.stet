@@ -32,7 +32,7 @@ pub data History {
   part: F32 = 1.0,    // how much of it is the largest part, whose history this is
   first: u16 = 0,
   end: u16 = 0,
-}
+} where first <= end <= first + max_suspects
 
 // One of two amounts that are being added to make a share.
 pub data Addend { amount: F64, history: History }
@@ -75,6 +75,8 @@ pub inline fn History.passed(
   before: F64,
   after: F64,
 ) -> History {
+  claim suspects.size <= old suspects.size + max_suspects
+
   (was, size, first) = (before * @single, after * @single, u16(suspects.size))
   var peak = @peak
   if @is_forgiven(earlier, was) {

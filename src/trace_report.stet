@@ -139,6 +139,9 @@ fn ending(program: Program, found: Trace, close_calls: [Site]) -> Text {
       and result.contains(description(program, program.sites[site], incident))
   }
 
+  // Nor is any close call.
+  claim every site in close_calls { result.contains(wording.close_call(site)) }
+
   var out = ""
   for site, incident in found.incidents {
     invariant every earlier, its in found.incidents {

@@ -293,6 +293,18 @@ test "a share is listed under the line that magnified it most" (seed: u64) {
   expect lines[named - 1].1 == worst
 }
 
+test "the strongest subtraction is remembered, however many weaker ones there are" {
+  at = each(0, 1, 7, 8, 12)
+  lines = List.filled_by(13, line => if line == at {
+    "v = (v - 0.9375) * 16"
+  } else {
+    "v = (v - 0.75) * 4"
+  })
+
+  text = "v = 1 + 1e-16  {lines.join("\n")}  show v"
+  expect heading_over(text, "line 1, rounding `1 + 1e-16`").0.starts_with("Line {at + 1}:")
+}
+
 test "a cancellation isn't blamed for roundings that pile up in a loop" {
   body = each(
     "r = 0  for i in 1..20000 \{ r = r + 0.3  r = r - 0.1 }",
