@@ -1,7 +1,9 @@
 # Notes
 
 ## Open questions
-None.
+- **Which hulls count as measured, for a comparison that's too close to call?** Here it's those that
+  `improve` ranked on, and on each only the shadow's own path, since the report's figures come from
+  those. So a close call on one of the search's own eight hulls, or on one left out, gets no line.
 
 ## Rules that must always hold
 1. The shadow's sum, difference, product, quotient and square root are the exact answer, rounded
@@ -88,7 +90,8 @@ None.
   undefined or too small for a double. Otherwise up to ten shares are listed, each of at least 1%,
   and a cancellation or a call is named if it magnified one at least fourfold.
 - When more than 32 places have rounded a value, the smallest shares are pooled. The pool may then
-  hold part of a share that's also listed by itself.
+  hold part of a share that's also listed by itself. If only one side of a subtraction has pooled it,
+  the two parts offset each other, and both are listed as magnified by that subtraction.
 
 **Improving**
 - `--hulls` may be 10,000 at most. More is a wrong option.
@@ -120,8 +123,6 @@ None.
   table's size is left out.
 - A table with no cell that counts as 0 gets no line about that in the report.
 - An empty table has all its digits right, and none to gain.
-- `improve` warns of the close calls that the formula as written has on the shadow's own path, on the
-  hulls that it ranked on. Those that it left out, or only searched on, don't count.
 - At most five are shown. Each halves the error, and halves that of any simpler form of the same idea.
 - A form is left out if it takes a figure that was 0 in doubles, and 0 or nearly so in the shadow, to
   1e-100 or more, even by the shadow's own rounding. The report counts the forms that were left out.

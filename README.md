@@ -240,7 +240,8 @@ reaches the report. `stet prove --list-claims` lists the claims.
   roundings. Those get a line if they come to 1% or more, and so does the untraced part.
 - *Only tested:* that the weights, the roundings and the pooling are right, so that little is left
   untraced; that the printed percentages add up to 100; and that the right subtraction or call is
-  named. The untraced part is whatever the shares leave, so a slip in those would show there.
+  named, with the right pass's numbers, on generated chains whose gains are known. The untraced part
+  is whatever the shares leave when they're totaled exactly, so a slip in those would show there.
 
 **Branches**
 - *Proved:* a comparison that the shadow would decide the other way is recorded, or else the passes
@@ -249,10 +250,16 @@ reaches the report. `stet prove --list-claims` lists the claims.
 - *Only tested:* that every comparison is reached, that those passes are run again, and the count of
   how often a branch differed. So it's only tested that you're told of every branch that differs. The
   tests compare what a trace records with a separate count.
+- *Proved:* the quick comparisons never overrule [the rule on ties](#exact-ties). A comparison that
+  it finds too close to call is recorded, or its passes are set aside in the same way, and the ending
+  of `trace` has a line for each that it's given.
+- *Only tested:* that the rule draws its lines at 1e-120, against exact working; that each kind of
+  run in wide floats follows it; and that the close calls of each path and hull reach the report.
 
 **Memory**
 - *Proved:* the ledger, where a trace keeps its recent values, stays within
-  [the limits below](#the-limit-on-memory), and no value has more than 32 shares.
+  [the limits below](#the-limit-on-memory), and no value has more than 32 shares. The places that
+  magnified them have a fixed limit too.
 - *Checked as it runs:* the tables that may change fit in the cells that those limits count.
 - *Only tested:* that the cells and the sweep in those limits don't grow as a loop runs, and that
   nothing else does, such as the lists used in working out blame. The tests run thousands of sweeps
