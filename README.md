@@ -43,7 +43,7 @@ of times, and takes less with a lower `--hulls` (32 by default, and 10,000 at mo
 
 | Job | Time | Memory |
 |-|-|-|
-| `trace` of bench/hydrostatics.calc, on 201 stations by 41 waterlines | 0.4 s | 58 MB |
+| `trace` of bench/hydrostatics.calc, on 201 stations by 41 waterlines | 0.4 s | 60 MB |
 | `improve` of it, on the made-up hulls | 0.4 s | 26 MB |
 | `improve` of examples/stability.calc, on 1,001 stations by 201 waterlines | 1.1 s | 32 MB |
 
@@ -298,7 +298,7 @@ Room takes no memory until it's used, so the peak creeps up until the ledgers ha
 
 | Conditions | 1 | 12 | 120 | 600 | 2,400 | 14,400 |
 |-|-|-|-|-|-|-|
-| Peak memory | 38 MB | 58 MB | 76 MB | 95 MB | 94 MB | 105 MB |
+| Peak memory | 38 MB | 60 MB | 76 MB | 95 MB | 94 MB | 105 MB |
 
 ## The code
 
