@@ -49,6 +49,13 @@ pub Wide is Precision {
   fn nearest(self) -> F64 { @to_float() }
 
   fn order(self, right: Wide, choice: Test) -> Int? {
+    claim result
+      == if choice.is_condition and ties.count_as_equal(self, right) {
+        0
+      } else {
+        rounding.order(self, right)
+      }
+
     exactly = @compare(right)
     if exactly != 0 and choice.is_condition and ties.count_as_equal(self, right) {
       0
