@@ -338,9 +338,7 @@ pub fn Ledger.is_in_range(self, id: Id) -> Bool { is_in_range(@pair(id), @value(
 
 // Returns -1, 0 or 1 as the left's wide value counts as less, equal or greater, or none for a NaN.
 pub fn Ledger.order(self, left: Id, right: Id, choice: Test) -> Int? {
-  claim result == @value(left).order(@value(right), choice) by {
-    rounding.doubles_keep_order(@value(left), @value(right))
-  }
+  claim result == @value(left).order(@value(right), choice)
 
   if left < 0 and left == right { 0 } else { @value(left).order(@value(right), choice) }
 }
