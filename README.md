@@ -38,7 +38,9 @@ the digits. The shadow rounds too, so a report is evidence about the inputs that
 its tables again and again, as a bisection does, since it looks up what it has already worked out.
 Keeping that work takes memory, up to [a limit](#the-limit-on-memory) that depends on the formula and
 its tables. A loop over no table takes about 3 MB. `improve` runs the formula thousands
-of times, and takes less with a lower `--hulls` (32 by default, and 10,000 at most) and `--tries`.
+of times, and takes less with a lower `--hulls` (32 by default, and more than 10,000 is a wrong
+option) and `--tries`. It works on the figure with the most digits to gain, unless `--figure` names
+another. To combine several suggestions, apply one and run it again.
 `bench/run.sh` times these jobs, which took the following on four cores:
 
 | Job | Time | Memory |
