@@ -144,3 +144,35 @@ test "a reader that goes away ends the tool with 141" with scenarios {
     expect process.wait_for_exit(1m) == 141
   })
 }
+
+test "sums add in the order that they say, and `and` binds more tightly than `or`" with scenarios {
+  expect_printed(
+    """
+      table w = [1e16, 3, -1e16, 0.5]
+      plain = sum(i in 1..4: w[i])
+      back = sum(i in reverse 1..4: w[i])
+      careful = careful_sum(i in 1..4: w[i])
+      pick = 0
+      if plain < 0 or careful > 3 and back != 4 \{ pick = 1 } else if plain >= 4 \{ pick = max(plain, back) }
+      show plain, back, careful, pick
+      """,
+    """
+      plain = 4.5
+      back = 4
+      careful = 3.5
+      pick = 4.5
+
+      """,
+  )
+}
+
+test "tables that share a size's name have to have the same size" with scenarios {
+  with_tool(() => {
+    write_file("f", "input x[n], y[n]\nr = sum(i in 1..n: x[i] * y[i])\nshow r\n")
+    write_file("short", "table x = [0, 10, 20]\ntable y = [4.5, 6]\n")
+    expect run_command("run f --hull short") == CommandResult {
+      exit_code: 1,
+      stderr: "detective: f, line 1: the hull's `y` has 2 for `n`, which is already 3\n",
+    }
+  })
+}

@@ -1,7 +1,7 @@
 // What the commands do with angles, in radians and in degrees.
 import random
 import server/scenarios { CommandResult, run_command, write_file }
-import ./main { expect_applied, expect_printed, with_tool }
+import ./main { expect_applied, expect_printed, expect_traced, with_tool }
 import ./samples
 
 const deep_barge = "beam = 20.0\ndraught = 6.25\n"
@@ -377,4 +377,40 @@ test "the first suggestion for an energy curve or a slope averages at least 14 d
 test "--apply keeps `angles in degrees`, even on the line that it changes" with scenarios {
   formula = "# Heel.\n\nangles in degrees{each("\n", "  ")}r = 1 - cos(0.01)\nshow r\n"
   with_tool(() => expect_applied(formula, "1 - cos(0.01)", "2 * sin(0.01 / 2)^2", "--tries 20"))
+}
+
+test "trace tells a call that loses digits from a subtraction that cancels" with scenarios {
+  expect_traced(
+    """
+      angles in degrees
+      heel = 89.99
+      arm = 4 * cos(heel)
+      rise = 1 - cos(0.001)
+      show arm, rise
+      """,
+    """
+      arm = 0.0006981316972537044
+        The shadow gives 0.0006981316972533472: 12.3 of 16 digits agree (relative error 5.1e-13).
+        Line 3: `cos(heel)` loses about 4.0 digits, in
+            cos(89.99)
+          It magnified these shares of the error:
+            +100%  line 2, reading `89.99`
+
+      rise = 1.5230872119076366e-10
+        The shadow gives 1.5230870988948798e-10: 7.1 of 16 digits agree (relative error 7.4e-8).
+        Line 4: `1 - cos(0.001)` cancels about 9.8 digits, in
+            1 - 0.9999999998476913
+          It magnified these shares of the error:
+            +100%  line 4, rounding `cos(0.001)`
+
+      The shadow would have taken every branch the same way.
+      4 operations were shadowed. The shadow rounds too, so this is evidence about these inputs only.
+
+      """,
+  )
+}
+
+test "a rule for angles fits a 1 that's written as 1.0" with scenarios {
+  formula = "input beam\nphi = 0.0001\nrise = beam * (1.0 - cos(phi))\nshow rise\n"
+  with_tool(() => expect_applied(formula, "1.0 - cos(phi)", "2 * sin(phi / 2)^2"))
 }

@@ -139,3 +139,43 @@ test "a mistake on the given hull, or on a made-up one, stops improve" with scen
     }
   })
 }
+
+test "improve counts the hulls that it left out, for each reason in turn" with scenarios {
+  with_tool(() => {
+    write_file(
+      "f.calc",
+      """
+        input a
+        table t[2]
+        n = 2
+        if a > 1.03 \{ t[3] = 1 }
+        if a < 0.97 \{ while 1e16 + a > 1e16 \{} }
+        if a > 1 and 1e17 + a > 1e17 \{ n = 3 }
+        table u[n]
+        r = a + 1e-9 - a
+        show r, u
+        """,
+    )
+    write_file("one.hull", "a = 1.0")
+    expect run_command("improve f.calc --hull one.hull --hulls 16 --tries 5") == CommandResult {
+      exit_code: 0,
+      stdout: """
+        r, over 6 hulls: as written, 7.5 of 16 digits are right on average, and 7.1 at worst.
+
+        1. Change line 8 to
+             r = 1e-9
+           Steps: cancel terms.
+           16.0 of 16 digits are right on average, and 16.0 at worst. Better on 6 hulls, worse on 0.
+
+        1 rearrangement was tried.
+        Some cell of u counted as 0 on 6 hulls. Such cells are passed over, unless all are.
+        On 2 other hulls, the ordinary run or the shadow's own path didn't finish.
+        On 5 other hulls, the shadow's own path gave a shown table another size.
+        3 rescaled copies were left out because the formula made a mistake there.
+        The first mistake was on line 4: `t[3]` has the index 3, which is outside 1..2.
+        The shadow rounds too, so this is evidence about the inputs tried.
+
+        """,
+    }
+  })
+}

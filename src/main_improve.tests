@@ -190,3 +190,31 @@ test "improve names each figure that counted as 0, and on how many hulls" with s
     ]
   })
 }
+
+test "the report on a formula with no inputs compares no hulls" with scenarios {
+  with_tool(() => {
+    write_file(
+      "f.calc",
+      """
+        gap = 1e16 + 1 - 1e16
+        r = 1 / gap
+        show r
+        """,
+    )
+    expect run_command("improve f.calc") == CommandResult {
+      exit_code: 0,
+      stdout: """
+        r, with no inputs to vary: as written, 0.0 of 16 digits are right on average, and 0.0 at worst.
+
+        1. Change line 1 to
+             gap = 1
+           Steps: cancel terms.
+           16.0 of 16 digits are right on average, and 16.0 at worst.
+
+        2 rearrangements were tried.
+        The shadow rounds too, so this is evidence about the inputs tried.
+
+        """,
+    }
+  })
+}

@@ -182,3 +182,34 @@ test "improve warns of a close call on any hull that it measured, and on no othe
     expect_too_close("{command} 12", ["Line 2: `1e-130 > 0`", "Line 3: `2e-130 > 0`"])
   })
 }
+
+test "trace tells of a close call and a mistake that only the shadow's own path reaches"
+    with scenarios {
+  expect_traced(
+    """
+      table t = [0.5, 0.25]
+      k = 1e16 + 1 - 1e16
+      r = 0
+      if k > 0.5 \{
+        if 1e-130 > 0 \{ r = t[3] }
+      }
+      show r
+      """,
+    """
+      r = 0
+        Taking its own branches, the shadow stops at line 5: `t[3]` has the index 3, which is outside 1..2.
+        Kept to the ordinary branches, the shadow gives 0: 16.0 of 16 digits agree (relative error 0).
+
+      Line 4: `k > 0.5` is false, but the shadow finds it true.
+        That happened once, when left minus right was -0.5, and the shadow's was 0.5.
+        Line 2: `1e16 + 1 - 1e16` cancels every digit, in
+            10000000000000000 - 10000000000000000
+          It magnified these shares of the error:
+            +100%  line 2, rounding `1e16 + 1`
+
+      Line 5: `1e-130 > 0` is too close for the shadow to call.
+      2 operations were shadowed. The shadow rounds too, so this is evidence about these inputs only.
+
+      """,
+  )
+}

@@ -132,3 +132,30 @@ test "nothing is untraced just because some shares are huge" with scenarios {
       """,
   )
 }
+
+test "abs takes the sign off -0 in the shadow, as it does in doubles" with scenarios {
+  expect_traced(
+    """
+      r = 1 / abs(0 * (0 - 3))
+      s = 1 / (0 * (0 - 3))
+      show r, s
+      """,
+    """
+      r = Infinity
+        The shadow gives Infinity: 16.0 of 16 digits agree (relative error 0).
+
+      s = -Infinity
+        The shadow gives -Infinity: 16.0 of 16 digits agree (relative error 0).
+
+      Line 1: `1 / abs(0 * (0 - 3))` leaves the range of ordinary numbers, giving Infinity where the shadow has Infinity.
+        That happened once, when its less accurate operand was 1, and the shadow's was 1.
+
+      Line 2: `1 / (0 * (0 - 3))` leaves the range of ordinary numbers, giving -Infinity where the shadow has -Infinity.
+        That happened once, when its less accurate operand was 1, and the shadow's was 1.
+
+      The shadow would have taken every branch the same way.
+      7 operations were shadowed. The shadow rounds too, so this is evidence about these inputs only.
+
+      """,
+  )
+}

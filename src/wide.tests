@@ -94,6 +94,8 @@ test "zeros, infinities and NaN behave as doubles do" {
       expect is_same_double(a.multiply(b).to_float(), x * y)
       expect is_same_double(a.divide(b).to_float(), x / y)
       expect is_same_double(a.sqrt().to_float(), x.sqrt())
+      expect is_same_double(a.abs().to_float(), x.abs())
+      expect is_same_double(a.negated().to_float(), -x)
       order = a.compare(b)
       expect (order == -1, order == 0, order == 1) == (x < y, x == y, x > y)
     }
