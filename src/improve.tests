@@ -5,9 +5,8 @@ import ./improve_report
 import ./layout
 import ./machine
 import ./parser
-import ./samples
+import ./samples { wide_figures }
 import ./targets
-import ./wide { Wide }
 
 fn ranked(text: Str, tries: Size = 40) -> Ranking {
   rank(text, Request { model: none, hulls: 3, tries, figure: none })
@@ -28,11 +27,6 @@ test "suggestions on different lines are in order of their measured error" {
 
 test "a formula whose true figures can't be found is refused" {
   expect ranked(`r = 1 while 1e16 + r > 1e16 {} show r`) fails Refusal.no_truth
-}
-
-fn wide_figures(text: Str) -> List<Wide> {
-  program = compiler.compile(text)
-  machine.run<Wide>(program, layout.of(program, Hull {})).figures(program)
 }
 
 // The inputs here aren't the ones that the suggestion was confirmed on.

@@ -49,12 +49,8 @@ fn expect_same(text: Str, hulls: [Hull], notes: Notes = notebook.empty<Row, Cost
 }
 
 test "each lane gets the figures and the steps of a plain run" (seed: u64) {
-  var rng = random.new(seed)
-  text = samples.tangle(edit rng).join("\n")
-  expect_same(
-    text,
-    List.filled_by(rng.between(1, width), _ => hull.parse(samples.tangle_hull(edit rng))),
-  )
+  (text, hulls) = samples.with_hulls(seed, :tangle, width)
+  expect_same(text, hulls)
 }
 
 test "lanes agree with plain runs at the edges of the language" {
@@ -115,7 +111,7 @@ test "sisters read a large table from their model's in batches too" {
 test "a form that skips the original's loops gets what a plain run does" (seed: u64) {
   var rng = random.new(seed)
   (original, form) = samples.tangle_and_form(edit rng)
-  hulls = List.filled_by(rng.between(1, 3), _ => hull.parse(samples.tangle_hull(edit rng)))
+  hulls = samples.tangle_hulls(edit rng, 3)
   program = compiler.compile(original)
   noted = run_noting(program, squad.of(hulls))
   expect exactly(noted?.0)
@@ -148,12 +144,8 @@ test "a loop is skipped if it starts from the same values, whatever else has cha
 }
 
 test "batches of passes give what plain runs do" (seed: u64) {
-  var rng = random.new(seed)
-  text = samples.batchable(edit rng)
-  expect_same(
-    text,
-    List.filled_by(rng.between(1, width), _ => hull.parse(samples.tangle_hull(edit rng))),
-  )
+  (text, hulls) = samples.with_hulls(seed, :batchable, width)
+  expect_same(text, hulls)
 }
 
 test "lanes agree with plain runs on zeros and poles in degrees" {

@@ -2,7 +2,9 @@ import random
 import ./compiler
 import ./samples
 
-test "it finds just what asking about each slot at each place does" (seed: u64) {
+test "the slots that are needed are just those found by asking about each at each place" (
+  seed: u64,
+) {
   set_time_limit(120s)
   var rng = random.new(seed)
   program = compiler.compile(samples.tangle(edit rng).join("\n"))

@@ -1,8 +1,13 @@
-// Made-up expressions for other modules' tests.
+// Made-up formulas and hulls for other modules' tests, and helpers that several of those share.
 import random { Rng }
+import ./compiler
 import ./expr { Expr, Operator, Series }
+import ./hull { Hull }
+import ./layout
+import ./machine
 import ./numeral
 import ./trig { Function }
+import ./wide { Wide }
 
 fn leaf(edit rng: Rng, counters: Int) -> Expr {
   if counters > 0 and rng.chance(0.4) {
@@ -68,7 +73,7 @@ pub fn formula(edit rng: Rng) -> Text {
 }
 
 // The inputs of a `tangle`. Its counts differ from one hull to the next, and so do its branches.
-pub fn tangle_hull(edit rng: Rng) -> Text {
+pub fn tangle_hull(edit rng: Rng) -> Hull {
   numbers = List.filled_by(
     14,
     _ => [
@@ -83,7 +88,13 @@ pub fn tangle_hull(edit rng: Rng) -> Text {
     ][rng.below(8)],
   )
   rows = numbers[2..].chunks(3).map(row => "[{row.join(", ")}]")
-  "a0 = {numbers[0]}  b0 = {numbers[1]}  p = {rng.between(1, 3)}  q = {rng.between(1, 3)}  table y = [{rows.join(", ")}]"
+  hull.parse(
+    "a0 = {numbers[0]}  b0 = {numbers[1]}  p = {rng.between(1, 3)}  q = {rng.between(1, 3)}  table y = [{rows.join(", ")}]"
+  )
+}
+
+pub fn tangle_hulls(edit rng: Rng, most: Int) -> List<Hull> {
+  List.filled_by(rng.between(1, most), _ => tangle_hull(edit rng))
 }
 
 fn one_of(edit rng: Rng, choices: [Text]) -> Text { choices[rng.below(choices.size)] }
@@ -271,7 +282,7 @@ fn plain_statement(edit rng: Rng, depth: Int) -> Text {
 }
 
 // Returns a formula for a `tangle_hull`, whose inner loop is long and can usually be batched.
-pub fn batchable(edit rng: Rng) -> Text {
+fn batchable(edit rng: Rng) -> Text {
   numbers = List.filled_by(139, _ => one_of(edit rng, [
     "0.1",
     "0.3",
@@ -293,6 +304,27 @@ pub fn batchable(edit rng: Rng) -> Text {
     } }
     show a, b, c
     """
+}
+
+pub type Kind = tangle | batchable
+
+fn formula_of(edit rng: Rng, kind: Kind) -> Text {
+  match kind {
+    :tangle => tangle(edit rng).join("\n")
+    :batchable => batchable(edit rng)
+  }
+}
+
+// Returns a formula of that kind, and a hull to run it on.
+pub fn with_hull(seed: u64, kind: Kind) -> (Text, Hull) {
+  var rng = random.new(seed)
+  (formula_of(edit rng, kind), tangle_hull(edit rng))
+}
+
+// Returns a formula of that kind, and up to `most` hulls to run it on.
+pub fn with_hulls(seed: u64, kind: Kind, most: Int) -> (Text, List<Hull>) {
+  var rng = random.new(seed)
+  (formula_of(edit rng, kind), tangle_hulls(edit rng, most))
 }
 
 fn whole_value(edit rng: Rng, depth: Int, counters: Int) -> Text {
@@ -349,6 +381,12 @@ pub fn whole_formula(edit rng: Rng) -> Text {
     last = t[1] + t[2] + t[3]
     show r, a, b, c, d, last
     """
+}
+
+// Runs a formula that has no inputs in wide floats, on the plain machine.
+pub fn wide_figures(text: Str) -> List<Wide> {
+  program = compiler.compile(text)
+  machine.run<Wide>(program, layout.of(program, Hull {})).figures(program)
 }
 
 // Edits the formula as a reader of one of the report's suggestions would, a whole line at a time.

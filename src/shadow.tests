@@ -301,13 +301,8 @@ fn expect_same_as_plain(text: Str, inputs: Hull, room: Size = tracer.usual_room)
 
 // With no room to spare, the ledger is settled on most passes of a loop.
 test "the tracer finds just what the plain shadow does" (seed: u64, is_cramped: Bool) {
-  var rng = random.new(seed)
-  text = samples.tangle(edit rng).join("\n")
-  expect_same_as_plain(
-    text,
-    hull.parse(samples.tangle_hull(edit rng)),
-    if is_cramped { 0 } else { tracer.usual_room },
-  )
+  (text, inputs) = samples.with_hull(seed, :tangle)
+  expect_same_as_plain(text, inputs, if is_cramped { 0 } else { tracer.usual_room })
 }
 
 test "the tracer agrees with the plain shadow at the edges of the language" {
@@ -373,17 +368,13 @@ test "sweeps are traced as the plain shadow traces them" (seed: u64, is_cramped:
     } }
     show a, b, c
     """
-  expect_same_as_plain(
-    text,
-    hull.parse(samples.tangle_hull(edit rng)),
-    if is_cramped { 0 } else { 100 },
-  )
+  expect_same_as_plain(text, samples.tangle_hull(edit rng), if is_cramped { 0 } else { 100 })
 }
 
 test "a form that skips the original's loops gets what plain wide floats do" (seed: u64) {
   var rng = random.new(seed)
   (original, form) = samples.tangle_and_form(edit rng)
-  inputs = hull.parse(samples.tangle_hull(edit rng))
+  inputs = samples.tangle_hull(edit rng)
   (first, second) = (compiler.compile(original), compiler.compile(form))
   (path, notes, _) = own_path_noting(first, layout.of(first, inputs), Effort {})
   expect path == plain_own_path(first, layout.of(first, inputs), 0)
@@ -425,13 +416,8 @@ test "a run that's alone is stopped at just the step that a plain one is" {
 }
 
 test "batches of passes are traced as the plain shadow traces them" (seed: u64, is_cramped: Bool) {
-  var rng = random.new(seed)
-  text = samples.batchable(edit rng)
-  expect_same_as_plain(
-    text,
-    hull.parse(samples.tangle_hull(edit rng)),
-    if is_cramped { 100 } else { tracer.usual_room },
-  )
+  (text, inputs) = samples.with_hull(seed, :batchable)
+  expect_same_as_plain(text, inputs, if is_cramped { 100 } else { tracer.usual_room })
 }
 
 test "zeros and poles in degrees are traced as the plain shadow traces them" {
@@ -498,11 +484,10 @@ fn expect_every_branch_told(text: Str, inputs: Hull) -> Int {
 
 test "each branch that differs is told of, as many times as it differs" (
   seed: u64,
-  is_batched: Bool,
+  kind: samples.Kind,
 ) {
-  var rng = random.new(seed)
-  text = if is_batched { samples.batchable(edit rng) } else { samples.tangle(edit rng).join("\n") }
-  _ = expect_every_branch_told(text, hull.parse(samples.tangle_hull(edit rng)))
+  (text, inputs) = samples.with_hull(seed, kind)
+  _ = expect_every_branch_told(text, inputs)
 }
 
 // Random sides are seldom close. These are equal or nearly so on every pass, at one precision or

@@ -1,12 +1,8 @@
 import random
-import ./compiler
-import ./hull { Hull }
-import ./layout
-import ./machine
 import ./parser
 import ./rewrite
 import ./rules
-import ./samples
+import ./samples { wide_figures }
 import ./wide { Wide }
 
 fn all_in(text: Str) -> List<Target> {
@@ -51,11 +47,6 @@ test "a loop's total is worked out again after the loop" {
   total = all_in(text).last() else panic("there's a total")
   expect total.edited(text, total.value)
     == "  s = 0\n  for i in 1..3 \{\n    s = s + i\n  }\n  s = sum(i in 1..3: i)  # done\n"
-}
-
-fn wide_figures(text: Str) -> List<Wide> {
-  program = compiler.compile(text)
-  machine.run<Wide>(program, layout.of(program, Hull {})).figures(program)
 }
 
 fn is_equal_but_for_rounding(a: Wide, b: Wide) -> Bool {

@@ -8,7 +8,7 @@ fn report(text: Str) -> Text {
   write(program, layout.of(program, Hull {}))
 }
 
-test "it points to the subtraction, and to the rounding that it magnified" {
+test "the report points to the subtraction, and to the rounding that it magnified" {
   expect report("big = 100000001\nsquare = big * big\nr = square - 1e16\nshow big, r") == """
     big = 100000001
       The shadow gives 100000001: 16.0 of 16 digits agree (relative error 0).
@@ -26,7 +26,7 @@ test "it points to the subtraction, and to the rounding that it magnified" {
     """
 }
 
-test "it points to a call that magnified a share, as it does to a subtraction" {
+test "the report points to a call that magnified a share, as it does to a subtraction" {
   expect report("phi = 1.57\nr = cos(phi)\nshow r").starts_with("""
     r = 0.0007963267107332633
       The shadow gives 0.0007963267107333255: 13.1 of 16 digits agree (relative error 7.8e-14).
@@ -151,11 +151,10 @@ fn percentages(paragraph: Str) -> List<Int>? {
 }
 
 // Each line is rounded to a whole percent, and two remainders of under 1% may be left out.
-test "the percentages that are printed add up to 100" (seed: u64, is_batched: Bool) {
-  var rng = random.new(seed)
-  text = if is_batched { samples.batchable(edit rng) } else { samples.tangle(edit rng).join("\n") }
+test "the percentages that are printed add up to 100" (seed: u64, kind: samples.Kind) {
+  (text, inputs) = samples.with_hull(seed, kind)
   program = compiler.compile(text)
-  memory = layout.of(program, hull.parse(samples.tangle_hull(edit rng)))
+  memory = layout.of(program, inputs)
   printed = write(program, memory) catch _ { return }
   found = shadow.follow(program, memory).0
   (figures, labels) = (found.figures, shown.labels(program, found.shapes))
@@ -199,7 +198,7 @@ test explained_cells {
 }
 
 // k is 0 in doubles and 1 in wide floats.
-test "it says when the shadow's own path gives a shown table another size" {
+test "the report says when the shadow's own path gives a shown table another size" {
   (size, remark) = each(
     ("2 + k", "gives `t` another size: 3 cells, where the ordinary run has 2 cells."),
     ("2 - 2 * k", "gives `t` another size: 0 cells, where the ordinary run has 2 cells."),
@@ -214,7 +213,7 @@ test "it says when the shadow's own path gives a shown table another size" {
   ]
 }
 
-test "it says when only the shadow's own table is too large to show" {
+test "the report says when only the shadow's own table is too large to show" {
   expect report("k = 1e16 + 1 - 1e16  table t[{each(0, 1)} + 20000 * k]  show t")
     .contains("Taking its own branches, the shadow stops at line 1: `t` has 20,00")
 }

@@ -155,7 +155,7 @@ test "each function is the exact value, rounded once to 512 bits" (
 }
 
 // A short, tiny number's series has a second term that may come to just half of the last place.
-test "it's rounded once on either side of the size that's too tiny to work out" {
+test "a call is rounded once on either side of the size that's too tiny to work out" {
   set_time_limit(120s)
   (function, power) = (each(Function.all), each(-262..=-253))
   for x in [two_to(power), two_to(power).multiply(wide.from_float(-1.5))] {
@@ -165,7 +165,7 @@ test "it's rounded once on either side of the size that's too tiny to work out" 
 
 // No angle is too tiny to work out in degrees, but from 2^-288 down, the curve is taken as
 // straight.
-test "in degrees, it's rounded once on either side of those sizes" {
+test "in degrees, a call is rounded once on either side of the sizes that count as tiny" {
   set_time_limit(120s)
   (function, power) = (each(Function.all), each(-290, -289, -288, -287, -262, -261, -260, -253))
   for x in [two_to(power), two_to(power).multiply(number("-1.7"))] {
@@ -203,7 +203,7 @@ test in_degrees {
   :atan, "1"    => "45"
 }
 
-test "it's rounded once at the ends of each function's range" {
+test "a call is rounded once at the ends of each function's range" {
   last = Wide { ..two_to(1023), significand: [u64.max_value(); 8] }
   below_one = Wide { ..last, exponent: -512 }
   (function, x): (Function, Wide) = each(
@@ -222,7 +222,7 @@ test "it's rounded once at the ends of each function's range" {
   expect is_nearest(function, :radians, x, in_wide(function, :radians, x))
 }
 
-test "in degrees, it's rounded once at the largest angle, and one step from a zero or a pole" {
+test "in degrees, a call is rounded once at the largest angle, and one step from a zero or a pole" {
   last = Wide { ..two_to(1023), significand: [u64.max_value(); 8] }
   function = each(Function.sin, :cos, :tan)
   x = each(last, number("90").add(two_to(-505)), number("-180").add(two_to(-504)))
@@ -257,7 +257,7 @@ test "the farthest exponents take no longer than any other" {
 }
 
 // A degree is 2^-5.8 radians, so the least angle's sine underflows.
-test "nor do they in degrees" {
+test "in degrees, the farthest exponents take no longer than any other" {
   (tiny, huge) = (two_to(511 - wide.max_exponent), two_to(511 + wide.max_exponent))
   radian = Wide { ..in_wide(:asin, :degrees, two_to(-1000)), exponent: 5 - wide.max_exponent }
   expect Function.all.map(function => in_wide(function, :degrees, tiny))
