@@ -3,11 +3,9 @@
 // An operation's error is its own rounding plus a multiple of each operand's error. So each value
 // carries a list of signed shares, one for each place in the formula whose rounding has reached it,
 // and the shares add up to its error. All passes of a loop add to the same share.
-import ./culprits { Addend, Cancellation, History, Suspect, max_suspects }
-import ./program { Arithmetic, SiteId }
-import ./quick_trig
-import ./trig { Function, Unit }
-import ./wide { Wide }
+import ./culprits { Addend, History, Magnification, Suspect, max_suspects }
+import ./effects { Effect }
+import ./program { SiteId }
 
 // When a value has more shares than this, the smallest are pooled into one that has no single
 // origin.
@@ -64,7 +62,7 @@ pub fn Blame.roundings_in(self, share: Share) -> F64 {
 }
 
 // Returns the subtraction or call that did the most to magnify one of its shares.
-pub fn Blame.culprit(self, share: Share) -> Cancellation? {
+pub fn Blame.culprit(self, share: Share) -> Magnification? {
   share.history.culprit(@suspects, @relative(share.amount))
 }
 
@@ -76,16 +74,16 @@ pub inline fn Blame.combine(
   right: Blame,
   right_weight: F64,
   value: F64 = 1.0,
-  step: Cancellation = Cancellation {},
+  magnification: Magnification? = none,
 ) {
   @scale = 1.0 / value.abs()
-  passage = Passage { step, scale: @scale }
+  passage = Passage { magnification, scale: @scale }
   merge(edit @shares, edit @suspects, passage, left, left_weight, right, right_weight)
   pool_smallest(edit @shares)
 }
 
-// A step, and the scale of its result.
-data Passage { step: Cancellation, scale: F64 }
+// What a step may do to the size of a share, and the scale of its result.
+data Passage { magnification: Magnification?, scale: F64 }
 
 // The amount of a place's share, if it has one.
 spec fn amount_in(shares: [Share], origin: SiteId) -> F64? {
@@ -248,7 +246,8 @@ inline fn push_share(
 
   if amount == 0.0 or not amount.is_finite() { return }
   (before, after) = (operand.relative(share.amount), amount.abs() * passage.scale)
-  history = share.history.passed(operand.suspects, edit suspects, passage.step, before, after)
+  history =
+    share.history.passed(operand.suspects, edit suspects, passage.magnification, before, after)
   shares.push(Share { origin: share.origin, amount, history })
 }
 
@@ -298,118 +297,15 @@ pub fn Blame.add_rounding(edit self, origin: SiteId, amount: F64) {
   }
 }
 
-// One value, and the double that's nearest to its shadow.
-pub data Pair { ordinary: F64, shadow: F64 }
-
-// Returns how much of each operand's error reaches the result c. These are slopes between the two
-// values, and not derivatives at one of them, so they hold even when an operand has no digits left.
-inline fn weights(kind: Arithmetic, a: Pair, b: Pair, c: Pair) -> (F64, F64) {
-  match kind {
-    :add => (1.0, 1.0)
-    :subtract => (1.0, -1.0)
-    :multiply => (b.ordinary / 2.0 + b.shadow / 2.0, a.ordinary / 2.0 + a.shadow / 2.0)
-    :divide => (1.0 / b.ordinary, -c.shadow / b.ordinary)
-    :negate => (-1.0, 0.0)
-    :sqrt => (1.0 / (c.ordinary + c.shadow), 0.0)
-    :abs => ((a.ordinary + a.shadow) / (c.ordinary + c.shadow), 0.0)
-    :call(_, _) => panic("it takes `set_to_call`")
-  }
-}
-
-// Returns how far the ordinary result c is from the exact result for its own operands.
-inline fn rounding(kind: Arithmetic, a: F64, b: F64, c: F64) -> F64 {
-  match kind {
-    :add => rounding_of_sum(a, b, c)
-    :subtract => rounding_of_sum(a, -b, c)
-    :multiply => (-a).mul_add(b, c)
-    :divide => c.mul_add(b, -a) / b
-    :sqrt => if c == 0.0 { 0.0 } else { c.mul_add(c, -a) / (2.0 * c) }
-    :negate | :abs => 0.0
-    :call(_, _) => panic("it takes `set_to_call`")
-  }
-}
-
-inline fn rounding_of_sum(a: F64, b: F64, c: F64) -> F64 {
-  if a.abs() >= b.abs() { (c - a) - b } else { (c - b) - a }
-}
-
-// Sets this to the blame for an operation's result. The pairs are its two operands and its result.
+// Sets this to the blame for the result of the operation at `site`, from that for its operands.
 pub inline fn Blame.set_to_result(
   edit self,
-  kind: Arithmetic,
   site: SiteId,
-  pairs: [Pair; 3],
+  effect: Effect,
   left: Blame,
   right: Blame,
 ) {
-  (a, b, c) = (pairs[0], pairs[1], pairs[2])
-  (left_weight, right_weight) = weights(kind, a, b, c)
-  var step = Cancellation { site, left: a.ordinary, right: b.ordinary * right_weight }
-  if kind is :add | :subtract {
-    step.gain = max(a.shadow.abs(), b.shadow.abs()) / c.shadow.abs()
-  }
-
-  @combine(left, left_weight, right, right_weight, c.shadow, step)
-  @add_rounding(site, rounding(kind, a.ordinary, b.ordinary, c.ordinary))
-}
-
-// One value, and the whole of its shadow.
-pub data WidePair { ordinary: F64, shadow: Wide }
-
-// Sets this to the blame for a call's result c, from that for its operand a.
-pub fn Blame.set_to_call(
-  edit self,
-  function: Function,
-  unit: Unit,
-  site: SiteId,
-  a: WidePair,
-  c: WidePair,
-  earlier: Blame,
-) {
-  given = wide.from_float(a.ordinary)
-  unrounded = if given == a.shadow { c.shadow } else { trig.in_wide(function, unit, given) }
-  (rise, run) = (unrounded.subtract(c.shadow), given.subtract(a.shadow))
-
-  // The slope between the two values passes on the whole error, however large. If they're so close
-  // that it would be lost in the shadow's rounding, the derivative halfway between is as good.
-  weight = if is_slight(rise, c.shadow, 400) and is_slight(run, wide.from_float(1.0), 200) {
-    derivative_below(function, unit, a.ordinary, run.to_float() / 2.0)
-  } else {
-    rise.divide(run).to_float()
-  }
-
-  gain = (weight * a.shadow.divide(c.shadow).to_float()).abs()
-  step = Cancellation { site, gain, left: a.ordinary }
-  @combine(earlier, weight, earlier, 0.0, c.shadow.to_float(), step)
-  @add_rounding(site, unrounded.shortfall(c.ordinary))
-}
-
-fn is_slight(part: Wide, whole: Wide, bits: Int) -> Bool {
-  part.kind is :zero or part.divide(whole).to_float().abs() < (1.0).ldexp(-bits)
-}
-
-// Returns how many times larger a call makes a slight relative error in its operand.
-pub fn gain_of_call(function: Function, unit: Unit, a: F64) -> F64 {
-  (derivative(function, unit, a) * a / quick_trig.in_double(function, unit, a)).abs()
-}
-
-// In degrees, `a` can be the very crest of a wave. A gap that's too slight to change a double then
-// makes all of the slope.
-fn derivative_below(function: Function, unit: Unit, a: F64, gap: F64) -> F64 {
-  slope = derivative(function, unit, a - gap)
-  is_on_crest = function is :sin | :cos and slope == 0.0 and a - gap == a
-  if not is_on_crest { return slope }
-  quick_trig.in_double(function, unit, a) * unit.in_radians.powi(2) * gap
-}
-
-fn derivative(function: Function, unit: Unit, a: F64) -> F64 {
-  size = unit.in_radians
-  match function {
-    :sin => quick_trig.in_double(:cos, unit, a) * size
-    :cos => -quick_trig.in_double(:sin, unit, a) * size
-    :tan => (1.0 + quick_trig.in_double(:tan, unit, a).powi(2)) * size
-    :asin => 1.0 / ((1.0 - a) * (1.0 + a)).sqrt() / size
-    :acos => -1.0 / ((1.0 - a) * (1.0 + a)).sqrt() / size
-    :atan => 1.0 / (1.0 + a * a) / size
-  }
+  (left_weight, right_weight) = effect.weights
+  @combine(left, left_weight, right, right_weight, effect.value, effect.magnification)
+  @add_rounding(site, effect.rounding)
 }

@@ -1,6 +1,9 @@
 import random { Rng }
+import ./effects { Pair }
 import ./evidence { Evidence }
 import ./machine { Precision }
+import ./program { Arithmetic }
+import ./trig { Function, Unit }
 import ./wide
 
 type Amounts = List<(u8, i8)>
@@ -60,20 +63,21 @@ test "it's the smallest share that's pooled, and not the oldest or one of the la
   expect blame.shares.last()?.amount == -0.25
 }
 
-fn Blame.pass_through(edit self, step: Cancellation, value: F64) {
+// Takes the blame through a sum that leaves its amounts as they are, and whose result is `value`.
+fn Blame.cancel_to(edit self, value: F64, site: SiteId, gain: F64) {
   earlier = copy self
-  @combine(earlier, 1.0, Blame {}, 0.0, value, step)
+  @combine(earlier, 1.0, Blame {}, 0.0, value, culprits.magnification(:sum(site, 0.0, 0.0), gain))
 }
 
 test "the strongest cancellation is the culprit, until the value grows again" {
   var blame = Blame {}
   blame.add_rounding(1, 1e-16)
-  blame.pass_through(Cancellation { site: 2, gain: 1e6 }, 1e-6)
-  blame.pass_through(Cancellation { site: 3, gain: 10.0 }, 1e-7)
+  blame.cancel_to(1e-6, site: 2, gain: 1e6)
+  blame.cancel_to(1e-7, site: 3, gain: 10.0)
   expect blame.culprit(blame.shares[0]) is some(culprit)
-    and culprit.site == 2
+    and culprit.step.site() == 2
     and culprit.gain > 1e5
-  blame.pass_through(Cancellation { site: 4, gain: 1.0 }, 5.0)
+  blame.cancel_to(5.0, site: 4, gain: 1.0)
   expect blame.culprit(blame.shares[0]) is none
 }
 
@@ -95,7 +99,26 @@ fn erring(edit rng: Rng, power: Int, origin: SiteId) -> Evidence {
 
 fn Evidence.pair(self) -> Pair { Pair { ordinary: @ordinary, shadow: @shadow.to_float() } }
 
-fn Evidence.wide_pair(self) -> WidePair { WidePair { ordinary: @ordinary, shadow: @shadow } }
+// Does one operation at both precisions, at site 2. One that has a single operand ignores b.
+fn result_of(kind: Arithmetic, a: Evidence, b: Evidence) -> Evidence {
+  var c = Evidence {
+    ordinary: a.ordinary.apply(kind, b.ordinary),
+    shadow: a.shadow.apply(kind, b.shadow),
+    blame: Blame {},
+  }
+
+  effect = effects.of(kind, 2, [a.pair(), b.pair(), c.pair()], () => (a.shadow, c.shadow))
+  c.blame.set_to_result(2, effect, a.blame, b.blame)
+  c
+}
+
+// The double x, with an error that has these shares.
+fn with_shares(x: F64, amounts: [F64]) -> Evidence {
+  var blame = Blame {}
+  for origin, amount in amounts { blame.add_rounding(u32(origin), amount) }
+  shadow = wide.from_float(x).subtract(wide.from_float(amounts.sum()))
+  Evidence { ordinary: x, shadow, blame }
+}
 
 // With the proof of `merge`, this is why a whole formula's shares add up.
 test "one operation's shares add up to its error" (seed: u64, kind: Arithmetic) {
@@ -109,19 +132,8 @@ test "one operation's shares add up to its error" (seed: u64, kind: Arithmetic) 
 
     a = erring(edit rng, power, 0)
     b = erring(edit rng, if rng.chance(0.5) { power } else { rng.between(-200, 200) }, 1)
-    var c = Evidence {
-      ordinary: a.ordinary.apply(kind, b.ordinary),
-      shadow: a.shadow.apply(kind, b.shadow),
-      blame: Blame {},
-    }
-
+    c = result_of(kind, a, b)
     if c.ordinary.is_nan() or c.shadow.kind is :nan { continue }  // the root of a negative number
-    if kind is :call(function, unit) {
-      c.blame.set_to_call(function, unit, 2, a.wide_pair(), c.wide_pair(), a.blame)
-    } else {
-      c.blame.set_to_result(kind, 2, [a.pair(), b.pair(), c.pair()], a.blame, b.blame)
-    }
-
     expect c.untraced().abs() <= 1e-13 * c.blame.shares.sum(share => share.amount.abs())
   }
 }
@@ -134,17 +146,8 @@ test "shares that offset each other pass through a call as a lone one would" (
   x = if unit is :degrees and function is :sin | :cos | :tan { 36.0 } else { 0.625 }
   error = (1.0).ldexp(-80)
   weights = [0.0, error].map(gap => {
-    var earlier = Blame {}, found = Blame {}
-    earlier.add_rounding(0, error)
-    earlier.add_rounding(1, gap - error)
-    a = WidePair { ordinary: x, shadow: wide.from_float(x).subtract(wide.from_float(gap)) }
-    c = WidePair {
-      ordinary: x.apply(:call(function, unit), x),
-      shadow: trig.in_wide(function, unit, a.shadow),
-    }
-
-    found.set_to_call(function, unit, 2, a, c, earlier)
-    found.shares[0].amount / error
+    a = with_shares(x, [error, gap - error])
+    result_of(:call(function, unit), a, a).blame.shares[0].amount / error
   })
 
   expect weights[0].is_near(weights[1], 1e-14) and weights[0].abs() > 0.5 * unit.in_radians
@@ -154,16 +157,7 @@ test "shares that offset each other pass through a call as a lone one would" (
 test "an error passes whole through a call at some right angles" {
   (function, x) = (each(Function.sin, :cos), each(0.0, 90.0, -180.0, 270.0))
   error = each(1.0, -1.0).ldexp(each(-30, -150, -205, -220))
-  var earlier = Blame {}
-  earlier.add_rounding(0, error)
-  a = WidePair { ordinary: x, shadow: wide.from_float(x).subtract(wide.from_float(error)) }
-  kind = Arithmetic.call(function, :degrees)
-  var c = Evidence {
-    ordinary: x.apply(kind, x),
-    shadow: a.shadow.apply(kind, a.shadow),
-    blame: Blame {},
-  }
-
-  c.blame.set_to_call(function, :degrees, 1, a, c.wide_pair(), earlier)
+  a = with_shares(x, [error])
+  c = result_of(:call(function, :degrees), a, a)
   expect c.error() != 0.0 and c.untraced().abs() <= 1e-13 * c.error().abs()
 }

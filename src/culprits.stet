@@ -5,6 +5,7 @@
 // is only charged if it takes the size past the most that it has been, which `x + large - large`
 // doesn't.
 import ./program { SiteId }
+import ./trig { Function, Unit }
 
 // The most that one rounding to a double can change a number by, relative to its size.
 pub const unit_roundoff = F64.epsilon() / 2.0
@@ -12,14 +13,29 @@ pub const unit_roundoff = F64.epsilon() / 2.0
 // A cancellation or a call isn't named unless it magnified a share by this much.
 pub const least_gain = 4.0
 
-// A sum, left + right, that made a relative error `gain` times larger. A gain of 1 stands for no
-// cancellation. A call can do the same to its operand, which is then `left`.
-pub data Cancellation { site: SiteId = 0, gain: F64 = 1.0, left: F64 = 0.0, right: F64 = 0.0 }
+// A sum or a call, with the numbers that the ordinary run gave it. A subtraction is a sum with its
+// right side negated.
+pub type Step =
+  | sum(site: SiteId, left: F64, right: F64)
+  | call(site: SiteId, Function, Unit, operand: F64)
+
+pub inline fn Step.site(self) -> SiteId {
+  match self {
+    :sum(site, _, _) | :call(site, _, _, _) => site
+  }
+}
+
+// A step that made a relative error `gain` times larger.
+pub data Magnification { step: Step, gain: F64 }
+
+pub inline fn magnification(step: Step, gain: F64) -> Magnification? {
+  if gain > 1.0 { Magnification { step, gain } } else { none }
+}
 
 // A running total may cancel a little in each pass, so `gain` is the product of all of one site's.
 // Before the first, the share's size had reached `start`, and `shown` is the one with the most
 // gain.
-pub data Suspect { shown: Cancellation, gain: F64, start: F64 }
+pub data Suspect { shown: Magnification, gain: F64, start: F64 }
 
 // This leaves room for the strongest so far, and for a loop in which seven take turns.
 pub const max_suspects = 8
@@ -65,13 +81,13 @@ pub inline fn Addend.rounded_again(self, other: Addend) -> History {
 }
 
 // Returns the history after a step that takes the share's amount from `before` to `after` times its
-// value's, and adds its suspects to the result's list. The step's gain is the most that it can have
+// value's, and adds its suspects to the result's list. `most` is the most that it can have
 // magnified any share by.
 pub inline fn History.passed(
   self,
   earlier: [Suspect],
   edit suspects: List<Suspect>,
-  step: Cancellation,
+  most: Magnification?,
   before: F64,
   after: F64,
 ) -> History {
@@ -86,10 +102,10 @@ pub inline fn History.passed(
   }
 
   if was > peak { peak = was }
-  if step.gain > 1.0 and size > peak {
+  if most is some(whole) and size > peak {
     // If it does little more than undo a dilution, only the rest counts.
-    gain = min(step.gain, size / if size < least_gain * peak { peak } else { was })
-    charge(edit suspects, first, Cancellation { ..step, gain }, peak)
+    gain = min(whole.gain, size / if size < least_gain * peak { peak } else { was })
+    charge(edit suspects, first, Magnification { ..whole, gain }, peak)
     peak = size
   }
 
@@ -103,11 +119,11 @@ inline fn History.is_forgiven(self, suspects: [Suspect], size: F64) -> Bool {
     and size < least_gain * max(suspects[@first].start, unit_roundoff)
 }
 
-inline fn charge(edit suspects: List<Suspect>, first: Size, step: Cancellation, size: F64) {
+inline fn charge(edit suspects: List<Suspect>, first: Size, pass: Magnification, size: F64) {
   for edit suspect in suspects[first..] {
-    if suspect.shown.site != step.site { continue }
-    suspect.gain *= step.gain
-    if step.gain > suspect.shown.gain { suspect.shown = step }
+    if suspect.shown.step.site() != pass.step.site() { continue }
+    suspect.gain *= pass.gain
+    if pass.gain > suspect.shown.gain { suspect.shown = pass }
     return
   }
 
@@ -116,15 +132,15 @@ inline fn charge(edit suspects: List<Suspect>, first: Size, step: Cancellation, 
     _ = suspects.remove(first + Int(suspects[first..].find_max_by(suspect => suspect.gain) == 0))
   }
 
-  suspects.push(Suspect { shown: step, gain: step.gain, start: size })
+  suspects.push(Suspect { shown: pass, gain: pass.gain, start: size })
 }
 
 // Returns the strongest suspect, for a share whose amount is now `relative` times its value's. One
 // comes last if the value's growth has since undone its work. The gain is what's left of it.
-pub fn History.culprit(self, suspects: [Suspect], relative: F64) -> Cancellation? {
+pub fn History.culprit(self, suspects: [Suspect], relative: F64) -> Magnification? {
   size = relative * @single
   if @is_forgiven(suspects, size) { return none }
   strongest =
     try suspects[@first..@end].max_by(each => (size >= least_gain * each.start, each.gain))
-  Cancellation { ..strongest.shown, gain: min(strongest.gain, size / strongest.start) }
+  Magnification { ..strongest.shown, gain: min(strongest.gain, size / strongest.start) }
 }

@@ -5,7 +5,8 @@
 // There are two books. The lasting one has what a sweep over a table makes from lasting values, and
 // so is likely to make again. The passing one has the rest. Settling a book keeps the values that
 // are still in use, with their blame, and forgets the others.
-import ./blame { Blame, Pair, WidePair }
+import ./blame { Blame }
+import ./effects { Pair }
 import ./machine { Precision }
 import ./numbers { Numbers, max_small_whole }
 import ./program { Arithmetic, SiteId, Test, all_arithmetic }
@@ -179,10 +180,6 @@ pub inline fn Ledger.pair(self, id: Id) -> Pair {
 
 pub fn Ledger.value(self, id: Id) -> Wide {
   if id >= 0 { @values[id] } else { wide.from_float(F64(small_value(id))) }
-}
-
-fn Ledger.wide_pair(self, id: Id) -> WidePair {
-  WidePair { ordinary: @pair(id).ordinary, shadow: @value(id) }
 }
 
 inline fn Ledger.new_place(edit self, is_lasting: Bool) -> Size {
@@ -387,20 +384,9 @@ pub simd fn Ledger.blames(edit self, wanted: [Id]) -> List<Blame> {
       made.add_rounding(site, @values[id].shortfall(@pairs[id].ordinary))
     } else {
       kind = all_arithmetic[action - arithmetic]
-      if kind is :call(function, unit) {
-        made.set_to_call(
-          function,
-          unit,
-          site,
-          @wide_pair(left),
-          @wide_pair(id),
-          @blame_of(left, held),
-        )
-      } else {
-        pairs = [@pair(left), @pair(right), @pairs[id]]
-        made.set_to_result(kind, site, pairs, @blame_of(left, held), @blame_of(right, held))
-      }
-
+      pairs = [@pair(left), @pair(right), @pairs[id]]
+      effect = effects.of(kind, site, pairs, () => (@value(left), @values[id]))
+      made.set_to_result(site, effect, @blame_of(left, held), @blame_of(right, held))
       @release(left, edit vacant)
       @release(right, edit vacant)
     }

@@ -3,7 +3,7 @@
 // It repeats each step of an ordinary run in wide floats, and keeps the blame for their difference.
 // The shadow stays on the ordinary run's path, and only ever reads that run's memory.
 import ./blame { Blame }
-import ./culprits { Cancellation }
+import ./culprits { Magnification }
 import ./evidence { Evidence, Incident, Parting, Trace }
 import ./layout { Layout }
 import ./machine { Event, Precision }
@@ -134,12 +134,16 @@ fn Shadow.compute(edit self, operation: Operation, ordinary: [F64]) {
     weights(operation.kind, a, b, c)
   }
 
-  var step = Cancellation { site: operation.site, left: a.ordinary }
-  if operation.kind is :add | :subtract {
-    step.gain = max(a.shadow.abs(), b.shadow.abs()) / c.shadow.abs()
-    step.right = b.ordinary * right_weight
-  } else if operation.kind is :call(_, _) {
-    step.gain = (left_weight * @cells[left].value.divide(value).to_float()).abs()
+  magnification: Magnification? = match operation.kind {
+    :add | :subtract => culprits.magnification(
+      :sum(operation.site, a.ordinary, b.ordinary * right_weight),
+      max(a.shadow.abs(), b.shadow.abs()) / c.shadow.abs(),
+    )
+    :call(function, unit) => culprits.magnification(
+      :call(operation.site, function, unit, a.ordinary),
+      (left_weight * @cells[left].value.divide(value).to_float()).abs(),
+    )
+    :multiply | :divide | :negate | :sqrt | :abs => none
   }
 
   @scratch.combine(
@@ -148,7 +152,7 @@ fn Shadow.compute(edit self, operation: Operation, ordinary: [F64]) {
     @cells[right].blame,
     right_weight,
     c.shadow,
-    step,
+    magnification,
   )
   @scratch.add_rounding(
     operation.site,

@@ -21,7 +21,11 @@ fn verdict(text: Str) -> Text {
   share = found.figures[0].blame.shares.max_by(share => share.amount.abs()) else return "exact"
   origin = program.sites[share.origin].source()
   culprit = found.figures[0].blame.culprit(share) else return origin
-  if culprit.gain < 4.0 { origin } else { "{origin}, by {program.sites[culprit.site].source()}" }
+  if culprit.gain < 4.0 {
+    origin
+  } else {
+    "{origin}, by {program.sites[culprit.step.site()].source()}"
+  }
 }
 
 test verdict {

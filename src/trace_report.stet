@@ -2,7 +2,8 @@
 import math
 import ./accuracy
 import ./blame { Blame, Share }
-import ./culprits { Cancellation, least_gain }
+import ./culprits { Magnification, least_gain }
+import ./effects
 import ./evidence { Evidence, Incident, Trace }
 import ./layout { Layout }
 import ./machine
@@ -225,7 +226,7 @@ fn listing(program: Program, whole: Blame, shares: [Share], error: F64) -> Text 
     if headed.has(culprit) { continue }
     out.add(
       if named_culprit(whole, first) is some(named) {
-        cancellation(program, named, whole.roundings_in(first))
+        culprit_heading(program, named, whole.roundings_in(first))
       } else {
         "  No cancellation magnified these shares of the error:\n"
       }
@@ -249,12 +250,12 @@ fn listing(program: Program, whole: Blame, shares: [Share], error: F64) -> Text 
   out
 }
 
-fn named_culprit(whole: Blame, share: Share) -> Cancellation? {
+fn named_culprit(whole: Blame, share: Share) -> Magnification? {
   culprit = try whole.culprit(share)
   if culprit.gain >= least_gain { culprit } else { none }
 }
 
-fn named_site(whole: Blame, share: Share) -> SiteId? { named_culprit(whole, share)?.site }
+fn named_site(whole: Blame, share: Share) -> SiteId? { named_culprit(whole, share)?.step.site() }
 
 // Each of these is a fraction of the error, and is only left out if it's known to be slight.
 fn remainder(smaller: F64, untraced: F64) -> Text {
@@ -273,27 +274,27 @@ fn is_shadow_noise(evidence: Evidence) -> Bool {
   evidence.shadow.kind is :finite and evidence.shadow.to_float().abs() < gross.ldexp(-440)
 }
 
-fn cancellation(program: Program, culprit: Cancellation, roundings: F64) -> Text {
-  site = program.sites[culprit.site]
-  (effect, working) = if site.subject is :value(expression) and expression.head is :call(function) {
-    at_once = blame.gain_of_call(function, program.unit, culprit.left)
-    ("loses {lost_digits(culprit, roundings, at_once)}", "{function.name}({culprit.left})")
-  } else {
-    at_once = max(culprit.left.abs(), culprit.right.abs()) / (culprit.left + culprit.right).abs()
-    sign = if culprit.right < 0.0 { "-" } else { "+" }
-    (
-      "cancels {lost_digits(culprit, roundings, at_once)}",
-      "{culprit.left} {sign} {culprit.right.abs()}",
-    )
+fn culprit_heading(program: Program, culprit: Magnification, roundings: F64) -> Text {
+  (effect, working) = match culprit.step {
+    :sum(_, left, right) => {
+      at_once = max(left.abs(), right.abs()) / (left + right).abs()
+      sign = if right < 0.0 { "-" } else { "+" }
+      ("cancels {lost_digits(culprit, roundings, at_once)}", "{left} {sign} {right.abs()}")
+    }
+    :call(_, function, unit, operand) => {
+      at_once = effects.gain_of_call(function, unit, operand)
+      ("loses {lost_digits(culprit, roundings, at_once)}", "{function.name}({operand})")
+    }
   }
 
+  site = program.sites[culprit.step.site()]
   var out = "  Line {site.line}: {quoted(site.source())} {effect}, in\n      {working}\n"
   out.add("    It magnified these shares of the error:\n")
   out
 }
 
 // Many passes may lose more than the one that's shown, but no more than the share has cost.
-fn lost_digits(culprit: Cancellation, roundings: F64, at_once: F64) -> Text {
+fn lost_digits(culprit: Magnification, roundings: F64, at_once: F64) -> Text {
   gain = min(culprit.gain, roundings).max_ignoring_nan(at_once)
   if gain < 1e16 { "about {gain.log10().to_fixed(1)} digits" } else { "every digit" }
 }

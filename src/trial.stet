@@ -119,7 +119,7 @@ fn blamed_lines(program: Program, evidence: Evidence) -> Set<Int> {
   for share in evidence.blame.shares {
     if share.origin != blame.pooled { lines.add(program.sites[share.origin].line) }
     if evidence.blame.roundings_in(share) > 1.0 and evidence.blame.culprit(share) is some(culprit) {
-      lines.add(program.sites[culprit.site].line)
+      lines.add(program.sites[culprit.step.site()].line)
     }
   }
 
