@@ -251,7 +251,7 @@ inline fn push_share(
   shares.push(Share { origin: share.origin, amount, history })
 }
 
-// So does one that would make a total too large.
+// An amount that would make the share too large for a double is left out, and becomes untraced.
 inline fn Share.add(edit self, amount: F64) {
   if (@amount + amount).is_finite() { @amount += amount }
 }

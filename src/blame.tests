@@ -81,6 +81,19 @@ test "the strongest cancellation is the culprit, until the value grows again" {
   expect blame.culprit(blame.shares[0]) is none
 }
 
+// This is the example at the top of culprits.stet.
+test "getting a share back to its peak isn't charged, and making it small again forgives" {
+  var blame = Blame {}
+  blame.add_rounding(1, 1e-16)
+  steps = [(0.001, 1000.0), (0.1, 0.99), (0.001, 100.0), (5.001, 0.9998)]
+  sites = List.filled_by(steps.size, at => {
+    blame.cancel_to(steps[at].0, site: u32(2 + at), gain: steps[at].1)
+    blame.culprit(blame.shares[0])?.step.site()
+  })
+
+  expect sites == [2, 2, 2, none]
+}
+
 test "a total that would overflow keeps what it had, and the rest is untraced" {
   var blame = Blame {}
   blame.add_rounding(1, 1e308)

@@ -17,7 +17,7 @@ const max_finalists = 24
 const max_suggestions = 5
 
 // A suggestion has to halve the error, which is this many digits.
-const least_gain = 0.3
+const least_digits_gained = 0.3
 
 // With a `model`, the hulls are that one and its sisters, instead of the shipyard's own.
 pub data Request {
@@ -89,7 +89,7 @@ pub fn rank(text: Str, request: Request) -> Ranking {
   figure = figure_names.find_where(name => request.figure == name) else fleet.least_accurate()
   found = search.explore(text, training, figure, request.tries)
   baseline = average(training.original_digits(), figure)
-  finalists = search.shortlist(found, figure, baseline, least_gain / 2.0)
+  finalists = search.shortlist(found, figure, baseline, least_digits_gained / 2.0)
   var results = search.Results()
   remeasured = search.measure(
     finalists.first_items(max_finalists).map(each => each.form),
@@ -98,7 +98,7 @@ pub fn rank(text: Str, request: Request) -> Ranking {
     edit results,
   )
 
-  shortlist = search.shortlist(remeasured, figure, average(original, figure), least_gain)
+  shortlist = search.shortlist(remeasured, figure, average(original, figure), least_digits_gained)
   (suggestions, unconfirmed) = confirmed(shortlist, text, fleet)
   Ranking {
     formula: text,

@@ -22,7 +22,7 @@ test "suggestions on different lines are in order of their measured error" {
     """)
   means = ranking.suggestions.map(each => average(each.digits, 0))
   expect means.size >= 2 and means == means.sorted_by(mean => -mean)
-  expect means.all(mean => mean >= average(ranking.original, 0) + least_gain)
+  expect means.all(mean => mean >= average(ranking.original, 0) + least_digits_gained)
 }
 
 test "a formula whose true figures can't be found is refused" {

@@ -2,7 +2,7 @@
 import math
 import ./accuracy
 import ./blame { Blame, Share }
-import ./culprits { Magnification, least_gain }
+import ./culprits { Magnification, notable_factor }
 import ./effects
 import ./evidence { Evidence, Incident, Trace }
 import ./layout { Layout }
@@ -252,7 +252,7 @@ fn listing(program: Program, whole: Blame, shares: [Share], error: F64) -> Text 
 
 fn named_culprit(whole: Blame, share: Share) -> Magnification? {
   culprit = try whole.culprit(share)
-  if culprit.gain >= least_gain { culprit } else { none }
+  if culprit.gain >= notable_factor { culprit } else { none }
 }
 
 fn named_site(whole: Blame, share: Share) -> SiteId? { named_culprit(whole, share)?.step.site() }
