@@ -3,7 +3,7 @@
 // An operation's error is its own rounding plus a multiple of each operand's error. So each value
 // carries a list of signed shares, one for each place in the formula whose rounding has reached it,
 // and the shares add up to its error. All passes of a loop add to the same share.
-import ./culprits { Addend, History, Magnification, Suspect, max_suspects }
+import ./culprits { Magnification, Share, Suspect, max_suspects }
 import ./effects { Effect }
 import ./program { SiteId }
 
@@ -15,8 +15,6 @@ pub const pooled: SiteId = u32.max_value()
 // The latest places in the formula are never pooled, however small their shares. The older shares
 // are often common to both sides of a coming subtraction, which leaves only these.
 const spared_shares = 8
-
-pub data Share { origin: SiteId, amount: F64, history: History }
 
 // The shares are in order of their origins, so that two lists can be merged in one pass.
 pub type Blame {
@@ -63,7 +61,7 @@ pub fn Blame.roundings_in(self, share: Share) -> F64 {
 
 // Returns the subtraction or call that did the most to magnify one of its shares.
 pub fn Blame.culprit(self, share: Share) -> Magnification? {
-  share.history.culprit(@suspects, @relative(share.amount))
+  share.culprit(@suspects, @relative(share.amount))
 }
 
 // Sets this to left × left_weight + right × right_weight, for a step whose true result is `value`.
@@ -163,23 +161,20 @@ inline fn merge(
 
     (first, second) = (origin_at(left.shares, at), origin_at(right.shares, other_at))
     if first < second {
-      share = left.shares[at]
-      push_share(edit shares, edit suspects, passage, left, share, share.amount * left_weight)
+      (share, had) = (left.shares[at].times(left_weight), left.shares[at].amount)
+      push_share(edit shares, edit suspects, passage, left, had, share)
       at += 1
     } else if second < first {
-      share = right.shares[other_at]
-      push_share(edit shares, edit suspects, passage, right, share, share.amount * right_weight)
+      (share, had) = (right.shares[other_at].times(right_weight), right.shares[other_at].amount)
+      push_share(edit shares, edit suspects, passage, right, had, share)
       other_at += 1
     } else {
       (share, other) = (left.shares[at], right.shares[other_at])
-      (own, others) = (share.addend(left_weight), other.addend(right_weight))
-      amount = own.amount + others.amount
+      (own, others) = (share.times(left_weight), other.times(right_weight))
       if others.outweighs(own) {
-        joined = Share { ..other, history: others.joined_by(own) }
-        push_share(edit shares, edit suspects, passage, right, joined, amount)
+        push_share(edit shares, edit suspects, passage, right, other.amount, own.plus(others))
       } else {
-        joined = Share { ..share, history: own.joined_by(others) }
-        push_share(edit shares, edit suspects, passage, left, joined, amount)
+        push_share(edit shares, edit suspects, passage, left, share.amount, own.plus(others))
       }
 
       (at, other_at) = (at + 1, other_at + 1)
@@ -190,10 +185,6 @@ inline fn merge(
       amounts_near(right.shares, other_at)
     }
   }
-}
-
-inline fn Share.addend(self, weight: F64) -> Addend {
-  Addend { amount: @amount * weight, history: @history }
 }
 
 // Beyond either end of the list, it's beyond any origin.
@@ -219,15 +210,15 @@ proof fn amounts_near(shares: [Share], at: Size) {
   }
 }
 
-// Takes an operand's share through a step, which leaves it this amount. One that's too large for a
-// double can't be followed any further, and becomes untraced.
+// Takes a share through a step, before which its amount in the operand was `had`. One that's now
+// too large for a double can't be followed any further, and becomes untraced.
 inline fn push_share(
   edit shares: List<Share>,
   edit suspects: List<Suspect>,
   passage: Passage,
   operand: Blame,
+  had: F64,
   share: Share,
-  amount: F64,
 ) {
   proved require is_in_order(shares)
     and every earlier in shares { earlier.origin < share.origin and earlier.amount.is_finite() }
@@ -236,24 +227,17 @@ inline fn push_share(
   claim every origin: SiteId {
     identical(
       amount_in(shares, origin),
-      if origin == share.origin and amount != 0.0 and amount.is_finite() {
-        amount
+      if origin == share.origin and share.amount != 0.0 and share.amount.is_finite() {
+        share.amount
       } else {
         amount_in(old shares, origin)
       },
     )
   }
 
-  if amount == 0.0 or not amount.is_finite() { return }
-  (before, after) = (operand.relative(share.amount), amount.abs() * passage.scale)
-  history =
-    share.history.passed(operand.suspects, edit suspects, passage.magnification, before, after)
-  shares.push(Share { origin: share.origin, amount, history })
-}
-
-// An amount that would make the share too large for a double is left out, and becomes untraced.
-inline fn Share.add(edit self, amount: F64) {
-  if (@amount + amount).is_finite() { @amount += amount }
+  if share.amount == 0.0 or not share.amount.is_finite() { return }
+  (before, after) = (operand.relative(had), share.amount.abs() * passage.scale)
+  shares.push(share.passed(operand.suspects, edit suspects, passage.magnification, before, after))
 }
 
 inline fn pool_smallest(edit shares: List<Share>) {
@@ -265,7 +249,7 @@ inline fn pool_smallest(edit shares: List<Share>) {
 
   if shares.size <= max_shares { return }
   if shares[shares.size - 1].origin != pooled {
-    shares.push(Share { origin: pooled, amount: 0.0, history: History { peak: 0.0 } })
+    shares.push(Share { origin: pooled, amount: 0.0, peak: 0.0 })
   }
 
   while shares.size > max_shares {
@@ -278,19 +262,17 @@ inline fn pool_smallest(edit shares: List<Share>) {
 
     share = shares.remove(smallest)
     edit pool = shares[shares.size - 1]
-    if share.amount.abs() > pool.amount.abs() { pool.history = share.history }
-    pool.add(share.amount)
+    pool = pool.pooling(share)
   }
 }
 
 pub fn Blame.add_rounding(edit self, origin: SiteId, amount: F64) {
   if amount == 0.0 or not amount.is_finite() { return }
-  new = Share { origin, amount, history: History { peak: @relative(amount) } }
+  new = Share { origin, amount, peak: @relative(amount) }
   at = @shares.partition_point(share => share.origin < origin)
   if at < @shares.size and @shares[at].origin == origin {
     edit share = @shares[at]
-    share.history = share.addend(1.0).rounded_again(new.addend(1.0))
-    share.add(amount)
+    share = share.rounded_again(new)
   } else {
     @shares.insert(at, new)
     pool_smallest(edit @shares)

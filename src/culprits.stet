@@ -45,11 +45,17 @@ pub data Suspect {
   start: F64,  // the share's peak before the first of them
 }
 
+inline fn Suspect.after(self, pass: Magnification) -> Suspect {
+  strongest_pass = if pass.gain > @strongest_pass.gain { pass } else { @strongest_pass }
+  Suspect { ..self, strongest_pass, gain: @gain * pass.gain }
+}
+
 // This leaves room for the strongest so far, and for a loop in which seven take turns.
 pub const max_suspects = 8
 
-// What has happened to a share. All the passes of a loop add to the same one, so it may be made of
-// many parts, and two fractions of its amount allow for that:
+// The part of a value's error that one place in the formula has caused, and what has happened to
+// it. All the passes of a loop add to the same share, so it may be made of many parts, and two
+// fractions of its amount allow for that:
 //
 // - A place that rounds a total by 1e-16 in each of 1,000 passes has a share of 1e-13, though
 //   nothing has magnified it. Only the largest rounding is `counted` toward its size, so that's
@@ -59,74 +65,91 @@ pub const max_suspects = 8
 //   doesn't have to outweigh the whole 100.
 //
 // Most shares have few suspects or none, so a value keeps those of all its shares in one list. This
-// share's are from `first` to `end`, with the earliest first.
-pub data History { peak: F64, counted: F32 = 1.0, leading: F32 = 1.0, first: u16 = 0, end: u16 = 0 }
-  where first <= end <= first + max_suspects
+// share's are from `first` to `end`, with the earliest first. They fill the gap after `origin`,
+// which keeps a share to 32 bytes.
+pub data Share {
+  origin: SiteId,
+  first: u16 = 0,
+  end: u16 = 0,
+  amount: F64,
+  peak: F64,
+  counted: F32 = 1.0,
+  leading: F32 = 1.0,
+} where first <= end <= first + max_suspects
 
-// One of two amounts that are being added to make a share.
-pub data Addend { amount: F64, history: History }
+pub inline fn Share.times(self, weight: F64) -> Share { Share { ..self, amount: @amount * weight } }
 
-inline fn Addend.counted_amount(self) -> F64 { @amount.abs() * @history.counted }
-inline fn Addend.leading_amount(self) -> F64 { @amount.abs() * @history.leading }
+inline fn Share.counted_amount(self) -> F64 { @amount.abs() * @counted }
+inline fn Share.leading_amount(self) -> F64 { @amount.abs() * @leading }
 
 // The fractions are rounded, so parts that are this near are a tie, which the earlier wins.
-pub inline fn Addend.outweighs(self, earlier: Addend) -> Bool {
+pub inline fn Share.outweighs(self, earlier: Share) -> Bool {
   @leading_amount() > 1.001 * earlier.leading_amount()
 }
 
 inline fn fraction(part: F64, whole: F64) -> F32 { F32(min(part / whole.abs(), 1.0)) }
 
-// Returns the history of the total, where the other is the same place's share of another operand.
-pub inline fn Addend.joined_by(self, other: Addend) -> History {
-  History {
-    ..@history,
-    counted: fraction(
-      @counted_amount() + other.counted_amount(),
-      @amount.abs() + other.amount.abs(),
-    ),
-    leading: fraction(@leading_amount(), @amount + other.amount),
+// Adds the same place's share of the other operand. The total has the history of the one that
+// leads.
+pub inline fn Share.plus(self, later: Share) -> Share {
+  (leader, total) = (if later.outweighs(self) { later } else { self }, @amount + later.amount)
+  gross = @amount.abs() + later.amount.abs()
+  Share {
+    ..leader,
+    amount: total,
+    counted: fraction(@counted_amount() + later.counted_amount(), gross),
+    leading: fraction(leader.leading_amount(), total),
   }
 }
 
-// The same, where the other is a new rounding at that place.
-pub inline fn Addend.rounded_again(self, other: Addend) -> History {
-  larger = if other.outweighs(self) { other } else { self }
-  History {
-    ..larger.history,
-    counted: fraction(max(@counted_amount(), other.counted_amount()), @amount + other.amount),
-    leading: fraction(larger.leading_amount(), @amount + other.amount),
+// Adds a new rounding at the same place.
+pub inline fn Share.rounded_again(self, later: Share) -> Share {
+  (leader, total) = (if later.outweighs(self) { later } else { self }, @amount + later.amount)
+  Share {
+    ..leader,
+    amount: @grown_by(later.amount),
+    counted: fraction(max(@counted_amount(), later.counted_amount()), total),
+    leading: fraction(leader.leading_amount(), total),
   }
 }
 
-// Returns the history after a step that takes the share's amount from `before` to `after` times its
-// value's, and adds its suspects to the result's list. `most` is the most that the step can have
-// magnified any share by.
-pub inline fn History.passed(
+// Adds another place's share to a pool, which takes on its history if that's the larger.
+pub inline fn Share.pooling(self, other: Share) -> Share {
+  larger = if other.amount.abs() > @amount.abs() { other } else { self }
+  Share { ..larger, origin: @origin, amount: @grown_by(other.amount) }
+}
+
+// An amount that would make the share too large for a double is left out, and becomes untraced.
+inline fn Share.grown_by(self, amount: F64) -> F64 {
+  if (@amount + amount).is_finite() { @amount + amount } else { @amount }
+}
+
+// Returns the share after a step that takes its amount from `before` to `after` times its value's,
+// and adds its suspects to the result's list. `most` is the most that the step can have magnified
+// any share by.
+pub inline fn Share.passed(
   self,
   earlier: [Suspect],
   edit suspects: List<Suspect>,
   most: Magnification?,
   before: F64,
   after: F64,
-) -> History {
+) -> Share {
   claim suspects.size <= old suspects.size + max_suspects
 
   (old_size, new_size, first) = (before * @counted, after * @counted, u16(suspects.size))
-  var peak = @peak
-  if @is_forgiven(earlier, old_size) {
-    peak = earlier[@first].start
-  } else {
-    for at in @first..@end { suspects.push(earlier[at]) }
-  }
-
+  var peak = @peak, kept = earlier[@first..@end]
+  if @is_forgiven(kept, old_size) { (peak, kept) = (kept[0].start, kept[..0]) }
   if old_size > peak { peak = old_size }
   if most is some(whole) and new_size > peak {
     gain = min(whole.gain, gain_past(peak, old_size, new_size))
-    charge(edit suspects, first, Magnification { ..whole, gain }, peak)
+    add_charged(edit suspects, kept, Magnification { ..whole, gain }, peak)
     peak = new_size
+  } else {
+    for suspect in kept { suspects.push(suspect) }
   }
 
-  History { ..self, peak, first, end: u16(suspects.size) }
+  Share { ..self, peak, first, end: u16(suspects.size) }
 }
 
 // The gain of a step that takes a share past its peak. If it does little more than undo a dilution,
@@ -141,25 +164,34 @@ inline fn gain_past(peak: F64, old_size: F64, new_size: F64) -> F64 {
 //
 // It also has to have fallen to under half its peak. A loop that gains 1% in each pass leaves it
 // small for over a hundred passes, and would otherwise be forgiven after every one.
-inline fn History.is_forgiven(self, suspects: [Suspect], size: F64) -> Bool {
+inline fn Share.is_forgiven(self, own: [Suspect], size: F64) -> Bool {
+  earliest = own.first() else return false
   has_fallen = 2.0 * size < @peak
-  @first < @end
-    and has_fallen
-    and size < notable_factor * max(suspects[@first].start, unit_roundoff)
+  has_fallen and size < notable_factor * max(earliest.start, unit_roundoff)
 }
 
-// Adds a pass to the suspects from `first` on, which are one share's.
-inline fn charge(edit suspects: List<Suspect>, first: Size, pass: Magnification, peak: F64) {
-  for edit suspect in suspects[first..] {
-    if suspect.strongest_pass.step.site() != pass.step.site() { continue }
-    suspect.gain *= pass.gain
-    if pass.gain > suspect.strongest_pass.gain { suspect.strongest_pass = pass }
-    return
+// Adds one share's suspects to the list, with this pass charged to its place.
+inline fn add_charged(
+  edit suspects: List<Suspect>,
+  own: [Suspect],
+  pass: Magnification,
+  peak: F64,
+) {
+  var is_known = false
+  for suspect in own {
+    if suspect.strongest_pass.step.site() == pass.step.site() {
+      is_known = true
+      suspects.push(suspect.after(pass))
+    } else {
+      suspects.push(suspect)
+    }
   }
 
+  if is_known { return }
+
   // To make room, the earliest goes, unless it's the strongest.
-  if suspects.size - first >= max_suspects {
-    _ = suspects.remove(first + Int(suspects[first..].find_max_by(suspect => suspect.gain) == 0))
+  if own.size >= max_suspects {
+    _ = suspects.remove(suspects.size - own.size + Int(own.find_max_by(each => each.gain) == 0))
   }
 
   suspects.push(Suspect { strongest_pass: pass, gain: pass.gain, start: peak })
@@ -167,10 +199,9 @@ inline fn charge(edit suspects: List<Suspect>, first: Size, pass: Magnification,
 
 // Returns the strongest suspect, for a share whose amount is now `relative` times its value's. One
 // comes last if the value's growth has since undone its work. The gain is what's left of it.
-pub fn History.culprit(self, suspects: [Suspect], relative: F64) -> Magnification? {
-  size = relative * @counted
-  if @is_forgiven(suspects, size) { return none }
-  strongest =
-    try suspects[@first..@end].max_by(each => (size >= notable_factor * each.start, each.gain))
+pub fn Share.culprit(self, suspects: [Suspect], relative: F64) -> Magnification? {
+  (own, size) = (suspects[@first..@end], relative * @counted)
+  if @is_forgiven(own, size) { return none }
+  strongest = try own.max_by(each => (size >= notable_factor * each.start, each.gain))
   Magnification { ..strongest.strongest_pass, gain: min(strongest.gain, size / strongest.start) }
 }

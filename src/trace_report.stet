@@ -1,8 +1,8 @@
 // The report that `trace` prints.
 import math
 import ./accuracy
-import ./blame { Blame, Share }
-import ./culprits { Magnification, notable_factor }
+import ./blame { Blame }
+import ./culprits { Magnification, Share, notable_factor }
 import ./effects
 import ./evidence { Evidence, Incident, Trace }
 import ./layout { Layout }
