@@ -42,8 +42,8 @@ pub inline fn label_of(kind: Arithmetic, site: SiteId) -> u32 {
 
 // `first` and `second` are entries that had this one as their newer operand, or else 0. Since
 // entries are in order of age, finding a repeated run of operations reads memory in order.
-// A settled entry has no operands. Its `left` is the place of its blame, and its `right` is its
-// age.
+// A reading's operands are entry 0, which stands for nothing. A settled entry has no operands. Its
+// `left` is the place of its blame, and its `right` is its age.
 data Entry { label: u32 = settled, left: Id = 0, right: Id = 0, first: Id = 0, second: Id = 0 }
 
 inline fn Entry.is_for(self, wanted: u32, left: Id, right: Id) -> Bool {
@@ -343,9 +343,57 @@ pub fn Ledger.order(self, left: Id, right: Id, choice: Test) -> Int? {
 inline fn Ledger.lacks_blame(self, id: Id) -> Bool { id >= 0 and @entries[id].label != settled }
 
 // Counts the uses of the entries that led to these, and lists them with each after its operands.
+//
+// Each one's blame is held until its last use, so the order decides how many are held at once. The
+// passing ones go in the order that they were made. Following one total back at a time would hold
+// every term that it shares with another. A lasting one may be far older than its first use, and so
+// waits until then.
 fn Ledger.trace_back(edit self, wanted: [Id]) -> List<Id> {
   if @scratch.size < @entries.size { @scratch = List.filled(@entries.size, Scratch {}) }
-  var order = List<Id>(), stack = wanted.filter(id => @lacks_blame(id))
+  var order = List<Id>(), stack = List<Id>()
+  for id in reverse @passing_sources(wanted) {
+    Entry { left, right, .. } = @entries[id]
+    if @is_lasting_source(left) { @list_lasting(left, edit order, edit stack) }
+    if @is_lasting_source(right) { @list_lasting(right, edit order, edit stack) }
+    order.push(id)
+  }
+
+  for id in wanted {
+    if @is_lasting_source(id) { @list_lasting(id, edit order, edit stack) }
+  }
+
+  order
+}
+
+// Counts the uses of the passing entries that led to these, and lists them with the latest first.
+inline fn Ledger.passing_sources(edit self, wanted: [Id]) -> List<Id> {
+  var found = List<Id>(), unlisted = 0
+  for id in wanted { unlisted += Int(@count_passing_use(id)) }
+  for at in reverse @passing.start..max((wanted.max() else 0) + 1, @passing.start) {
+    if unlisted == 0 { break }
+    if @scratch[at].uses == 0 { continue }
+    found.push(i32(at))
+    Entry { left, right, .. } = @entries[at]
+    unlisted += Int(@count_passing_use(left)) + Int(@count_passing_use(right)) - 1
+  }
+
+  found
+}
+
+// Counts a use if it's of a passing entry that lacks blame, and returns true if that's its first.
+inline fn Ledger.count_passing_use(edit self, id: Id) -> Bool {
+  if not @is_passing(id) or not @lacks_blame(id) { return false }
+  @scratch[id].uses += 1
+  @scratch[id].uses == 1
+}
+
+inline fn Ledger.is_lasting_source(self, id: Id) -> Bool {
+  not @is_passing(id) and @lacks_blame(id)
+}
+
+// Counts a use of a lasting entry. If it's the first, it lists what led to the entry and then that.
+inline fn Ledger.list_lasting(edit self, used: Id, edit order: List<Id>, edit stack: List<Id>) {
+  stack.push(used)
   while stack.pop() is some(id) {
     decreases (@scratch.count(each => each.uses == 0), stack.size)
 
@@ -357,18 +405,11 @@ fn Ledger.trace_back(edit self, wanted: [Id]) -> List<Id> {
 
     @scratch[id].uses += 1
     if @scratch[id].uses > 1 { continue }
-    Entry { label: done, left, right, .. } = @entries[id]
-    if done % actions == reading {
-      order.push(id)
-      continue
-    }
-
+    Entry { left, right, .. } = @entries[id]
     stack.push(~id)
     if @lacks_blame(right) { stack.push(right) }
     if @lacks_blame(left) { stack.push(left) }
   }
-
-  order
 }
 
 // Returns the blame for each of these values, working it out for just the entries that led to them.

@@ -78,3 +78,21 @@ test "the room that's made can be filled" {
     ledger.is_passing(id) and ledger.pair(id).shadow == F64(at) + 0.5
   }
 }
+
+// Two totals share every term, and each term has a lasting operand and a passing one.
+test "blame is worked out in the order that it's needed, so that little is held at once" {
+  var ledger = Ledger.new(room), totals: List<Id> = [zero, zero], expected = List<Id>()
+  cells = List.filled_by(5, _ => read(edit ledger, "0.1", 0, true))
+  for cell in cells {
+    level = read(edit ledger, "0.7", 1)
+    _ = ledger.compute(:divide, label_of(:divide, 2), cell, level)  // Nothing wanted uses this.
+    term = ledger.compute(:multiply, label_of(:multiply, 3), cell, level).0
+    for edit total in totals {
+      total = ledger.compute(:add, label_of(:add, 4), total, term).0
+    }
+
+    expected.extend([level, cell, term, totals[0], totals[1]])
+  }
+
+  expect ledger.trace_back(totals) == expected
+}
