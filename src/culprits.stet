@@ -45,11 +45,6 @@ pub data Suspect {
   start: F64,  // the share's peak before the first of them
 }
 
-inline fn Suspect.after(self, pass: Magnification) -> Suspect {
-  strongest_pass = if pass.gain > @strongest_pass.gain { pass } else { @strongest_pass }
-  Suspect { ..self, strongest_pass, gain: @gain * pass.gain }
-}
-
 // This leaves room for the strongest so far, and for a loop in which seven take turns.
 pub const max_suspects = 8
 
@@ -140,13 +135,12 @@ pub inline fn Share.passed(
   (old_size, new_size, first) = (before * @counted, after * @counted, u16(suspects.size))
   var peak = @peak, kept = earlier[@first..@end]
   if @is_forgiven(kept, old_size) { (peak, kept) = (kept[0].start, kept[..0]) }
+  for suspect in kept { suspects.push(suspect) }
   if old_size > peak { peak = old_size }
   if most is some(whole) and new_size > peak {
     gain = min(whole.gain, gain_past(peak, old_size, new_size))
-    add_charged(edit suspects, kept, Magnification { ..whole, gain }, peak)
+    charge(edit suspects, kept, Magnification { ..whole, gain }, peak)
     peak = new_size
-  } else {
-    for suspect in kept { suspects.push(suspect) }
   }
 
   Share { ..self, peak, first, end: u16(suspects.size) }
@@ -170,28 +164,19 @@ inline fn Share.is_forgiven(self, own: [Suspect], size: F64) -> Bool {
   has_fallen and size < notable_factor * max(earliest.start, unit_roundoff)
 }
 
-// Adds one share's suspects to the list, with this pass charged to its place.
-inline fn add_charged(
-  edit suspects: List<Suspect>,
-  own: [Suspect],
-  pass: Magnification,
-  peak: F64,
-) {
-  var is_known = false
-  for suspect in own {
-    if suspect.strongest_pass.step.site() == pass.step.site() {
-      is_known = true
-      suspects.push(suspect.after(pass))
-    } else {
-      suspects.push(suspect)
-    }
+// Charges a pass to its place. The list ends with a copy of the share's `own` suspects.
+inline fn charge(edit suspects: List<Suspect>, own: [Suspect], pass: Magnification, peak: F64) {
+  (first, site) = (suspects.size - own.size, pass.step.site())
+  if own.find_where(each => each.strongest_pass.step.site() == site) is some(at) {
+    edit suspect = suspects[first + at]
+    suspect.gain = own[at].gain * pass.gain
+    if pass.gain > own[at].strongest_pass.gain { suspect.strongest_pass = pass }
+    return
   }
-
-  if is_known { return }
 
   // To make room, the earliest goes, unless it's the strongest.
   if own.size >= max_suspects {
-    _ = suspects.remove(suspects.size - own.size + Int(own.find_max_by(each => each.gain) == 0))
+    _ = suspects.remove(first + Int(own.find_max_by(each => each.gain) == 0))
   }
 
   suspects.push(Suspect { strongest_pass: pass, gain: pass.gain, start: peak })
