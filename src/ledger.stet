@@ -53,6 +53,10 @@ inline fn Entry.is_for(self, wanted: u32, left: Id, right: Id) -> Bool {
 // Only the entries that are being traced back have uses. Each has a home for its blame till then.
 data Scratch { uses: u32 = 0, home: u32 = 0 }
 
+// This many homes are enough for a few columns of a batch. Without them, a loop that settles often
+// would spend much of its time allocating.
+const max_homes = 256
+
 // The entries from `start` to `end`. It's full at `limit`, though there's a margin beyond that.
 type Book {
   start: Size,
@@ -91,6 +95,7 @@ pub type Ledger {
   pairs: List<Pair>,
   values: List<Wide>,
   scratch: List<Scratch> = [],
+  homes: List<Blame> = [],  // kept from the last search for blame, only for their memory
   lasting: Book,
   passing: Book,
   pub readonly margin: Size,
@@ -106,6 +111,7 @@ pub type Ledger {
   claim @lasting.is_within(@entries.size) and @passing.is_within(@entries.size)
   // The lasting book keeps a blame after its value is last used, but only so many.
   claim @lasting.blames.size <= 1 + @blame_room
+  claim @homes.size <= max_homes
 
 pub fn Ledger.new(room: Room) -> Ledger {
   claim result.passing_start() == spare_entries + room.lasting + room.margin
@@ -353,70 +359,66 @@ fn Ledger.trace_back(edit self, wanted: [Id]) -> List<Id> {
   var order = List<Id>(), stack = List<Id>()
   for id in reverse @passing_sources(wanted) {
     Entry { left, right, .. } = @entries[id]
-    if @is_lasting_source(left) { @list_lasting(left, edit order, edit stack) }
-    if @is_lasting_source(right) { @list_lasting(right, edit order, edit stack) }
+    @use_if_lasting(left, edit order, edit stack)
+    @use_if_lasting(right, edit order, edit stack)
     order.push(id)
   }
 
-  for id in wanted {
-    if @is_lasting_source(id) { @list_lasting(id, edit order, edit stack) }
-  }
-
+  for id in wanted { @use_if_lasting(id, edit order, edit stack) }
   order
+}
+
+// Returns true if this is the entry's first use.
+inline fn Ledger.count_use(edit self, id: Id) -> Bool {
+  @scratch[id].uses += 1
+  @scratch[id].uses == 1
 }
 
 // Counts the uses of the passing entries that led to these, and lists them with the latest first.
 inline fn Ledger.passing_sources(edit self, wanted: [Id]) -> List<Id> {
   var found = List<Id>(), unlisted = 0
-  for id in wanted { unlisted += Int(@count_passing_use(id)) }
+  for id in wanted { unlisted += Int(@use_if_passing(id)) }
   for at in reverse @passing.start..max((wanted.max() else 0) + 1, @passing.start) {
     if unlisted == 0 { break }
     if @scratch[at].uses == 0 { continue }
     found.push(i32(at))
     Entry { left, right, .. } = @entries[at]
-    unlisted += Int(@count_passing_use(left)) + Int(@count_passing_use(right)) - 1
+    unlisted += Int(@use_if_passing(left)) + Int(@use_if_passing(right)) - 1
   }
 
   found
 }
 
-// Counts a use if it's of a passing entry that lacks blame, and returns true if that's its first.
-inline fn Ledger.count_passing_use(edit self, id: Id) -> Bool {
-  if not @is_passing(id) or not @lacks_blame(id) { return false }
-  @scratch[id].uses += 1
-  @scratch[id].uses == 1
+// Returns true if it's the first use of a passing entry that lacks blame.
+inline fn Ledger.use_if_passing(edit self, id: Id) -> Bool {
+  @is_passing(id) and @lacks_blame(id) and @count_use(id)
 }
 
-inline fn Ledger.is_lasting_source(self, id: Id) -> Bool {
-  not @is_passing(id) and @lacks_blame(id)
-}
-
-// Counts a use of a lasting entry. If it's the first, it lists what led to the entry and then that.
-inline fn Ledger.list_lasting(edit self, used: Id, edit order: List<Id>, edit stack: List<Id>) {
-  stack.push(used)
+// At the first use of a lasting entry that lacks blame, this lists what led to it, and then it.
+inline fn Ledger.use_if_lasting(edit self, used: Id, edit order: List<Id>, edit stack: List<Id>) {
+  if @is_passing(used) or not @lacks_blame(used) or not @count_use(used) { return }
+  @stack_operands(used, edit stack)
   while stack.pop() is some(id) {
     decreases (@scratch.count(each => each.uses == 0), stack.size)
 
-    // An entry goes back on the stack with its bits flipped, to be listed after its operands.
-    if id < 0 {
-      order.push(~id)
-      continue
-    }
-
-    @scratch[id].uses += 1
-    if @scratch[id].uses > 1 { continue }
-    Entry { left, right, .. } = @entries[id]
-    stack.push(~id)
-    if @lacks_blame(right) { stack.push(right) }
-    if @lacks_blame(left) { stack.push(left) }
+    if id < 0 { order.push(~id) } else if @count_use(id) { @stack_operands(id, edit stack) }
   }
+}
+
+// The entry goes under them with its bits flipped, to be listed after them.
+inline fn Ledger.stack_operands(self, id: Id, edit stack: List<Id>) {
+  Entry { left, right, .. } = @entries[id]
+  stack.push(~id)
+  if @lacks_blame(right) { stack.push(right) }
+  if @lacks_blame(left) { stack.push(left) }
 }
 
 // Returns the blame for each of these values, working it out for just the entries that led to them.
 pub simd fn Ledger.blames(edit self, wanted: [Id]) -> List<Blame> {
   order = @trace_back(wanted)
   @traced = order.size
-  var held = List<Blame>(), vacant = List<u32>(), made = blame.empty()
+  var held = replace(edit @homes, []), made = blame.empty()
+  var vacant = List.filled_by(held.size, home => u32(held.size - 1 - home))
   for id in order {
     Entry { label: done, left, right, .. } = @entries[id]
     (site, action) = (done / actions, done % actions)
@@ -440,6 +442,7 @@ pub simd fn Ledger.blames(edit self, wanted: [Id]) -> List<Blame> {
 
   found = wanted.map(id => copy @blame_of(id, held))
   for id in wanted { @release(id, edit vacant) }
+  @homes = List.filled_by(min(held.size, max_homes), at => replace(edit held[at], blame.empty()))
   found
 }
 
