@@ -2,6 +2,7 @@
 import math
 import ./accuracy
 import ./blame { Blame }
+import ./machine { Effort }
 import ./program { SiteId }
 import ./shown { Shape }
 import ./wide { Wide }
@@ -32,8 +33,7 @@ pub data Trace {
   incidents: Map<SiteId, Incident>,
   close_calls: Set<SiteId>,  // the conditions that were too close for the shadow to call
   operations: Int,
-  steps: Int,
-  largest_table: Int,
+  effort: Effort,  // of the ordinary run
 }
 
 // Returns true if the shadow would have left the ordinary run's path.

@@ -8,7 +8,6 @@ import ./machine
 import ./mistake { Mistake }
 import ./program { Program, Site }
 import ./search { Measured, average }
-import ./shadow
 import ./shipyard
 import ./trial { Fleet, Limits, Resized, Trial }
 
@@ -158,9 +157,9 @@ fn hull_limits(program: Program, request: Request) -> Limits {
     fail on_hull(e, model, 1)
   }
 
-  steps = max(shadow.step_allowance(first.steps), request.least_steps)
+  steps = max(first.effort().step_allowance(), request.least_steps)
   if model is none { return Limits { steps } }
-  Limits { steps, table_cells: shadow.table_allowance(first.largest_table()) }
+  Limits { steps, table_cells: first.effort().table_allowance() }
 }
 
 // The hulls that can be measured on, if there are any. One is left out if a run doesn't finish on

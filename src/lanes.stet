@@ -6,7 +6,7 @@ part lane_batches
 
 import ./batch { Batch, Task, View }
 import ./layout { Grid }
-import ./machine { max_count }
+import ./machine { Effort, max_count }
 import ./notebook { Notebook }
 import ./plan { Access, Edge, Loop, Plan, Register, Work }
 import ./program { Address, Place, Program }
@@ -474,7 +474,7 @@ fn Run.recall(edit self, program: Program, found: notebook.Footprint, notes: Not
   true
 }
 
-pub data Outcome { figures: List<F64>, shapes: List<Shape>, steps: Int, largest_table: Int }
+pub data Outcome { figures: List<F64>, shapes: List<Shape>, effort: Effort }
 
 // `at_mark` is given each open and close, and returns the step to go on from.
 inline fn run_together(
@@ -516,8 +516,7 @@ inline fn run_together(
     Outcome {
       figures: shown_cells.map(cell => run.cells[cell][lane]),
       shapes: shown.shapes(program, run.grids),
-      steps,
-      largest_table,
+      effort: Effort { steps, largest_table },
     }
   })
 }

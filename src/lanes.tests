@@ -15,22 +15,16 @@ fn plain(program: Program, hulls: [Hull], max_steps: [Int]) -> List<Outcome>? {
     outcomes.push(Outcome {
       figures: last.figures(program),
       shapes: last.shapes(program),
-      steps: last.steps,
-      largest_table: last.largest_table(),
+      effort: last.effort(),
     })
   }
 
   outcomes
 }
 
-fn exactly(outcomes: List<Outcome>?) -> List<(List<u64>, List<Shape>, Int, Int)>? {
+fn exactly(outcomes: List<Outcome>?) -> List<(List<u64>, List<Shape>, Effort)>? {
   (try outcomes).map(
-    outcome => (
-      outcome.figures.map(x => x.bits()),
-      outcome.shapes,
-      outcome.steps,
-      outcome.largest_table,
-    )
+    outcome => (outcome.figures.map(x => x.bits()), outcome.shapes, outcome.effort)
   )
 }
 
@@ -42,7 +36,7 @@ fn expect_same(text: Str, hulls: [Hull], notes: Notes = notebook.empty<Row, Cost
   expected = plain(program, hulls, limits)
   expect exactly(run(program, crew, limits, notes)) == exactly(expected)
 
-  limits = (expected else return).map(outcome => outcome.steps)
+  limits = (expected else return).map(outcome => outcome.effort.steps)
   expect run(program, crew, limits, notes) is not none
   limits[hulls.size - 1] -= 1
   expect run(program, crew, limits, notes) is none

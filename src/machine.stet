@@ -124,8 +124,18 @@ pub fn start<N: Precision + Plain>(layout: Layout) -> Machine<N> {
 
 pub fn Machine.is_finished(self, program: Program) -> Bool { @next >= program.code.size }
 
-pub fn Machine.largest_table(self) -> Int {
-  @tables.map(extent => extent.rows * extent.columns).max() else 0
+// What a run took. An ordinary run's sets the limits on runs in wide floats, and of other forms.
+pub data Effort { steps: Int = 0, largest_table: Int = 0 }
+
+// Another precision or another form of a formula may need more passes of a `while`, or never stop.
+pub fn Effort.step_allowance(self) -> Int { 50 * @steps + 100_000 }
+
+// It may also size a table differently, and so use up memory that the ordinary run never needed.
+pub fn Effort.table_allowance(self) -> Int { 2 * @largest_table + 1_000_000 }
+
+pub fn Machine.effort(self) -> Effort {
+  largest_table = @tables.map(extent => extent.rows * extent.columns).max() else 0
+  Effort { steps: @steps, largest_table }
 }
 
 pub fn Machine.figures(self, program: Program) -> List<N> {

@@ -2,7 +2,7 @@ import ./compiler
 import ./hull
 import ./lanes
 import ./layout
-import ./machine
+import ./machine { Effort }
 import ./shadow
 import ./squad
 import ./wide { Wide }
@@ -37,7 +37,7 @@ fn is_changed_by(before: Str, after: Str) -> Bool {
   given = hull.parse(inputs)
   (crew, memory) = (squad.of([given]), layout.of(form, given))
   ([unchanged], notes) = lanes.run_noting(first, crew) else panic("it runs")
-  (_, wide_notes, _) = shadow.own_path_noting(first, layout.of(first, given), shadow.Effort {})
+  (_, wide_notes, _) = shadow.own_path_noting(first, layout.of(first, given), Effort {})
   expect original.contains(before)
   expect notes.known_loops(first).size == 1 and wide_notes.known_loops(first).size == 1
 
@@ -46,12 +46,10 @@ fn is_changed_by(before: Str, after: Str) -> Bool {
     lanes.Outcome {
       figures: plain.figures(form),
       shapes: plain.shapes(form),
-      steps: plain.steps,
-      largest_table: plain.largest_table(),
+      effort: plain.effort(),
     },
   ]
-  expect shadow.own_path(form, memory, shadow.Effort {}, wide_notes)
-    == finished_in_wide(form, memory)
+  expect shadow.own_path(form, memory, Effort {}, wide_notes) == finished_in_wide(form, memory)
   plain.figures(form) != unchanged.figures
 }
 
@@ -94,11 +92,11 @@ test is_changed_by {
 test "wide floats don't skip a loop whose one fraction differs, however slightly" {
   text = "r = 0  for i in 1..900 \{ r = r + term }  show r"
   first = compiler.compile("term = 0.1  {text}")
-  (_, notes, _) = shadow.own_path_noting(first, layout.of(first, hull.Hull {}), shadow.Effort {})
+  (_, notes, _) = shadow.own_path_noting(first, layout.of(first, hull.Hull {}), Effort {})
   form = compiler.compile("term = {each("0.3", "0.1 + 1e-150")}  {text}")
   memory = layout.of(form, hull.Hull {})
   expect notes.known_loops(form).size == 1
-  expect shadow.own_path(form, memory, shadow.Effort {}, notes) == finished_in_wide(form, memory)
+  expect shadow.own_path(form, memory, Effort {}, notes) == finished_in_wide(form, memory)
 }
 
 test "a loop that's run too often to keep its notes loses them, and the others keep theirs" {

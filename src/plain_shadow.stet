@@ -233,11 +233,11 @@ fn Shadow.evidence(self, at: Size, ordinary: [F64]) -> Evidence {
 
 pub fn follow(program: Program, layout: Layout) -> Trace {
   claim if succeeds {
-    machine.stops_after<F64>(program, layout, Int.max_value(), result.steps)
+    machine.stops_after<F64>(program, layout, Int.max_value(), result.effort.steps)
   }
 
   claim if succeeds {
-    machine.state_after<F64>(program, layout, result.steps) is some(last)
+    machine.state_after<F64>(program, layout, result.effort.steps) is some(last)
       and has_figures(result, last.shown_cells(program), last.cells)
   }
 
@@ -255,8 +255,7 @@ pub fn follow(program: Program, layout: Layout) -> Trace {
     incidents: shadow.incidents,
     close_calls: shadow.close_calls,
     operations: shadow.operations,
-    steps: finished.steps,
-    largest_table: finished.largest_table(),
+    effort: finished.effort(),
   }
 }
 

@@ -7,7 +7,7 @@
 import parallel
 import ./evidence { Evidence, Trace }
 import ./layout { Layout }
-import ./machine { Machine }
+import ./machine { Effort, Machine }
 import ./mistake { Mistake }
 import ./notebook
 import ./plan { Plan }
@@ -21,19 +21,6 @@ pub type OwnPath = finished(List<Wide>, List<Shape>) | failed(Mistake) | too_lon
 
 // The conditions that were too close to call on that path, however it ended.
 pub type CloseCalls = Set<SiteId>
-
-// What the ordinary run took, which sets the limits on a run in wide floats alone.
-pub data Effort { steps: Int = 0, largest_table: Int = 0 }
-
-fn effort_of(ordinary: Machine<F64>) -> Effort {
-  Effort { steps: ordinary.steps, largest_table: ordinary.largest_table() }
-}
-
-// Another precision or another form of a formula may need more passes of a `while`, or never stop.
-pub fn step_allowance(ordinary_steps: Int) -> Int { 50 * ordinary_steps + 100_000 }
-
-// It may also size a table differently, and so use up memory that the ordinary run never needed.
-pub fn table_allowance(largest_table: Int) -> Int { 2 * largest_table + 1_000_000 }
 
 // The runs wait for each other after each stretch of steps. Later ones are longer than this, since
 // the shadow goes at an uneven pace.
@@ -65,16 +52,16 @@ pub fn follow(
     decreases Int.max_value() - ordinary.steps
 
     steps = stretch + ordinary.steps / 2
-    goal = Effort { ..effort_of(ordinary), steps: ordinary.steps + steps }
+    goal = Effort { ..ordinary.effort(), steps: ordinary.steps + steps }
     _ = parallel.both_complete(
       () => escort.catch_up(program, goal),
       () => ordinary.advance(program, layout, steps),
     )
   }
 
-  escort.catch_up(program, effort_of(ordinary))
+  escort.catch_up(program, ordinary.effort())
   found = escort.findings(program, ordinary)
-  path = escort.own_path(program, layout, effort_of(ordinary))
+  path = escort.own_path(program, layout, ordinary.effort())
   (found, path, escort.alone?.close_calls else escort.shadow.close_calls)
 }
 
@@ -99,7 +86,7 @@ fn Escort.new(program: Program, layout: Layout, least_room: Size) -> Escort {
 fn Escort.catch_up(edit self, program: Program, goal: Effort) {
   if @has_shadow_failed { return }
   if edit @alone is some(other) and not @has_alone_failed {
-    other.max_table = table_allowance(goal.largest_table)
+    other.max_table = goal.table_allowance()
     (@has_shadow_failed, @has_alone_failed) = parallel.both_complete(
       () => fails_by(edit @shadow, program, @planned, goal.steps),
       () => fails_by(edit other, program, @planned, goal.steps),
@@ -130,8 +117,7 @@ fn Escort.findings(edit self, program: Program, ordinary: Machine<F64>) -> Trace
     incidents: @shadow.incidents,
     close_calls: @shadow.close_calls,
     operations: @shadow.operations(@planned),
-    steps: ordinary.steps,
-    largest_table: ordinary.largest_table(),
+    effort: ordinary.effort(),
   }
 }
 
@@ -161,8 +147,8 @@ fn Escort.own_path(edit self, program: Program, layout: Layout, ordinary: Effort
   claim terminates
 
   edit other = @alone else return none
-  other.max_table = table_allowance(ordinary.largest_table)
-  if @has_alone_failed or fails_by(edit other, program, @planned, step_allowance(ordinary.steps)) {
+  other.max_table = ordinary.table_allowance()
+  if @has_alone_failed or fails_by(edit other, program, @planned, ordinary.step_allowance()) {
     return failure(program, layout, ordinary)
   }
 
@@ -171,7 +157,7 @@ fn Escort.own_path(edit self, program: Program, layout: Layout, ordinary: Effort
 
 fn start_alone(planned: Plan, layout: Layout, ordinary: Effort) -> Tracer {
   var alone = tracer.start(planned, layout, false)
-  alone.max_table = table_allowance(ordinary.largest_table)
+  alone.max_table = ordinary.table_allowance()
   alone
 }
 
@@ -183,7 +169,7 @@ pub fn own_path_noting(
 ) -> (OwnPath, Notes, CloseCalls) {
   planned = plan.of(program, notebook.loops(program))
   var alone = start_alone(planned, layout, ordinary)
-  notes = alone.run_noting(program, planned, step_allowance(ordinary.steps)) catch _ {
+  notes = alone.run_noting(program, planned, ordinary.step_allowance()) catch _ {
     return (failure(program, layout, ordinary), no_notes(), alone.close_calls)
   }
 
@@ -196,7 +182,7 @@ pub fn no_notes() -> Notes { notebook.empty<tracer.Noted, Int>() }
 pub fn own_path(program: Program, layout: Layout, ordinary: Effort, notes: Notes) -> OwnPath {
   planned = plan.of(program, notes.known_loops(program))
   var alone = start_alone(planned, layout, ordinary)
-  alone.run_recalling(program, planned, step_allowance(ordinary.steps), notes) catch _ {
+  alone.run_recalling(program, planned, ordinary.step_allowance(), notes) catch _ {
     return failure(program, layout, ordinary)
   }
 
@@ -204,7 +190,7 @@ pub fn own_path(program: Program, layout: Layout, ordinary: Effort, notes: Notes
 }
 
 fn outcome(alone: Tracer, program: Program, planned: Plan, ordinary: Effort) -> OwnPath {
-  if alone.steps(planned) > step_allowance(ordinary.steps) { return :too_long }
+  if alone.steps(planned) > ordinary.step_allowance() { return :too_long }
   if alone.is_at_new_table(planned) { return :too_large }
   if not alone.is_finished(planned) { return :too_long }
   :finished(alone.wide_figures(program), alone.shapes(program))
@@ -212,9 +198,7 @@ fn outcome(alone: Tracer, program: Program, planned: Plan, ordinary: Effort) -> 
 
 // Says how a run that's alone failed. It may have been just past its allowance by then.
 fn failure(program: Program, layout: Layout, ordinary: Effort) -> OwnPath {
-  _ = machine.run<Wide>(program, layout, step_allowance(ordinary.steps)) catch e {
-    return :failed(e)
-  }
+  _ = machine.run<Wide>(program, layout, ordinary.step_allowance()) catch e { return :failed(e) }
 
   :too_long
 }

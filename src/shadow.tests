@@ -248,7 +248,7 @@ fn spelled_out(found: Trace) -> List<Text> {
 
   found.figures.map(figure => evidence_text(figure))
     + incidents
-    + ["{found.shapes} {found.operations} {found.steps} {found.largest_table}"]
+    + ["{found.shapes} {found.operations} {found.effort}"]
 }
 
 fn evidence_text(found: evidence.Evidence) -> Text {
@@ -256,8 +256,8 @@ fn evidence_text(found: evidence.Evidence) -> Text {
   "{found.ordinary.bits()} {found.shadow} {found.blame.shares} {culprits}"
 }
 
-fn plain_own_path(program: Program, memory: Layout, ordinary_steps: Int) -> OwnPath {
-  alone = machine.run<Wide>(program, memory, step_allowance(ordinary_steps)) catch e {
+fn plain_own_path(program: Program, memory: Layout, ordinary: Effort) -> OwnPath {
+  alone = machine.run<Wide>(program, memory, ordinary.step_allowance()) catch e {
     return :failed(e)
   }
 
@@ -294,9 +294,8 @@ fn expect_same_as_plain(text: Str, inputs: Hull, room: Size = tracer.usual_room)
 
   (found, path, own_close_calls) = follow(program, memory, room, stretch)
   expect spelled_out(found) == spelled_out(expected) and found.close_calls == expected.close_calls
-  expected_path = plain_own_path(program, memory, expected.steps)
-  effort = Effort { steps: expected.steps, largest_table: expected.largest_table }
-  expect own_path(program, memory, effort, no_notes()) == expected_path
+  expected_path = plain_own_path(program, memory, expected.effort)
+  expect own_path(program, memory, expected.effort, no_notes()) == expected_path
   if expected.has_parted() { expect path == expected_path } else { expect path is none }
   if expected_path is :finished(_, _) {
     expect own_close_calls == plain_close_calls(program, memory)
@@ -381,9 +380,9 @@ test "a form that skips the original's loops gets what plain wide floats do" (se
   inputs = samples.tangle_hull(edit rng)
   (first, second) = (compiler.compile(original), compiler.compile(form))
   (path, notes, _) = own_path_noting(first, layout.of(first, inputs), Effort {})
-  expect path == plain_own_path(first, layout.of(first, inputs), 0)
+  expect path == plain_own_path(first, layout.of(first, inputs), Effort {})
   memory = layout.of(second, inputs)
-  expect own_path(second, memory, Effort {}, notes) == plain_own_path(second, memory, 0)
+  expect own_path(second, memory, Effort {}, notes) == plain_own_path(second, memory, Effort {})
 }
 
 // Each pass recalls 100 values, which is more than the ledger's margin. Without settling, 600
@@ -415,7 +414,7 @@ test "a run that's alone is stopped at just the step that a plain one is" {
     compiler.compile("r = 0  for i in 1..33331 \{ r = r + 1 }  s = r  s = s  {extra}  show s")
   memory = layout.of(program, Hull {})
   (path, notes, _) = own_path_noting(program, memory, Effort {})
-  expect (path is :too_long) == (extra != "") and path == plain_own_path(program, memory, 0)
+  expect (path is :too_long) == (extra != "") and path == plain_own_path(program, memory, Effort {})
   expect own_path(program, memory, Effort {}, notes) == path
 }
 
@@ -520,7 +519,7 @@ fn own_path_with(tables: Str) -> Text {
   program = compiler.compile("k = 1e16 + 1 - 1e16  for i in 1..500 * (1 - k) \{}  {tables}  show k")
   memory = layout.of(program, Hull {})
   (found, path, _) = follow(program, memory, stretch: 37)
-  effort = Effort { steps: found.steps, largest_table: found.largest_table }
+  effort = found.effort
   expect path == own_path_noting(program, memory, effort).0
   expect path == own_path(program, memory, effort, no_notes())
   match path {
@@ -554,7 +553,7 @@ fn on_own_paths(text: Str) -> List<F64> {
     parted else OwnPath.finished([found.figures[0].shadow], []),
     own_path_noting(program, memory, Effort {}).0,
     own_path(program, memory, Effort {}, no_notes()),
-    plain_own_path(program, memory, 0),
+    plain_own_path(program, memory, Effort {}),
   ]
   paths.map(path => {
     :finished(figures, _) = path else panic("it ends")

@@ -7,11 +7,11 @@ import ./evidence { Evidence }
 import ./hull { Hull }
 import ./lanes
 import ./layout
-import ./machine
+import ./machine { Effort }
 import ./notebook
 import ./numeral
 import ./program { Program }
-import ./shadow { CloseCalls, Effort }
+import ./shadow { CloseCalls }
 import ./shown { Shape }
 import ./squad { Squad }
 import ./tracer
@@ -110,8 +110,14 @@ pub fn prepare(original: Program, hull: Hull, limits: Limits = Limits {}) -> Tri
     lines.add_all(shared)
   }
 
-  effort = Effort { steps: found.steps, largest_table: found.largest_table }
-  Trial { hull, figures, shapes: found.shapes, effort, notes: shadow.no_notes(), close_calls }
+  Trial {
+    hull,
+    figures,
+    shapes: found.shapes,
+    effort: found.effort,
+    notes: shadow.no_notes(),
+    close_calls,
+  }
 }
 
 fn blamed_lines(program: Program, evidence: Evidence) -> Set<Int> {
@@ -185,7 +191,7 @@ pub fn Fleet.surveyed(original: Program, hulls: [Hull], limits: Limits = Limits 
 
 fn survey(original: Program, hull: Hull, ordinary: lanes.Outcome) -> Trial? {
   memory = layout.of(original, hull) catch _ { panic("the original has run on this hull") }
-  effort = Effort { steps: ordinary.steps, largest_table: ordinary.largest_table }
+  effort = ordinary.effort
   (:finished(truths, shapes), notes, close_calls) =
     shadow.own_path_noting(original, memory, effort) else return none
   if shapes != ordinary.shapes { fail Resized {} }
@@ -233,8 +239,9 @@ pub fn Fleet.digits(self, program: Program, may_skip: Bool = true) -> List<List<
   no_notes = notebook.empty<squad.Row, lanes.Cost>()
   for (crew, notes) in @squads {
     trials = @trials[digits.size..digits.size + crew.hulls.size]
-    limits = trials.map(each => shadow.step_allowance(each.effort.steps))
-    max_table = shadow.table_allowance(trials.map(each => each.effort.largest_table).max() else 0)
+    limits = trials.map(each => each.effort.step_allowance())
+    max_table =
+      trials.map(each => each.effort.table_allowance()).max() else panic("a squad has a hull")
     usable = if may_skip { notes } else { no_notes }
     for lane, outcome in try lanes.run(program, crew, limits, usable, max_table) {
       digits.push(try trials[lane].digits(outcome))
