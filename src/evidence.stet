@@ -3,6 +3,7 @@ import math
 import ./accuracy
 import ./blame { Blame }
 import ./machine { Effort }
+import ./mistake { Mistake }
 import ./program { SiteId }
 import ./shown { Shape }
 import ./wide { Wide }
@@ -27,11 +28,15 @@ pub type Parting =
 // A site where the two runs disagreed about more than digits. Only the first time is described.
 pub data Incident { parting: Parting, evidence: Evidence, times: Int = 1 }
 
+// The conditions that were too close for the shadow to call, on one path through a formula.
+pub type CloseCalls = Set<SiteId>
+
+// What the shadow finds on the ordinary run's path.
 pub data Trace {
   figures: List<Evidence>,  // with one for each cell of a table
   shapes: List<Shape>,
   incidents: Map<SiteId, Incident>,
-  close_calls: Set<SiteId>,  // the conditions that were too close for the shadow to call
+  close_calls: CloseCalls,
   operations: Int,
   effort: Effort,  // of the ordinary run
 }
@@ -40,6 +45,12 @@ pub data Trace {
 pub fn Trace.has_parted(self) -> Bool {
   @incidents.any((_, incident) => incident.parting is :branch(_) | :count)
 }
+
+// What wide floats find when they take their own branches. They may meet close calls however it
+// ends.
+pub data OwnPath { ending: Ending, close_calls: CloseCalls }
+
+pub type Ending = finished(List<Wide>, List<Shape>) | failed(Mistake) | too_long | too_large
 
 // The trace has just these ordinary figures, bit for bit.
 pub spec fn Trace.has_figures(self, values: [F64]) -> Bool {

@@ -1,4 +1,5 @@
 import ./compiler
+import ./evidence
 import ./hull
 import ./lanes
 import ./layout
@@ -25,7 +26,7 @@ const original = """
 
 const inputs = "p = 0.01  q = 0.02  table x = [0.1, 0.2, 0.3]  table y = [0.7, 0.8, 0.9]"
 
-fn finished_in_wide(form: Program, memory: layout.Layout) -> shadow.OwnPath {
+fn finished_in_wide(form: Program, memory: layout.Layout) -> evidence.Ending {
   last = machine.run<Wide>(form, memory)
   :finished(last.figures(form), last.shapes(form))
 }
@@ -37,7 +38,7 @@ fn is_changed_by(before: Str, after: Str) -> Bool {
   given = hull.parse(inputs)
   (crew, memory) = (squad.of([given]), layout.of(form, given))
   ([unchanged], notes) = lanes.run_noting(first, crew) else panic("it runs")
-  (_, wide_notes, _) = shadow.own_path_noting(first, layout.of(first, given), Effort {})
+  (_, wide_notes) = shadow.own_path_noting(first, layout.of(first, given), Effort {})
   expect original.contains(before)
   expect notes.known_loops(first).size == 1 and wide_notes.known_loops(first).size == 1
 
@@ -49,7 +50,7 @@ fn is_changed_by(before: Str, after: Str) -> Bool {
       effort: plain.effort(),
     },
   ]
-  expect shadow.own_path(form, memory, Effort {}, wide_notes) == finished_in_wide(form, memory)
+  expect shadow.own_ending(form, memory, Effort {}, wide_notes) == finished_in_wide(form, memory)
   plain.figures(form) != unchanged.figures
 }
 
@@ -92,11 +93,11 @@ test is_changed_by {
 test "wide floats don't skip a loop whose one fraction differs, however slightly" {
   text = "r = 0  for i in 1..900 \{ r = r + term }  show r"
   first = compiler.compile("term = 0.1  {text}")
-  (_, notes, _) = shadow.own_path_noting(first, layout.of(first, hull.Hull {}), Effort {})
+  (_, notes) = shadow.own_path_noting(first, layout.of(first, hull.Hull {}), Effort {})
   form = compiler.compile("term = {each("0.3", "0.1 + 1e-150")}  {text}")
   memory = layout.of(form, hull.Hull {})
   expect notes.known_loops(form).size == 1
-  expect shadow.own_path(form, memory, Effort {}, notes) == finished_in_wide(form, memory)
+  expect shadow.own_ending(form, memory, Effort {}, notes) == finished_in_wide(form, memory)
 }
 
 test "a loop that's run too often to keep its notes loses them, and the others keep theirs" {

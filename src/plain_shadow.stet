@@ -4,7 +4,7 @@
 // The shadow stays on the ordinary run's path, and only ever reads that run's memory.
 import ./blame { Blame }
 import ./culprits { Magnification }
-import ./evidence { Evidence, Incident, Parting, Trace }
+import ./evidence { CloseCalls, Evidence, Incident, Parting, Trace }
 import ./layout { Layout }
 import ./machine { Event, Precision }
 import ./program { Arithmetic, Count, Operation, Program, SiteId, Test }
@@ -20,7 +20,7 @@ type Shadow {
   scratch: Blame = blame.empty(),
   operations: Int = 0,
   incidents: Map<SiteId, Incident> = Map(),
-  close_calls: Set<SiteId> = Set(),
+  close_calls: CloseCalls = Set(),
 }
 
 fn Shadow.new(layout: Layout) -> Shadow {

@@ -5,28 +5,20 @@
 // The ordinary run is the plain machine's, beside it on a core of its own. It alone decides
 // the figures, any mistake and when a trace ends.
 import parallel
-import ./evidence { Evidence, Trace }
+import ./evidence { Ending, Evidence, OwnPath, Trace }
 import ./layout { Layout }
 import ./machine { Effort, Machine }
-import ./mistake { Mistake }
 import ./notebook
 import ./plan { Plan }
-import ./program { Program, SiteId }
-import ./shown { Shape }
+import ./program { Program }
 import ./tracer { Notes, Tracer }
 import ./wide { Wide }
-
-// The figures that wide floats reach when they choose their own branches.
-pub type OwnPath = finished(List<Wide>, List<Shape>) | failed(Mistake) | too_long | too_large
-
-// The conditions that were too close to call on that path, however it ended.
-pub type CloseCalls = Set<SiteId>
 
 // The runs wait for each other after each stretch of steps. Later ones are longer than this, since
 // the shadow goes at an uneven pace.
 const usual_stretch = 1 << 18
 
-// Also returns the shadow's own path, if that isn't the ordinary one, and its close calls.
+// Also returns the shadow's own path, if that isn't the ordinary one.
 //
 // It ends once the ordinary run has, since each of the escort's jobs is proved to end. Stet can't
 // claim that of a function which uses two cores and may panic, so the claims are on those jobs.
@@ -35,7 +27,7 @@ pub fn follow(
   layout: Layout,
   least_room: Size = tracer.usual_room,
   stretch: Size = usual_stretch,
-) -> (Trace, OwnPath?, CloseCalls) {
+) -> (Trace, OwnPath?) {
   require stretch > 0
 
   claim if succeeds and machine.run<F64>(program, layout) returns plain {
@@ -61,8 +53,7 @@ pub fn follow(
 
   escort.catch_up(program, ordinary.effort())
   found = escort.findings(program, ordinary)
-  path = escort.own_path(program, layout, ordinary.effort())
-  (found, path, escort.alone?.close_calls else escort.shadow.close_calls)
+  (found, escort.own_path(program, layout, ordinary.effort()))
 }
 
 // The runs in wide floats that go along with an ordinary one.
@@ -148,11 +139,15 @@ fn Escort.own_path(edit self, program: Program, layout: Layout, ordinary: Effort
 
   edit other = @alone else return none
   other.max_table = ordinary.table_allowance()
-  if @has_alone_failed or fails_by(edit other, program, @planned, ordinary.step_allowance()) {
-    return failure(program, layout, ordinary)
+  has_failed =
+    @has_alone_failed or fails_by(edit other, program, @planned, ordinary.step_allowance())
+  ending = if has_failed {
+    failure(program, layout, ordinary)
+  } else {
+    ending_of(other, program, @planned, ordinary)
   }
 
-  outcome(other, program, @planned, ordinary)
+  OwnPath { ending, close_calls: other.close_calls }
 }
 
 fn start_alone(planned: Plan, layout: Layout, ordinary: Effort) -> Tracer {
@@ -161,35 +156,34 @@ fn start_alone(planned: Plan, layout: Layout, ordinary: Effort) -> Tracer {
   alone
 }
 
-// Runs wide floats alone from the start, and takes notes for `own_path`.
-pub fn own_path_noting(
-  program: Program,
-  layout: Layout,
-  ordinary: Effort,
-) -> (OwnPath, Notes, CloseCalls) {
+// Runs wide floats alone from the start, and takes notes for `own_ending`.
+pub fn own_path_noting(program: Program, layout: Layout, ordinary: Effort) -> (OwnPath, Notes) {
   planned = plan.of(program, notebook.loops(program))
   var alone = start_alone(planned, layout, ordinary)
   notes = alone.run_noting(program, planned, ordinary.step_allowance()) catch _ {
-    return (failure(program, layout, ordinary), no_notes(), alone.close_calls)
+    ending = failure(program, layout, ordinary)
+    return (OwnPath { ending, close_calls: alone.close_calls }, no_notes())
   }
 
-  (outcome(alone, program, planned, ordinary), notes, alone.close_calls)
+  ending = ending_of(alone, program, planned, ordinary)
+  (OwnPath { ending, close_calls: alone.close_calls }, notes)
 }
 
 pub fn no_notes() -> Notes { notebook.empty<tracer.Noted, Int>() }
 
-// Runs wide floats alone from the start. The notes have to be from the same hull.
-pub fn own_path(program: Program, layout: Layout, ordinary: Effort, notes: Notes) -> OwnPath {
+// Runs wide floats alone from the start. It skips the loops that it has notes of, and so can't list
+// the close calls. The notes have to be from the same hull.
+pub fn own_ending(program: Program, layout: Layout, ordinary: Effort, notes: Notes) -> Ending {
   planned = plan.of(program, notes.known_loops(program))
   var alone = start_alone(planned, layout, ordinary)
   alone.run_recalling(program, planned, ordinary.step_allowance(), notes) catch _ {
     return failure(program, layout, ordinary)
   }
 
-  outcome(alone, program, planned, ordinary)
+  ending_of(alone, program, planned, ordinary)
 }
 
-fn outcome(alone: Tracer, program: Program, planned: Plan, ordinary: Effort) -> OwnPath {
+fn ending_of(alone: Tracer, program: Program, planned: Plan, ordinary: Effort) -> Ending {
   if alone.steps(planned) > ordinary.step_allowance() { return :too_long }
   if alone.is_at_new_table(planned) { return :too_large }
   if not alone.is_finished(planned) { return :too_long }
@@ -197,8 +191,7 @@ fn outcome(alone: Tracer, program: Program, planned: Plan, ordinary: Effort) -> 
 }
 
 // Says how a run that's alone failed. It may have been just past its allowance by then.
-fn failure(program: Program, layout: Layout, ordinary: Effort) -> OwnPath {
+fn failure(program: Program, layout: Layout, ordinary: Effort) -> Ending {
   _ = machine.run<Wide>(program, layout, ordinary.step_allowance()) catch e { return :failed(e) }
-
   :too_long
 }

@@ -1,6 +1,7 @@
 import random
 import tasks
 import ./compiler
+import ./evidence { CloseCalls }
 import ./hull { Hull }
 import ./machine { Precision }
 import ./plain_shadow
@@ -256,7 +257,7 @@ fn evidence_text(found: evidence.Evidence) -> Text {
   "{found.ordinary.bits()} {found.shadow} {found.blame.shares} {culprits}"
 }
 
-fn plain_own_path(program: Program, memory: Layout, ordinary: Effort) -> OwnPath {
+fn plain_ending(program: Program, memory: Layout, ordinary: Effort) -> Ending {
   alone = machine.run<Wide>(program, memory, ordinary.step_allowance()) catch e {
     return :failed(e)
   }
@@ -292,13 +293,13 @@ fn expect_same_as_plain(text: Str, inputs: Hull, room: Size = tracer.usual_room)
     panic("only the plain shadow failed")
   }
 
-  (found, path, own_close_calls) = follow(program, memory, room, stretch)
+  (found, path) = follow(program, memory, room, stretch)
   expect spelled_out(found) == spelled_out(expected) and found.close_calls == expected.close_calls
-  expected_path = plain_own_path(program, memory, expected.effort)
-  expect own_path(program, memory, expected.effort, no_notes()) == expected_path
-  if expected.has_parted() { expect path == expected_path } else { expect path is none }
-  if expected_path is :finished(_, _) {
-    expect own_close_calls == plain_close_calls(program, memory)
+  expected_ending = plain_ending(program, memory, expected.effort)
+  expect own_ending(program, memory, expected.effort, no_notes()) == expected_ending
+  if expected.has_parted() { expect path?.ending == expected_ending } else { expect path is none }
+  if expected_ending is :finished(_, _) {
+    expect (path?.close_calls else found.close_calls) == plain_close_calls(program, memory)
   }
 }
 
@@ -379,10 +380,10 @@ test "a form that skips the original's loops gets what plain wide floats do" (se
   (original, form) = samples.tangle_and_form(edit rng)
   inputs = samples.tangle_hull(edit rng)
   (first, second) = (compiler.compile(original), compiler.compile(form))
-  (path, notes, _) = own_path_noting(first, layout.of(first, inputs), Effort {})
-  expect path == plain_own_path(first, layout.of(first, inputs), Effort {})
+  (path, notes) = own_path_noting(first, layout.of(first, inputs), Effort {})
+  expect path.ending == plain_ending(first, layout.of(first, inputs), Effort {})
   memory = layout.of(second, inputs)
-  expect own_path(second, memory, Effort {}, notes) == plain_own_path(second, memory, Effort {})
+  expect own_ending(second, memory, Effort {}, notes) == plain_ending(second, memory, Effort {})
 }
 
 // Each pass recalls 100 values, which is more than the ledger's margin. Without settling, 600
@@ -398,13 +399,13 @@ test "a loop that's skipped again and again takes no more memory" {
     r = t[1] + t[100]  show r
     """
   (first, form) = (compiler.compile(text), compiler.compile(text.replace("1..3 ", "1..600 ")))
-  (expected, notes, _) = own_path_noting(first, layout.of(first, Hull {}), Effort {})
-  expect expected is :finished(_, _) and notes.known_loops(form).size == 2
+  (expected, notes) = own_path_noting(first, layout.of(first, Hull {}), Effort {})
+  expect expected.ending is :finished(_, _) and notes.known_loops(form).size == 2
   found = tasks.isolated(
     limits: tasks.Limits { memory: 1 << 20 },
-    () => own_path(form, layout.of(form, Hull {}), Effort { steps: 1 << 20 }, notes),
+    () => own_ending(form, layout.of(form, Hull {}), Effort { steps: 1 << 20 }, notes),
   )
-  expect found == expected
+  expect found == expected.ending
 }
 
 // The loop takes three steps a pass, and the rest of the formula takes seven.
@@ -413,9 +414,10 @@ test "a run that's alone is stopped at just the step that a plain one is" {
   program =
     compiler.compile("r = 0  for i in 1..33331 \{ r = r + 1 }  s = r  s = s  {extra}  show s")
   memory = layout.of(program, Hull {})
-  (path, notes, _) = own_path_noting(program, memory, Effort {})
-  expect (path is :too_long) == (extra != "") and path == plain_own_path(program, memory, Effort {})
-  expect own_path(program, memory, Effort {}, notes) == path
+  (path, notes) = own_path_noting(program, memory, Effort {})
+  expect (path.ending is :too_long) == (extra != "")
+    and path.ending == plain_ending(program, memory, Effort {})
+  expect own_ending(program, memory, Effort {}, notes) == path.ending
 }
 
 test "batches of passes are traced as the plain shadow traces them" (seed: u64, is_cramped: Bool) {
@@ -518,11 +520,11 @@ test "close branches are told of, in batches and singly" {
 fn own_path_with(tables: Str) -> Text {
   program = compiler.compile("k = 1e16 + 1 - 1e16  for i in 1..500 * (1 - k) \{}  {tables}  show k")
   memory = layout.of(program, Hull {})
-  (found, path, _) = follow(program, memory, stretch: 37)
+  (found, path) = follow(program, memory, stretch: 37)
   effort = found.effort
   expect path == own_path_noting(program, memory, effort).0
-  expect path == own_path(program, memory, effort, no_notes())
-  match path {
+  expect path?.ending == own_ending(program, memory, effort, no_notes())
+  match path?.ending {
     some(:finished(_, _)) => "finished"
     some(:too_large) => "too large"
     else => "neither"
@@ -548,15 +550,15 @@ test "the shadow's own path can't take far more memory than the ordinary run" {
 fn on_own_paths(text: Str) -> List<F64> {
   program = compiler.compile(text)
   memory = layout.of(program, Hull {})
-  (found, parted, _) = follow(program, memory)
-  paths = [
-    parted else OwnPath.finished([found.figures[0].shadow], []),
-    own_path_noting(program, memory, Effort {}).0,
-    own_path(program, memory, Effort {}, no_notes()),
-    plain_own_path(program, memory, Effort {}),
+  (found, parted) = follow(program, memory)
+  endings = [
+    parted?.ending else Ending.finished([found.figures[0].shadow], []),
+    own_path_noting(program, memory, Effort {}).0.ending,
+    own_ending(program, memory, Effort {}, no_notes()),
+    plain_ending(program, memory, Effort {}),
   ]
-  paths.map(path => {
-    :finished(figures, _) = path else panic("it ends")
+  endings.map(ending => {
+    :finished(figures, _) = ending else panic("it ends")
     figures[0].to_float()
   })
 }

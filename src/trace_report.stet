@@ -4,11 +4,11 @@ import ./accuracy
 import ./blame { Blame }
 import ./culprits { Magnification, Share, notable_factor }
 import ./effects
-import ./evidence { Evidence, Incident, Trace }
+import ./evidence { Ending, Evidence, Incident, Trace }
 import ./layout { Layout }
 import ./machine
 import ./program { Program, Site, SiteId }
-import ./shadow { OwnPath }
+import ./shadow
 import ./shown { Shape }
 import ./wide { Wide }
 import ./wording { percent, quoted, rough, wide_number }
@@ -37,8 +37,9 @@ pub fn write(program: Program, layout: Layout) -> Text {
 
   claim if machine.run<F64>(program, layout) fails problem { fails own and own == problem }
 
-  (found, own_path, own_close_calls) = shadow.follow(program, layout)
-  (labels, comments) = (shown.labels(program, found.shapes), commentary(program, found, own_path))
+  (found, own_path) = shadow.follow(program, layout)
+  labels = shown.labels(program, found.shapes)
+  comments = commentary(program, found, own_path?.ending)
   var out = ""
   for at, evidence in found.figures {
     invariant every earlier in 0..at {
@@ -50,28 +51,29 @@ pub fn write(program: Program, layout: Layout) -> Text {
     out.add(comments[at])
   }
 
-  if own_path is some(path) { out.add(other_sizes(program, found, path)) }
-  out.add(ending(program, found, program.sites_among(found.close_calls.union(own_close_calls))))
+  if own_path is some(path) { out.add(other_sizes(program, found, path.ending)) }
+  close_calls = found.close_calls.union(own_path?.close_calls else Set())
+  out.add(ending(program, found, program.sites_among(close_calls)))
   out
 }
 
 // Returns what's said below each value's line.
-fn commentary(program: Program, found: Trace, own_path: OwnPath?) -> List<Text> {
+fn commentary(program: Program, found: Trace, own_ending: Ending?) -> List<Text> {
   claim terminates
 
-  own_spans = if own_path is some(:finished(_, shapes)) { shown.spans(shapes) } else { [] }
+  own_spans = if own_ending is some(:finished(_, shapes)) { shown.spans(shapes) } else { [] }
   var comments = List<Text>()
   for figure, (start, end) in shown.spans(found.shapes) {
     cells = found.figures[start..end]
     explained = least_accurate(cells)
-    is_resized = own_path is some(:finished(_, shapes)) and shapes[figure] != found.shapes[figure]
+    is_resized = own_ending is some(:finished(_, shapes)) and shapes[figure] != found.shapes[figure]
     for at, evidence in cells {
       var out = ""
-      if own_path is some(path) and not is_resized {
-        outcome = if path is :finished(values, _) {
+      if own_ending is some(own) and not is_resized {
+        outcome = if own is :finished(values, _) {
           "gives {agreement(evidence.ordinary, values[own_spans[figure].0 + at])}"
         } else {
-          stoppage(path)
+          stoppage(own)
         }
 
         out.add("  Taking its own branches, the shadow {outcome}.\n")
@@ -108,18 +110,19 @@ fn verdict(program: Program, found: Trace, evidence: Evidence, may_explain: Bool
 }
 
 // Says what no value's own comment could, since it has no partner on the shadow's own path.
-fn other_sizes(program: Program, found: Trace, path: OwnPath) -> Text {
+fn other_sizes(program: Program, found: Trace, own: Ending) -> Text {
   claim terminates
 
   opening = "Taking its own branches, the shadow"
-  :finished(_, shapes) = path
-    else return if found.figures.is_empty() { "{opening} {stoppage(path)}.\n\n" } else { "" }
+  :finished(_, shapes) = own
+    else return if found.figures.is_empty() { "{opening} {stoppage(own)}.\n\n" } else { "" }
   var out = ""
   for at, figure in program.figures {
     if shapes[at] == found.shapes[at] { continue }
-    (own, ordinary) = (size_text(shapes[at], figure.rank), size_text(found.shapes[at], figure.rank))
+    its = size_text(shapes[at], figure.rank)
+    ordinary = size_text(found.shapes[at], figure.rank)
     out.add(
-      "{opening} gives `{figure.name}` another size: {own}, where the ordinary run has {ordinary}.\n\n"
+      "{opening} gives `{figure.name}` another size: {its}, where the ordinary run has {ordinary}.\n\n"
     )
   }
 
@@ -170,8 +173,8 @@ fn agreement(ordinary: F64, truth: Wide) -> Text {
   "{wide_number(truth)}: {digits} of 16 digits agree (relative error {error})"
 }
 
-fn stoppage(path: OwnPath) -> Text {
-  match path {
+fn stoppage(own: Ending) -> Text {
+  match own {
     :finished(_, _) => panic("it wasn't stopped")
     :failed(mistake) => "stops at line {mistake.line}: {mistake.message}"
     :too_long => "runs far longer than the ordinary run did, and was stopped"

@@ -6,7 +6,7 @@ part tracer_upkeep
 
 import ./batch { Batch, Task, View, Way }
 import ./blame
-import ./evidence { Evidence, Incident, Parting }
+import ./evidence { CloseCalls, Evidence, Incident, Parting }
 import ./layout { Grid, Layout }
 import ./ledger { Id, Ledger, Room }
 import ./liveness
@@ -56,7 +56,7 @@ pub type Tracer {
   columns_start: Size = 0,
   position: Position = Position {},
   pub readonly incidents: Map<SiteId, Incident> = Map(),
-  pub readonly close_calls: Set<SiteId> = Set(),  // the conditions that were too close to call
+  pub readonly close_calls: CloseCalls = Set(),
   parting: Box<Tracer>? = none,  // a run that goes on alone from where the shadow first differed
   has_parted: Bool = false,
   pub max_table: Int = Int.max_value(),  // it waits rather than make a table with more cells

@@ -3,7 +3,7 @@
 import parallel
 import ./accuracy
 import ./blame
-import ./evidence { Evidence }
+import ./evidence { CloseCalls, Evidence }
 import ./hull { Hull }
 import ./lanes
 import ./layout
@@ -11,7 +11,7 @@ import ./machine { Effort }
 import ./notebook
 import ./numeral
 import ./program { Program }
-import ./shadow { CloseCalls }
+import ./shadow
 import ./shown { Shape }
 import ./squad { Squad }
 import ./tracer
@@ -74,7 +74,7 @@ pub data Trial {
   shapes: List<Shape>,
   effort: Effort,
   notes: tracer.Notes,
-  close_calls: CloseCalls,
+  close_calls: CloseCalls,  // on the path that gave its truths
 }
 
 // The most that the original's ordinary run may take on one hull.
@@ -88,10 +88,10 @@ pub type Resized {}
 pub fn prepare(original: Program, hull: Hull, limits: Limits = Limits {}) -> Trial? {
   memory = layout.of(original, hull)
   if not machine.finishes_within(original, memory, limits.steps, limits.table_cells) { return none }
-  (found, own_path, close_calls) = shadow.follow(original, memory)
+  (found, own_path) = shadow.follow(original, memory)
   var truths = found.figures.map(figure => figure.shadow)
   if own_path is some(path) {
-    :finished(figures, shapes) = path else return none
+    :finished(figures, shapes) = path.ending else return none
     if shapes != found.shapes { fail Resized {} }
     truths = figures
   }
@@ -116,7 +116,7 @@ pub fn prepare(original: Program, hull: Hull, limits: Limits = Limits {}) -> Tri
     shapes: found.shapes,
     effort: found.effort,
     notes: shadow.no_notes(),
-    close_calls,
+    close_calls: own_path?.close_calls else found.close_calls,
   }
 }
 
@@ -192,11 +192,11 @@ pub fn Fleet.surveyed(original: Program, hulls: [Hull], limits: Limits = Limits 
 fn survey(original: Program, hull: Hull, ordinary: lanes.Outcome) -> Trial? {
   memory = layout.of(original, hull) catch _ { panic("the original has run on this hull") }
   effort = ordinary.effort
-  (:finished(truths, shapes), notes, close_calls) =
-    shadow.own_path_noting(original, memory, effort) else return none
+  (path, notes) = shadow.own_path_noting(original, memory, effort)
+  :finished(truths, shapes) = path.ending else return none
   if shapes != ordinary.shapes { fail Resized {} }
   figures = figures_of(shapes, at => Cell { truth: truths[at], ordinary: ordinary.figures[at] })
-  Trial { hull, figures, shapes, effort, notes, close_calls }
+  Trial { hull, figures, shapes, effort, notes, close_calls: path.close_calls }
 }
 
 pub fn Fleet.original_digits(self) -> List<List<F64>> {
@@ -274,7 +274,7 @@ fn Trial.confirms(self, program: Program, may_skip: Bool = true) -> Bool {
   memory = layout.of(program, @hull) catch _ { return false }
   no_notes = shadow.no_notes()
   notes = if may_skip { @notes } else { no_notes }
-  :finished(values, shapes) = shadow.own_path(program, memory, @effort, notes) else return false
+  :finished(values, shapes) = shadow.own_ending(program, memory, @effort, notes) else return false
   shapes == @shapes and every figure, span in shown.spans(shapes) {
     every at, cell in @figures[figure].cells { cell.is_matched_by(values[span.0 + at]) }
   }
