@@ -4,13 +4,17 @@ import ./accuracy
 import ./improve_report
 import ./layout
 import ./machine
+import ./mistake { Mistake }
 import ./parser
 import ./samples { wide_figures }
+import ./shipyard
 import ./targets
 
 fn ranked(text: Str, tries: Size = 40) -> Ranking {
   rank(text, Request { model: none, hulls: 3, tries, figure: none })
 }
+
+fn numbered_hull(model: Hull?, number: Int) -> Hull { fleets.candidate(model, number).hull }
 
 test "suggestions on different lines are in order of their measured error" {
   ranking = ranked("""
@@ -64,8 +68,7 @@ test "a formula with no inputs is measured once, even if its ordinary result is 
 // rest.
 test "only forms that pass the last check are kept, in order, and up to five" {
   text = "input beam  r = beam / 3  show r"
-  fleet =
-    survey(compiler.compile(text), none, [1, 2], Limits { steps: 1000 }).fleet else panic("it runs")
+  fleet = fleets.ranking_on(compiler.compile(text), [shipyard.made_up(1), shipyard.made_up(2)])
   target = targets.find(parser.parse(text), Set.of([1]))[0]
   forms = ["1e-40", "0", "0 * 1", "2e-40", "0 * 2", "0 * 3", "0 * 4", "3e-40", "0 * 5"].map(
     extra => {
@@ -123,7 +126,7 @@ test "a hull that the formula doesn't end on is left out, wherever it comes" {
   values =
     List.filled_by(10, at => numbered_hull(model, at + 1).quantities["a"].numbers.ordinary(0))
   endless = values.count(a => low < a < high)
-  expect ranking.hulls_unfinished == endless and ranking.original.size == 10 - endless
+  expect ranking.left_out.unfinished == endless and ranking.original.size == 10 - endless
   expect ranking.suggestions.map(each => each.form.written().source()) == ["1e-9"]
 }
 
@@ -137,7 +140,7 @@ test "a formula is improved even if it only ends on the given hull" {
     least_steps: 0,
   })
 
-  expect ranking.hulls_unfinished == 1 and ranking.suggestions.size == 1
+  expect ranking.left_out.unfinished == 1 and ranking.suggestions.size == 1
 }
 
 // k is 0 in doubles and 3 in wide floats, and either gives one cell. Other orders make it 2 or 4.
@@ -324,7 +327,7 @@ test "a copy that would make an enormous table is left out" {
   text = "input a  size = 1  if a != 1 \{ size = 4e9 }  table t[size]  r = a + 1e-9 - a  show r"
   request = Request { model: hull.parse("a = 1.0"), hulls: 3, tries: 5, figure: none }
   ranking = tasks.isolated(limits: tasks.Limits { memory: 64 << 20 }, () => rank(text, request))
-  expect ranking.hulls_unfinished == 2 and ranking.suggestions.size == 1
+  expect ranking.left_out.unfinished == 2 and ranking.suggestions.size == 1
 }
 
 // The given hull's table has 10 cells. Of the first 16 hulls, some or all of the copies have
@@ -352,8 +355,8 @@ test "a copy is measured unless it makes a far larger table than the given hull"
   )
 
   expect odd > 0 and ranking.original.size == if fate == "measured" { 16 } else { 16 - odd }
-  expect ranking.hulls_unfinished == if fate == "unfinished" { odd } else { 0 }
-  expect ranking.mistakes.size == if fate == "mistaken" { odd } else { 0 }
+  expect ranking.left_out.unfinished == if fate == "unfinished" { odd } else { 0 }
+  expect ranking.left_out.mistakes.size == if fate == "mistaken" { odd } else { 0 }
 }
 
 // The shadow's own path never ends on the given hull, and all copies but one run into the trouble.
@@ -379,6 +382,7 @@ test "a formula is improved if any one hull of the ranking can be measured on" {
   model = hull.parse("a = 1.0")
   request = Request { model, hulls: 9, tries: 5, figure: none, least_steps: 0 }
   ranking = rank(only_measurable_on(number, trouble), request)
-  expect ranking.original.size == 1 and ranking.hulls_unfinished + ranking.mistakes.size == 8
+  expect ranking.original.size == 1
+    and ranking.left_out.unfinished + ranking.left_out.mistakes.size == 8
   expect ranking.suggestions.map(each => each.form.written().source()) == ["1e-9"]
 }

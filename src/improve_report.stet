@@ -52,20 +52,20 @@ pub fn write(ranking: Ranking) -> Text {
     )
   }
 
-  if ranking.hulls_unfinished > 0 {
+  if ranking.left_out.unfinished > 0 {
     out.add(
-      "On {ranking.hulls_unfinished.with_noun("other hull", "other hulls")}, the ordinary run or the shadow's own path didn't finish.\n"
+      "On {ranking.left_out.unfinished.with_noun("other hull", "other hulls")}, the ordinary run or the shadow's own path didn't finish.\n"
     )
   }
 
-  if ranking.hulls_resized > 0 {
+  if ranking.left_out.resized > 0 {
     out.add(
-      "On {ranking.hulls_resized.with_noun("other hull", "other hulls")}, the shadow's own path gave a shown table another size.\n"
+      "On {ranking.left_out.resized.with_noun("other hull", "other hulls")}, the shadow's own path gave a shown table another size.\n"
     )
   }
 
-  if ranking.mistakes.first() is some(first) {
-    copies = ranking.mistakes.size.with_noun("rescaled copy was", "rescaled copies were")
+  if ranking.left_out.mistakes.first() is some(first) {
+    copies = ranking.left_out.mistakes.size.with_noun("rescaled copy was", "rescaled copies were")
     out.add("{copies} left out because the formula made a mistake there.\n")
     out.add("The first mistake was on line {first.line}: {first.message}.\n")
   }

@@ -1,4 +1,5 @@
 import random { Rng }
+import ./fleets { LeftOut }
 import ./parser
 import ./samples
 import ./search { Form }
@@ -16,9 +17,7 @@ fn report_on(formula: Str, target: Target) -> Text {
     has_variety: false,
     unvaried: [],
     original: [[1.0]],
-    hulls_unfinished: 0,
-    hulls_resized: 0,
-    mistakes: [],
+    left_out: LeftOut {},
     hulls_undefined: 0,
     hulls_at_zero: [0],
     close_calls: [],

@@ -1,13 +1,11 @@
+import ./fleets
 import ./shipyard
 
 // Returns the best form that's found for the first figure, on two hulls.
 fn best_form(formula: Str, tries: Size = 150) -> Form? {
   text = "input length, beam, draught, x[n], y[n, m]\n{formula}\nshow r"
   program = compiler.compile(text)
-  fleet = Fleet.new(
-    program,
-    [1, 2].filter_map(number => trial.prepare(program, shipyard.made_up(number))),
-  )
+  fleet = Fleet.new(program, [1, 2].map(number => trial.traced(program, shipyard.made_up(number))))
   baseline = average(fleet.original_digits(), 0)
   found = explore(text, fleet, 0, tries)
   expect found.size <= tries
@@ -48,7 +46,7 @@ test "the search keeps to its number of tries" {
 test "the same text is measured afresh for another name or another place" {
   text = "a = 0  b = 0  for i in 1..3 \{ a = a + 1  b = b + 2 }  show a, b"
   program = compiler.compile(text)
-  fleet = Fleet.surveyed(program, [shipyard.made_up(1)]) else panic("it runs")
+  fleet = fleets.ranking_on(program, [shipyard.made_up(1)])
   three = parser.parse_expression("3")
   forms = targets.find(parser.parse(text), Set.of([1]))
     .map(target => Form { target: Frozen.of(target), start: three, current: three })

@@ -3,11 +3,12 @@
 import parallel
 import ./accuracy
 import ./blame
-import ./evidence { CloseCalls, Evidence }
+import ./evidence { CloseCalls, Evidence, OwnPath, Trace }
 import ./hull { Hull }
 import ./lanes
 import ./layout
 import ./machine { Effort }
+import ./mistake { Mistake }
 import ./notebook
 import ./numeral
 import ./program { Program }
@@ -80,20 +81,22 @@ pub data Trial {
 // The most that the original's ordinary run may take on one hull.
 pub data Limits { steps: Int = Int.max_value(), table_cells: Int = Int.max_value() }
 
-// On their own path, wide floats gave a shown table another size, so its cells have no truths.
-pub type Resized {}
+// Why a hull can't be measured on.
+pub type Unusable =
+  | unfinished         // Doubles went over a limit, or wide floats didn't end on their own path.
+  | resized            // That path gave a shown table another size, so its cells have no truths.
+  | mistaken(Mistake)  // The ordinary run made this mistake.
 
-// Returns none if doubles don't reach the end of the formula within the limits, or if wide floats
-// don't when they take their own branches.
-pub fn prepare(original: Program, hull: Hull, limits: Limits = Limits {}) -> Trial? {
-  memory = layout.of(original, hull)
-  if not machine.finishes_within(original, memory, limits.steps, limits.table_cells) { return none }
-  (found, own_path) = shadow.follow(original, memory)
-  var truths = found.figures.map(figure => figure.shadow)
-  if own_path is some(path) {
-    :finished(figures, shapes) = path.ending else return none
-    if shapes != found.shapes { fail Resized {} }
-    truths = figures
+// Makes a trial by tracing the original, which also finds the lines to suspect.
+pub fn traced(original: Program, hull: Hull, limits: Limits = Limits {}) -> Trial {
+  (found, own_path) = follow_within(original, hull, limits) catch Mistake(mistake) {
+    fail Unusable.mistaken(mistake)
+  }
+
+  truths = if own_path is some(path) {
+    truths_on(path, found.shapes)
+  } else {
+    found.figures.map(figure => figure.shadow)
   }
 
   var shared = Set<Int>()
@@ -118,6 +121,32 @@ pub fn prepare(original: Program, hull: Hull, limits: Limits = Limits {}) -> Tri
     notes: shadow.no_notes(),
     close_calls: own_path?.close_calls else found.close_calls,
   }
+}
+
+fn follow_within(original: Program, hull: Hull, limits: Limits) -> (Trace, OwnPath?) {
+  memory = layout.of(original, hull)
+  if not machine.finishes_within(original, memory, limits.steps, limits.table_cells) {
+    fail Unusable.unfinished
+  }
+
+  shadow.follow(original, memory)
+}
+
+// Makes a trial from an ordinary run that has finished. That's quicker, as wide floats only have to
+// run alone, but it finds no lines to suspect.
+pub fn untraced(original: Program, hull: Hull, ordinary: lanes.Outcome) -> Trial {
+  memory = layout.of(original, hull) catch _ { panic("the original has run on this hull") }
+  (shapes, effort) = (ordinary.shapes, ordinary.effort)
+  (path, notes) = shadow.own_path_noting(original, memory, effort)
+  truths = truths_on(path, shapes)
+  figures = figures_of(shapes, at => Cell { truth: truths[at], ordinary: ordinary.figures[at] })
+  Trial { hull, figures, shapes, effort, notes, close_calls: path.close_calls }
+}
+
+fn truths_on(path: OwnPath, ordinary_shapes: [Shape]) -> List<Wide> {
+  :finished(truths, shapes) = path.ending else fail Unusable.unfinished
+  if shapes != ordinary_shapes { fail Unusable.resized }
+  truths
 }
 
 fn blamed_lines(program: Program, evidence: Evidence) -> Set<Int> {
@@ -156,47 +185,12 @@ pub fn Fleet.new(original: Program, take trials: List<Trial>) -> Fleet {
   Fleet { trials, squads }
 }
 
-// Makes a fleet that's only for ranking, and so has no suspect lines. That takes no shadow, but
-// only a run at each precision. Returns none if doubles fail on a hull or go over a limit, or if a
-// table is resized, and `prepare` can then say which.
-pub fn Fleet.surveyed(original: Program, hulls: [Hull], limits: Limits = Limits {}) -> Fleet? {
-  runs = parallel.map(hulls.chunks(squad.width).list(), some_hulls => {
-    crew = squad.of(some_hulls)
-    (outcomes, notes) = try lanes.run_noting(original, crew, limits.steps, limits.table_cells)
-    some((outcomes, (crew, notes)))
-  })
+// The same, where the original has already run on the squads. Their hulls are the trials', in
+// order.
+pub fn Fleet.in_squads(take trials: List<Trial>, take squads: List<(Squad, lanes.Notes)>) -> Fleet {
+  require squads.sum(((crew, _)) => crew.hulls.size) == trials.size
 
-  var outcomes = List<lanes.Outcome>(), squads = List<(Squad, lanes.Notes)>()
-  for each_run in take runs {
-    (more, crew) = try each_run
-    outcomes.append(more)
-    squads.push(crew)
-  }
-
-  trials = parallel.filled_by(hulls.size, at => survey(original, hulls[at], outcomes[at])) catch _ {
-    return none
-  }
-
-  var finished = List<Trial>()
-  for each in take trials {
-    if each is some(found) { finished.push(found) }
-  }
-
-  if finished.size == hulls.size {
-    Fleet { trials: finished, squads }
-  } else {
-    Fleet.new(original, finished)
-  }
-}
-
-fn survey(original: Program, hull: Hull, ordinary: lanes.Outcome) -> Trial? {
-  memory = layout.of(original, hull) catch _ { panic("the original has run on this hull") }
-  effort = ordinary.effort
-  (path, notes) = shadow.own_path_noting(original, memory, effort)
-  :finished(truths, shapes) = path.ending else return none
-  if shapes != ordinary.shapes { fail Resized {} }
-  figures = figures_of(shapes, at => Cell { truth: truths[at], ordinary: ordinary.figures[at] })
-  Trial { hull, figures, shapes, effort, notes, close_calls: path.close_calls }
+  Fleet { trials, squads }
 }
 
 pub fn Fleet.original_digits(self) -> List<List<F64>> {

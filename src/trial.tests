@@ -1,8 +1,9 @@
 import tasks
 import ./compiler
+import ./fleets
 
 fn trial_of(text: Str) -> Trial {
-  prepare(compiler.compile(text), hull.parse("a = 1e8  h = 0.001")) else panic("it finishes")
+  traced(compiler.compile(text), hull.parse("a = 1e8  h = 0.001"))
 }
 
 fn form(value: Str) -> Program { compiler.compile("input a, h\nr = {value}\nshow r") }
@@ -30,25 +31,14 @@ test "a form that isn't equal is caught, however slight the difference" {
 test "the truth follows the shadow's own branches" {
   expect trial_of(`r = 1 if 1e16 + 1 > 1e16 { r = 2 } show r`).figures[0].cells[0].truth.to_float()
     == 2.0
-  expect prepare(compiler.compile(`r = 1 while 1e16 + r > 1e16 {} show r`), Hull {}) is none
-}
-
-test "a surveyed fleet has the truths of a traced one, and leaves out the same hulls" {
-  program = compiler.compile(
-    `input a  r = 1 / 3  while 1e16 + a > 1e16 {}  if 0.1 * 3 > 0.3 { r = a } show r`
-  )
-  endless = each(3, 11)
-  hulls = List.filled_by(11, at => hull.parse("a = {if at == endless { 0.5 } else { F64(-at) }}"))
-  surveyed = Fleet.surveyed(program, hulls) else panic("it runs")
-  traced = Fleet.new(program, hulls.filter_map(each => prepare(program, each)))
-  expect surveyed.original_digits() == traced.original_digits()
-  expect surveyed.digits(program) == traced.original_digits()
-  expect surveyed.trials.map(each => each.effort) == traced.trials.map(each => each.effort)
-  expect Fleet.surveyed(program, [hull.parse("b = 1")]) is none
+  expect traced(
+    compiler.compile(`r = 1 while 1e16 + r > 1e16 {} show r`),
+    Hull {},
+  ) fails Unusable.unfinished
 }
 
 fn fleet_of(program: Program, hulls: [Text]) -> Fleet {
-  Fleet.surveyed(program, hulls.map(text => hull.parse(text))) else panic("it runs")
+  fleets.ranking_on(program, hulls.map(text => hull.parse(text)))
 }
 
 test "a loop that's wrongly skipped can't get a form past the last check" {
