@@ -123,8 +123,10 @@ fn narrowed(left: Expr, right: Expr, book: Rulebook) -> Expr {
   difference = expr.binary(:subtract, copy left, copy right)
   kept = terms.canceled(terms.split(difference))
   if kept.size < written_terms(difference) {
-    // A curve's slope gains nothing until its last difference of angles is gone, so a search that
-    // stopped here would drop the form. Formulas with no angles keep the search that they've had.
+    // Tidying will cancel the shared terms. That's usually a gain by itself, so it's left as a form
+    // to measure, and the search can take the next step from there. But a difference of calls, as
+    // in a curve's slope, gains nothing until its last difference of angles is gone. The search
+    // would drop the form halfway, so this goes on.
     if kept is [first, second]
         and not first.is_negative
         and second.is_negative
@@ -186,6 +188,34 @@ fn steps_at_top(expression: Expr, book: Rulebook) -> List<Step> {
   steps
 }
 
+// A cell's indexes and a sum's counts have to stay whole, so no step changes them. Returns where
+// the parts that may be changed begin.
+fn first_free_part(expression: Expr) -> Size {
+  match expression.head {
+    :cell(_) => expression.parts.size
+    :series(_) => 2
+    :number(_) | :name(_) | :apply(_) | :call(_) | :power(_) => 0
+  }
+}
+
+inline fn with_free_parts(expression: Expr, change: fn(Expr) -> Expr) -> Expr {
+  var changed = copy expression
+  for at in first_free_part(expression)..expression.parts.size {
+    changed.parts[at] = Frozen.of(change(expression.parts[at]))
+  }
+
+  changed
+}
+
+// Writes 1.0 as 1, and so on, since a number in a rule only fits one that's written the same way.
+fn without_point_zeros(expression: Expr) -> Expr {
+  if expression.head is :number(number) and number.text.strip_suffix(".0") is some(whole) {
+    return Expr { head: :number(numeral.parse(whole) else panic("it's the same number")) }
+  }
+
+  with_free_parts(expression, without_point_zeros)
+}
+
 // Applies the rules for angles wherever they fit, and lists their purposes. A curve often loses as
 // much in each of several terms, and then no one change gains anything.
 fn with_angle_rules(
@@ -194,19 +224,8 @@ fn with_angle_rules(
   edit purposes: List<Text>,
   is_in_sum: Bool = false,
 ) -> Expr {
-  // A rule's 1 only fits a number that's written as it is.
-  if expression.head is :number(number) and number.text.strip_suffix(".0") is some(whole) {
-    return Expr { head: :number(numeral.parse(whole) else panic("it's the same number")) }
-  }
-
-  if expression.head is :cell(_) { return copy expression }
   is_sum = terms.is_sum(expression)
-  var inner = copy expression
-  for at, part in expression.parts {
-    if expression.head is :series(_) and at < 2 { continue }
-    inner.parts[at] = Frozen.of(with_angle_rules(part, book, edit purposes, is_sum))
-  }
-
+  inner = with_free_parts(expression, part => with_angle_rules(part, book, edit purposes, is_sum))
   for order in [inner] + if is_sum and not is_in_sum { terms.reorderings(inner) } else { [] } {
     (rule, known) = first_fit(book.angles, order) else continue
     _ = purposes.push_unique(rule.purpose)
@@ -221,7 +240,7 @@ fn with_angle_rules(
 pub fn steps_from(expression: Expr, book: Rulebook, most: Size = Size.largest()) -> List<Step> {
   var steps = steps_within(expression, book, most, false), purposes = List<Text>()
   if not expression.has_call() { return steps }
-  result = with_angle_rules(expression, book, edit purposes)
+  result = with_angle_rules(without_point_zeros(expression), book, edit purposes)
   if not purposes.is_empty() {
     steps.insert(0, Step { result, purpose: purposes.join(" and ") })
   }
@@ -239,11 +258,9 @@ fn steps_within(expression: Expr, book: Rulebook, most: Size, is_in_sum: Bool) -
     }
   }
 
-  // Counts and indexes are left alone, since they have to stay whole.
-  for at, part in expression.parts {
+  for at in first_free_part(expression)..expression.parts.size {
     if steps.size >= most { break }
-    if expression.head is :cell(_) or (expression.head is :series(_) and at < 2) { continue }
-    for step in steps_within(part, book, most - steps.size, is_sum) {
+    for step in steps_within(expression.parts[at], book, most - steps.size, is_sum) {
       var parts = copy expression.parts
       parts[at] = Frozen.of(step.result)
       steps.push(Step { result: Expr { head: expression.head, parts }, purpose: step.purpose })

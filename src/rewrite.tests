@@ -28,6 +28,8 @@ test results {
   "(1.0 - cos(x)) * (1 - sin(y)^2) * 10.0", "angle and"      => "2 * sin(x / 2)^2 * cos(y)^2 * 10"
   "cos(x) - 2 + 1 / cos(x)", "half angle"                    => "4 * sin(x / 2)^4 / cos(x)"
   "t[1 - cos(x)] * sum(i in 1..1 - cos(x): i)", "half angle" => ""
+  "t[1.0] * sum(i in 1.0..2.0: 1.0 - cos(i))", "half angle"  => "t[1.0] * sum(i in 1.0..2.0: 2 * sin(i / 2)^2)"
+  "g + (x + h)^2 - (g + x^2)", "differs"                     => "(x + h)^2 - x^2"
   "t[a * b - a * c]", ""                                     => ""
 }
 
