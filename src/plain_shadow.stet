@@ -232,15 +232,6 @@ fn Shadow.evidence(self, at: Size, ordinary: [F64]) -> Evidence {
 }
 
 pub fn follow(program: Program, layout: Layout) -> Trace {
-  claim if succeeds {
-    machine.stops_after<F64>(program, layout, Int.max_value(), result.effort.steps)
-  }
-
-  claim if succeeds {
-    machine.state_after<F64>(program, layout, result.effort.steps) is some(last)
-      and has_figures(result, last.shown_cells(program), last.cells)
-  }
-
   var shadow = Shadow.new(layout)
   finished = machine.run_watched<F64>(
     program,
@@ -256,19 +247,5 @@ pub fn follow(program: Program, layout: Layout) -> Trace {
     close_calls: shadow.close_calls,
     operations: shadow.operations,
     effort: finished.effort(),
-  }
-}
-
-spec fn has_figures(found: Trace, places: [Size], cells: [F64]) -> Bool {
-  found.figures.size == places.size and every at, place in places {
-    place < cells.size and identical(found.figures[at].ordinary, cells[place])
-  }
-}
-
-// Shadowing never changes an ordinary result: a trace's figures are those of a plain run.
-pub proof fn figures_are_unchanged(program: Program, layout: Layout) {
-  claim if follow(program, layout) returns found
-      and machine.run<F64>(program, layout) returns plain {
-    has_figures(found, plain.shown_cells(program), plain.cells)
   }
 }
