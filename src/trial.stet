@@ -234,8 +234,7 @@ pub fn Fleet.digits(self, program: Program, may_skip: Bool = true) -> List<List<
   for (crew, notes) in @squads {
     trials = @trials[digits.size..digits.size + crew.hulls.size]
     limits = trials.map(each => each.effort.step_allowance())
-    max_table =
-      trials.map(each => each.effort.table_allowance()).max() else panic("a squad has a hull")
+    max_table = trials.map(each => each.effort.table_allowance()).max() else 0
     usable = if may_skip { notes } else { no_notes }
     for lane, outcome in try lanes.run(program, crew, limits, usable, max_table) {
       digits.push(try trials[lane].digits(outcome))
