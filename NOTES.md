@@ -113,6 +113,10 @@
   `if`, and the term doesn't depend on earlier passes.
 - A form may divide by something new, if the report names that divisor. A form that changes a shown
   table's size is left out.
-- An equal form can be left out because the shadow's own rounding changes a figure. That happens if it
+- In the last check on a form, each figure or cell has to match the original's in the shadow to 200
+  bits of its wide or its ordinary value, whichever is larger. One that's below 1e-31 may never change
+  by that much. One that the original leaves infinite or undefined isn't compared, so a suggestion may
+  change it, as from Infinity to NaN.
+- So an equal form can be left out because of the shadow's own rounding. That happens if it
   takes a figure that was 0 in doubles, and 0 or nearly so in the shadow, to 1e-100 or more, or if the
   quantities in a balance check are above about 1e120. The report counts the forms that were left out.

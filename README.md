@@ -1,22 +1,40 @@
 # Rounding Error Detective
 
-Runs a hull-stability formula in ordinary doubles while a 512-bit software float shadows every
-operation. It shows which subtraction lost the digits, which earlier roundings it magnified and which
-branches the shadow would take differently. Then it looks for an algebraically equal form that keeps
-the digits. The shadow rounds too, so a report is evidence about the inputs that were tried.
+A stability figure that comes from subtracting large, nearly equal quantities can lose most of its
+digits without any sign of it. This tool tells you how many digits of such a figure are right, which
+line lost the rest, and how to write that line so that it keeps them.
 
-    stet build -o tmp/detective
-    tmp/detective run examples/stability.calc        # the figures alone
-    tmp/detective trace examples/layer.calc          # where their digits went
-    tmp/detective trace examples/steps.calc          # a loop that runs once too often
-    tmp/detective trace examples/gz.calc             # a curve of righting levers, cell by cell
-    tmp/detective improve examples/stability.calc    # rearrangements, the most accurate first
-    tmp/detective improve examples/layer.calc --apply 1 > tmp/better.calc
-    tmp/detective hull 7 > tmp/my.hull               # a made-up hull, to edit
-    tmp/detective trace tmp/better.calc --hull tmp/my.hull
+You write the calculation in a [small formula language](#formulas). The tool runs it in ordinary
+doubles, which hold about 16 digits, and repeats every operation in a 512-bit float, which holds
+about 154. That second run is called the *shadow*. It rounds too, so a report is evidence about the
+inputs that were tried.
 
-`trace` on examples/layer.calc begins like this. The shares are signed, and add up to the error.
+## From a doubtful figure to a better formula
 
+Build the tool with `stet build -o tmp/detective`. The formula in examples/layer.calc takes the
+difference of two displacements:
+
+    # The weight that sinks a hull by one micrometre, from the difference of two displacements.
+    input length, draught, x[n], y[n, m]
+
+    density = 1.025
+    sinkage = 0.000001
+    dx = length / (n - 1)
+
+    before = dx * sum(i in 1..n: 2 * y[i, m] * draught)
+    after = dx * sum(i in 1..n: 2 * y[i, m] * (draught + sinkage))
+    weight = density * (after - before)
+    show weight
+
+Its inputs come from a made-up hull, unless you give it [your own](#hulls). The `run` command prints
+the figure as an ordinary program would.
+
+    $ tmp/detective run examples/layer.calc
+    weight = 0.006645541911348118
+
+To find out how much of that is right, use `trace`.
+
+    $ tmp/detective trace examples/layer.calc
     weight = 0.006645541911348118
       The shadow gives 0.0066455419222475: 8.8 of 16 digits agree (relative error 1.6e-9).
       Line 10: `after - before` cancels about 7.1 digits, in
@@ -24,9 +42,23 @@ the digits. The shadow rounds too, so a report is evidence about the inputs that
         It magnified these shares of the error:
            +46%  line 9, rounding `draught + sinkage`
            +44%  line 8, rounding `dx * sum(i in 1..n: 2 * y[i, m] * draught)`
+           -30%  line 9, rounding `dx * sum(i in 1..n: 2 * y[i, m] * (draught + sinkage))`
+           +15%  line 8, rounding `sum(i in 1..n: 2 * y[i, m] * draught)`
+           +12%  line 9, rounding `sum(i in 1..n: 2 * y[i, m] * (draught + sinkage))`
+            +8%  line 9, rounding `2 * y[i, m] * (draught + sinkage)`
+            +6%  line 8, rounding `2 * y[i, m] * draught`
 
-`improve` on the same file begins:
+    The shadow would have taken every branch the same way.
+    153 operations were shadowed. The shadow rounds too, so this is evidence about these inputs only.
 
+Only about nine digits are right. Lines 8 and 9 made tiny roundings, and the subtraction on line 10
+magnified them. Each percentage is one place's *share* of the error. Shares can pull in opposite
+directions, and together they add up to the whole error.
+
+Next, `improve` tries forms that are algebraically equal, and ranks them by their measured error on
+many hulls.
+
+    $ tmp/detective improve examples/layer.calc
     weight, over 32 hulls: as written, 9.0 of 16 digits are right on average, and 8.2 at worst.
 
     1. Change line 10 to
@@ -34,20 +66,26 @@ the digits. The shadow rounds too, so a report is evidence about the inputs that
        Steps: subtract only what differs.
        15.7 of 16 digits are right on average, and 15.3 at worst. Better on 32 hulls, worse on 0.
 
-`trace` shadows about 7 million operations a second, and ten times as many when a formula goes over
-its tables again and again, as a bisection does, since it looks up what it has already worked out.
-Keeping that work takes memory, up to [a limit](#the-limit-on-memory) that depends on the formula and
-its tables. A loop over no table takes about 3 MB. `improve` runs the formula thousands
-of times, and takes less with a lower `--hulls` (32 by default, and more than 10,000 is a wrong
-option) and `--tries`. It works on the figure with the most digits to gain, unless `--figure` names
-another. To combine several suggestions, apply one and run it again.
-`bench/run.sh` times these jobs, which took the following on four cores:
+    160 rearrangements were tried.
+    The shadow rounds too, so this is evidence about the inputs tried.
 
-| Job | Time | Memory |
-|-|-|-|
-| `trace` of bench/hydrostatics.calc, on 201 stations by 41 waterlines | 0.4 s | 60 MB |
-| `improve` of it, on the made-up hulls | 0.4 s | 26 MB |
-| `improve` of examples/stability.calc, on 1,001 stations by 201 waterlines | 1.1 s | 32 MB |
+You can type that line in yourself, or have `--apply` print the whole formula with the change made.
+Tracing the new formula shows that the digits are back.
+
+    $ tmp/detective improve examples/layer.calc --apply 1 > tmp/better.calc
+    $ tmp/detective trace tmp/better.calc
+    weight = 0.0066455419222474985
+      The shadow gives 0.0066455419222475: 15.6 of 16 digits agree (relative error 2.3e-16).
+
+    The shadow would have taken every branch the same way.
+    216 operations were shadowed. The shadow rounds too, so this is evidence about these inputs only.
+
+If a formula shows several figures, `improve` works on the one with the most digits to gain, unless
+`--figure` names another. To combine several suggestions, apply one and run `improve` again.
+
+There are three more examples to try. examples/stability.calc finds metacentric heights,
+examples/gz.calc has a curve of righting levers, and examples/steps.calc has a loop that rounding
+sends round once too often.
 
 The exit code is 1 for a mistake in a formula or a hull, 2 for a wrong option or an unreadable file,
 3 if the output couldn't be written, 102 if memory ran out and 141 if a pipe's reader has gone.
@@ -95,7 +133,7 @@ which is always 3.14159….
 - `trace` can blame a call's own rounding, and the reading of `pi`. Earlier shares pass through a
   call, however large the error. A call that magnifies a share at least fourfold, such as `cos` near
   a right angle or `acos` near 1, is named with its line, as a canceling subtraction is. So is one
-  that gives NaN where the shadow doesn't. Tracing 100,000 calls on different angles takes 1 to 4 s.
+  that gives NaN where the shadow doesn't.
 - `improve` has better forms of `1 - cos(a)`, `1 / cos(a) - 1`, `1 - sin(a)^2` and their like, and of
   differences of two nearby sines, cosines or tangents. Each holds at every angle where both forms
   are defined. It never takes `asin(sin(a))` for `a`.
@@ -127,17 +165,17 @@ which is always 3.14159….
 - If the shadow's own path gives a shown table another size, `trace` says so, and `improve` leaves
   that hull out and counts it.
 
-`improve` keeps about 100 bytes for each shown cell on each hull. With a call in each of 10,000
-cells, it took 2 s and 70 MB on 32 hulls, and 12 s and 330 MB on 300.
-
 ## Hulls
 
 A made-up hull has `length`, `beam`, `draught`, `kg`, 21 stations `x`, 11 waterlines `z` and
-half-breadths `y[station, waterline]`. It's a Wigley form, a tanker, a trawler or a barge. Your own
-hull file may use any names, on lines such as `kg = 7.25` and `table x = [0.0, 2.5]`. Given one,
-`improve` measures on that hull and on copies that are up to 5% larger or smaller. A copy on which
-the formula as written makes a mistake is left out. The report counts those of the ranking, and
-gives the first one's mistake. A mistake on your own hull, or on a made-up one, stops `improve`.
+half-breadths `y[station, waterline]`. It's a Wigley form, a tanker, a trawler or a barge. `run` and
+`trace` use made-up hull 1, and `tmp/detective hull 7` prints number 7 as a file that you can edit.
+
+To use a hull file, add `--hull FILE` to `run`, `trace` or `improve`. The file may use any names, on
+lines such as `kg = 7.25` and `table x = [0.0, 2.5]`. Given one, `improve` measures on that hull and
+on copies that are up to 5% larger or smaller. A copy on which the formula as written makes a mistake
+is left out. The report counts those of the ranking, and gives the first one's mistake. A mistake on
+your own hull, or on a made-up one, stops `improve`.
 
 ## Exact ties
 
@@ -174,133 +212,106 @@ right. A tiny figure that has some digits right doesn't count as 0. Where a figu
 The report names each figure that counted as 0, and on how many hulls. The rule has a limit: a true
 value below 1e-100 can be taken for 0. `run` and `trace` don't use it.
 
-## How far it can be trusted
+## What's proved and what's only tested
 
-No proof rules out a crash, which only the tests look for, and a trace can run out of memory on a
-table that `run` has room for. Most of the proofs are about one step of the work. Unless it's said
-otherwise below, it's only tested that each step is given the right values, and that its answer
-reaches the report. `stet prove --list-claims` lists the claims.
+What's proved holds for every formula and hull, but no proof rules out a crash or running out of
+memory. Most proofs cover one step of the work, and it's only tested that the steps are joined up
+rightly. `stet prove --list-claims` gives their exact terms.
 
-**The wide float** (src/rounding.stet says what "correctly" means)
-- *Proved:* every sum, difference, product, quotient and square root is the exact answer, rounded
-  once to 512 bits with ties to even, on the quick paths and the slow ones. That includes overflow,
-  underflow, zeros, infinities and NaN. Comparisons are exact.
-- *Only tested,* against exact working in big integers: reading a decimal, and that a conversion to
-  or from a double gives the nearest value. The proofs don't cover `abs` either, or the shortcut that
-  `trace` takes for small whole numbers.
+**The shadow's arithmetic.** It's proved that every sum, difference, product, quotient and square
+root is the exact answer, rounded once to 512 bits, and that comparisons of two such numbers are
+exact. Reading decimals, converting to and from doubles, `abs` and a shortcut for small whole numbers
+are only tested. That the functions of angles are rounded once is also only tested, against slow
+working in big integers, though most calls check their own rounding as well.
 
-**Angles**
-- *Checked on every call:* a value is worked out to more bits than it needs, and only used if both
-  ends of its margin of error round to the same number. If not, it's worked out to more, and past
-  4,608 bits the tool would crash rather than guess. A double that 75 bits don't settle is the
-  nearest to the 512-bit value, which could only be wrong if that were exactly a tie.
-- *Only tested:* that those margins hold, and the shortcuts for tiny angles and whole right angles,
-  which skip that check. So it's only tested that each function is the exact value rounded once.
-  The wide values are compared with a slow model in big integers, and the doubles with the wide
-  values, in both units, on tiny, huge and ordinary angles and next to each zero and pole.
-- *Only tested:* that `angles in degrees` reaches every call in each command, and changes nothing
-  else. Generated formulas with no calls get the same reports with it as without it, and so do any
-  with `angles in radians`.
+**Your ordinary result.** It's proved that, for the same compiled formula and inputs, `trace` reports
+each figure just as `run` prints it, and stops at a mistake just when `run` does. Reading the formula
+and the hull, and listing a table's cells, are only tested. Every trace checks that the run that it
+explains gave those same figures.
 
-**The ordinary result**
-- *Proved:* for the same compiled formula and inputs, the report of `trace` has each figure's or
-  cell's line just as `run` prints it, from the very same double. It stops with a mistake just when
-  `run` does, and with the same one. That the two commands pass on the same formula and hull, and
-  print what they get back, is only tested. So are copying a shown table, and listing and naming its
-  cells, which the two share.
-- *Proved:* each piece of the shadow's work ends, and the shadow is only given more while the
-  ordinary run is still going. So a trace can't hang on a formula that `run` finishes. Stet can't
-  state that last step as one claim, so it rests on reading the short loop in `shadow.follow`.
-- *Checked on every trace:* the doubles that blame is worked out from give the same figures as the
-  ordinary run, in the same number of steps. If not, it crashes rather than explain some other run.
+**Suggestions.** It's proved that reordering a sum and canceling its opposite terms keep it equal.
+The other rewrites are only tested, by multiplying each rule out exactly. So before a suggestion is
+shown, its text is run again on every hull that it was ranked on, and has to give the original's
+figures in the shadow, within the margins in NOTES.md. It's proved that only forms that pass this
+check are kept. The check itself, the ranking and the printing of a suggestion are only tested.
 
-**Rearrangements**
-- *Proved:* splitting a sum into terms, canceling opposite terms, reordering them and joining them
-  again never changes how many times each term is added or subtracted.
-- *Proved:* to save time, `improve` may skip a loop and reuse an earlier result. It only picks the
-  result of a matching loop that had tables of the same sizes and started from the same values.
-  Telling which loops match, listing the values that one reads and comparing two are only tested.
-- *Checked before a suggestion is shown:* its text is compiled and run on each hull it was ranked on.
-  In doubles, with no loop skipped, it has to get just the digits that it was ranked by. In wide
-  floats, with no loop skipped on the first hull, each figure or cell has to match the original's to
-  200 bits of its wide or its ordinary value, whichever is larger. There are three special cases:
-  - One that's below 1e-31 may never change by that much.
-  - One that [counts as 0](#figures-that-are-truly-0) is also matched by any value below 1e-100.
-  - One that the original leaves infinite or undefined isn't compared, so a suggestion may change
-    it, as from Infinity to NaN.
-- *Proved:* the last step of choosing suggestions keeps only forms that pass that check. The check
-  itself is only tested. So is that the report and `--apply` show the very form that passed, by
-  typing in what the report says.
-- *Only tested:* that the other rewrites are equal. Each rule is multiplied out exactly, with three
-  terms for a `sum` and with angles as any points on a circle, and is applied to expressions of its
-  shape. Seeing through names and loops is tested exactly, on generated formulas in whole numbers.
+**The hulls measured.** It's proved that the tally of hulls counts each one as either measured or
+left out. That the reason given is the right one is only tested. To save time, `improve` may reuse
+a loop's result. It's proved that it only takes one from a matching loop that began with the same
+values, but telling which loops and values match is only tested.
 
-**Blame**
-- *Proved:* when two operands' shares are merged, each place in the formula gets one share, the
-  weighted total of what it had, unless that's zero or overflows. Small ones may be pooled afterward.
-- *Proved:* where the report lists shares, each is either listed or counted among the smaller
-  roundings. Those get a line if they come to 1% or more, and so does the untraced part.
-- *Only tested:* that the weights, the roundings and the pooling are right, so that little is left
-  untraced; that the printed percentages add up to 100; and that the right subtraction or call is
-  named, with the right pass's numbers, on generated chains whose gains are known. The untraced part
-  is whatever the shares leave when they're totaled exactly, so a slip in those would show there.
+**Blame.** It's proved that combining two operands' shares loses none and counts none twice, unless
+one is too large for a double. Where a report lists shares, it's proved that each is either listed or
+counted among the smaller roundings. It's only tested that the shares are the right size, that
+pooling the smallest loses nothing, and that the right line and pass are named. Whatever the shares
+leave unexplained is shown as untraced, so a slip in their sizes would show there.
 
-**Branches**
-- *Proved:* a comparison that the shadow would decide the other way is recorded, or else the passes
-  of the loop that it's in are set aside to be run again one at a time. No record is dropped as the
-  run goes on, and the report's ending describes each record that it's given.
-- *Only tested:* that every comparison is reached, that those passes are run again, and the count of
-  how often a branch differed. So it's only tested that you're told of every branch that differs. The
-  tests compare what a trace records with a separate count.
-- *Proved:* the quick comparisons never overrule [the rule on ties](#exact-ties). A comparison that
-  it finds too close to call is recorded, or its passes are set aside in the same way, and the ending
-  of `trace` has a line for each that it's given.
-- *Only tested:* that the rule draws its lines at 1e-120, against exact working; that each kind of
-  run in wide floats follows it; and that the close calls of each path and hull reach the report.
+**Branches.** It's proved that when the shadow would decide a comparison the other way, or finds it
+[too close to call](#exact-ties), that's recorded or the passes around it are set aside to be run
+again. It's also proved that no record is dropped, and that the report of `trace` describes each one
+that it's given. That every comparison is reached, that those passes are run again, and that ties are
+judged at 1e-120 are only tested. So it's only tested that you're told of every branch that differs.
 
-**Memory**
-- *Proved:* the ledger, where a trace keeps its recent values, stays within
-  [the limits below](#the-limit-on-memory), and no value has more than 32 shares. The places that
-  magnified them have a fixed limit too.
-- *Checked as it runs:* the tables that may change fit in the cells that those limits count.
-- *Only tested:* that the cells and the sweep in those limits don't grow as a loop runs, and that
-  nothing else does, such as the lists used in working out blame. The tests run thousands of sweeps
-  within a fixed allowance, and test/memory.sh measures the built tool. That the shadow's own path,
-  or a rearrangement, is stopped before it makes a far larger table than the ordinary run is only
-  tested too.
+**Memory.** It's proved that the store of a trace's recent values stays within
+[the limits below](#the-limit-on-a-traces-memory). It's only tested that the quantities in those
+limits don't grow as a loop runs, and that nothing else does.
 
-**The rest is only tested**
-- For all its shortcuts, `trace` finds exactly the wide values, shares and differing branches that a
-  slow, plain shadow does. Running eight hulls at once, and skipping a loop that a form shares with
-  the original, give exactly what plain runs do. These are compared on generated formulas.
-- The parser, the compiler, the ranking and the reports' wording.
-- `improve` leaves out a hull that the formula doesn't end on, and counts no digit of a NaN as right.
-  It leaves out and counts a copy that makes a mistake or a far larger table, as plain runs of
-  generated formulas confirm. Which figures count as 0, and what follows from it, is only tested too.
-- Which of a table's cells are explained or passed over, and noticing that one has been resized.
+Everything else is only tested. In particular, the shortcuts that make `trace` and `improve` fast are
+compared with slow, plain versions on generated formulas.
 
-### The limit on memory
+## Time and memory
 
-Nearly all of a trace's memory is its ledger. An entry takes 124 bytes. A value's blame takes 40 for
-each of its shares, of which it has up to 32, and 48 for each of up to eight places that magnified a
-share. However long a loop runs, a ledger has at most
+`trace` shadows about 7 million operations a second. It's ten times as fast when a formula goes over
+its tables again and again, as a bisection does, since it looks up what it has already worked out.
+`improve` runs the formula thousands of times. It takes less with a lower `--tries`, or a lower
+`--hulls`, which is 32 by default. More than 10,000 hulls is a wrong option.
+
+These jobs took the following on four cores. `bench/run.sh tmp/detective` runs the first five.
+
+| Job | Time | Memory |
+|-|-|-|
+| `trace` of bench/hydrostatics.calc, on 201 stations by 41 waterlines | 0.4 s | 50 MB |
+| `trace` of a loop of 4 million additions and subtractions | 0.4 s | 4 MB |
+| `trace` of a table of 500,000 cells that have each cancelled | 0.7 s | 260 MB |
+| `improve` of bench/hydrostatics.calc, on the made-up hulls | 0.3 s | 26 MB |
+| `improve` of examples/stability.calc, on 1,001 stations by 201 waterlines | 1.1 s | 31 MB |
+| `trace` of 100,000 calls on different angles | 2.1 s | 4 MB |
+| `improve` of 10,000 shown cells with a call in each, on 32 hulls | 1.7 s | 80 MB |
+| The same on 300 hulls | 9 s | 330 MB |
+
+`improve` keeps about 100 bytes for each shown cell on each hull, but it can keep far more, since it
+also remembers what long loops left in their tables. This formula shows only one figure, and took
+35 MB on 32 hulls and 0.6 GB on 1,000:
+
+    input draught, z[m], y[n, m]
+    table t[4000]
+    for k in 1..4000 { t[k] = sum(j in 1..m: y[11, j] * z[j] * k / 4000 + draught) }
+    r = t[4000] - t[3999]
+    show r
+
+### The limit on a trace's memory
+
+Nearly all of a trace's memory is its *ledger*, where it keeps recent values. An entry takes 124
+bytes. A value's blame takes 32 for each of its shares, of which it has up to 32, and 48 for each of
+up to eight places that magnified a share. However long a loop runs, a ledger has at most
 
     2,068 + 2 × instructions + 5 × cells + 4 × sweep    entries
-    1,024 + 4 × cells + sweep / 32                      values' blame
+    1,280 + 4 × cells + sweep / 32                      values' blame
 
-The instructions are those of the formula's plan. The cells are its variables and intermediate
-values, 64 more for each of those in its largest batched loop, and its tables' cells, twice if
-shown. The sweep is how many values it may make in going once through the tables that it goes
-through repeatedly. It's never counted as more than 524,288, so its part of a ledger is under 300
-MB. There's a second ledger if the shadow takes its own path, and for a moment a new one beside the
-old when either is renewed.
+The instructions are those of the compiled formula. The cells are its variables and intermediate
+values, 64 more for each of those in the largest loop whose passes are run together, and its tables'
+cells, twice if shown. The sweep is how many values it may make in going once through the tables that
+it goes through repeatedly. It's never counted as more than 524,288, so its part of a ledger is under
+300 MB. There's a second ledger if the shadow takes its own path, and for a moment a new one beside
+the old when either is renewed. So a trace can run out of memory on a table that `run` has room for.
 
-Room takes no memory until it's used, so the peak creeps up until the ledgers have been renewed. On
-201 stations by 41 waterlines, bench/hydrostatics.calc has two ledgers of about 505,000 entries:
+Room takes no memory until it's used, so the peak creeps up until the ledgers have been renewed. This
+is bench/hydrostatics.calc on 201 stations by 41 waterlines, with its range of loadings divided among
+more or fewer conditions:
 
 | Conditions | 1 | 12 | 120 | 600 | 2,400 | 14,400 |
 |-|-|-|-|-|-|-|
-| Peak memory | 38 MB | 60 MB | 76 MB | 95 MB | 94 MB | 105 MB |
+| Peak memory | 49 MB | 50 MB | 55 MB | 94 MB | 96 MB | 112 MB |
 
 ## The code
 
@@ -317,8 +328,11 @@ Room takes no memory until it's used, so the peak creeps up until the ledgers ha
 | squad, lanes | running in doubles on eight hulls at once |
 | ledger, tracer | running in wide floats, with repeats looked up and blame put off |
 | ties | when the shadow takes two sides as equal, or as too close to call |
-| shadow, blame, culprits, evidence, accuracy, trace_report | `trace` |
+| effects, blame, culprits | what an operation does to an error, its shares, and what magnified them |
+| shadow, evidence, accuracy, trace_report | `trace` |
 | rules, terms, rewrite, targets | equal forms of a formula |
-| trial, search, improve, improve_report | `improve` |
+| fleets, trial | choosing the hulls for `improve`, and measuring a form on them |
+| search, improve, improve_report | `improve` |
 
+The tests of whole commands are in src/main.tests and src/main_*.tests, by subject.
 src/main.counts tells the compiler which code is busiest. bench/train.sh says how to take it again.
